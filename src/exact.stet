@@ -1,0 +1,102 @@
+// Decimal numbers of any length. Their arithmetic never rounds.
+import big { Integer, power }
+
+// The number digits / 10^places. Since 1.5 and 1.50 have different fields, use `compare` and not
+// ==.
+pub data Number { digits: Integer, places: Size }
+
+// An exponent has at most three digits. That covers every float, and keeps a few bytes of input
+// from standing for a number that fills the memory.
+const max_exponent_digits = 3
+
+pub spec fn Number.numerator(self) -> Int { @digits.value() }
+
+pub spec fn Number.denominator(self) -> Int {
+  claim result > 0
+
+  power(10, @places)
+}
+
+pub spec fn Number.is_below(self, other: Number) -> Bool {
+  @numerator() * other.denominator() < other.numerator() * @denominator()
+}
+
+pub spec fn Number.is_difference(self, a: Number, b: Number) -> Bool {
+  @numerator() * (a.denominator() * b.denominator())
+    == (a.numerator() * b.denominator() - b.numerator() * a.denominator()) * @denominator()
+}
+
+pub fn ten_to(exponent: Size) -> Integer {
+  claim result.value() == power(10, exponent)
+
+  Integer.from_int(10).pow(exponent)
+}
+
+pub fn Number.whole(n: Int) -> Number { Number { digits: Integer.from_int(n), places: 0 } }
+
+// Reads a number such as 12, -0.5, .5 or 1.25E-07.
+pub fn Number.parse(text: Str) -> Number? {
+  (mantissa, exponent_text) = if text.has('E') { text.cut('E') } else { text.cut('e') }
+  exponent = if exponent_text is some(written) { try parse_exponent(written) } else { 0 }
+
+  (whole, after_point) = mantissa.cut('.')
+  fraction = after_point else ""
+  if not fraction.bytes.all(byte => byte.is_digit()) { return none }
+  digits = try Integer.parse_decimal("{whole}{fraction}", mantissa.size)
+
+  places = fraction.size - exponent
+  if places >= 0 { return Number { digits, places } }
+  Number { digits: digits.mul(ten_to(-places)), places: 0 }
+}
+
+fn parse_exponent(text: Str) -> Int? {
+  sign_size = if text.starts_with("-") or text.starts_with("+") { 1 } else { 0 }
+  if text.size - sign_size > max_exponent_digits { return none }
+  text.to_int()
+}
+
+pub Number is Shown {
+  // Writes every digit, apart from zeros at the end of the fraction.
+  fn text(self) -> Text {
+    padded = @digits.magnitude.decimal().pad_start(@places + 1, '0')
+    point = padded.size - @places
+    var end = padded.size
+    while end > point and padded[end - 1] == '0' { end -= 1 }
+
+    sign = if @digits.negative { "-" } else { "" }
+    if end == point {
+      "{sign}{padded[..point]}"
+    } else {
+      "{sign}{padded[..point]}.{padded[point..end]}"
+    }
+  }
+}
+
+// Returns the digits that this number has when it's written with that many places.
+pub fn Number.digits_at(self, places: Size) -> Integer {
+  require places >= @places
+  claim result.value() * @denominator() == @numerator() * power(10, places)
+
+  proof big.exponents_add(10, places - @places, @places)
+  if places == @places { @digits } else { @digits.mul(ten_to(places - @places)) }
+}
+
+pub fn Number.sub(self, other: Number) -> Number {
+  claim result.is_difference(self, other)
+
+  places = max(@places, other.places)
+  Number { digits: @digits_at(places).sub(other.digits_at(places)), places }
+}
+
+pub fn Number.add(self, other: Number) -> Number {
+  places = max(@places, other.places)
+  Number { digits: @digits_at(places).add(other.digits_at(places)), places }
+}
+
+// Returns -1, 0 or 1, as this number is below, equal to or above the other.
+pub fn Number.compare(self, other: Number) -> Int {
+  claim (result < 0) == @is_below(other)
+  claim (result > 0) == other.is_below(self)
+
+  @sub(other).digits.sign()
+}
