@@ -1,0 +1,69 @@
+// Polynomials with exact decimal coefficients.
+import big { Integer, power }
+import ./exact { Number, ten_to }
+
+// The coefficient of x^i is terms[i] / 10^places.
+pub data Polynomial { terms: List<Integer>, places: Size } where terms.size > 0
+
+// Whether y is exactly the polynomial's value at x.
+pub spec fn Polynomial.gives(self, x: Number, y: Number) -> Bool {
+  y.numerator() == cleared_value(@terms, x.numerator(), x.denominator())
+    and y.denominator() == power(10, @places) * power(x.denominator(), @terms.size - 1)
+}
+
+// The value at top / bottom, times bottom^degree to clear the fractions.
+spec fn cleared_value(terms: [Integer], top: Int, bottom: Int) -> Int {
+  if terms.is_empty() { return 0 }
+  terms[0].value() * power(bottom, terms.size - 1) + top * cleared_value(terms[1..], top, bottom)
+}
+
+// The constant comes first.
+pub fn Polynomial.of(coefficients: [Number]) -> Polynomial {
+  require coefficients.size > 0
+  claim result.terms.size == coefficients.size
+  claim every i, given in coefficients {
+    result.terms[i].value() * given.denominator() == given.numerator() * power(10, result.places)
+  }
+
+  var places: Size = 0
+  for given in coefficients { places = max(places, given.places) }
+  Polynomial { terms: coefficients.map(given => given.digits_at(places)), places }
+}
+
+pub fn Polynomial.degree(self) -> Size { @terms.size - 1 }
+
+pub fn Polynomial.at(self, x: Number) -> Number {
+  claim @gives(x, result)
+
+  bottom = ten_to(x.places)
+  var digits = @terms[@degree()], scale = Integer.from_int(1), places = @places
+  for i in reverse 0..@degree() {
+    invariant digits.value() == cleared_value(@terms[i..], x.numerator(), x.denominator())
+    invariant scale.value() == power(x.denominator(), @degree() - i)
+    invariant power(10, places) == power(10, @places) * scale.value()
+
+    proof big.exponents_add(10, places, x.places)
+    scale = scale.mul(bottom)
+    digits = digits.mul(x.digits).add(@terms[i].mul(scale))
+    places += x.places
+  }
+
+  Number { digits, places }
+}
+
+pub fn Polynomial.derivative(self) -> Polynomial {
+  if @degree() == 0 { return Polynomial.of([Number.whole(0)]) }
+  terms = List.filled_by(@degree(), i => @terms[i + 1].mul_int(i + 1))
+  Polynomial { terms, places: @places }
+}
+
+pub fn Polynomial.sub(self, other: Polynomial) -> Polynomial {
+  places = max(@places, other.places)
+  own_scale = ten_to(places - @places)
+  other_scale = ten_to(places - other.places)
+
+  var terms = @terms.map(term => term.mul(own_scale))
+  terms.grow_to(other.terms.size, Integer.from_int(0))
+  for i, term in other.terms { terms[i] = terms[i].sub(term.mul(other_scale)) }
+  Polynomial { terms, places }
+}
