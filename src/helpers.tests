@@ -1,4 +1,5 @@
 // Shorthand that the tests of several modules share.
+import big { Integer, Nat }
 import ./exact { Number }
 import ./polynomial { Polynomial }
 import ./range { Range }
@@ -9,3 +10,31 @@ pub fn number(text: Str) -> Number { Number.parse(text) else panic("not a number
 pub fn curve(text: Str) -> Polynomial { Polynomial.of(text.words().map(word => number(word))) }
 
 pub fn between(low: Str, high: Str) -> Range { Range { low: number(low), high: number(high) } }
+
+// Returns the value of limbs in two's complement.
+pub fn signed_value(limbs: [u64]) -> Integer {
+  unsigned = Nat.from_limbs(limbs).to_integer()
+  if not unsigned.magnitude.has_bit(64 * limbs.size - 1) { return unsigned }
+  unsigned.sub(Integer.from_int(1).shl(64 * limbs.size))
+}
+
+// Uniformly random limbs would almost never carry a long way.
+pub type Limb = zero | one | top_bit | all_but_top_bit | all_ones | other(u64)
+
+fn Limb.bits(self) -> u64 {
+  match self {
+    :zero => 0
+    :one => 1
+    :top_bit => u64(1) << 63
+    :all_but_top_bit => u64.max_value() >> 1
+    :all_ones => u64.max_value()
+    :other(bits) => bits
+  }
+}
+
+pub type Limbs = List<Limb> where it.size <= 4
+pub data Long { negative: Bool, limbs: Limbs }
+
+pub fn Long.integer(self) -> Integer {
+  Integer.from_sign_and_magnitude(@negative, Nat.from_limbs(@limbs.map(limb => limb.bits())))
+}
