@@ -1,0 +1,19 @@
+// Slow, obvious versions of the low-level code, for the tests to compare it with.
+import big { Integer }
+
+// The lower half's coefficient k is the average of the first k + 1, weighted by C(k, j). This
+// returns it times 2^degree.
+pub fn lower_half(whole: [Integer]) -> List<Integer> {
+  List.filled_by(whole.size, k => {
+    var sum = Integer.from_int(0), choose = Integer.from_int(1)
+    for j in 0..=k {
+      sum = sum.add(whole[j].mul(choose))
+      division = choose.mul_int(k - j).div_rem_floor(Integer.from_int(j + 1))
+      choose = division?.quotient else panic("j + 1 isn't zero")
+    }
+
+    sum.shl(whole.size - 1 - k)
+  })
+}
+
+pub fn upper_half(whole: [Integer]) -> List<Integer> { lower_half(whole.reversed()).reversed() }
