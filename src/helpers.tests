@@ -38,3 +38,15 @@ pub data Long { negative: Bool, limbs: Limbs }
 pub fn Long.integer(self) -> Integer {
   Integer.from_sign_and_magnitude(@negative, Nat.from_limbs(@limbs.map(limb => limb.bits())))
 }
+
+// Returns the product of (x - root) for each root, which is given in hundredths.
+pub fn with_roots(hundredths: [Int]) -> Polynomial {
+  var terms: List<Integer> = [Integer.from_int(1)]
+  for root in hundredths {
+    var product = [Integer.from_int(0)] + terms.map(term => term.mul_int(100))
+    for i, term in terms { product[i] = product[i].sub(term.mul_int(root)) }
+    terms = product
+  }
+
+  Polynomial { terms, places: 2 * hundredths.size }
+}

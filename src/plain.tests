@@ -17,3 +17,16 @@ pub fn lower_half(whole: [Integer]) -> List<Integer> {
 }
 
 pub fn upper_half(whole: [Integer]) -> List<Integer> { lower_half(whole.reversed()).reversed() }
+
+// What's found in the piece numbered `index`, of the 2^depth that make up the range.
+pub type Leaf = clear | negative_middle(index: Int, depth: Int) | doubtful(index: Int)
+
+// Halves by recursion, with no shared buffers and no early stop.
+pub fn leaves(whole: [Integer], depth_limit: Int, index: Int = 0, depth: Int = 0) -> List<Leaf> {
+  if whole.all(value => not value.negative) { return [:clear] }
+  if depth == depth_limit { return [:doubtful(index)] }
+  if upper_half(whole)[0].negative { return [:negative_middle(index, depth)] }
+
+  leaves(lower_half(whole), depth_limit, 2 * index, depth + 1)
+    + leaves(upper_half(whole), depth_limit, 2 * index + 1, depth + 1)
+}
