@@ -34,6 +34,12 @@ pub fn ten_to(exponent: Size) -> Integer {
 
 pub fn Number.whole(n: Int) -> Number { Number { digits: Integer.from_int(n), places: 0 } }
 
+// Returns digits * 10^exponent.
+pub fn Number.scientific(take digits: Integer, exponent: Int) -> Number {
+  if exponent <= 0 { return Number { digits, places: -exponent } }
+  Number { digits: digits.mul(ten_to(exponent)), places: 0 }
+}
+
 // Reads a number such as 12, -0.5, .5 or 1.25E-07.
 pub fn Number.parse(text: Str) -> Number? {
   (mantissa, exponent_text) = if text.has('E') { text.cut('E') } else { text.cut('e') }
@@ -44,9 +50,7 @@ pub fn Number.parse(text: Str) -> Number? {
   if not fraction.bytes.all(byte => byte.is_digit()) { return none }
   digits = try Integer.parse_decimal("{whole}{fraction}", mantissa.size)
 
-  places = fraction.size - exponent
-  if places >= 0 { return Number { digits, places } }
-  Number { digits: digits.mul(ten_to(-places)), places: 0 }
+  Number.scientific(digits, exponent - fraction.size)
 }
 
 fn parse_exponent(text: Str) -> Int? {
@@ -99,4 +103,15 @@ pub fn Number.compare(self, other: Number) -> Int {
   claim (result > 0) == other.is_below(self)
 
   @sub(other).digits.sign()
+}
+
+// Returns the power of ten of the first digit, which is 2 for 345 and -3 for 0.007.
+pub fn Number.leading_exponent(self) -> Int { @digits.magnitude.decimal().size - 1 - @places }
+
+// Rounds to a multiple of 10^exponent. This is for choosing readings that are easy to read.
+pub fn Number.rounded(self, exponent: Int, rounding: Round) -> Number {
+  dropped = @places + exponent
+  if dropped <= 0 { return self }
+  digits = @digits.div_rounded(ten_to(dropped), rounding) else panic("a power of ten isn't zero")
+  Number.scientific(digits, exponent)
 }

@@ -67,3 +67,11 @@ test "comparing ignores the count of places" {
   expect number("-2").compare(number("-1.999")) == -1
   expect number("0.1").compare(number("0.09")) == 1
 }
+
+test "rounding to a power of ten" {
+  expect "{number("-1.26").rounded(-1, :floor)}" == "-1.3"
+  expect "{number("-1.26").rounded(-1, :ceiling)}" == "-1.2"
+  expect "{number("1260").rounded(2, :half_even)}" == "1300"
+  expect "{number("1.26").rounded(-5, :floor)}" == "1.26"
+  expect number("345").leading_exponent() == 2 and number("0.0070").leading_exponent() == -3
+}
