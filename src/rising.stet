@@ -1,0 +1,69 @@
+// Checks that a higher reading always gives a higher force.
+//
+// That's so if the slope is never negative and the curve isn't constant, since the slope is then
+// zero at only a few single readings.
+import big { Integer }
+import ./exact { Number }
+import ./polynomial { Polynomial }
+import ./range { Range }
+import ./search { Prover }
+import ./verdict { Verdict }
+
+pub data Sample { reading: Number, force: Number }
+
+// Two readings, of which the higher gives no more force.
+pub data Dip { first: Sample, second: Sample }
+
+pub spec fn Dip.is_real(self, curve: Polynomial, range: Range) -> Bool {
+  range.holds(@first.reading)
+    and range.holds(@second.reading)
+    and curve.gives(@first.reading, @first.force)
+    and curve.gives(@second.reading, @second.force)
+    and @first.reading.is_below(@second.reading)
+    and not @first.force.is_below(@second.force)
+}
+
+pub fn check(edit prover: Prover, curve: Polynomial, range: Range) -> Verdict<Dip> {
+  claim if result is :violated(dip) { dip.is_real(curve, range) }
+  claim if result is :proved(_) {
+    Prover.search(_, curve.derivative(), range) returned :never_negative(_)
+  }
+
+  // A flat curve never passes.
+  claim if result is :proved(_) { curve.at(range.low).is_below(curve.at(range.high)) }
+
+  if dip_between(curve, range.low, range.high) is some(dip) { return :violated(dip) }
+
+  match prover.search(curve.derivative(), range) {
+    :never_negative(pieces) => :proved(pieces)
+    :negative_at(reading) => :violated(dip_around(curve, range, reading))
+    :undecided(parts) => :undecided(range.summarize(parts))
+  }
+}
+
+fn dip_between(curve: Polynomial, low: Number, high: Number) -> Dip? {
+  first = Sample { reading: low, force: curve.at(low) }
+  second = Sample { reading: high, force: curve.at(high) }
+  if low.compare(high) < 0 and first.force.compare(second.force) >= 0 {
+    return Dip { first, second }
+  }
+
+  none
+}
+
+// Closes in on a reading where the slope is negative, a decimal place at a time, so the two
+// readings are short. It ends because the curve falls all through some small range around that
+// reading.
+fn dip_around(curve: Polynomial, range: Range, falling: Number) -> Dip {
+  require curve.derivative().at(falling).digits.negative
+  claim result.is_real(curve, range)
+
+  var exponent = range.width().leading_exponent()
+  loop {
+    middle = falling.rounded(exponent, :half_even)
+    step = Number.scientific(Integer.from_int(1), exponent)
+    low = range.nearest(middle.sub(step))
+    if dip_between(curve, low, range.nearest(middle.add(step))) is some(dip) { return dip }
+    exponent -= 1
+  }
+}

@@ -1,0 +1,68 @@
+import ./helpers { between, curve, number, with_roots }
+
+fn checked(coefficients: Str, low: Str, high: Str, depth_limit: Size) -> Text {
+  var prover = Prover(depth_limit)
+  match check(edit prover, curve(coefficients), between(low, high)) {
+    :proved(pieces) => "proved in {pieces}"
+    :violated(Dip { first, second }) =>
+      "{first.reading}: {first.force}, {second.reading}: {second.force}"
+    :undecided(parts) => "undecided from {parts.map(part => "{part}").join(", ")}"
+  }
+}
+
+test checked {
+  "0 250 -1.5", "0", "2", 0 => "proved in 1"
+  "5", "0", "2", 64         => "0: 5, 2: 5"
+  "5 0 0", "0", "2", 64     => "0: 5, 2: 5"
+  "0 -1", "0", "2", 64      => "0: 0, 2: -2"
+  "0 0 1", "0", "2", 0      => "proved in 1"
+  "0 0 1", "-0.001", "2", 0 => "-0.001: 0.000001, 0: 0"
+  "0 4 -1", "0", "2.1", 0   => "2: 4, 2.1: 3.99"
+  "0 0 0 1", "-1", "1", 64  => "proved in 2"
+  "0 0 0 1", "-1", "1", 0   => "undecided from -1 to 1"
+  "0 0 0 1", "-1", "2", 10  => "undecided from -0.001 to 0.002"
+}
+
+test "a dip too small for any float is found, or else left undecided" {
+  expect checked("1 -1e-60 0 1", "-1", "2", 64).starts_with("undecided")
+  expect checked("1 -1e-60 0 1", "-1", "2", 128).starts_with("-0.{"0".repeat(29)}")
+  expect checked("1 1e-60 0 1", "-1", "2", 128).starts_with("proved")
+}
+
+// Returns a positive multiple of the integral.
+fn with_slope(slope: Polynomial) -> Polynomial {
+  var factorial = 1
+  for i in 1..=slope.terms.size { factorial *= i }
+  rest = List.filled_by(slope.terms.size, i => slope.terms[i].mul_int(factorial / (i + 1)))
+  Polynomial { terms: [Integer.from_int(0)] + rest, places: slope.places }
+}
+
+type Root = Int where -10 <= it <= 110
+type Roots = List<Root> where it.size <= 3
+type Depth = Int where 0 <= it <= 12
+
+// The slope's roots are whole hundredths, so counting those above each gap gives its sign there.
+test "the verdict matches a slope whose roots are known" (
+  crossings: Roots,
+  touches: Roots,
+  depth_limit: Depth,
+) {
+  roots = crossings + touches + touches
+  falls = List.filled_by(100, gap => roots.count(root => root > gap) % 2 == 1).has(true)
+
+  var prover = Prover(depth_limit)
+  match check(edit prover, with_slope(with_roots(roots)), between("0", "1")) {
+    :proved(_) => expect not falls
+    :violated(_) => expect falls
+    :undecided(parts) => {
+      // From depth 7 on, pieces are narrower than any dip, and one that has no root is cleared.
+      expect depth_limit < 7 or not falls
+      for part in parts { expect depth_limit < 7 or roots.any(root => has(part, root)) }
+    }
+  }
+}
+
+fn has(part: Range, hundredths: Int) -> Bool {
+  reading = number("{hundredths}e-2")
+  part.low.compare(reading) <= 0 <= part.high.compare(reading)
+}
