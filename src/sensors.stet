@@ -1,0 +1,113 @@
+// Reads a calibration file, which has a block like this for each sensor:
+//
+//   sensor LC-07
+//   range 0 2
+//   curve 0.02 250.1 -1.25
+//   previous 0 250 -1.2
+//   tolerance 0.25
+import printf
+import ./drift { Baseline }
+import ./exact { Number }
+import ./polynomial { Polynomial }
+import ./range { Range }
+
+pub data Sensor { name: Text, range: Range, curve: Polynomial, baseline: Baseline? }
+
+pub data Invalid { line: Size?, problem: Text }
+
+pub Invalid is Shown {
+  fn text(self) -> Text {
+    if @line is some(line) { "line {line}: {@problem}" } else { @problem }
+  }
+}
+
+type Field = range | curve | previous | tolerance
+
+// A sensor whose lines are still being read.
+type Draft { name: Text, line: Size, fields: Map<Field, Entry> = Map() }
+type Entry { line: Size, numbers: List<Number> }
+
+pub fn parse(input: [u8]) -> List<Sensor> {
+  // A file with nothing to check mustn't look like a pass.
+  claim if succeeds { result.size > 0 }
+
+  var sensors = List<Sensor>(), draft: Draft? = none, line: Size = 0
+  for raw in (input.strip_prefix("\u{feff}") else input).split('\n') {
+    line += 1
+    if raw.trim_start().starts_with("#") { continue }
+    text = raw.trim().utf8() else fail Invalid { line, problem: "this isn't UTF-8 text" }
+    words = text.words().list()
+    keyword = words.first() else continue
+
+    if keyword == "sensor" {
+      if draft is some(finished) { sensors.push(finished.sensor()) }
+      draft = Draft { name: parse_name(text[keyword.size..].trim(), line), line }
+    } else {
+      field = Field.from_name(keyword) else fail Invalid {
+        line,
+        problem: "expected sensor, range, curve, previous or tolerance, but found \"{keyword}\"",
+      }
+
+      edit current = draft else fail Invalid { line, problem: "a sensor line has to come first" }
+      current.add(field, words[1..], line)
+    }
+  }
+
+  last = draft else fail Invalid { line: none, problem: "there are no sensors to check" }
+  sensors.push(last.sensor())
+  sensors
+}
+
+// The report prints a name as it is, so one that could redraw the terminal is refused.
+fn parse_name(name: Str, line: Size) -> Text {
+  if name.is_empty() { fail Invalid { line, problem: "the sensor needs a name" } }
+  if printf.replace_control_chars(name) != name {
+    fail Invalid { line, problem: "the sensor's name has a control character" }
+  }
+
+  name
+}
+
+fn Draft.add(edit self, field: Field, words: [Str], line: Size) {
+  if @fields.has(field) {
+    fail Invalid { line, problem: "{@name} already has a {field} line" }
+  }
+
+  numbers = words.map(word => Number.parse(word) else fail Invalid {
+    line,
+    problem: "\"{word}\" isn't a number like -1.25 or 3.5e-07, with an exponent of 3 digits at most",
+  })
+
+  @fields[field] = Entry { line, numbers }
+}
+
+fn Draft.entry(self, field: Field) -> read Entry {
+  @fields.get(field) else fail Invalid { line: @line, problem: "{@name} has no {field} line" }
+}
+
+fn Draft.sensor(self) -> Sensor {
+  range = @entry(:range).range()
+  curve = @entry(:curve).polynomial()
+  if not @fields.has(:previous) and not @fields.has(:tolerance) {
+    return Sensor { name: @name, range, curve, baseline: none }
+  }
+
+  previous = @entry(:previous).polynomial()
+  tolerance = @entry(:tolerance).tolerance()
+  Sensor { name: @name, range, curve, baseline: Baseline { previous, tolerance } }
+}
+
+fn Entry.range(self) -> Range {
+  if @numbers is [low, high] and low.compare(high) < 0 { return Range { low, high } }
+  fail Invalid { line: @line, problem: "a range needs two readings, a low one and then a higher" }
+}
+
+fn Entry.polynomial(self) -> Polynomial {
+  if @numbers.size > 0 { return Polynomial.of(@numbers) }
+  fail Invalid { line: @line, problem: "a curve needs at least one coefficient" }
+}
+
+fn Entry.tolerance(self) -> Number {
+  if @numbers is [tolerance] and not tolerance.digits.negative { return tolerance }
+  fail Invalid { line: @line, problem: "a tolerance needs one number, which can't be negative" }
+}

@@ -1,0 +1,72 @@
+import ./helpers { between, curve, number }
+
+test "a file with every kind of line" {
+  input = """
+    # Calibrated in January.
+    sensor Triaxial cell #2
+      tolerance 0.25
+      range\t-0.5   2
+      previous 0 250
+      curve 0.02 250.1 -1.25E-03
+
+    sensor LC-08
+    range 0 1
+    curve 0 1
+    """
+  expect parse(input) == [
+    Sensor {
+      name: "Triaxial cell #2",
+      range: between("-0.5", "2"),
+      curve: curve("0.02 250.1 -0.00125"),
+      baseline: Baseline { previous: curve("0 250"), tolerance: number("0.25") },
+    },
+    Sensor { name: "LC-08", range: between("0", "1"), curve: curve("0 1"), baseline: none },
+  ]
+}
+
+test "a file from Windows, and a comment in another encoding" {
+  plain = parse("sensor A\nrange 0 1\ncurve 0 1")
+  expect parse("\u{feff}sensor A\r\nrange 0 1\r\ncurve 0 1\r\n") == plain
+  expect parse(concat(["# in ", [u8(0xb5)], "V\nsensor A\nrange 0 1\ncurve 0 1"])) == plain
+  expect parse(concat(["sensor ", [u8(0xb5)]])) fails Invalid {
+    problem: "this isn't UTF-8 text",
+    ..,
+  }
+}
+
+// Takes the lines with ; between them.
+fn refusal(lines: Str) -> Text {
+  _ = parse(lines.replace(";", "\n")) catch invalid { return "{invalid}" }
+  "accepted"
+}
+
+test "a line that's out of place" {
+  expect refusal("# Nothing yet.;") == "there are no sensors to check"
+  expect refusal("range 0 1") == "line 1: a sensor line has to come first"
+  expect refusal("sensor A;curve 0 1;curve 0 2") == "line 3: A already has a curve line"
+  expect refusal("sensor A;;prevous 0 1")
+    == `line 3: expected sensor, range, curve, previous or tolerance, but found "prevous"`
+}
+
+test "a line that's missing" {
+  expect refusal("sensor A;curve 0 1") == "line 1: A has no range line"
+  expect refusal("sensor A;range 0 1;sensor B;curve 0 1") == "line 1: A has no curve line"
+  expect refusal("sensor A;range 0 1;curve 0 1;previous 0") == "line 1: A has no tolerance line"
+  expect refusal("sensor A;range 0 1;curve 0 1;tolerance 1") == "line 1: A has no previous line"
+}
+
+test "a line with the wrong contents" {
+  expect refusal("sensor") == "line 1: the sensor needs a name"
+  expect refusal("sensor A\u{1b}[2K") == "line 1: the sensor's name has a control character"
+  expect refusal("sensor A;curve 0 1,5").starts_with(`line 2: "1,5" isn't a number`)
+  expect refusal("sensor A;range 0 1;curve") == "line 3: a curve needs at least one coefficient"
+  for readings in ["", "1", "1 1.0", "2 1", "0 1 2"] {
+    expect refusal("sensor A;curve 0 1;range {readings}")
+      == "line 3: a range needs two readings, a low one and then a higher"
+  }
+
+  for numbers in ["", "-0.1", "1 2"] {
+    expect refusal("sensor A;range 0 1;curve 0 1;previous 0;tolerance {numbers}")
+      == "line 5: a tolerance needs one number, which can't be negative"
+  }
+}
