@@ -1,0 +1,68 @@
+// These tests run the real main on a simulated machine.
+import server/scenarios { CommandResult, run_command }
+
+const lab: [u8] = embed "../examples/lab.txt"
+
+fn with_tool(scene: fn()) { scenarios.run(main, autostart: false, scene) }
+
+test "the example has each kind of result" with scenarios {
+  expected = """
+    uniaxial-500: passed
+      rising: proved from 0 to 2, in 1 piece
+      within 0.25 of the previous curve: proved from 0 to 2, in 2 pieces
+    triaxial-200: FAILED
+      rising: violated
+        reading 1.24 gives 195.2752
+        reading 1.26 gives 195.2748, which is no higher
+      drift: not checked, since there's no previous curve
+    point-load-50: FAILED
+      rising: proved from 0 to 2, in 1 piece
+      within 0.15 of the previous curve: violated
+        reading 1 gives 25.2
+        the previous curve gives 25, which is 0.2 away
+    shear-box-100: UNDECIDED
+      rising: undecided at depth 64
+        readings from 0.66666666666666666663 to 0.66666666666666666674
+      drift: not checked, since there's no previous curve
+    4 sensors: 1 passed, 2 failed, 1 undecided
+
+    """
+  with_tool(() => {
+    expect run_command("-", input: lab) == CommandResult { exit_code: 1, stdout: expected }
+  })
+}
+
+test "a curve that needs one halving is undecided without it" with scenarios {
+  cube = "sensor A\nrange -1 1\ncurve 0 0 0 1\n"
+  with_tool(() => {
+    expect run_command("--depth 1 -", input: cube).exit_code == 0
+    expect run_command("--depth 0 -", input: cube).exit_code == 3
+  })
+}
+
+test "undecided drift isn't a pass, even for a curve that rises" with scenarios {
+  input = "sensor A\nrange -1 2\ncurve 2 251 -1\nprevious 0 250\ntolerance 2.25\n"
+  expected = """
+    A: UNDECIDED
+      rising: proved from -1 to 2, in 1 piece
+      within 2.25 of the previous curve: undecided at depth 0
+        readings from -1 to 2
+    1 sensor: 0 passed, 0 failed, 1 undecided
+
+    """
+  with_tool(() => {
+    expect run_command("-d 0 -", input: input) == CommandResult { exit_code: 3, stdout: expected }
+  })
+}
+
+test "bad input gets no verdicts at all" with scenarios {
+  with_tool(() => {
+    expect run_command("-", input: "sensor A\nrange 0 1\ncurve 0 1\nsensor B\n")
+      == CommandResult { exit_code: 2, stderr: "calprove: line 4: B has no range line\n" }
+    expect run_command("-")
+      == CommandResult { exit_code: 2, stderr: "calprove: there are no sensors to check\n" }
+    expect run_command("x")
+      == CommandResult { exit_code: 2, stderr: "calprove: \"x\": no such file or folder\n" }
+    expect run_command("--depth -1 -", input: lab).exit_code == 2
+  })
+}

@@ -1,0 +1,104 @@
+// Runs a sensor's checks, and puts what they found into words.
+import ./drift { Excess }
+import ./range { Range }
+import ./rising { Dip }
+import ./search { Prover }
+import ./sensors { Sensor }
+import ./verdict { Verdict }
+
+pub table Status | label: Str  | exit_code: u8 {
+  passed         | "passed"    | 0
+  failed         | "FAILED"    | 1
+  undecided      | "UNDECIDED" | 3
+}
+
+pub data Findings { rising: Verdict<Dip>, drift: Verdict<Excess>? }
+
+pub fn examine(edit prover: Prover, sensor: Sensor) -> Findings {
+  claim (result.drift is none) == (sensor.baseline is none)
+
+  var findings = Findings {
+    rising: rising.check(edit prover, sensor.curve, sensor.range),
+    drift: none,
+  }
+
+  if sensor.baseline is some(baseline) {
+    findings.drift = drift.check(edit prover, sensor.curve, baseline, sensor.range)
+  }
+
+  findings
+}
+
+pub fn Findings.status(self) -> Status {
+  claim (result == :passed) == (@rising is :proved(_) and @drift is none | some(:proved(_)))
+  claim (result == :failed) == (@rising is :violated(_) or @drift is some(:violated(_)))
+
+  match (@rising, @drift) {
+    (:violated(_), _) | (_, some(:violated(_))) => :failed
+    (:undecided(_), _) | (_, some(:undecided(_))) => :undecided
+    (:proved(_), none | some(:proved(_))) => :passed
+  }
+}
+
+pub fn exit_code(statuses: [Status]) -> u8 {
+  claim (result == 0) == every status in statuses { status == :passed }
+  claim (result == 1) == statuses.has(:failed)
+
+  if statuses.has(:failed) { return Status.failed.exit_code }
+  if statuses.has(:undecided) { return Status.undecided.exit_code }
+  Status.passed.exit_code
+}
+
+pub fn describe(sensor: Sensor, findings: Findings, depth_limit: Size) -> Text {
+  var text = "{sensor.name}: {findings.status().label}\n"
+  text.add("  rising: {describe_rising(findings.rising, sensor.range, depth_limit)}")
+  if findings.drift is some(verdict) and sensor.baseline is some(baseline) {
+    text.add("  within {baseline.tolerance} of the previous curve: ")
+    text.add(describe_drift(verdict, sensor.range, depth_limit))
+  } else {
+    text.add("  drift: not checked, since there's no previous curve\n")
+  }
+
+  text
+}
+
+fn describe_rising(verdict: Verdict<Dip>, range: Range, depth_limit: Size) -> Text {
+  match verdict {
+    :proved(pieces) => describe_proof(range, pieces)
+    :undecided(parts) => describe_undecided(parts, depth_limit)
+    :violated(Dip { first, second }) => """
+      violated
+          reading {first.reading} gives {first.force}
+          reading {second.reading} gives {second.force}, which is no higher
+
+      """
+  }
+}
+
+fn describe_drift(verdict: Verdict<Excess>, range: Range, depth_limit: Size) -> Text {
+  match verdict {
+    :proved(pieces) => describe_proof(range, pieces)
+    :undecided(parts) => describe_undecided(parts, depth_limit)
+    :violated(Excess { reading, force, previous_force, gap }) => """
+      violated
+          reading {reading} gives {force}
+          the previous curve gives {previous_force}, which is {gap} away
+
+      """
+  }
+}
+
+fn describe_proof(range: Range, pieces: Size) -> Text {
+  "proved from {range}, in {pieces.with_noun("piece", "pieces")}\n"
+}
+
+fn describe_undecided(parts: [Range], depth_limit: Size) -> Text {
+  var text = "undecided at depth {depth_limit}\n"
+  for part in parts { text.add("    readings from {part}\n") }
+  text
+}
+
+pub fn summary(statuses: [Status]) -> Text {
+  counts = Status.all.map(wanted => "{statuses.count(status => status == wanted)} {wanted}")
+  "{statuses.size.with_noun("sensor", "sensors")}: {counts.join(", ")}\n"
+}
