@@ -1,0 +1,167 @@
+#!/usr/bin/env python3
+"""Checks the built program's printed report against Sturm's theorem, in exact fractions.
+
+This shares no code or method with the program. The curves are made to touch a limit, or to miss or
+cross it by a hair, since that's where a mistake would show.
+"""
+import os
+import random
+import re
+import subprocess
+from collections import Counter
+from fractions import Fraction
+from itertools import zip_longest
+
+
+def trim(p):
+    while p and p[-1] == 0:
+        p = p[:-1]
+    return p
+
+
+def at(p, x):
+    return sum(c * x**i for i, c in enumerate(p))
+
+
+def subtract(p, q):
+    return trim([a - b for a, b in zip_longest(p, q, fillvalue=0)])
+
+
+def derivative(p):
+    return trim([i * c for i, c in enumerate(p)][1:])
+
+
+def times_root(p, root):
+    return subtract([0] + p, [root * c for c in p])
+
+
+def divide(p, q):
+    quotient = [0] * len(p)
+    while len(p) >= len(q):
+        shift = len(p) - len(q)
+        quotient[shift] = Fraction(p[-1]) / q[-1]
+        p = subtract(p, [0] * shift + [quotient[shift] * c for c in q])
+    return trim(quotient), p
+
+
+def sign_changes(chain, x):
+    signs = [value > 0 for value in (at(p, x) for p in chain) if value != 0]
+    return sum(a != b for a, b in zip(signs, signs[1:]))
+
+
+def crossings(p, low, high):
+    """Counts the roots of odd multiplicity between two points that aren't roots."""
+    if len(p) <= 1:
+        return 0
+    chain = [p, derivative(p)]
+    while remainder := divide(chain[-2], chain[-1])[1]:
+        chain.append([-c for c in remainder])
+    # The chain ends in a polynomial with p's roots, each repeated one time fewer.
+    return sign_changes(chain, low) - sign_changes(chain, high) - crossings(chain[-1], low, high)
+
+
+def never_negative(p, low, high):
+    if not p or low == high:
+        return True
+    for end, factor in (low, [-low, 1]), (high, [high, -1]):
+        while at(p, end) == 0:
+            p = divide(p, factor)[0]
+    return at(p, low) > 0 and crossings(p, low, high) == 0
+
+
+def nearly_touching(rng, low, high):
+    p = [Fraction(rng.randint(1, 999), 100)]
+    for _ in range(rng.randint(0, 3)):
+        root = low + (high - low) * Fraction(rng.randint(-4, 44), 40)
+        for _ in range(rng.choice([1, 2, 2, 2])):
+            p = times_root(p, root)
+    return subtract(p, [Fraction(rng.choice([-1, 0, 1]), 10 ** rng.randint(0, 30))])
+
+
+def make_sensor(rng):
+    low = Fraction(rng.randint(-3000, 3000), 10 ** rng.randint(0, 4))
+    high = low + Fraction(rng.randint(1, 3000), 10 ** rng.randint(0, 4))
+    slope = nearly_touching(rng, low, high)
+    curve = [Fraction(rng.randint(-99, 99), 10)] + [420 * c / (i + 1) for i, c in enumerate(slope)]
+    margin = nearly_touching(rng, low, high)
+    reach = sum(abs(c) * max(abs(low), abs(high)) ** i for i, c in enumerate(margin))
+    tolerance = rng.choice([reach, reach, reach / 8])
+    side = rng.choice([-1, 1])
+    previous = subtract(curve, [side * c for c in subtract([tolerance], margin)]) or [0]
+    return low, high, curve, previous, tolerance
+
+
+def written(*numbers):
+    words = []
+    for number in map(Fraction, numbers):
+        places = next(n for n in range(999) if 10**n % number.denominator == 0)
+        words.append(f"{number * 10**places}e-{places}")
+    return " ".join(words)
+
+
+def read_checks(block):
+    """Returns each check's verdict, and the numbers on the lines below it."""
+    checks = re.findall(r"^  \S.*: (\w+).*\n((?:    .*\n)*)", block, re.M)
+    return [(word, [Fraction(n) for n in re.findall(r"-?[\d.]+", rest)]) for word, rest in checks]
+
+
+def assert_clear_outside(doubtful, margins, low, high):
+    ends = [low] + doubtful + [high]
+    assert ends == sorted(ends)
+    for start, end in zip(ends[::2], ends[1::2]):
+        assert all(never_negative(margin, start, end) for margin in margins)
+
+
+def verify(sensor, block):
+    low, high, curve, previous, tolerance = sensor
+    (rising, rising_numbers), (drift, drift_numbers) = read_checks(block)
+
+    if rising == "violated":
+        x1, y1, x2, y2 = rising_numbers
+        assert low <= x1 < x2 <= high and at(curve, x1) == y1 >= y2 == at(curve, x2)
+    else:
+        assert derivative(curve) and (rising == "proved") == (not rising_numbers)
+        assert_clear_outside(rising_numbers, [derivative(curve)], low, high)
+
+    if drift == "violated":
+        x, y, previous_y, gap = drift_numbers
+        assert low <= x <= high and y == at(curve, x) and previous_y == at(previous, x)
+        assert gap == abs(y - previous_y) > tolerance
+    else:
+        assert (drift == "proved") == (not drift_numbers)
+        pairs = (curve, previous), (previous, curve)
+        margins = [subtract([tolerance], subtract(a, b)) for a, b in pairs]
+        assert_clear_outside(drift_numbers, margins, low, high)
+
+    status = block.split("\n")[0]
+    assert (status == "passed") == (rising == drift == "proved")
+    assert (status == "FAILED") == ("violated" in (rising, drift))
+    return [f"rising {rising}", f"drift {drift}"]
+
+
+def main():
+    rng = random.Random(int(os.environ.get("SEED", 1)))
+    seen = Counter()
+    for depth in 0, 3, 20, 64, 150:
+        sensors = [make_sensor(rng) for _ in range(300)]
+        texts = [
+            f"sensor S\nrange {written(low, high)}\ncurve {written(*curve)}\n"
+            f"previous {written(*previous)}\ntolerance {written(tolerance)}\n"
+            for low, high, curve, previous, tolerance in sensors
+        ]
+        command = [os.environ["PROGRAM"], "--depth", str(depth), "-"]
+        run = subprocess.run(command, input="".join(texts), capture_output=True, text=True)
+        blocks = run.stdout.split("S: ")[1:]
+        assert run.returncode == 1 and len(blocks) == len(sensors), run.stderr
+        for sensor, text, block in zip(sensors, texts, blocks):
+            try:
+                seen.update(verify(sensor, block))
+            except AssertionError:
+                print(f"At depth {depth}:\n{text}{block}")
+                raise
+
+    assert len(seen) == 6 and min(seen.values()) >= 100, seen
+    print(dict(seen))
+
+
+main()
