@@ -28,8 +28,13 @@ pub type Prover {
 pub fn Prover.new(depth_limit: Size) -> Prover { Prover { depth_limit, stack: [Piece()] } }
 
 pub fn Prover.search(edit self, polynomial: Polynomial, range: Range) -> Outcome {
-  // Each halving makes one more piece, and a pass has cleared them all.
-  claim if result is :never_negative(pieces) { pieces == Piece.halve.calls.size + 1 }
+  // Each halving makes one more piece. A pass needs a clean test of signs for every one of them, so
+  // none can be dropped, or waved through at the depth limit.
+  claim if result is :never_negative(pieces) {
+    pieces == Piece.halve.calls.size + 1
+      and pieces == Piece.is_doubtful.calls.count(call => call.result == false)
+  }
+
   claim if result is :undecided(ranges) { ranges.size > 0 }
 
   @forks.clear()
@@ -41,6 +46,8 @@ pub fn Prover.search(edit self, polynomial: Polynomial, range: Range) -> Outcome
   var cleared: Size = 0, undecided = List<Range>()
   loop {
     invariant cleared + undecided.size + @forks.size == Piece.halve.calls.size
+
+    invariant cleared == Piece.is_doubtful.calls.count(call => call.result == false)
 
     top = @forks.size
     if not @stack[top].is_doubtful() {
