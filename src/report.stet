@@ -99,6 +99,10 @@ fn describe_undecided(parts: [Range], depth_limit: Size) -> Text {
 }
 
 pub fn summary(statuses: [Status]) -> Text {
-  counts = Status.all.map(wanted => "{statuses.count(status => status == wanted)} {wanted}")
+  counts = Status.all.map(wanted => {
+    count = statuses.count(status => status == wanted)
+    "{count.with_commas()} {wanted}"
+  })
+
   "{statuses.size.with_noun("sensor", "sensors")}: {counts.join(", ")}\n"
 }

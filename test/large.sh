@@ -1,0 +1,47 @@
+#!/bin/sh
+# Runs the built program, $PROGRAM, on a long file, a deep search and a high degree.
+set -eu
+
+# Takes the expected exit code and then the program's arguments, and leaves the report in `out`.
+run() {
+  expected=$1
+  shift
+  code=0
+  "$PROGRAM" "$@" > out || code=$?
+  [ "$code" = "$expected" ] || { echo "$*: exited with $code, and not $expected"; exit 1; }
+}
+
+expect_line() {
+  grep -qxE -- "$1" out || { echo "no line matches '$1' in:"; tail -n 5 out; exit 1; }
+}
+
+# Only the last curve is too far from its predecessor.
+awk 'BEGIN {
+  for (i = 1; i <= 100000; i++) {
+    printf "sensor cell-%d\nrange 0.05 2.5\ntolerance 0.99999\n", i
+    printf "curve %de-5 250.13 -1.246 3.1e-2 -4.4e-4 7e-6\n", i
+    print "previous 0 250.13 -1.246 3.1e-2 -4.4e-4 7e-6"
+  }
+}' > many
+run 1 many
+expect_line 'cell-100000: FAILED'
+expect_line '100,000 sensors: 99,999 passed, 1 failed, 0 undecided'
+
+# The slope of (3x - 1)³ touches zero at a third.
+printf 'sensor touch\nrange 0 1\ncurve -1 9 -27 27\n' > touch
+run 3 --depth 20000 touch
+expect_line '    readings from 0\.3{6000}[0-9]+ to 0\.3{6000}[0-9]+'
+
+# This dip is about 1e-500 wide.
+printf 'sensor dip\nrange -1 2\ncurve 1 -1e-999 0 1\n' > dip
+run 3 --depth 1600 dip
+run 1 --depth 1700 dip
+
+# x + x^501 rises, but its slope needs halving near zero.
+awk 'BEGIN {
+  printf "sensor steep\nrange -1 2\ncurve 0 1"
+  for (i = 2; i <= 500; i++) printf " 0"
+  print " 1"
+}' > steep
+run 0 steep
+expect_line '  rising: proved from -1 to 2, in [0-9]+ pieces'
