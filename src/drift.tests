@@ -42,6 +42,13 @@ test "a violation on one side outranks an undecided range on the other" {
   expect check(edit prover, curve("0 253 0 -1"), baseline, range) is :violated(_)
 }
 
+test "a reading that's already shorter than the range's width is reported as it is" {
+  var prover = Prover(0)
+  baseline = Baseline { previous: curve("0"), tolerance: number("0.5") }
+  verdict = check(edit prover, curve("0 1"), baseline, between("1", "1.001"))
+  expect verdict is :violated(excess) and "{excess.reading}" == "1"
+}
+
 type Root = Int where 0 <= it <= 100
 type Roots = List<Root> where it.size <= 5
 
