@@ -12,3 +12,13 @@
 3. Every violation comes with exact readings, inside the range, that show it.
 4. Reaching the depth limit gives an undecided result, and never a pass.
 5. The curve that's checked is the one that was written: no digit is rounded, and no line is skipped.
+
+## Other rules
+- A mistake anywhere in the file stops the run before any sensor is checked. A file with no sensors is a mistake too.
+- A sensor's lines can come in any order, but each only once. Its name is the rest of its `sensor` line, can't have control characters, and needn't be unique.
+- A comment has a line to itself. A comma is never part of a number or a separator, so `1,5` is refused.
+- A range's low reading has to be below its high one, and a tolerance can't be negative.
+- A violation's readings are chosen to be short. They needn't be the worst ones, or mark the whole of a dip.
+- Undecided ranges are rounded outward to short decimals, within the sensor's range, and are joined where they meet.
+- A drift proof's count of pieces adds up both directions, so it's at least 2.
+- The degree and the depth have no limit, so a huge one can take a very long time.
