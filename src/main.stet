@@ -1,13 +1,17 @@
 // calprove [--depth N] FILE
 import cli
+import cores
 import io
 import system
-import ./report { Status }
-import ./search { Prover }
-import ./sensors { Sensor }
+import ./input { Input }
+import ./passes { Pool, Workers }
 
 // The other exit codes are in report.Status.
 const trouble_exit_code: u8 = 2
+const closed_pipe_exit_code: u8 = 141
+
+// A batch and its report fit in one core's cache.
+const batch_size = 128 * 1024
 
 // Proves that calibration curves rise, and stay near the curves that they replace.
 // Exits with 0 if all is proved, 1 for a violation, 2 for bad input and 3 if undecided.
@@ -18,29 +22,22 @@ data Options {
 
 Options is cli.Cli { file as "FILE", depth as "-d --depth N" }
 
-// Prints each sensor's report as it's ready, and returns the exit code.
-fn check_all(all: [Sensor], depth_limit: Size) -> u8 {
-  var prover = Prover(depth_limit), statuses = List<Status>()
-  io.with_stdout(add => {
-    for sensor in all {
-      findings = report.examine(edit prover, sensor)
-      statuses.push(findings.status())
-      add(report.describe(sensor, findings, depth_limit))
-    }
-
-    add(report.summary(statuses))
-  })
-
-  report.exit_code(statuses)
-}
-
 fn complain(message: Str) -> u8 {
   io.report(trouble_exit_code, "calprove: {system.unquoted_line(message)}")
 }
 
 fn main() -> u8 {
   options = cli.read<Options>("calprove") catch e { return cli.report(e) }
-  input = io.reader_or_stdin(options.file.path()).read_all() catch e { return complain("{e}") }
-  all = sensors.parse(input) catch e { return complain("{e}") }
-  check_all(all, options.depth) catch e { complain("the report is incomplete: {e}") }
+  input = Input.open(options.file.path(), batch_size) catch e { return complain("{e}") }
+  cores.at_most(input.size() / batch_size + 1)
+
+  with Workers = Pool { depth_limit: options.depth } {
+    batches = passes.validate(input, batch_size) catch e { return complain("{e}") }
+    tally = passes.print_report(input, batches) catch e {
+      if e.reason is :closed { return closed_pipe_exit_code }
+      return complain("the report is incomplete: {e}")
+    }
+
+    tally.exit_code()
+  }
 }

@@ -1,5 +1,8 @@
 // Slow, obvious versions of the low-level code, for the tests to compare it with.
 import big { Integer }
+import ./report { Tally }
+import ./search { Prover }
+import ./sensors
 
 // The lower half's coefficient k is the average of the first k + 1, weighted by C(k, j). This
 // returns it times 2^degree.
@@ -29,4 +32,16 @@ pub fn leaves(whole: [Integer], depth_limit: Int, index: Int = 0, depth: Int = 0
 
   leaves(lower_half(whole), depth_limit, 2 * index, depth + 1)
     + leaves(upper_half(whole), depth_limit, 2 * index + 1, depth + 1)
+}
+
+// Reads the whole file and then checks each sensor, with the library's integers and on one core.
+pub fn whole_report(file: [u8], depth_limit: Size) -> Text {
+  var prover = Prover(depth_limit), tally = Tally {}, text = ""
+  for sensor in sensors.parse(file) {
+    findings = report.examine(edit prover, sensor)
+    tally.count(findings.status())
+    text.add(report.describe(sensor, findings, depth_limit))
+  }
+
+  text + tally.summary()
 }

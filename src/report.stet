@@ -40,12 +40,37 @@ pub fn Findings.status(self) -> Status {
   }
 }
 
-pub fn exit_code(statuses: [Status]) -> u8 {
-  claim (result == 0) == every status in statuses { status == :passed }
-  claim (result == 1) == statuses.has(:failed)
+// How many sensors have had each status.
+pub data Tally { passed: Size = 0, failed: Size = 0, undecided: Size = 0 }
 
-  if statuses.has(:failed) { return Status.failed.exit_code }
-  if statuses.has(:undecided) { return Status.undecided.exit_code }
+pub fn Tally.count(edit self, status: Status) {
+  claim @passed == old @passed + Int(status == :passed)
+  claim @failed == old @failed + Int(status == :failed)
+  claim @undecided == old @undecided + Int(status == :undecided)
+
+  match status {
+    :passed => @passed += 1
+    :failed => @failed += 1
+    :undecided => @undecided += 1
+  }
+}
+
+pub fn Tally.add(edit self, other: Tally) {
+  claim @passed == old @passed + other.passed
+  claim @failed == old @failed + other.failed
+  claim @undecided == old @undecided + other.undecided
+
+  @passed += other.passed
+  @failed += other.failed
+  @undecided += other.undecided
+}
+
+pub fn Tally.exit_code(self) -> u8 {
+  claim (result == 0) == (@failed == 0 and @undecided == 0)
+  claim (result == 1) == (@failed > 0)
+
+  if @failed > 0 { return Status.failed.exit_code }
+  if @undecided > 0 { return Status.undecided.exit_code }
   Status.passed.exit_code
 }
 
@@ -98,11 +123,12 @@ fn describe_undecided(parts: [Range], depth_limit: Size) -> Text {
   text
 }
 
-pub fn summary(statuses: [Status]) -> Text {
-  counts = Status.all.map(wanted => {
-    count = statuses.count(status => status == wanted)
-    "{count.with_commas()} {wanted}"
-  })
+pub fn Tally.summary(self) -> Text {
+  counts = [
+    "{@passed.with_commas()} passed",
+    "{@failed.with_commas()} failed",
+    "{@undecided.with_commas()} undecided",
+  ]
 
-  "{statuses.size.with_noun("sensor", "sensors")}: {counts.join(", ")}\n"
+  "{(@passed + @failed + @undecided).with_noun("sensor", "sensors")}: {counts.join(", ")}\n"
 }

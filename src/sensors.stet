@@ -58,6 +58,11 @@ pub fn parse(input: [u8]) -> List<Sensor> {
   sensors
 }
 
+// Whether `parse` would finish the sensor before this line, and begin another.
+pub fn starts_sensor(line: [u8]) -> Bool {
+  line.words().first() == "sensor".bytes and line.utf8() is not none
+}
+
 // The report prints a name as it is, so one that could redraw the terminal is refused.
 fn parse_name(name: Str, line: Size) -> Text {
   if name.is_empty() { fail Invalid { line, problem: "the sensor needs a name" } }

@@ -27,6 +27,19 @@ run 1 many
 expect_line 'cell-100000: FAILED'
 expect_line '100,000 sensors: 99,999 passed, 1 failed, 0 undecided'
 
+# Standard input gives the same report, whether it's a file or a pipe.
+mv out first
+run 1 - < many
+cmp first out
+cat many | run 1 -
+cmp first out
+
+# Of two mistakes that are far apart, the first is reported, and no sensor is.
+{ cat many; echo 'curve 1'; cat many; echo 'oops'; } > wrong
+run 2 wrong 2> err
+[ ! -s out ]
+grep -qxF 'calprove: line 500001: cell-100000 already has a curve line' err
+
 # The slope of (3x - 1)³ touches zero at a third.
 printf 'sensor touch\nrange 0 1\ncurve -1 9 -27 27\n' > touch
 run 3 --depth 20000 touch

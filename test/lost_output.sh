@@ -10,3 +10,9 @@ code=0
 "$PROGRAM" in > /dev/full 2> err || code=$?
 [ "$code" = 2 ]
 grep -qF 'the report is incomplete' err
+
+# A reader that stops early gets the usual code for a closed pipe, and no message.
+awk 'BEGIN { for (i = 0; i < 50000; i++) print "sensor A\nrange 0 1\ncurve 0 1" }' > many
+{ "$PROGRAM" many 2> err || echo $? > code; } | head -n 1 > out
+[ "$(cat code)" = 141 ]
+[ ! -s err ]

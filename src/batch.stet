@@ -1,0 +1,25 @@
+// A reusable buffer for a run of whole sensors from the calibration file.
+import crc
+
+// There are at least this many line feeds on each side of the text. They read as blank lines, so a
+// scan can load whole vectors without testing for either end.
+pub const margin = 256
+
+// The text is bytes[margin..end()]. Any bytes after the second margin are left over.
+pub type Batch { pub readonly bytes: List<u8> = [], size: Size = 0 }
+
+pub fn Batch.new() -> Batch { Batch {} }
+
+// Makes room for a text of that size, and has `fill` write it.
+pub fn Batch.load<E>(edit self, size: Size, fill: fn(edit [u8]) fails E) {
+  @size = size
+  @bytes.grow_to(size + 2 * margin, '\n')
+  @bytes[margin + size..size + 2 * margin].fill('\n')
+  fill(edit @bytes[margin..margin + size])
+}
+
+pub fn Batch.end(self) -> Size { margin + @size }
+
+pub fn Batch.text(self) -> [u8] { @bytes[margin..@end()] }
+
+pub fn Batch.checksum(self) -> u32 { crc.crc32c(0, @text()) }

@@ -1,0 +1,90 @@
+import sim
+import system { FakeDisk, FakeStdout }
+import ./plain
+
+const lab: [u8] = embed "../examples/lab.txt"
+
+with Stdout, Console = FakeStdout.new(), Fs, Disk, FileInfo, FileControl = FakeDisk.new()
+with Workers = Pool { depth_limit: 8 }
+
+// Returns the report, or else the mistake.
+fn run(file: [u8], batch_size: Size) -> Text {
+  Stdout.out.clear()
+  input = Input.in_memory(copy file)
+  batches = validate(input, batch_size) catch e { return "{e}" }
+  _ = print_report(input, batches)
+  Stdout.out.utf8_lossy()
+}
+
+fn plain_run(file: [u8]) -> Text {
+  plain.whole_report(file, 8) catch e { "{e}" }
+}
+
+test "the report doesn't depend on the size of a batch" {
+  expect run(lab, each(1, 100, 300, 601, 602, 603)) == plain_run(lab)
+}
+
+test "cores print in the file's order, and a lost write stops the report" {
+  file = lab.repeat(3)
+  expected = plain_run(file)
+  simulate(() => {
+    printed = run(file, 1) catch _ {
+      expect expected.bytes.starts_with(Stdout.out)
+      return
+    }
+
+    expect printed == expected
+  })
+}
+
+test "a comment or a line can be longer than any read" {
+  long = "0".repeat(3000)
+  file = "\u{feff}#{long}\n\nsensor A{long}\nrange 0 1\ncurve 0 {long}1\n#{long}\n"
+    + "sensor B\nrange 0 1\ncurve 0 1\nsensor C\nrange 0 1\ncurve 0 1"
+  expect run(file, each(1, 2000)) == plain_run(file)
+}
+
+fn any_line() -> List<u8> {
+  if Sim.below(30) == 0 { return concat(["sensor ", [u8(0xb5)]]) }
+  if Sim.below(3) > 0 { return copy "sensor A\nrange 0 1\ncurve 0 1".bytes }
+  copy sim.one_of([
+    "",
+    "# sensor A",
+    " sensor\tB",
+    "sensors",
+    "sensor",
+    "\u{feff}",
+    "range 0 1",
+  ]).bytes
+}
+
+test "the first mistake is found, with its line, wherever the file is cut" (lines: u8, size: u8) {
+  file = List.filled_by(lines % 12, _ => any_line()).join("\n".bytes)
+  trace(file.utf8_lossy())
+  expect run(file, Int(size) % 64 + 1) == plain_run(file)
+}
+
+test "a line that isn't UTF-8 outranks what the sensor before it lacks" {
+  file = concat([lab, "sensor A\nsensor ", [u8(0xb5)], "\n", lab])
+  expect run(file, 1) == "line 26: this isn't UTF-8 text"
+}
+
+// Overwrites the file at that offset, between the passes.
+fn run_with_change(at: Size, written: Str) -> Text {
+  io.save("lab", lab)
+  input = Input.open("lab", 1)
+  batches = validate(input, 1)
+  file = io.open_to_write("lab")
+  if written.is_empty() { file.resize(at) } else { file.write_at(at, written) }
+  _ = print_report(input, batches) catch e { return "{e.reason.name}" }
+  Stdout.out.utf8_lossy()
+}
+
+test "a file that changes between the passes gets no summary" {
+  expect run_with_change(lab.size - 2, each("3", "x", "")) == "changed"
+  expect not Stdout.out.contains("sensors:")
+}
+
+test "what's added to a file between the passes is left out" {
+  expect run_with_change(lab.size, "sensor") == plain_run(lab)
+}
