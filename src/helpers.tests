@@ -1,5 +1,7 @@
 // Shorthand that the tests of several modules share.
 import big { Integer, Nat }
+import sim
+import ./batch { Batch }
 import ./exact { Number }
 import ./polynomial { Polynomial }
 import ./range { Range }
@@ -49,4 +51,26 @@ pub fn with_roots(hundredths: [Int]) -> Polynomial {
   }
 
   Polynomial { terms, places: 2 * hundredths.size }
+}
+
+pub fn batch_of(text: [u8]) -> Batch {
+  var batch = Batch()
+  batch.load(text.size, (edit room) => room.copy_from(text))
+  batch
+}
+
+fn any_digits(count: Int) -> Text {
+  List.filled_by(count, _ => "{sim.one_of([0, 9, Sim.below(10), Sim.below(10)])}").join("")
+}
+
+// Returns a number in any of the ways that one can be written.
+pub fn any_number() -> Text {
+  zeros = "0".repeat(sim.one_of([0, 0, Sim.below(8), Sim.below(40)]))
+  padding = "0".repeat(sim.one_of([0, 0, 0, Sim.below(20)]))
+  var mantissa = "{zeros}{any_digits(1 + Sim.below(20))}{padding}"
+  if Sim.below(4) > 0 { mantissa.insert(Sim.below(mantissa.size + 1), ".") }
+
+  signs = ["", "-", "+"]
+  exponent = "{sim.one_of(["e", "E"])}{sim.one_of(signs)}{any_digits(1 + Sim.below(3))}"
+  "{sim.one_of(signs)}{mantissa}{sim.one_of(["", exponent])}"
 }
