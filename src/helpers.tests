@@ -5,6 +5,7 @@ import ./batch { Batch }
 import ./exact { Number }
 import ./polynomial { Polynomial }
 import ./range { Range }
+import ./short { Short, ShortRange }
 
 pub fn number(text: Str) -> Number { Number.parse(text) else panic("not a number: {text}") }
 
@@ -73,4 +74,38 @@ pub fn any_number() -> Text {
   signs = ["", "-", "+"]
   exponent = "{sim.one_of(["e", "E"])}{sim.one_of(signs)}{any_digits(1 + Sim.below(3))}"
   "{sim.one_of(signs)}{mantissa}{sim.one_of(["", exponent])}"
+}
+
+pub fn exact_number(short: Short) -> Number {
+  Number.scientific(Integer.from_int(short.digits), short.exponent)
+}
+
+pub fn exact_curve(shorts: [Short]) -> Polynomial {
+  Polynomial.of(shorts.map(short => exact_number(short)))
+}
+
+pub fn exact_range(range: ShortRange) -> Range {
+  between("{range.low}e{range.exponent}", "{range.high}e{range.exponent}")
+}
+
+// Returns a number with a sign and up to that many digits.
+pub fn any_int(digits: Int) -> Int {
+  limit = 10.pow(1 + Sim.below(digits))
+  sim.one_of([0, limit - 1, Sim.below(limit), Sim.below(limit), Sim.below(limit)])
+    * sim.one_of([1, -1])
+}
+
+pub fn any_range(digits: Int) -> ShortRange {
+  (a, b) = (any_int(digits), any_int(digits))
+  low = min(a, b) - Int(a == b and a > 0)
+  ShortRange { low, high: max(max(a, b), low + 1), exponent: Sim.below(9) - 6 }
+}
+
+// Returns coefficients whose terms have similar sizes in the range, so that each of them matters.
+pub fn any_curve(range: ShortRange, degree: Int) -> List<Short> {
+  List.filled_by(degree + 1, power => {
+    digits = any_int(18)
+    size = "{digits.abs()}".size + power * ("{range.reach()}".size + range.exponent)
+    Short { digits, exponent: Sim.below(3) - size }
+  })
 }

@@ -125,3 +125,20 @@ pub fn Short.digits_at(self, exponent: Int) -> Int? {
   if added >= 18 or @digits.abs() >= tens[18 - added] { return none }
   @digits * tens[added]
 }
+
+// A range from low * 10^exponent to high * 10^exponent.
+pub data ShortRange { low: Int, high: Int, exponent: Exponent }
+  where -digits_limit < low < high < digits_limit
+
+// Returns none if the ends are in the wrong order, or have too many digits between them.
+pub fn ShortRange.of(low: Short, high: Short) -> ShortRange? {
+  exponent = min(low.exponent, high.exponent)
+  ends = (try low.digits_at(exponent), try high.digits_at(exponent))
+  if ends.0 < ends.1 { ShortRange { low: ends.0, high: ends.1, exponent } } else { none }
+}
+
+// The larger of the ends' magnitudes.
+pub fn ShortRange.reach(self) -> Int { max(-@low, @high) }
+
+pub const max_terms = 16
+pub type Degree = Int where 0 <= it < max_terms
