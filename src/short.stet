@@ -16,6 +16,13 @@ pub fn Short.of(digits: Int, exponent: Int) -> Short? {
   Short { digits, exponent: try Exponent.of(exponent) }
 }
 
+// Passes over spaces, tabs and the like, but not a line feed, in a line with no control characters.
+pub inline fn skip_blanks(bytes: [u8], start: Size) -> Size {
+  var at = start
+  while bytes[at] <= ' ' and bytes[at] != '\n' { at += 1 }
+  at
+}
+
 // Loading 32 bytes from position n keeps the last n lanes of a vector.
 const last_lanes = List.filled(32, u8(0)) + List.filled(32, u8(0xff))
 
