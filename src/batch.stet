@@ -22,4 +22,9 @@ pub fn Batch.end(self) -> Size { margin + @size }
 
 pub fn Batch.text(self) -> [u8] { @bytes[margin..@end()] }
 
+// Returns where the text starts, after any byte-order mark.
+pub fn Batch.first_line(self) -> Size {
+  margin + if @text().starts_with("\u{feff}") { 3 } else { 0 }
+}
+
 pub fn Batch.checksum(self) -> u32 { crc.crc32c(0, @text()) }

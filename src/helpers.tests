@@ -106,6 +106,6 @@ pub fn any_curve(range: ShortRange, degree: Int) -> List<Short> {
   List.filled_by(degree + 1, power => {
     digits = any_int(18)
     size = "{digits.abs()}".size + power * ("{range.reach()}".size + range.exponent)
-    Short { digits, exponent: Sim.below(3) - size }
+    Short { digits, exponent: max(Sim.below(3) - size, -short.max_exponent) }
   })
 }

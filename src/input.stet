@@ -9,6 +9,8 @@ pub type Input =
 // The bytes from `start` up to `end`.
 pub data Span { start: Size, end: Size } where start <= end
 
+pub fn Span.size(self) -> Size { @end - @start }
+
 // A pipe can only be read once, so it's kept in memory. So is a file of up to `small` bytes, since
 // some special files give a small size that isn't true. With no path, this reads standard input.
 pub fn Input.open(path: Path?, small: Size) -> Input {

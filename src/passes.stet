@@ -27,7 +27,7 @@ pub type Validated { span: Span, checksum: u32 }
 
 fn hire_for(input: Input, span: Span) -> Worker {
   var worker = Workers.hire()
-  worker.batch.load(span.end - span.start, (edit text) => input.read(span.start, edit text))
+  worker.batch.load(span.size(), (edit text) => input.read(span.start, edit text))
   worker
 }
 
@@ -79,7 +79,7 @@ pub fn print_report(input: Input, batches: [Validated]) -> Tally {
       worker
     },
     (edit tally, take worker) => {
-      io.write_stdout(worker.checker.output)
+      io.write_stdout(worker.checker.output.written())
       tally.add(worker.checker.tally)
       Workers.release(worker)
     },
