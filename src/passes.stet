@@ -7,15 +7,16 @@ import ./checker { Checker }
 import ./input { Input, Span }
 import ./report { Tally }
 import ./sensors { Invalid }
+import ./syntax { Validator }
 
 // All the buffers that one batch needs.
-pub type Worker { batch: Batch, checker: Checker }
+pub type Worker { batch: Batch, validator: Validator, checker: Checker }
 
 // The workers that aren't in use. There are only ever as many as the batches under way at once.
 pub type Pool { pub depth_limit: Size, pub idle: List<Worker> = [] }
 
 pub fn Pool.hire(edit self) -> Worker {
-  @idle.pop() else Worker { batch: Batch(), checker: Checker(@depth_limit) }
+  @idle.pop() else Worker { batch: Batch(), validator: Validator(), checker: Checker(@depth_limit) }
 }
 
 pub fn Pool.release(edit self, take worker: Worker) { @idle.push(worker) }
@@ -53,11 +54,11 @@ pub fn validate(input: Input, batch_size: Size) -> List<Validated> {
 }
 
 fn validate_batch(input: Input, span: Span) -> Validated {
-  worker = hire_for(input, span)
-  _ = sensors.parse(worker.batch.text()) catch invalid {
-    fail Invalid {
-      ..invalid,
-      line: invalid.line.map(line => input.lines_before(span.start) + line),
+  var worker = hire_for(input, span)
+  if not worker.validator.is_surely_valid(worker.batch) {
+    _ = sensors.parse(worker.batch.text()) catch invalid {
+      earlier = input.lines_before(span.start)
+      fail Invalid { ..invalid, line: invalid.line.map(line => earlier + line) }
     }
   }
 

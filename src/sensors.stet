@@ -63,6 +63,12 @@ pub fn starts_sensor(line: [u8]) -> Bool {
   line.words().first() == "sensor".bytes and line.utf8() is not none
 }
 
+// Whether `parse` would accept this as the rest of a sensor line.
+pub fn is_name(rest: [u8]) -> Bool {
+  _ = parse_name(rest.trim().utf8() else return false, 0) catch _ { return false }
+  true
+}
+
 // The report prints a name as it is, so one that could redraw the terminal is refused.
 fn parse_name(name: Str, line: Size) -> Text {
   if name.is_empty() { fail Invalid { line, problem: "the sensor needs a name" } }
