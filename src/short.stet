@@ -147,5 +147,8 @@ pub fn ShortRange.of(low: Short, high: Short) -> ShortRange? {
 // The larger of the ends' magnitudes.
 pub fn ShortRange.reach(self) -> Int { max(-@low, @high) }
 
+// Returns the reading in the range that's nearest to this one, which is in the same units.
+pub fn ShortRange.nearest(self, reading: Int) -> Int { reading.clamp(@low, @high) }
+
 pub const max_terms = 16
 pub type Degree = Int where 0 <= it < max_terms

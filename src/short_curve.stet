@@ -106,3 +106,19 @@ inline fn mirror<n>(edit terms: [Wide<n>]) {
 pub inline fn constant_in_bernstein<n>(constant: Wide<n>, degree: Degree) -> Wide<n> {
   constant.times(factorials[degree])
 }
+
+// Returns the curve's value at a reading that these units allow for.
+pub inline fn Units.value<n>(self, curve: [Short], reading: Int) -> Wide<n> {
+  // At a negative reading, it's the mirror image's value at a positive one.
+  var value = wide.zero<n>()
+  for power, coefficient in reverse curve {
+    mirrored = Short {
+      ..coefficient,
+      digits: coefficient.digits * (1 - 2 * (power & Int(reading < 0))),
+    }
+
+    value = value.times_plus(u64(reading.abs()), @term<n>(mirrored, power))
+  }
+
+  value
+}
