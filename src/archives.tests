@@ -64,6 +64,55 @@ pub fn any_sensor() -> Made {
   }
 }
 
+// Returns the digits of a polynomial that touches zero at a reading or two, and is positive
+// elsewhere.
+fn valley(range: ShortRange) -> List<Int> {
+  var terms: List<Int> = [1]
+  for _ in 0..1 + Sim.below(2) {
+    root = range.low + Sim.below(range.high - range.low + 1)
+    for _ in 0..2 {
+      terms = List.filled_by(
+        terms.size + 1,
+        i => (terms.get(i - 1) else 0) - root * (terms.get(i) else 0),
+      )
+    }
+  }
+
+  terms
+}
+
+// Its slope or its drift touches the limit, or misses or crosses it by a hair.
+pub fn close_sensor() -> Made {
+  range = any_range(2)
+  scale = Sim.below(9)
+  var margin = valley(range).map(term => term * 10.pow(scale))
+  margin[0] += Sim.below(3) - 1
+  while Sim.below(3) == 0 { margin.push(0) }
+
+  var curve: List<Int> = [any_int(5), 10.pow(17)], previous = copy curve
+  tolerance = Sim.below(10.pow(17))
+  if Sim.below(2) == 0 {
+    curve = [curve[0]] + List.filled_by(margin.size, i => margin[i] * (60 / (i + 1)))
+    previous = copy curve
+  } else {
+    side = sim.one_of([-1, 1])
+    previous.grow_to(margin.size, 0)
+    previous[0] += side * tolerance
+    for i, term in margin { previous[i] -= side * term }
+  }
+
+  Made {
+    range,
+    curve: in_units(curve, range),
+    previous: in_units(previous, range),
+    tolerance: Short { digits: tolerance, exponent: -9 },
+  }
+}
+
+fn in_units(terms: [Int], range: ShortRange) -> List<Short> {
+  List.filled_by(terms.size, i => Short { digits: terms[i], exponent: -9 - i * range.exponent })
+}
+
 // Its numbers may be of any length.
 pub fn odd_sensor() -> Text {
   tolerance = any_number().trim_prefix("-")

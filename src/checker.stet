@@ -3,24 +3,30 @@
 // A sensor whose numbers are short is checked in machine words. Whenever those can't give the same
 // answer as report.examine, the sensor is handed to that.
 import hint
-import masks
 import ./batch { Batch }
+import ./evidence { Dip, Excess, TooLong }
 import ./output { Output }
-import ./ranges { KnownRange, Ranges }
-import ./report { Status, Tally }
+import ./ranges { Ranges }
+import ./report { Findings, Status, Tally }
 import ./scan { ShortSensor }
 import ./search { Prover }
 import ./sensors
+import ./short_checks { Curves }
+import ./short_report
+import ./short_search { ShortProver }
 
 pub type Checker {
   ranges: Ranges = Ranges(),
+  short_prover: ShortProver,
   prover: Prover,
   pub readonly output: Output = Output(),
   pub readonly tally: Tally = Tally {},
   pub readonly handed_over: Size = 0,  // How many sensors have gone to report.examine.
 }
 
-pub fn Checker.new(depth_limit: Size) -> Checker { Checker { prover: Prover(depth_limit) } }
+pub fn Checker.new(depth_limit: Size) -> Checker {
+  Checker { short_prover: ShortProver(depth_limit), prover: Prover(depth_limit) }
+}
 
 // Replaces the output and the tally with this batch's. It has to have been validated.
 pub simd fn Checker.check(edit self, batch: Batch) {
@@ -32,53 +38,42 @@ pub simd fn Checker.check(edit self, batch: Batch) {
   var sensor = ShortSensor {}, at = scan.next_keyword(bytes, batch.first_line(), end)
   while at < end {
     next = sensor.read(edit @ranges, bytes, at, end)
-    @tally.count(@check_short(sensor, bytes) else @check_any(bytes[at..next]))
+    @tally.count(@check_short(sensor, bytes) catch _ { @check_any(bytes[at..next]) })
     at = next
   }
 }
 
-// Writes nothing if it returns none.
-inline fn Checker.check_short(edit self, sensor: ShortSensor, bytes: [u8]) -> Status? {
+// Writes nothing if it fails.
+inline fn Checker.check_short(edit self, sensor: ShortSensor, bytes: [u8]) -> Status {
   edit known = @ranges.at(sensor.range)
-  if not sensor.fits or known.range is none { return none }
+  range = known.range else fail TooLong {}
+  if not sensor.fits { fail TooLong {} }
 
   curve = sensor.curve
   previous = sensor.previous
-  rises = known.weights(curve.degree).surely_rises(curve.estimates)
-  is_near = not sensor.has_baseline
-    or known.weights(max(curve.degree, previous.degree))
-      .surely_near(curve.estimates, previous.estimates, sensor.tolerance)
-  if not (rises and is_near) { return none }
+  var findings = Findings<Dip, Excess> { rising: :proved(1), drift: none }
+  if not known.weights(curve.degree).surely_rises(curve.estimates) {
+    findings.rising = short_checks.rising(edit @short_prover, curve.coefficients(), range)
+  }
 
-  @output.add_start_of(bytes[sensor.name.start..], sensor.name.size())
-  @output.add(": passed\n  rising: proved from ")
-  known.write(edit @output)
   if sensor.has_baseline {
-    @output.add(", in 1 piece\n  within ")
-    write_tolerance(edit @output, sensor, bytes)
-    @output.add(" of the previous curve: proved from ")
-    known.write(edit @output)
-    @output.add(", in 2 pieces\n")
-  } else {
-    @output.add(", in 1 piece\n  drift: not checked, since there's no previous curve\n")
+    degree = max(curve.degree, previous.degree)
+    findings.drift = if known.weights(degree)
+        .surely_near(curve.estimates, previous.estimates, sensor.tolerance) {
+      :proved(2)
+    } else {
+      curves = Curves {
+        curve: curve.coefficients(),
+        previous: previous.coefficients(),
+        tolerance: sensor.tolerance,
+      }
+
+      short_checks.drift(edit @short_prover, curves, range)
+    }
   }
 
-  :passed
-}
-
-// A tolerance is usually written just as the report would write it.
-inline fn write_tolerance(edit output: Output, sensor: ShortSensor, bytes: [u8]) {
-  word = bytes[sensor.tolerance_word.start..]
-  size = sensor.tolerance_word.size()
-  start = word[..32]
-  plain_size = masks.bitmask_x32(k => start[k] -% '.' > '9' - '.').trailing_zeros()
-  starts_well = (start[0] > '0') | ((start[0] == '0') & (start[1] == '.'))
-  ends_well = (word[size - 1] > '0') | ((word[size - 1] == '0') & (sensor.tolerance.exponent == 0))
-  if (plain_size == size) & (size <= 18) & starts_well & ends_well {
-    output.add_start_of(word, size)
-  } else {
-    output.add_short(sensor.tolerance)
-  }
+  short_report.describe(edit @output, sensor, known, findings, bytes)
+  findings.status()
 }
 
 fn Checker.check_any(edit self, lines: [u8]) -> Status {

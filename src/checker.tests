@@ -1,6 +1,8 @@
-import ./archives { any_sensor, file_of, odd_sensor }
+import ./archives { any_sensor, close_sensor, file_of, odd_sensor }
 import ./helpers { batch_of }
 import ./plain
+
+const lab: [u8] = embed "../examples/lab.txt"
 
 // Returns how many sensors the general code had to check.
 fn expect_plain_report(file: Str, depth_limit: Size) -> ignorable Size {
@@ -26,7 +28,21 @@ test "a tolerance is written in its shortest form" {
   expect_plain_report("sensor A\nrange 0 1\ncurve 0 1\nprevious 0 1\ntolerance {word}", 0)
 }
 
-test "an ordinary sensor isn't handed to the general code" {
-  lines = "curve 0.021 250.13 -1.246 3.1E-02\nprevious 0 250 -1.2 0.04\ntolerance 0.25"
-  expect expect_plain_report("sensor A\nrange 0 2\n{lines}", 64) == 0
+test "sensors that are close to a limit get the plain code's report" (depth_limit: u8) {
+  expect_plain_report(file_of(List.filled_by(4, _ => close_sensor().text())), depth_limit % 70)
+}
+
+test "of the example's sensors, only the undecided one is handed to the general code" {
+  expect expect_plain_report(lab.utf8_lossy(), 64) == 1
+}
+
+test "a sensor is handed over if any step would be too long" {
+  lines = each(
+    "range 0 1\ncurve 1e-200 -1",
+    "range 0 1\ncurve 0 1\nprevious 1e-200 2\ntolerance 1",
+    "range 0 1\ncurve 0 -1e-40 0 1",
+    "range 0 999999999999999999\ncurve 0 -1 0.5",
+    "range 0 3e-350\ncurve 0 -1 5e350",
+  )
+  expect expect_plain_report("sensor A\n{lines}", 200) == 1
 }

@@ -1,6 +1,7 @@
 // A reusable buffer for a batch's report.
 import hint
 import ./short { Short }
+import ./wide { Wide, max_limbs }
 
 // Copying this many bytes takes one instruction, where an exact count takes a call.
 pub const stride = 32
@@ -81,6 +82,27 @@ pub fn Output.add_short(edit self, number: Short) {
   digits.store_le64(8, eight_digits(magnitude / 100_000_000 % 100_000_000))
   digits.store_le64(16, eight_digits(magnitude % 100_000_000))
   @add_decimal(number.digits < 0, digits, number.exponent)
+}
+
+// Writes number * 10^exponent.
+pub fn Output.add_wide(edit self, number: Wide<max_limbs>, exponent: Int) {
+  var rest = number.abs().limbs, used = max_limbs
+  var digits = [u8(0); 20 * max_limbs], start = digits.size
+  loop {
+    while used > 0 and rest[used - 1] == 0 { used -= 1 }
+    if used == 0 { break }
+
+    var sixteen: u64 = 0
+    for i in reverse 0..used {
+      (rest[i], sixteen) = sixteen.div_wide(rest[i], 10_000_000_000_000_000)
+    }
+
+    start -= 16
+    digits.store_le64(start, eight_digits(sixteen / 100_000_000))
+    digits.store_le64(start + 8, eight_digits(sixteen % 100_000_000))
+  }
+
+  @add_decimal(number.is_negative(), digits[start..], exponent)
 }
 
 // Returns the number's eight characters, with the first in the lowest byte. Each step divides

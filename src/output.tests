@@ -1,10 +1,20 @@
-import ./helpers { any_int, exact_number }
+import ./exact { Number }
+import ./helpers { Long, any_int, exact_number }
+import ./limbs
 
 test "a short number is written as a long one is" (exponent: i8) {
   number = Short { digits: any_int(18), exponent: exponent / each(1, 8) }
   var output = Output()
   output.add_short(number)
   expect output.written() == "{exact_number(number)}".bytes
+}
+
+test "a wide number is written as a long one is" (long: Long, exponent: i8) {
+  digits = long.integer().shl(each(0, 255))
+  var number = wide.zero<max_limbs>(), output = Output()
+  limbs.store(edit number.limbs, digits)
+  output.add_wide(number, exponent)
+  expect output.written() == "{Number.scientific(digits, exponent)}".bytes
 }
 
 test "every group of four digits, in both places" {

@@ -12,7 +12,7 @@ pub table Status | label: Str  | exit_code: u8 {
   undecided      | "UNDECIDED" | 3
 }
 
-pub data Findings { rising: Verdict<Dip>, drift: Verdict<Excess>? }
+pub data Findings<D = Dip, E = Excess> { rising: Verdict<D>, drift: Verdict<E>? }
 
 pub fn examine(edit prover: Prover, sensor: Sensor) -> Findings {
   claim (result.drift is none) == (sensor.baseline is none)
