@@ -2,8 +2,8 @@
 import crc
 
 // There are at least this many line feeds on each side of the text. They read as blank lines, so a
-// scan can load whole vectors without testing for either end.
-pub const margin = 256
+// scan can take 2 KB at a time without testing for either end.
+pub const margin = 36 * 64
 
 // The text is bytes[margin..end()]. Any bytes after the second margin are left over.
 pub type Batch { pub readonly bytes: List<u8> = [], size: Size = 0 }

@@ -3,19 +3,24 @@
 // A sensor whose numbers are short is checked in machine words. Whenever those can't give the same
 // answer as report.examine, the sensor is handed to that.
 import hint
+import cpu/simd512
 import ./batch { Batch }
 import ./evidence { Dip, Excess, TooLong }
+import ./input { Span }
+import ./numbers { Numbers }
 import ./output { Output }
 import ./ranges { Ranges }
 import ./report { Findings, Status, Tally }
-import ./scan { ShortSensor }
+import ./scan { Parts }
 import ./search { Prover }
 import ./sensors
+import ./short { Short, max_terms }
 import ./short_checks { Curves }
 import ./short_report
 import ./short_search { ShortProver }
 
 pub type Checker {
+  numbers: Numbers = Numbers(),
   ranges: Ranges = Ranges(),
   short_prover: ShortProver,
   prover: Prover,
@@ -30,50 +35,81 @@ pub fn Checker.new(depth_limit: Size) -> Checker {
 
 // Replaces the output and the tally with this batch's. It has to have been validated.
 pub simd fn Checker.check(edit self, batch: Batch) {
+  simd512.enable()
   @output.truncate(0)
   @tally = Tally {}
+  @numbers.read(batch)
 
   bytes = batch.bytes[..]
   end = batch.end()
-  var sensor = ShortSensor {}, at = scan.next_keyword(bytes, batch.first_line(), end)
+  var at = scan.next_keyword(bytes, batch.first_line(), end)
   while at < end {
-    next = sensor.read(edit @ranges, bytes, at, end)
-    @tally.count(@check_short(sensor, bytes) catch _ { @check_any(bytes[at..next]) })
+    (parts, next) = scan.parts_at(edit @ranges, @numbers, bytes, at, end)
+    @tally.count(@check_short(parts, bytes) catch _ { @check_any(bytes[at..next]) })
     at = next
   }
 }
 
 // Writes nothing if it fails.
-inline fn Checker.check_short(edit self, sensor: ShortSensor, bytes: [u8]) -> Status {
-  edit known = @ranges.at(sensor.range)
+inline fn Checker.check_short(edit self, parts: Parts, bytes: [u8]) -> Status {
+  edit known = @ranges.at(parts.range)
+  size = max(parts.curve.size(), parts.previous.size())
+  if known.range is none or size > max_terms { fail TooLong {} }
+
+  curve = @numbers.estimates(parts.curve.start)
+  degree = parts.curve.size() - 1
+  rises = known.weights(degree).surely_rises(curve)
+  is_near = parts.previous.size() == 0
+    or known.weights(size - 1).surely_near(
+      [(curve, degree), (@numbers.estimates(parts.previous.start), parts.previous.size() - 1)],
+      @numbers.estimates(parts.tolerance),
+    )
+
+  if not (rises & is_near) { return @check_doubtful(parts, bytes, rises, is_near) }
+  short_report.describe_plain_pass(edit @output, parts, known, @numbers, bytes)
+  :passed
+}
+
+// Runs whichever checks the screen didn't clear.
+simd fn Checker.check_doubtful(
+  edit self,
+  parts: Parts,
+  bytes: [u8],
+  rises: Bool,
+  is_near: Bool,
+) -> Status {
+  hint.no_inline()
+  known = @ranges.at(parts.range)
   range = known.range else fail TooLong {}
-  if not sensor.fits { fail TooLong {} }
+  terms = shorts(@numbers, parts.curve)
+  curve = terms[..parts.curve.size()]
 
-  curve = sensor.curve
-  previous = sensor.previous
   var findings = Findings<Dip, Excess> { rising: :proved(1), drift: none }
-  if not known.weights(curve.degree).surely_rises(curve.estimates) {
-    findings.rising = short_checks.rising(edit @short_prover, curve.coefficients(), range)
+  if not rises {
+    findings.rising = short_checks.rising(edit @short_prover, curve, range)
   }
 
-  if sensor.has_baseline {
-    degree = max(curve.degree, previous.degree)
-    findings.drift = if known.weights(degree)
-        .surely_near(curve.estimates, previous.estimates, sensor.tolerance) {
-      :proved(2)
-    } else {
-      curves = Curves {
-        curve: curve.coefficients(),
-        previous: previous.coefficients(),
-        tolerance: sensor.tolerance,
-      }
-
-      short_checks.drift(edit @short_prover, curves, range)
-    }
+  if not is_near {
+    previous_terms = shorts(@numbers, parts.previous)
+    previous = previous_terms[..parts.previous.size()]
+    tolerance = @numbers.short(parts.tolerance) else fail TooLong {}
+    findings.drift =
+      short_checks.drift(edit @short_prover, Curves { curve, previous, tolerance }, range)
+  } else if parts.previous.size() > 0 {
+    findings.drift = :proved(2)
   }
 
-  short_report.describe(edit @output, sensor, known, findings, bytes)
+  short_report.describe(edit @output, parts, known, @numbers, bytes, findings)
   findings.status()
+}
+
+inline fn shorts(numbers: Numbers, span: Span) -> [Short; max_terms] {
+  var found = [Short { digits: 0, exponent: 0 }; max_terms]
+  for i in 0..span.size() {
+    found[i] = numbers.short(span.start + i) else fail TooLong {}
+  }
+
+  found
 }
 
 fn Checker.check_any(edit self, lines: [u8]) -> Status {

@@ -1,31 +1,18 @@
-// Reads the sensors of a batch that's known to have no mistake, without allocating.
+// Finds the parts of each sensor in a batch that's known to have no mistake, without allocating.
 import masks
 import ./input { Span }
+import ./numbers { Numbers }
 import ./ranges { Ranges, Slot }
-import ./screen { Estimates }
-import ./short { Degree, Short, max_terms, skip_blanks }
+import ./short { skip_blanks }
 
-const zero = Short { digits: 0, exponent: 0 }
-
-// The coefficients are terms[..=degree].
-pub data Curve {
-  terms: [Short; max_terms] = [zero; max_terms],
-  degree: Degree = 0,
-  estimates: Estimates = Estimates(),
-}
-
-pub inline fn Curve.coefficients(self) -> [Short] { @terms[..@degree + 1] }
-
-// One of these is filled in again for each sensor. Its spans are in the batch.
-pub data ShortSensor {
-  name: Span = Span { start: 0, end: 0 },
+// The name is a span of the batch's bytes, and each curve is a span of its numbers.
+pub data Parts {
+  name: Span,
   range: Slot = 0,
-  curve: Curve = Curve {},
-  has_baseline: Bool = false,
-  previous: Curve = Curve {},
-  tolerance: Short = zero,
-  tolerance_word: Span = Span { start: 0, end: 0 },
-  fits: Bool = true,  // If it's false, a curve or the tolerance was too long to keep here.
+  curve: Span = Span { start: 0, end: 0 },
+  previous: Span = Span { start: 0, end: 0 },  // This is empty for a first calibration.
+  tolerance: Size = 0,                         // Which number it is.
+  tolerance_start: Size = 0,                   // Where it's written.
 }
 
 // Passes over blank lines and comments. Returns where a keyword starts, or else `end`.
@@ -45,62 +32,51 @@ pub inline fn line_end(bytes: [u8], at: Size) -> Size {
   at + if line_feeds != 0 { line_feeds.trailing_zeros() } else { bytes[at..].find_or_end('\n') }
 }
 
-// Reads the sensor that begins at `start`. Returns where the next one does, or else `end`.
-pub inline fn ShortSensor.read(
-  edit self,
+// Returns the first byte from `start` on whose bit is set. That's usually within 112 bytes, but
+// which half it's in would be hard to predict.
+pub inline fn next_stop(stops: [u8], start: Size) -> Size {
+  var at = start
+  loop {
+    bits = stops[at >> 3..][..15]
+    near = ((bits.load_le64(0) >> (at & 7)) | (1 << 56)).trailing_zeros()
+    far = (bits.load_le64(7) >> (at & 7)).trailing_zeros()
+    distance = near + (far & -Int(near == 56))
+    if distance < 112 { return at + distance }
+    at += 112
+  }
+}
+
+// Reads the sensor that begins at `start`. Also returns where the next one does, or else `end`.
+pub inline fn parts_at(
   edit ranges: Ranges,
+  numbers: Numbers,
   bytes: [u8],
   start: Size,
   end: Size,
-) -> Size {
+) -> (Parts, Size) {
   var at = line_end(bytes, start), name_end = at
   while bytes[name_end - 1] <= ' ' { name_end -= 1 }
-  @name = Span { start: skip_blanks(bytes, start + "sensor".size), end: name_end }
-  @has_baseline = false
-  @fits = true
+  var parts = Parts {
+    name: Span { start: skip_blanks(bytes, start + "sensor ".size), end: name_end },
+  }
 
   loop {
-    at = next_keyword(bytes, at, end)
-    first_letter = bytes[at]
+    keyword = next_keyword(bytes, at + 1, end)
+    first_letter = bytes[keyword]
     if first_letter == 'c' {
-      at = read_curve(edit @curve, edit @fits, bytes, at + "curve".size)
+      at = next_stop(numbers.line_feeds, keyword)
+      parts.curve = Span { start: numbers.count_before(keyword), end: numbers.count_before(at) }
     } else if first_letter == 'p' {
-      at = read_curve(edit @previous, edit @fits, bytes, at + "previous".size)
+      at = next_stop(numbers.line_feeds, keyword)
+      parts.previous = Span { start: numbers.count_before(keyword), end: numbers.count_before(at) }
     } else if first_letter == 'r' {
-      (@range, at) = ranges.find(bytes, at + "range".size)
+      (parts.range, at) = ranges.find(bytes, keyword + "range".size)
     } else if first_letter == 't' {
-      at = @read_tolerance(bytes, skip_blanks(bytes, at + "tolerance".size))
+      at = line_end(bytes, keyword)
+      parts.tolerance = numbers.count_before(keyword)
+      parts.tolerance_start = skip_blanks(bytes, keyword + "tolerance ".size)
     } else {
-      return at
+      return (parts, keyword)
     }
   }
-}
-
-inline fn read_curve(edit curve: Curve, edit fits: Bool, bytes: [u8], start: Size) -> Size {
-  curve.estimates = Estimates()
-  var at = skip_blanks(bytes, start)
-  for power in 0..max_terms {
-    (some(coefficient), end) = short.read(bytes, at) else break
-    curve.terms[power] = coefficient
-    curve.estimates.set(power, coefficient)
-
-    at = end + 1
-    if bytes[end] == ' ' and bytes[at] > ' ' { continue }
-    at = skip_blanks(bytes, end)
-    if bytes[at] == '\n' {
-      curve.degree = power
-      return at
-    }
-  }
-
-  fits = false
-  line_end(bytes, at)
-}
-
-inline fn ShortSensor.read_tolerance(edit self, bytes: [u8], start: Size) -> Size {
-  (number, end) = short.read(bytes, start)
-  if number is some(tolerance) { @tolerance = tolerance } else { @fits = false }
-  @tolerance_word = Span { start, end }
-  @has_baseline = true
-  end
 }

@@ -3,6 +3,7 @@
 //
 // Whatever those bits leave out is covered by a slack, which a coefficient has to exceed. So this
 // only clears what the exact coefficients would, and says nothing about any other curve.
+import arrays
 import big { Integer }
 import ./exact { ten_to }
 import ./short { Degree, Short, ShortRange, max_exponent, max_terms }
@@ -27,27 +28,35 @@ inline fn Leading.times(self, factor: u64, scale: Int) -> Leading {
   Leading { mantissa: @mantissa.mul_high(factor <<% zeros), scale: @scale + scale + 64 - zeros }
 }
 
-// A zero mustn't set the scale of the terms beside it.
+const leading_halves: [u32; 1024] =
+  arrays.filled_by(i => u32(powers_of_ten[min(i, 2 * max_exponent)].mantissa >> 32))
+
+// A zero mustn't set the scale of the terms beside it. An unknown number swamps them, and then
+// nothing is cleared.
 const scale_of_zero: i32 = -1_000_000
+const scale_of_unknown: i32 = 1_000_000
 
-// Each coefficient is mantissas[i] * 2^scales[i], to within 2 in a mantissa of under 2^30.
-pub type Estimates {
-  mantissas: [i32; max_terms] = [0; max_terms],
-  scales: [i32; max_terms] = [scale_of_zero; max_terms],
+// Returns a mantissa of under 2^30, and a scale. The number is mantissa * 2^scale, to within 2 in
+// the mantissa. `flip` is -1 if it's negative, and else 0. An exponent that's above any short one's
+// stands for an unknown number.
+//
+// This is written so that it can be vectorized. Its sums are all small.
+pub inline fn estimate(magnitude: u64, flip: i32, exponent: i32) -> (i32, i32) {
+  zeros = (magnitude | 1).leading_zeros()
+  power = leading_halves[Int(min(u32.wrap(exponent +% max_exponent), 1023))]
+  mantissa = i32.wrap((((magnitude <<% zeros) >> 32) * u64(power)) >> 34)
+  scale = floor_log2_of_ten_to(exponent) -% i32.wrap(zeros) +% 35
+  is_known = exponent <= max_exponent
+  (
+    if is_known { (mantissa ^ flip) -% flip } else { 0 },
+    if not is_known { scale_of_unknown } else if magnitude == 0 { scale_of_zero } else { scale },
+  )
 }
 
-pub fn Estimates.new() -> Estimates { Estimates {} }
+inline fn floor_log2_of_ten_to(exponent: i32) -> i32 { (exponent *% 217_706) >> 16 }
 
-pub inline fn Estimates.set(edit self, power: Degree, coefficient: Short) {
-  (@mantissas[power], @scales[power]) = estimate(coefficient)
-}
-
-inline fn estimate(number: Short) -> (i32, i32) {
-  leading = powers_of_ten[number.exponent + max_exponent].times(u64(number.digits.abs()), 34)
-  flip = number.digits >> 63
-  mantissa = i32((Int(leading.mantissa >> 34) ^ flip) - flip)
-  (mantissa, if number.digits == 0 { scale_of_zero } else { i32(leading.scale) })
-}
+// The estimates of a curve's coefficients, and then of any other numbers, up to max_terms in all.
+pub data Estimates { mantissas: [i32], scales: [i32] }
 
 // The Bernstein coefficients of each power of x, for one range and one degree. Those of x^i are
 // values[i] * 2^scales[i], to within 2 in a value of at most 2^27. A slope's coefficients are a
@@ -125,56 +134,70 @@ pub inline fn Weights.surely_rises(self, curve: Estimates) -> Bool {
 }
 
 inline fn Weights.rises<n>(self, curve: Estimates) -> Bool {
-  terms = @at_scale<n>(curve, @top_scale<n>(curve))
-  var least = Int.max_value()
-  for sum in product(terms, @slopes) { least = min(least, sum) }
-  least > @slack()
+  scales = @term_scales<n>(curve, @degree)
+  sums = product(at_scale(curve, scales, greatest(scales)), @slopes)
+  slack = @slack()
+  var doubts: u32 = 0
+  for j in 0..n { doubts |= u32(sums[j] <= slack) <<% j }
+  doubts == 0
 }
 
-// Whether every coefficient of the drift is surely within the tolerance. The weights are for the
-// higher of the curves' degrees.
+// Whether every coefficient of the drift is surely within the tolerance, whose estimate is the
+// first of those given. The weights are for the higher of the curves' degrees.
 pub inline fn Weights.surely_near(
   self,
-  curve: Estimates,
-  previous: Estimates,
-  tolerance: Short,
+  curves: [(Estimates, Degree); 2],
+  tolerance: Estimates,
 ) -> Bool {
-  if @degree < 8 {
-    @near<8>(curve, previous, tolerance)
-  } else {
-    @near<max_terms>(curve, previous, tolerance)
-  }
+  if @degree < 8 { @near<8>(curves, tolerance) } else { @near<max_terms>(curves, tolerance) }
 }
 
-inline fn Weights.near<n>(self, curve: Estimates, previous: Estimates, tolerance: Short) -> Bool {
-  (mantissa, scale) = estimate(tolerance)
-  top = max(max(@top_scale<n>(curve), @top_scale<n>(previous)), scale + @scales[0])
-  limit = Int(mantissa >> min(top - scale - @scales[0], 31)) * @values[0][0] - @slack()
+inline fn Weights.near<n>(self, curves: [(Estimates, Degree); 2], tolerance: Estimates) -> Bool {
+  [(curve, degree), (previous, previous_degree)] = curves
+  scales = @term_scales<n>(curve, degree)
+  previous_scales = @term_scales<n>(previous, previous_degree)
+  var both = [i32(0); n]
+  for i in 0..n { both[i] = max(scales[i], previous_scales[i]) }
 
-  var terms = @at_scale<n>(curve, top)
-  previous_terms = @at_scale<n>(previous, top)
+  scale = tolerance.scales[0] + @scales[0]
+  top = max(greatest(both), scale)
+  limit = Int(tolerance.mantissas[0] >> min(top - scale, 31)) * @values[0][0] - @slack()
+
+  var terms = at_scale(curve, scales, top)
+  previous_terms = at_scale(previous, previous_scales, top)
   for i in 0..n { terms[i] -%= previous_terms[i] }
 
   sums = product(terms, @values)
-  var beyond = 0
-  for j in 0..n { beyond |= (limit -% sums[j]) | (limit +% sums[j]) }
-  beyond >= 0
+  var doubts: u32 = 0
+  for j in 0..n { doubts |= u32(max(sums[j], 0 -% sums[j]) > limit) <<% j }
+  doubts == 0
 }
 
 // The arithmetic from here on can't overflow, and a guard would stop it from being vectorized.
-// Scales are under 2^21, and a sum has at most 16 products of under 2^58 each.
+// Scales are under 2^22, and a sum has at most 16 products of under 2^58 each.
 
-inline fn Weights.top_scale<n>(self, estimates: Estimates) -> i32 {
+inline fn Weights.term_scales<n>(self, estimates: Estimates, degree: Degree) -> [i32; n] {
+  given = estimates.scales[..n]
+  last = i32(degree)
+  var scales = [i32(0); n]
+  for i in 0..n {
+    scales[i] = if i32(i) > last { 2 * scale_of_zero } else { given[i] +% @scales[i] }
+  }
+
+  scales
+}
+
+inline fn greatest<n>(scales: [i32; n]) -> i32 {
   var top = i32.min_value()
-  for i in 0..n { top = max(top, estimates.scales[i] +% @scales[i]) }
+  for i in 0..n { top = max(top, scales[i]) }
   top
 }
 
-inline fn Weights.at_scale<n>(self, estimates: Estimates, top: i32) -> [i32; n] {
+inline fn at_scale<n>(estimates: Estimates, scales: [i32; n], top: i32) -> [i32; n] {
+  mantissas = estimates.mantissas[..n]
   var terms = [i32(0); n]
   for i in 0..n {
-    terms[i] =
-      estimates.mantissas[i] >> Int(min(u32.wrap(top -% estimates.scales[i] -% @scales[i]), 31))
+    terms[i] = mantissas[i] >> Int(min(u32.wrap(top -% scales[i]), 31))
   }
 
   terms

@@ -1,13 +1,16 @@
 import sim
 import ./bernstein
 import ./exact { Number }
-import ./helpers { any_curve, any_range, exact_curve, exact_number, exact_range }
+import ./helpers { any_curve, any_range, batch_of, exact_curve, exact_number, exact_range }
+import ./numbers { Numbers }
 import ./polynomial { Polynomial }
 
-fn estimates_of(coefficients: [Short]) -> Estimates {
-  var estimates = Estimates()
-  for power, coefficient in coefficients { estimates.set(power, coefficient) }
-  estimates
+// Reads the coefficients, and then large numbers that the screen has to ignore.
+fn read(coefficients: [Short]) -> Numbers {
+  words = coefficients.map(number => "{number.digits}e{number.exponent}")
+  var numbers = Numbers()
+  numbers.read(batch_of("{words.join(" ")}{" -9e99 1e999".repeat(8)}"))
+  numbers
 }
 
 fn is_clear(polynomial: Polynomial, range: ShortRange) -> Bool {
@@ -31,9 +34,14 @@ test "the tightest tolerance that's cleared is enough, and isn't far too large" 
   curve = any_curve(range, Sim.below(max_terms))
   previous = any_curve(range, Sim.below(max_terms))
   weights = Weights(range, max(curve.size, previous.size) - 1)
+  (now, before) = (read(curve), read(previous))
+  curves = [
+    (now.estimates(0), Degree(curve.size - 1)),
+    (before.estimates(0), Degree(previous.size - 1)),
+  ]
   digits = least_accepted(-1, tried => {
     tolerance = Short { digits: tried, exponent: -12 }
-    weights.surely_near(estimates_of(curve), estimates_of(previous), tolerance)
+    weights.surely_near(curves, read([tolerance]).estimates(0))
   })
 
   drifts = [
@@ -53,7 +61,7 @@ test "the least linear term that's cleared makes the slope positive" (_round: u8
   exponent = -10 - range.exponent
   digits = least_accepted(-(10.pow(17)), tried => {
     curve[1] = Short { digits: tried, exponent }
-    weights.surely_rises(estimates_of(curve))
+    weights.surely_rises(read(curve).estimates(0))
   })
 
   curve[1] = Short { digits, exponent }
@@ -62,8 +70,22 @@ test "the least linear term that's cleared makes the slope positive" (_round: u8
 
 test "a flat curve is never cleared" {
   range = ShortRange { low: -1, high: 2, exponent: 0 }
-  curve = estimates_of([Short { digits: each(-5, 0, 5), exponent: 0 }])
-  expect not Weights(range, each(0, 1, 9)).surely_rises(curve)
+  degree = each(0, 1, 9)
+  var curve = List.filled(degree + 1, Short { digits: 0, exponent: 0 })
+  curve[0] = Short { digits: each(-5, 0, 5), exponent: 0 }
+  expect not Weights(range, degree).surely_rises(read(curve).estimates(0))
+}
+
+test "a curve with a number that isn't short is never cleared" {
+  weights = Weights(ShortRange { low: 0, high: 1, exponent: 0 }, 2)
+  var numbers = Numbers()
+  numbers.read(batch_of("0 1 {each("1e-999", "0.1234567890123456789")} 0 1 0 9"))
+  (unknown, known, tolerance) = (numbers.estimates(0), numbers.estimates(3), numbers.estimates(6))
+  expect weights.surely_rises(known) and not weights.surely_rises(unknown)
+  expect weights.surely_near([(known, 2), (known, 2)], tolerance)
+  expect not weights.surely_near([(known, 2), (unknown, 2)], tolerance)
+  expect not weights.surely_near([(unknown, 2), (known, 2)], tolerance)
+  expect not weights.surely_near([(known, 2), (known, 2)], numbers.estimates(2))
 }
 
 test "each power of ten is rounded down, by less than its last bit" {
@@ -74,5 +96,6 @@ test "each power of ten is rounded down, by less than its last bit" {
     bottom = if power.scale < 0 { ten_to(ten.places) } else { scale }
     expect top.div_rounded(bottom, :floor) == Integer.from_i128(power.mantissa)
     expect power.mantissa >> 63 == 1
+    expect floor_log2_of_ten_to(i32(i - max_exponent)) == power.scale + 63
   }
 }

@@ -14,7 +14,7 @@ fn exactly(word: Str) -> Text? {
 
 test exactly {
   "0"                                        => "0e0"
-  "-12.50"                                   => "-1250e-2"
+  "-12.50"                                   => "-125e-1"
   "+.5E+3"                                   => "5e2"
   "5.e-321"                                  => "5e-321"
   "999999999999999999"                       => "999999999999999999e0"

@@ -1,21 +1,23 @@
 // Writes what report.describe would for a sensor whose numbers are short, without allocating.
 import masks
 import ./evidence { Dip, Excess, Force }
+import ./numbers { Numbers }
 import ./output { Output, stride }
 import ./ranges { KnownRange }
 import ./report { Findings }
-import ./scan { ShortSensor }
+import ./scan { Parts }
 import ./short { Short }
 
 // The sensor was read from `bytes`, and none of its checks is undecided.
 pub inline fn describe(
   edit output: Output,
-  sensor: ShortSensor,
+  parts: Parts,
   range: KnownRange,
-  findings: Findings<Dip, Excess>,
+  numbers: Numbers,
   bytes: [u8],
+  findings: Findings<Dip, Excess>,
 ) {
-  output.add_start_of(bytes[sensor.name.start..], sensor.name.size())
+  output.add_start_of(bytes[parts.name.start..], parts.name.size())
   if findings.status() == :passed {
     output.add(": passed\n  rising: ")
   } else {
@@ -31,13 +33,35 @@ pub inline fn describe(
   drift =
     findings.drift else return output.add("  drift: not checked, since there's no previous curve\n")
   output.add("  within ")
-  write_tolerance(edit output, sensor, bytes)
+  write_tolerance(edit output, parts, numbers, bytes)
   output.add(" of the previous curve: ")
   match drift {
     :proved(pieces) => describe_proof(edit output, range, pieces)
     :violated(excess) => describe_excess(edit output, excess)
     :undecided(_) => panic("only the general code leaves a check undecided")
   }
+}
+
+// The same, for a sensor that needed no halving.
+pub inline fn describe_plain_pass(
+  edit output: Output,
+  parts: Parts,
+  range: KnownRange,
+  numbers: Numbers,
+  bytes: [u8],
+) {
+  output.add_start_of(bytes[parts.name.start..], parts.name.size())
+  output.add(": passed\n  rising: proved from ")
+  range.write(edit output)
+  if parts.previous.size() == 0 {
+    return output.add(", in 1 piece\n  drift: not checked, since there's no previous curve\n")
+  }
+
+  output.add(", in 1 piece\n  within ")
+  write_tolerance(edit output, parts, numbers, bytes)
+  output.add(" of the previous curve: proved from ")
+  range.write(edit output)
+  output.add(", in 2 pieces\n")
 }
 
 inline fn describe_proof(edit output: Output, range: KnownRange, pieces: Size) {
@@ -87,16 +111,18 @@ fn describe_sample(edit output: Output, reading: Short, force: Force) {
 }
 
 // A tolerance is usually written just as the report would write it.
-inline fn write_tolerance(edit output: Output, sensor: ShortSensor, bytes: [u8]) {
-  word = bytes[sensor.tolerance_word.start..]
-  size = sensor.tolerance_word.size()
-  start = word[..32]
-  plain_size = masks.bitmask_x32(k => start[k] -% '.' > '9' - '.').trailing_zeros()
-  starts_well = (start[0] > '0') | ((start[0] == '0') & (start[1] == '.'))
-  ends_well = (word[size - 1] > '0') | ((word[size - 1] == '0') & (sensor.tolerance.exponent == 0))
-  if (plain_size == size) & (size <= 18) & starts_well & ends_well {
+inline fn write_tolerance(edit output: Output, parts: Parts, numbers: Numbers, bytes: [u8]) {
+  word = bytes[parts.tolerance_start..][..stride + 1]
+  size = (~masks.bitmask_x32(k => word[k] -% '.' <= '9' - '.')).trailing_zeros()
+  points = masks.bitmask_x32(k => word[k] == '.')
+  last = bytes[parts.tolerance_start + size - 1]
+  starts_well = (word[0] > '0') | (points & 3 == 2)
+  ends_well = (last > '0') | ((last == '0') & (points.trailing_zeros() >= size))
+  if (word[size] <= ' ') & starts_well & ends_well {
     output.add_start_of(word, size)
   } else {
-    output.add_short(sensor.tolerance)
+    output.add_short(
+      numbers.short(parts.tolerance) else panic("the tolerance was short enough to check")
+    )
   }
 }

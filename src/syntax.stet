@@ -5,7 +5,7 @@
 import masks
 import ./batch { Batch, margin }
 import ./ranges { Ranges }
-import ./scan { line_end }
+import ./scan { line_end, next_stop }
 import ./sensors
 import ./short { skip_blanks }
 
@@ -105,19 +105,6 @@ simd fn Validator.find_stops(edit self, batch: Batch) {
 
     edit stops = @stops[8 * first..8 * (first + run_size)]
     for i in 0..run_size { stops.store_le64(8 * i, kinds.stops(i + 1)) }
-  }
-}
-
-// Most lines end within 112 bytes, but which half they end in would be hard to predict.
-inline fn next_stop(stops: [u8], start: Size) -> Size {
-  var at = start
-  loop {
-    bits = stops[at >> 3..][..15]
-    near = ((bits.load_le64(0) >> (at & 7)) | (1 << 56)).trailing_zeros()
-    far = (bits.load_le64(7) >> (at & 7)).trailing_zeros()
-    distance = near + (far & -Int(near == 56))
-    if distance < 112 { return at + distance }
-    at += 112
   }
 }
 
