@@ -1,12 +1,17 @@
 // A reusable buffer for a run of whole sensors from the calibration file.
 import crc
+import ./lines { Lines }
 
 // There are at least this many line feeds on each side of the text. They read as blank lines, so a
 // scan can take 2 KB at a time without testing for either end.
 pub const margin = 36 * 64
 
 // The text is bytes[margin..end()]. Any bytes after the second margin are left over.
-pub type Batch { pub readonly bytes: List<u8> = [], size: Size = 0 }
+pub type Batch {
+  pub readonly bytes: List<u8> = [],
+  size: Size = 0,
+  pub readonly lines: Lines = Lines(),
+}
 
 pub fn Batch.new() -> Batch { Batch {} }
 
@@ -16,6 +21,7 @@ pub fn Batch.load<E>(edit self, size: Size, fill: fn(edit [u8]) fails E) {
   @bytes.grow_to(size + 2 * margin, '\n')
   @bytes[margin + size..size + 2 * margin].fill('\n')
   fill(edit @bytes[margin..margin + size])
+  @lines.find(@bytes, @first_line(), @end())
 }
 
 pub fn Batch.end(self) -> Size { margin + @size }

@@ -6,12 +6,11 @@ import hint
 import cpu/simd512
 import ./batch { Batch }
 import ./evidence { Dip, Excess, TooLong }
-import ./input { Span }
 import ./numbers { Numbers }
 import ./output { Output }
 import ./ranges { Ranges }
 import ./report { Findings, Status, Tally }
-import ./scan { Parts }
+import ./scan { Part, Parts }
 import ./search { Prover }
 import ./sensors
 import ./short { Short, max_terms }
@@ -41,27 +40,31 @@ pub simd fn Checker.check(edit self, batch: Batch) {
   @numbers.read(batch)
 
   bytes = batch.bytes[..]
-  end = batch.end()
-  var at = scan.next_keyword(bytes, batch.first_line(), end)
-  while at < end {
-    (parts, next) = scan.parts_at(edit @ranges, @numbers, bytes, at, end)
-    @tally.count(@check_short(parts, bytes) catch _ { @check_any(bytes[at..next]) })
-    at = next
+  bounds = batch.lines.bounds()
+  var line =
+    bounds.find_where(start => bytes[start] == 's') else panic("a valid batch has a sensor")
+  while line < bounds.size - 1 {
+    (parts, next) = scan.parts_at(edit @ranges, @numbers, bytes, bounds, line)
+    @tally.count(@check_short(parts, bytes) catch _ {
+      @check_any(bytes[bounds[line]..bounds[next]])
+    })
+
+    line = next
   }
 }
 
 // Writes nothing if it fails.
 inline fn Checker.check_short(edit self, parts: Parts, bytes: [u8]) -> Status {
   edit known = @ranges.at(parts.range)
-  size = max(parts.curve.size(), parts.previous.size())
+  size = max(parts.curve.size, parts.previous.size)
   if known.range is none or size > max_terms { fail TooLong {} }
 
-  curve = @numbers.estimates(parts.curve.start)
-  degree = parts.curve.size() - 1
+  curve = @numbers.estimates(parts.curve.first)
+  degree = parts.curve.size - 1
   rises = known.weights(degree).surely_rises(curve)
-  is_near = parts.previous.size() == 0
+  is_near = parts.previous.size == 0
     or known.weights(size - 1).surely_near(
-      [(curve, degree), (@numbers.estimates(parts.previous.start), parts.previous.size() - 1)],
+      [(curve, degree), (@numbers.estimates(parts.previous.first), parts.previous.size - 1)],
       @numbers.estimates(parts.tolerance),
     )
 
@@ -82,7 +85,7 @@ simd fn Checker.check_doubtful(
   known = @ranges.at(parts.range)
   range = known.range else fail TooLong {}
   terms = shorts(@numbers, parts.curve)
-  curve = terms[..parts.curve.size()]
+  curve = terms[..parts.curve.size]
 
   var findings = Findings<Dip, Excess> { rising: :proved(1), drift: none }
   if not rises {
@@ -91,11 +94,11 @@ simd fn Checker.check_doubtful(
 
   if not is_near {
     previous_terms = shorts(@numbers, parts.previous)
-    previous = previous_terms[..parts.previous.size()]
+    previous = previous_terms[..parts.previous.size]
     tolerance = @numbers.short(parts.tolerance) else fail TooLong {}
     findings.drift =
       short_checks.drift(edit @short_prover, Curves { curve, previous, tolerance }, range)
-  } else if parts.previous.size() > 0 {
+  } else if parts.previous.size > 0 {
     findings.drift = :proved(2)
   }
 
@@ -103,19 +106,19 @@ simd fn Checker.check_doubtful(
   findings.status()
 }
 
-inline fn shorts(numbers: Numbers, span: Span) -> [Short; max_terms] {
+inline fn shorts(numbers: Numbers, part: Part) -> [Short; max_terms] {
   var found = [Short { digits: 0, exponent: 0 }; max_terms]
-  for i in 0..span.size() {
-    found[i] = numbers.short(span.start + i) else fail TooLong {}
+  for i in 0..part.size {
+    found[i] = numbers.short(part.first + i) else fail TooLong {}
   }
 
   found
 }
 
-fn Checker.check_any(edit self, lines: [u8]) -> Status {
+fn Checker.check_any(edit self, text: [u8]) -> Status {
   hint.no_inline()
   @handed_over += 1
-  [sensor] = sensors.parse(lines) catch e { panic("a validated sensor is wrong: {e}") }
+  [sensor] = sensors.parse(text) catch e { panic("a validated sensor is wrong: {e}") }
     else panic("these lines hold one sensor")
   findings = report.examine(edit @prover, sensor)
   @output.add(report.describe(sensor, findings, @prover.depth_limit))

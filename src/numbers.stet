@@ -9,6 +9,7 @@ import masks
 import cpu/simd
 import cpu/simd512
 import ./batch { Batch, margin }
+import ./lines { Block }
 import ./screen { Estimates, estimate }
 import ./short { Short, max_exponent, max_terms }
 
@@ -24,12 +25,7 @@ const lanes = 16
 const too_long: i32 = 10_000
 
 pub type Numbers {
-  // For each block, a bit for each byte that starts a number, and how many came before the block.
-  starts: List<u64> = [],
-  earlier: List<Size> = [],
-
-  // A bit for each byte of the batch.
-  pub readonly line_feeds: List<u8> = [],
+  starts: List<Block> = [],  // A bit for each byte that starts a number.
 
   // For each number. A curve's worth of left-over entries comes after the last.
   digits: List<Int> = [],
@@ -57,26 +53,25 @@ type Run {
 pub fn Numbers.new() -> Numbers { Numbers {} }
 
 // Returns how many numbers start before this byte of the batch.
-pub inline fn Numbers.count_before(self, at: Size) -> Size {
-  @earlier[at >> 6] + (@starts[at >> 6] & ~(u64.max_value() <<% (at & 63))).count_ones()
-}
+pub inline fn Numbers.count_before(self, at: Size) -> Int { lines.count_before(@starts, at) }
 
-pub inline fn Numbers.short(self, index: Size) -> Short? {
+pub inline fn Numbers.short(self, index: Int) -> Short? {
   Short.of(@digits[index], @exponents[index])
 }
 
 // The estimates of the numbers from this one on.
-pub inline fn Numbers.estimates(self, first: Size) -> Estimates {
-  Estimates { mantissas: @mantissas[first..][..max_terms], scales: @scales[first..][..max_terms] }
+pub inline fn Numbers.estimates(self, first: Int) -> Estimates {
+  Estimates {
+    mantissas: @mantissas[first..first + max_terms],
+    scales: @scales[first..first + max_terms],
+  }
 }
 
 pub simd fn Numbers.read(edit self, batch: Batch) {
   simd512.enable()
   simd.enable_gathers()
 
-  @starts.grow_to(batch.bytes.size / 64, 0)
-  @earlier.grow_to(@starts.size, 0)
-  @line_feeds.grow_to(8 * @starts.size, 0)
+  @starts.grow_to(batch.bytes.size / 64, Block { bits: 0, earlier: 0 })
 
   var count: Size = 0
   for start in margin..=batch.end() by run_bytes {
@@ -107,19 +102,15 @@ fn Numbers.grow_to(edit self, size: Size) {
 
 // `around` is the run with a block on each side. Returns how many words it has.
 inline fn Numbers.find_words(edit self, around: [u8], first_block: Size, earlier: Size) -> Int {
-  edit all_starts = @starts[first_block..][..run_blocks]
-  edit all_earlier = @earlier[first_block..][..run_blocks]
-  edit line_feeds = @line_feeds[8 * first_block..][..8 * run_blocks]
+  edit blocks = @starts[first_block..][..run_blocks]
   edit offsets = @run.offsets
 
   var found = 0
   for i in 0..run_blocks {
     block = around[64 * i + 63..][..65]  // It starts a byte early.
-    line_feeds.store_le64(8 * i, masks.bitmask_x64(k => block[k + 1] == '\n'))
     var starts =
       masks.bitmask_x64(k => block[k] <= ' ') & masks.bitmask_x64(k => is_in_mantissa(block[k + 1]))
-    all_starts[i] = starts
-    all_earlier[i] = earlier + found
+    blocks[i] = Block { bits: starts, earlier: earlier + found }
 
     // Writing eight at a time, whether they're there or not, is quicker than testing for each.
     var next = found

@@ -3,12 +3,10 @@ import ./batch { margin }
 import ./helpers { batch_of }
 
 fn described(edit ranges: Ranges, line: Str) -> Text? {
-  (slot, end) = ranges.find(batch_of("{line}\n{Sim.below(100)}").bytes, margin)
-  expect end == margin + line.size
+  slot = ranges.find(batch_of("{line}\n{Sim.below(100)}").bytes, margin)
   range = try ranges.at(slot).range
-  var output = Output()
-  ranges.at(slot).write(edit output)
-  "{output.written().utf8_lossy()}: {range.low} {range.high} {range.exponent}"
+  words = ranges.at(slot).words()
+  "{words[..words.size - stride].utf8_lossy()}: {range.low} {range.high} {range.exponent}"
 }
 
 fn alone(line: Str) -> Text? {
@@ -25,7 +23,7 @@ test "a range is read and written" (_round: u8) {
 test "a range is never taken for another that starts the same way" (_round: u8) {
   var ranges = Ranges()
   for _ in 0..150 {
-    line = " -{"0".repeat(sim.one_of([0, 10, 25, 26, 27, 28, 29, 40]))}1 {Sim.below(12)}"
+    line = " -{"0".repeat(sim.one_of([0, 10, 25, 26, 27, 28, 29, 40]))}1 {Sim.below(20)}"
     expect described(edit ranges, line) == alone(line)
   }
 }
@@ -33,7 +31,7 @@ test "a range is never taken for another that starts the same way" (_round: u8) 
 test "a slot that's used again has no old weights" {
   var ranges = Ranges()
   for high in 1..=100 {
-    (slot, _) = ranges.find(batch_of(" 0 {high}").bytes, margin)
+    slot = ranges.find(batch_of(" 0 {high}").bytes, margin)
     for degree in [2, 1, 2] {
       expect ranges.at(slot).weights(degree)
         == Weights(ShortRange { low: 0, high, exponent: 0 }, degree)

@@ -16,7 +16,7 @@ pub fn Short.of(digits: Int, exponent: Int) -> Short? {
 }
 
 // Passes over spaces, tabs and the like, but not a line feed, in a line with no control characters.
-pub inline fn skip_blanks(bytes: [u8], start: Size) -> Size {
+pub inline fn skip_blanks(bytes: [u8], start: Int) -> Int {
   var at = start
   while bytes[at] <= ' ' and bytes[at] != '\n' { at += 1 }
   at

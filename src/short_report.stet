@@ -17,7 +17,7 @@ pub inline fn describe(
   bytes: [u8],
   findings: Findings<Dip, Excess>,
 ) {
-  output.add_start_of(bytes[parts.name.start..], parts.name.size())
+  output.add_start_of(bytes[parts.name.first..], parts.name.size)
   if findings.status() == :passed {
     output.add(": passed\n  rising: ")
   } else {
@@ -50,23 +50,23 @@ pub inline fn describe_plain_pass(
   numbers: Numbers,
   bytes: [u8],
 ) {
-  output.add_start_of(bytes[parts.name.start..], parts.name.size())
+  output.add_start_of(bytes[parts.name.first..], parts.name.size)
   output.add(": passed\n  rising: proved from ")
-  range.write(edit output)
-  if parts.previous.size() == 0 {
+  output.add_start_of(range.words(), range.words().size - stride)
+  if parts.previous.size == 0 {
     return output.add(", in 1 piece\n  drift: not checked, since there's no previous curve\n")
   }
 
   output.add(", in 1 piece\n  within ")
   write_tolerance(edit output, parts, numbers, bytes)
   output.add(" of the previous curve: proved from ")
-  range.write(edit output)
+  output.add_start_of(range.words(), range.words().size - stride)
   output.add(", in 2 pieces\n")
 }
 
 inline fn describe_proof(edit output: Output, range: KnownRange, pieces: Size) {
   output.add("proved from ")
-  range.write(edit output)
+  output.add_start_of(range.words(), range.words().size - stride)
   if pieces < endings.size {
     output.add_start_of(endings[pieces].bytes, endings[pieces].size)
   } else {

@@ -1,11 +1,11 @@
 // Confirms quickly that a batch has no mistake. If there's any doubt, sensors.parse decides.
 //
 // Every word is first tested as if it were a number, 64 bytes at a time and with a bit for each
-// byte. A line of numbers then takes one search, for the next bit that's set.
+// byte. A line of numbers is then right if the only bits that are set in it are its keyword's.
 import masks
 import ./batch { Batch, margin }
+import ./lines { Block, count_before, line_end }
 import ./ranges { Ranges }
-import ./scan { line_end, next_stop }
 import ./sensors
 import ./short { skip_blanks }
 
@@ -13,32 +13,21 @@ import ./short { skip_blanks }
 const run_size = 32
 type Bits = [u64; run_size + 2]
 
-type Kinds {
-  digits: Bits,
-  spaces: Bits,
-  line_feeds: Bits,
-  points: Bits,
-  signs: Bits,
-  letters_e: Bits,
-}
+type Kinds { digits: Bits, spaces: Bits, points: Bits, signs: Bits, letters_e: Bits }
 
 pub type Validator {
   ranges: Ranges = Ranges(),
 
-  // A bit for each byte of the batch. It's set at each line feed, and somewhere in each word that
-  // isn't a number, or in the space before that word.
-  stops: List<u8> = [],
+  // A bit is set somewhere in each word that isn't a number, or in the space before that word. It's
+  // set at every letter of a keyword.
+  flaws: List<Block> = [],
 }
 
 pub fn Validator.new() -> Validator { Validator {} }
 
-// The space, tab, line feed, form feed and carriage return, each in the place of its low four bits.
-const spaces: [u8; 16] = [' ', 0, 0, 0, 0, 0, 0, 0, 0, '\t', '\n', 0, 12, '\r', 0, 0]
-
 inline fn Kinds.classify(edit self, i: Size, block: [u8]) {
   @digits[i] = masks.bitmask_x64(k => block[k] -% '0' < 10)
-  @spaces[i] = masks.bitmask_x64(k => block[k] == spaces[Int(block[k] & 15)])
-  @line_feeds[i] = masks.bitmask_x64(k => block[k] == '\n')
+  @spaces[i] = lines.spaces_in(block)
   @points[i] = masks.bitmask_x64(k => block[k] == '.')
   @signs[i] = masks.bitmask_x64(k => (block[k] -% '+') & ~u8(2) == 0)  // + and - are 2 apart.
   @letters_e[i] = masks.bitmask_x64(k => block[k] | 0x20 == 'e')
@@ -47,7 +36,7 @@ inline fn Kinds.classify(edit self, i: Size, block: [u8]) {
 // For each byte of block i, returns the bit of the one that's n bytes ahead of it.
 inline fn ahead(bits: Bits, i: Size, n: Size) -> u64 { (bits[i] >> n) | (bits[i + 1] <<% (64 - n)) }
 
-inline fn Kinds.stops(self, i: Size) -> u64 {
+inline fn Kinds.flaws(self, i: Size) -> u64 {
   (digit, space, point, sign, e) = (@digits[i], @spaces[i], @points[i], @signs[i], @letters_e[i])
   (next_digit, next_point, next_sign) =
     (ahead(@digits, i, 1), ahead(@points, i, 1), ahead(@signs, i, 1))
@@ -66,14 +55,7 @@ inline fn Kinds.stops(self, i: Size) -> u64 {
   // That carry can't cross a whole block, so so long a number is left in doubt.
   too_long = u64(digit == u64.max_value())
 
-  foreign
-    | misplaced_sign
-    | misplaced_e
-    | lone_point
-    | bad_exponent
-    | second_point
-    | too_long
-    | @line_feeds[i]
+  foreign | misplaced_sign | misplaced_e | lone_point | bad_exponent | second_point | too_long
 }
 
 // Whether the rest of the word, from n bytes ahead, is one to three digits.
@@ -83,141 +65,106 @@ inline fn Kinds.exponent_ahead(self, i: Size, n: Size) -> u64 {
   ahead(@digits, i, n) & (ahead(@spaces, i, n + 1) | second)
 }
 
-// Covers the text, and two blocks of the margin after it.
-simd fn Validator.find_stops(edit self, batch: Batch) {
-  blocks = batch.end() / 64 + 3
-  @stops.grow_to(8 * (blocks + run_size), 0)
+simd fn Validator.find_flaws(edit self, batch: Batch) {
+  @flaws.grow_to(batch.bytes.size / 64, Block { bits: 0, earlier: 0 })
 
   empty: Bits = [0; run_size + 2]
-  var kinds = Kinds {
-    digits: empty,
-    spaces: empty,
-    line_feeds: empty,
-    points: empty,
-    signs: empty,
-    letters_e: empty,
-  }
+  var kinds = Kinds { digits: empty, spaces: empty, points: empty, signs: empty, letters_e: empty }
 
-  for first in margin / 64..blocks by run_size {
-    count = min(run_size, blocks - first)
-    text = batch.bytes[64 * (first - 1)..64 * (first + count + 1)]
-    for i in 0..count + 2 { kinds.classify(i, text[64 * i..64 * i + 64]) }
+  var earlier: Size = 0
+  for start in margin..=batch.end() by 64 * run_size {
+    around = batch.bytes[start - 64..][..64 * (run_size + 2)]
+    for i in 0..run_size + 2 { kinds.classify(i, around[64 * i..64 * i + 64]) }
 
-    edit stops = @stops[8 * first..8 * (first + run_size)]
-    for i in 0..run_size { stops.store_le64(8 * i, kinds.stops(i + 1)) }
-  }
-}
+    var flaws = [u64(0); run_size], count = 0
+    for i in 0..run_size { flaws[i] = kinds.flaws(i + 1) }
 
-// Passes over blank lines and comments. Returns where something else starts, or else `end`.
-inline fn next_line(bytes: [u8], start: Size, end: Size) -> Size {
-  var at = start
-  while at < end {
-    byte = bytes[at]
-    if byte > '#' { return at }
-    if byte == ' ' or byte == '\n' or byte == '\r' or byte == '\t' {
-      at += 1
-    } else if byte == '#' {
-      at = line_end(bytes, at)
-    } else {
-      return at
+    edit blocks = @flaws[start / 64..][..run_size]
+    for i in 0..run_size {
+      blocks[i] = Block { bits: flaws[i], earlier: earlier + count }
+      count += flaws[i].count_ones()
     }
+
+    earlier += count
   }
-
-  end
 }
 
-inline fn has_keyword(bytes: [u8], at: Size, keyword: [u8]) -> Bool {
-  bytes[at..at + keyword.size] == keyword and bytes[at + keyword.size] is ' ' | '\t'
+inline fn has_keyword(line: [u8], keyword: [u8]) -> Bool {
+  line[..keyword.size] == keyword and line[keyword.size] is ' ' | '\t'
 }
 
-// Each of these takes where a line starts, and returns where it ends, or none if it's in doubt.
+inline fn is_sensor_line(bytes: [u8], start: Size) -> Bool {
+  line = bytes[start..start + 48]
+  if not has_keyword(line, "sensor") { return false }
 
-inline fn sensor_line_end(bytes: [u8], start: Size) -> Size? {
-  if not has_keyword(bytes, start, "sensor") { return none }
-
-  name = bytes[start + "sensor ".size..][..33]
+  name = line["sensor ".size..]
   size = masks.bitmask_x32(k => name[k] -% ' ' > '~' - ' ').trailing_zeros()
-  end = start + "sensor ".size + size
-  if size > 0 and name[0] != ' ' {
-    if name[size] == '\n' { return end }
-    if name[size] == '\r' and bytes[end + 1] == '\n' { return end + 1 }
-  }
-
-  long_end = line_end(bytes, start)
-  if sensors.is_name(bytes[start + "sensor".size..long_end]) { long_end } else { none }
+  is_plain =
+    size > 0 and name[0] != ' ' and (name[size] == '\n' or name[size..size + 2] == "\r\n".bytes)
+  is_plain or sensors.is_name(bytes[start + "sensor".size..line_end(bytes, start)])
 }
 
-inline fn numbers_end(bytes: [u8], stops: [u8], start: Size, keyword: [u8]) -> Size? {
-  if not has_keyword(bytes, start, keyword) { return none }
-
-  blank = start + keyword.size
-  end = next_stop(stops, blank)
-  if bytes[end] == '\n' and skip_blanks(bytes, blank + 1) < end { end } else { none }
+// Whether the line is that keyword and then at least one number.
+inline fn has_numbers(bytes: [u8], start: Size, keyword: [u8], flaws: Int) -> Bool {
+  line = bytes[start..start + 48]
+  has_keyword(line, keyword)
+    and flaws == keyword.size
+    and (line[keyword.size + 1] > ' ' or bytes[skip_blanks(bytes, start + keyword.size)] != '\n')
 }
 
-inline fn range_end(edit ranges: Ranges, bytes: [u8], stops: [u8], start: Size) -> Size? {
-  end = try numbers_end(bytes, stops, start, "range")
-  (slot, _) = ranges.find(bytes, start + "range".size)
-  if ranges.at(slot).range is none { none } else { end }
-}
-
-inline fn tolerance_end(bytes: [u8], stops: [u8], start: Size) -> Size? {
-  end = try numbers_end(bytes, stops, start, "tolerance")
-  first = skip_blanks(bytes, start + "tolerance ".size)
-  word = bytes[first..][..32]
+// Takes where the line's numbers are.
+inline fn is_tolerance(bytes: [u8], start: Int) -> Bool {
+  first = skip_blanks(bytes, start)
+  word = bytes[first..first + 32]
   size = masks.bitmask_x32(k => word[k] <= ' ').trailing_zeros()
-  if word[0] != '-' and skip_blanks(bytes, first + size) == end { end } else { none }
+  word[0] != '-' and bytes[skip_blanks(bytes, first + size)] == '\n'
 }
 
 // A sensor's lines have a bit each.
-const has_range = 1
-const has_curve = 2
-const has_previous = 4
-const has_tolerance = 8
+const sensor_line = 1
+const range_line = 2
+const curve_line = 4
+const previous_line = 8
+const tolerance_line = 16
 
-// Returns where the next sensor should start, or none if this one is in doubt.
-inline fn sensor_end(
-  edit ranges: Ranges,
-  bytes: [u8],
-  stops: [u8],
-  start: Size,
-  end: Size,
-) -> Size? {
-  var at = try sensor_line_end(bytes, start), seen = 0
-  loop {
-    at = next_line(bytes, at + 1, end)
-    first_letter = bytes[at]
-    var line = 0
-    if first_letter == 'c' {
-      (line, at) = (has_curve, try numbers_end(bytes, stops, at, "curve"))
-    } else if first_letter == 'p' {
-      (line, at) = (has_previous, try numbers_end(bytes, stops, at, "previous"))
-    } else if first_letter == 'r' {
-      (line, at) = (has_range, try range_end(edit ranges, bytes, stops, at))
-    } else if first_letter == 't' {
-      (line, at) = (has_tolerance, try tolerance_end(bytes, stops, at))
-    } else {
-      break
-    }
-
-    if seen & line != 0 { return none }
-    seen |= line
-  }
-
-  first_calibration = has_range | has_curve
-  if seen == first_calibration | has_previous | has_tolerance or seen == first_calibration {
-    at
-  } else {
-    none
-  }
+inline fn is_complete(seen: Int) -> Bool {
+  first_calibration = sensor_line | range_line | curve_line
+  seen == first_calibration | previous_line | tolerance_line or seen == first_calibration
 }
 
 pub simd fn Validator.is_surely_valid(edit self, batch: Batch) -> Bool {
-  @find_stops(batch)
-  end = batch.end()
-  var at = next_line(batch.bytes, batch.first_line(), end)
-  loop {
-    at = sensor_end(edit @ranges, batch.bytes, @stops, at, end) else return false
-    if at == end { return true }
+  @find_flaws(batch)
+  (bytes, bounds, blocks) = (batch.bytes[..], batch.lines.bounds(), @flaws[..])
+
+  var seen = 0, earlier = count_before(blocks, bounds[0])
+  for i in 0..bounds.size - 1 {
+    start = bounds[i]
+    later = count_before(blocks, bounds[i + 1])
+    flaws = later - earlier
+    earlier = later
+
+    first_letter = bytes[start]
+    var line = 0
+    if first_letter == 's' {
+      if not is_sensor_line(bytes, start) or not (seen == 0 or is_complete(seen)) { return false }
+      (line, seen) = (sensor_line, 0)
+    } else if first_letter == 'c' and has_numbers(bytes, start, "curve", flaws) {
+      line = curve_line
+    } else if first_letter == 'p' and has_numbers(bytes, start, "previous", flaws) {
+      line = previous_line
+    } else if first_letter == 'r' and has_numbers(bytes, start, "range", flaws) {
+      if @ranges.at(@ranges.find(bytes, start + "range".size)).range is none { return false }
+      line = range_line
+    } else if first_letter == 't' and has_numbers(bytes, start, "tolerance", flaws) {
+      if not is_tolerance(bytes, start + "tolerance ".size) { return false }
+      line = tolerance_line
+    } else if first_letter != '#' {
+      return false
+    }
+
+    if seen & line != 0 { return false }
+    seen |= line
   }
+
+  is_complete(seen)
 }

@@ -28,14 +28,15 @@ fn every_word(size: Int) -> List<Text> {
 }
 
 // The words have every length, so they fall across the blocks and the runs in many ways.
-test "a word has a stop just if it isn't a number" {
+test "a word has a flaw just if it isn't a number" {
   words =
     every_word(6)[1..] + ["1e+123", "1E+1234", "+1.1e-1.", "1.11111111.1", "1,5", "1\u{b}", "1µ"]
   batch = batch_of(" {words.join("  ")}")
   var validator = Validator(), at = margin
-  validator.find_stops(batch)
+  validator.find_flaws(batch)
   for word in words {
-    expect (next_stop(validator.stops, at) > at + word.size) == (Number.parse(word) is not none)
+    flaws = count_before(validator.flaws, at + word.size + 1) - count_before(validator.flaws, at)
+    expect (flaws == 0) == (Number.parse(word) is not none)
     at += word.size + 2
   }
 }
@@ -51,10 +52,11 @@ test "a number is confirmed however it's written" (_round: u8) {
 }
 
 test "a sensor is confirmed just if its lines are valid" {
-  lines = ["range 0 1", "curve 1", "previous 1", "tolerance 1", ""]
-  for choice in 0..5.pow(5) {
-    chosen = List.filled_by(5, place => lines[choice / 5.pow(place) % 5])
-    file = "sensor A\n{chosen.join("\n")}"
+  choices = ["sensor A", "range 0 1", "curve 1", "previous 1", "tolerance 1", ""]
+  (before, after) = each(("sensor A\n", ""), ("", "\nsensor B\nrange 0 1\ncurve 1"))
+  for choice in 0..6.pow(5) {
+    chosen = List.filled_by(5, place => choices[choice / 6.pow(place) % 6])
+    file = "{before}{chosen.join("\n")}{after}"
     expect is_confirmed(file) == is_valid(file)
   }
 }
