@@ -30,9 +30,12 @@ pub simd fn dip_across(curve: [Short], readings: ShortRange) -> Dip? {
 }
 
 inline fn dip_in<n>(curve: [Short], readings: ShortRange, units: Units) -> Dip? {
-  first = units.value<n>(curve, readings.low)
-  second = units.value<n>(curve, readings.high)
-  if second.sub(first).is_positive() { return none }
+  var first = wide.zero<n>(), second = wide.zero<n>()
+  units.evaluate(edit first, curve, readings.low)
+  units.evaluate(edit second, curve, readings.high)
+  var rise = copy first
+  rise.subtract_from(second)
+  if rise.is_positive() { return none }
 
   exponent = readings.exponent
   Dip {
@@ -96,10 +99,17 @@ inline fn excess_in<n>(
   reading: Short,
   units: Units,
 ) -> Excess? {
-  now = units.value<n>(curve, reading.digits)
-  before = units.value<n>(previous, reading.digits)
-  gap = now.sub(before).abs()
-  if not gap.sub(units.term<n>(tolerance, 0)).is_positive() { return none }
+  var now = wide.zero<n>(), before = wide.zero<n>()
+  units.evaluate(edit now, curve, reading.digits)
+  units.evaluate(edit before, previous, reading.digits)
+  var gap = copy before
+  gap.subtract_from(now)
+  if gap.is_negative() { gap.negate() }
+
+  var beyond = copy gap
+  units.add_term(edit beyond, tolerance, 0, -1)
+  if not beyond.is_positive() { return none }
+
   Excess {
     reading,
     force: force(now, units),

@@ -86,7 +86,10 @@ pub fn Output.add_short(edit self, number: Short) {
 
 // Writes number * 10^exponent.
 pub fn Output.add_wide(edit self, number: Wide<max_limbs>, exponent: Int) {
-  var rest = number.abs().limbs, used = max_limbs
+  var magnitude = copy number, used = max_limbs
+  if number.is_negative() { magnitude.negate() }
+  edit rest = magnitude.limbs
+
   var digits = [u8(0); 20 * max_limbs], start = digits.size
   loop {
     while used > 0 and rest[used - 1] == 0 { used -= 1 }

@@ -2,7 +2,7 @@
 // TooLong wherever it can't be sure of giving their answer.
 import ./evidence { Dip, Excess, TooLong }
 import ./short { Short, ShortRange }
-import ./short_curve { Units, constant_in_bernstein, to_bernstein }
+import ./short_curve { Units, constant_to_bernstein, to_bernstein }
 import ./short_search { Outcome, ShortProver }
 import ./verdict { Verdict }
 import ./wide { max_limbs }
@@ -38,14 +38,15 @@ inline fn search_slope<n>(
   var terms = [wide.zero<n>(); short.max_terms]
   edit slope = terms[..curve.size - 1]
   for power in 1..curve.size {
-    slope[power - 1] = units.term<n>(curve[power], power).times(u64(power))
+    units.add_term(edit slope[power - 1], curve[power], power, 1)
+    slope[power - 1].multiply(u64(power))
   }
 
   to_bernstein(edit slope, range)
 
   // The curve's whole rise is a positive multiple of this sum.
   var sum = wide.zero<n>()
-  for value in slope { sum = sum.add(value) }
+  for value in slope { sum.add(value) }
   if sum.is_positive() { prover.search(slope) } else { none }
 }
 
@@ -81,22 +82,20 @@ inline fn search_margins<n>(
   range: ShortRange,
   units: Units,
 ) -> Outcome {
-  var terms = units.terms<n>(curves.curve)
+  var terms = [wide.zero<n>(); short.max_terms]
   edit margin = terms[..curves.size()]
-  for power, coefficient in curves.previous {
-    margin[power] =
-      margin[power].add(units.term<n>(Short { ..coefficient, digits: -coefficient.digits }, power))
-  }
-
+  units.add_terms(edit margin, curves.previous, 1)
+  units.add_terms(edit margin, curves.curve, -1)
+  units.add_term(edit margin[0], curves.tolerance, 0, 1)
   to_bernstein(edit margin, range)
-  tolerance = constant_in_bernstein(units.term<n>(curves.tolerance, 0), margin.size - 1)
 
-  for edit value in margin { value = tolerance.sub(value) }
   above = prover.search(margin)
   :never_negative(some_pieces) = above else return above
 
-  twice = tolerance.add(tolerance)
-  for edit value in margin { value = twice.sub(value) }
+  var twice_tolerance = wide.zero<n>()
+  units.add_term(edit twice_tolerance, curves.tolerance, 0, 2)
+  constant_to_bernstein(edit twice_tolerance, margin.size - 1)
+  for edit value in margin { value.subtract_from(twice_tolerance) }
   below = prover.search(margin)
   if below is :never_negative(more) { :never_negative(some_pieces + more) } else { below }
 }

@@ -2,6 +2,7 @@
 //
 // With readings counted in units of 10^reading_exponent, and forces in units of 10^exponent, every
 // coefficient is whole.
+import hint
 import ./short { Degree, Short, ShortRange, max_terms }
 import ./wide { Wide }
 
@@ -49,20 +50,23 @@ fn factorial(n: Int) -> u64 {
   if n == 0 { 1 } else { u64(n) * factorial(n - 1) }
 }
 
-// Returns the coefficient of that power in these units, which have to cover it.
-pub inline fn Units.term<n>(self, coefficient: Short, power: Int) -> Wide<n> {
-  wide.scientific<n>(
-    coefficient.digits,
+// Adds the coefficient of that power, times a small factor. These units have to cover it.
+pub inline fn Units.add_term<n>(
+  self,
+  edit sum: Wide<n>,
+  coefficient: Short,
+  power: Int,
+  factor: Int,
+) {
+  sum.add_scientific(
+    factor * coefficient.digits,
     coefficient.exponent + power * @reading_exponent - @exponent,
   )
 }
 
-pub type Terms<n> = [Wide<n>; max_terms]
-
-pub inline fn Units.terms<n>(self, curve: [Short]) -> Terms<n> {
-  var terms = [wide.zero<n>(); max_terms]
-  for power, coefficient in curve { terms[power] = @term<n>(coefficient, power) }
-  terms
+// Adds each of the curve's coefficients to its term, times a small factor.
+pub inline fn Units.add_terms<n>(self, edit terms: [Wide<n>], curve: [Short], factor: Int) {
+  for power, coefficient in curve { @add_term(edit terms[power], coefficient, power, factor) }
 }
 
 // Turns the terms of a polynomial into its Bernstein coefficients over the range, times degree!. It
@@ -74,9 +78,7 @@ pub inline fn to_bernstein<n>(edit terms: [Wide<n>], range: ShortRange) {
   if range.low != 0 {
     if range.low < 0 { mirror(edit terms) }
     for done in 0..degree {
-      for i in reverse done..degree {
-        terms[i] = terms[i + 1].times_plus(u64(range.low.abs()), terms[i])
-      }
+      for i in reverse done..degree { terms[i].add_times(terms[i + 1], u64(range.low.abs())) }
     }
 
     if range.low < 0 { mirror(edit terms) }
@@ -84,41 +86,36 @@ pub inline fn to_bernstein<n>(edit terms: [Wide<n>], range: ShortRange) {
 
   width = u64(range.high - range.low)
   for i in 0..=degree {
-    var factor = factorials[i] * factorials[degree - i], term = terms[i]
+    var factor = factorials[i] * factorials[degree - i]
     for _ in 0..i {
-      if factor.mul_high(width) != 0 { (term, factor) = (term.times(factor), 1) }
+      if factor.mul_high(width) != 0 { terms[i].multiply(replace(edit factor, 1)) }
       factor *= width
     }
 
-    terms[i] = term.times(factor)
+    terms[i].multiply(factor)
   }
 
   for row in 1..=degree {
-    for i in reverse row..=degree { terms[i] = terms[i].add(terms[i - 1]) }
+    for i in reverse row..=degree { terms[i].add(terms[i - 1]) }
   }
 }
 
 inline fn mirror<n>(edit terms: [Wide<n>]) {
-  for i in 1..terms.size by 2 { terms[i] = wide.zero<n>().sub(terms[i]) }
+  for i in 1..terms.size by 2 { terms[i].negate() }
 }
 
-// Returns the constant's Bernstein coefficients, which are all the same, times degree!.
-pub inline fn constant_in_bernstein<n>(constant: Wide<n>, degree: Degree) -> Wide<n> {
-  constant.times(factorials[degree])
+// A constant's Bernstein coefficients are all the same. This turns it into them, times degree!.
+pub inline fn constant_to_bernstein<n>(edit constant: Wide<n>, degree: Degree) {
+  constant.multiply(factorials[degree])
 }
 
-// Returns the curve's value at a reading that these units allow for.
-pub inline fn Units.value<n>(self, curve: [Short], reading: Int) -> Wide<n> {
+// Turns a zero into the curve's value, at a reading that these units allow for.
+pub fn Units.evaluate<n>(self, edit value: Wide<n>, curve: [Short], reading: Int) {
+  hint.no_inline()
+
   // At a negative reading, it's the mirror image's value at a positive one.
-  var value = wide.zero<n>()
   for power, coefficient in reverse curve {
-    mirrored = Short {
-      ..coefficient,
-      digits: coefficient.digits * (1 - 2 * (power & Int(reading < 0))),
-    }
-
-    value = value.times_plus(u64(reading.abs()), @term<n>(mirrored, power))
+    value.multiply(u64(reading.abs()))
+    @add_term(edit value, coefficient, power, 1 - 2 * (power & Int(reading < 0)))
   }
-
-  value
 }

@@ -9,7 +9,8 @@ fn expect_plain_form(curve: [Short], range: ShortRange) {
   degree = curve.size - 1
   if units.bits_for_bernstein(degree) > 512 { return }
 
-  var terms = units.terms<8>(curve)
+  var terms = [wide.zero<8>(); max_terms]
+  units.add_terms(edit terms, curve, 1)
   to_bernstein(edit terms[..curve.size], range)
   expect wide.bits_in(terms) + 5 <= max(units.bits_for_bernstein(degree), 5)
 

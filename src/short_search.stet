@@ -3,7 +3,8 @@
 // Bits are only ever dropped by rounding down. So a coefficient that isn't negative here really
 // isn't, and one that's below the slack really is negative. If a decision rests on one in between,
 // the search says that it's unsure. Otherwise it takes the same steps as the exact one.
-import ./short { Degree, max_terms }
+import hint
+import ./short { max_terms }
 import ./wide { Wide }
 
 // The reading that's index / 2^depth of the way across the range.
@@ -22,7 +23,6 @@ type Depth = Int where 0 <= it <= max_depth
 const slack = max_depth + 1
 
 type Coefficients = [i128; max_terms]
-type Signs = clear | doubtful | unsure
 
 // An upper half that waits its turn.
 type Waiting { coefficients: Coefficients, start: Place }
@@ -42,79 +42,96 @@ pub inline fn ShortProver.search<n>(edit self, exact: [Wide<n>]) -> Outcome {
   dropped = wide.bits_in(exact) - kept_bits
   var whole: Coefficients = [0; max_terms]
   for i, value in exact { whole[i] = value.leading_bits(dropped) }
-  @search_doubtful(whole, exact.size - 1)
+  @search_doubtful(whole[..exact.size])
 }
 
-// The lower degrees each get a copy of the loop, which keeps its coefficients in registers.
-simd fn ShortProver.search_doubtful(edit self, whole: Coefficients, degree: Degree) -> Outcome {
-  match degree {
-    2 => @halve_until_settled<3>(whole, 2)
-    3 => @halve_until_settled<4>(whole, 3)
-    4 => @halve_until_settled<5>(whole, 4)
-    5 => @halve_until_settled<6>(whole, 5)
-    else => @halve_until_settled<max_terms>(whole, degree)
+// Each degree gets its own copy of the loop, with no inner loops left in it.
+fn ShortProver.search_doubtful(edit self, whole: [i128]) -> Outcome {
+  match whole.size {
+    3 => @halve_until_settled<3>(whole)
+    4 => @halve_until_settled<4>(whole)
+    5 => @halve_until_settled<5>(whole)
+    6 => @halve_until_settled<6>(whole)
+    7 => @halve_until_settled<7>(whole)
+    8 => @halve_until_settled<8>(whole)
+    9 => @halve_until_settled<9>(whole)
+    10 => @halve_until_settled<10>(whole)
+    11 => @halve_until_settled<11>(whole)
+    12 => @halve_until_settled<12>(whole)
+    13 => @halve_until_settled<13>(whole)
+    14 => @halve_until_settled<14>(whole)
+    15 => @halve_until_settled<15>(whole)
+    else => @halve_until_settled<max_terms>(whole)
   }
 }
 
-inline fn ShortProver.halve_until_settled<n>(
-  edit self,
-  whole: Coefficients,
-  degree: Degree,
-) -> Outcome {
+fn ShortProver.halve_until_settled<n>(edit self, whole: [i128]) -> Outcome {
+  require whole.size == n
+
+  hint.no_inline()
   @stack.clear()
   var piece = [i128(0); n], lower = [i128(0); n]
-  piece.copy_from(whole[..n])
+  for i in 0..n { piece[i] = whole[i] }
 
   // The piece in hand is always doubtful.
-  var index = 0, depth = 0, cleared: Size = 0
+  var index = 0, depth = 0, cleared = 0
   loop {
     if depth >= @depth_limit { return :unsure }
-    halve(edit piece, edit lower, degree)
+    halve(edit piece, edit lower)
     (index, depth) = (2 * index, depth + 1)
-    middle = Place { index: index + 1, depth }
     if piece[0] < 0 {
-      return if piece[0] <= -slack { :negative_at(middle) } else { :unsure }
+      return if piece[0] <= -slack {
+        :negative_at(Place { index: index + 1, depth })
+      } else {
+        :unsure
+      }
     }
 
-    match (signs(lower, degree), signs(piece, degree)) {
-      (:unsure, _) | (_, :unsure) => return :unsure
-      (:clear, :doubtful) => (index, cleared) = (index + 1, cleared + 1)
-      (:doubtful, :clear) => (piece, cleared) = (copy lower, cleared + 1)
-      (:doubtful, :doubtful) => {
-        var waiting = Waiting { coefficients: whole, start: middle }
-        waiting.coefficients[..n].copy_from(piece)
+    if has_negative(lower, 0) {
+      if has_negative(piece, 0) {
+        var waiting = Waiting {
+          coefficients: [0; max_terms],
+          start: Place { index: index + 1, depth },
+        }
+
+        for i in 0..n { waiting.coefficients[i] = piece[i] }
         @stack.push(waiting)
-        piece = copy lower
+      } else {
+        cleared += 1
       }
-      (:clear, :clear) => {
-        cleared += 2
-        waiting = @stack.pop() else return :never_negative(cleared)
-        piece.copy_from(waiting.coefficients[..n])
-        (index, depth) = (waiting.start.index, waiting.start.depth)
-      }
+
+      for i in 0..n { piece[i] = lower[i] }
+    } else if has_negative(piece, 0) {
+      (index, cleared) = (index + 1, cleared + 1)
+    } else {
+      cleared += 2
+      waiting = @stack.pop() else return :never_negative(cleared)
+      for i in 0..n { piece[i] = waiting.coefficients[i] }
+      (index, depth) = (waiting.start.index, waiting.start.depth)
     }
+
+    if not has_negative(piece, slack - 1) { return :unsure }
   }
 }
 
 // Puts the lower half in `lower` and keeps the upper, as Piece.halve does. Row r of the triangle is
 // 2^r times too large, and here its edges are shifted back down.
-inline fn halve<n>(edit upper: [i128; n], edit lower: [i128; n], degree: Degree) {
+inline fn halve<n>(edit upper: [i128; n], edit lower: [i128; n]) {
   lower[0] = upper[0]
-  for row in 1..=degree {
-    for i in 0..=degree - row { upper[i] += upper[i + 1] }
+  for row in 1..n {
+    for i in 0..n - 1 {
+      if i < n - row { upper[i] += upper[i + 1] }
+    }
+
     lower[row] = upper[0] >> row
   }
 
-  for i in 0..degree { upper[i] >>= degree - i }
+  for i in 0..n - 1 { upper[i] >>= n - 1 - i }
 }
 
-// A piece's ends have already been tested.
-inline fn signs<n>(piece: [i128; n], degree: Degree) -> Signs {
-  var negative = 0, surely_negative = 0
-  for i in 1..degree {
-    negative |= Int(piece[i] >> 64)
-    surely_negative |= Int((piece[i] + (slack - 1)) >> 64)
-  }
-
-  if negative >= 0 { :clear } else if surely_negative < 0 { :doubtful } else { :unsure }
+// Whether a coefficient is negative even with that much added. The ends have already been tested.
+inline fn has_negative<n>(piece: [i128; n], added: Int) -> Bool {
+  var signs = 0
+  for i in 1..n - 1 { signs |= Int((piece[i] + added) >> 64) }
+  signs < 0
 }

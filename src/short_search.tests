@@ -69,8 +69,9 @@ test "the depth limit never gives a pass" {
 }
 
 test "the largest coefficients never overflow" {
-  largest = wide.scientific<4>(each(1, (1 << 59) - 1), 0)
-  var exact = List.filled(max_terms, largest), prover = ShortProver(64)
-  exact[7] = wide.scientific<4>(-1, 0)
+  var largest = wide.zero<4>(), prover = ShortProver(64)
+  largest.add_scientific(each(1, (1 << 59) - 1), 0)
+  var exact = List.filled(max_terms, largest)
+  exact[7] = Wide { limbs: [u64.max_value(); 4] }
   expect prover.search(exact) == :never_negative(2)
 }

@@ -1,7 +1,8 @@
 // Long integers of n limbs that need no allocation, in two's complement with the lowest limb first.
 //
 // The arithmetic is modulo 2^(64n). So a result is exact if it fits, whatever came before it, and
-// callers choose n from a bound on their results.
+// callers choose n from a bound on their results. It works in place, since a number that's copied
+// moves as one vector, which has to wait for each of its limbs to be stored.
 import ./exact { ten_to }
 import ./limbs
 
@@ -11,9 +12,6 @@ pub data Wide<n> { limbs: [u64; n] }
 
 pub inline fn zero<n>() -> Wide<n> { Wide { limbs: [u64(0); n] } }
 
-// Returns at least the number of bits in 10^exponent.
-pub fn bits_in_ten_to(exponent: Int) -> Int { ((exponent * 3402) >> 10) + 1 }
-
 // Entry 2k is 10^k, and entry 2k + 1 is its negative, for each k that fits.
 const powers_of_ten = List.filled_by(2 * 154, i => {
   var power = zero<max_limbs>()
@@ -21,10 +19,10 @@ const powers_of_ten = List.filled_by(2 * 154, i => {
   power
 })
 
-// Returns digits * 10^exponent. If digits is 0, the exponent can be anything.
-pub inline fn scientific<n>(digits: Int, exponent: Int) -> Wide<n> {
+// Adds digits * 10^exponent. If digits is 0, the exponent can be anything.
+pub inline fn Wide.add_scientific(edit self, digits: Int, exponent: Int) {
   power = powers_of_ten[if digits == 0 { 0 } else { 2 * exponent + Int(digits < 0) }]
-  power.resized<n>().times(u64(digits.abs()))
+  add_product(edit @limbs, power.limbs, u64(digits.abs()))
 }
 
 pub inline fn Wide.resized<n, m>(self) -> Wide<m> {
@@ -37,57 +35,56 @@ inline fn Wide.sign_limb(self) -> u64 { u64.wrap(Int.wrap(@limbs[n - 1]) >> 63) 
 
 pub inline fn Wide.is_negative(self) -> Bool { @sign_limb() != 0 }
 
-pub inline fn Wide.is_positive(self) -> Bool { not @is_negative() and self != zero<n>() }
-
-pub inline fn Wide.add(self, other: Wide<n>) -> Wide<n> { @add_with_carry(other, 0) }
-
-pub inline fn Wide.sub(self, other: Wide<n>) -> Wide<n> {
-  var flipped = other
-  for i in 0..n { flipped.limbs[i] = ~other.limbs[i] }
-  @add_with_carry(flipped, 1)
+pub inline fn Wide.is_positive(self) -> Bool {
+  not @is_negative() and @limbs.any(limb => limb != 0)
 }
 
-inline fn Wide.add_with_carry(self, other: Wide<n>, carry_in: u64) -> Wide<n> {
-  var sum = self, carry = carry_in
+pub inline fn Wide.add(edit self, other: Wide<n>) { add_product(edit @limbs, other.limbs, 1) }
+
+pub inline fn Wide.add_times(edit self, other: Wide<n>, factor: u64) {
+  add_product(edit @limbs, other.limbs, factor)
+}
+
+inline fn add_product<n, m>(edit sum: [u64; n], other: [u64; m], factor: u64) {
+  var carry: u64 = 0
   for i in 0..n {
-    total = i128(@limbs[i]) + other.limbs[i] + carry
-    sum.limbs[i] = u64.wrap(total)
+    low = i128(other[i] *% factor) + sum[i] + carry
+    sum[i] = u64.wrap(low)
+    carry = other[i].mul_high(factor) +% u64.wrap(low >> 64)
+  }
+}
+
+pub inline fn Wide.multiply(edit self, factor: u64) {
+  var carry: u64 = 0
+  for i in 0..n {
+    limb = @limbs[i]
+    low = i128(limb *% factor) + carry
+    @limbs[i] = u64.wrap(low)
+    carry = limb.mul_high(factor) +% u64.wrap(low >> 64)
+  }
+}
+
+// Replaces this number with other - self.
+pub inline fn Wide.subtract_from(edit self, other: Wide<n>) {
+  var carry: u64 = 1
+  for i in 0..n {
+    total = i128(~@limbs[i]) + other.limbs[i] + carry
+    @limbs[i] = u64.wrap(total)
     carry = u64.wrap(total >> 64)
   }
-
-  sum
 }
 
-pub inline fn Wide.abs(self) -> Wide<n> {
-  if @is_negative() { zero<n>().sub(self) } else { self }
-}
-
-pub inline fn Wide.times(self, factor: u64) -> Wide<n> { @times_plus(factor, zero<n>()) }
-
-pub inline fn Wide.times_plus(self, factor: u64, addend: Wide<n>) -> Wide<n> {
-  var sum = self, carry: u64 = 0
-  for i in 0..n {
-    low = i128(@limbs[i] *% factor) + addend.limbs[i] + carry
-    sum.limbs[i] = u64.wrap(low)
-    carry = @limbs[i].mul_high(factor) +% u64.wrap(low >> 64)
-  }
-
-  sum
-}
+pub inline fn Wide.negate(edit self) { @subtract_from(zero<n>()) }
 
 // Returns how many bits the largest of these numbers needs, apart from its sign.
 pub inline fn bits_in<n>(numbers: [Wide<n>]) -> Int {
-  var used = zero<n>()
-  for number in numbers {
-    for i in 0..n { used.limbs[i] |= number.limbs[i] ^ number.sign_limb() }
+  for i in reverse 0..n {
+    var used: u64 = 0
+    for number in numbers { used |= number.limbs[i] ^ number.sign_limb() }
+    if used != 0 { return 64 * i + used.bit_width() }
   }
 
-  var bits = 0
-  for i in 0..n {
-    bits = max(bits, (64 * i + used.limbs[i].bit_width()) & -Int(used.limbs[i] != 0))
-  }
-
-  bits
+  0
 }
 
 // Returns this number over 2^dropped, rounded down, which has to fit. If `dropped` is negative, it
@@ -95,13 +92,14 @@ pub inline fn bits_in<n>(numbers: [Wide<n>]) -> Int {
 pub inline fn Wide.leading_bits(self, dropped: Int) -> i128 {
   require -128 <= dropped < 64 * (n - 1)
 
-  var padded = [u64(0); n + 3]
-  for i in 0..n { padded[i + 2] = @limbs[i] }
-  padded[n + 2] = @sign_limb()
-
-  first = (dropped >> 6) + 2
+  first = dropped >> 6
   shift = dropped & 63
-  low = (padded[first] >> shift) | ((padded[first + 1] <<% 1) <<% (63 - shift))
-  high = (padded[first + 1] >> shift) | ((padded[first + 2] <<% 1) <<% (63 - shift))
+  (lowest, middle, highest) = (@limb(first), @limb(first + 1), @limb(first + 2))
+  low = (lowest >> shift) | ((middle <<% 1) <<% (63 - shift))
+  high = (middle >> shift) | ((highest <<% 1) <<% (63 - shift))
   (i128(Int.wrap(high)) << 64) | low
+}
+
+inline fn Wide.limb(self, i: Int) -> u64 {
+  if i < 0 { 0 } else if i < n { @limbs[i] } else { @sign_limb() }
 }

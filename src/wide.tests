@@ -9,15 +9,22 @@ fn wide_of(long: Long) -> Wide<6> {
 
 fn Wide.value(self) -> Integer { signed_value(@limbs) }
 
+fn changed(long: Long, change: fn(edit Wide<6>)) -> Integer {
+  var number = wide_of(long)
+  change(edit number)
+  number.value()
+}
+
 test "the arithmetic agrees with the library's integers" (a: Long, b: Long, factor: u64) {
   (x, y) = (a.integer(), b.integer())
-  expect wide_of(a).add(wide_of(b)).value() == x.add(y)
-  expect wide_of(a).sub(wide_of(b)).value() == x.sub(y)
-  expect wide_of(a).abs().value() == x.abs()
+  times = Integer.from_i128(factor)
+  expect changed(a, (edit number) => number.add(wide_of(b))) == x.add(y)
+  expect changed(a, (edit number) => number.subtract_from(wide_of(b))) == y.sub(x)
+  expect changed(a, (edit number) => number.negate()) == x.neg()
+  expect changed(a, (edit number) => number.multiply(factor)) == x.mul(times)
+  expect changed(a, (edit number) => number.add_times(wide_of(b), factor)) == x.add(y.mul(times))
   expect wide_of(a).resized<8>().value() == x
   expect wide_of(a).is_negative() == x.negative and wide_of(a).is_positive() == (x.sign() > 0)
-  expect wide_of(a).times_plus(factor, wide_of(b)).value()
-    == x.mul(Integer.from_i128(factor)).add(y)
 }
 
 test "the leading bits are rounded down" (a: Long, b: Long) {
@@ -34,13 +41,16 @@ test "the leading bits are rounded down" (a: Long, b: Long) {
 }
 
 test "every power of ten that fits, with either sign" {
-  for exponent in 0..200 {
-    expect ten_to(exponent).magnitude.bit_length() <= bits_in_ten_to(exponent)
-    if bits_in_ten_to(exponent) + 2 >= 64 * max_limbs { continue }
+  for exponent in 0..=153 {
     for digits in [-3, 0, 3] {
-      expect scientific<max_limbs>(digits, exponent).value() == ten_to(exponent).mul_int(digits)
+      var number = zero<max_limbs>()
+      number.add_scientific(digits, exponent)
+      expect number.value() == ten_to(exponent).mul_int(digits)
     }
   }
 
-  expect scientific<4>(0, each(-999, 999)) == zero<4>()
+  expect changed(
+    Long { negative: false, limbs: [] },
+    (edit number) => number.add_scientific(0, each(-999, 999)),
+  ).is_zero()
 }
