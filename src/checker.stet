@@ -23,8 +23,6 @@ pub type Checker {
   ranges: Ranges = Ranges(),
   short_prover: ShortProver,
   prover: Prover,
-  pub readonly output: Output = Output(),
-  pub readonly tally: Tally = Tally {},
   pub readonly handed_over: Size = 0,  // How many sensors have gone to report.examine.
 }
 
@@ -32,29 +30,30 @@ pub fn Checker.new(depth_limit: Size) -> Checker {
   Checker { short_prover: ShortProver(depth_limit), prover: Prover(depth_limit) }
 }
 
-// Replaces the output and the tally with this batch's. It has to have been validated.
-pub simd fn Checker.check(edit self, batch: Batch) {
+// Adds the batch's reports to the output. It has to have been validated.
+pub simd fn Checker.check(edit self, batch: Batch, edit output: Output) -> Tally {
   simd512.enable()
-  @output.truncate(0)
-  @tally = Tally {}
   @numbers.read(batch)
 
   bytes = batch.bytes[..]
   bounds = batch.lines.bounds()
   var line =
     bounds.find_where(start => bytes[start] == 's') else panic("a valid batch has a sensor")
+  var tally = Tally {}
   while line < bounds.size - 1 {
     (parts, next) = scan.parts_at(edit @ranges, @numbers, bytes, bounds, line)
-    @tally.count(@check_short(parts, bytes) catch _ {
-      @check_any(bytes[bounds[line]..bounds[next]])
+    tally.count(@check_short(edit output, parts, bytes) catch _ {
+      @check_any(edit output, bytes[bounds[line]..bounds[next]])
     })
 
     line = next
   }
+
+  tally
 }
 
 // Writes nothing if it fails.
-inline fn Checker.check_short(edit self, parts: Parts, bytes: [u8]) -> Status {
+inline fn Checker.check_short(edit self, edit output: Output, parts: Parts, bytes: [u8]) -> Status {
   edit known = @ranges.at(parts.range)
   size = max(parts.curve.size, parts.previous.size)
   if known.range is none or size > max_terms { fail TooLong {} }
@@ -68,14 +67,18 @@ inline fn Checker.check_short(edit self, parts: Parts, bytes: [u8]) -> Status {
       @numbers.estimates(parts.tolerance),
     )
 
-  if not (rises & is_near) { return @check_doubtful(parts, bytes, rises, is_near) }
-  short_report.describe_plain_pass(edit @output, parts, known, @numbers, bytes)
+  if not (rises & is_near) {
+    return @check_doubtful(edit output, parts, bytes, rises, is_near)
+  }
+
+  short_report.describe_plain_pass(edit output, parts, known, @numbers, bytes)
   :passed
 }
 
 // Runs whichever checks the screen didn't clear.
 simd fn Checker.check_doubtful(
   edit self,
+  edit output: Output,
   parts: Parts,
   bytes: [u8],
   rises: Bool,
@@ -102,7 +105,7 @@ simd fn Checker.check_doubtful(
     findings.drift = :proved(2)
   }
 
-  short_report.describe(edit @output, parts, known, @numbers, bytes, findings)
+  short_report.describe(edit output, parts, known, @numbers, bytes, findings)
   findings.status()
 }
 
@@ -115,12 +118,12 @@ inline fn shorts(numbers: Numbers, part: Part) -> [Short; max_terms] {
   found
 }
 
-fn Checker.check_any(edit self, text: [u8]) -> Status {
+fn Checker.check_any(edit self, edit output: Output, text: [u8]) -> Status {
   hint.no_inline()
   @handed_over += 1
   [sensor] = sensors.parse(text) catch e { panic("a validated sensor is wrong: {e}") }
     else panic("these lines hold one sensor")
   findings = report.examine(edit @prover, sensor)
-  @output.add(report.describe(sensor, findings, @prover.depth_limit))
+  output.add(report.describe(sensor, findings, @prover.depth_limit))
   findings.status()
 }

@@ -11,7 +11,7 @@ const trouble_exit_code: u8 = 2
 const closed_pipe_exit_code: u8 = 141
 
 // A batch and its report fit in one core's cache.
-const batch_size = 128 * 1024
+const batch_size = 256 * 1024
 
 // Proves that calibration curves rise, and stay near the curves that they replace.
 // Exits with 0 if all is proved, 1 for a violation, 2 for bad input and 3 if undecided.

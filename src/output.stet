@@ -13,13 +13,7 @@ pub fn Output.new() -> Output { Output {} }
 
 pub fn Output.written(self) -> [u8] { @bytes[..@size] }
 
-pub fn Output.truncate(edit self, size: Size) {
-  require size <= @size
-
-  @size = size
-}
-
-pub fn Output.size(self) -> Size { @size }
+pub fn Output.clear(edit self) { @size = 0 }
 
 inline fn Output.make_room(edit self, more: Size) {
   if @size + more > @bytes.size { @grow(more) }

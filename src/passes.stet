@@ -5,28 +5,42 @@ import io
 import ./batch { Batch }
 import ./checker { Checker }
 import ./input { Input, Span }
+import ./output { Output }
 import ./report { Tally }
 import ./sensors { Invalid }
 import ./syntax { Validator }
 
-// All the buffers that one batch needs.
+// The buffers that a core needs while it works on a batch.
 pub type Worker { batch: Batch, validator: Validator, checker: Checker }
 
-// The workers that aren't in use. There are only ever as many as the batches under way at once.
-pub type Pool { pub depth_limit: Size, pub idle: List<Worker> = [] }
-
-pub fn Pool.hire(edit self) -> Worker {
-  @idle.pop() else Worker { batch: Batch(), validator: Validator(), checker: Checker(@depth_limit) }
+// What isn't in use. There's at most a worker for each core, and an output for each batch that's
+// waiting its turn to be printed.
+pub type Pool {
+  pub depth_limit: Size,
+  pub workers: List<Box<Worker>> = [],
+  pub outputs: List<Output> = [],
 }
 
-pub fn Pool.release(edit self, take worker: Worker) { @idle.push(worker) }
+pub fn Pool.hire(edit self) -> Box<Worker> {
+  @workers.pop()
+    else Box.of(Worker { batch: Batch(), validator: Validator(), checker: Checker(@depth_limit) })
+}
 
-pub locked port Workers = Pool { hire, release }
+pub fn Pool.release(edit self, take worker: Box<Worker>) { @workers.push(worker) }
+
+pub fn Pool.empty_output(edit self) -> Output { @outputs.pop() else Output() }
+
+pub fn Pool.recycle(edit self, take output: Output) {
+  output.clear()
+  @outputs.push(output)
+}
+
+pub locked port Workers = Pool { hire, release, empty_output, recycle }
 
 // A batch that had no mistake when it had this checksum.
 pub type Validated { span: Span, checksum: u32 }
 
-fn hire_for(input: Input, span: Span) -> Worker {
+fn hire_for(input: Input, span: Span) -> Box<Worker> {
   var worker = Workers.hire()
   worker.batch.load(span.size(), (edit text) => input.read(span.start, edit text))
   worker
@@ -76,13 +90,17 @@ pub fn print_report(input: Input, batches: [Validated]) -> Tally {
     validated => {
       var worker = hire_for(input, validated.span)
       if worker.batch.checksum() != validated.checksum { fail input.changed() }
-      worker.checker.check(worker.batch)
-      worker
-    },
-    (edit tally, take worker) => {
-      io.write_stdout(worker.checker.output.written())
-      tally.add(worker.checker.tally)
+
+      var output = Workers.empty_output()
+      counted = worker.checker.check(worker.batch, edit output)
       Workers.release(worker)
+      (output, counted)
+    },
+    (edit tally, take checked) => {
+      (output, counted) = take checked
+      io.write_stdout(output.written())
+      tally.add(counted)
+      Workers.recycle(output)
     },
   )
 

@@ -84,7 +84,7 @@ fn KnownRange.read(edit self, bytes: [u8], start: Int) {
 
   if count == 2 and ends is [some(low), some(high)] {
     @range = ShortRange.of(low, high)
-    @words.truncate(0)
+    @words.clear()
     @words.add_short(low)
     @words.add(" to ")
     @words.add_short(high)
