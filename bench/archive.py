@@ -52,12 +52,27 @@ def written(rng, coefficients, digits):
     return " ".join(words)
 
 
-def touching(rng, readings):
-    """The slope is a multiple of (3x - r)², and no halving lands on r / 3."""
-    r = rng.choice([1, 2, 4, 5]) if "." in readings or readings == "0 2" else 30001
-    k = Decimal(rng.randint(1, 999)).scaleb(-1 if r < 10 else -14)
-    curve = " ".join(f"{c:f}" for c in [Decimal(0), k * r * r, -3 * k * r, 3 * k])
-    return [f"curve {curve}", f"previous {curve}", "tolerance 0.5"]
+def touching(rng, low, high):
+    """The slope or the drift's margin is a multiple of (3x - r)², and no halving lands on r / 3."""
+    unit = Decimal(1 if high < 10 else 10000)
+    r, degree = rng.choice([1, 2, 4, 5]), rng.choice(DEGREES)
+    of_slope = degree > 2 and rng.random() < 0.5
+    reach = max(-low, high) / float(unit)
+    others = wobble(rng, degree - 2 - of_slope, 0.3)
+    others = [Decimal(f"{c / reach**i:.4g}") for i, c in enumerate(others)]
+    margin = multiply([r * r, -6 * r, 9], add([1], others))
+    if of_slope:
+        curve = previous = [0] + [c * (2520 // (i + 1)) / 1000 for i, c in enumerate(margin)]
+        tolerance = Decimal("0.5")
+    else:
+        tolerance = Decimal(2000 if high < 10 else 10**8)
+        curve = [0, 1000 * tolerance]
+        previous = add(curve, add([-tolerance], margin))
+
+    def exactly(p):
+        return " ".join(f"{Decimal(c / unit**i).normalize():g}" for i, c in enumerate(p))
+
+    return [f"curve {exactly(curve)}", f"previous {exactly(previous)}", f"tolerance {tolerance}"]
 
 
 def fitted(rng, low, high, kind):
@@ -89,10 +104,8 @@ def main():
     for number in range(int(sys.argv[1])):
         readings = rng.choice(RANGES)
         [kind] = rng.choices(["passes", "close", "violated", "touches"], [866, 88, 45, 1])
-        if kind == "touches":
-            lines = touching(rng, readings)
-        else:
-            lines = fitted(rng, *map(float, readings.split()), kind)
+        low, high = map(float, readings.split())
+        lines = touching(rng, low, high) if kind == "touches" else fitted(rng, low, high, kind)
         print("\n  ".join([f"sensor LC-{number:07}", f"range {readings}", *lines]), end="\n\n")
 
 
