@@ -6,7 +6,6 @@ const lab: [u8] = embed "../examples/lab.txt"
 
 // Returns how many sensors the general code had to check.
 fn expect_plain_report(file: Str, depth_limit: Size) -> ignorable Size {
-  trace(file)
   var checker = Checker(depth_limit), output = Output()
   tally = checker.check(batch_of(file), edit output)
   expect output.written().utf8_lossy() + tally.summary() == plain.whole_report(file, depth_limit)

@@ -60,7 +60,6 @@ fn any_line() -> List<u8> {
 
 test "the first mistake is found, with its line, wherever the file is cut" (lines: u8, size: u8) {
   file = List.filled_by(lines % 12, _ => any_line()).join("\n".bytes)
-  trace(file.utf8_lossy())
   expect run(file, Int(size) % 64 + 1) == plain_run(file)
 }
 

@@ -77,6 +77,19 @@ fn Piece.widen(edit self, bits: Size) {
 fn split(edit upper: [u64], edit lower: [u64], degree: Size, width: Size) {
   claim never allocates
 
+  // The narrow widths each get a copy, in which the loops over limbs are unrolled.
+  match width {
+    1 => split_rows(edit upper, edit lower, degree, 1)
+    2 => split_rows(edit upper, edit lower, degree, 2)
+    3 => split_rows(edit upper, edit lower, degree, 3)
+    4 => split_rows(edit upper, edit lower, degree, 4)
+    5 => split_rows(edit upper, edit lower, degree, 5)
+    6 => split_rows(edit upper, edit lower, degree, 6)
+    else => split_rows(edit upper, edit lower, degree, width)
+  }
+}
+
+inline fn split_rows(edit upper: [u64], edit lower: [u64], degree: Size, width: Size) {
   for row in 0..=degree {
     remaining = degree - row
     edit first = lower[row * width..(row + 1) * width]

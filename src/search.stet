@@ -1,5 +1,5 @@
 // Decides whether a polynomial is ever negative in a range, by halving the doubtful pieces.
-import big { Integer }
+import big { Integer, Nat }
 import ./bernstein
 import ./exact { Number }
 import ./piece { Piece }
@@ -80,8 +80,13 @@ pub fn Prover.search(edit self, polynomial: Polynomial, range: Range) -> Outcome
 
 // Returns the readings of the piece that a path leads to.
 fn part_of(range: Range, path: [Half]) -> Range {
-  var index = Integer.from_int(0)
-  for half in path { index = index.shl(1).add_int(Int(half)) }
+  var bits = List.filled(path.size / 64 + 1, u64(0))
+  for i, half in path {
+    place = path.size - 1 - i
+    bits[place / 64] |= u64(Int(half)) << (place % 64)
+  }
+
+  index = Nat.from_limbs(bits).to_integer()
 
   // Dividing by 2 is multiplying by 5 and moving the point, so the readings are exact decimals.
   whole = range.width()
