@@ -18,6 +18,7 @@ pub fn Batch.new() -> Batch { Batch {} }
 // Makes room for a text of that size, and has `fill` write it.
 pub fn Batch.load<E>(edit self, size: Size, fill: fn(edit [u8]) fails E) {
   @size = size
+  if @bytes.is_empty() { @bytes.reserve(2 * (size + margin)) }
   @bytes.grow_to(size + 2 * margin, '\n')
   @bytes[margin + size..size + 2 * margin].fill('\n')
   fill(edit @bytes[margin..margin + size])

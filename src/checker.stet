@@ -18,6 +18,9 @@ import ./short_checks { Curves }
 import ./short_report
 import ./short_search { ShortProver }
 
+// The numbers are read for this many lines at a time, so that they don't take much room.
+const lines_at_once = 1000
+
 pub type Checker {
   numbers: Numbers = Numbers(),
   ranges: Ranges = Ranges(),
@@ -33,20 +36,21 @@ pub fn Checker.new(depth_limit: Size) -> Checker {
 // Adds the batch's reports to the output. It has to have been validated.
 pub simd fn Checker.check(edit self, batch: Batch, edit output: Output) -> Tally {
   simd512.enable()
-  @numbers.read(batch)
 
   bytes = batch.bytes[..]
   bounds = batch.lines.bounds()
-  var line =
-    bounds.find_where(start => bytes[start] == 's') else panic("a valid batch has a sensor")
-  var tally = Tally {}
+  var tally = Tally {}, line = scan.sensor_from(bytes, bounds, 0)
   while line < bounds.size - 1 {
-    (parts, next) = scan.parts_at(edit @ranges, @numbers, bytes, bounds, line)
-    tally.count(@check_short(edit output, parts, bytes) catch _ {
-      @check_any(edit output, bytes[bounds[line]..bounds[next]])
-    })
+    end = scan.sensor_from(bytes, bounds, line + lines_at_once)
+    @numbers.read(batch, bounds[line], bounds[end])
+    while line < end {
+      (parts, next) = scan.parts_at(edit @ranges, @numbers, bytes, bounds, line)
+      tally.count(@check_short(edit output, parts, bytes) catch _ {
+        @check_any(edit output, bytes[bounds[line]..bounds[next]])
+      })
 
-    line = next
+      line = next
+    }
   }
 
   tally

@@ -30,6 +30,12 @@ test "sensors that are close to a limit get the plain code's report" (depth_limi
   expect_plain_report(file_of(List.filled_by(4, _ => close_sensor().text())), depth_limit % 70)
 }
 
+test "a batch can have more lines than are read at once" {
+  expect_plain_report(lab.repeat(lines_at_once / 7).utf8_lossy(), 8)
+  comments = "# 1 2 3\n".repeat(lines_at_once)
+  expect_plain_report("{comments}sensor A\nrange 0 1\n{comments}curve 0 1\n{comments}", 8)
+}
+
 test "of the example's sensors, only the undecided one is handed to the general code" {
   expect expect_plain_report(lab.utf8_lossy(), 64) == 1
 }

@@ -1,4 +1,4 @@
-// Reads every number in a batch, many at a time.
+// Reads the numbers in a batch, many at a time.
 //
 // Lengths, signs and exponents vary at random, so a parser that branched on them would mostly be
 // waiting. This goes through a run of the text in stages, each of them a loop with no such branch.
@@ -8,7 +8,7 @@ import hint
 import masks
 import cpu/simd
 import cpu/simd512
-import ./batch { Batch, margin }
+import ./batch { Batch }
 import ./lines { Block }
 import ./screen { Estimates, estimate }
 import ./short { Short, max_exponent, max_terms }
@@ -52,7 +52,7 @@ type Run {
 
 pub fn Numbers.new() -> Numbers { Numbers {} }
 
-// Returns how many numbers start before this byte of the batch.
+// Returns how many of the numbers start before this byte of the batch.
 pub inline fn Numbers.count_before(self, at: Size) -> Int { lines.count_before(@starts, at) }
 
 pub inline fn Numbers.short(self, index: Int) -> Short? {
@@ -67,14 +67,16 @@ pub inline fn Numbers.estimates(self, first: Int) -> Estimates {
   }
 }
 
-pub simd fn Numbers.read(edit self, batch: Batch) {
+// Forgets any earlier numbers, and reads those from `from` to `to` in the batch, and a few around
+// them.
+pub simd fn Numbers.read(edit self, batch: Batch, from: Size, to: Size) {
   simd512.enable()
   simd.enable_gathers()
 
   @starts.grow_to(batch.bytes.size / 64, Block { bits: 0, earlier: 0 })
 
   var count: Size = 0
-  for start in margin..=batch.end() by run_bytes {
+  for start in from.round_down(64)..=to by run_bytes {
     around = batch.bytes[start - 64..][..64 + run_bytes + 64]
     found = @find_words(around, start / 64, count)
     for i in 0..found { @run.gather(around, i) }

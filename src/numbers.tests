@@ -1,5 +1,6 @@
 import big { Integer }
 import sim
+import ./batch { margin }
 import ./helpers { any_number, batch_of, exact_number }
 
 // Whether the estimate is within 2 of the number, in a mantissa of under 2^30.
@@ -30,7 +31,7 @@ fn expect_plain_numbers(edit numbers: Numbers, words: [Text]) {
   }
 
   batch = batch_of(text)
-  numbers.read(batch)
+  numbers.read(batch, margin, batch.end())
   for at in places {
     index = numbers.count_before(at)
     (plain, _) = short.read(batch.bytes, at)
@@ -74,7 +75,7 @@ test "numbers at the limits of being short" {
 test "a run can be full of one-digit numbers" {
   var numbers = Numbers()
   batch = batch_of("1 2 3 ".repeat(1500))
-  numbers.read(batch)
+  numbers.read(batch, margin, batch.end())
   expect numbers.count_before(batch.end()) == 4500
   for i in 0..4500 {
     expect numbers.short(i) == Short { digits: 1 + i % 3, exponent: 0 }

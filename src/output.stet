@@ -13,6 +13,10 @@ pub fn Output.new() -> Output { Output {} }
 
 pub fn Output.written(self) -> [u8] { @bytes[..@size] }
 
+pub fn Output.reserve(edit self, size: Size) {
+  if @bytes.is_empty() { @bytes.reserve(size) }
+}
+
 pub fn Output.clear(edit self) { @size = 0 }
 
 inline fn Output.make_room(edit self, more: Size) {

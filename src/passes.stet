@@ -92,6 +92,7 @@ pub fn print_report(input: Input, batches: [Validated]) -> Tally {
       if worker.batch.checksum() != validated.checksum { fail input.changed() }
 
       var output = Workers.empty_output()
+      output.reserve(validated.span.size())
       counted = worker.checker.check(worker.batch, edit output)
       Workers.release(worker)
       (output, counted)

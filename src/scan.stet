@@ -16,6 +16,15 @@ pub data Parts {
   tolerance_start: Int = 0,                     // Where it's written.
 }
 
+// Returns the first line from that one on where a sensor begins, or else the number of lines.
+pub fn sensor_from(bytes: [u8], bounds: [Size], first_line: Int) -> Int {
+  for line in first_line..bounds.size - 1 {
+    if bytes[bounds[line]] == 's' { return line }
+  }
+
+  bounds.size - 1
+}
+
 // Reads the sensor that begins on that line. Also returns the line on which the next one does, or
 // else the number of lines.
 pub inline fn parts_at(

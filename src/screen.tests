@@ -1,4 +1,5 @@
 import sim
+import ./batch
 import ./bernstein
 import ./exact { Number }
 import ./helpers { any_curve, any_range, batch_of, exact_curve, exact_number, exact_range }
@@ -8,8 +9,12 @@ import ./polynomial { Polynomial }
 // Reads the coefficients, and then large numbers that the screen has to ignore.
 fn read(coefficients: [Short]) -> Numbers {
   words = coefficients.map(number => "{number.digits}e{number.exponent}")
+  numbers_in("{words.join(" ")}{" -9e99 1e999".repeat(8)}")
+}
+
+fn numbers_in(text: Str) -> Numbers {
   var numbers = Numbers()
-  numbers.read(batch_of("{words.join(" ")}{" -9e99 1e999".repeat(8)}"))
+  numbers.read(batch_of(text), batch.margin, batch.margin + text.size)
   numbers
 }
 
@@ -78,8 +83,7 @@ test "a flat curve is never cleared" {
 
 test "a curve with a number that isn't short is never cleared" {
   weights = Weights(ShortRange { low: 0, high: 1, exponent: 0 }, 2)
-  var numbers = Numbers()
-  numbers.read(batch_of("0 1 {each("1e-999", "0.1234567890123456789")} 0 1 0 9"))
+  numbers = numbers_in("0 1 {each("1e-999", "0.1234567890123456789")} 0 1 0 9")
   (unknown, known, tolerance) = (numbers.estimates(0), numbers.estimates(3), numbers.estimates(6))
   expect weights.surely_rises(known) and not weights.surely_rises(unknown)
   expect weights.surely_near([(known, 2), (known, 2)], tolerance)
