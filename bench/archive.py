@@ -1,6 +1,8 @@
 """Prints a made-up archive of calibrations, like the one that TICKET.md describes.
 
     python3 bench/archive.py 1000000 > tmp/archive.txt
+
+Four more numbers set how often a sensor passes at once, comes close, is violated and touches a limit.
 """
 import random
 import sys
@@ -101,9 +103,10 @@ def fitted(rng, low, high, kind):
 
 def main():
     rng = random.Random(1)
+    mix = [int(share) for share in sys.argv[2:]] or [866, 88, 45, 1]
     for number in range(int(sys.argv[1])):
         readings = rng.choice(RANGES)
-        [kind] = rng.choices(["passes", "close", "violated", "touches"], [866, 88, 45, 1])
+        [kind] = rng.choices(["passes", "close", "violated", "touches"], mix)
         low, high = map(float, readings.split())
         lines = touching(rng, low, high) if kind == "touches" else fitted(rng, low, high, kind)
         print("\n  ".join([f"sensor LC-{number:07}", f"range {readings}", *lines]), end="\n\n")

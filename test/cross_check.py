@@ -8,6 +8,7 @@ import os
 import random
 import re
 import subprocess
+import sys
 from collections import Counter
 from fractions import Fraction
 from itertools import zip_longest
@@ -139,6 +140,25 @@ def verify(sensor, block):
     return [f"rising {rising}", f"drift {drift}"]
 
 
+def check_archive():
+    """Most numbers above are long, and a fitted curve's short ones take another way through the code."""
+    maker = os.path.join(os.path.dirname(__file__), "..", "bench", "archive.py")
+    archive = subprocess.check_output([sys.executable, maker, "1000", "3", "3", "3", "1"], text=True)
+    run = subprocess.run([os.environ["PROGRAM"], "-"], input=archive, capture_output=True, text=True)
+    blocks = re.split(r"^LC-\d+: ", run.stdout, flags=re.M)[1:]
+    assert run.returncode == 1 and len(blocks) == 1000, run.stderr
+
+    seen = Counter()
+    for text, block in zip(archive.split("\n\n"), blocks):
+        lines = [line.split() for line in text.splitlines()[1:]]
+        numbers = [[Fraction(word) for word in words[1:]] for words in lines]
+        if len(numbers) == 4:
+            (low, high), curve, previous, [tolerance] = numbers
+            seen.update(verify((low, high, curve, previous, tolerance), block))
+
+    assert len(seen) == 6 and min(seen.values()) >= 20, seen
+
+
 def main():
     rng = random.Random(int(os.environ.get("SEED", 1)))
     seen = Counter()
@@ -162,6 +182,7 @@ def main():
 
     assert len(seen) == 6 and min(seen.values()) >= 100, seen
     print(dict(seen))
+    check_archive()
 
 
 main()
