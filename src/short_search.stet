@@ -68,6 +68,9 @@ fn ShortProver.search_doubtful(edit self, whole: [i128]) -> Outcome {
 fn ShortProver.halve_until_settled<n>(edit self, whole: [i128]) -> Outcome {
   require whole.size == n
 
+  // Each halving makes one more piece, and a pass has cleared them all.
+  claim if result is :never_negative(pieces) { pieces == halve.calls.size + 1 }
+
   hint.no_inline()
   @stack.clear()
   var piece = [i128(0); n], lower = [i128(0); n]
@@ -76,6 +79,8 @@ fn ShortProver.halve_until_settled<n>(edit self, whole: [i128]) -> Outcome {
   // The piece in hand is always doubtful.
   var index = 0, depth = 0, cleared = 0
   loop {
+    invariant cleared + @stack.size == halve.calls.size
+
     if depth >= @depth_limit { return :unsure }
     halve(edit piece, edit lower)
     (index, depth) = (2 * index, depth + 1)
@@ -117,6 +122,8 @@ fn ShortProver.halve_until_settled<n>(edit self, whole: [i128]) -> Outcome {
 // Puts the lower half in `lower` and keeps the upper, as Piece.halve does. Row r of the triangle is
 // 2^r times too large, and here its edges are shifted back down.
 inline fn halve<n>(edit upper: [i128; n], edit lower: [i128; n]) {
+  claim never allocates
+
   lower[0] = upper[0]
   for row in 1..n {
     for i in 0..n - 1 {
