@@ -2,7 +2,6 @@
 //
 // A sensor whose numbers are short is checked in machine words. Whenever those can't give the same
 // answer as report.examine, the sensor is handed to that.
-import hint
 import cpu/simd512
 import ./batch { Batch }
 import ./evidence { Dip, Excess, TooLong }
@@ -88,7 +87,6 @@ simd fn Checker.check_doubtful(
   rises: Bool,
   is_near: Bool,
 ) -> Status {
-  hint.no_inline()
   known = @ranges.at(parts.range)
   range = known.range else fail TooLong {}
   terms = shorts(@numbers, parts.curve)
@@ -123,7 +121,6 @@ inline fn shorts(numbers: Numbers, part: Part) -> [Short; max_terms] {
 }
 
 fn Checker.check_any(edit self, edit output: Output, text: [u8]) -> Status {
-  hint.no_inline()
   @handed_over += 1
   [sensor] = sensors.parse(text) catch e { panic("a validated sensor is wrong: {e}") }
     else panic("these lines hold one sensor")

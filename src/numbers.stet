@@ -3,8 +3,6 @@
 // Lengths, signs and exponents vary at random, so a parser that branched on them would mostly be
 // waiting. This goes through a run of the text in stages, each of them a loop with no such branch.
 // It takes any word that starts like a number, even in a name or a comment, where nothing uses it.
-import arrays
-import hint
 import masks
 import cpu/simd
 import cpu/simd512
@@ -135,12 +133,16 @@ inline fn Numbers.find_words(edit self, around: [u8], first_block: Size, earlier
 inline fn is_in_mantissa(byte: u8) -> Bool { byte -% '+' <= '9' - '+' }
 
 // Row n keeps the last n of 32 bytes.
-const last_bytes: [[u8; 32]; 33] =
-  arrays.filled_by(n => arrays.filled_by(k => if k >= 32 - n { u8(0xff) } else { 0 }))
+const last_bytes = mask_rows<33>(n => n)
 
 // Row 32 + size - point keeps the digits after the point, or all of them if the point isn't there.
-const unmoved_bytes: [[u8; 32]; 65] =
-  arrays.filled_by(n => last_bytes[if n > 32 { n - 33 } else { 32 }])
+const unmoved_bytes = mask_rows<65>(n => if n > 32 { n - 33 } else { 32 })
+
+fn mask_rows<count>(kept: fn(Int) -> Int) -> [[u8; 32]; count] {
+  var rows = [[u8(0); 32]; count]
+  for n in 0..count { rows[n][32 - kept(n)..].fill(0xff) }
+  rows
+}
 
 inline fn Run.gather(edit self, around: [u8], i: Size) {
   at = 64 + Int(@offsets[i])
@@ -259,7 +261,6 @@ inline fn written_exponent(bytes: u32) -> i32 {
 
 // A number with many zeros at either end may still be short.
 fn Numbers.reread(edit self, index: Size, bytes: [u8], at: Size) {
-  hint.no_inline()
   (number, _) = short.read(bytes, at)
   if number is some(Short { digits, exponent }) {
     (@digits[index], @exponents[index]) = (digits, i32(exponent))

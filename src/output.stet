@@ -1,5 +1,4 @@
 // A reusable buffer for a batch's report.
-import hint
 import ./short { Short }
 import ./wide { Wide, max_limbs }
 
@@ -23,10 +22,7 @@ inline fn Output.make_room(edit self, more: Size) {
   if @size + more > @bytes.size { @grow(more) }
 }
 
-fn Output.grow(edit self, more: Size) {
-  hint.no_inline()
-  @bytes.grow_by(more + 4096, 0)
-}
+fn Output.grow(edit self, more: Size) { @bytes.grow_by(more + 4096, 0) }
 
 pub inline fn Output.add(edit self, text: [u8]) {
   @make_room(text.size)

@@ -1,5 +1,4 @@
 // Remembers what has been worked out about recent ranges, since many sensors share each one.
-import hint
 import masks
 import ./output { Output, stride }
 import ./screen { Weights }
@@ -52,7 +51,6 @@ pub inline fn Ranges.find(edit self, bytes: [u8], at: Int) -> Slot {
 
 // A line that's too long to be compared has no bucket, so it's read again each time.
 fn Ranges.add(edit self, bytes: [u8], at: Int, bucket: Int?) -> Slot {
-  hint.no_inline()
   if @used == slot_count {
     @used = 0
     @buckets.fill(empty)
@@ -101,7 +99,6 @@ pub inline fn KnownRange.weights(edit self, degree: Degree) -> edit Weights {
 }
 
 fn KnownRange.add_weights(edit self, degree: Degree) -> u8 {
-  hint.no_inline()
   position = u8(@weights.size)
   @weights.push(Weights(@range else panic("only a short range has weights"), degree))
   @by_degree[degree] = position

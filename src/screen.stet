@@ -3,7 +3,6 @@
 //
 // Whatever those bits leave out is covered by a slack, which a coefficient has to exceed. So this
 // only clears what the exact coefficients would, and says nothing about any other curve.
-import arrays
 import big { Integer }
 import ./exact { ten_to }
 import ./short { Degree, Short, ShortRange, max_exponent, max_terms }
@@ -28,8 +27,14 @@ inline fn Leading.times(self, factor: u64, scale: Int) -> Leading {
   Leading { mantissa: @mantissa.mul_high(factor <<% zeros), scale: @scale + scale + 64 - zeros }
 }
 
-const leading_halves: [u32; 1024] =
-  arrays.filled_by(i => u32(powers_of_ten[min(i, 2 * max_exponent)].mantissa >> 32))
+// The top 32 bits of each power's mantissa. The spare entries let any index be read without a test.
+const leading_halves = top_halves(powers_of_ten)
+
+fn top_halves(powers: [Leading]) -> [u32; 1024] {
+  var halves = [u32(0); 1024]
+  for i, power in powers { halves[i] = u32(power.mantissa >> 32) }
+  halves
+}
 
 // A zero mustn't set the scale of the terms beside it. An unknown number swamps them, and then
 // nothing is cleared.

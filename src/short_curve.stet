@@ -2,7 +2,6 @@
 //
 // With readings counted in units of 10^reading_exponent, and forces in units of 10^exponent, every
 // coefficient is whole.
-import hint
 import ./short { Degree, Short, ShortRange, max_terms }
 import ./wide { Wide }
 
@@ -111,8 +110,6 @@ pub inline fn constant_to_bernstein<n>(edit constant: Wide<n>, degree: Degree) {
 
 // Turns a zero into the curve's value, at a reading that these units allow for.
 pub fn Units.evaluate<n>(self, edit value: Wide<n>, curve: [Short], reading: Int) {
-  hint.no_inline()
-
   // At a negative reading, it's the mirror image's value at a positive one.
   for power, coefficient in reverse curve {
     value.multiply(u64(reading.abs()))

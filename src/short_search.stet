@@ -3,7 +3,6 @@
 // Bits are only ever dropped by rounding down. So a coefficient that isn't negative here really
 // isn't, and one that's below the slack really is negative. If a decision rests on one in between,
 // the search says that it's unsure. Otherwise it takes the same steps as the exact one.
-import hint
 import ./short { max_terms }
 import ./wide { Wide }
 
@@ -71,7 +70,6 @@ fn ShortProver.halve_until_settled<n>(edit self, whole: [i128]) -> Outcome {
   // Each halving makes one more piece, and a pass has cleared them all.
   claim if result is :never_negative(pieces) { pieces == halve.calls.size + 1 }
 
-  hint.no_inline()
   @stack.clear()
   var piece = [i128(0); n], lower = [i128(0); n]
   for i in 0..n { piece[i] = whole[i] }
