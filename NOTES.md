@@ -5,16 +5,20 @@
 - **What is "near its predecessor"?** The two forces differ by at most a tolerance, in force units, at every reading of the range. A difference of exactly the tolerance is allowed. There's no tolerance as a percentage.
 - **Must there be a predecessor?** No, since a first calibration has none. The report then says that drift wasn't checked, and the sensor can still pass.
 - **Is every dip reported?** No. Each check stops at its first violation, which is enough to reject the curve. A violation outranks any ranges that the same check had left undecided.
+- **Must every bit of a coefficient be halved?** No. Its leading bits are enough when the rest can't change a sign, and otherwise all of them are used. Either way they're integers, halved by additions and shifts, and each core has its own stack.
 
 ## Rules that must always hold
 1. A curve is called rising only if every higher reading gives a higher force, across the entire range.
 2. A curve is called near its predecessor only if no reading in the range takes it beyond the tolerance.
 3. Every violation comes with exact readings, inside the range, that show it.
 4. Reaching the depth limit gives an undecided result, and never a pass.
-5. The curve that's checked is the one that was written: no digit is rounded, and no line is skipped.
+5. The curve that's checked is the one that was written: no answer rests on a rounded digit, and no line is skipped.
+6. The report is the same however many cores there are, and whichever code settles a sensor.
 
 ## Other rules
 - A mistake anywhere in the file stops the run before any sensor is checked. A file with no sensors is a mistake too.
+- A large file is read twice. If it's changed in between, the report stops before the changed part, with no summary and exit code 2. Anything that's added to its end during the run is left out.
+- If the report's reader stops early, as `head` does, the exit code is 141 and there's no message.
 - A sensor's lines can come in any order, but each only once. Its name is the rest of its `sensor` line, can't have control characters, and needn't be unique.
 - A comment has a line to itself. A comma is never part of a number or a separator, so `1,5` is refused.
 - A range's low reading has to be below its high one, and a tolerance can't be negative.
