@@ -1,5 +1,6 @@
 // Decimal numbers of any length. Their arithmetic never rounds.
 import big { Integer, power }
+import ./meaning { Fraction }
 
 // The number digits / 10^places. Since 1.5 and 1.50 have different fields, use `compare` and not
 // ==.
@@ -15,6 +16,19 @@ pub spec fn Number.denominator(self) -> Int {
   claim result > 0
 
   power(10, @places)
+}
+
+pub spec fn Number.fraction(self) -> Fraction {
+  Fraction { top: @numerator(), bottom: @denominator() }
+}
+
+pub spec fn values_of(numbers: [Integer]) -> [Int] {
+  opaque
+
+  claim result.size == numbers.size
+  claim every i in 0..numbers.size { result[i] == numbers[i].value() }
+
+  numbers.map(number => number.value())
 }
 
 pub spec fn Number.is_below(self, other: Number) -> Bool {

@@ -1,20 +1,19 @@
 // Polynomials with exact decimal coefficients.
 import big { Integer, power }
-import ./exact { Number, ten_to }
+import ./exact { Number, ten_to, values_of }
+import ./meaning { Curve, cleared }
+import ./theory/slope { slope_of }
 
 // The coefficient of x^i is terms[i] / 10^places.
 pub data Polynomial { terms: List<Integer>, places: Size } where terms.size > 0
 
-// Whether y is exactly the polynomial's value at x.
-pub spec fn Polynomial.gives(self, x: Number, y: Number) -> Bool {
-  y.numerator() == cleared_value(@terms, x.numerator(), x.denominator())
-    and y.denominator() == power(10, @places) * power(x.denominator(), @terms.size - 1)
+pub spec fn Polynomial.curve(self) -> Curve {
+  Curve { terms: values_of(@terms), scale: power(10, @places) }
 }
 
-// The value at top / bottom, times bottom^degree to clear the fractions.
-spec fn cleared_value(terms: [Integer], top: Int, bottom: Int) -> Int {
-  if terms.is_empty() { return 0 }
-  terms[0].value() * power(bottom, terms.size - 1) + top * cleared_value(terms[1..], top, bottom)
+// Whether y is exactly the polynomial's value at x.
+pub spec fn Polynomial.gives(self, x: Number, y: Number) -> Bool {
+  y.fraction() == @curve().at(x.fraction())
 }
 
 // The constant comes first.
@@ -38,7 +37,7 @@ pub fn Polynomial.at(self, x: Number) -> Number {
   bottom = ten_to(x.places)
   var digits = @terms[@degree()], scale = Integer.from_int(1), places = @places
   for i in reverse 0..@degree() {
-    invariant digits.value() == cleared_value(@terms[i..], x.numerator(), x.denominator())
+    invariant digits.value() == cleared(values_of(@terms)[i..], x.numerator(), x.denominator())
     invariant scale.value() == power(x.denominator(), @degree() - i)
     invariant power(10, places) == power(10, @places) * scale.value()
 
@@ -52,6 +51,8 @@ pub fn Polynomial.at(self, x: Number) -> Number {
 }
 
 pub fn Polynomial.derivative(self) -> Polynomial {
+  claim if @degree() > 0 { result.curve().terms == slope_of(@curve().terms) }
+
   if @degree() == 0 { return Polynomial.of([Number.whole(0)]) }
   terms = List.filled_by(@degree(), i => @terms[i + 1].mul_int(i + 1))
   Polynomial { terms, places: @places }

@@ -1,0 +1,42 @@
+// What the claims mean by a curve that rises, or stays near another. They speak of every rational
+// reading, and nothing here mentions slopes, Bernstein coefficients or halving.
+import big { power }
+
+pub spec data Fraction { top: Int, bottom: Int } where bottom > 0
+
+pub spec fn Fraction.is_below(self, other: Fraction) -> Bool {
+  @top * other.bottom < other.top * @bottom
+}
+
+// The readings from low / scale to high / scale.
+pub spec data Interval { low: Int, high: Int, scale: Int } where scale > 0
+
+pub spec fn Interval.has(self, x: Fraction) -> Bool {
+  @low * x.bottom <= x.top * @scale <= @high * x.bottom
+}
+
+// The coefficient of x^i is terms[i] / scale.
+pub spec data Curve { terms: List<Int>, scale: Int } where scale > 0
+
+// The value at top / bottom, times bottom^degree to clear the fractions.
+pub spec fn cleared(terms: [Int], top: Int, bottom: Int) -> Int {
+  if terms.is_empty() { return 0 }
+  terms[0] * power(bottom, terms.size - 1) + top * cleared(terms[1..], top, bottom)
+}
+
+pub spec fn Curve.at(self, x: Fraction) -> Fraction {
+  Fraction {
+    top: cleared(@terms, x.top, x.bottom),
+    bottom: @scale * power(x.bottom, @terms.size - 1),
+  }
+}
+
+// Every higher reading gives a higher force.
+pub spec fn Curve.rises(self, readings: Interval) -> Bool {
+  opaque
+  every x: Fraction {
+    every y: Fraction {
+      if readings.has(x) and readings.has(y) and x.is_below(y) { @at(x).is_below(@at(y)) }
+    }
+  }
+}
