@@ -94,6 +94,7 @@ pub Number is Shown {
 pub fn Number.digits_at(self, places: Size) -> Integer {
   require places >= @places
   claim result.value() * @denominator() == @numerator() * power(10, places)
+  claim result.value() == @numerator() * power(10, places - @places)
 
   proof big.exponents_add(10, places - @places, @places)
   if places == @places { @digits } else { @digits.mul(ten_to(places - @places)) }

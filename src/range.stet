@@ -1,5 +1,8 @@
 // A range of readings, which includes both of its ends.
+import big { power }
 import ./exact { Number }
+import ./meaning { Fraction, Interval }
+import ./theory/arithmetic { keeps_order }
 
 pub data Range { low: Number, high: Number } where low.compare(high) < 0
 
@@ -8,6 +11,15 @@ pub Range is Shown {
 }
 
 pub fn Range.width(self) -> Number { @high.sub(@low) }
+
+pub spec fn Range.interval(self) -> Interval {
+  places = max(@low.places, @high.places)
+  Interval {
+    low: @low.numerator() * power(10, places - @low.places),
+    high: @high.numerator() * power(10, places - @high.places),
+    scale: power(10, places),
+  }
+}
 
 pub spec fn Range.holds(self, reading: Number) -> Bool {
   not reading.is_below(@low) and not @high.is_below(reading)

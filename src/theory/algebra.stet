@@ -114,3 +114,142 @@ proof fn padded_value(terms: [Int], size: Int, top: Int, bottom: Int) {
 
   if terms.size > 0 { big.exponents_add(bottom, terms.size - 1, size - terms.size) }
 }
+
+pub proof fn equal_by_values(a: [Int], b: [Int]) {
+  require a.size == b.size, every top in 0..a.size { cleared(a, top, 1) == cleared(b, top, 1) }
+  claim a == b
+
+  if a.is_empty() { return }
+  gap = range_list(0, a.size).map(i => a[i] - b[i])
+  prove every top in 0..a.size { cleared(gap, top, 1) == 0 } by { linear(gap, 1, a, -1, b, top, 1) }
+  level_is_constant(gap, 0, 1, 0)
+  power_of_one(a.size - 1)
+  prove cleared(gap, 0, 1) == 0
+  prove every i in 0..a.size { a[i] == b[i] } by { prove gap[i] == 0 }
+}
+
+// Changes the units of the readings by p / q, and of the values by a_unit / b_unit.
+pub proof fn change_units(
+  a: [Int],
+  a_unit: Int,
+  b: [Int],
+  b_unit: Int,
+  p: Int,
+  q: Int,
+  top: Int,
+  bottom: Int,
+) {
+  require a.size == b.size
+  require every i in 0..a.size {
+    a[i] * a_unit * power(p, i) * power(q, a.size - 1 - i) == b[i] * b_unit
+  }
+
+  decreases a.size
+  claim cleared(a, p * top, q * bottom) * a_unit == cleared(b, top, bottom) * b_unit
+
+  if a.is_empty() { return }
+  prove every i in 0..a.size - 1 {
+    a[1..][i] * (a_unit * p) * power(p, i) * power(q, a.size - 2 - i) == b[1..][i] * b_unit
+  } by {
+    prove a[i + 1] * a_unit * power(p, i + 1) * power(q, a.size - 1 - (i + 1)) == b[i + 1] * b_unit
+  }
+
+  change_units(a[1..], a_unit * p, b[1..], b_unit, p, q, top, bottom)
+  bases_multiply(q, bottom, a.size - 1)
+  prove a[0] * a_unit * power(q, a.size - 1) == b[0] * b_unit
+}
+
+// The terms of polynomial(factor * x).
+pub spec fn stretched(terms: [Int], factor: Int) -> [Int] {
+  opaque
+
+  claim result.size == terms.size
+  claim every i in 0..terms.size { result[i] == terms[i] * power(factor, i) }
+
+  range_list(0, terms.size).map(i => terms[i] * power(factor, i))
+}
+
+pub proof fn stretched_value(terms: [Int], factor: Int, top: Int, bottom: Int) {
+  claim cleared(stretched(terms, factor), top, bottom) == cleared(terms, factor * top, bottom)
+
+  prove every i in 0..terms.size { power(1, i) == 1 }
+
+  change_units(terms, 1, stretched(terms, factor), 1, factor, 1, top, bottom)
+}
+
+// The terms of polynomial(origin + x).
+pub spec fn moved(terms: [Int], origin: Int) -> [Int] {
+  decreases terms.size
+  claim result.size == terms.size
+
+  if terms.size <= 1 { return terms }
+  parts = divided(terms, origin, 1)
+  [parts[0]] + moved(parts[1..], origin)
+}
+
+pub proof fn moved_value(terms: [Int], origin: Int, top: Int, bottom: Int) {
+  decreases terms.size
+  claim cleared(moved(terms, origin), top, bottom) == cleared(terms, top + origin * bottom, bottom)
+
+  if terms.size <= 1 { return }
+  quotient = divided(terms[1..], origin, 1)
+  prove divided(terms, origin, 1)[1..] == quotient
+  prove moved(terms, origin)[1..] == moved(quotient, origin)
+  moved_value(quotient, origin, top, bottom)
+  division(terms, origin, 1, top + origin * bottom, bottom)
+}
+
+pub proof fn not_moved(terms: [Int]) {
+  claim moved(terms, 0) == terms
+
+  prove every top in 0..terms.size {
+    cleared(moved(terms, 0), top, 1) == cleared(terms, top, 1)
+  } by {
+    moved_value(terms, 0, top, 1)
+  }
+
+  equal_by_values(moved(terms, 0), terms)
+}
+
+// The terms after that many of the divisions that move the origin, each done in place.
+pub spec fn partly_moved(terms: [Int], origin: Int, done: Int) -> [Int] {
+  claim result.size == terms.size
+
+  if done <= 0 or done > terms.size { return terms }
+  before = partly_moved(terms, origin, done - 1)
+  before[..done - 1] + divided(before[done - 1..], origin, 1)
+}
+
+pub proof fn one_more_division(terms: [Int], origin: Int, done: Int) {
+  require 0 <= done < terms.size
+
+  (before, after) = (partly_moved(terms, origin, done), partly_moved(terms, origin, done + 1))
+  degree = terms.size - 1
+  claim every i in 0..done { after[i] == before[i] }
+  claim every i in done..degree { after[i] == before[i] + after[i + 1] * origin }
+  claim after[degree] == before[degree]
+
+  prove every i in done..terms.size { after[i] == cleared(before[i..], origin, 1) } by {
+    prove before[done..][i - done..] == before[i..]
+  }
+
+  prove every i in done..degree { after[i] == before[i] + after[i + 1] * origin } by {
+    power_of_one(degree - i)
+    prove before[i..][1..] == before[i + 1..]
+  }
+}
+
+pub proof fn divisions_move(terms: [Int], origin: Int, done: Int) {
+  require 0 <= done < terms.size
+
+  now = partly_moved(terms, origin, done)
+  claim now[..done] + moved(now[done..], origin) == moved(terms, origin)
+  claim if done == terms.size - 1 { now == moved(terms, origin) }
+
+  if done == 0 { return }
+  divisions_move(terms, origin, done - 1)
+  before = partly_moved(terms, origin, done - 1)
+  parts = divided(before[done - 1..], origin, 1)
+  prove now[done..] == parts[1..]
+  prove now[..done] == before[..done - 1] + [parts[0]]
+}

@@ -191,7 +191,7 @@ proof fn one_step(terms: [Int], top: Int, bottom: Int, reach: Int) {
 }
 
 // The slope of c + x * rest is rest + x * its slope.
-proof fn product_rule(terms: [Int], top: Int, bottom: Int) {
+pub proof fn product_rule(terms: [Int], top: Int, bottom: Int) {
   require terms.size > 1
   claim cleared(slope_of(terms), top, bottom)
     == cleared(terms[1..], top, bottom) + top * cleared(slope_of(terms[1..]), top, bottom)

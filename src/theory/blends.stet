@@ -1,0 +1,114 @@
+// The polynomial that some Bernstein coefficients stand for, and what halving does to them.
+import big { power }
+
+// The sum of values[i] * C(n, i) * u^(n - i) * v^i, as De Casteljau's triangle finds it.
+pub spec fn blend(values: [Int], u: Int, v: Int) -> Int {
+  if values.size <= 1 { return values.first() else 0 }
+  u * blend(values[..values.size - 1], u, v) + v * blend(values[1..], u, v)
+}
+
+// The point that's u parts of a range's low end, and v parts of its high end.
+pub spec data Mix { u: Int, v: Int }
+
+// Coefficient k of the same polynomial, between two points. It blends k times at the second, and
+// otherwise at the first.
+pub spec fn coefficient_between(values: [Int], from: Mix, to: Mix, k: Int) -> Int {
+  if values.size <= 1 { return values.first() else 0 }
+  degree = values.size - 1
+  (mix, left) = if k >= degree { (to, k - 1) } else { (from, k) }
+  mix.u * coefficient_between(values[..degree], from, to, left)
+    + mix.v * coefficient_between(values[1..], from, to, left)
+}
+
+pub spec fn between(values: [Int], from: Mix, to: Mix) -> [Int] {
+  opaque
+
+  claim result.size == values.size
+  claim every k in 0..values.size { result[k] == coefficient_between(values, from, to, k) }
+
+  range_list(0, values.size).map(k => coefficient_between(values, from, to, k))
+}
+
+pub proof fn blend_between(values: [Int], from: Mix, to: Mix, u: Int, v: Int) {
+  decreases values.size
+  claim blend(between(values, from, to), u, v)
+    == blend(values, u * from.u + v * to.u, u * from.v + v * to.v)
+
+  if values.size <= 1 { return }
+  degree = values.size - 1
+  whole = between(values, from, to)
+  (first, rest) = (between(values[..degree], from, to), between(values[1..], from, to))
+  blend_between(values[..degree], from, to, u, v)
+  blend_between(values[1..], from, to, u, v)
+  blend_is_linear(whole[..degree], from.u, first, from.v, rest, u, v)
+  prove every k in 0..degree { whole[1..][k] == to.u * first[k] + to.v * rest[k] } by {
+    blends_commute(values, from, to, k + 1)
+  }
+
+  blend_is_linear(whole[1..], to.u, first, to.v, rest, u, v)
+}
+
+pub proof fn blends_commute(values: [Int], from: Mix, to: Mix, k: Int) {
+  require 0 < k < values.size
+  decreases values.size
+  claim coefficient_between(values, from, to, k)
+    == to.u * coefficient_between(values[..values.size - 1], from, to, k - 1)
+      + to.v * coefficient_between(values[1..], from, to, k - 1)
+
+  degree = values.size - 1
+  if k == degree { return }
+  blends_commute(values[..degree], from, to, k)
+  blends_commute(values[1..], from, to, k)
+  prove values[..degree][1..] == values[1..][..degree - 1]
+}
+
+pub proof fn blend_is_linear(sum: [Int], p: Int, a: [Int], q: Int, b: [Int], u: Int, v: Int) {
+  require a.size == sum.size, b.size == sum.size
+  require every i in 0..sum.size { sum[i] == p * a[i] + q * b[i] }
+  decreases sum.size
+  claim blend(sum, u, v) == p * blend(a, u, v) + q * blend(b, u, v)
+
+  if sum.size <= 1 { return }
+  degree = sum.size - 1
+  blend_is_linear(sum[..degree], p, a[..degree], q, b[..degree], u, v)
+  blend_is_linear(sum[1..], p, a[1..], q, b[1..], u, v)
+}
+
+// Entry i of a row of the triangle in which each entry is the sum of two in the row above.
+pub spec fn triangle(values: [Int], row: Int, i: Int) -> Int {
+  if row <= 0 { return values.get(i) else 0 }
+  triangle(values, row - 1, i) + triangle(values, row - 1, i + 1)
+}
+
+// Entry i of a buffer that has the triangle's left edge down to a row, and then that row.
+pub spec fn kept_left(values: [Int], row: Int, i: Int) -> Int {
+  if i < row { triangle(values, i, 0) } else { triangle(values, row, i - row) }
+}
+
+pub proof fn left_edge(values: [Int], from: Int, to: Int, factor: Int, k: Int) {
+  require 0 <= from, to <= values.size, 0 <= k < to - from
+  decreases to - from
+  claim coefficient_between(values[from..to], Mix { u: factor, v: 0 }, Mix { u: 1, v: 1 }, k)
+    == triangle(values, k, from) * power(factor, to - from - 1 - k)
+
+  degree = to - from - 1
+  if degree == 0 { return }
+  left_edge(values, from, to - 1, factor, min(k, degree - 1))
+  left_edge(values, from + 1, to, factor, min(k, degree - 1))
+  prove values[from..to][..degree] == values[from..to - 1]
+  prove values[from..to][1..] == values[from + 1..to]
+}
+
+pub proof fn right_edge(values: [Int], from: Int, to: Int, k: Int) {
+  require 0 <= from, to <= values.size, 0 <= k < to - from
+  decreases to - from
+  claim coefficient_between(values[from..to], Mix { u: 1, v: 1 }, Mix { u: 0, v: 2 }, k)
+    == triangle(values, to - from - 1 - k, from + k) * power(2, k)
+
+  degree = to - from - 1
+  if degree == 0 { return }
+  right_edge(values, from, to - 1, min(k, degree - 1))
+  right_edge(values, from + 1, to, min(k, degree - 1))
+  prove values[from..to][..degree] == values[from..to - 1]
+  prove values[from..to][1..] == values[from + 1..to]
+}
