@@ -108,6 +108,8 @@ pub fn Number.sub(self, other: Number) -> Number {
 }
 
 pub fn Number.add(self, other: Number) -> Number {
+  claim other.is_difference(result, self)
+
   places = max(@places, other.places)
   Number { digits: @digits_at(places).add(other.digits_at(places)), places }
 }

@@ -8,6 +8,14 @@ pub spec fn Fraction.is_below(self, other: Fraction) -> Bool {
   @top * other.bottom < other.top * @bottom
 }
 
+pub spec fn Fraction.equals(self, other: Fraction) -> Bool {
+  @top * other.bottom == other.top * @bottom
+}
+
+pub spec fn Fraction.minus(self, other: Fraction) -> Fraction {
+  Fraction { top: @top * other.bottom - other.top * @bottom, bottom: @bottom * other.bottom }
+}
+
 // The readings from low / scale to high / scale.
 pub spec data Interval { low: Int, high: Int, scale: Int } where scale > 0
 

@@ -2,7 +2,7 @@
 import big { power }
 import ./exact { Number }
 import ./meaning { Fraction, Interval }
-import ./theory/arithmetic { keeps_order }
+import ./theory/fractions
 
 pub data Range { low: Number, high: Number } where low.compare(high) < 0
 
@@ -12,6 +12,14 @@ pub Range is Shown {
 
 pub fn Range.width(self) -> Number { @high.sub(@low) }
 
+pub spec fn Range.has(self, x: Fraction) -> Bool {
+  not x.is_below(@low.fraction()) and not @high.fraction().is_below(x)
+}
+
+pub spec fn is_covered(x: Fraction, parts: [Range]) -> Bool {
+  any i in 0..parts.size { parts[i].has(x) }
+}
+
 pub spec fn Range.interval(self) -> Interval {
   places = max(@low.places, @high.places)
   Interval {
@@ -19,6 +27,17 @@ pub spec fn Range.interval(self) -> Interval {
     high: @high.numerator() * power(10, places - @high.places),
     scale: power(10, places),
   }
+}
+
+pub proof fn same_readings(range: Range) {
+  readings = range.interval()
+  claim readings.low < readings.high
+  claim every x: Fraction { readings.has(x) == range.has(x) }
+
+  places = max(range.low.places, range.high.places)
+  big.exponents_add(10, places - range.low.places, range.low.places)
+  big.exponents_add(10, places - range.high.places, range.high.places)
+  fractions.same_ends(readings, range.low.fraction(), range.high.fraction())
 }
 
 pub spec fn Range.holds(self, reading: Number) -> Bool {

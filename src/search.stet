@@ -1,17 +1,20 @@
 // Decides whether a polynomial is ever negative in a range, by halving the doubtful pieces.
-import big { Integer, Nat }
 import ./bernstein
 import ./exact { Number }
+import ./meaning { Interval }
+import ./path { Half, go_back, go_down, leads_to, part_of, path_leads_to_top, piece_ends }
 import ./piece { Piece }
 import ./polynomial { Polynomial }
-import ./range { Range }
+import ./range { Range, same_readings }
+import ./theory/doubts { is_confined }
+import ./theory/forms { form }
+import ./theory/halves { lower_part, upper_part }
+import ./theory/slope { is_never_negative }
 
 pub type Outcome =
   | never_negative(pieces: Size)
   | negative_at(Number)
   | undecided(List<Range>)  // These are in order, and the rest of the range isn't negative.
-
-type Half = lower | upper
 
 // One Prover serves every search of a run, so its buffers soon stop growing.
 //
@@ -28,6 +31,11 @@ pub type Prover {
 pub fn Prover.new(depth_limit: Size) -> Prover { Prover { depth_limit, stack: [Piece()] } }
 
 pub fn Prover.search(edit self, polynomial: Polynomial, range: Range) -> Outcome {
+  spec terms = polynomial.curve().terms
+  spec whole = range.interval()
+  claim if result is :never_negative(_) { is_never_negative(terms, whole) }
+  claim if result is :undecided(ranges) { is_confined(terms, whole, ranges, []) }
+
   // Each halving makes one more piece. A pass needs a clean test of signs for every one of them, so
   // none can be dropped, or waved through at the depth limit.
   claim if result is :never_negative(pieces) {
@@ -43,25 +51,52 @@ pub fn Prover.search(edit self, polynomial: Polynomial, range: Range) -> Outcome
   if @stack[0].starts_negative() { return :negative_at(range.low) }
   if @stack[0].ends_negative() { return :negative_at(range.high) }
 
+  proof {
+    same_readings(range)
+    doubts.at_first(terms, whole)
+  }
+
+  spec var pending: List<Interval> = [whole]  // The readings of each piece on the stack.
+
   var cleared: Size = 0, undecided = List<Range>()
   loop {
     invariant cleared + undecided.size + @forks.size == Piece.halve.calls.size
-
     invariant cleared == Piece.is_doubtful.calls.count(call => call.result == false)
+    invariant has_forms(@stack, terms, pending)
+    invariant leads_to(whole, @path, @forks, pending)
+    invariant is_confined(terms, whole, undecided, pending)
 
     top = @forks.size
+    proof {
+      path_leads_to_top(whole, @path, @forks, pending)
+      piece_ends(whole, @path)
+    }
+
+    spec here = pending[top]
     if not @stack[top].is_doubtful() {
+      proof doubts.drop_clean(terms, whole, undecided, pending, top)
       cleared += 1
     } else if @path.size >= @depth_limit {
-      undecided.push(part_of(range, @path))
+      part = part_of(range, @path)
+      proof doubts.give_up(terms, whole, undecided, pending, part)
+      undecided.push(part)
     } else {
       if @stack.size == top + 1 { @stack.push(Piece()) }
       @stack[top].halve(edit @stack[top + 1])
       if @stack[top].starts_negative() { return :negative_at(part_of(range, @path + [:upper]).low) }
 
+      proof {
+        halves.halves_of_form(terms, here)
+        doubts.halve_last(terms, whole, undecided, pending)
+        go_down(whole, @path, @forks, pending)
+      }
+
+      spec pending = pending[..top] + [upper_part(here), lower_part(here)]
       if @stack[top].is_doubtful() {
         @forks.push(@path.size)
       } else {
+        proof doubts.drop_clean(terms, whole, undecided, pending, top)
+        spec pending = pending.without(top)
         cleared += 1
         @stack.swap(top, top + 1)
       }
@@ -70,28 +105,19 @@ pub fn Prover.search(edit self, polynomial: Polynomial, range: Range) -> Outcome
       continue
     }
 
+    proof if top > 0 { go_back(whole, @path, @forks, pending) }
+    spec pending = pending.without(top)
     fork = @forks.pop() else break
     @path.truncate(fork)
     @path.push(:upper)
   }
 
+  prove pending == []
+  proof if undecided.is_empty() { doubts.none_left(terms, whole, undecided, pending) }
   if undecided.is_empty() { :never_negative(cleared) } else { :undecided(undecided) }
 }
 
-// Returns the readings of the piece that a path leads to.
-fn part_of(range: Range, path: [Half]) -> Range {
-  var bits = List.filled(path.size / 64 + 1, u64(0))
-  for i, half in path {
-    place = path.size - 1 - i
-    bits[place / 64] |= u64(Int(half)) << (place % 64)
-  }
-
-  index = Nat.from_limbs(bits).to_integer()
-
-  // Dividing by 2 is multiplying by 5 and moving the point, so the readings are exact decimals.
-  whole = range.width()
-  digits = whole.digits.mul(Integer.from_int(5).pow(path.size))
-  places = whole.places + path.size
-  low = range.low.add(Number { digits: digits.mul(index), places })
-  Range { low, high: low.add(Number { digits, places }) }
+spec fn has_forms(stack: [Piece], terms: [Int], pending: [Interval]) -> Bool {
+  pending.size <= stack.size
+    and every k in 0..pending.size { stack[k].coefficients() == form(terms, pending[k]) }
 }

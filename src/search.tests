@@ -1,3 +1,4 @@
+import big { Integer }
 import ./helpers { between, curve, with_roots }
 import ./plain
 
@@ -73,14 +74,6 @@ test "one prover, used again and again, agrees with the plain recursion" (
     expect describe(prover.search(polynomial, between("0", "1")))
       == describe(plain_outcome(polynomial, depth_limit))
   }
-}
-
-test "a piece's place is exact however long its path is" (path: List<Half>) {
-  long = path.repeat(1 + 70 / (path.size + 1))
-  var index = Integer.from_int(0)
-  for half in long { index = index.shl(1).add_int(Int(half)) }
-  expected = Number { digits: index.mul(Integer.from_int(5).pow(long.size)), places: long.size }
-  expect part_of(between("0", "1"), long).low.compare(expected) == 0
 }
 
 test "the stack stays small however deep the search goes" {

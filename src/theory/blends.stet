@@ -112,3 +112,41 @@ pub proof fn right_edge(values: [Int], from: Int, to: Int, k: Int) {
   prove values[from..to][..degree] == values[from..to - 1]
   prove values[from..to][1..] == values[from + 1..to]
 }
+
+pub spec fn is_clean(values: [Int]) -> Bool {
+  every i in 0..values.size { values[i] >= 0 }
+}
+
+// The polynomial isn't negative anywhere between the range's ends.
+pub spec fn is_clear(values: [Int]) -> Bool {
+  opaque
+  every mix: Mix {
+    if mix.u >= 0 and mix.v >= 0 { blend(values, mix.u, mix.v) >= 0 }
+  }
+}
+
+pub proof fn is_clear_at(values: [Int], mix: Mix) {
+  require is_clear(values), mix.u >= 0, mix.v >= 0
+  claim blend(values, mix.u, mix.v) >= 0
+}
+
+pub proof fn clean_is_clear(values: [Int]) {
+  require is_clean(values)
+  claim is_clear(values)
+
+  prove every mix: Mix {
+    if mix.u >= 0 and mix.v >= 0 { blend(values, mix.u, mix.v) >= 0 }
+  } by {
+    clean_blend(values, mix.u, mix.v)
+  }
+}
+
+pub proof fn clean_blend(values: [Int], u: Int, v: Int) {
+  require is_clean(values), u >= 0, v >= 0
+  decreases values.size
+  claim blend(values, u, v) >= 0
+
+  if values.size <= 1 { return }
+  clean_blend(values[..values.size - 1], u, v)
+  clean_blend(values[1..], u, v)
+}

@@ -177,3 +177,31 @@ pub proof fn left_edge_is_form(edge: [Int], whole: [Int], terms: [Int], readings
 
   equal_by_blends(edge, form(terms, readings))
 }
+
+// Every reading is a mix of the range's ends.
+pub proof fn clear_form(terms: [Int], readings: Interval) {
+  require readings.low < readings.high, blends.is_clear(form(terms, readings))
+  claim is_never_negative(terms, readings)
+
+  prove every x: Fraction {
+    if readings.has(x) { cleared(terms, x.top, x.bottom) >= 0 }
+  } by {
+    mix = mix_for(readings, x)
+    blends.is_clear_at(form(terms, readings), mix)
+    form_value(terms, readings, mix.u, mix.v)
+    factor = (readings.high - readings.low) * readings.scale
+    common_factor(terms, x.top, x.bottom, factor)
+    prove blend(form(terms, readings), mix.u, mix.v)
+      == factorial(terms.size - 1) * cleared(terms, x.top * factor, x.bottom * factor)
+    keeps_order(
+      cleared(terms, x.top, x.bottom),
+      0,
+      factorial(terms.size - 1) * power(factor, terms.size - 1),
+    )
+  }
+}
+
+spec fn mix_for(readings: Interval, x: Fraction) -> Mix {
+  at = x.top * readings.scale
+  Mix { u: readings.high * x.bottom - at, v: at - readings.low * x.bottom }
+}

@@ -1,6 +1,6 @@
 // The Bernstein coefficients of a range's two halves.
 import big { power }
-import ../meaning { Interval }
+import ../meaning { Fraction, Interval }
 import ./arithmetic
 import ./blends { Mix, between, blend, blend_between, triangle }
 import ./forms { form, form_value }
@@ -114,4 +114,10 @@ proof fn shifted_has_bits(value: Int, bits: Int, added: Int) {
   big.exponents_add(2, bits, added)
   arithmetic.keeps_order(value, power(2, bits), power(2, added))
   arithmetic.keeps_order(value, -power(2, bits), power(2, added))
+}
+
+pub proof fn parts_cover(readings: Interval) {
+  claim every x: Fraction {
+    if readings.has(x) { lower_part(readings).has(x) or upper_part(readings).has(x) }
+  }
 }
