@@ -14,7 +14,7 @@ import ./theory/forms { weighted }
 
 // Returns each b[i] times the same positive factor, which makes them whole and keeps their signs.
 pub fn coefficients(polynomial: Polynomial, range: Range) -> List<Integer> {
-  claim values_of(result) == forms.form(polynomial.curve().terms, range.interval())
+  claim values_of(result) == forms.form(polynomial.exact().terms, range.interval())
 
   places = max(range.low.places, range.high.places)
   low = range.low.digits_at(places)
@@ -32,7 +32,7 @@ pub fn coefficients(polynomial: Polynomial, range: Range) -> List<Integer> {
 
   weigh(edit terms)
   add_neighbors(edit terms)
-  proof forms.left_edge_is_form(values_of(terms), whole, polynomial.curve().terms, range.interval())
+  proof forms.left_edge_is_form(values_of(terms), whole, polynomial.exact().terms, range.interval())
   terms
 }
 

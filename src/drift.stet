@@ -1,8 +1,12 @@
 // Checks that a curve stays within a tolerance of the one that it replaces.
 import ./exact { Number }
+import ./meaning { Interval }
 import ./polynomial { Polynomial }
 import ./range { Range }
 import ./search { Prover }
+import ./theory/doubts
+import ./theory/margins { is_margin }
+import ./theory/slope { is_never_negative }
 import ./verdict { Verdict }
 
 pub data Baseline { previous: Polynomial, tolerance: Number } where not tolerance.digits.negative
@@ -18,13 +22,33 @@ pub spec fn Excess.is_real(self, curve: Polynomial, baseline: Baseline, range: R
     and baseline.tolerance.is_below(@gap)
 }
 
+pub spec fn Baseline.allows(self, curve: Polynomial, readings: Interval) -> Bool {
+  curve.exact().stays_near(@previous.exact(), @tolerance.fraction(), readings)
+}
+
+// If it's undecided, the curves are near in each stretch between the ranges that are listed.
+pub spec fn is_true(
+  verdict: Verdict<Excess>,
+  curve: Polynomial,
+  baseline: Baseline,
+  range: Range,
+) -> Bool {
+  match verdict {
+    :proved(_) => baseline.allows(curve, range.interval())
+    :violated(excess) => excess.is_real(curve, baseline, range)
+    :undecided(listed) => every stretch: Interval {
+      if range.is_decided(stretch, listed) { baseline.allows(curve, stretch) }
+    }
+  }
+}
+
 pub fn check(
   edit prover: Prover,
   curve: Polynomial,
   baseline: Baseline,
   range: Range,
 ) -> Verdict<Excess> {
-  claim if result is :violated(excess) { excess.is_real(curve, baseline, range) }
+  claim is_true(result, curve, baseline, range)
   claim if result is :proved(_) {
     Prover.search(
       _,
@@ -41,20 +65,57 @@ pub fn check(
     ) returned :never_negative(_)
   }
 
-  above = prover.search(margin(curve, baseline.previous, baseline.tolerance), range)
-  below = prover.search(margin(baseline.previous, curve, baseline.tolerance), range)
+  room_above = margin(curve, baseline.previous, baseline.tolerance)
+  room_below = margin(baseline.previous, curve, baseline.tolerance)
+  spec (upper, lower) = (room_above.exact().terms, room_below.exact().terms)
+  prove every stretch: Interval {
+    if is_never_negative(upper, stretch) and is_never_negative(lower, stretch) {
+      baseline.allows(curve, stretch)
+    }
+  } by {
+    margins.near_by_margins(
+      upper,
+      lower,
+      curve.exact(),
+      baseline.previous.exact(),
+      baseline.tolerance.fraction(),
+      stretch,
+    )
+  }
+
+  above = prover.search(room_above, range)
+  below = prover.search(room_below, range)
   match (above, below) {
     (:never_negative(some_pieces), :never_negative(more)) => :proved(some_pieces + more)
     (:negative_at(reading), _) | (_, :negative_at(reading)) =>
       :violated(excess_near(curve, baseline, range, reading))
-    (:undecided(parts), :undecided(more)) => :undecided(range.summarize(parts + more))
-    (:undecided(parts), _) | (_, :undecided(parts)) => :undecided(range.summarize(parts))
+    (:undecided(_), _) | (_, :undecided(_)) => {
+      listed = range.summarize(above.undecided_parts() + below.undecided_parts())
+      proof {
+        (parts, more) = (above.undecided_parts(), below.undecided_parts())
+        doubts.both_are_covered(parts, more)
+        doubts.clear_between(upper, range, parts, listed)
+        doubts.clear_between(lower, range, more, listed)
+      }
+
+      :undecided(listed)
+    }
   }
 }
 
-// Returns a polynomial that's negative just where `high` is above `low` by more than the tolerance.
 fn margin(high: Polynomial, low: Polynomial, tolerance: Number) -> Polynomial {
-  Polynomial.of([tolerance]).sub(high.sub(low))
+  claim is_margin(result.exact().terms, high.exact(), low.exact(), tolerance.fraction())
+
+  gap = high.sub(low)
+  room = Polynomial.constant(tolerance).sub(gap)
+  proof margins.margin_by_differences(
+    room.exact(),
+    gap.exact(),
+    high.exact(),
+    low.exact(),
+    tolerance.fraction(),
+  )
+  room
 }
 
 fn excess_at(curve: Polynomial, baseline: Baseline, reading: Number) -> Excess? {

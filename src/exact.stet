@@ -1,6 +1,7 @@
 // Decimal numbers of any length. Their arithmetic never rounds.
 import big { Integer, power }
 import ./meaning { Fraction }
+import ./theory/arithmetic { keeps_order }
 
 // The number digits / 10^places. Since 1.5 and 1.50 have different fields, use `compare` and not
 // ==.
@@ -127,8 +128,18 @@ pub fn Number.leading_exponent(self) -> Int { @digits.magnitude.decimal().size -
 
 // Rounds to a multiple of 10^exponent. This is for choosing readings that are easy to read.
 pub fn Number.rounded(self, exponent: Int, rounding: Round) -> Number {
+  claim if rounding is :floor { not @is_below(result) }
+  claim if rounding is :ceiling { not result.is_below(self) }
+
   dropped = @places + exponent
   if dropped <= 0 { return self }
   digits = @digits.div_rounded(ten_to(dropped), rounding) else panic("a power of ten isn't zero")
+  proof if exponent <= 0 {
+    big.exponents_add(10, dropped, -exponent)
+  } else {
+    big.exponents_add(10, @places, exponent)
+  }
+
+  proof keeps_order(digits.value() * power(10, dropped), @numerator(), power(10, -exponent))
   Number.scientific(digits, exponent)
 }

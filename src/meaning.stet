@@ -16,6 +16,10 @@ pub spec fn Fraction.minus(self, other: Fraction) -> Fraction {
   Fraction { top: @top * other.bottom - other.top * @bottom, bottom: @bottom * other.bottom }
 }
 
+pub spec fn Fraction.is_near(self, other: Fraction, tolerance: Fraction) -> Bool {
+  not tolerance.is_below(@minus(other)) and not tolerance.is_below(other.minus(self))
+}
+
 // The readings from low / scale to high / scale.
 pub spec data Interval { low: Int, high: Int, scale: Int } where scale > 0
 
@@ -46,5 +50,13 @@ pub spec fn Curve.rises(self, readings: Interval) -> Bool {
     every y: Fraction {
       if readings.has(x) and readings.has(y) and x.is_below(y) { @at(x).is_below(@at(y)) }
     }
+  }
+}
+
+// No reading takes the two forces further apart than the tolerance.
+pub spec fn Curve.stays_near(self, other: Curve, tolerance: Fraction, readings: Interval) -> Bool {
+  opaque
+  every x: Fraction {
+    if readings.has(x) { @at(x).is_near(other.at(x), tolerance) }
   }
 }

@@ -20,6 +20,14 @@ pub spec fn is_covered(x: Fraction, parts: [Range]) -> Bool {
   any i in 0..parts.size { parts[i].has(x) }
 }
 
+// Whether the stretch is inside this range, and has no reading in the undecided parts.
+pub spec fn Range.is_decided(self, stretch: Interval, undecided: [Range]) -> Bool {
+  opaque
+  every x: Fraction {
+    if stretch.has(x) { @has(x) and not is_covered(x, undecided) }
+  }
+}
+
 pub spec fn Range.interval(self) -> Interval {
   places = max(@low.places, @high.places)
   Interval {
@@ -40,9 +48,7 @@ pub proof fn same_readings(range: Range) {
   fractions.same_ends(readings, range.low.fraction(), range.high.fraction())
 }
 
-pub spec fn Range.holds(self, reading: Number) -> Bool {
-  not reading.is_below(@low) and not @high.is_below(reading)
-}
+pub spec fn Range.holds(self, reading: Number) -> Bool { @has(reading.fraction()) }
 
 // Returns the reading in the range that's nearest to this one.
 pub fn Range.nearest(self, reading: Number) -> Number {
@@ -53,26 +59,98 @@ pub fn Range.nearest(self, reading: Number) -> Number {
   reading
 }
 
-// Returns ranges that cover these parts of this one, in order and apart from each other. A deep
-// piece's ends have a digit for each halving, so they're rounded outward, by under a tenth of its
-// width.
+// Returns ranges that cover these parts of this one, in order and apart from each other.
 pub fn Range.summarize(self, parts: [Range]) -> List<Range> {
-  var widened = parts.map(part => {
-    exponent = part.width().leading_exponent() - 1
-    low = @nearest(part.low.rounded(exponent, :floor))
-    Range { low, high: @nearest(part.high.rounded(exponent, :ceiling)) }
-  })
+  claim every x: Fraction {
+    if @has(x) and is_covered(x, parts) { is_covered(x, result) }
+  }
 
-  widened.sort_with((a, b) => a.low.compare(b.low) < 0)
+  var widened = parts.map(part => @widen(part))
+  prove every x: Fraction {
+    if @has(x) and is_covered(x, parts) { is_covered(x, widened) }
+  }
+
+  sort(edit widened)
+  join(widened)
+}
+
+// A deep piece's ends have a digit for each halving, so they're rounded outward, by under a tenth
+// of its width.
+fn Range.widen(self, part: Range) -> Range {
+  claim every x: Fraction {
+    if @has(x) and part.has(x) { result.has(x) }
+  }
+
+  exponent = part.width().leading_exponent() - 1
+  (low, high) = (part.low.rounded(exponent, :floor), part.high.rounded(exponent, :ceiling))
+  proof {
+    in_order(low, part.low)
+    in_order(part.high, high)
+    in_order(@high, low)
+    in_order(high, @low)
+  }
+
+  Range { low: @nearest(low), high: @nearest(high) }
+}
+
+fn sort(edit parts: List<Range>) {
+  claim every x: Fraction {
+    if is_covered(x, old parts) { is_covered(x, parts) }
+  }
+
+  parts.sort_with((a, b) => a.low.compare(b.low) < 0)
+}
+
+// Takes parts that are in order of their low ends.
+fn join(take parts: List<Range>) -> List<Range> {
+  claim every x: Fraction {
+    if is_covered(x, old parts) { is_covered(x, result) }
+  }
 
   var joined = List<Range>()
-  for part in take widened {
-    if edit joined.last() is some(last) and part.low.compare(last.high) <= 0 {
-      if part.high.compare(last.high) > 0 { last = Range { low: last.low, high: part.high } }
-    } else {
-      joined.push(part)
+  for at, part in take parts {
+    invariant every x: Fraction {
+      if is_covered(x, (old parts)[..at]) { is_covered(x, joined) }
     }
+
+    add_or_join(edit joined, part)
   }
 
   joined
+}
+
+fn add_or_join(edit joined: List<Range>, take part: Range) {
+  claim every x: Fraction {
+    if part.has(x) or is_covered(x, old joined) { is_covered(x, joined) }
+  }
+
+  spec added = part
+  if edit joined.last() is some(last)
+      and last.low.compare(part.low) <= 0 <= last.high.compare(part.low) {
+    proof {
+      in_order(last.low, part.low)
+      in_order(last.high, part.high)
+      in_order(part.high, last.high)
+    }
+
+    if part.high.compare(last.high) > 0 { last = Range { low: last.low, high: part.high } }
+  } else {
+    joined.push(part)
+  }
+
+  prove every x: Fraction {
+    if added.has(x) { joined[joined.size - 1].has(x) }
+  }
+}
+
+proof fn in_order(low: Number, high: Number) {
+  (a, b) = (low.fraction(), high.fraction())
+  claim every x: Fraction {
+    if not high.is_below(low) {
+      (x.is_below(b) or not x.is_below(a)) and (a.is_below(x) or not b.is_below(x))
+    }
+  } by {
+    fractions.in_order(a, b, x)
+    fractions.in_order(x, a, b)
+  }
 }

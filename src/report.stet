@@ -14,7 +14,19 @@ pub table Status | label: Str  | exit_code: u8 {
 
 pub data Findings<D = Dip, E = Excess> { rising: Verdict<D>, drift: Verdict<E>? }
 
+// Each check that the sensor needs was made, and what it says is true.
+pub spec fn are_true(findings: Findings, sensor: Sensor) -> Bool {
+  rising.is_true(findings.rising, sensor.curve, sensor.range)
+    and match (findings.drift, sensor.baseline) {
+      (some(verdict), some(baseline)) =>
+        drift.is_true(verdict, sensor.curve, baseline, sensor.range)
+      (none, none) => true
+      else => false
+    }
+}
+
 pub fn examine(edit prover: Prover, sensor: Sensor) -> Findings {
+  claim are_true(result, sensor)
   claim (result.drift is none) == (sensor.baseline is none)
 
   var findings = Findings {

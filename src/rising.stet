@@ -4,9 +4,12 @@
 // zero at only a few single readings.
 import big { Integer }
 import ./exact { Number }
+import ./meaning { Interval }
 import ./polynomial { Polynomial }
 import ./range { Range }
 import ./search { Prover }
+import ./theory/doubts
+import ./theory/slope { rises_by_slope }
 import ./verdict { Verdict }
 
 pub data Sample { reading: Number, force: Number }
@@ -23,8 +26,19 @@ pub spec fn Dip.is_real(self, curve: Polynomial, range: Range) -> Bool {
     and not @first.force.is_below(@second.force)
 }
 
+// If it's undecided, the curve rises in each stretch between the ranges that are listed.
+pub spec fn is_true(verdict: Verdict<Dip>, curve: Polynomial, range: Range) -> Bool {
+  match verdict {
+    :proved(_) => curve.exact().rises(range.interval())
+    :violated(dip) => dip.is_real(curve, range)
+    :undecided(listed) => every stretch: Interval {
+      if range.is_decided(stretch, listed) { curve.exact().rises(stretch) }
+    }
+  }
+}
+
 pub fn check(edit prover: Prover, curve: Polynomial, range: Range) -> Verdict<Dip> {
-  claim if result is :violated(dip) { dip.is_real(curve, range) }
+  claim is_true(result, curve, range)
   claim if result is :proved(_) {
     Prover.search(_, curve.derivative(), range) returned :never_negative(_)
   }
@@ -34,10 +48,27 @@ pub fn check(edit prover: Prover, curve: Polynomial, range: Range) -> Verdict<Di
 
   if dip_between(curve, range.low, range.high) is some(dip) { return :violated(dip) }
 
-  match prover.search(curve.derivative(), range) {
-    :never_negative(pieces) => :proved(pieces)
+  proof slope.constant_is_level(curve.exact(), range.low.fraction(), range.high.fraction())
+  prove not slope.is_constant(curve.exact().terms)
+
+  derivative = curve.derivative()
+  match prover.search(derivative, range) {
+    :never_negative(pieces) => {
+      proof rises_by_slope(curve.exact(), range.interval())
+      :proved(pieces)
+    }
     :negative_at(reading) => :violated(dip_around(curve, range, reading))
-    :undecided(parts) => :undecided(range.summarize(parts))
+    :undecided(parts) => {
+      listed = range.summarize(parts)
+      proof doubts.clear_between(derivative.exact().terms, range, parts, listed)
+      prove every stretch: Interval {
+        if range.is_decided(stretch, listed) { curve.exact().rises(stretch) }
+      } by {
+        rises_by_slope(curve.exact(), stretch)
+      }
+
+      :undecided(listed)
+    }
   }
 }
 

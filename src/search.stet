@@ -16,6 +16,10 @@ pub type Outcome =
   | negative_at(Number)
   | undecided(List<Range>)  // These are in order, and the rest of the range isn't negative.
 
+pub fn Outcome.undecided_parts(self) -> List<Range> {
+  if self is :undecided(parts) { parts } else { [] }
+}
+
 // One Prover serves every search of a run, so its buffers soon stop growing.
 //
 // The piece in hand is stack[forks.size], and those below it are upper halves that wait their turn.
@@ -31,9 +35,12 @@ pub type Prover {
 pub fn Prover.new(depth_limit: Size) -> Prover { Prover { depth_limit, stack: [Piece()] } }
 
 pub fn Prover.search(edit self, polynomial: Polynomial, range: Range) -> Outcome {
-  spec terms = polynomial.curve().terms
+  spec terms = polynomial.exact().terms
   spec whole = range.interval()
-  claim if result is :never_negative(_) { is_never_negative(terms, whole) }
+  claim if result is :never_negative(_) {
+    is_never_negative(terms, whole) and is_confined(terms, whole, [], [])
+  }
+
   claim if result is :undecided(ranges) { is_confined(terms, whole, ranges, []) }
 
   // Each halving makes one more piece. A pass needs a clean test of signs for every one of them, so

@@ -1,6 +1,6 @@
 // Where a polynomial may still be negative, partway through a search.
 import ../meaning { Fraction, Interval, cleared }
-import ../range { Range, is_covered }
+import ../range { Range, is_covered, same_readings }
 import ./blends { is_clean }
 import ./forms { form }
 import ./halves { lower_part, upper_part }
@@ -88,4 +88,38 @@ pub proof fn halve_last(terms: [Int], whole: Interval, undecided: [Range], pendi
 pub proof fn none_left(terms: [Int], whole: Interval, undecided: [Range], pending: [Interval]) {
   require is_confined(terms, whole, undecided, pending), undecided.is_empty(), pending.is_empty()
   claim is_never_negative(terms, whole)
+}
+
+pub proof fn clear_between(terms: [Int], range: Range, undecided: [Range], listed: [Range]) {
+  require is_confined(terms, range.interval(), undecided, [])
+  require every x: Fraction {
+    if range.has(x) and is_covered(x, undecided) { is_covered(x, listed) }
+  }
+
+  claim is_clear_between(terms, range, listed)
+
+  same_readings(range)
+  prove every stretch: Interval {
+    if range.is_decided(stretch, listed) { is_never_negative(terms, stretch) }
+  } by {
+    prove every x: Fraction {
+      if stretch.has(x) { cleared(terms, x.top, x.bottom) >= 0 }
+    }
+  }
+}
+
+pub spec fn is_clear_between(terms: [Int], range: Range, listed: [Range]) -> Bool {
+  every stretch: Interval {
+    if range.is_decided(stretch, listed) { is_never_negative(terms, stretch) }
+  }
+}
+
+pub proof fn both_are_covered(parts: [Range], more: [Range]) {
+  claim every x: Fraction {
+    if is_covered(x, parts) or is_covered(x, more) { is_covered(x, parts + more) }
+  } by {
+    if more.find_where(part => part.has(x)) is some(i) {
+      prove (parts + more)[parts.size + i].has(x)
+    }
+  }
 }

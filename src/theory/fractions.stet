@@ -38,3 +38,8 @@ pub proof fn same_ends(readings: Interval, low: Fraction, high: Fraction) {
   compare_alike(last, high, low)
   keeps_order(readings.low, readings.high, readings.scale)
 }
+
+pub proof fn over_one_bottom(gap: Fraction, p: Int, a: Fraction, q: Int, b: Fraction) {
+  require gap.bottom == p * a.bottom, gap.bottom == q * b.bottom, gap.top == p * a.top - q * b.top
+  claim gap.equals(a.minus(b))
+}

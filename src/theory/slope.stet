@@ -198,3 +198,12 @@ pub proof fn product_rule(terms: [Int], top: Int, bottom: Int) {
 
   algebra.linear(slope_of(terms)[1..], 1, terms[1..][1..], 1, slope_of(terms[1..]), top, bottom)
 }
+
+pub proof fn constant_is_level(curve: Curve, x: Fraction, y: Fraction) {
+  claim if is_constant(curve.terms) { not curve.at(x).is_below(curve.at(y)) }
+
+  if curve.terms.size > 0 and is_constant(curve.terms) {
+    algebra.value_of_zeros(curve.terms[1..], x.top, x.bottom)
+    algebra.value_of_zeros(curve.terms[1..], y.top, y.bottom)
+  }
+}
