@@ -3,9 +3,11 @@ import big { Integer, Nat }
 import sim
 import ./batch { Batch }
 import ./exact { Number }
+import ./limbs { store }
 import ./polynomial { Polynomial }
 import ./range { Range }
 import ./short { Short, ShortRange }
+import ./wide { Wide }
 
 pub fn number(text: Str) -> Number { Number.parse(text) else panic("not a number: {text}") }
 
@@ -19,6 +21,12 @@ pub fn signed_value(limbs: [u64]) -> Integer {
   unsigned = Nat.from_limbs(limbs).to_integer()
   if not unsigned.magnitude.has_bit(64 * limbs.size - 1) { return unsigned }
   unsigned.sub(Integer.from_int(1).shl(64 * limbs.size))
+}
+
+pub fn stored_wide<n>(value: Integer) -> Wide<n> {
+  var number = [u64(0); n]
+  store(edit number, value)
+  wide.of(number)
 }
 
 // Uniformly random limbs would almost never carry a long way.

@@ -82,7 +82,7 @@ pub fn Output.add_short(edit self, number: Short) {
 pub fn Output.add_wide(edit self, number: Wide<max_limbs>, exponent: Int) {
   var magnitude = copy number, used = max_limbs
   if number.is_negative() { magnitude.negate() }
-  edit rest = magnitude.limbs
+  var rest = copy magnitude.limbs
 
   var digits = [u8(0); 20 * max_limbs], start = digits.size
   loop {

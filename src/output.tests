@@ -1,6 +1,5 @@
 import ./exact { Number }
-import ./helpers { Long, any_int, exact_number }
-import ./limbs
+import ./helpers { Long, any_int, exact_number, stored_wide }
 
 test "a short number is written as a long one is" (exponent: i8) {
   number = Short { digits: any_int(18), exponent: exponent / each(1, 8) }
@@ -11,9 +10,8 @@ test "a short number is written as a long one is" (exponent: i8) {
 
 test "a wide number is written as a long one is" (long: Long, exponent: i8) {
   digits = long.integer().shl(each(0, 255))
-  var number = wide.zero<max_limbs>(), output = Output()
-  limbs.store(edit number.limbs, digits)
-  output.add_wide(number, exponent)
+  var output = Output()
+  output.add_wide(stored_wide<max_limbs>(digits), exponent)
   expect output.written() == "{Number.scientific(digits, exponent)}".bytes
 }
 

@@ -2,17 +2,14 @@ import big { Integer }
 import sim
 import ./bernstein
 import ./exact { Number }
-import ./helpers { between, curve, with_roots }
-import ./limbs
+import ./helpers { between, curve, stored_wide, with_roots }
 import ./polynomial { Polynomial }
 import ./search { Prover }
 
 fn searched(edit prover: ShortProver, polynomial: Polynomial) -> Outcome {
-  prover.search(bernstein.coefficients(polynomial, between("0", "1")).map(value => {
-    var number = wide.zero<8>()
-    limbs.store(edit number.limbs, value)
-    number
-  }))
+  prover.search(
+    bernstein.coefficients(polynomial, between("0", "1")).map(value => stored_wide<8>(value))
+  )
 }
 
 // Returns false if the search was unsure.
@@ -72,6 +69,6 @@ test "the largest coefficients never overflow" {
   var largest = wide.zero<4>(), prover = ShortProver(64)
   largest.add_scientific(each(1, (1 << 59) - 1), 0)
   var exact = List.filled(max_terms, largest)
-  exact[7] = Wide { limbs: [u64.max_value(); 4] }
+  exact[7] = wide.of([u64.max_value(); 4])
   expect prover.search(exact) == :never_negative(2)
 }

@@ -3,78 +3,239 @@
 // The arithmetic is modulo 2^(64n). So a result is exact if it fits, whatever came before it, and
 // callers choose n from a bound on their results. It works in place, since a number that's copied
 // moves as one vector, which has to wait for each of its limbs to be stored.
+import big { limbs_value, power }
 import ./exact { ten_to }
 import ./limbs
+import ./theory/twos_complement { next_limb, radix, sign_of, signed }
 
 pub const max_limbs = 8
 
-pub data Wide<n> { limbs: [u64; n] }
+// What the arithmetic would have given if it never wrapped.
+spec data Unwrapped { value: Int, wraps: Int }
 
-pub inline fn zero<n>() -> Wide<n> { Wide { limbs: [u64(0); n] } }
+pub type Wide<n> { pub readonly limbs: [u64; n], unwrapped: ProofOnly<Unwrapped> }
+  claim limbs_value(@limbs) + @unwrapped.wraps * radix(n) == @unwrapped.value
+
+pub spec fn Wide.exact(self) -> Int { @unwrapped.value }
+
+pub spec fn Wide.fits(self) -> Bool { twos_complement.fits(@exact(), n) }
+
+pub proof fn limbs_are_exact<n>(number: Wide<n>) {
+  claim if number.fits() { signed(number.limbs) == number.exact() }
+
+  if number.fits() {
+    twos_complement.exact_if_fits(number.limbs, number.exact(), number.unwrapped.wraps)
+  }
+}
+
+pub inline fn of<n>(limbs: [u64; n]) -> Wide<n> {
+  claim result.limbs == limbs and result.exact() == signed(limbs)
+
+  Wide { limbs, unwrapped: proof_only(Unwrapped { value: signed(limbs), wraps: -sign_of(limbs) }) }
+}
+
+pub inline fn zero<n>() -> Wide<n> {
+  claim result.exact() == 0
+
+  proof big.value_of_zeros([u64(0); n])
+  of([u64(0); n])
+}
 
 // Entry 2k is 10^k, and entry 2k + 1 is its negative, for each k that fits.
-const powers_of_ten = List.filled_by(2 * 154, i => {
-  var power = zero<max_limbs>()
-  limbs.store(edit power.limbs, ten_to(i / 2).mul_int(1 - 2 * (i % 2)))
-  power
-})
+const powers_of_ten = signed_powers_of_ten(2 * 154)
+
+fn signed_powers_of_ten(count: Size) -> List<Wide<max_limbs>> {
+  claim every i in 0..result.size { result[i].exact() == power(10, i / 2) * (1 - 2 * (i % 2)) }
+
+  var powers = List<Wide<max_limbs>>()
+  for i in 0..count { powers.push(signed_power_of_ten(i)) }
+  powers
+}
+
+fn signed_power_of_ten(i: Size) -> Wide<max_limbs> {
+  claim result.exact() == power(10, i / 2) * (1 - 2 * (i % 2))
+
+  var number = [u64(0); max_limbs]
+  limbs.store(edit number, ten_to(i / 2).mul_int(1 - 2 * (i % 2)))
+  of(number)
+}
 
 // Adds digits * 10^exponent. If digits is 0, the exponent can be anything.
 pub inline fn Wide.add_scientific(edit self, digits: Int, exponent: Int) {
-  power = powers_of_ten[if digits == 0 { 0 } else { 2 * exponent + Int(digits < 0) }]
-  add_product(edit @limbs, power.limbs, u64(digits.abs()))
+  claim @exact() == (old self).exact() + digits * power(10, exponent)
+
+  index = if digits == 0 { 0 } else { 2 * exponent + Int(digits < 0) }
+  @add_times(powers_of_ten[index], u64(digits.abs()))
 }
 
 pub inline fn Wide.resized<n, m>(self) -> Wide<m> {
-  var resized = Wide { limbs: [@sign_limb(); m] }
-  for i in 0..min(m, n) { resized.limbs[i] = @limbs[i] }
-  resized
+  claim if @fits() and m >= n { signed(result.limbs) == @exact() }
+
+  var resized = [@sign_limb(); m]
+  for i in 0..min(m, n) { resized[i] = @limbs[i] }
+  proof if m >= n {
+    prove resized[..n] == @limbs
+    twos_complement.sign_extended(resized, n)
+    limbs_are_exact(self)
+  }
+
+  of(resized)
 }
 
-inline fn Wide.sign_limb(self) -> u64 { u64.wrap(Int.wrap(@limbs[n - 1]) >> 63) }
+inline fn Wide.sign_limb(self) -> u64 {
+  claim result == if signed(@limbs) < 0 { u64.max_value() } else { 0 }
 
-pub inline fn Wide.is_negative(self) -> Bool { @sign_limb() != 0 }
+  proof twos_complement.sign_bit(@limbs)
+  u64.wrap(Int.wrap(@limbs[n - 1]) >> 63)
+}
+
+pub inline fn Wide.is_negative(self) -> Bool {
+  claim if @fits() { result == (@exact() < 0) }
+
+  proof limbs_are_exact(self)
+  @sign_limb() != 0
+}
 
 pub inline fn Wide.is_positive(self) -> Bool {
+  claim if @fits() { result == (@exact() > 0) }
+
+  proof {
+    limbs_are_exact(self)
+    twos_complement.zero_limbs(@limbs)
+  }
+
   not @is_negative() and @limbs.any(limb => limb != 0)
 }
 
-pub inline fn Wide.add(edit self, other: Wide<n>) { add_product(edit @limbs, other.limbs, 1) }
+pub inline fn Wide.add(edit self, other: Wide<n>) {
+  claim @exact() == (old self).exact() + other.exact()
 
-pub inline fn Wide.add_times(edit self, other: Wide<n>, factor: u64) {
-  add_product(edit @limbs, other.limbs, factor)
+  @add_times(other, 1)
 }
 
-inline fn add_product<n, m>(edit sum: [u64; n], other: [u64; m], factor: u64) {
+// The other number may be wider.
+pub inline fn Wide.add_times<n, m>(edit self, other: Wide<m>, factor: u64) {
+  claim @exact() == (old self).exact() + other.exact() * factor
+
+  _carry = add_product(edit @limbs, other.limbs, factor)
+  proof twos_complement.cut(other.limbs, n)
+  @unwrapped = proof_only(
+    Unwrapped {
+      value: @unwrapped.value + other.exact() * factor,
+      wraps: @unwrapped.wraps
+        + _carry
+        + (limbs_value(other.limbs[n..]) + other.unwrapped.wraps * radix(m - n)) * factor,
+    }
+  )
+}
+
+// Returns the carry out of the top limb.
+inline fn add_product(edit sum: [u64], other: [u64], factor: u64) -> u64 {
+  require other.size >= sum.size
+  claim limbs_value(sum) + result * radix(sum.size)
+    == limbs_value(old sum) + limbs_value(other[..sum.size]) * factor
+
   var carry: u64 = 0
-  for i in 0..n {
-    low = i128(other[i] *% factor) + sum[i] + carry
-    sum[i] = u64.wrap(low)
-    carry = other[i].mul_high(factor) +% u64.wrap(low >> 64)
+  for i in 0..sum.size {
+    invariant sum[i..] == (old sum)[i..]
+    invariant limbs_value(sum[..i]) + carry * radix(i)
+      == limbs_value((old sum)[..i]) + limbs_value(other[..i]) * factor
+
+    spec before = sum[..i]
+    (sum[i], carry) = multiply_add(other[i], factor, sum[i], carry)
+    prove sum[..i] == before
+    proof {
+      next_limb(sum, i)
+      next_limb(old sum, i)
+      next_limb(other, i)
+    }
   }
+
+  carry
 }
 
 pub inline fn Wide.multiply(edit self, factor: u64) {
+  claim @exact() == (old self).exact() * factor
+
+  _carry = multiply_limbs(edit @limbs, factor)
+  @unwrapped = proof_only(
+    Unwrapped { value: @unwrapped.value * factor, wraps: @unwrapped.wraps * factor + _carry }
+  )
+}
+
+inline fn multiply_limbs(edit number: [u64], factor: u64) -> u64 {
+  claim limbs_value(number) + result * radix(number.size) == limbs_value(old number) * factor
+
   var carry: u64 = 0
-  for i in 0..n {
-    limb = @limbs[i]
-    low = i128(limb *% factor) + carry
-    @limbs[i] = u64.wrap(low)
-    carry = limb.mul_high(factor) +% u64.wrap(low >> 64)
+  for i in 0..number.size {
+    invariant number[i..] == (old number)[i..]
+    invariant limbs_value(number[..i]) + carry * radix(i) == limbs_value((old number)[..i]) * factor
+
+    spec before = number[..i]
+    (number[i], carry) = multiply_add(number[i], factor, 0, carry)
+    prove number[..i] == before
+    proof {
+      next_limb(number, i)
+      next_limb(old number, i)
+    }
   }
+
+  carry
+}
+
+// Returns the low limb and the high one.
+inline fn multiply_add(limb: u64, factor: u64, added: u64, carry: u64) -> (u64, u64) {
+  claim Int(result.0) + Int(result.1) * (1 << 64) == Int(limb) * factor + added + carry
+
+  proof big.word_product_splits(limb, factor)
+  low = i128(limb *% factor) + added + carry
+  (u64.wrap(low), limb.mul_high(factor) +% u64.wrap(low >> 64))
 }
 
 // Replaces this number with other - self.
 pub inline fn Wide.subtract_from(edit self, other: Wide<n>) {
-  var carry: u64 = 1
-  for i in 0..n {
-    total = i128(~@limbs[i]) + other.limbs[i] + carry
-    @limbs[i] = u64.wrap(total)
-    carry = u64.wrap(total >> 64)
-  }
+  claim @exact() == other.exact() - (old self).exact()
+
+  _carry = add_to_complement(edit @limbs, other.limbs)
+  @unwrapped = proof_only(
+    Unwrapped {
+      value: other.exact() - @unwrapped.value,
+      wraps: other.unwrapped.wraps - @unwrapped.wraps + _carry - 1,
+    }
+  )
 }
 
-pub inline fn Wide.negate(edit self) { @subtract_from(zero<n>()) }
+inline fn add_to_complement(edit number: [u64], other: [u64]) -> u64 {
+  require other.size == number.size
+  claim limbs_value(number) + (Int(result) - 1) * radix(number.size)
+    == limbs_value(other) - limbs_value(old number)
+
+  var carry: u64 = 1
+  for i in 0..number.size {
+    invariant number[i..] == (old number)[i..]
+    invariant limbs_value(number[..i]) + (Int(carry) - 1) * radix(i)
+      == limbs_value(other[..i]) - limbs_value((old number)[..i])
+
+    spec before = number[..i]
+    total = i128(~number[i]) + other[i] + carry
+    number[i] = u64.wrap(total)
+    carry = u64.wrap(total >> 64)
+    prove number[..i] == before, total == number[i] + carry * (1 << 64)
+    proof {
+      next_limb(number, i)
+      next_limb(old number, i)
+      next_limb(other, i)
+    }
+  }
+
+  carry
+}
+
+pub inline fn Wide.negate(edit self) {
+  claim @exact() == -(old self).exact()
+
+  @subtract_from(zero<n>())
+}
 
 // Returns how many bits the largest of these numbers needs, apart from its sign.
 pub inline fn bits_in<n>(numbers: [Wide<n>]) -> Int {

@@ -1,11 +1,7 @@
 import big { Integer }
-import ./helpers { Long, signed_value }
+import ./helpers { Long, signed_value, stored_wide }
 
-fn wide_of(long: Long) -> Wide<6> {
-  var number = zero<6>()
-  limbs.store(edit number.limbs, long.integer())
-  number
-}
+fn wide_of(long: Long) -> Wide<6> { stored_wide<6>(long.integer()) }
 
 fn Wide.value(self) -> Integer { signed_value(@limbs) }
 

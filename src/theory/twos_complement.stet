@@ -139,3 +139,11 @@ pub proof fn shifted_limb(limb: u64, spill: u64, bits: Int) {
 
   big.power_of_two_is_shift(bits)
 }
+
+pub proof fn zero_limbs(limbs: [u64]) {
+  claim (limbs_value(limbs) == 0) == every limb in limbs { limb == 0 }
+  claim (signed(limbs) == 0) == (limbs_value(limbs) == 0)
+
+  big.value_upper_bound(limbs)
+  if limbs.size > 0 { zero_limbs(limbs[1..]) }
+}
