@@ -16,6 +16,15 @@ pub spec fn Fraction.minus(self, other: Fraction) -> Fraction {
   Fraction { top: @top * other.bottom - other.top * @bottom, bottom: @bottom * other.bottom }
 }
 
+pub spec fn Fraction.times(self, other: Fraction) -> Fraction {
+  Fraction { top: @top * other.top, bottom: @bottom * other.bottom }
+}
+
+// Exactly digits * 10^exponent. A power whose exponent is negative is 1.
+pub spec fn scientific(digits: Int, exponent: Int) -> Fraction {
+  Fraction { top: digits * power(10, exponent), bottom: power(10, -exponent) }
+}
+
 pub spec fn Fraction.is_near(self, other: Fraction, tolerance: Fraction) -> Bool {
   not tolerance.is_below(@minus(other)) and not tolerance.is_below(other.minus(self))
 }

@@ -133,6 +133,7 @@ fn add_or_join(edit joined: List<Range>, take part: Range) {
       in_order(part.high, last.high)
     }
 
+    // allow(slow-guard): a sensor has only a few undecided ranges.
     if part.high.compare(last.high) > 0 { last = Range { low: last.low, high: part.high } }
   } else {
     joined.push(part)

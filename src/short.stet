@@ -1,4 +1,7 @@
 // Decimal numbers whose digits fit in a machine word, as those of a fitted curve nearly always do.
+import big { power }
+import ./meaning { Curve, Fraction, Interval, scientific }
+import ./theory/fractions
 
 pub const digits_limit = 1_000_000_000_000_000_000
 
@@ -9,6 +12,21 @@ pub type Exponent = Int where -max_exponent <= it <= max_exponent
 
 // Exactly digits * 10^exponent.
 pub data Short { digits: Int where -digits_limit < it < digits_limit, exponent: Exponent }
+
+pub spec fn Short.fraction(self) -> Fraction { scientific(@digits, @exponent) }
+
+// Every short number is whole when it's multiplied by 10^max_exponent.
+pub spec fn Short.scaled(self) -> Int { @digits * power(10, @exponent + max_exponent) }
+
+// The constant comes first.
+pub spec fn curve_of(coefficients: [Short]) -> Curve {
+  opaque
+
+  claim result.terms.size == coefficients.size and result.scale == power(10, max_exponent)
+  claim every i in 0..coefficients.size { result.terms[i] == coefficients[i].scaled() }
+
+  Curve { terms: coefficients.map(number => number.scaled()), scale: power(10, max_exponent) }
+}
 
 pub fn Short.of(digits: Int, exponent: Int) -> Short? {
   if not (-digits_limit < digits < digits_limit) { return none }
@@ -51,12 +69,27 @@ pub fn read(bytes: [u8], at: Size) -> (Short?, Size) {
   (Short.of(if bytes[at] == '-' { -digits } else { digits }, written + zeros - places), end)
 }
 
-pub const tens = List.filled_by(19, n => 10.pow(n))
+pub const tens = powers_of_ten(19)
+
+fn powers_of_ten(count: Size) -> List<Int> {
+  claim result.size == count and every n in 0..count { result[n] == power(10, n) }
+
+  var powers = List<Int>()
+  for n in 0..count {
+    invariant powers.size == n and every k in 0..n { powers[k] == power(10, k) }
+
+    powers.push(if n == 0 { 1 } else { 10 * powers[n - 1] })
+  }
+
+  powers
+}
 
 // Returns the digits that this number has at a lower exponent, if they're short.
 pub fn Short.digits_at(self, exponent: Int) -> Int? {
   require exponent <= @exponent
+  claim if result is some(digits) { scientific(digits, exponent).equals(@fraction()) }
 
+  proof fractions.more_zeros(@digits, @exponent, exponent)
   if @digits == 0 { return 0 }
   added = @exponent - exponent
   if added >= 18 or @digits.abs() >= tens[18 - added] { return none }
@@ -67,8 +100,21 @@ pub fn Short.digits_at(self, exponent: Int) -> Int? {
 pub data ShortRange { low: Int, high: Int, exponent: Exponent }
   where -digits_limit < low < high < digits_limit
 
+pub spec fn ShortRange.interval(self) -> Interval {
+  unit = scientific(1, @exponent)
+  Interval { low: @low * unit.top, high: @high * unit.top, scale: unit.bottom }
+}
+
+pub spec fn ShortRange.has_ends(self, low: Fraction, high: Fraction) -> Bool {
+  scientific(@low, @exponent).equals(low) and scientific(@high, @exponent).equals(high)
+}
+
+pub spec fn ShortRange.holds(self, reading: Short) -> Bool { @interval().has(reading.fraction()) }
+
 // Returns none if the ends are in the wrong order, or have too many digits between them.
 pub fn ShortRange.of(low: Short, high: Short) -> ShortRange? {
+  claim if result is some(range) { range.has_ends(low.fraction(), high.fraction()) }
+
   exponent = min(low.exponent, high.exponent)
   ends = (try low.digits_at(exponent), try high.digits_at(exponent))
   if ends.0 < ends.1 { ShortRange { low: ends.0, high: ends.1, exponent } } else { none }

@@ -25,3 +25,12 @@ pub proof fn bases_multiply(a: Int, b: Int, n: Int) {
 }
 
 pub proof fn power_of_one(n: Int) { claim power(1, n) == 1 }
+
+pub proof fn exponents_multiply(base: Int, m: Int, n: Int) {
+  require m >= 0, n >= 0
+  claim power(power(base, m), n) == power(base, n * m)
+
+  if n == 0 { return }
+  exponents_multiply(base, m, n - 1)
+  big.exponents_add(base, (n - 1) * m, m)
+}
