@@ -3,8 +3,12 @@
 // Bits are only ever dropped by rounding down. So a coefficient that isn't negative here really
 // isn't, and one that's below the slack really is negative. If a decision rests on one in between,
 // the search says that it's unsure. Otherwise it takes the same steps as the exact one.
+import big { power }
 import ./short { max_terms }
-import ./wide { Wide }
+import ./theory/blends { clean_is_clear, is_clear, triangle }
+import ./theory/halves
+import ./theory/windows { is_rounded_down }
+import ./wide { Wide, stored_values }
 
 // The reading that's index / 2^depth of the way across the range.
 pub data Place { index: Int, depth: Depth }
@@ -34,18 +38,43 @@ pub fn ShortProver.new(depth_limit: Size) -> ShortProver {
 
 // Takes the exact Bernstein coefficients. Reaching the depth limit leaves it unsure.
 pub inline fn ShortProver.search<n>(edit self, exact: [Wide<n>]) -> Outcome {
+  claim if result is :never_negative(_) { is_clear(stored_values(exact)) }
+
   if exact[0].is_negative() { return :negative_at(Place { index: 0, depth: 0 }) }
   if exact[exact.size - 1].is_negative() { return :negative_at(Place { index: 1, depth: 0 }) }
-  if not exact.any(value => value.is_negative()) { return :never_negative(1) }
+  if not exact.any(value => value.is_negative()) {
+    proof clean_is_clear(stored_values(exact))
+    return :never_negative(1)
+  }
 
   dropped = wide.bits_in(exact) - kept_bits
+  proof big.power_of_two_is_monotonic(dropped + kept_bits, dropped + 127)
   var whole: Coefficients = [0; max_terms]
-  for i, value in exact { whole[i] = value.leading_bits(dropped) }
+  for i, value in exact {
+    invariant i <= max_terms
+      and every k in 0..i { is_rounded_down(whole[k], stored_values(exact)[k], dropped) }
+
+    whole[i] = value.leading_bits(dropped)
+  }
+
+  proof blends.larger_is_clear(
+    whole[..exact.size],
+    power(2, dropped),
+    stored_values(exact),
+    power(2, -dropped),
+  )
   @search_doubtful(whole[..exact.size])
+}
+
+spec fn has_clean_ends(piece: [Int]) -> Bool {
+  piece.size > 0 and piece[0] >= 0 and piece[piece.size - 1] >= 0
 }
 
 // Each degree gets its own copy of the loop, with no inner loops left in it.
 fn ShortProver.search_doubtful(edit self, whole: [i128]) -> Outcome {
+  proved require has_clean_ends(whole)
+  claim if result is :never_negative(_) { is_clear(whole) }
+
   match whole.size {
     3 => @halve_until_settled<3>(whole)
     4 => @halve_until_settled<4>(whole)
@@ -66,18 +95,25 @@ fn ShortProver.search_doubtful(edit self, whole: [i128]) -> Outcome {
 
 fn ShortProver.halve_until_settled<n>(edit self, whole: [i128]) -> Outcome {
   require whole.size == n
+  proved require has_clean_ends(whole)
+  claim if result is :never_negative(_) { is_clear(whole) }
 
   // Each halving makes one more piece, and a pass has cleared them all.
   claim if result is :never_negative(pieces) { pieces == halve.calls.size + 1 }
 
   @stack.clear()
   var piece = [i128(0); n], lower = [i128(0); n]
-  for i in 0..n { piece[i] = whole[i] }
+  copy_each(edit piece, whole)
 
   // The piece in hand is always doubtful.
   var index = 0, depth = 0, cleared = 0
   loop {
     invariant cleared + @stack.size == halve.calls.size
+    invariant has_clean_ends(piece)
+      and every half in @stack { has_clean_ends(half.coefficients[..n]) }
+    invariant is_clear(whole)
+      or not is_clear(piece)
+      or any half in @stack { not is_clear(half.coefficients[..n]) }
 
     if depth >= @depth_limit { return :unsure }
     halve(edit piece, edit lower)
@@ -97,19 +133,19 @@ fn ShortProver.halve_until_settled<n>(edit self, whole: [i128]) -> Outcome {
           start: Place { index: index + 1, depth },
         }
 
-        for i in 0..n { waiting.coefficients[i] = piece[i] }
+        copy_each(edit waiting.coefficients[..n], piece)
         @stack.push(waiting)
       } else {
         cleared += 1
       }
 
-      for i in 0..n { piece[i] = lower[i] }
+      copy_each(edit piece, lower)
     } else if has_negative(piece, 0) {
       (index, cleared) = (index + 1, cleared + 1)
     } else {
       cleared += 2
       waiting = @stack.pop() else return :never_negative(cleared)
-      for i in 0..n { piece[i] = waiting.coefficients[i] }
+      copy_each(edit piece, waiting.coefficients[..n])
       (index, depth) = (waiting.start.index, waiting.start.depth)
     }
 
@@ -119,24 +155,84 @@ fn ShortProver.halve_until_settled<n>(edit self, whole: [i128]) -> Outcome {
 
 // Puts the lower half in `lower` and keeps the upper, as Piece.halve does. Row r of the triangle is
 // 2^r times too large, and here its edges are shifted back down.
-inline fn halve<n>(edit upper: [i128; n], edit lower: [i128; n]) {
+inline fn halve(edit upper: [i128], edit lower: [i128]) {
+  require 0 < upper.size <= max_terms, lower.size == upper.size
+  spec whole = old upper
+  claim if is_clear(lower) and is_clear(upper) { is_clear(whole) }
+  claim lower[0] == whole[0] and lower.last() == upper[0] and upper.last() == whole.last()
   claim never allocates
 
+  n = upper.size
   lower[0] = upper[0]
   for row in 1..n {
+    invariant every k in 0..row { lower[k] == shifted_down(triangle(whole, k, 0), k) }
+    invariant every k in 0..n { upper[k] == triangle(whole, min(row - 1, n - 1 - k), k) }
+
     for i in 0..n - 1 {
+      invariant every k in 0..n {
+        upper[k] == triangle(whole, min(if k < i { row } else { row - 1 }, n - 1 - k), k)
+      }
+
       if i < n - row { upper[i] += upper[i + 1] }
     }
 
-    lower[row] = upper[0] >> row
+    lower[row] = shift_down(upper[0], row)
   }
 
-  for i in 0..n - 1 { upper[i] >>= n - 1 - i }
+  for i in 0..n - 1 {
+    invariant every k in 0..i {
+      upper[k] == shifted_down(triangle(whole, n - 1 - k, k), n - 1 - k)
+    }
+
+    invariant every k in i..n { upper[k] == triangle(whole, n - 1 - k, k) }
+
+    upper[i] = shift_down(upper[i], n - 1 - i)
+  }
+
+  proof halves.clear_by_halves(whole, lower, upper)
+}
+
+spec fn shifted_down(value: Int, bits: Int) -> Int {
+  opaque
+
+  claim result * power(2, bits) <= value and (bits > 0 or result == value)
+
+  value.floor_div(power(2, bits))
+}
+
+inline fn shift_down(value: i128, bits: Int) -> i128 {
+  require 0 <= bits < max_terms
+  claim result == shifted_down(value, bits) by { cases bits }
+
+  value >> bits
 }
 
 // Whether a coefficient is negative even with that much added. The ends have already been tested.
-inline fn has_negative<n>(piece: [i128; n], added: Int) -> Bool {
+inline fn has_negative(piece: [i128], added: Int) -> Bool {
+  claim if added == 0 and not result and has_clean_ends(piece) { is_clear(piece) } by {
+    clean_is_clear(piece)
+  }
+
   var signs = 0
-  for i in 1..n - 1 { signs |= Int((piece[i] + added) >> 64) }
+  for i in 1..piece.size - 1 {
+    invariant signs < 0 or every k in 1..i { piece[k] + added >= 0 }
+
+    signs = with_sign_of(signs, piece[i] + added)
+  }
+
   signs < 0
+}
+
+inline fn with_sign_of(signs: Int, value: i128) -> Int {
+  claim (result < 0) == (signs < 0 or value < 0)
+
+  signs | Int(value >> 64)
+}
+
+// A coefficient that has just been stored can't be loaded as a vector without a wait.
+inline fn copy_each(edit to: [i128], from: [i128]) {
+  require to.size == from.size
+  claim to == from
+
+  for i in 0..to.size { to[i] = from[i] }
 }

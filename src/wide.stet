@@ -6,7 +6,10 @@
 import big { limbs_value, power }
 import ./exact { ten_to }
 import ./limbs
+import ./theory/halves { has_bits }
+import ./theory/sizes
 import ./theory/twos_complement { next_limb, radix, sign_of, signed }
+import ./theory/windows { is_rounded_down, padding }
 
 pub const max_limbs = 8
 
@@ -26,6 +29,15 @@ pub proof fn limbs_are_exact<n>(number: Wide<n>) {
   if number.fits() {
     twos_complement.exact_if_fits(number.limbs, number.exact(), number.unwrapped.wraps)
   }
+}
+
+pub spec fn stored_values<n>(numbers: [Wide<n>]) -> [Int] {
+  opaque
+
+  claim result.size == numbers.size
+  claim every i in 0..numbers.size { result[i] == signed(numbers[i].limbs) }
+
+  numbers.map(number => signed(number.limbs))
 }
 
 pub inline fn of<n>(limbs: [u64; n]) -> Wide<n> {
@@ -83,13 +95,14 @@ pub inline fn Wide.resized<n, m>(self) -> Wide<m> {
 }
 
 inline fn Wide.sign_limb(self) -> u64 {
-  claim result == if signed(@limbs) < 0 { u64.max_value() } else { 0 }
+  claim result == padding(@limbs)
 
   proof twos_complement.sign_bit(@limbs)
   u64.wrap(Int.wrap(@limbs[n - 1]) >> 63)
 }
 
 pub inline fn Wide.is_negative(self) -> Bool {
+  claim result == (signed(@limbs) < 0)
   claim if @fits() { result == (@exact() < 0) }
 
   proof limbs_are_exact(self)
@@ -239,28 +252,79 @@ pub inline fn Wide.negate(edit self) {
 
 // Returns how many bits the largest of these numbers needs, apart from its sign.
 pub inline fn bits_in<n>(numbers: [Wide<n>]) -> Int {
+  claim result >= 0 and every k in 0..numbers.size { has_bits(signed(numbers[k].limbs), result) }
+
   for i in reverse 0..n {
-    var used: u64 = 0
-    for number in numbers { used |= number.limbs[i] ^ number.sign_limb() }
-    if used != 0 { return 64 * i + used.bit_width() }
+    invariant i > 0
+    invariant every k in 0..numbers.size {
+      every j in i..n { numbers[k].limbs[j] == padding(numbers[k].limbs) }
+    }
+
+    used = bits_used(numbers, i)
+    if used == 0 and i > 0 { continue }
+
+    proof sizes.is_below_its_width(used)
+    prove every k in 0..numbers.size {
+      has_bits(signed(numbers[k].limbs), 64 * i + used.bit_width())
+    } by {
+      windows.bits_by_top_limb(numbers[k].limbs, i, used.bit_width())
+    }
+
+    return 64 * i + used.bit_width()
   }
 
-  0
+  never
+}
+
+// The bits of limb i that differ from the sign, in any of the numbers.
+inline fn bits_used<n>(numbers: [Wide<n>], i: Size) -> u64 {
+  require i < n
+  claim every k in 0..numbers.size { numbers[k].limbs[i] ^ padding(numbers[k].limbs) <= result }
+
+  var used: u64 = 0
+  for at, number in numbers {
+    invariant every k in 0..at { numbers[k].limbs[i] ^ padding(numbers[k].limbs) <= used }
+
+    used |= number.limbs[i] ^ number.sign_limb()
+  }
+
+  used
 }
 
 // Returns this number over 2^dropped, rounded down, which has to fit. If `dropped` is negative, it
 // adds zeros.
 pub inline fn Wide.leading_bits(self, dropped: Int) -> i128 {
   require -128 <= dropped < 64 * (n - 1)
+  proved require dropped + 127 >= 0, has_bits(signed(@limbs), dropped + 127)
+  claim is_rounded_down(result, signed(@limbs), dropped)
 
   first = dropped >> 6
   shift = dropped & 63
-  (lowest, middle, highest) = (@limb(first), @limb(first + 1), @limb(first + 2))
-  low = (lowest >> shift) | ((middle <<% 1) <<% (63 - shift))
-  high = (middle >> shift) | ((highest <<% 1) <<% (63 - shift))
-  (i128(Int.wrap(high)) << 64) | low
+  kept = window(@limb(first), @limb(first + 1), @limb(first + 2), shift)
+  proof windows.window_is_leading(kept, @limbs, first, shift)
+  kept
+}
+
+inline fn window(lowest: u64, middle: u64, highest: u64, shift: Int) -> i128 {
+  require 0 <= shift < 64
+  claim windows.is_window(result, windows.three_limbs(lowest, middle, highest), shift)
+
+  low = straddling(lowest, middle, shift)
+  high = straddling(middle, highest, shift)
+  proof windows.window_by_limbs(low, high, lowest, middle, highest, shift)
+  (i128(Int.wrap(high)) << 64) + low
+}
+
+// Returns 64 bits of two limbs, from that one up.
+inline fn straddling(low: u64, high: u64, shift: Int) -> u64 {
+  require 0 <= shift < 64
+  claim windows.straddles(result, low, high, shift) by { cases shift }
+
+  (low >> shift) | ((high <<% 1) <<% (63 - shift))
 }
 
 inline fn Wide.limb(self, i: Int) -> u64 {
+  claim result == windows.limb_at(@limbs, i)
+
   if i < 0 { 0 } else if i < n { @limbs[i] } else { @sign_limb() }
 }

@@ -150,3 +150,29 @@ pub proof fn clean_blend(values: [Int], u: Int, v: Int) {
   clean_blend(values[..values.size - 1], u, v)
   clean_blend(values[1..], u, v)
 }
+
+pub proof fn larger_is_clear(small: [Int], p: Int, large: [Int], q: Int) {
+  require small.size == large.size, p > 0, q > 0
+  require every i in 0..small.size { small[i] * p <= large[i] * q }
+  claim if is_clear(small) { is_clear(large) }
+
+  if not is_clear(small) { return }
+  extra = range_list(0, small.size).map(i => large[i] * q - small[i] * p)
+  prove every mix: Mix {
+    if mix.u >= 0 and mix.v >= 0 { blend(large, mix.u, mix.v) >= 0 }
+  } by {
+    blend_is_linear(extra, q, large, -p, small, mix.u, mix.v)
+    clean_blend(extra, mix.u, mix.v)
+    is_clear_at(small, mix)
+    mul_nonnegative(blend(small, mix.u, mix.v), p)
+  }
+}
+
+pub proof fn doubled_mix(values: [Int], u: Int, v: Int) {
+  decreases values.size
+  claim blend(values, 2 * u, 2 * v) == blend(values, u, v) * power(2, values.size - 1)
+
+  if values.size <= 1 { return }
+  doubled_mix(values[..values.size - 1], u, v)
+  doubled_mix(values[1..], u, v)
+}

@@ -2,7 +2,7 @@
 import big { power }
 import ../meaning { Fraction, Interval }
 import ./arithmetic
-import ./blends { Mix, between, blend, blend_between, triangle }
+import ./blends { Mix, between, blend, blend_between, is_clear, triangle }
 import ./forms { form, form_value }
 
 // Both halves are 2^degree times too large, which keeps them whole.
@@ -107,7 +107,7 @@ pub proof fn halves_have_bits(values: [Int], bits: Int) {
   }
 }
 
-proof fn shifted_has_bits(value: Int, bits: Int, added: Int) {
+pub proof fn shifted_has_bits(value: Int, bits: Int, added: Int) {
   require bits >= 0, added >= 0, has_bits(value, bits)
   claim has_bits(value * power(2, added), bits + added)
 
@@ -119,5 +119,44 @@ proof fn shifted_has_bits(value: Int, bits: Int, added: Int) {
 pub proof fn parts_cover(readings: Interval) {
   claim every x: Fraction {
     if readings.has(x) { lower_part(readings).has(x) or upper_part(readings).has(x) }
+  }
+}
+
+// Halves that were rounded down can only understate the polynomial.
+pub proof fn clear_by_halves(whole: [Int], lower: [Int], upper: [Int]) {
+  degree = whole.size - 1
+
+  require lower.size == whole.size, upper.size == whole.size
+  require every k in 0..whole.size { lower[k] * power(2, k) <= triangle(whole, k, 0) }
+  require every k in 0..whole.size {
+    upper[k] * power(2, degree - k) <= triangle(whole, degree - k, k)
+  }
+
+  claim if is_clear(lower) and is_clear(upper) { is_clear(whole) }
+
+  if not (is_clear(lower) and is_clear(upper)) { return }
+  scale = power(2, degree)
+  prove every k in 0..whole.size {
+    lower[k] * scale <= lower_half(whole)[k] and upper[k] * scale <= upper_half(whole)[k]
+  } by {
+    big.exponents_add(2, k, degree - k)
+    mul_monotonic(lower[k] * power(2, k), triangle(whole, k, 0), power(2, degree - k))
+    mul_monotonic(upper[k] * power(2, degree - k), triangle(whole, degree - k, k), power(2, k))
+  }
+
+  blends.larger_is_clear(lower, scale, lower_half(whole), 1)
+  blends.larger_is_clear(upper, scale, upper_half(whole), 1)
+  prove every mix: Mix {
+    if mix.u >= 0 and mix.v >= 0 { blend(whole, mix.u, mix.v) >= 0 }
+  } by {
+    blends.doubled_mix(whole, mix.u, mix.v)
+    arithmetic.keeps_order(blend(whole, mix.u, mix.v), 0, scale)
+    if mix.u >= mix.v {
+      blend_of_halves(whole, mix.u - mix.v, 2 * mix.v)
+      blends.is_clear_at(lower_half(whole), Mix { u: mix.u - mix.v, v: 2 * mix.v })
+    } else {
+      blend_of_halves(whole, 2 * mix.u, mix.v - mix.u)
+      blends.is_clear_at(upper_half(whole), Mix { u: 2 * mix.u, v: mix.v - mix.u })
+    }
   }
 }
