@@ -105,6 +105,9 @@ pub spec fn ShortRange.interval(self) -> Interval {
   Interval { low: @low * unit.top, high: @high * unit.top, scale: unit.bottom }
 }
 
+// The same readings, counted in units of 10^exponent.
+pub spec fn ShortRange.counted(self) -> Interval { Interval { low: @low, high: @high, scale: 1 } }
+
 pub spec fn ShortRange.has_ends(self, low: Fraction, high: Fraction) -> Bool {
   scientific(@low, @exponent).equals(low) and scientific(@high, @exponent).equals(high)
 }

@@ -5,12 +5,15 @@
 import big
 import ./meaning { Fraction, cleared, scientific }
 import ./short { Degree, Short, ShortRange, curve_of, max_exponent, max_terms }
+import ./theory/algebra { moved, partly_moved, stretched }
 import ./theory/arithmetic { is_within }
+import ./theory/blends { kept_left, triangle }
+import ./theory/forms { factorial, form, weighted }
 import ./theory/fractions
 import ./theory/rescaling { are_in_units }
 import ./theory/sizes { terms_are_within }
 import ./theory/twos_complement
-import ./wide { Wide }
+import ./wide { Wide, exact_values }
 
 // Finds the units for some curves, and how large their terms get.
 pub type Units {
@@ -90,16 +93,38 @@ pub inline fn Units.bits_for_values(self) -> Int {
   ((@top - bits_per_digit * @exponent) >> 10) + 10
 }
 
+pub spec fn Units.have_room(self, degree: Int, width: Int) -> Bool {
+  512 * @largest() * factorial(degree) <= twos_complement.radix(width)
+}
+
 // A Bernstein coefficient is degree! times an average of such values. A test for a flat curve adds
 // them all up.
 pub inline fn Units.bits_for_bernstein(self, degree: Degree) -> Int {
+  claim every width in 1..wide.max_limbs + 1 {
+    if result <= 64 * width { @have_room(degree, width) }
+  } by {
+    prove factorials[degree] == factorial(degree), factorials[degree].bit_width() <= 41
+    sizes.is_below_its_width(factorials[degree])
+    has_room(self, factorials[degree].bit_width(), width)
+    mul_monotonic(factorial(degree), big.power(2, factorials[degree].bit_width()), @largest())
+  }
+
   @bits_for_values() + factorials[degree].bit_width()
 }
 
-const factorials = List.filled_by(max_terms, n => factorial(n))
+const factorials = factorials_below(max_terms)
 
-fn factorial(n: Int) -> u64 {
-  if n == 0 { 1 } else { u64(n) * factorial(n - 1) }
+fn factorials_below(count: Size) -> List<u64> {
+  claim result.size == count and every n in 0..count { result[n] == factorial(n) }
+
+  var found = List<u64>()
+  for n in 0..count {
+    invariant found.size == n and every k in 0..n { found[k] == factorial(k) }
+
+    found.push(if n == 0 { 1 } else { u64(n) * found[n - 1] })
+  }
+
+  found
 }
 
 // Adds the coefficient of that power, times a small factor. These units have to cover it.
@@ -120,46 +145,135 @@ pub inline fn Units.add_term<n>(
 
 // Adds each of the curve's coefficients to its term, times a small factor.
 pub inline fn Units.add_terms<n>(self, edit terms: [Wide<n>], curve: [Short], factor: Int) {
-  for power, coefficient in curve { @add_term(edit terms[power], coefficient, power, factor) }
+  claim every i in 0..terms.size {
+    terms[i].exact() == (old terms)[i].exact() + factor * algebra.term(@terms(curve), i)
+  }
+
+  for power, coefficient in curve {
+    invariant every i in 0..terms.size {
+      terms[i].exact()
+        == (old terms)[i].exact() + if i < power { factor * @terms(curve)[i] } else { 0 }
+    }
+
+    @add_term(edit terms[power], coefficient, power, factor)
+  }
 }
 
 // Turns the terms of a polynomial into its Bernstein coefficients over the range, times degree!. It
 // takes the same steps as bernstein.coefficients.
 pub inline fn to_bernstein<n>(edit terms: [Wide<n>], range: ShortRange) {
-  degree = terms.size - 1
+  spec given = exact_values(old terms)
+  proved require terms.size > 0
+  claim exact_values(terms) == form(given, range.counted())
 
   // Moving the origin to a negative reading is moving it to a positive one, in a mirror.
+  proof {
+    algebra.not_moved(given)
+    algebra.moved_in_a_mirror(given, range.low)
+  }
+
   if range.low != 0 {
     if range.low < 0 { mirror(edit terms) }
-    for done in 0..degree {
-      for i in reverse done..degree { terms[i].add_times(terms[i + 1], u64(range.low.abs())) }
-    }
-
+    move_origin(edit terms, u64(range.low.abs()))
     if range.low < 0 { mirror(edit terms) }
   }
 
-  width = u64(range.high - range.low)
-  for i in 0..=degree {
-    var factor = factorials[i] * factorials[degree - i]
-    for _ in 0..i {
-      if factor.mul_high(width) != 0 { terms[i].multiply(replace(edit factor, 1)) }
-      factor *= width
-    }
-
-    terms[i].multiply(factor)
-  }
-
-  for row in 1..=degree {
-    for i in reverse row..=degree { terms[i].add(terms[i - 1]) }
-  }
+  stretch_and_weigh(edit terms, u64(range.high - range.low))
+  add_neighbors(edit terms)
+  prove every i in 0..terms.size { big.power(1, i) == 1 }
+  proof forms.left_edge_is_form(exact_values(terms), given, given, range.counted())
 }
 
 inline fn mirror<n>(edit terms: [Wide<n>]) {
-  for i in 1..terms.size by 2 { terms[i].negate() }
+  claim exact_values(terms) == stretched(exact_values(old terms), -1)
+
+  prove every k in 0..terms.size { big.power(-1, k) == 1 - 2 * (k % 2) }
+  for pair in 0..terms.size / 2 {
+    invariant every k in 0..terms.size {
+      terms[k].exact() == (old terms)[k].exact() * if k < 2 * pair and k % 2 == 1 { -1 } else { 1 }
+    }
+
+    terms[2 * pair + 1].negate()
+  }
+}
+
+inline fn move_origin<n>(edit terms: [Wide<n>], origin: u64) {
+  spec given = exact_values(old terms)
+  proved require terms.size > 0
+  claim exact_values(terms) == moved(given, origin)
+
+  degree = terms.size - 1
+  for done in 0..degree {
+    invariant exact_values(terms) == partly_moved(given, origin, done)
+
+    proof algebra.one_more_division(given, origin, done)
+    spec before = partly_moved(given, origin, done)
+    spec after = partly_moved(given, origin, done + 1)
+    for i in reverse done..degree {
+      invariant every k in 0..terms.size {
+        terms[k].exact() == if k < i { before[k] } else { after[k] }
+      }
+
+      terms[i].add_times(terms[i + 1], origin)
+    }
+  }
+
+  proof algebra.divisions_move(given, origin, degree)
+}
+
+inline fn stretch_and_weigh<n>(edit terms: [Wide<n>], width: u64) {
+  spec wanted = weighted(stretched(exact_values(old terms), width))
+  claim exact_values(terms) == wanted
+
+  degree = terms.size - 1
+  for i in 0..terms.size {
+    invariant every k in 0..terms.size {
+      terms[k].exact() == if k < i { wanted[k] } else { (old terms)[k].exact() }
+    }
+
+    weight = factorials[i] * factorials[degree - i]
+    prove factorials[i] == factorial(i), factorials[degree - i] == factorial(degree - i)
+    multiply_by_power(edit terms[i], weight, width, i)
+  }
+}
+
+// Gathers as many factors as fit in a word for each long multiplication.
+inline fn multiply_by_power<n>(edit number: Wide<n>, weight: u64, base: u64, exponent: Size) {
+  claim number.exact() == (old number).exact() * weight * big.power(base, exponent)
+
+  var factor = weight
+  for _done in 0..exponent {
+    invariant number.exact() * factor == (old number).exact() * weight * big.power(base, _done)
+
+    if factor.mul_high(base) != 0 { number.multiply(replace(edit factor, 1)) }
+    factor *= base
+  }
+
+  number.multiply(factor)
+}
+
+inline fn add_neighbors<n>(edit terms: [Wide<n>]) {
+  spec given = exact_values(old terms)
+  claim every k in 0..terms.size { terms[k].exact() == triangle(given, k, 0) }
+
+  for row in 1..terms.size {
+    invariant every k in 0..terms.size { terms[k].exact() == kept_left(given, row - 1, k) }
+
+    for i in reverse row..terms.size {
+      invariant every k in 0..terms.size {
+        terms[k].exact() == kept_left(given, if k < i { row - 1 } else { row }, k)
+      }
+
+      terms[i].add(terms[i - 1])
+    }
+  }
 }
 
 // A constant's Bernstein coefficients are all the same. This turns it into them, times degree!.
 pub inline fn constant_to_bernstein<n>(edit constant: Wide<n>, degree: Degree) {
+  claim constant.exact() == (old constant).exact() * factorial(degree)
+
+  prove factorials[degree] == factorial(degree)
   constant.multiply(factorials[degree])
 }
 

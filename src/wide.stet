@@ -40,6 +40,24 @@ pub spec fn stored_values<n>(numbers: [Wide<n>]) -> [Int] {
   numbers.map(number => signed(number.limbs))
 }
 
+pub spec fn exact_values<n>(numbers: [Wide<n>]) -> [Int] {
+  opaque
+
+  claim result.size == numbers.size
+  claim every i in 0..numbers.size { result[i] == numbers[i].exact() }
+
+  numbers.map(number => number.exact())
+}
+
+pub proof fn all_are_exact<n>(numbers: [Wide<n>], limit: Int) {
+  require sizes.all_within(exact_values(numbers), limit), 2 * limit < radix(n)
+  claim stored_values(numbers) == exact_values(numbers)
+
+  prove every i in 0..numbers.size { stored_values(numbers)[i] == exact_values(numbers)[i] } by {
+    limbs_are_exact(numbers[i])
+  }
+}
+
 pub inline fn of<n>(limbs: [u64; n]) -> Wide<n> {
   claim result.limbs == limbs and result.exact() == signed(limbs)
 

@@ -253,3 +253,19 @@ pub proof fn divisions_move(terms: [Int], origin: Int, done: Int) {
   prove now[done..] == parts[1..]
   prove now[..done] == before[..done - 1] + [parts[0]]
 }
+
+pub proof fn moved_in_a_mirror(terms: [Int], origin: Int) {
+  image = moved(stretched(terms, -1), -origin)
+  claim stretched(image, -1) == moved(terms, origin)
+
+  prove every top in 0..terms.size {
+    cleared(stretched(image, -1), top, 1) == cleared(moved(terms, origin), top, 1)
+  } by {
+    stretched_value(image, -1, top, 1)
+    moved_value(stretched(terms, -1), -origin, -top, 1)
+    stretched_value(terms, -1, -top - origin, 1)
+    moved_value(terms, origin, top, 1)
+  }
+
+  equal_by_values(stretched(image, -1), moved(terms, origin))
+}

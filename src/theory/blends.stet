@@ -176,3 +176,13 @@ pub proof fn doubled_mix(values: [Int], u: Int, v: Int) {
   doubled_mix(values[..values.size - 1], u, v)
   doubled_mix(values[1..], u, v)
 }
+
+pub proof fn level_blend(values: [Int], level: Int, u: Int, v: Int) {
+  require values.size > 0, every i in 0..values.size { values[i] == level }
+  decreases values.size
+  claim blend(values, u, v) == level * power(u + v, values.size - 1)
+
+  if values.size == 1 { return }
+  level_blend(values[..values.size - 1], level, u, v)
+  level_blend(values[1..], level, u, v)
+}

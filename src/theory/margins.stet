@@ -2,7 +2,10 @@
 import big { power }
 import ../meaning { Curve, Fraction, Interval, cleared }
 import ./algebra { term }
+import ./blends { blend }
+import ./forms { factorial, form }
 import ./fractions
+import ./rescaling { whole_curve }
 import ./slope { is_never_negative, is_not_negative_at }
 
 pub spec fn is_difference(gap: Curve, a: Curve, b: Curve) -> Bool {
@@ -91,4 +94,60 @@ pub proof fn near_by_margins(
     is_not_negative_at(above, readings, x)
     is_not_negative_at(below, readings, x)
   }
+}
+
+pub spec fn whole_margin(high: [Int], low: [Int], tolerance: Int) -> [Int] {
+  opaque
+
+  claim result.size == max(high.size, low.size)
+  claim every i in 0..result.size {
+    result[i] == term([tolerance], i) - term(high, i) + term(low, i)
+  }
+
+  range_list(0, max(high.size, low.size))
+    .map(i => term([tolerance], i) - term(high, i) + term(low, i))
+}
+
+pub proof fn whole_margin_is_margin(high: [Int], low: [Int], tolerance: Int) {
+  (margin, limit) = (whole_margin(high, low, tolerance), Fraction { top: tolerance, bottom: 1 })
+
+  require high.size > 0, low.size > 0
+
+  claim is_margin(margin, whole_curve(high), whole_curve(low), limit)
+
+  gap = whole_curve(whole_margin(low, high, 0))
+  difference_by_terms(gap, 1, whole_curve(high), 1, whole_curve(low))
+  difference_by_terms(whole_curve(margin), 1, constant(limit), 1, gap)
+  margin_by_differences(whole_curve(margin), gap, whole_curve(high), whole_curve(low), limit)
+}
+
+// The two margins add up to twice the tolerance, and so do their Bernstein coefficients.
+pub proof fn other_margin(high: [Int], low: [Int], tolerance: Int, readings: Interval) {
+  (above, below) = (whole_margin(high, low, tolerance), whole_margin(low, high, tolerance))
+  both = 2 * tolerance * factorial(above.size - 1)
+
+  require high.size > 0, readings.scale == 1
+
+  claim every k in 0..above.size { form(below, readings)[k] == both - form(above, readings)[k] }
+
+  sum = range_list(0, above.size).map(k => form(above, readings)[k] + form(below, readings)[k])
+  level = range_list(0, above.size).map(_ => both)
+  prove every v in 0..above.size { blend(sum, 1, v) == blend(level, 1, v) } by {
+    (top, bottom) = (readings.low + v * readings.high, 1 + v)
+    blends.blend_is_linear(sum, 1, form(above, readings), 1, form(below, readings), 1, v)
+    forms.form_value(above, readings, 1, v)
+    forms.form_value(below, readings, 1, v)
+    algebra.linear(below, 2, [tolerance], -1, above, top, bottom)
+    prove cleared([tolerance], top, bottom) == tolerance
+    prove cleared(above, top, bottom) + cleared(below, top, bottom)
+      == 2 * tolerance * power(bottom, above.size - 1)
+    prove blend(form(above, readings), 1, v)
+      == factorial(above.size - 1) * cleared(above, top, bottom)
+    prove blend(form(below, readings), 1, v)
+      == factorial(above.size - 1) * cleared(below, top, bottom)
+    blends.level_blend(level, both, 1, v)
+  }
+
+  forms.equal_by_blends(sum, level)
+  prove every k in 0..above.size { sum[k] == level[k] }
 }

@@ -89,3 +89,114 @@ proof fn four_exponents_add(a: Int, b: Int, c: Int, d: Int) {
   big.exponents_add(10, a + b, c)
   big.exponents_add(10, a + b + c, d)
 }
+
+pub spec fn in_whole_readings(counted: Interval, reading: Fraction) -> Interval {
+  Interval {
+    low: counted.low * reading.top,
+    high: counted.high * reading.top,
+    scale: counted.scale * reading.bottom,
+  }
+}
+
+spec fn count_of(x: Fraction, unit: Fraction) -> Fraction {
+  require unit.top > 0
+
+  Fraction { top: x.top * unit.bottom, bottom: x.bottom * unit.top }
+}
+
+proof fn order_in_units(
+  a: Fraction,
+  a_counted: Fraction,
+  b: Fraction,
+  b_counted: Fraction,
+  unit: Fraction,
+) {
+  require unit.top > 0, a.equals(a_counted.times(unit)), b.equals(b_counted.times(unit))
+  claim a.is_below(b) == a_counted.is_below(b_counted)
+  claim a.minus(b).equals(a_counted.minus(b_counted).times(unit))
+
+  compare_alike(a, a_counted.times(unit), b)
+  compare_alike(b, b_counted.times(unit), a_counted.times(unit))
+  arithmetic.keeps_order(
+    a_counted.top * b_counted.bottom,
+    b_counted.top * a_counted.bottom,
+    unit.top * unit.bottom,
+  )
+  fractions.subtract_alike(a, a_counted.times(unit), b, b_counted.times(unit))
+  compare_alike(
+    a.minus(b),
+    a_counted.times(unit).minus(b_counted.times(unit)),
+    a_counted.minus(b_counted).times(unit),
+  )
+}
+
+pub proof fn rises_in_units(
+  terms: [Int],
+  curve: Curve,
+  reading: Fraction,
+  force: Fraction,
+  counted: Interval,
+) {
+  readings = in_whole_readings(counted, reading)
+
+  require are_in_units(terms, curve, reading, force), whole_curve(terms).rises(counted)
+
+  claim curve.rises(readings)
+
+  prove every x: Fraction {
+    every y: Fraction {
+      if readings.has(x) and readings.has(y) and x.is_below(y) { curve.at(x).is_below(curve.at(y)) }
+    }
+  } by {
+    (a, b) = (count_of(x, reading), count_of(y, reading))
+    order_in_units(x, a, y, b, reading)
+    prove counted.has(a), counted.has(b)
+    prove whole_curve(terms).at(a).is_below(whole_curve(terms).at(b))
+    value_in_units(terms, curve, reading, force, x, a)
+    value_in_units(terms, curve, reading, force, y, b)
+    order_in_units(
+      curve.at(x),
+      whole_curve(terms).at(a),
+      curve.at(y),
+      whole_curve(terms).at(b),
+      force,
+    )
+  }
+}
+
+pub proof fn near_in_units(
+  terms: [Int],
+  curve: Curve,
+  other_terms: [Int],
+  other: Curve,
+  allowed: Int,
+  tolerance: Fraction,
+  reading: Fraction,
+  force: Fraction,
+  counted: Interval,
+) {
+  readings = in_whole_readings(counted, reading)
+  limit = Fraction { top: allowed, bottom: 1 }
+
+  require are_in_units(terms, curve, reading, force),
+    are_in_units(other_terms, other, reading, force)
+  require tolerance.equals(limit.times(force))
+  require whole_curve(terms).stays_near(whole_curve(other_terms), limit, counted)
+
+  claim curve.stays_near(other, tolerance, readings)
+
+  prove every x: Fraction {
+    if readings.has(x) { curve.at(x).is_near(other.at(x), tolerance) }
+  } by {
+    at = count_of(x, reading)
+    (a, b) = (whole_curve(terms).at(at), whole_curve(other_terms).at(at))
+    prove counted.has(at)
+    prove a.is_near(b, limit)
+    value_in_units(terms, curve, reading, force, x, at)
+    value_in_units(other_terms, other, reading, force, x, at)
+    order_in_units(curve.at(x), a, other.at(x), b, force)
+    order_in_units(other.at(x), b, curve.at(x), a, force)
+    order_in_units(tolerance, limit, curve.at(x).minus(other.at(x)), a.minus(b), force)
+    order_in_units(tolerance, limit, other.at(x).minus(curve.at(x)), b.minus(a), force)
+  }
+}

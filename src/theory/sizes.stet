@@ -1,7 +1,10 @@
 // How large a curve's values can be, given the size of its largest term.
 import big { power }
-import ../meaning { cleared }
+import ../meaning { Interval, cleared }
 import ./arithmetic { exponents_multiply, is_within, power_of_one, product_is_within }
+import ./blends { Mix, blend, coefficient_between }
+import ./forms { factorial, form, weighted }
+import ./slope { slope_of }
 
 // At a reading whose magnitude is `reach`, no term's is above the limit.
 pub spec fn terms_are_within(terms: [Int], reach: Int, limit: Int) -> Bool {
@@ -28,6 +31,75 @@ pub proof fn value_is_within(terms: [Int], reading: Int, reach: Int, limit: Int,
     power(reach, from),
   )
   prove is_within(terms[from] * power(reading, from), limit)
+}
+
+pub proof fn slope_is_within(terms: [Int], reach: Int, limit: Int, degree: Int) {
+  require terms_are_within(terms, reach, limit), reach >= 1, terms.size - 1 <= degree
+  claim terms_are_within(slope_of(terms), reach, degree * limit)
+
+  prove every i in 0..terms.size - 1 {
+    is_within(slope_of(terms)[i] * power(reach, i), degree * limit)
+  } by {
+    lower = terms[i + 1] * power(reach, i)
+    prove is_within(terms[i + 1] * power(reach, i + 1), limit)
+    mul_monotonic(1, reach, max(lower, -lower))
+    product_is_within(i + 1, degree, lower, limit)
+  }
+}
+
+pub spec fn all_within(values: [Int], limit: Int) -> Bool {
+  every k in 0..values.size { is_within(values[k], limit) }
+}
+
+pub proof fn form_is_within(terms: [Int], readings: Interval, reach: Int, limit: Int) {
+  require terms_are_within(terms, reach, limit)
+  require readings.scale == 1, is_within(readings.low, reach), is_within(readings.high, reach)
+
+  most = factorial(terms.size - 1) * terms.size * limit
+  claim all_within(form(terms, readings), most)
+
+  sizes = terms.map(term => max(term, -term))
+  prove every i in 0..terms.size { is_within(weighted(terms)[i], weighted(sizes)[i]) } by {
+    weight = factorial(i) * factorial(terms.size - 1 - i)
+    product_is_within(terms[i], sizes[i], weight, weight)
+  }
+
+  forms.weighted_value(sizes, reach, 1)
+  value_is_within(sizes, reach, reach, limit, 0)
+  mul_monotonic(cleared(sizes, reach, 1), terms.size * limit, factorial(terms.size - 1))
+  prove every k in 0..terms.size { is_within(form(terms, readings)[k], most) } by {
+    unfold form(terms, readings)
+    coefficient_is_within(weighted(terms), weighted(sizes), readings.low, readings.high, reach, k)
+  }
+}
+
+proof fn coefficient_is_within(
+  values: [Int],
+  sizes: [Int],
+  low: Int,
+  high: Int,
+  reach: Int,
+  k: Int,
+) {
+  (from, to) = (Mix { u: 1, v: low }, Mix { u: 1, v: high })
+
+  require sizes.size == values.size, every i in 0..values.size { is_within(values[i], sizes[i]) }
+  require is_within(low, reach), is_within(high, reach)
+  decreases values.size
+
+  claim is_within(coefficient_between(values, from, to, k), blend(sizes, 1, reach))
+
+  if values.size <= 1 { return }
+  degree = values.size - 1
+  (end, left) = if k >= degree { (high, k - 1) } else { (low, k) }
+  coefficient_is_within(values[..degree], sizes[..degree], low, high, reach, left)
+  coefficient_is_within(values[1..], sizes[1..], low, high, reach, left)
+  product_is_within(
+    end,
+    reach,
+    coefficient_between(values[1..], from, to, left),
+    blend(sizes[1..], 1, reach),
+  )
 }
 
 pub proof fn power_is_within(base: Int, limit: Int, n: Int) {
