@@ -7,8 +7,9 @@ import masks
 import cpu/simd
 import cpu/simd512
 import ./batch { Batch }
+import ./estimates { estimate }
 import ./lines { Block }
-import ./screen { Estimates, estimate }
+import ./screen { Estimates }
 import ./short { Short, max_exponent, max_terms }
 
 // The run's blocks are 64 bytes each.

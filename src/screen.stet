@@ -3,62 +3,14 @@
 //
 // Whatever those bits leave out is covered by a slack, which a coefficient has to exceed. So this
 // only clears what the exact coefficients would, and says nothing about any other curve.
-import big { Integer }
-import ./exact { ten_to }
-import ./short { Degree, Short, ShortRange, max_exponent, max_terms }
+import ./estimates { Leading, scale_of_zero }
+import ./short { Degree, ShortRange, max_terms }
 
-// About mantissa * 2^scale, where the mantissa's top bit is set. It's never too large.
-data Leading { mantissa: u64, scale: Int }
-
-fn leading_bits_of_ten_to(exponent: Int) -> Leading {
-  added = 4 * max_exponent + 64
-  whole = Integer.from_int(1).shl(added).mul(ten_to(max(exponent, 0)))
-  quotient = whole.div_rounded(ten_to(max(-exponent, 0)), :floor) else panic("ten isn't zero")
-  dropped = quotient.magnitude.bit_length() - 64
-  Leading { mantissa: quotient.magnitude.shr(dropped).limbs[0], scale: dropped - added }
+// The mantissa that this returns may be a bit short of full.
+inline fn times(a: Leading, b: Leading) -> Leading {
+  full = b.filled()
+  Leading { mantissa: a.mantissa.mul_high(full.mantissa), scale: a.scale + full.scale + 64 }
 }
-
-const powers_of_ten =
-  List.filled_by(2 * max_exponent + 1, i => leading_bits_of_ten_to(i - max_exponent))
-
-// Multiplies by factor * 2^scale. The mantissa that this returns may be a bit short of full.
-inline fn Leading.times(self, factor: u64, scale: Int) -> Leading {
-  zeros = (factor | 1).leading_zeros()
-  Leading { mantissa: @mantissa.mul_high(factor <<% zeros), scale: @scale + scale + 64 - zeros }
-}
-
-// The top 32 bits of each power's mantissa. The spare entries let any index be read without a test.
-const leading_halves = top_halves(powers_of_ten)
-
-fn top_halves(powers: [Leading]) -> [u32; 1024] {
-  var halves = [u32(0); 1024]
-  for i, power in powers { halves[i] = u32(power.mantissa >> 32) }
-  halves
-}
-
-// A zero mustn't set the scale of the terms beside it. An unknown number swamps them, and then
-// nothing is cleared.
-const scale_of_zero: i32 = -1_000_000
-const scale_of_unknown: i32 = 1_000_000
-
-// Returns a mantissa of under 2^30, and a scale. The number is mantissa * 2^scale, to within 2 in
-// the mantissa. `flip` is -1 if it's negative, and else 0. An exponent that's above any short one's
-// stands for an unknown number.
-//
-// This is written so that it can be vectorized. Its sums are all small.
-pub inline fn estimate(magnitude: u64, flip: i32, exponent: i32) -> (i32, i32) {
-  zeros = (magnitude | 1).leading_zeros()
-  power = leading_halves[Int(min(u32.wrap(exponent +% max_exponent), 1023))]
-  mantissa = i32.wrap((((magnitude <<% zeros) >> 32) * u64(power)) >> 34)
-  scale = floor_log2_of_ten_to(exponent) -% i32.wrap(zeros) +% 35
-  is_known = exponent <= max_exponent
-  (
-    if is_known { (mantissa ^ flip) -% flip } else { 0 },
-    if not is_known { scale_of_unknown } else if magnitude == 0 { scale_of_zero } else { scale },
-  )
-}
-
-inline fn floor_log2_of_ten_to(exponent: i32) -> i32 { (exponent *% 217_706) >> 16 }
 
 // The estimates of a curve's coefficients, and then of any other numbers, up to max_terms in all.
 pub data Estimates { mantissas: [i32], scales: [i32] }
@@ -82,13 +34,14 @@ pub fn Weights.new(range: ShortRange, degree: Degree) -> Weights {
   var weights = Weights { degree }
 
   // Write x as reach * u, so that u is between -1 and 1. Then reach^i is factors[i] * 2^scales[i].
-  reach = powers_of_ten[range.exponent + max_exponent].times(u64(range.reach()), 0)
+  reach =
+    times(Leading.of_ten_to(range.exponent), Leading { mantissa: u64(range.reach()), scale: 0 })
   var power = Leading { mantissa: u64(1) << 63, scale: -63 }, factors = [0; max_terms]
   for i in 0..=degree {
     zeros = power.mantissa.leading_zeros()
     factors[i] = Int((power.mantissa <<% zeros) >> (64 - fraction_bits))
     weights.scales[i] = i32(power.scale - zeros + 64 - weight_bits)
-    power = reach.times(power.mantissa, power.scale)
+    power = times(reach, power)
   }
 
   // Coefficient j of u^i is the average product of i numbers, out of j at the high end and
@@ -181,8 +134,8 @@ inline fn Weights.near<n>(self, curves: [(Estimates, Degree); 2], tolerance: Est
 // The arithmetic from here on can't overflow, and a guard would stop it from being vectorized.
 // Scales are under 2^22, and a sum has at most 16 products of under 2^58 each.
 
-inline fn Weights.term_scales<n>(self, estimates: Estimates, degree: Degree) -> [i32; n] {
-  given = estimates.scales[..n]
+inline fn Weights.term_scales<n>(self, curve: Estimates, degree: Degree) -> [i32; n] {
+  given = curve.scales[..n]
   last = i32(degree)
   var scales = [i32(0); n]
   for i in 0..n {
@@ -198,8 +151,8 @@ inline fn greatest<n>(scales: [i32; n]) -> i32 {
   top
 }
 
-inline fn at_scale<n>(estimates: Estimates, scales: [i32; n], top: i32) -> [i32; n] {
-  mantissas = estimates.mantissas[..n]
+inline fn at_scale<n>(curve: Estimates, scales: [i32; n], top: i32) -> [i32; n] {
+  mantissas = curve.mantissas[..n]
   var terms = [i32(0); n]
   for i in 0..n {
     terms[i] = mantissas[i] >> Int(min(u32.wrap(top -% scales[i]), 31))

@@ -1,10 +1,10 @@
 import sim
 import ./batch
 import ./bernstein
-import ./exact { Number }
 import ./helpers { any_curve, any_range, batch_of, exact_curve, exact_number, exact_range }
 import ./numbers { Numbers }
 import ./polynomial { Polynomial }
+import ./short { Short }
 
 // Reads the coefficients, and then large numbers that the screen has to ignore.
 fn read(coefficients: [Short]) -> Numbers {
@@ -90,16 +90,4 @@ test "a curve with a number that isn't short is never cleared" {
   expect not weights.surely_near([(known, 2), (unknown, 2)], tolerance)
   expect not weights.surely_near([(unknown, 2), (known, 2)], tolerance)
   expect not weights.surely_near([(known, 2), (known, 2)], numbers.estimates(2))
-}
-
-test "each power of ten is rounded down, by less than its last bit" {
-  for i, power in powers_of_ten {
-    scale = Integer.from_int(1).shl(power.scale.abs())
-    ten = Number.scientific(Integer.from_int(1), i - max_exponent)
-    top = if power.scale < 0 { ten.digits.mul(scale) } else { ten.digits }
-    bottom = if power.scale < 0 { ten_to(ten.places) } else { scale }
-    expect top.div_rounded(bottom, :floor) == Integer.from_i128(power.mantissa)
-    expect power.mantissa >> 63 == 1
-    expect floor_log2_of_ten_to(i32(i - max_exponent)) == power.scale + 63
-  }
 }
