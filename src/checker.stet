@@ -10,6 +10,7 @@ import ./output { Output }
 import ./ranges { Ranges }
 import ./report { Findings, Status, Tally }
 import ./scan { Part, Parts }
+import ./screen
 import ./search { Prover }
 import ./sensors
 import ./short { Short, max_terms }
@@ -63,9 +64,10 @@ inline fn Checker.check_short(edit self, edit output: Output, parts: Parts, byte
 
   curve = @numbers.estimates(parts.curve.first)
   degree = parts.curve.size - 1
-  rises = known.weights(degree).surely_rises(curve)
+  rises = screen.surely_rises(known.weights(degree), curve)
   is_near = parts.previous.size == 0
-    or known.weights(size - 1).surely_near(
+    or screen.surely_near(
+      known.weights(size - 1),
       [(curve, degree), (@numbers.estimates(parts.previous.first), parts.previous.size - 1)],
       @numbers.estimates(parts.tolerance),
     )

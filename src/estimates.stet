@@ -2,7 +2,7 @@
 import big { Integer, power }
 import ./exact { ten_to }
 import ./meaning { Fraction, scientific }
-import ./short { Short, max_exponent }
+import ./short { Short, max_exponent, max_terms }
 import ./theory/arithmetic { is_within }
 import ./theory/balls { Ball, ball }
 
@@ -201,4 +201,36 @@ proof fn product_of_halves(magnitude: u64, sign: Int, digits: Leading, half: u32
     ball(mantissa, 2, scale),
     scientific(magnitude, exponent),
   )
+}
+
+// The estimates of a curve's coefficients, and then of any other numbers, up to max_terms in all.
+pub data Estimates { mantissas: [i32], scales: [i32], numbers: ProofOnly<List<Short?>> }
+
+pub spec fn Estimates.are_close(self) -> Bool {
+  @mantissas.size == max_terms
+    and @scales.size == max_terms
+    and @numbers.size == max_terms
+    and every i in 0..max_terms { is_estimate(@mantissas[i], @scales[i], @numbers[i]) }
+}
+
+pub spec fn Estimates.are_known(self, count: Int) -> Bool {
+  count <= @numbers.size and every i in 0..count { @numbers[i] is not none }
+}
+
+// An unknown number counts as zero here.
+pub spec fn Estimates.number(self, i: Int) -> Short {
+  if 0 <= i < @numbers.size and @numbers[i] is some(known) {
+    known
+  } else {
+    Short { digits: 0, exponent: 0 }
+  }
+}
+
+pub spec fn Estimates.first(self, count: Int) -> [Short] {
+  opaque
+
+  require count >= 0
+  claim result.size == count and every i in 0..count { result[i] == @number(i) }
+
+  range_list(0, count).map(i => @number(i))
 }

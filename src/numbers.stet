@@ -7,9 +7,8 @@ import masks
 import cpu/simd
 import cpu/simd512
 import ./batch { Batch }
-import ./estimates { estimate }
+import ./estimates { Estimates, estimate }
 import ./lines { Block }
-import ./screen { Estimates }
 import ./short { Short, max_exponent, max_terms }
 
 // The run's blocks are 64 bytes each.
@@ -54,6 +53,10 @@ pub fn Numbers.new() -> Numbers { Numbers {} }
 // Returns how many of the numbers start before this byte of the batch.
 pub inline fn Numbers.count_before(self, at: Size) -> Int { lines.count_before(@starts, at) }
 
+pub spec fn Numbers.number(self, index: Int) -> Short? {
+  Short.of(try @digits.get(index), try @exponents.get(index))
+}
+
 pub inline fn Numbers.short(self, index: Int) -> Short? {
   Short.of(@digits[index], @exponents[index])
 }
@@ -63,6 +66,7 @@ pub inline fn Numbers.estimates(self, first: Int) -> Estimates {
   Estimates {
     mantissas: @mantissas[first..first + max_terms],
     scales: @scales[first..first + max_terms],
+    numbers: proof_only(range_list(first, first + max_terms).map(index => @number(index))),
   }
 }
 

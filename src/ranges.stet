@@ -1,8 +1,8 @@
 // Remembers what has been worked out about recent ranges, since many sensors share each one.
 import masks
 import ./output { Output, stride }
-import ./screen { Weights }
 import ./short { Degree, Short, ShortRange, max_terms }
+import ./weights { Weights }
 
 const slot_count = 32
 pub type Slot = Int where 0 <= it < slot_count

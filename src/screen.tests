@@ -4,7 +4,6 @@ import ./bernstein
 import ./helpers { any_curve, any_range, batch_of, exact_curve, exact_number, exact_range }
 import ./numbers { Numbers }
 import ./polynomial { Polynomial }
-import ./short { Short }
 
 // Reads the coefficients, and then large numbers that the screen has to ignore.
 fn read(coefficients: [Short]) -> Numbers {
@@ -46,7 +45,7 @@ test "the tightest tolerance that's cleared is enough, and isn't far too large" 
   ]
   digits = least_accepted(-1, tried => {
     tolerance = Short { digits: tried, exponent: -12 }
-    weights.surely_near(curves, read([tolerance]).estimates(0))
+    surely_near(weights, curves, read([tolerance]).estimates(0))
   })
 
   drifts = [
@@ -66,7 +65,7 @@ test "the least linear term that's cleared makes the slope positive" (_round: u8
   exponent = -10 - range.exponent
   digits = least_accepted(-(10.pow(17)), tried => {
     curve[1] = Short { digits: tried, exponent }
-    weights.surely_rises(read(curve).estimates(0))
+    surely_rises(weights, read(curve).estimates(0))
   })
 
   curve[1] = Short { digits, exponent }
@@ -78,16 +77,16 @@ test "a flat curve is never cleared" {
   degree = each(0, 1, 9)
   var curve = List.filled(degree + 1, Short { digits: 0, exponent: 0 })
   curve[0] = Short { digits: each(-5, 0, 5), exponent: 0 }
-  expect not Weights(range, degree).surely_rises(read(curve).estimates(0))
+  expect not surely_rises(Weights(range, degree), read(curve).estimates(0))
 }
 
 test "a curve with a number that isn't short is never cleared" {
   weights = Weights(ShortRange { low: 0, high: 1, exponent: 0 }, 2)
   numbers = numbers_in("0 1 {each("1e-999", "0.1234567890123456789")} 0 1 0 9")
   (unknown, known, tolerance) = (numbers.estimates(0), numbers.estimates(3), numbers.estimates(6))
-  expect weights.surely_rises(known) and not weights.surely_rises(unknown)
-  expect weights.surely_near([(known, 2), (known, 2)], tolerance)
-  expect not weights.surely_near([(known, 2), (unknown, 2)], tolerance)
-  expect not weights.surely_near([(unknown, 2), (known, 2)], tolerance)
-  expect not weights.surely_near([(known, 2), (known, 2)], numbers.estimates(2))
+  expect surely_rises(weights, known) and not surely_rises(weights, unknown)
+  expect surely_near(weights, [(known, 2), (known, 2)], tolerance)
+  expect not surely_near(weights, [(known, 2), (unknown, 2)], tolerance)
+  expect not surely_near(weights, [(unknown, 2), (known, 2)], tolerance)
+  expect not surely_near(weights, [(known, 2), (known, 2)], numbers.estimates(2))
 }

@@ -1,7 +1,6 @@
 // Does what rising.check and drift.check do, for a sensor whose numbers are short. It fails with
 // TooLong wherever it can't be sure of giving their answer.
 import ./evidence { Dip, Excess, TooLong }
-import ./meaning { Fraction }
 import ./short { Short, ShortRange, curve_of, max_terms }
 import ./short_curve { Units, constant_to_bernstein, to_bernstein }
 import ./short_search { Outcome, ShortProver }
@@ -269,20 +268,7 @@ proof fn near_if_clear(units: Units, curves: Curves, range: ShortRange) {
   if not are_cleared { return }
   (now, before, allowed) =
     (units.terms(curves.curve), units.terms(curves.previous), units.term(curves.tolerance, 0))
-  forms.clear_form(above, range.counted())
-  forms.clear_form(below, range.counted())
-  margins.whole_margin_is_margin(now, before, allowed)
-  margins.whole_margin_is_margin(before, now, allowed)
-  limit = Fraction { top: allowed, bottom: 1 }
-  margins.near_by_margins(
-    above,
-    below,
-    whole_curve(now),
-    whole_curve(before),
-    limit,
-    range.counted(),
-  )
-
+  margins.near_by_forms(now, before, allowed, range.counted())
   short_curve.covered_terms(units, curves.curve)
   short_curve.covered_terms(units, curves.previous)
   short_curve.covered_constant(units, curves.tolerance)

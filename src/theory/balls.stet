@@ -147,3 +147,12 @@ pub proof fn holds_zero(radius: Int, scale: Int, value: Fraction) {
   require radius >= 0, value.top == 0
   claim ball(0, radius, scale).holds(value)
 }
+
+pub proof fn sign_of(around: Ball, value: Fraction) {
+  require around.holds(value)
+  claim if around.middle >= around.radius { value.top >= 0 }
+  claim if around.middle > around.radius { value.top > 0 }
+
+  keeps_order(around.middle, around.radius, power(2, around.scale) * value.bottom)
+  keeps_order(value.top, 0, power(2, -around.scale))
+}

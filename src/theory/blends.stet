@@ -186,3 +186,37 @@ pub proof fn level_blend(values: [Int], level: Int, u: Int, v: Int) {
   level_blend(values[..values.size - 1], level, u, v)
   level_blend(values[1..], level, u, v)
 }
+
+pub spec fn is_increasing(values: [Int]) -> Bool {
+  every i in 1..values.size { values[i - 1] < values[i] }
+}
+
+pub proof fn increasing_blend(values: [Int], u: Int, v: Int, step: Int) {
+  require is_increasing(values), v >= 0, 0 < step <= u
+  decreases values.size
+  claim blend(values, u, v) <= blend(values, u - step, v + step)
+  claim if values.size > 1 { blend(values, u, v) < blend(values, u - step, v + step) }
+
+  if values.size <= 1 { return }
+  (first, rest) = (values[..values.size - 1], values[1..])
+  increasing_blend(first, u, v, step)
+  increasing_blend(rest, u, v, step)
+  larger_blend(first, rest, u, v)
+  mul_monotonic(blend(first, u, v), blend(first, u - step, v + step), u - step)
+  mul_monotonic(blend(rest, u, v), blend(rest, u - step, v + step), v + step)
+  mul_monotonic(blend(first, u, v) + 1, blend(rest, u, v), step)
+}
+
+proof fn larger_blend(small: [Int], large: [Int], u: Int, v: Int) {
+  require 0 < small.size, small.size == large.size, every i in 0..small.size { small[i] < large[i] }
+  require u > 0, v >= 0
+  decreases small.size
+  claim blend(small, u, v) < blend(large, u, v)
+
+  degree = small.size - 1
+  if degree == 0 { return }
+  larger_blend(small[..degree], large[..degree], u, v)
+  larger_blend(small[1..], large[1..], u, v)
+  mul_monotonic(blend(small[..degree], u, v) + 1, blend(large[..degree], u, v), u)
+  mul_monotonic(blend(small[1..], u, v), blend(large[1..], u, v), v)
+}

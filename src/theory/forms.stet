@@ -1,6 +1,6 @@
 // A polynomial's Bernstein form, why the code's steps find it, and what its signs show.
 import big { power }
-import ../meaning { Fraction, Interval, cleared }
+import ../meaning { Curve, Fraction, Interval, cleared }
 import ./algebra { common_factor, equal_by_values, moved, stretched }
 import ./arithmetic { keeps_order }
 import ./blends { Mix, between, blend, blend_between, triangle }
@@ -178,7 +178,6 @@ pub proof fn left_edge_is_form(edge: [Int], whole: [Int], terms: [Int], readings
   equal_by_blends(edge, form(terms, readings))
 }
 
-// Every reading is a mix of the range's ends.
 pub proof fn clear_form(terms: [Int], readings: Interval) {
   require readings.low < readings.high, blends.is_clear(form(terms, readings))
   claim is_never_negative(terms, readings)
@@ -188,20 +187,72 @@ pub proof fn clear_form(terms: [Int], readings: Interval) {
   } by {
     mix = mix_for(readings, x)
     blends.is_clear_at(form(terms, readings), mix)
-    form_value(terms, readings, mix.u, mix.v)
-    factor = (readings.high - readings.low) * readings.scale
-    common_factor(terms, x.top, x.bottom, factor)
-    prove blend(form(terms, readings), mix.u, mix.v)
-      == factorial(terms.size - 1) * cleared(terms, x.top * factor, x.bottom * factor)
-    keeps_order(
-      cleared(terms, x.top, x.bottom),
-      0,
-      factorial(terms.size - 1) * power(factor, terms.size - 1),
-    )
+    form_at(terms, readings, x)
+    keeps_order(cleared(terms, x.top, x.bottom), 0, scale_of_form(terms, readings))
   }
 }
 
+// Every reading is a mix of the range's ends.
 spec fn mix_for(readings: Interval, x: Fraction) -> Mix {
   at = x.top * readings.scale
   Mix { u: readings.high * x.bottom - at, v: at - readings.low * x.bottom }
+}
+
+pub proof fn increasing_form(curve: Curve, readings: Interval) {
+  require readings.low < readings.high,
+    curve.terms.size > 1,
+    blends.is_increasing(form(curve.terms, readings))
+  claim curve.rises(readings)
+
+  prove every x: Fraction {
+    every y: Fraction {
+      if readings.has(x) and readings.has(y) and x.is_below(y) { curve.at(x).is_below(curve.at(y)) }
+    }
+  } by {
+    bottom = x.bottom * y.bottom
+    slope.has_expanded(readings, x.top, x.bottom, y.bottom)
+    slope.has_expanded(readings, y.top, y.bottom, x.bottom)
+    gains(
+      curve.terms,
+      readings,
+      Fraction { top: x.top * y.bottom, bottom },
+      Fraction { top: y.top * x.bottom, bottom },
+    )
+    slope.compare_over_one_bottom(curve, x, y)
+  }
+}
+
+proof fn gains(terms: [Int], readings: Interval, x: Fraction, y: Fraction) {
+  require readings.low < readings.high, terms.size > 1, blends.is_increasing(form(terms, readings))
+  require readings.has(x), readings.has(y), x.bottom == y.bottom, x.top < y.top
+  claim cleared(terms, x.top, x.bottom) < cleared(terms, y.top, y.bottom)
+
+  (mix, step) = (mix_for(readings, x), (y.top - x.top) * readings.scale)
+  prove mix_for(readings, y) == Mix { u: mix.u - step, v: mix.v + step }
+  blends.increasing_blend(form(terms, readings), mix.u, mix.v, step)
+  form_at(terms, readings, x)
+  form_at(terms, readings, y)
+  keeps_order(
+    cleared(terms, x.top, x.bottom),
+    cleared(terms, y.top, y.bottom),
+    scale_of_form(terms, readings),
+  )
+}
+
+spec fn scale_of_form(terms: [Int], readings: Interval) -> Int {
+  claim if readings.low < readings.high { result > 0 }
+
+  factorial(terms.size - 1) * power((readings.high - readings.low) * readings.scale, terms.size - 1)
+}
+
+proof fn form_at(terms: [Int], readings: Interval, x: Fraction) {
+  mix = mix_for(readings, x)
+  claim blend(form(terms, readings), mix.u, mix.v)
+    == cleared(terms, x.top, x.bottom) * scale_of_form(terms, readings)
+
+  form_value(terms, readings, mix.u, mix.v)
+  factor = (readings.high - readings.low) * readings.scale
+  common_factor(terms, x.top, x.bottom, factor)
+  prove blend(form(terms, readings), mix.u, mix.v)
+    == factorial(terms.size - 1) * cleared(terms, x.top * factor, x.bottom * factor)
 }

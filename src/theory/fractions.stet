@@ -69,3 +69,8 @@ pub proof fn compare_digits(a: Int, b: Int, exponent: Int) {
 
   keeps_order(a, b, power(10, exponent) * power(10, -exponent))
 }
+
+pub proof fn both_reduce(top: Int, bottom: Int, p: Int, a: Fraction, q: Int, b: Fraction) {
+  require a.top == top * p, a.bottom == bottom * p, b.top == top * q, b.bottom == bottom * q
+  claim a.equals(b)
+}

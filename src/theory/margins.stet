@@ -108,7 +108,23 @@ pub spec fn whole_margin(high: [Int], low: [Int], tolerance: Int) -> [Int] {
     .map(i => term([tolerance], i) - term(high, i) + term(low, i))
 }
 
-pub proof fn whole_margin_is_margin(high: [Int], low: [Int], tolerance: Int) {
+pub proof fn near_by_forms(a: [Int], b: [Int], tolerance: Int, readings: Interval) {
+  (above, below) = (whole_margin(a, b, tolerance), whole_margin(b, a, tolerance))
+  limit = Fraction { top: tolerance, bottom: 1 }
+
+  require a.size > 0, b.size > 0, readings.low < readings.high
+  require blends.is_clear(form(above, readings)), blends.is_clear(form(below, readings))
+
+  claim whole_curve(a).stays_near(whole_curve(b), limit, readings)
+
+  forms.clear_form(above, readings)
+  forms.clear_form(below, readings)
+  whole_margin_is_margin(a, b, tolerance)
+  whole_margin_is_margin(b, a, tolerance)
+  near_by_margins(above, below, whole_curve(a), whole_curve(b), limit, readings)
+}
+
+proof fn whole_margin_is_margin(high: [Int], low: [Int], tolerance: Int) {
   (margin, limit) = (whole_margin(high, low, tolerance), Fraction { top: tolerance, bottom: 1 })
 
   require high.size > 0, low.size > 0

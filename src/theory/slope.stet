@@ -59,7 +59,7 @@ pub proof fn compare_over_one_bottom(curve: Curve, x: Fraction, y: Fraction) {
   )
 }
 
-proof fn has_expanded(readings: Interval, top: Int, bottom: Int, factor: Int) {
+pub proof fn has_expanded(readings: Interval, top: Int, bottom: Int, factor: Int) {
   require bottom > 0, factor > 0, readings.has(Fraction { top, bottom })
   claim bottom * factor > 0
     and readings.has(Fraction { top: top * factor, bottom: bottom * factor })
