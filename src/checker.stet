@@ -9,7 +9,7 @@ import ./numbers { Numbers }
 import ./output { Output }
 import ./ranges { Ranges }
 import ./report { Findings, Status, Tally }
-import ./scan { Part, Parts }
+import ./scan { Part, Parts, sensors_before }
 import ./screen
 import ./search { Prover }
 import ./sensors
@@ -33,27 +33,53 @@ pub fn Checker.new(depth_limit: Size) -> Checker {
   Checker { short_prover: ShortProver(depth_limit), prover: Prover(depth_limit) }
 }
 
+spec fn counts_each_status(tally: Tally) -> Bool {
+  tally.passed == Checker.check_sensor.calls.count(call => call.result == :passed)
+    and tally.failed == Checker.check_sensor.calls.count(call => call.result == :failed)
+    and tally.undecided == Checker.check_sensor.calls.count(call => call.result == :undecided)
+}
+
 // Adds the batch's reports to the output. It has to have been validated.
 pub simd fn Checker.check(edit self, batch: Batch, edit output: Output) -> Tally {
+  claim counts_each_status(result)
+  claim result.total()
+    == sensors_before(batch.bytes, batch.lines.bounds(), batch.lines.bounds().size - 1)
+
   simd512.enable()
 
   bytes = batch.bytes[..]
   bounds = batch.lines.bounds()
   var tally = Tally {}, line = scan.sensor_from(bytes, bounds, 0)
   while line < bounds.size - 1 {
+    invariant counts_each_status(tally) and tally.total() == sensors_before(bytes, bounds, line)
+    invariant line == bounds.size - 1 or scan.begins_sensor(bytes, bounds, line)
+
     end = scan.sensor_from(bytes, bounds, line + lines_at_once)
     @numbers.read(batch, bounds[line], bounds[end])
     while line < end {
-      (parts, next) = scan.parts_at(edit @ranges, @numbers, bytes, bounds, line)
-      tally.count(@check_short(edit output, parts, bytes) catch _ {
-        @check_any(edit output, bytes[bounds[line]..bounds[next]])
-      })
+      invariant counts_each_status(tally) and tally.total() == sensors_before(bytes, bounds, line)
+      invariant line == bounds.size - 1 or scan.begins_sensor(bytes, bounds, line)
 
+      (parts, next) = scan.parts_at(edit @ranges, @numbers, bytes, bounds, line)
+      tally.count(@check_sensor(edit output, parts, bytes, bounds[line..=next]))
       line = next
     }
   }
 
   tally
+}
+
+// Takes where each of the sensor's lines starts, and then where the last one ends.
+inline fn Checker.check_sensor(
+  edit self,
+  edit output: Output,
+  parts: Parts,
+  bytes: [u8],
+  bounds: [Size],
+) -> Status {
+  @check_short(edit output, parts, bytes) catch _ {
+    @check_any(edit output, bytes[bounds[0]..bounds[bounds.size - 1]])
+  }
 }
 
 // Writes nothing if it fails.

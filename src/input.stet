@@ -47,6 +47,8 @@ pub fn Input.changed(self) -> io.Error {
 // Returns at least `least` bytes, if there are that many, and ends just before a sensor. Each such
 // batch is a calibration file by itself, and the first mistake in any is the whole file's first.
 pub fn Input.batch_at(self, start: Size, least: Size) -> Span {
+  claim if succeeds { result.start == start }
+
   // A long comment at the top mustn't become a batch with no sensors.
   first_sensor = if start == 0 { @sensor_after(0) } else { start }
   Span { start, end: @sensor_after(max(first_sensor, start + least - 1)) }

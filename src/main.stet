@@ -27,6 +27,14 @@ fn complain(message: Str) -> u8 {
 }
 
 fn main() -> u8 {
+  // Unless it only printed its help, it exits with 0 only after a whole report in which all passed.
+  claim if result == 0 {
+    cli.report called
+      or any passes.print_report returned tally { tally.failed == 0 and tally.undecided == 0 }
+  }
+
+  claim every passes.print_report returned tally { result == tally.exit_code() }
+
   options = cli.read<Options>("calprove") catch e { return cli.report(e) }
   input = Input.open(options.file.path(), batch_size) catch e { return complain("{e}") }
   cores.at_most(input.size() / batch_size + 1)

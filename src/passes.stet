@@ -40,6 +40,16 @@ pub locked port Workers = Pool { hire, release, empty_output, recycle }
 // A batch that had no mistake when it had this checksum.
 pub type Validated { span: Span, checksum: u32 }
 
+spec fn lie_end_to_end(batches: [Validated]) -> Bool {
+  every i in 0..batches.size {
+    batches[i].span.start == if i == 0 { 0 } else { batches[i - 1].span.end }
+  }
+}
+
+spec fn end_of(batches: [Validated]) -> Int {
+  if batches.last() is some(last) { last.span.end } else { 0 }
+}
+
 fn hire_for(input: Input, span: Span) -> Box<Worker> {
   var worker = Workers.hire()
   worker.batch.load(span.size(), (edit text) => input.read(span.start, edit text))
@@ -48,6 +58,8 @@ fn hire_for(input: Input, span: Span) -> Box<Worker> {
 
 // Returns batches that make up the whole file, or fails with its first mistake.
 pub fn validate(input: Input, batch_size: Size) -> List<Validated> {
+  claim if succeeds { lie_end_to_end(result) and end_of(result) == input.size() }
+
   if input.size() == 0 { _ = sensors.parse([]) }
 
   (batches, _) = cores.fold_stream(
@@ -68,6 +80,8 @@ pub fn validate(input: Input, batch_size: Size) -> List<Validated> {
 }
 
 fn validate_batch(input: Input, span: Span) -> Validated {
+  claim if succeeds { result.span == span }
+
   var worker = hire_for(input, span)
   if not worker.validator.is_surely_valid(worker.batch) {
     _ = sensors.parse(worker.batch.text()) catch invalid {
@@ -83,6 +97,15 @@ fn validate_batch(input: Input, span: Span) -> Validated {
 
 // Prints every sensor's report in order, and then the summary.
 pub fn print_report(input: Input, batches: [Validated]) -> Tally {
+  claim if succeeds { Checker.check.calls.size == batches.size }
+  claim if succeeds {
+    (result.failed == 0) == every Checker.check returned counted { counted.failed == 0 }
+  }
+
+  claim if succeeds {
+    (result.undecided == 0) == every Checker.check returned counted { counted.undecided == 0 }
+  }
+
   tally = cores.fold(
     batches,
     :in_order,

@@ -55,6 +55,8 @@ pub fn Findings.status(self) -> Status {
 // How many sensors have had each status.
 pub data Tally { passed: Size = 0, failed: Size = 0, undecided: Size = 0 }
 
+pub spec fn Tally.total(self) -> Int { @passed + @failed + @undecided }
+
 pub fn Tally.count(edit self, status: Status) {
   claim @passed == old @passed + Int(status == :passed)
   claim @failed == old @failed + Int(status == :failed)

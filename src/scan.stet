@@ -16,9 +16,32 @@ pub data Parts {
   tolerance_start: Int = 0,                     // Where it's written.
 }
 
+// Of the lines that a batch can have, only a sensor's begins with an s.
+pub spec fn begins_sensor(bytes: [u8], bounds: [Size], line: Int) -> Bool {
+  0 <= line < bounds.size - 1 and bytes.get(bounds[line]) == 's'
+}
+
+pub spec fn sensors_before(bytes: [u8], bounds: [Size], line: Int) -> Int {
+  if line <= 0 {
+    0
+  } else {
+    sensors_before(bytes, bounds, line - 1) + Int(begins_sensor(bytes, bounds, line - 1))
+  }
+}
+
+pub spec fn is_next_sensor(bytes: [u8], bounds: [Size], from: Int, line: Int) -> Bool {
+  (line == bounds.size - 1 or begins_sensor(bytes, bounds, line))
+    and (from >= bounds.size
+      or sensors_before(bytes, bounds, line) == sensors_before(bytes, bounds, from))
+}
+
 // Returns the first line from that one on where a sensor begins, or else the number of lines.
 pub fn sensor_from(bytes: [u8], bounds: [Size], first_line: Int) -> Int {
+  claim is_next_sensor(bytes, bounds, first_line, result)
+
   for line in first_line..bounds.size - 1 {
+    invariant sensors_before(bytes, bounds, line) == sensors_before(bytes, bounds, first_line)
+
     if bytes[bounds[line]] == 's' { return line }
   }
 
@@ -34,12 +57,16 @@ pub inline fn parts_at(
   bounds: [Size],
   first_line: Int,
 ) -> (Parts, Int) {
+  claim is_next_sensor(bytes, bounds, first_line + 1, result.1)
+
   name_start = skip_blanks(bytes, bounds[first_line] + "sensor ".size)
   var name_end = line_end(bytes, name_start)
   while bytes[name_end - 1] <= ' ' { name_end -= 1 }
   var parts = Parts { name: Part { first: name_start, size: name_end - name_start } }
 
   for line in first_line + 1..bounds.size - 1 {
+    invariant sensors_before(bytes, bounds, line) == sensors_before(bytes, bounds, first_line + 1)
+
     start = bounds[line]
     first_letter = bytes[start]
     if first_letter == 'c' {
