@@ -90,6 +90,8 @@ inline fn Checker.check_short(edit self, edit output: Output, parts: Parts, byte
 
   curve = @numbers.estimates(parts.curve.first)
   degree = parts.curve.size - 1
+  known.prepare(degree)
+  known.prepare(size - 1)
   rises = screen.surely_rises(known.weights(degree), curve)
   is_near = parts.previous.size == 0
     or screen.surely_near(

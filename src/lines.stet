@@ -64,6 +64,8 @@ pub simd fn Lines.find(edit self, bytes: [u8], first: Size, end: Size) {
 
 // Returns where the line feed is. The line has to be in a batch.
 pub inline fn line_end(bytes: [u8], at: Int) -> Int {
+  claim result == at + bytes[at..].find_or_end('\n')
+
   line = bytes[at..at + 32]
   line_feeds = masks.bitmask_x32(k => line[k] == '\n')
   at + if line_feeds != 0 { line_feeds.trailing_zeros() } else { bytes[at..].find_or_end('\n') }

@@ -33,6 +33,7 @@ test "a slot that's used again has no old weights" {
   for high in 1..=100 {
     slot = ranges.find(batch_of(" 0 {high}").bytes, margin)
     for degree in [2, 1, 2] {
+      ranges.at(slot).prepare(degree)
       expect ranges.at(slot).weights(degree)
         == Weights(ShortRange { low: 0, high, exponent: 0 }, degree)
     }

@@ -1,6 +1,7 @@
 // Decimal numbers whose digits fit in a machine word, as those of a fitted curve nearly always do.
 import big { power }
 import ./meaning { Curve, Fraction, Interval, scientific }
+import ./spelling { byte_at, digits_in, is_number_at, number_at, point_of, word_end }
 import ./theory/fractions
 
 pub const digits_limit = 1_000_000_000_000_000_000
@@ -35,17 +36,45 @@ pub fn Short.of(digits: Int, exponent: Int) -> Short? {
 
 // Passes over spaces, tabs and the like, but not a line feed, in a line with no control characters.
 pub inline fn skip_blanks(bytes: [u8], start: Int) -> Int {
+  claim result == spelling.after_blanks(bytes, start)
+
   var at = start
-  while bytes[at] <= ' ' and bytes[at] != '\n' { at += 1 }
+  while bytes[at] <= ' ' and bytes[at] != '\n' {
+    invariant spelling.after_blanks(bytes, at) == spelling.after_blanks(bytes, start)
+
+    at += 1
+  }
+
   at
+}
+
+// If a number is written there, this is its exact value or else none.
+pub spec fn is_read(number: Short?, text: [u8], at: Int) -> Bool {
+  opaque
+  if number is some(known) and is_number_at(text, at) {
+    known.fraction().equals(number_at(text, at))
+  } else {
+    true
+  }
 }
 
 // Reads a word of a batch that's known to be a number, and returns where it ends. The number is
 // none if it isn't short. Given any other word, this returns nonsense, but doesn't panic.
 pub fn read(bytes: [u8], at: Size) -> (Short?, Size) {
+  claim is_read(result.0, bytes, at)
+    and result.1 == word_end(bytes, spelling.mantissa_end(bytes, at))
+
+  spec point = point_of(bytes, at)
   var end = at, digits = 0, zeros = 0, places = 0, past_point = false, fits = true
   while '+' <= bytes[end] <= '9' {
+    invariant at <= end and spelling.mantissa_end(bytes, end) == spelling.mantissa_end(bytes, at)
+    invariant past_point == (point < end) and places == max(end - point - 1, 0)
+    invariant digits >= 0
+      and zeros >= 0
+      and (not fits or digits * power(10, zeros) == digits_in(bytes, at, end))
+
     byte = bytes[end]
+    prove byte == byte_at(bytes, end)
     end += 1
     places += Int(past_point)
     if byte == '.' { past_point = true }
@@ -53,20 +82,33 @@ pub fn read(bytes: [u8], at: Size) -> (Short?, Size) {
     if byte <= '0' { continue }
 
     fits = fits and zeros < 18 and digits < tens[17 - zeros]
+    prove if fits { tens[zeros + 1] == power(10, zeros + 1) }
     if fits { digits = digits * tens[zeros + 1] + (byte - '0') }
     zeros = 0
   }
 
   mantissa_end = end
-  while bytes[end] > ' ' { end += 1 }
+  while bytes[end] > ' ' {
+    invariant mantissa_end <= end and word_end(bytes, end) == word_end(bytes, mantissa_end)
+
+    end += 1
+  }
+
   written = if end == mantissa_end {
     0
   } else {
+    proof if is_number_at(bytes, at) { spelling.exponent_as_std_reads_it(bytes, at) }
     bytes[mantissa_end + 1..end].to_int() else return (none, end)
   }
 
   if not fits or not (-1000 < written < 1000) { return (none, end) }
-  (Short.of(if bytes[at] == '-' { -digits } else { digits }, written + zeros - places), end)
+  if bytes[at] == '-' { digits = -digits }
+  prove if is_number_at(bytes, at) {
+    number_at(bytes, at) == scientific(digits * power(10, zeros), written - places)
+  }
+
+  proof fractions.more_zeros(digits, written + zeros - places, written - places)
+  (Short.of(digits, written + zeros - places), end)
 }
 
 pub const tens = powers_of_ten(19)

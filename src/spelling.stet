@@ -1,0 +1,117 @@
+// What the claims mean by the number that's written at some place in a text.
+import ./meaning { Fraction, scientific }
+
+// There are only line feeds around a text.
+pub spec fn byte_at(text: [u8], at: Int) -> u8 {
+  if 0 <= at < text.size { text[at] } else { '\n' }
+}
+
+pub spec fn after_blanks(text: [u8], at: Int) -> Int {
+  decreases text.size - at
+
+  if byte_at(text, at) <= ' ' and byte_at(text, at) != '\n' {
+    after_blanks(text, at + 1)
+  } else {
+    at
+  }
+}
+
+pub spec fn word_end(text: [u8], at: Int) -> Int {
+  decreases text.size - at
+  claim at <= result
+    and byte_at(text, result) <= ' '
+    and every i in at..result { byte_at(text, i) > ' ' }
+
+  if byte_at(text, at) <= ' ' { at } else { word_end(text, at + 1) }
+}
+
+// Where the sign, the digits and the point end.
+pub spec fn mantissa_end(text: [u8], at: Int) -> Int {
+  decreases text.size - at
+  claim at <= result and not ('+' <= byte_at(text, result) <= '9')
+  claim every i in at..result { '+' <= byte_at(text, i) <= '9' }
+
+  if '+' <= byte_at(text, at) <= '9' { mantissa_end(text, at + 1) } else { at }
+}
+
+// This is the mantissa's end if there's no point.
+pub spec fn point_of(text: [u8], at: Int) -> Int {
+  decreases text.size - at
+  claim at <= result <= mantissa_end(text, at) and every i in at..result { byte_at(text, i) != '.' }
+  claim result == mantissa_end(text, at) or byte_at(text, result) == '.'
+
+  if '+' <= byte_at(text, at) <= '9' and byte_at(text, at) != '.' {
+    point_of(text, at + 1)
+  } else {
+    at
+  }
+}
+
+pub spec fn after_sign(text: [u8], at: Int) -> Int {
+  if byte_at(text, at) is '+' | '-' { at + 1 } else { at }
+}
+
+pub spec fn are_digits(text: [u8], from: Int, to: Int) -> Bool {
+  every i in from..to { '0' <= byte_at(text, i) <= '9' }
+}
+
+// Whether the word is like 12, -0.5, .5 or 1.25E-07, with an exponent of three digits at most.
+pub spec fn is_number_at(text: [u8], at: Int) -> Bool {
+  opaque
+  (first, point, end) = (after_sign(text, at), point_of(text, at), mantissa_end(text, at))
+  (exponent, stop) = (after_sign(text, end + 1), word_end(text, end))
+  are_digits(text, first, point)
+    and are_digits(text, point + 1, end)
+    and (first < point or point + 1 < end)
+    and (stop == end
+      or (byte_at(text, end) is 'e' | 'E'
+        and 1 <= stop - exponent <= 3
+        and are_digits(text, exponent, stop)))
+}
+
+// The whole number that the digits spell, if any other bytes among them are left out.
+pub spec fn digits_in(text: [u8], from: Int, to: Int) -> Int {
+  decreases to - from
+  claim result >= 0
+
+  if to <= from { return 0 }
+  (earlier, last) = (digits_in(text, from, to - 1), byte_at(text, to - 1))
+  if '0' <= last <= '9' { 10 * earlier + (last - '0') } else { earlier }
+}
+
+pub spec fn signed_digits_in(text: [u8], from: Int, to: Int) -> Int {
+  if byte_at(text, from) == '-' { -digits_in(text, from, to) } else { digits_in(text, from, to) }
+}
+
+pub spec fn number_at(text: [u8], at: Int) -> Fraction {
+  opaque
+  end = mantissa_end(text, at)
+  places = max(end - point_of(text, at) - 1, 0)
+  exponent = signed_digits_in(text, end + 1, word_end(text, end))
+  scientific(signed_digits_in(text, at, end), exponent - places)
+}
+
+pub proof fn digits_as_std_reads_them(text: [u8], from: Int, to: Int) {
+  require 0 <= from <= to <= text.size, are_digits(text, from, to)
+  decreases to - from
+  claim value_of_digits(text[from..to], 10) == digits_in(text, from, to)
+
+  if from == to { return }
+  digits_as_std_reads_them(text, from, to - 1)
+  prove text[from..to][..to - from - 1] == text[from..to - 1]
+}
+
+pub proof fn exponent_as_std_reads_it(text: [u8], at: Int) {
+  end = mantissa_end(text, at)
+  stop = word_end(text, end)
+
+  require is_number_at(text, at), 0 <= end < stop <= text.size
+
+  claim parsed_int(text[end + 1..stop]) == signed_digits_in(text, end + 1, stop)
+
+  first = after_sign(text, end + 1)
+  digits_as_std_reads_them(text, first, stop)
+  prove every to in first..stop + 1 { digits_in(text, end + 1, to) == digits_in(text, first, to) }
+  prove text[end + 1..stop][first - end - 1..] == text[first..stop]
+  prove every i in first..stop { text[i] == byte_at(text, i) }
+}
