@@ -3,6 +3,7 @@
 // With this list, the work on one line needn't wait for the search for the end of the one before.
 import masks
 import cpu/simd512
+import ./theory/bit_lists { ones_below }
 
 pub type Lines { starts: List<Size> = [], count: Size = 0 }
 
@@ -76,6 +77,9 @@ pub data Block { bits: u64, earlier: Size }
 
 // Returns how many bits are set before this byte's.
 pub inline fn count_before(blocks: [Block], at: Size) -> Int {
+  claim at / 64 < blocks.size
+    and result == blocks[at / 64].earlier + ones_below(blocks[at / 64].bits, at % 64)
+
   block = blocks[at >> 6]
   block.earlier + (block.bits & ~(u64.max_value() <<% (at & 63))).count_ones()
 }

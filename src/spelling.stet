@@ -62,6 +62,7 @@ pub spec fn is_number_at(text: [u8], at: Int) -> Bool {
   (exponent, stop) = (after_sign(text, end + 1), word_end(text, end))
   are_digits(text, first, point)
     and are_digits(text, point + 1, end)
+    and byte_at(text, stop).is_space()
     and (first < point or point + 1 < end)
     and (stop == end
       or (byte_at(text, end) is 'e' | 'E'
@@ -89,6 +90,31 @@ pub spec fn number_at(text: [u8], at: Int) -> Fraction {
   places = max(end - point_of(text, at) - 1, 0)
   exponent = signed_digits_in(text, end + 1, word_end(text, end))
   scientific(signed_digits_in(text, at, end), exponent - places)
+}
+
+pub spec fn starts_like_number(text: [u8], at: Int) -> Bool {
+  byte_at(text, at - 1) <= ' ' and '+' <= byte_at(text, at) <= '9'
+}
+
+// Where each word starts that may be a number.
+pub spec fn number_starts(text: [u8], from: Int, to: Int) -> [Int] {
+  decreases to - from
+  claim every i in 0..result.size {
+    from <= result[i] < to and starts_like_number(text, result[i])
+  }
+
+  if to <= from { return [] }
+  earlier = number_starts(text, from, to - 1)
+  if starts_like_number(text, to - 1) { earlier + [to - 1] } else { earlier }
+}
+
+pub proof fn starts_in_two(text: [u8], from: Int, middle: Int, to: Int) {
+  require from <= middle <= to
+  decreases to - middle
+  claim number_starts(text, from, to)
+    == number_starts(text, from, middle) + number_starts(text, middle, to)
+
+  if middle < to { starts_in_two(text, from, middle, to - 1) }
 }
 
 pub proof fn digits_as_std_reads_them(text: [u8], from: Int, to: Int) {
