@@ -5,6 +5,7 @@
 import cpu/simd512
 import ./batch { Batch }
 import ./evidence { Dip, Excess, TooLong }
+import ./lines { are_in_order }
 import ./numbers { Numbers }
 import ./output { Output }
 import ./ranges { Ranges }
@@ -15,6 +16,7 @@ import ./search { Prover }
 import ./sensors
 import ./short { Short, max_terms }
 import ./short_checks { Curves }
+import ./short_findings
 import ./short_report
 import ./short_search { ShortProver }
 
@@ -56,12 +58,19 @@ pub simd fn Checker.check(edit self, batch: Batch, edit output: Output) -> Tally
 
     end = scan.sensor_from(bytes, bounds, line + lines_at_once)
     @numbers.read(batch, bounds[line], bounds[end])
+    prove if are_in_order(bounds) { scan.are_read(@numbers, bytes, bounds, line, end) }
     while line < end {
       invariant counts_each_status(tally) and tally.total() == sensors_before(bytes, bounds, line)
       invariant line == bounds.size - 1 or scan.begins_sensor(bytes, bounds, line)
+      invariant line <= end
+        and if are_in_order(bounds) {
+          scan.are_read(@numbers, bytes, bounds, line, end)
+        } else {
+          true
+        }
 
       (parts, next) = scan.parts_at(edit @ranges, @numbers, bytes, bounds, line)
-      tally.count(@check_sensor(edit output, parts, bytes, bounds[line..=next]))
+      tally.count(@check_sensor(edit output, parts, bytes, bounds, line, next))
       line = next
     }
   }
@@ -69,16 +78,23 @@ pub simd fn Checker.check(edit self, batch: Batch, edit output: Output) -> Tally
   tally
 }
 
-// Takes where each of the sensor's lines starts, and then where the last one ends.
+// The sensor's lines go from `first` up to `end`.
 inline fn Checker.check_sensor(
   edit self,
   edit output: Output,
   parts: Parts,
   bytes: [u8],
   bounds: [Size],
+  first: Int,
+  end: Int,
 ) -> Status {
+  // What's checked is what was written.
+  proved require if are_in_order(bounds) {
+    parts.are_written(@ranges, @numbers, bytes, bounds, first, end)
+  }
+
   @check_short(edit output, parts, bytes) catch _ {
-    @check_any(edit output, bytes[bounds[0]..bounds[bounds.size - 1]])
+    @check_any(edit output, bytes[bounds[first]..bounds[end]])
   }
 }
 
@@ -100,6 +116,17 @@ inline fn Checker.check_short(edit self, edit output: Output, parts: Parts, byte
       @numbers.estimates(parts.tolerance),
     )
 
+  proof {
+    short_findings.same_numbers(@numbers, parts.curve, curve)
+    if parts.previous.size > 0 {
+      short_findings.same_numbers(
+        @numbers,
+        parts.previous,
+        @numbers.estimates(parts.previous.first),
+      )
+    }
+  }
+
   if not (rises & is_near) {
     return @check_doubtful(edit output, parts, bytes, rises, is_near)
   }
@@ -117,6 +144,13 @@ simd fn Checker.check_doubtful(
   rises: Bool,
   is_near: Bool,
 ) -> Status {
+  proved require 0 <= parts.curve.size <= max_terms, 0 <= parts.previous.size <= max_terms
+  proved require @ranges.at(parts.range).range is some(range)
+    and (not rises or short_findings.is_true_of_rise(:proved(1), @numbers, parts, range))
+    and (parts.previous.size == 0
+      or not is_near
+      or short_findings.is_true_of_drift(:proved(2), @numbers, parts, range))
+
   known = @ranges.at(parts.range)
   range = known.range else fail TooLong {}
   terms = shorts(@numbers, parts.curve)
@@ -142,8 +176,16 @@ simd fn Checker.check_doubtful(
 }
 
 inline fn shorts(numbers: Numbers, part: Part) -> [Short; max_terms] {
+  claim if succeeds and 0 <= part.size {
+    part.size <= max_terms
+      and short_findings.are_short(numbers, part)
+      and result[..part.size] == short_findings.values(numbers, part)
+  }
+
   var found = [Short { digits: 0, exponent: 0 }; max_terms]
   for i in 0..part.size {
+    invariant i <= max_terms and every k in 0..i { numbers.number(part.first + k) == found[k] }
+
     found[i] = numbers.short(part.first + i) else fail TooLong {}
   }
 

@@ -7,6 +7,12 @@ import ./theory/bit_lists { ones_below }
 
 pub type Lines { starts: List<Size> = [], count: Size = 0 }
 
+pub spec fn are_in_order(bounds: [Size]) -> Bool {
+  every j in 0..bounds.size {
+    every i in 0..j { bounds[i] <= bounds[j] }
+  }
+}
+
 pub fn Lines.new() -> Lines { Lines {} }
 
 // Each line's start, and then the end of the text.

@@ -89,6 +89,8 @@ pub fn Tally.exit_code(self) -> u8 {
 }
 
 pub fn describe(sensor: Sensor, findings: Findings, depth_limit: Size) -> Text {
+  proved require are_true(findings, sensor)
+
   var text = "{sensor.name}: {findings.status().label}\n"
   text.add("  rising: {describe_rising(findings.rising, sensor.range, depth_limit)}")
   if findings.drift is some(verdict) and sensor.baseline is some(baseline) {

@@ -7,6 +7,7 @@ import ./ranges { KnownRange }
 import ./report { Findings }
 import ./scan { Parts }
 import ./short { Short }
+import ./short_findings { are_true, plain_pass }
 
 // The sensor was read from `bytes`, and none of its checks is undecided.
 pub inline fn describe(
@@ -17,6 +18,8 @@ pub inline fn describe(
   bytes: [u8],
   findings: Findings<Dip, Excess>,
 ) {
+  proved require are_true(findings, numbers, parts, range)
+
   output.add_start_of(bytes[parts.name.first..], parts.name.size)
   if findings.status() == :passed {
     output.add(": passed\n  rising: ")
@@ -50,6 +53,8 @@ pub inline fn describe_plain_pass(
   numbers: Numbers,
   bytes: [u8],
 ) {
+  proved require are_true(plain_pass(parts), numbers, parts, range)
+
   output.add_start_of(bytes[parts.name.first..], parts.name.size)
   output.add(": passed\n  rising: proved from ")
   output.add_start_of(range.words(), range.words().size - stride)
