@@ -5,7 +5,6 @@
 import cpu/simd512
 import ./batch { Batch }
 import ./evidence { Dip, Excess, TooLong }
-import ./lines { are_in_order }
 import ./numbers { Numbers }
 import ./output { Output }
 import ./ranges { Ranges }
@@ -58,16 +57,11 @@ pub simd fn Checker.check(edit self, batch: Batch, edit output: Output) -> Tally
 
     end = scan.sensor_from(bytes, bounds, line + lines_at_once)
     @numbers.read(batch, bounds[line], bounds[end])
-    prove if are_in_order(bounds) { scan.are_read(@numbers, bytes, bounds, line, end) }
+    prove scan.are_read(@numbers, bytes, bounds, line, end)
     while line < end {
       invariant counts_each_status(tally) and tally.total() == sensors_before(bytes, bounds, line)
       invariant line == bounds.size - 1 or scan.begins_sensor(bytes, bounds, line)
-      invariant line <= end
-        and if are_in_order(bounds) {
-          scan.are_read(@numbers, bytes, bounds, line, end)
-        } else {
-          true
-        }
+      invariant line <= end and scan.are_read(@numbers, bytes, bounds, line, end)
 
       (parts, next) = scan.parts_at(edit @ranges, @numbers, bytes, bounds, line)
       tally.count(@check_sensor(edit output, parts, bytes, bounds, line, next))
@@ -89,9 +83,7 @@ inline fn Checker.check_sensor(
   end: Int,
 ) -> Status {
   // What's checked is what was written.
-  proved require if are_in_order(bounds) {
-    parts.are_written(@ranges, @numbers, bytes, bounds, first, end)
-  }
+  proved require parts.are_written(@ranges, @numbers, bytes, bounds, first, end)
 
   @check_short(edit output, parts, bytes) catch _ {
     @check_any(edit output, bytes[bounds[first]..bounds[end]])

@@ -92,6 +92,30 @@ pub spec fn number_at(text: [u8], at: Int) -> Fraction {
   scientific(signed_digits_in(text, at, end), exponent - places)
 }
 
+// Whether there are only blanks before this byte on its line, in a text that starts at `first`.
+pub spec fn is_after_indent(text: [u8], first: Int, at: Int) -> Bool {
+  decreases at - first
+
+  before = byte_at(text, at - 1)
+  at <= first or before == '\n' or (before.is_space() and is_after_indent(text, first, at - 1))
+}
+
+// Where the first word of each line starts.
+pub spec fn line_starts(text: [u8], first: Int, to: Int) -> [Int] {
+  decreases to - first
+  claim every j in 0..result.size {
+    first <= result[j] < to and every i in 0..j { result[i] < result[j] }
+  }
+
+  if to <= first { return [] }
+  earlier = line_starts(text, first, to - 1)
+  if is_after_indent(text, first, to - 1) and not byte_at(text, to - 1).is_space() {
+    earlier + [to - 1]
+  } else {
+    earlier
+  }
+}
+
 pub spec fn starts_like_number(text: [u8], at: Int) -> Bool {
   byte_at(text, at - 1) <= ' ' and '+' <= byte_at(text, at) <= '9'
 }
