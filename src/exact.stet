@@ -1,6 +1,9 @@
 // Decimal numbers of any length. Their arithmetic never rounds.
-import big { Integer, power }
-import ./meaning { Fraction }
+import big { Integer, Nat, power }
+import ./meaning { Fraction, scientific }
+import ./spelling {
+  after_sign, are_digits, byte_at, is_number_at, number_at, signed_digits_in, word_end,
+}
 import ./theory/arithmetic { keeps_order }
 
 // The number digits / 10^places. Since 1.5 and 1.50 have different fields, use `compare` and not
@@ -51,27 +54,60 @@ pub fn Number.whole(n: Int) -> Number { Number { digits: Integer.from_int(n), pl
 
 // Returns digits * 10^exponent.
 pub fn Number.scientific(take digits: Integer, exponent: Int) -> Number {
+  claim result.fraction() == scientific((old digits).value(), exponent)
+
   if exponent <= 0 { return Number { digits, places: -exponent } }
   Number { digits: digits.mul(ten_to(exponent)), places: 0 }
 }
 
 // Reads a number such as 12, -0.5, .5 or 1.25E-07.
 pub fn Number.parse(text: Str) -> Number? {
-  (mantissa, exponent_text) = if text.has('E') { text.cut('E') } else { text.cut('e') }
-  exponent = if exponent_text is some(written) { try parse_exponent(written) } else { 0 }
+  claim (result is not none) == (is_number_at(text, 0) and word_end(text, 0) == text.size)
+  claim if result is some(number) { number.fraction() == number_at(text, 0) }
 
-  (whole, after_point) = mantissa.cut('.')
-  fraction = after_point else ""
-  if not fraction.bytes.all(byte => byte.is_digit()) { return none }
-  digits = try Integer.parse_decimal("{whole}{fraction}", mantissa.size)
+  first = skip_sign(text, 0)
+  point = skip_digits(text, first)
+  after_point = if text.get(point) == '.' { point + 1 } else { point }
+  end = skip_digits(text, after_point)
+  proof spelling.whole_word(text, point, end)
 
-  Number.scientific(digits, exponent - fraction.size)
+  exponent = if end == text.size { 0 } else { try parse_exponent(text, end) }
+  digits = "{text[first..point]}{text[after_point..end]}"
+  proof spelling.digits_around_point(text, point, after_point, end)
+  magnitude = try Nat.parse_decimal(digits, digits.size)
+  Number.scientific(
+    Integer.from_sign_and_magnitude(text[0] == '-', magnitude),
+    exponent - (end - after_point),
+  )
 }
 
-fn parse_exponent(text: Str) -> Int? {
-  sign_size = if text.starts_with("-") or text.starts_with("+") { 1 } else { 0 }
-  if text.size - sign_size > max_exponent_digits { return none }
-  text.to_int()
+fn skip_sign(text: [u8], at: Size) -> Size {
+  claim result == after_sign(text, at)
+
+  if text.get(at) is some('+' | '-') { at + 1 } else { at }
+}
+
+fn skip_digits(text: [u8], at: Size) -> Size {
+  claim at <= result <= max(at, text.size)
+    and are_digits(text, at, result)
+    and not byte_at(text, result).is_digit()
+
+  var end = at
+  while end < text.size and text[end].is_digit() { end += 1 }
+  end
+}
+
+// Takes where its e should be. It has to be the rest of the text.
+fn parse_exponent(text: [u8], at: Size) -> Int? {
+  require at < text.size
+  claim (result is not none) == spelling.is_exponent(text, at, text.size)
+  claim if result is some(exponent) { exponent == signed_digits_in(text, at + 1, text.size) }
+
+  first = skip_sign(text, at + 1)
+  if text[at] is not 'e' | 'E' or skip_digits(text, first) < text.size { return none }
+  if not (1 <= text.size - first <= max_exponent_digits) { return none }
+  proof spelling.exponent_as_std_reads_it(text, at, text.size)
+  text[at + 1..].to_int()
 }
 
 pub Number is Shown {

@@ -97,7 +97,7 @@ pub fn read(bytes: [u8], at: Size) -> (Short?, Size) {
   written = if end == mantissa_end {
     0
   } else {
-    proof if is_number_at(bytes, at) { spelling.exponent_as_std_reads_it(bytes, at) }
+    proof if is_number_at(bytes, at) { spelling.exponent_as_std_reads_it(bytes, mantissa_end, end) }
     bytes[mantissa_end + 1..end].to_int() else return (none, end)
   }
 

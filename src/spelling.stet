@@ -59,15 +59,17 @@ pub spec fn are_digits(text: [u8], from: Int, to: Int) -> Bool {
 pub spec fn is_number_at(text: [u8], at: Int) -> Bool {
   opaque
   (first, point, end) = (after_sign(text, at), point_of(text, at), mantissa_end(text, at))
-  (exponent, stop) = (after_sign(text, end + 1), word_end(text, end))
+  stop = word_end(text, end)
   are_digits(text, first, point)
     and are_digits(text, point + 1, end)
-    and byte_at(text, stop).is_space()
     and (first < point or point + 1 < end)
-    and (stop == end
-      or (byte_at(text, end) is 'e' | 'E'
-        and 1 <= stop - exponent <= 3
-        and are_digits(text, exponent, stop)))
+    and (stop == end or is_exponent(text, end, stop))
+    and byte_at(text, stop).is_space()
+}
+
+pub spec fn is_exponent(text: [u8], from: Int, to: Int) -> Bool {
+  first = after_sign(text, from + 1)
+  byte_at(text, from) is 'e' | 'E' and 1 <= to - first <= 3 and are_digits(text, first, to)
 }
 
 // The whole number that the digits spell, if any other bytes among them are left out.
@@ -151,17 +153,84 @@ pub proof fn digits_as_std_reads_them(text: [u8], from: Int, to: Int) {
   prove text[from..to][..to - from - 1] == text[from..to - 1]
 }
 
-pub proof fn exponent_as_std_reads_it(text: [u8], at: Int) {
-  end = mantissa_end(text, at)
-  stop = word_end(text, end)
-
-  require is_number_at(text, at), 0 <= end < stop <= text.size
-
+pub proof fn exponent_as_std_reads_it(text: [u8], end: Int, stop: Int) {
+  require is_exponent(text, end, stop), 0 <= end < stop <= text.size
   claim parsed_int(text[end + 1..stop]) == signed_digits_in(text, end + 1, stop)
+  claim digits_in(text, end + 1, stop) < 10_000 by { unfold digits_in(text, end + 1, stop) 5 }
 
   first = after_sign(text, end + 1)
   digits_as_std_reads_them(text, first, stop)
   prove every to in first..stop + 1 { digits_in(text, end + 1, to) == digits_in(text, first, to) }
   prove text[end + 1..stop][first - end - 1..] == text[first..stop]
   prove every i in first..stop { text[i] == byte_at(text, i) }
+}
+
+// Whether these are where a reader would be after the whole digits, and after any fraction.
+pub spec fn are_stops(text: [u8], at: Int, point: Int, end: Int) -> Bool {
+  after_sign(text, at) <= point
+    and are_digits(text, after_sign(text, at), point)
+    and not byte_at(text, end).is_digit()
+    and if byte_at(text, point) == '.' {
+      point < end and are_digits(text, point + 1, end)
+    } else {
+      end == point
+    }
+}
+
+pub proof fn mantissa_by_stops(text: [u8], at: Int, point: Int, end: Int) {
+  require are_stops(text, at, point, end)
+  claim if is_number_at(text, at) or not ('+' <= byte_at(text, end) <= '9') {
+    mantissa_end(text, at) == end and point_of(text, at) == point
+  }
+
+  prove every i in at..end { '+' <= byte_at(text, i) <= '9' }
+  prove mantissa_end(text, at) >= end, point_of(text, at) >= point
+}
+
+pub proof fn whole_word(text: [u8], point: Int, end: Int) {
+  ends_well = end == text.size or is_exponent(text, end, text.size)
+
+  require are_stops(text, 0, point, end), end <= text.size
+
+  claim (is_number_at(text, 0) and word_end(text, 0) == text.size)
+    == (ends_well and (after_sign(text, 0) < point or point + 1 < end))
+  claim if ends_well {
+    number_at(text, 0) == scientific(
+      signed_digits_in(text, 0, end),
+      signed_digits_in(text, end + 1, text.size) - max(end - point - 1, 0),
+    )
+  }
+
+  mantissa_by_stops(text, 0, point, end)
+  prove every i in 0..end { byte_at(text, i) > ' ' }
+  prove word_end(text, 0) == word_end(text, end)
+  prove if ends_well { word_end(text, end) == text.size } by {
+    prove byte_at(text, text.size) == '\n'
+  }
+}
+
+pub proof fn digits_around_point(text: [u8], point: Int, after_point: Int, end: Int) {
+  first = after_sign(text, 0)
+
+  require first <= point <= after_point <= end <= text.size,
+    are_digits(text, first, point),
+    are_digits(text, after_point, end)
+  require after_point == point or (after_point == point + 1 and byte_at(text, point) == '.')
+
+  digits = text[first..point] + text[after_point..end]
+
+  decreases end - after_point
+
+  claim value_of_digits(digits, 10) == digits_in(text, 0, end)
+  claim every byte in digits { '0' <= byte <= '9' }
+
+  prove every i in first..end { text[i] == byte_at(text, i) }
+  if end > after_point {
+    digits_around_point(text, point, after_point, end - 1)
+    prove digits[..digits.size - 1] == text[first..point] + text[after_point..end - 1]
+  } else {
+    digits_as_std_reads_them(text, first, point)
+    prove every to in first..point + 1 { digits_in(text, 0, to) == digits_in(text, first, to) }
+    prove digits == text[first..point]
+  }
 }
