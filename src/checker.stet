@@ -72,6 +72,19 @@ pub simd fn Checker.check(edit self, batch: Batch, edit output: Output) -> Tally
   tally
 }
 
+// These say that a report was written for findings that have this status.
+spec fn was_reported_plain(status: Status) -> Bool {
+  status == :passed and short_report.describe_plain_pass called
+}
+
+spec fn was_reported_short(status: Status) -> Bool {
+  any short_report.describe(findings: found) returned _ { found.status() == status }
+}
+
+spec fn was_reported_in_full(status: Status) -> Bool {
+  any report.describe(findings: found) returned _ { found.status() == status }
+}
+
 // The sensor's lines go from `first` up to `end`.
 inline fn Checker.check_sensor(
   edit self,
@@ -82,6 +95,8 @@ inline fn Checker.check_sensor(
   first: Int,
   end: Int,
 ) -> Status {
+  claim was_reported_plain(result) or was_reported_short(result) or was_reported_in_full(result)
+
   // What's checked is what was written.
   proved require parts.are_written(@ranges, @numbers, bytes, bounds, first, end)
 
@@ -92,6 +107,8 @@ inline fn Checker.check_sensor(
 
 // Writes nothing if it fails.
 inline fn Checker.check_short(edit self, edit output: Output, parts: Parts, bytes: [u8]) -> Status {
+  claim if succeeds { was_reported_plain(result) or was_reported_short(result) }
+
   edit known = @ranges.at(parts.range)
   size = max(parts.curve.size, parts.previous.size)
   if known.range is none or size > max_terms { fail TooLong {} }
@@ -136,6 +153,7 @@ simd fn Checker.check_doubtful(
   rises: Bool,
   is_near: Bool,
 ) -> Status {
+  claim if succeeds { was_reported_short(result) }
   proved require 0 <= parts.curve.size <= max_terms, 0 <= parts.previous.size <= max_terms
   proved require @ranges.at(parts.range).range is some(range)
     and (not rises or short_findings.is_true_of_rise(:proved(1), @numbers, parts, range))
@@ -185,6 +203,8 @@ inline fn shorts(numbers: Numbers, part: Part) -> [Short; max_terms] {
 }
 
 fn Checker.check_any(edit self, edit output: Output, text: [u8]) -> Status {
+  claim was_reported_in_full(result)
+
   @handed_over += 1
   [sensor] = sensors.parse(text) catch e { panic("a validated sensor is wrong: {e}") }
     else panic("these lines hold one sensor")

@@ -69,3 +69,24 @@ pub spec fn Curve.stays_near(self, other: Curve, tolerance: Fraction, readings: 
     if readings.has(x) { @at(x).is_near(other.at(x), tolerance) }
   }
 }
+
+// Every other claim would still hold if these definitions asked too little. They refuse x² / 2 from
+// -1 to 2, which falls at first and ends 2 away from zero.
+pub proof fn worked_example() {
+  curve = Curve { terms: [0, 0, 1], scale: 2 }
+  readings = Interval { low: -10, high: 20, scale: 10 }
+  claim curve.at(scientific(-3, -1)).equals(scientific(45, -3))
+  claim not curve.rises(readings)
+  claim not Curve { terms: [5], scale: 1 }.rises(readings)
+  claim not curve.stays_near(Curve { terms: [0], scale: 1 }, scientific(1999, -3), readings)
+
+  (low, zero, high) = (
+    Fraction { top: -1, bottom: 1 },
+    Fraction { top: 0, bottom: 1 },
+    Fraction { top: 2, bottom: 1 },
+  )
+  prove readings.has(low), readings.has(zero), readings.has(high), low.is_below(zero)
+  prove not curve.at(low).is_below(curve.at(zero))
+  prove not Curve { terms: [5], scale: 1 }.at(low).is_below(Curve { terms: [5], scale: 1 }.at(zero))
+  prove not curve.at(high).is_near(Curve { terms: [0], scale: 1 }.at(high), scientific(1999, -3))
+}

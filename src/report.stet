@@ -82,6 +82,7 @@ pub fn Tally.add(edit self, other: Tally) {
 pub fn Tally.exit_code(self) -> u8 {
   claim (result == 0) == (@failed == 0 and @undecided == 0)
   claim (result == 1) == (@failed > 0)
+  claim (result == 3) == (@failed == 0 and @undecided > 0)
 
   if @failed > 0 { return Status.failed.exit_code }
   if @undecided > 0 { return Status.undecided.exit_code }
