@@ -113,6 +113,27 @@ fn in_units(terms: [Int], range: ShortRange) -> List<Short> {
   List.filled_by(terms.size, i => Short { digits: terms[i], exponent: -9 - i * range.exponent })
 }
 
+// The same sensor in units that are far larger or smaller, as far as a short number allows.
+pub fn in_extreme_units(made: Made) -> Made {
+  reading = (Sim.below(701) - 350) / max(made.curve.size - 1, 1)
+  force = Sim.below(701) - 350
+  Made {
+    range: ShortRange { ..made.range, exponent: within_short(made.range.exponent + reading) },
+    curve: rescaled(made.curve, reading, force),
+    previous: rescaled(made.previous, reading, force),
+    tolerance: rescaled([made.tolerance], reading, force)[0],
+  }
+}
+
+fn within_short(exponent: Int) -> Int { exponent.clamp(-short.max_exponent, short.max_exponent) }
+
+fn rescaled(curve: [Short], reading: Int, force: Int) -> List<Short> {
+  List.filled_by(curve.size, i => Short {
+    ..curve[i],
+    exponent: within_short(curve[i].exponent + force - i * reading),
+  })
+}
+
 // Its numbers may be of any length.
 pub fn odd_sensor() -> Text {
   tolerance = any_number().trim_prefix("-")

@@ -1,4 +1,4 @@
-import ./archives { any_sensor, close_sensor, file_of, odd_sensor }
+import ./archives { any_sensor, close_sensor, file_of, in_extreme_units, odd_sensor }
 import ./helpers { batch_of }
 import ./plain
 
@@ -49,4 +49,29 @@ test "a sensor is handed over if any step would be too long" {
     "range 0 3e-350\ncurve 0 -1 5e350",
   )
   expect expect_plain_report("sensor A\n{lines}", 200) == 1
+}
+
+test "sensors in extreme units get the plain code's report" (depth_limit: u8) {
+  made = [any_sensor(), close_sensor()]
+  expect_plain_report(
+    file_of(made.map(sensor => in_extreme_units(sensor).text())),
+    depth_limit % 70,
+  )
+}
+
+// A tiny constant makes the unit of force small, and so every other term long.
+test "the short code settles sensors of every width that it has, and hands over the rest" {
+  for places in 0..160 {
+    lines = "sensor A\nrange -1 2\ncurve 1e-{places} -0.1 0 1\nprevious 0 1\ntolerance 1"
+    handed_over = expect_plain_report(lines, 64)
+    if places <= 140 { expect handed_over == 0 }
+    if places >= 153 { expect handed_over == 1 }
+  }
+}
+
+// The drift is a Chebyshev polynomial, which touches 1 or -1 at seven readings inside the range.
+test "the short code reports a proof of any number of pieces" {
+  tolerance = "1.{"0".repeat(each(0..17))}1"
+  lines = "range -1 1\ncurve 0 1\nprevious 1 1 -32 0 160 0 -256 0 128\ntolerance {tolerance}"
+  expect expect_plain_report("sensor A\n{lines}", 64) == 0
 }

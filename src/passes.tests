@@ -24,6 +24,18 @@ test "the report doesn't depend on the size of a batch" {
   expect run(lab, each(1, 100, 300, 601, 602, 603)) == plain_run(lab)
 }
 
+test "the summary adds up batches that each have several sensors of every status" {
+  expect run(lab.repeat(7), 3 * lab.size)
+    .ends_with("\n28 sensors: 7 passed, 14 failed, 7 undecided\n")
+}
+
+test "a mistake's line is right when the lines before it are counted in several reads" {
+  first = "sensor A\nrange 0 1\ncurve 0 1\n"
+  blank_lines = (1 << 16) - first.size + each(-1, 0, 1)
+  file = "{first}{"\n".repeat(blank_lines)}sensor B{"\n".repeat(200)}"
+  expect run(file, 1) == "line {blank_lines + 4}: B has no range line"
+}
+
 test "cores print in the file's order, and a lost write stops the report" {
   file = lab.repeat(3)
   expected = plain_run(file)
