@@ -63,8 +63,6 @@ fn move_origin(edit terms: [Integer], origin: Integer) {
 
   degree = terms.size - 1
   for done in 0..degree {
-    invariant values_of(terms) == partly_moved(given, origin.value(), done)
-
     proof algebra.one_more_division(given, origin.value(), done)
     spec before = partly_moved(given, origin.value(), done)
     spec after = partly_moved(given, origin.value(), done + 1)
@@ -110,8 +108,6 @@ fn add_neighbors(edit terms: [Integer]) {
   claim every k in 0..terms.size { terms[k].value() == triangle(given, k, 0) }
 
   for row in 1..terms.size {
-    invariant every k in 0..terms.size { terms[k].value() == blends.kept_left(given, row - 1, k) }
-
     for i in reverse row..terms.size {
       invariant every k in 0..terms.size {
         terms[k].value() == blends.kept_left(given, if k < i { row - 1 } else { row }, k)

@@ -61,7 +61,6 @@ pub simd fn Checker.check(edit self, batch: Batch, edit output: Output) -> Tally
     while line < end {
       invariant counts_each_status(tally) and tally.total() == sensors_before(bytes, bounds, line)
       invariant line == bounds.size - 1 or scan.begins_sensor(bytes, bounds, line)
-      invariant line <= end and scan.are_read(@numbers, bytes, bounds, line, end)
 
       (parts, next) = scan.parts_at(edit @ranges, @numbers, bytes, bounds, line)
       tally.count(@check_sensor(edit output, parts, bytes, bounds, line, next))
@@ -194,8 +193,6 @@ inline fn shorts(numbers: Numbers, part: Part) -> [Short; max_terms] {
 
   var found = [Short { digits: 0, exponent: 0 }; max_terms]
   for i in 0..part.size {
-    invariant i <= max_terms and every k in 0..i { numbers.number(part.first + k) == found[k] }
-
     found[i] = numbers.short(part.first + i) else fail TooLong {}
   }
 

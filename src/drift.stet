@@ -72,15 +72,6 @@ pub fn check(
     if is_never_negative(upper, stretch) and is_never_negative(lower, stretch) {
       baseline.allows(curve, stretch)
     }
-  } by {
-    margins.near_by_margins(
-      upper,
-      lower,
-      curve.exact(),
-      baseline.previous.exact(),
-      baseline.tolerance.fraction(),
-      stretch,
-    )
   }
 
   above = prover.search(room_above, range)
@@ -93,7 +84,6 @@ pub fn check(
       listed = range.summarize(above.undecided_parts() + below.undecided_parts())
       proof {
         (parts, more) = (above.undecided_parts(), below.undecided_parts())
-        doubts.both_are_covered(parts, more)
         doubts.clear_between(upper, range, parts, listed)
         doubts.clear_between(lower, range, more, listed)
       }

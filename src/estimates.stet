@@ -46,8 +46,6 @@ fn PowersOfTen.new() -> PowersOfTen {
   for i, entry in leading { halves[i] = u32(entry.mantissa >> 32) }
 
   for i in 0..power_count {
-    invariant every k in 0..i { has_power(leading, halves, k) }
-
     if not leading[i].matches_ten_to(i - max_exponent) or halves[i] != leading[i].mantissa >> 32 {
       panic("these aren't the leading bits of 1e{i - max_exponent}")
     }
@@ -67,7 +65,6 @@ fn Leading.matches_ten_to(self, exponent: Int) -> Bool {
   claim if result { @is_ten_to(exponent) }
 
   (top, bottom) = (ten_to(max(exponent, 0)), ten_to(max(-exponent, 0)))
-  prove scientific(1, exponent) == Fraction { top: top.value(), bottom: bottom.value() }
   @is_near(top, bottom) and @mantissa >> 63 == 1 and @scale + 63 == (exponent * log2_of_ten) >> 16
 }
 
@@ -86,14 +83,13 @@ fn Leading.is_near(self, top: Integer, bottom: Integer) -> Bool {
 pub fn Leading.of_ten_to(exponent: short.Exponent) -> Leading {
   claim result.is_ten_to(exponent)
 
-  proof look_up(powers_of_ten, exponent)
   powers_of_ten.leading[exponent + max_exponent]
 }
 
 // Shifts the mantissa up until its top bit is set.
 pub inline fn Leading.filled(self) -> Leading {
   spec zeros = @scale - result.scale
-  claim 0 <= zeros < 64 and result.mantissa == @mantissa * power(2, zeros) by { cases zeros }
+  claim 0 <= zeros < 64 and result.mantissa == @mantissa * power(2, zeros)
   claim if @mantissa > 0 { result.mantissa >= 1 << 63 }
   claim if @mantissa >= 1 << 61 { zeros <= 2 }
 
@@ -109,7 +105,6 @@ proof fn look_up(powers: PowersOfTen, exponent: Int) {
   claim i < powers.leading.size and powers.leading[i].is_ten_to(exponent)
   claim is_top_half(powers.halves[i], exponent)
 
-  prove has_power(powers.leading, powers.halves, i)
   whole = powers.leading[i]
   balls.coarsen(
     whole.give_or_take(1),
@@ -155,7 +150,6 @@ pub inline fn estimate(magnitude: u64, flip: i32, exponent: i32) -> (i32, i32) {
   is_known = exponent <= max_exponent
   proof if is_known {
     look_up(powers_of_ten, exponent)
-    prove is_top_half(half, exponent)
     prove scale == ((exponent * log2_of_ten) >> 16) + digits.scale + 35
     product_of_halves(magnitude, 1 + 2 * flip, digits, half, exponent)
     prove (mantissa ^ flip) -% flip == mantissa * (1 + 2 * flip)
@@ -192,14 +186,6 @@ proof fn product_of_halves(magnitude: u64, sign: Int, digits: Leading, half: u32
     1 << 32,
     scientific(1, exponent),
     ball(mantissa, 2, scale),
-  )
-  balls.holds_zero(0, scale, scientific(0, exponent))
-  balls.add(
-    ball(0, 0, scale),
-    scientific(0, exponent),
-    sign,
-    ball(mantissa, 2, scale),
-    scientific(magnitude, exponent),
   )
 }
 

@@ -118,8 +118,6 @@ pub fn dip_around(curve: [Short], range: ShortRange, falling: Place) -> Dip {
 
   var rounder = Rounder(range, falling)
   loop {
-    invariant rounder.range == range
-
     Rounded { whole, middle, step } = rounder.next()
     (low, high) = (whole.nearest(middle - step), whole.nearest(middle + step))
     if low < high and dip_across(curve, ShortRange { ..whole, low, high }) is some(dip) {
@@ -146,8 +144,6 @@ pub fn excess_near(
 
   var rounder = Rounder(range, offending)
   loop {
-    invariant rounder.range == range
-
     Rounded { whole, middle, .. } = rounder.next()
     reading = Short { digits: whole.nearest(middle), exponent: whole.exponent }
     proof is_in_range(reading.digits, whole, range)
@@ -253,16 +249,6 @@ proof fn is_in_range(digits: Int, whole: ShortRange, range: ShortRange) {
 
   compare_digits(digits, whole.low, whole.exponent)
   compare_digits(whole.high, digits, whole.exponent)
-  compare_alike(
-    scientific(whole.low, whole.exponent),
-    scientific(range.low, range.exponent),
-    reading,
-  )
-  compare_alike(
-    scientific(whole.high, whole.exponent),
-    scientific(range.high, range.exponent),
-    reading,
-  )
 }
 
 fn Rounder.new(range: ShortRange, place: Place) -> Rounder {

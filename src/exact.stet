@@ -106,7 +106,6 @@ fn parse_exponent(text: [u8], at: Size) -> Int? {
   first = skip_sign(text, at + 1)
   if text[at] is not 'e' | 'E' or skip_digits(text, first) < text.size { return none }
   if not (1 <= text.size - first <= max_exponent_digits) { return none }
-  proof spelling.exponent_as_std_reads_it(text, at, text.size)
   text[at + 1..].to_int()
 }
 

@@ -13,7 +13,6 @@ pub fn store(edit number: [u64], value: Integer) {
   magnitude = value.magnitude.limbs
   number[..magnitude.size].copy_from(magnitude)
   number[magnitude.size..].fill(0)
-  prove number[..magnitude.size] == magnitude
   proof twos_complement.padded(number, magnitude.size, 0)
   if value.negative { negate(edit number) }
 
@@ -57,7 +56,6 @@ pub fn extend_sign(edit number: [u64], width: Size) {
 
   sign = if is_negative(number[..width]) { u64.max_value() } else { 0 }
   number[width..].fill(sign)
-  prove number[..width] == (old number)[..width]
   proof twos_complement.sign_extended(number, width)
 }
 
@@ -117,15 +115,12 @@ inline fn shift_within_limbs(edit number: [u64], bits: Size) {
 
   var spill: u64 = 0
   for i in 0..number.size {
-    invariant spill >> bits == 0 and number[i..] == (old number)[i..]
     invariant limbs_value(number[..i]) + spill * radix(i)
       == limbs_value((old number)[..i]) * power(2, bits)
 
-    spec before = number[..i]
     limb = number[i]
     proof twos_complement.shifted_limb(limb, spill, bits)
     (number[i], spill) = ((limb <<% bits) | spill, limb >> (64 - bits))
-    prove number[..i] == before
     proof {
       twos_complement.next_limb(number, i)
       twos_complement.next_limb(old number, i)

@@ -28,7 +28,6 @@ pub inline fn spaces_in(block: [u8]) -> u64 {
   require block.size == 64
   claim every k in 0..64 { has_bit(result, k) == block[k].is_space() }
 
-  prove every byte: u8 { (byte == spaces[Int(byte & 15)]) == byte.is_space() }
   masks.bitmask_x64(k => block[k] == spaces[Int(block[k] & 15)])
 }
 
@@ -46,13 +45,11 @@ pub simd fn Lines.find(edit self, bytes: [u8], first: Size, end: Size) {
   while start <= end {
     invariant first <= start <= end + run_bytes
       and carry == u64(is_after_indent(bytes, first, start))
-    invariant lists(@starts, count, line_starts(bytes, first, start))
 
     run = bytes[start..][..run_bytes]
     @starts.grow_to(count + run_bytes / 2 + 8, 0)
     edit starts = @starts[..]
     for i in 0..run_bytes / 64 {
-      invariant carry == u64(is_after_indent(bytes, first, start + 64 * i))
       invariant lists(starts, count, line_starts(bytes, first, start + 64 * i))
 
       block = run[64 * i..][..64]
@@ -65,10 +62,6 @@ pub simd fn Lines.find(edit self, bytes: [u8], first: Size, end: Size) {
     }
 
     start += run_bytes
-  }
-
-  prove every to in end..start + 1 {
-    line_starts(bytes, first, to) == line_starts(bytes, first, end)
   }
 
   @count = count
@@ -98,7 +91,6 @@ inline fn add_starts(edit starts: [Size], found: Size, bits: u64, base: Size) ->
   var next = found, left = bits
   loop {
     invariant found <= next and set_bits(left, base, 64) == places[min(next - found, places.size)..]
-    invariant every i in 0..min(found, starts.size) { starts[i] == (old starts)[i] }
     invariant every i in found..min(next, found + places.size) {
       i < starts.size and starts[i] == places[i - found]
     }
@@ -131,7 +123,6 @@ proof fn one_block(text: [u8], first: Int, base: Int, blanks: u64, line_feeds: u
     == line_starts(text, first, base) + set_bits(found.0, base, 64)
   claim found.1 == u64(is_after_indent(text, first, base + 64))
 
-  prove every k in 0..64 { has_bit(blanks, k) or not has_bit(line_feeds, k) }
   carries_follow_blanks(blanks, line_feeds, carry)
   prove every k in 0..64 {
     has_bit(carries(blanks, line_feeds, carry), k) == is_after_indent(text, first, base + k)

@@ -86,7 +86,4 @@ pub proof fn worked_example() {
     Fraction { top: 2, bottom: 1 },
   )
   prove readings.has(low), readings.has(zero), readings.has(high), low.is_below(zero)
-  prove not curve.at(low).is_below(curve.at(zero))
-  prove not Curve { terms: [5], scale: 1 }.at(low).is_below(Curve { terms: [5], scale: 1 }.at(zero))
-  prove not curve.at(high).is_near(Curve { terms: [0], scale: 1 }.at(high), scientific(1999, -3))
 }

@@ -63,15 +63,6 @@ spec fn is_lane(number: Short?, magnitude: u64, flip: i32, exponent: i32) -> Boo
     }
 }
 
-proof fn lane_of_word(word: Word, magnitude: u64, high: u32, flip: i32, exponent: i32) {
-  is_long = word.size == 32 or high == 100 or not is_within(word.exponent(), max_exponent)
-
-  require is_magnitude(word, magnitude, high), flip == -Int(word.first_byte == '-')
-  require if is_long { exponent == too_long } else { exponent == word.exponent() }
-
-  claim is_lane(word.number(), magnitude, flip, exponent)
-}
-
 // Where byte k of the row comes from, counting from the word's start.
 spec fn source(size: Int, point: Int, k: Int) -> Int {
   if point < size and size - 32 + k <= point { size - 33 + k } else { size - 32 + k }
@@ -113,13 +104,9 @@ proof fn word_is_read(word: Word, text: [u8], at: Int) {
   if word.size == 32 or not is_number_at(text, at) { return }
   end = at + word.size
   row_has_digits(word, text, at, 32)
-  prove word.magnitude() == digits_in(text, at, end)
-  unfold is_number_at(text, at)
   if word_end(text, end) > end {
     exponent_is_read(word.exponent_bytes, text, end + 1, word_end(text, end))
   }
-
-  prove number_at(text, at) == scientific(signed_digits_in(text, at, end), word.exponent())
 }
 
 proof fn row_has_digits(word: Word, text: [u8], at: Int, count: Int) {
@@ -129,11 +116,6 @@ proof fn row_has_digits(word: Word, text: [u8], at: Int, count: Int) {
 
   if count == 0 { return }
   row_has_digits(word, text, at, count - 1)
-  (from, next) =
-    (at + source(word.size, word.point, count - 1), at + source(word.size, word.point, count))
-  prove word.row[count - 1] == row_byte(text, at, word.size, word.point, count - 1)
-  prove digits_in(text, at, next) == digits_in(text, at, from + 1)
-  prove from <= at or '0' <= byte_at(text, from) <= '9' by { unfold is_number_at(text, at) }
 }
 
 proof fn exponent_is_read(bytes: u32, text: [u8], at: Int, end: Int) {
@@ -149,7 +131,6 @@ proof fn exponent_is_read(bytes: u32, text: [u8], at: Int, end: Int) {
   exponent_by_bytes(bytes, a, b, c, d)
   prove written_exponent(bytes) == signed_digits_in(text, at, end) by {
     unfold digits_in(text, at, end) 5
-    cases first - at, end - first
   }
 }
 
@@ -181,10 +162,7 @@ proof fn index_counts_starts(numbers: Numbers, text: [u8], origin: Int, at: Int,
     end % 64 == 0
   claim numbers.index_at(at) == number_starts(text, origin, at).size
 
-  prove at / 64 < numbers.starts.size and is_block(numbers.starts[at / 64], text, origin, at / 64)
-
   (bits, start) = (numbers.starts[at / 64].bits, at / 64 * 64)
-  unfold is_block(numbers.starts[at / 64], text, origin, at / 64)
   marked_starts(bits, text, start, at % 64)
   bit_lists.count_of_bits(bits, start, at % 64)
   starts_in_two(text, origin, start, at)
@@ -203,11 +181,6 @@ proof fn line_is_read(
   claim numbers.have_line(text, first, last)
 
   index_counts_starts(numbers, text, origin, first, end)
-  index_counts_starts(numbers, text, origin, last, end)
   starts_in_two(text, origin, first, last)
   starts_in_two(text, origin, last, end)
-  places = number_starts(text, first, last)
-  prove every i in 0..places.size {
-    number_starts(text, origin, end)[numbers.index_at(first) + i] == places[i]
-  }
 }

@@ -155,8 +155,6 @@ pub simd fn Numbers.read(edit self, batch: Batch, from: Size, to: Size) {
   origin = from / 64 * 64
   var count: Size = 0, start = origin
   while start <= to {
-    invariant origin <= start and start % 64 == 0 and @have_read(batch.bytes, origin, start, count)
-
     count += @read_run(batch.bytes, start, count, proof_only(origin))
     start += run_bytes
   }
@@ -200,8 +198,6 @@ inline fn Numbers.read_run(
     place,
     origin,
   )
-  prove are_blocks(@starts, bytes, origin, start + run_bytes)
-  prove every i in 0..found { start + @run.offsets[i] == places[count + i] }
   @run.gather_all(around, found, place)
 
   if @digits.size < count + found + lanes + max_terms { @grow_to(count + run_words + max_terms) }
@@ -211,8 +207,6 @@ inline fn Numbers.read_run(
 
     are_short = @convert(first, count + first)
     end = min(first + lanes, found)
-    prove every i in first..end { is_read(@number(count + i), bytes, places[count + i]) }
-    prove @are_at(bytes, places, count + end)
     if not are_short {
       for i in first..end {
         invariant @are_at(bytes, places, count + end)
@@ -231,7 +225,6 @@ fn Numbers.grow_to(edit self, size: Size) {
   claim @digits.size >= old @digits.size
     and every i in 0..old @digits.size { @number(i) == (old self).number(i) }
 
-  prove is_entry(0, 0, 0, 0)
   @digits.grow_to(size, 0)
   @exponents.grow_to(size, 0)
   @mantissas.grow_to(size, 0)
@@ -265,7 +258,6 @@ inline fn find_words(
     spec at = start + 64 * i
     block = around[64 * i + 63..][..65]  // It starts a byte early.
     starts = word_starts(block)
-    prove marks(starts, text, at)
     proof {
       starts_in_two(text, origin, start, at)
       starts_in_two(text, start, at, at + 64)
@@ -273,7 +265,6 @@ inline fn find_words(
     }
 
     blocks[i] = Block { bits: starts, earlier: earlier + found }
-    prove is_block(blocks[i], text, origin, start / 64 + i)
     found += add_offsets(edit offsets, found, starts, 64 * i, place)
   }
 
@@ -316,7 +307,6 @@ inline fn add_offsets(
   loop {
     invariant found <= next
       and set_bits(left, start + first, 64) == places[min(next - found, places.size)..]
-    invariant every i in 0..min(found, offsets.size) { offsets[i] == (old offsets)[i] }
     invariant every i in found..min(next, found + places.size) {
       i < offsets.size and start + offsets[i] == places[i - found]
     }
@@ -356,8 +346,6 @@ inline fn mask_of_last(size: Int) -> [u8; 32] {
   require 0 <= size <= 32
   claim every k in 0..32 {
     result[k] == if k < 32 - size { 0 } else { 0xff }
-  } by {
-    cases size
   }
 
   last_bytes[size]
@@ -367,8 +355,6 @@ inline fn mask_of_unmoved(n: Int) -> [u8; 32] {
   require 0 <= n <= 64
   claim every k in 0..32 {
     result[k] == if n > 32 and k < 65 - n { 0 } else { 0xff }
-  } by {
-    cases n
   }
 
   unmoved_bytes[n]
@@ -383,10 +369,6 @@ inline fn Run.gather_all(edit self, around: [u8], count: Int, place: ProofOnly<P
   }
 
   for i in 0..count {
-    invariant every j in 0..i {
-      is_read(@word(j).number(), place.text, place.start + @offsets[j])
-    }
-
     @gather(around, i, place)
     proof word_is_read(@word(i), place.text, place.start + @offsets[i])
   }
@@ -436,21 +418,12 @@ inline fn Run.gather(edit self, around: [u8], i: Size, place: ProofOnly<Place>) 
     i < run_words,
     starts_like_number(text, place.start + @offsets[i])
   claim @word(i).is_at(text, place.start + @offsets[i])
-  claim every j in 0..i { @word(j) == (old self).word(j) } by {
-    prove @rows[32 * j..32 * j + 32] == (old @rows)[32 * j..32 * j + 32]
-  }
+  claim every j in 0..i { @word(j) == (old self).word(j) }
 
   at = 64 + Int(@offsets[i])
   (size, point) = measure(around, at)
   row = digit_row(around, at, size, point)
   end = at + size
-
-  spec start = place.start + @offsets[i]
-  prove every k in start - 1..start + 32 { byte_at(text, k) == around[k - start + at] }
-  prove size == min(mantissa_end(text, start) - start, 32)
-  prove min(point, size) == min(point_of(text, start) - start, 32)
-  prove is_row(row, size, point, text, start)
-  prove are_digits(row)
 
   @rows[32 * i..32 * i + 32].copy_from(row)
   @first_bytes[i] = around[at]
@@ -492,8 +465,6 @@ inline fn Numbers.convert(edit self, first: Size, to: Size) -> Bool {
     exponents[k] = if is_long { too_long } else { exponent }
     flips[k] = if run.first_bytes[first + k] == '-' { -1 } else { 0 }
     long_ones |= u32(is_long)
-    prove exponent == run.word(first + k).exponent()
-    proof lane_of_word(run.word(first + k), magnitudes[k], highs[k], flips[k], exponents[k])
   }
 
   var digits = [0; lanes]
@@ -512,7 +483,6 @@ inline fn Numbers.convert(edit self, first: Size, to: Size) -> Bool {
 
     proof unfold is_lane(run.word(first + k).number(), magnitudes[k], flips[k], exponents[k])
     (mantissas[k], scales[k]) = estimate(magnitudes[k], flips[k], exponents[k])
-    prove is_entry(digits[k], exponents[k], mantissas[k], scales[k])
   }
 
   @digits[to..to + lanes].copy_from(digits)
@@ -540,14 +510,11 @@ inline fn Run.magnitudes(self, first: Size) -> ([u64; lanes], [u32; lanes]) {
 
   var magnitudes = [u64(0); lanes], highs = [u32(0); lanes]
   for k in 0..lanes {
-    invariant every j in 0..k { is_magnitude(@word(first + j), magnitudes[j], highs[j]) }
-
     proof {
       digit_rows.pair(rows, 16, k)
       digit_rows.value_of_slice(rows, 32 * k, 32, 32)
     }
 
-    prove @word(first + k).row == rows[32 * k..32 * k + 32]
     prove @word(first + k).magnitude() == group(rows, 32, k)
     high = min(sixteens[2 * k], 100)
     highs[k] = u32(high)
@@ -565,13 +532,10 @@ inline fn groups_of_sixteen(digits: [u8]) -> [u64; 2 * lanes] {
   fours = groups_of_four(digits)
   var sixteens = [u64(0); 2 * lanes]
   for part in 0..lanes / 4 {
-    invariant every j in 0..8 * part { sixteens[j] == group(digits, 16, j) }
-
     var eights = [u32(0); 16]
     for k in 0..16 {
       invariant every j in 0..k { eights[j] == group(digits, 8, 16 * part + j) }
 
-      proof digit_rows.pair(digits, 4, 16 * part + k)
       eights[k] =
         u32.wrap(i32(fours[32 * part + 2 * k]) * 10_000 + i32(fours[32 * part + 2 * k + 1]))
     }
@@ -593,20 +557,10 @@ inline fn groups_of_four(digits: [u8]) -> [i16; 8 * lanes] {
 
   var fours = [i16(0); 8 * lanes]
   for part in 0..lanes / 2 {
-    invariant every j in 0..16 * part { fours[j] == group(digits, 4, j) }
-
     var twos = [i16(0); 32]
-    for k in 0..32 {
-      invariant every j in 0..k { twos[j] == group(digits, 2, 32 * part + j) }
-
-      prove group(digits, 2, 32 * part + k) == row_value(digits, 64 * part + 2 * k, 2)
-      twos[k] = two_digits(digits, 64 * part + 2 * k)
-    }
+    for k in 0..32 { twos[k] = two_digits(digits, 64 * part + 2 * k) }
 
     for k in 0..16 {
-      invariant every j in 0..16 * part + k { fours[j] == group(digits, 4, j) }
-
-      proof digit_rows.pair(digits, 2, 16 * part + k)
       fours[16 * part + k] = i16.wrap(i32(twos[2 * k]) * 100 + i32(twos[2 * k + 1]))
     }
   }

@@ -30,10 +30,11 @@ test "the summary adds up batches that each have several sensors of every status
 }
 
 test "a mistake's line is right when the lines before it are counted in several reads" {
-  first = "sensor A\nrange 0 1\ncurve 0 1\n"
+  // Without a line above it, this sensor would share a batch with the next.
+  first = "#\nsensor A\nrange 0 1\ncurve 0 1\n"
   blank_lines = (1 << 16) - first.size + each(-1, 0, 1)
   file = "{first}{"\n".repeat(blank_lines)}sensor B{"\n".repeat(200)}"
-  expect run(file, 1) == "line {blank_lines + 4}: B has no range line"
+  expect run(file, 1) == "line {blank_lines + 5}: B has no range line"
 }
 
 test "cores print in the file's order, and a lost write stops the report" {

@@ -54,9 +54,7 @@ fn index_of(path: [Half]) -> Integer {
   claim result.value() == position(path)
 
   var index = Integer.from_int(0), word = 0, bits: Size = 0
-  for i, half in path {
-    invariant index.value() * power(2, bits) + word == position(path[..i])
-
+  for half in path {
     if bits == halves_per_word { (index, word, bits) = (index.shl(bits).add_int(word), 0, 0) }
     (word, bits) = (2 * word + Int(half), bits + 1)
   }
@@ -104,8 +102,6 @@ pub proof fn go_down(whole: Interval, path: [Half], forks: [Size], pieces: [Inte
   both = pieces[..top] + [upper_part(pieces[top]), lower_part(pieces[top])]
   claim leads_to(whole, path + [:lower], forks + [path.size], both)
   claim leads_to(whole, path + [:lower], forks, both.without(top))
-
-  prove every n in 0..path.size + 1 { (path + [:lower])[..n] == path[..n] }
 }
 
 pub proof fn go_back(whole: Interval, path: [Half], forks: [Size], pieces: [Interval]) {
@@ -119,6 +115,4 @@ pub proof fn go_back(whole: Interval, path: [Half], forks: [Size], pieces: [Inte
       forks[..forks.size - 1],
       pieces.without(forks.size),
     )
-
-  prove every n in 0..fork + 1 { (path[..fork] + [:upper])[..n] == path[..n] }
 }

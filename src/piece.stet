@@ -35,9 +35,7 @@ pub fn Piece.load(edit self, coefficients: [Integer]) {
   for i, value in coefficients {
     invariant every k in 0..i { number_at(@words, width, k) == coefficients[k].value() }
 
-    spec before = @words
     limbs.store(edit @words[i * width..(i + 1) * width], value)
-    proof packing.one_is_edited(@words, before, width, i)
   }
 }
 
@@ -47,11 +45,7 @@ fn most_bits(numbers: [Integer]) -> Size {
   }
 
   var bits: Size = 0
-  for i, number in numbers {
-    invariant every k in 0..i { numbers[k].magnitude.bit_length() <= bits }
-
-    bits = max(bits, number.magnitude.bit_length())
-  }
+  for number in numbers { bits = max(bits, number.magnitude.bit_length()) }
 
   bits
 }
@@ -72,8 +66,6 @@ pub fn Piece.is_doubtful(self) -> Bool {
   claim result == any value in @coefficients() { value < 0 }
 
   for i in 0..@degree + 1 {
-    invariant every k in 0..i { @coefficients()[k] >= 0 }
-
     if @is_negative(i) { return true }
   }
 
@@ -103,7 +95,6 @@ fn widen(edit words: List<u64>, degree: Size, narrow: Size, wide: Size) {
   claim numbers_in(words, wide, degree + 1) == numbers_in(old words, narrow, degree + 1)
 
   make_room(edit words, degree, wide)
-  proof packing.start_is_kept(words, old words, narrow, degree + 1)
   if wide == narrow { return }
 
   // Going backward, no coefficient is overwritten before it has been moved.
@@ -117,9 +108,7 @@ fn widen(edit words: List<u64>, degree: Size, narrow: Size, wide: Size) {
     }
 
     spec before = words
-    proof mul_monotonic(narrow, wide, i)
     words.copy_items(i * narrow, i * wide, narrow)
-    prove words[i * wide..i * wide + narrow] == before[i * narrow..(i + 1) * narrow]
     limbs.extend_sign(edit words[i * wide..(i + 1) * wide], narrow)
     proof packing.one_is_edited(words, before, wide, i)
     proof packing.one_is_edited(before, before, narrow, i)
@@ -195,7 +184,6 @@ inline fn add_next_number(edit words: [u64], width: Size, i: Size) {
 
   next = (i + 1) * width
   limbs.add(edit words[next - width..next], words[next..next + width])
-  proof packing.one_is_edited(words, old words, width, i)
 }
 
 inline fn shift_number(edit words: [u64], width: Size, i: Size, bits: Size) {
@@ -204,5 +192,4 @@ inline fn shift_number(edit words: [u64], width: Size, i: Size, bits: Size) {
   claim number_at(words, width, i) == shifted and keeps_others(words, old words, width, i)
 
   limbs.shift_left(edit words[i * width..(i + 1) * width], bits)
-  proof packing.one_is_edited(words, old words, width, i)
 }

@@ -34,7 +34,6 @@ pub fn Polynomial.of(coefficients: [Number]) -> Polynomial {
 pub fn Polynomial.constant(value: Number) -> Polynomial {
   claim result.exact() == margins.constant(value.fraction())
 
-  prove values_of([value.digits]) == [value.numerator()]
   Polynomial { terms: [value.digits], places: value.places }
 }
 

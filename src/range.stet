@@ -66,9 +66,6 @@ pub fn Range.summarize(self, parts: [Range]) -> List<Range> {
   }
 
   var widened = parts.map(part => @widen(part))
-  prove every x: Fraction {
-    if @has(x) and is_covered(x, parts) { is_covered(x, widened) }
-  }
 
   sort(edit widened)
   join(widened)
@@ -87,7 +84,6 @@ fn Range.widen(self, part: Range) -> Range {
     in_order(low, part.low)
     in_order(part.high, high)
     in_order(@high, low)
-    in_order(high, @low)
   }
 
   Range { low: @nearest(low), high: @nearest(high) }
@@ -108,13 +104,7 @@ fn join(take parts: List<Range>) -> List<Range> {
   }
 
   var joined = List<Range>()
-  for at, part in take parts {
-    invariant every x: Fraction {
-      if is_covered(x, (old parts)[..at]) { is_covered(x, joined) }
-    }
-
-    add_or_join(edit joined, part)
-  }
+  for part in take parts { add_or_join(edit joined, part) }
 
   joined
 }
@@ -124,7 +114,6 @@ fn add_or_join(edit joined: List<Range>, take part: Range) {
     if part.has(x) or is_covered(x, old joined) { is_covered(x, joined) }
   }
 
-  spec added = part
   if edit joined.last() is some(last)
       and last.low.compare(part.low) <= 0 <= last.high.compare(part.low) {
     proof {
@@ -137,10 +126,6 @@ fn add_or_join(edit joined: List<Range>, take part: Range) {
     if part.high.compare(last.high) > 0 { last = Range { low: last.low, high: part.high } }
   } else {
     joined.push(part)
-  }
-
-  prove every x: Fraction {
-    if added.has(x) { joined[joined.size - 1].has(x) }
   }
 }
 

@@ -87,8 +87,6 @@ pub inline fn Ranges.find(edit self, bytes: [u8], at: Int) -> Slot {
         k > line_feeds.trailing_zeros() or (differences >> k) & 1 == 0
       } by bits
 
-      prove every k in 0..min(line_feeds.trailing_zeros() + 1, 32) { line[k] == known[k] }
-      prove line_feeds.trailing_zeros() == @slots[slot].text.size - 1
       return slot
     }
 
@@ -135,19 +133,6 @@ fn KnownRange.read(edit self, bytes: [u8], start: Int) {
 
   if has_two_words and first is some(low) and second is some(high) {
     @range = ShortRange.of(low, high)
-    proof if @range is some(range) {
-      compare_alike(
-        scientific(range.low, range.exponent),
-        low.fraction(),
-        number_at(line, after_blanks(line, 0)),
-      )
-      compare_alike(
-        scientific(range.high, range.exponent),
-        high.fraction(),
-        number_at(line, second_start),
-      )
-      prove is_written(range, line)
-    }
 
     @words.clear()
     @words.add_short(low)

@@ -49,7 +49,6 @@ pub fn check(edit prover: Prover, curve: Polynomial, range: Range) -> Verdict<Di
   if dip_between(curve, range.low, range.high) is some(dip) { return :violated(dip) }
 
   proof slope.constant_is_level(curve.exact(), range.low.fraction(), range.high.fraction())
-  prove not slope.is_constant(curve.exact().terms)
 
   derivative = curve.derivative()
   match prover.search(derivative, range) {
@@ -61,11 +60,6 @@ pub fn check(edit prover: Prover, curve: Polynomial, range: Range) -> Verdict<Di
     :undecided(parts) => {
       listed = range.summarize(parts)
       proof doubts.clear_between(derivative.exact().terms, range, parts, listed)
-      prove every stretch: Interval {
-        if range.is_decided(stretch, listed) { curve.exact().rises(stretch) }
-      } by {
-        rises_by_slope(curve.exact(), stretch)
-      }
 
       :undecided(listed)
     }

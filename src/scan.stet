@@ -102,8 +102,6 @@ pub fn sensor_from(bytes: [u8], bounds: [Size], first_line: Int) -> Int {
   claim result >= min(first_line, bounds.size - 1)
 
   for line in first_line..bounds.size - 1 {
-    invariant sensors_before(bytes, bounds, line) == sensors_before(bytes, bounds, first_line)
-
     if bytes[bounds[line]] == 's' { return line }
   }
 
@@ -132,8 +130,6 @@ pub inline fn parts_at(
   var parts = Parts { name: Part { first: name_start, size: name_end - name_start } }
 
   for line in first_line + 1..bounds.size - 1 {
-    invariant sensors_before(bytes, bounds, line) == sensors_before(bytes, bounds, first_line + 1)
-    invariant every earlier in first_line + 1..line { not begins_sensor(bytes, bounds, earlier) }
     invariant if are_read(numbers, bytes, bounds, first_line, line) {
       parts.are_written(ranges, numbers, bytes, bounds, first_line, line)
     }

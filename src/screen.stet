@@ -159,10 +159,6 @@ inline fn term_scales<n>(weights: Weights, curve: Estimates, degree: Degree) -> 
   last = i32(degree)
   var scales = [i32(0); n]
   for i in 0..n {
-    invariant if curve.are_close() {
-      every k in 0..i { scales[k] == term_scale(weights, curve, degree, k) }
-    }
-
     scales[i] = if i32(i) > last { 2 * scale_of_zero } else { given[i] +% weights.scales[i] }
   }
 
@@ -199,9 +195,6 @@ inline fn at_scale<n>(curve: Estimates, scales: [i32; n], top: i32) -> [i32; n] 
   mantissas = curve.mantissas[..n]
   var terms = [i32(0); n]
   for i in 0..n {
-    invariant every k in 0..i { terms[k] == shifted(mantissas[k], Int(top) - scales[k]) }
-
-    prove u32.wrap(top -% scales[i]) == Int(top) - scales[i]
     terms[i] = mantissas[i] >> Int(min(u32.wrap(top -% scales[i]), 31))
   }
 
@@ -237,13 +230,7 @@ inline fn product<n>(terms: [i32; n], matrix: Matrix) -> [Int; n] {
   for i in 0..n {
     invariant every k in 0..n { sums[k] == wrapped(dot(terms, matrix, k, i)) }
 
-    for j in 0..n {
-      invariant every k in 0..n {
-        sums[k] == wrapped(dot(terms, matrix, k, if k < j { i + 1 } else { i }))
-      }
-
-      sums[j] +%= Int(terms[i]) * Int(matrix[i][j])
-    }
+    for j in 0..n { sums[j] +%= Int(terms[i]) * Int(matrix[i][j]) }
   }
 
   sums
@@ -255,12 +242,7 @@ inline fn are_within<n>(sums: [Int; n], limit: Int) -> Bool {
   }
 
   var doubts: u32 = 0
-  for j in 0..n {
-    invariant doubts != 0
-      or every k in 0..j { is_within(sums[k], limit) or sums[k] == Int.min_value() }
-
-    doubts |= u32(max(sums[j], 0 -% sums[j]) > limit) <<% j
-  }
+  for j in 0..n { doubts |= u32(max(sums[j], 0 -% sums[j]) > limit) <<% j }
 
   doubts == 0
 }

@@ -61,13 +61,6 @@ proof fn shift_is_close(mantissa: i32, bits: Int) {
 
   claim is_within(mantissa - kept * unit, 2 * unit - 2) and is_within(kept, (1 << 30) - 1)
   claim if bits >= 31 or mantissa == 0 { -1 <= kept <= 0 }
-
-  if bits >= 31 {
-    big.power_of_two_is_monotonic(31, bits)
-    prove kept == if mantissa < 0 { -1 } else { 0 }
-  } else {
-    prove 0 <= mantissa - kept * unit < unit and is_within(kept, (1 << 30) - 1) by { cases bits }
-  }
 }
 
 proof fn number_is_close(curve: Estimates, i: Degree, weight_scale: Int, top: Int) {
@@ -80,8 +73,6 @@ proof fn number_is_close(curve: Estimates, i: Degree, weight_scale: Int, top: In
   claim is_small(kept, top) and (curve.numbers[i] is not none or top >= swamped)
 
   (number, given) = (curve.number(i), ball(curve.mantissas[i], 2, curve.scales[i]))
-  prove estimates.is_estimate(curve.mantissas[i], curve.scales[i], curve.numbers[i])
-  if number.digits == 0 { balls.holds_zero(2, curve.scales[i], number.fraction()) }
   fractions.more_zeros(number.digits, number.exponent, -max_exponent)
   balls.holds_equal(given, number.fraction(), over_scale(number.scaled()))
   shift_is_close(curve.mantissas[i], top - curve.scales[i] - weight_scale)
@@ -111,13 +102,6 @@ proof fn term_is_close(
   } else {
     // This is some other number, and nothing but its sign is left.
     prove term_scale(weights, curve, degree, 0) <= top, curve.scales[0] >= scale_of_zero
-    shift_is_close(curve.mantissas[i], top - 2 * scale_of_zero)
-    balls.holds_zero(0, top - weights.scales[i], over_scale(0))
-    balls.coarsen(
-      ball(0, 0, top - weights.scales[i]),
-      ball(terms[i], 2, top - weights.scales[i]),
-      over_scale(0),
-    )
   }
 }
 
@@ -166,10 +150,8 @@ proof fn sum_is_close(
 
   i = count - 1
   sum_is_close(weights, curve, top, terms, j, i)
-  weight_at(weights, i, j)
   if i > weights.degree { return }
 
-  prove is_term(terms, weights, top, curve, i)
   (value, scale) = (weights.values[i][j], weights.scales[i])
   (exact, weight) = (
     over_scale(term(curve_of(curve).terms, i)),
@@ -202,8 +184,6 @@ proof fn sum_is_small(weights: Weights, terms: [i32], limit: Int, j: Degree, cou
 
   if count == 0 { return }
   sum_is_small(weights, terms, limit, j, count - 1)
-  weight_at(weights, count - 1, j)
-  arithmetic.product_is_within(terms[count - 1], limit, weights.values[count - 1][j], 1 << 27)
 }
 
 proof fn sum_of_slopes(weights: Weights, terms: [i32], j: Degree, count: Int) {
@@ -217,7 +197,6 @@ proof fn sum_of_slopes(weights: Weights, terms: [i32], j: Degree, count: Int) {
 
   if count == 0 { return }
   sum_of_slopes(weights, terms, j, count - 1)
-  weight_at(weights, count - 1, j)
 }
 
 proof fn rise_is_cleared(weights: Weights, curve: Estimates, top: Int, terms: [i32], sums: [Int]) {
@@ -228,8 +207,6 @@ proof fn rise_is_cleared(weights: Weights, curve: Estimates, top: Int, terms: [i
 
   curve_is_close(weights, curve, weights.degree, top, terms)
   sum_of_slopes(weights, terms, 0, terms.size)
-  prove wrapped(dot(terms, weights.slopes, 0, terms.size)) > slack_of(weights)
-  prove weights.degree > 0
   if top >= swamped {
     sum_is_small(weights, terms, 1, 0, terms.size)
     sum_is_small(weights, terms, 1, 1, terms.size)
@@ -238,7 +215,6 @@ proof fn rise_is_cleared(weights: Weights, curve: Estimates, top: Int, terms: [i
   exact = curve.first(weights.degree + 1)
   coefficients = form(curve_of(exact).terms, weights.range.interval())
   prove every j in 1..weights.degree + 1 { coefficients[j - 1] < coefficients[j] } by {
-    prove sums[j - 1] > slack_of(weights)
     step_is_up(weights, exact, top, terms, j - 1)
   }
 
@@ -329,7 +305,6 @@ proof fn tolerance_is_close(weights: Weights, tolerance: Estimates, top: Int, al
   (value, scale, column) = (weights.values[0][0], weights.scales[0], column_of(weights.range, 0))
   (exact, weight) = (over_scale(tolerance.number(0).scaled()), column.weight(weights.degree, 0))
   number_is_close(tolerance, 0, scale, top)
-  weight_at(weights, 0, 0)
   columns.first_weight(column, weights.degree)
   balls.multiply(
     ball(allowed, 2, top - scale),
@@ -340,7 +315,7 @@ proof fn tolerance_is_close(weights: Weights, tolerance: Estimates, top: Int, al
     weight,
     tolerance_ball(weights, allowed, top),
   )
-  prove exact.times(weight).bottom == common_bottom(weights) by { unfold common_bottom(weights) }
+  prove exact.times(weight).bottom == common_bottom(weights)
 }
 
 // The screen has found each sum of `high`, less that of `low`, to be within the limit.
@@ -436,7 +411,6 @@ proof fn margin_is_cleared(
     )
     (limit, exact_limit) =
       (tolerance_ball(weights, allowed, top), exact_tolerance(weights, tolerance))
-    prove gap.middle <= limit_of(weights, allowed)
     balls.add(limit, exact_limit, -1, gap, exact_gap)
     balls.sign_of(ball(limit.middle - gap.middle, limit.radius + gap.radius, top), Fraction {
       top: exact_limit.top - exact_gap.top,

@@ -58,11 +58,7 @@ pub fn Prover.search(edit self, polynomial: Polynomial, range: Range) -> Outcome
   if @stack[0].starts_negative() { return :negative_at(range.low) }
   if @stack[0].ends_negative() { return :negative_at(range.high) }
 
-  proof {
-    same_readings(range)
-    doubts.at_first(terms, whole)
-  }
-
+  proof same_readings(range)
   spec var pending: List<Interval> = [whole]  // The readings of each piece on the stack.
 
   var cleared: Size = 0, undecided = List<Range>()
@@ -70,7 +66,11 @@ pub fn Prover.search(edit self, polynomial: Polynomial, range: Range) -> Outcome
     invariant cleared + undecided.size + @forks.size == Piece.halve.calls.size
     invariant cleared == Piece.is_doubtful.calls.count(call => call.result == false)
     invariant has_forms(@stack, terms, pending)
+
+    // The path and its forks say where each piece on the stack is.
     invariant leads_to(whole, @path, @forks, pending)
+
+    // No reading at which the polynomial is negative has been dropped.
     invariant is_confined(terms, whole, undecided, pending)
 
     top = @forks.size
@@ -119,8 +119,6 @@ pub fn Prover.search(edit self, polynomial: Polynomial, range: Range) -> Outcome
     @path.push(:upper)
   }
 
-  prove pending == []
-  proof if undecided.is_empty() { doubts.none_left(terms, whole, undecided, pending) }
   if undecided.is_empty() { :never_negative(cleared) } else { :undecided(undecided) }
 }
 

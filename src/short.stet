@@ -39,11 +39,7 @@ pub inline fn skip_blanks(bytes: [u8], start: Int) -> Int {
   claim result == spelling.after_blanks(bytes, start)
 
   var at = start
-  while bytes[at] <= ' ' and bytes[at] != '\n' {
-    invariant spelling.after_blanks(bytes, at) == spelling.after_blanks(bytes, start)
-
-    at += 1
-  }
+  while bytes[at] <= ' ' and bytes[at] != '\n' { at += 1 }
 
   at
 }
@@ -61,6 +57,7 @@ pub spec fn is_read(number: Short?, text: [u8], at: Int) -> Bool {
 // Reads a word of a batch that's known to be a number, and returns where it ends. The number is
 // none if it isn't short. Given any other word, this returns nonsense, but doesn't panic.
 pub fn read(bytes: [u8], at: Size) -> (Short?, Size) {
+  require at < bytes.size, bytes[bytes.size - 1] == '\n'
   claim is_read(result.0, bytes, at)
     and result.1 == word_end(bytes, spelling.mantissa_end(bytes, at))
 
@@ -74,7 +71,6 @@ pub fn read(bytes: [u8], at: Size) -> (Short?, Size) {
       and (not fits or digits * power(10, zeros) == digits_in(bytes, at, end))
 
     byte = bytes[end]
-    prove byte == byte_at(bytes, end)
     end += 1
     places += Int(past_point)
     if byte == '.' { past_point = true }
@@ -118,8 +114,6 @@ fn powers_of_ten(count: Size) -> List<Int> {
 
   var powers = List<Int>()
   for n in 0..count {
-    invariant powers.size == n and every k in 0..n { powers[k] == power(10, k) }
-
     powers.push(if n == 0 { 1 } else { 10 * powers[n - 1] })
   }
 

@@ -81,12 +81,10 @@ inline fn search_slope<n>(
   for i, value in slope {
     invariant -i * limit <= sum.exact() <= i * limit
 
-    prove value.exact() == exact_values(slope)[i]
     sum.add(value)
   }
 
   if not sum.is_positive() { return none }
-  prove limit > 0
   proof rises_if_clear(units, curve, range)
   prover.search(slope)
 }
@@ -112,7 +110,6 @@ proof fn slope_fits(units: Units, curve: [Short], range: ShortRange, width: Int)
   sizes.slope_is_within(units.terms(curve), units.reach(), units.largest(), max_terms - 1)
   largest = if is_constant(units.terms(curve)) { 0 } else { (max_terms - 1) * units.largest() }
   sizes.form_is_within(slope, range.counted(), units.reach(), largest)
-  mul_monotonic(slope.size, max_terms - 1, limit)
 }
 
 proof fn rises_if_clear(units: Units, curve: [Short], range: ShortRange) {

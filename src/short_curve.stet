@@ -77,8 +77,6 @@ pub inline fn Units.cover(edit self, curve: [Short]) {
   claim @reading_exponent == old @reading_exponent and @reading_bits == old @reading_bits
 
   for power, coefficient in curve {
-    invariant every i in 0..power { @covers_term(curve[i], i) }
-
     if coefficient.digits == 0 { continue }
     exponent = coefficient.exponent + power * @reading_exponent
     bits = u64(coefficient.digits.abs()).bit_width() + power * @reading_bits
@@ -104,9 +102,7 @@ pub inline fn Units.bits_for_bernstein(self, degree: Degree) -> Int {
     if result <= 64 * width { @have_room(degree, width) }
   } by {
     prove factorials[degree] == factorial(degree), factorials[degree].bit_width() <= 41
-    sizes.is_below_its_width(factorials[degree])
     has_room(self, factorials[degree].bit_width(), width)
-    mul_monotonic(factorial(degree), big.power(2, factorials[degree].bit_width()), @largest())
   }
 
   @bits_for_values() + factorials[degree].bit_width()
@@ -119,8 +115,6 @@ fn factorials_below(count: Size) -> List<u64> {
 
   var found = List<u64>()
   for n in 0..count {
-    invariant found.size == n and every k in 0..n { found[k] == factorial(k) }
-
     found.push(if n == 0 { 1 } else { u64(n) * found[n - 1] })
   }
 
@@ -149,14 +143,7 @@ pub inline fn Units.add_terms<n>(self, edit terms: [Wide<n>], curve: [Short], fa
     terms[i].exact() == (old terms)[i].exact() + factor * algebra.term(@terms(curve), i)
   }
 
-  for power, coefficient in curve {
-    invariant every i in 0..terms.size {
-      terms[i].exact()
-        == (old terms)[i].exact() + if i < power { factor * @terms(curve)[i] } else { 0 }
-    }
-
-    @add_term(edit terms[power], coefficient, power, factor)
-  }
+  for power, coefficient in curve { @add_term(edit terms[power], coefficient, power, factor) }
 }
 
 // Turns the terms of a polynomial into its Bernstein coefficients over the range, times degree!. It
@@ -243,8 +230,6 @@ inline fn multiply_by_power<n>(edit number: Wide<n>, weight: u64, base: u64, exp
 
   var factor = weight
   for _done in 0..exponent {
-    invariant number.exact() * factor == (old number).exact() * weight * big.power(base, _done)
-
     if factor.mul_high(base) != 0 { number.multiply(replace(edit factor, 1)) }
     factor *= base
   }
@@ -257,8 +242,6 @@ inline fn add_neighbors<n>(edit terms: [Wide<n>]) {
   claim every k in 0..terms.size { terms[k].exact() == triangle(given, k, 0) }
 
   for row in 1..terms.size {
-    invariant every k in 0..terms.size { terms[k].exact() == kept_left(given, row - 1, k) }
-
     for i in reverse row..terms.size {
       invariant every k in 0..terms.size {
         terms[k].exact() == kept_left(given, if k < i { row - 1 } else { row }, k)
@@ -355,7 +338,6 @@ pub proof fn covered_value(units: Units, curve: [Short], reading: Int) {
 
   covered_terms(units, curve)
   sizes.value_is_within(units.terms(curve), reading, units.reach(), units.largest(), 0)
-  mul_monotonic(curve.size, max_terms, units.largest())
   arithmetic.power_of_one(curve.size - 1)
   rescaling.value_in_units(
     units.terms(curve),
@@ -371,8 +353,6 @@ pub proof fn covered_constant(units: Units, constant: Short) {
   require units.covers([constant])
   claim is_within(units.term(constant, 0), units.largest())
   claim scientific(units.term(constant, 0), units.exponent).equals(constant.fraction())
-
-  prove units.covers_term([constant][0], 0)
 
   covered_term(units, constant, 0)
   if constant.digits != 0 {

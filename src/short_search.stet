@@ -50,12 +50,7 @@ pub inline fn ShortProver.search<n>(edit self, exact: [Wide<n>]) -> Outcome {
   dropped = wide.bits_in(exact) - kept_bits
   proof big.power_of_two_is_monotonic(dropped + kept_bits, dropped + 127)
   var whole: Coefficients = [0; max_terms]
-  for i, value in exact {
-    invariant i <= max_terms
-      and every k in 0..i { is_rounded_down(whole[k], stored_values(exact)[k], dropped) }
-
-    whole[i] = value.leading_bits(dropped)
-  }
+  for i, value in exact { whole[i] = value.leading_bits(dropped) }
 
   proof blends.larger_is_clear(
     whole[..exact.size],
@@ -166,6 +161,8 @@ inline fn halve(edit upper: [i128], edit lower: [i128]) {
   lower[0] = upper[0]
   for row in 1..n {
     invariant every k in 0..row { lower[k] == shifted_down(triangle(whole, k, 0), k) }
+
+    // This has the row above, and then the right edge of the rows above that.
     invariant every k in 0..n { upper[k] == triangle(whole, min(row - 1, n - 1 - k), k) }
 
     for i in 0..n - 1 {
@@ -179,15 +176,7 @@ inline fn halve(edit upper: [i128], edit lower: [i128]) {
     lower[row] = shift_down(upper[0], row)
   }
 
-  for i in 0..n - 1 {
-    invariant every k in 0..i {
-      upper[k] == shifted_down(triangle(whole, n - 1 - k, k), n - 1 - k)
-    }
-
-    invariant every k in i..n { upper[k] == triangle(whole, n - 1 - k, k) }
-
-    upper[i] = shift_down(upper[i], n - 1 - i)
-  }
+  for i in 0..n - 1 { upper[i] = shift_down(upper[i], n - 1 - i) }
 
   proof halves.clear_by_halves(whole, lower, upper)
 }
@@ -202,7 +191,7 @@ spec fn shifted_down(value: Int, bits: Int) -> Int {
 
 inline fn shift_down(value: i128, bits: Int) -> i128 {
   require 0 <= bits < max_terms
-  claim result == shifted_down(value, bits) by { cases bits }
+  claim result == shifted_down(value, bits)
 
   value >> bits
 }
@@ -214,11 +203,7 @@ inline fn has_negative(piece: [i128], added: Int) -> Bool {
   }
 
   var signs = 0
-  for i in 1..piece.size - 1 {
-    invariant signs < 0 or every k in 1..i { piece[k] + added >= 0 }
-
-    signs = with_sign_of(signs, piece[i] + added)
-  }
+  for i in 1..piece.size - 1 { signs = with_sign_of(signs, piece[i] + added) }
 
   signs < 0
 }
@@ -229,7 +214,6 @@ inline fn with_sign_of(signs: Int, value: i128) -> Int {
   signs | Int(value >> 64)
 }
 
-// A coefficient that has just been stored can't be loaded as a vector without a wait.
 inline fn copy_each(edit to: [i128], from: [i128]) {
   require to.size == from.size
   claim to == from

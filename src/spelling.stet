@@ -150,19 +150,12 @@ pub proof fn digits_as_std_reads_them(text: [u8], from: Int, to: Int) {
 
   if from == to { return }
   digits_as_std_reads_them(text, from, to - 1)
-  prove text[from..to][..to - from - 1] == text[from..to - 1]
 }
 
 pub proof fn exponent_as_std_reads_it(text: [u8], end: Int, stop: Int) {
   require is_exponent(text, end, stop), 0 <= end < stop <= text.size
   claim parsed_int(text[end + 1..stop]) == signed_digits_in(text, end + 1, stop)
-  claim digits_in(text, end + 1, stop) < 10_000 by { unfold digits_in(text, end + 1, stop) 5 }
-
-  first = after_sign(text, end + 1)
-  digits_as_std_reads_them(text, first, stop)
-  prove every to in first..stop + 1 { digits_in(text, end + 1, to) == digits_in(text, first, to) }
-  prove text[end + 1..stop][first - end - 1..] == text[first..stop]
-  prove every i in first..stop { text[i] == byte_at(text, i) }
+  claim digits_in(text, end + 1, stop) < 10_000
 }
 
 // Whether these are where a reader would be after the whole digits, and after any fraction.
@@ -182,9 +175,6 @@ pub proof fn mantissa_by_stops(text: [u8], at: Int, point: Int, end: Int) {
   claim if is_number_at(text, at) or not ('+' <= byte_at(text, end) <= '9') {
     mantissa_end(text, at) == end and point_of(text, at) == point
   }
-
-  prove every i in at..end { '+' <= byte_at(text, i) <= '9' }
-  prove mantissa_end(text, at) >= end, point_of(text, at) >= point
 }
 
 pub proof fn whole_word(text: [u8], point: Int, end: Int) {
@@ -199,13 +189,6 @@ pub proof fn whole_word(text: [u8], point: Int, end: Int) {
       signed_digits_in(text, 0, end),
       signed_digits_in(text, end + 1, text.size) - max(end - point - 1, 0),
     )
-  }
-
-  mantissa_by_stops(text, 0, point, end)
-  prove every i in 0..end { byte_at(text, i) > ' ' }
-  prove word_end(text, 0) == word_end(text, end)
-  prove if ends_well { word_end(text, end) == text.size } by {
-    prove byte_at(text, text.size) == '\n'
   }
 }
 
@@ -224,13 +207,10 @@ pub proof fn digits_around_point(text: [u8], point: Int, after_point: Int, end: 
   claim value_of_digits(digits, 10) == digits_in(text, 0, end)
   claim every byte in digits { '0' <= byte <= '9' }
 
-  prove every i in first..end { text[i] == byte_at(text, i) }
   if end > after_point {
     digits_around_point(text, point, after_point, end - 1)
-    prove digits[..digits.size - 1] == text[first..point] + text[after_point..end - 1]
   } else {
     digits_as_std_reads_them(text, first, point)
     prove every to in first..point + 1 { digits_in(text, 0, to) == digits_in(text, first, to) }
-    prove digits == text[first..point]
   }
 }

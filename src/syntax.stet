@@ -50,11 +50,6 @@ inline fn bytes_of(kind: Kind, block: [u8]) -> u64 {
   require block.size == 64, kind is not :foreign
   claim every k in 0..64 { has_bit(result, k) == (kind_of(block[k]) == kind) }
 
-  prove every byte: u8 {
-    ((byte -% '+') & ~u8(2) == 0) == (byte is '+' | '-')
-      and (byte | 0x20 == 'e') == (byte is 'e' | 'E')
-  }
-
   match kind {
     :digit => masks.bitmask_x64(k => block[k] -% '0' < 10)
     :space => lines.spaces_in(block)
@@ -89,11 +84,6 @@ inline fn Kinds.flaws(self, i: Size, place: ProofOnly<Place>) -> u64 {
 
   misfits = @misfits(i, place)
   flaws = misfits | second_point | too_long
-  prove every k in 0..64 { has_bit(flaws, k) or is_flawless(place.text, start + k) } by {
-    prove not has_bit(misfits, k), not has_bit(second_point, k), not has_bit(too_long, k)
-    prove suits_next(place.text, start + k), (start + k) / 64 * 64 == start
-    unfold is_flawless(place.text, start + k)
-  }
 
   flaws
 }
@@ -149,16 +139,11 @@ simd fn Validator.find_flaws(edit self, batch: Batch) {
 
   var earlier: Size = 0, first = margin / 64
   while 64 * first <= batch.end() {
-    invariant first >= margin / 64 and are_counted(@flaws, batch.bytes, first)
     invariant first == margin / 64 or earlier == flaws_through(@flaws[first - 1])
 
     around = batch.bytes[64 * first - 64..][..64 * (run_size + 2)]
     place: ProofOnly<Place> = proof_only(Place { text: batch.bytes, start: 64 * first - 64 })
-    for i in 0..run_size + 2 {
-      invariant kinds.are_of(place, i)
-
-      kinds.classify(i, around[64 * i..64 * i + 64], place)
-    }
+    for i in 0..run_size + 2 { kinds.classify(i, around[64 * i..64 * i + 64], place) }
 
     var flaws = [u64(0); run_size], count = 0
     for i in 0..run_size {

@@ -33,18 +33,6 @@ proof fn look_ahead(bits: Bits, kind: Kind, place: Place, i: Size, k: Int) {
   claim has_bit(bits[i], k) == (kind_at(place.text, at) == kind)
   claim every n in 1..6 {
     has_bit(ahead(bits, i, n), k) == (kind_at(place.text, at + n) == kind)
-  } by {
-    prove marks(bits[i], kind, place.text, at - k),
-      marks(bits[i + 1], kind, place.text, at - k + 64)
-    bit_ahead(bits[i], bits[i + 1], n, k)
-  }
-}
-
-proof fn bit_ahead(bits: u64, next: u64, n: Int, k: Int) {
-  require 1 <= n < 6, 0 <= k < 64
-  claim has_bit((bits >> n) | (next <<% (64 - n)), k)
-      == if k + n < 64 { has_bit(bits, k + n) } else { has_bit(next, k + n - 64) } by {
-    cases n
   }
 }
 
@@ -112,8 +100,6 @@ proof fn flaw_is_counted(blocks: [Block], text: [u8], end: Int, at: Int) {
   claim flaws_before(blocks, at + 1) >= flaws_before(blocks, at) + Int(not is_flawless(text, at))
 
   bit_lists.one_more_bit(blocks[at / 64].bits, at % 64)
-  prove shows_flaws(blocks[at / 64].bits, text, 64 * (at / 64))
-  prove has_bit(blocks[at / 64].bits, at % 64) or is_flawless(text, at)
 }
 
 spec fn counts_flaws(blocks: [Block], text: [u8], end: Int) -> Bool {
@@ -174,7 +160,6 @@ proof fn line_of_numbers(
   claim if is_confirmed { is_line_of_numbers(text, start, end, keyword) }
 
   if is_confirmed {
-    prove every at in start..start + keyword.size { byte_at(text, at) == keyword[at - start] }
     only_the_keyword(blocks, text, limit, start, keyword.size, end)
   }
 }

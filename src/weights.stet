@@ -106,14 +106,7 @@ pub fn Weights.new(range: ShortRange, degree: Degree) -> Weights {
     invariant are_weights(weights.values, weights.scales, range, degree, j)
 
     sums = sums_of_products(low, high, j, degree, proof_only(range))
-    spec before = weights.values
     for i in 0..degree + 1 {
-      invariant every row in 0..max_terms {
-        every k in 0..max_terms {
-          (k == j and row < i) or weights.values[row][k] == before[row][k]
-        }
-      }
-
       invariant every row in 0..i {
         is_weight(
           weights.values[row][j],
@@ -141,9 +134,6 @@ inline fn add_slopes_and_spares(edit values: Matrix, edit slopes: Matrix, degree
 
   for i in 0..degree + 1 {
     invariant are_slopes(slopes, values, degree, i)
-    invariant every row in 0..max_terms {
-      every j in 0..max_terms { row <= degree < j or values[row][j] == (old values)[row][j] }
-    }
 
     finish_row(edit values[i], edit slopes[i], degree)
   }
@@ -182,10 +172,7 @@ inline fn powers_of_reach(
   reach = leading_bits_of_reach(range)
   var leading = Leading { mantissa: u64(1) << 63, scale: -63 }, factors = [0; max_terms]
   for i in 0..degree + 1 {
-    invariant leading.give_or_take(2 * power(4, i) - 2).holds(reach_to(range, i))
     invariant leading.mantissa >= 1 << 61 and is_within(leading.scale + 63, i * max_reading_bits)
-    invariant every k in 0..i { is_factor(factors[k], scales[k], reach_to(range, k)) }
-    invariant every k in i..max_terms { scales[k] == (old scales)[k] }
 
     full = leading.filled()
     factors[i] = Int(full.mantissa >> (64 - fraction_bits))
@@ -205,7 +192,6 @@ inline fn leading_bits_of_reach(range: ShortRange) -> Leading {
   digits = Leading { mantissa: u64(range.reach()), scale: 0 }.filled()
   reach = times(unit, digits)
   proof {
-    unfold unit.is_ten_to(range.exponent)
     whole = Fraction { top: range.reach(), bottom: 1 }
     balls.multiply(
       unit.give_or_take(1),
@@ -216,7 +202,6 @@ inline fn leading_bits_of_reach(range: ShortRange) -> Leading {
       whole,
       reach.give_or_take(2),
     )
-    product_grows(1 << 63, 1 << 63, unit.mantissa, digits.mantissa)
   }
 
   reach
@@ -249,8 +234,6 @@ proof fn next_power(range: ShortRange, i: Degree, reach: Leading, leading: Leadi
   claim factor.holds(exact), next.holds(reach_to(range, i + 1)), next.middle >= 1 << 61
 
   prove error <= 1 << 31 by { cases i }
-  prove power(2, zeros) <= 4 by { cases zeros }
-  mul_monotonic(power(2, zeros), 4, error)
   balls.refine(leading.give_or_take(error), zeros, exact)
   balls.coarsen(full.give_or_take(error * power(2, zeros)), full.give_or_take(4 * error), exact)
   balls.coarsen(full.give_or_take(4 * error), factor, exact)
@@ -263,7 +246,6 @@ proof fn next_power(range: ShortRange, i: Degree, reach: Leading, leading: Leadi
     exact,
     next,
   )
-  product_grows(1 << 62, 1 << 63, reach.mantissa, full.mantissa)
 }
 
 // Whether it's that number in fixed point, to within the error, and isn't beyond the limit.
@@ -276,7 +258,6 @@ inline fn fixed_ratio(top: Int, bottom: Int) -> Int {
   claim is_fixed(result, 1, 1, Fraction { top, bottom })
 
   ratio = Int((i128(top) << fraction_bits) / bottom)
-  proof arithmetic.stays_within(ratio, 1 << fraction_bits, bottom)
   ratio
 }
 
@@ -308,16 +289,13 @@ inline fn sums_of_products(
 
   var sums = [0; max_terms]
   sums[0] = 1 << fraction_bits
-  proof edge_sums(range, j, 0)
   for count in 1..degree + 1 {
-    invariant sums[0] == 1 << fraction_bits and every k in count..max_terms { sums[k] == 0 }
     invariant every k in 0..max_terms { is_sum(sums[k], range, j, count - 1, k) }
 
     end = if count <= j { high } else { low }
     proof edge_sums(range, j, count)
     for i in reverse 1..count + 1 {
       invariant sums[0] == 1 << fraction_bits and every k in count + 1..max_terms { sums[k] == 0 }
-      invariant every k in 0..i { is_sum(sums[k], range, j, count - 1, k) }
       invariant every k in i..max_terms { is_sum(sums[k], range, j, count, k) }
 
       proof next_sum(range, j, count, i, sums[i], sums[i - 1], end)
@@ -351,14 +329,10 @@ proof fn next_sum(
 
   claim is_sum(sum + added, range, j, count, i)
 
-  unfold is_sum(sum, range, j, count - 1, i)
-  unfold is_sum(fewer, range, j, count - 1, i - 1)
-  unfold is_sum(sum + added, range, j, count, i)
   (ways, one) = (binomial(count - 1, i - 1), 1 << fraction_bits)
   error = 3 * (count - 1) * ways
   shorter = Fraction { top: column.products(count - 1, i - 1), bottom: power(reach, i - 1) }
   product = ball(added, error + 3 * ways, -fraction_bits)
-  mul_monotonic(count - 1, max_terms, ways)
   arithmetic.product_is_within(fewer, ways * one, end, one)
   balls.multiply(
     ball(fewer, error, -fraction_bits),
@@ -397,12 +371,10 @@ proof fn weight_is_close(
   value = exact_fixed_product(sum / ways, factor).floor_div(1 << (fraction_bits - weight_bits))
   claim is_weight(value, scale, column.weight(degree, i))
 
-  unfold is_sum(sum, range, j, degree, i)
   one = 1 << fraction_bits
   total = Fraction { top: column.products(degree, i), bottom: power(range.reach(), i) }
   average = Fraction { top: total.top, bottom: total.bottom * ways }
   balls.divide(sum, 3 * degree, -fraction_bits, total, ways)
-  arithmetic.stays_within(sum / ways, one, ways)
   arithmetic.product_is_within(sum / ways, one, factor, one)
   size = ball(factor, 1 << 19, scale + weight_bits - fraction_bits)
   mean = ball(sum / ways, 3 * max_terms, -fraction_bits)
@@ -426,7 +398,7 @@ fn pascal(n: Int, k: Int) -> Int {
 const binomials = List.filled_by(max_terms, n => List.filled_by(n + 1, k => pascal(n, k)))
 
 inline fn choose(n: Degree, k: Degree) -> Int {
-  claim result == binomial(n, k) by { cases n, k }
+  claim result == binomial(n, k)
 
   binomials[n][k]
 }

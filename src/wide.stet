@@ -52,10 +52,6 @@ pub spec fn exact_values<n>(numbers: [Wide<n>]) -> [Int] {
 pub proof fn all_are_exact<n>(numbers: [Wide<n>], limit: Int) {
   require sizes.all_within(exact_values(numbers), limit), 2 * limit < radix(n)
   claim stored_values(numbers) == exact_values(numbers)
-
-  prove every i in 0..numbers.size { stored_values(numbers)[i] == exact_values(numbers)[i] } by {
-    limbs_are_exact(numbers[i])
-  }
 }
 
 pub inline fn of<n>(limbs: [u64; n]) -> Wide<n> {
@@ -67,7 +63,6 @@ pub inline fn of<n>(limbs: [u64; n]) -> Wide<n> {
 pub inline fn zero<n>() -> Wide<n> {
   claim result.exact() == 0
 
-  proof big.value_of_zeros([u64(0); n])
   of([u64(0); n])
 }
 
@@ -104,7 +99,6 @@ pub inline fn Wide.resized<n, m>(self) -> Wide<m> {
   var resized = [@sign_limb(); m]
   for i in 0..min(m, n) { resized[i] = @limbs[i] }
   proof if m >= n {
-    prove resized[..n] == @limbs
     twos_complement.sign_extended(resized, n)
     limbs_are_exact(self)
   }
@@ -115,7 +109,6 @@ pub inline fn Wide.resized<n, m>(self) -> Wide<m> {
 inline fn Wide.sign_limb(self) -> u64 {
   claim result == padding(@limbs)
 
-  proof twos_complement.sign_bit(@limbs)
   u64.wrap(Int.wrap(@limbs[n - 1]) >> 63)
 }
 
@@ -123,17 +116,11 @@ pub inline fn Wide.is_negative(self) -> Bool {
   claim result == (signed(@limbs) < 0)
   claim if @fits() { result == (@exact() < 0) }
 
-  proof limbs_are_exact(self)
   @sign_limb() != 0
 }
 
 pub inline fn Wide.is_positive(self) -> Bool {
   claim if @fits() { result == (@exact() > 0) }
-
-  proof {
-    limbs_are_exact(self)
-    twos_complement.zero_limbs(@limbs)
-  }
 
   not @is_negative() and @limbs.any(limb => limb != 0)
 }
@@ -149,7 +136,6 @@ pub inline fn Wide.add_times<n, m>(edit self, other: Wide<m>, factor: u64) {
   claim @exact() == (old self).exact() + other.exact() * factor
 
   _carry = add_product(edit @limbs, other.limbs, factor)
-  proof twos_complement.cut(other.limbs, n)
   @unwrapped = proof_only(
     Unwrapped {
       value: @unwrapped.value + other.exact() * factor,
@@ -168,7 +154,6 @@ inline fn add_product(edit sum: [u64], other: [u64], factor: u64) -> u64 {
 
   var carry: u64 = 0
   for i in 0..sum.size {
-    invariant sum[i..] == (old sum)[i..]
     invariant limbs_value(sum[..i]) + carry * radix(i)
       == limbs_value((old sum)[..i]) + limbs_value(other[..i]) * factor
 
@@ -218,7 +203,6 @@ inline fn multiply_limbs(edit number: [u64], factor: u64) -> u64 {
 inline fn multiply_add(limb: u64, factor: u64, added: u64, carry: u64) -> (u64, u64) {
   claim Int(result.0) + Int(result.1) * (1 << 64) == Int(limb) * factor + added + carry
 
-  proof big.word_product_splits(limb, factor)
   low = i128(limb *% factor) + added + carry
   (u64.wrap(low), limb.mul_high(factor) +% u64.wrap(low >> 64))
 }
@@ -243,7 +227,6 @@ inline fn add_to_complement(edit number: [u64], other: [u64]) -> u64 {
 
   var carry: u64 = 1
   for i in 0..number.size {
-    invariant number[i..] == (old number)[i..]
     invariant limbs_value(number[..i]) + (Int(carry) - 1) * radix(i)
       == limbs_value(other[..i]) - limbs_value((old number)[..i])
 
@@ -300,11 +283,7 @@ inline fn bits_used<n>(numbers: [Wide<n>], i: Size) -> u64 {
   claim every k in 0..numbers.size { numbers[k].limbs[i] ^ padding(numbers[k].limbs) <= result }
 
   var used: u64 = 0
-  for at, number in numbers {
-    invariant every k in 0..at { numbers[k].limbs[i] ^ padding(numbers[k].limbs) <= used }
-
-    used |= number.limbs[i] ^ number.sign_limb()
-  }
+  for number in numbers { used |= number.limbs[i] ^ number.sign_limb() }
 
   used
 }
@@ -336,7 +315,7 @@ inline fn window(lowest: u64, middle: u64, highest: u64, shift: Int) -> i128 {
 // Returns 64 bits of two limbs, from that one up.
 inline fn straddling(low: u64, high: u64, shift: Int) -> u64 {
   require 0 <= shift < 64
-  claim windows.straddles(result, low, high, shift) by { cases shift }
+  claim windows.straddles(result, low, high, shift)
 
   (low >> shift) | ((high <<% 1) <<% (63 - shift))
 }

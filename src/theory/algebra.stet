@@ -38,7 +38,6 @@ pub proof fn division(terms: [Int], root: Int, unit: Int, top: Int, bottom: Int)
   if terms.size > 1 {
     division(terms[1..], root, unit, top, bottom)
     bases_multiply(unit, bottom, terms.size - 1)
-    prove divided(terms[1..], root, unit)[1..] == divided(terms[1..][1..], root, unit)
   }
 }
 
@@ -51,18 +50,14 @@ pub proof fn level_is_constant(terms: [Int], first: Int, bottom: Int, value: Int
 
   if terms.size <= 1 { return }
   quotient = divided(terms[1..], first, bottom)
-  prove cleared(terms, first, bottom) == value
   prove every top in first + 1..first + terms.size { cleared(quotient, top, 1) == 0 } by {
     division(terms, first, bottom, top, 1)
     power_of_one(terms.size - 1)
-    keeps_order(cleared(quotient, top, 1), 0, top - first)
   }
 
   level_is_constant(quotient, first + 1, 1, 0)
   value_of_zeros(quotient[1..], first + 1, 1)
-  power_of_one(quotient.size - 1)
   prove cleared(quotient, first + 1, 1) == 0
-  prove quotient[0] == 0
   zero_if_divided_is(terms[1..], first, bottom)
 }
 
@@ -71,11 +66,7 @@ proof fn zero_if_divided_is(terms: [Int], root: Int, bottom: Int) {
   claim every i in 0..terms.size { terms[i] == 0 }
 
   if terms.is_empty() { return }
-  prove divided(terms, root, bottom)[1..] == divided(terms[1..], root, bottom)
   zero_if_divided_is(terms[1..], root, bottom)
-  value_of_zeros(terms[1..], root, bottom)
-  prove divided(terms, root, bottom)[0] == 0
-  keeps_order(terms[0], 0, power(bottom, terms.size - 1))
 }
 
 // The terms past the last are zeros.
@@ -92,16 +83,10 @@ pub proof fn linear(sum: [Int], p: Int, a: [Int], q: Int, b: [Int], top: Int, bo
       + q * cleared(b, top, bottom) * power(bottom, sum.size - b.size)
 
   if sum.is_empty() { return }
-  prove every i in 0..sum.size - 1 {
-    sum[1..][i] == p * term(rest_of(a), i) + q * term(rest_of(b), i)
-  } by {
-    prove term(rest_of(a), i) == term(a, i + 1), term(rest_of(b), i) == term(b, i + 1)
-  }
 
   linear(sum[1..], p, rest_of(a), q, rest_of(b), top, bottom)
   padded_value(a, sum.size, top, bottom)
   padded_value(b, sum.size, top, bottom)
-  prove sum[0] == p * term(a, 0) + q * term(b, 0)
 }
 
 spec fn rest_of(terms: [Int]) -> [Int] { terms[min(1, terms.size)..] }
@@ -123,9 +108,6 @@ pub proof fn equal_by_values(a: [Int], b: [Int]) {
   gap = range_list(0, a.size).map(i => a[i] - b[i])
   prove every top in 0..a.size { cleared(gap, top, 1) == 0 } by { linear(gap, 1, a, -1, b, top, 1) }
   level_is_constant(gap, 0, 1, 0)
-  power_of_one(a.size - 1)
-  prove cleared(gap, 0, 1) == 0
-  prove every i in 0..a.size { a[i] == b[i] } by { prove gap[i] == 0 }
 }
 
 // Changes the units of the readings by p / q, and of the values by a_unit / b_unit.
@@ -148,11 +130,6 @@ pub proof fn change_units(
   claim cleared(a, p * top, q * bottom) * a_unit == cleared(b, top, bottom) * b_unit
 
   if a.is_empty() { return }
-  prove every i in 0..a.size - 1 {
-    a[1..][i] * (a_unit * p) * power(p, i) * power(q, a.size - 2 - i) == b[1..][i] * b_unit
-  } by {
-    prove a[i + 1] * a_unit * power(p, i + 1) * power(q, a.size - 1 - (i + 1)) == b[i + 1] * b_unit
-  }
 
   change_units(a[1..], a_unit * p, b[1..], b_unit, p, q, top, bottom)
   bases_multiply(q, bottom, a.size - 1)
@@ -171,8 +148,6 @@ pub spec fn stretched(terms: [Int], factor: Int) -> [Int] {
 
 pub proof fn stretched_value(terms: [Int], factor: Int, top: Int, bottom: Int) {
   claim cleared(stretched(terms, factor), top, bottom) == cleared(terms, factor * top, bottom)
-
-  prove every i in 0..terms.size { power(1, i) == 1 }
 
   change_units(terms, 1, stretched(terms, factor), 1, factor, 1, top, bottom)
 }
@@ -194,7 +169,6 @@ pub proof fn moved_value(terms: [Int], origin: Int, top: Int, bottom: Int) {
   if terms.size <= 1 { return }
   quotient = divided(terms[1..], origin, 1)
   prove divided(terms, origin, 1)[1..] == quotient
-  prove moved(terms, origin)[1..] == moved(quotient, origin)
   moved_value(quotient, origin, top, bottom)
   division(terms, origin, 1, top + origin * bottom, bottom)
 }
@@ -202,11 +176,7 @@ pub proof fn moved_value(terms: [Int], origin: Int, top: Int, bottom: Int) {
 pub proof fn not_moved(terms: [Int]) {
   claim moved(terms, 0) == terms
 
-  prove every top in 0..terms.size {
-    cleared(moved(terms, 0), top, 1) == cleared(terms, top, 1)
-  } by {
-    moved_value(terms, 0, top, 1)
-  }
+  prove every top in 0..terms.size { cleared(moved(terms, 0), top, 1) == cleared(terms, top, 1) }
 
   equal_by_values(moved(terms, 0), terms)
 }
@@ -248,10 +218,6 @@ pub proof fn divisions_move(terms: [Int], origin: Int, done: Int) {
 
   if done == 0 { return }
   divisions_move(terms, origin, done - 1)
-  before = partly_moved(terms, origin, done - 1)
-  parts = divided(before[done - 1..], origin, 1)
-  prove now[done..] == parts[1..]
-  prove now[..done] == before[..done - 1] + [parts[0]]
 }
 
 pub proof fn moved_in_a_mirror(terms: [Int], origin: Int) {
@@ -261,10 +227,8 @@ pub proof fn moved_in_a_mirror(terms: [Int], origin: Int) {
   prove every top in 0..terms.size {
     cleared(stretched(image, -1), top, 1) == cleared(moved(terms, origin), top, 1)
   } by {
-    stretched_value(image, -1, top, 1)
     moved_value(stretched(terms, -1), -origin, -top, 1)
     stretched_value(terms, -1, -top - origin, 1)
-    moved_value(terms, origin, top, 1)
   }
 
   equal_by_values(stretched(image, -1), moved(terms, origin))

@@ -6,11 +6,6 @@ pub spec fn is_within(value: Int, limit: Int) -> Bool { -limit <= value <= limit
 pub proof fn product_is_within(a: Int, a_limit: Int, b: Int, b_limit: Int) {
   require is_within(a, a_limit), is_within(b, b_limit)
   claim is_within(a * b, a_limit * b_limit)
-
-  mul_nonnegative(a_limit - a, b_limit - b)
-  mul_nonnegative(a_limit + a, b_limit + b)
-  mul_nonnegative(a_limit - a, b_limit + b)
-  mul_nonnegative(a_limit + a, b_limit - b)
 }
 
 pub proof fn keeps_order(a: Int, b: Int, factor: Int) {

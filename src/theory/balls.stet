@@ -26,8 +26,6 @@ proof fn with_common_factor(around: Ball, value: Fraction, up: Int, down: Int) {
   shared = min(up, down)
   (least_up, least_down) = (power(2, around.scale), power(2, -around.scale))
   big.exponents_add(2, up - shared, shared)
-  big.exponents_add(2, down - shared, shared)
-  prove power(2, up) == least_up * power(2, shared), power(2, down) == least_down * power(2, shared)
   error = value.top * least_down - around.middle * least_up * value.bottom
   arithmetic.stays_within(error, around.radius * least_up * value.bottom, power(2, shared))
 }
@@ -41,7 +39,6 @@ pub proof fn coarsen(fine: Ball, coarse: Ball, value: Fraction) {
   claim coarse.holds(value)
 
   (up, down) = (max(fine.scale, 0), max(-fine.scale, 0))
-  with_common_factor(fine, value, up, down)
   with_common_factor(coarse, value, up + coarse.scale - fine.scale, down)
   big.exponents_add(2, up, coarse.scale - fine.scale)
   step = power(2, up) * value.bottom
@@ -61,7 +58,6 @@ pub proof fn refine(coarse: Ball, bits: Int, value: Fraction) {
   claim fine.holds(value)
 
   (up, down) = (max(fine.scale, 0), max(-fine.scale, 0))
-  with_common_factor(fine, value, up, down)
   with_common_factor(coarse, value, up + bits, down)
   big.exponents_add(2, up, bits)
 }
@@ -97,8 +93,6 @@ pub proof fn multiply(
   (a_unit, b_unit) = (power(2, a_up) * x.bottom, power(2, b_up) * y.bottom)
   a_error = x.top * power(2, a_down) - a.middle * a_unit
   b_error = y.top * power(2, b_down) - b.middle * b_unit
-  product_is_within(a.middle, a_limit, a_unit, a_unit)
-  product_is_within(b.middle, b_limit, b_unit, b_unit)
   product_is_within(a.middle * a_unit, a_limit * a_unit, b_error, b.radius * b_unit)
   product_is_within(b.middle * b_unit, b_limit * b_unit, a_error, a.radius * a_unit)
   product_is_within(a_error, a.radius * a_unit, b_error, b.radius * b_unit)
@@ -129,18 +123,6 @@ pub proof fn divide(middle: Int, radius: Int, scale: Int, value: Fraction, divis
 pub proof fn holds_equal(around: Ball, x: Fraction, y: Fraction) {
   require around.holds(x), x.equals(y)
   claim around.holds(y)
-
-  (up, down) = (power(2, around.scale), power(2, -around.scale))
-  arithmetic.stays_within(
-    x.top * down - around.middle * up * x.bottom,
-    around.radius * up * x.bottom,
-    y.bottom,
-  )
-  arithmetic.stays_within(
-    y.top * down - around.middle * up * y.bottom,
-    around.radius * up * y.bottom,
-    x.bottom,
-  )
 }
 
 pub proof fn holds_zero(radius: Int, scale: Int, value: Fraction) {
@@ -152,7 +134,4 @@ pub proof fn sign_of(around: Ball, value: Fraction) {
   require around.holds(value)
   claim if around.middle >= around.radius { value.top >= 0 }
   claim if around.middle > around.radius { value.top > 0 }
-
-  keeps_order(around.middle, around.radius, power(2, around.scale) * value.bottom)
-  keeps_order(value.top, 0, power(2, -around.scale))
 }

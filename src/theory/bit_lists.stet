@@ -28,7 +28,7 @@ pub proof fn count_of_bits(bits: u64, base: Int, count: Int) {
 
 pub proof fn one_more_bit(bits: u64, k: Int) {
   require 0 <= k < 64
-  claim ones_below(bits, k + 1) == ones_below(bits, k) + Int(has_bit(bits, k)) by { cases k }
+  claim ones_below(bits, k + 1) == ones_below(bits, k) + Int(has_bit(bits, k))
 }
 
 pub proof fn first_bit(bits: u64, base: Int, count: Int) {

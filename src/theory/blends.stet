@@ -59,7 +59,6 @@ pub proof fn blends_commute(values: [Int], from: Mix, to: Mix, k: Int) {
   if k == degree { return }
   blends_commute(values[..degree], from, to, k)
   blends_commute(values[1..], from, to, k)
-  prove values[..degree][1..] == values[1..][..degree - 1]
 }
 
 pub proof fn blend_is_linear(sum: [Int], p: Int, a: [Int], q: Int, b: [Int], u: Int, v: Int) {
@@ -95,8 +94,6 @@ pub proof fn left_edge(values: [Int], from: Int, to: Int, factor: Int, k: Int) {
   if degree == 0 { return }
   left_edge(values, from, to - 1, factor, min(k, degree - 1))
   left_edge(values, from + 1, to, factor, min(k, degree - 1))
-  prove values[from..to][..degree] == values[from..to - 1]
-  prove values[from..to][1..] == values[from + 1..to]
 }
 
 pub proof fn right_edge(values: [Int], from: Int, to: Int, k: Int) {
@@ -109,8 +106,6 @@ pub proof fn right_edge(values: [Int], from: Int, to: Int, k: Int) {
   if degree == 0 { return }
   right_edge(values, from, to - 1, min(k, degree - 1))
   right_edge(values, from + 1, to, min(k, degree - 1))
-  prove values[from..to][..degree] == values[from..to - 1]
-  prove values[from..to][1..] == values[from + 1..to]
 }
 
 pub spec fn is_clean(values: [Int]) -> Bool {
@@ -133,12 +128,6 @@ pub proof fn is_clear_at(values: [Int], mix: Mix) {
 pub proof fn clean_is_clear(values: [Int]) {
   require is_clean(values)
   claim is_clear(values)
-
-  prove every mix: Mix {
-    if mix.u >= 0 and mix.v >= 0 { blend(values, mix.u, mix.v) >= 0 }
-  } by {
-    clean_blend(values, mix.u, mix.v)
-  }
 }
 
 pub proof fn clean_blend(values: [Int], u: Int, v: Int) {
@@ -163,8 +152,6 @@ pub proof fn larger_is_clear(small: [Int], p: Int, large: [Int], q: Int) {
   } by {
     blend_is_linear(extra, q, large, -p, small, mix.u, mix.v)
     clean_blend(extra, mix.u, mix.v)
-    is_clear_at(small, mix)
-    mul_nonnegative(blend(small, mix.u, mix.v), p)
   }
 }
 
@@ -202,9 +189,6 @@ pub proof fn increasing_blend(values: [Int], u: Int, v: Int, step: Int) {
   increasing_blend(first, u, v, step)
   increasing_blend(rest, u, v, step)
   larger_blend(first, rest, u, v)
-  mul_monotonic(blend(first, u, v), blend(first, u - step, v + step), u - step)
-  mul_monotonic(blend(rest, u, v), blend(rest, u - step, v + step), v + step)
-  mul_monotonic(blend(first, u, v) + 1, blend(rest, u, v), step)
 }
 
 proof fn larger_blend(small: [Int], large: [Int], u: Int, v: Int) {
@@ -217,6 +201,4 @@ proof fn larger_blend(small: [Int], large: [Int], u: Int, v: Int) {
   if degree == 0 { return }
   larger_blend(small[..degree], large[..degree], u, v)
   larger_blend(small[1..], large[1..], u, v)
-  mul_monotonic(blend(small[..degree], u, v) + 1, blend(large[..degree], u, v), u)
-  mul_monotonic(blend(small[1..], u, v), blend(large[1..], u, v), v)
 }

@@ -70,12 +70,8 @@ pub proof fn weight_is_average(column: Column, degree: Int, i: Int, reach: Int) 
     forms.binomial(degree, i) * size.bottom,
   )
   spare = power(column.unit.bottom, degree - i) * factorial(i) * factorial(degree - i)
-  prove column.weight(degree, i).top == top * spare by {
-    unfold column.weight(degree, i)
-    unfold column.share(degree, i)
-  }
+  prove column.weight(degree, i).top == top * spare by { unfold column.weight(degree, i) }
 
-  prove column.weight(degree, i).bottom == bottom * spare
   fractions.both_reduce(
     top,
     bottom,
@@ -96,7 +92,6 @@ pub proof fn total_is_form(column: Column, terms: [Int]) {
   require 0 <= column.j < terms.size
   claim form(terms, column.readings())[column.j] == column.total(terms, terms.size - 1, terms.size)
 
-  unfold form(terms, column.readings())
   coefficient_by_shares(column, weighted(terms), column.j)
   total_by_shares(column, terms, terms.size)
 }

@@ -44,16 +44,6 @@ pub proof fn drop_clean(
 
   blends.clean_is_clear(form(terms, pending[k]))
   forms.clear_form(terms, pending[k])
-  prove every x: Fraction {
-    if is_negative_at(terms, whole, x) and is_pending(x, pending) {
-      is_pending(x, pending.without(k))
-    }
-  } by {
-    if pending[k].has(x) { slope.is_not_negative_at(terms, pending[k], x) }
-    if pending.find_where(piece => piece.has(x)) is some(j) {
-      prove pending.without(k)[if j < k { j } else { j - 1 }].has(x)
-    }
-  }
 }
 
 pub proof fn give_up(
@@ -69,8 +59,6 @@ pub proof fn give_up(
   require every x: Fraction { part.has(x) == pending[top].has(x) }
 
   claim is_confined(terms, whole, undecided + [part], pending.without(top))
-
-  prove (undecided + [part])[undecided.size] == part
 }
 
 pub proof fn halve_last(terms: [Int], whole: Interval, undecided: [Range], pending: [Interval]) {
@@ -80,9 +68,6 @@ pub proof fn halve_last(terms: [Int], whole: Interval, undecided: [Range], pendi
 
   both = pending[..top] + [upper_part(pending[top]), lower_part(pending[top])]
   claim is_confined(terms, whole, undecided, both)
-
-  halves.parts_cover(pending[top])
-  prove both[top] == upper_part(pending[top]), both[top + 1] == lower_part(pending[top])
 }
 
 pub proof fn none_left(terms: [Int], whole: Interval, undecided: [Range], pending: [Interval]) {
@@ -99,13 +84,6 @@ pub proof fn clear_between(terms: [Int], range: Range, undecided: [Range], liste
   claim is_clear_between(terms, range, listed)
 
   same_readings(range)
-  prove every stretch: Interval {
-    if range.is_decided(stretch, listed) { is_never_negative(terms, stretch) }
-  } by {
-    prove every x: Fraction {
-      if stretch.has(x) { cleared(terms, x.top, x.bottom) >= 0 }
-    }
-  }
 }
 
 pub spec fn is_clear_between(terms: [Int], range: Range, listed: [Range]) -> Bool {
@@ -117,9 +95,5 @@ pub spec fn is_clear_between(terms: [Int], range: Range, listed: [Range]) -> Boo
 pub proof fn both_are_covered(parts: [Range], more: [Range]) {
   claim every x: Fraction {
     if is_covered(x, parts) or is_covered(x, more) { is_covered(x, parts + more) }
-  } by {
-    if more.find_where(part => part.has(x)) is some(i) {
-      prove (parts + more)[parts.size + i].has(x)
-    }
   }
 }

@@ -107,35 +107,10 @@ proof fn flawless_word(text: [u8], start: Int, stop: Int) {
   prove if end < stop { is_flawless(text, end) and suits_next(text, end) }
   if point < end < stop { no_second_point(text, point, end) }
   prove end == stop or kind_at(text, end) is :letter_e
-  prove first < point or point + 1 < end
-  if end < stop { exponent_ends_word(text, end, stop) }
-
-  spelling.mantissa_by_stops(text, start, point, end)
-  prove every i in start..stop { byte_at(text, i) > ' ' }
-  prove word_end(text, start) == stop, word_end(text, end) == stop
-}
-
-proof fn exponent_ends_word(text: [u8], at: Int, stop: Int) {
-  require kind_at(text, at) is :letter_e, suits_next(text, at)
-  require at < stop,
-    byte_at(text, stop).is_space(),
-    every i in at..stop { not byte_at(text, i).is_space() }
-  claim spelling.is_exponent(text, at, stop)
-
-  first = after_sign(text, at + 1)
-  prove ends_exponent(text, first)
-  prove first < stop <= first + 3
 }
 
 proof fn no_second_point(text: [u8], point: Int, end: Int) {
   require 0 <= point < end, byte_at(text, point) == '.', are_digits(text, point + 1, end)
   require every at in point..end + 1 { is_flawless(text, at) }
   claim byte_at(text, end) != '.'
-
-  from = end / 64 * 64 - 64
-  prove every at in point + 1..end { kind_at(text, at) is :digit }
-  prove if from > point { is_flawless(text, from) }
-  prove from <= point
-  prove every at in point + 1..end + 1 { is_after_point(text, from, at) }
-  prove is_flawless(text, end)
 }

@@ -50,16 +50,11 @@ pub proof fn weighted_value(terms: [Int], top: Int, bottom: Int) {
 
   if terms.size <= 1 { return }
   degree = terms.size - 1
-  prove every i in 0..degree { weighted(terms)[i] == weighted(slope_in_bottom(terms))[i] } by {
-    prove factorial(degree - i) == (degree - i) * factorial(degree - 1 - i)
-  }
+  prove every i in 0..degree { weighted(terms)[i] == weighted(slope_in_bottom(terms))[i] }
 
-  prove every i in 0..degree { weighted(terms)[i + 1] == weighted(slope_of(terms))[i] } by {
-    prove factorial(i + 1) == (i + 1) * factorial(i)
-  }
+  prove every i in 0..degree { weighted(terms)[i + 1] == weighted(slope_of(terms))[i] }
 
   prove weighted(terms)[..degree] == weighted(slope_in_bottom(terms))
-  prove weighted(terms)[1..] == weighted(slope_of(terms))
   weighted_value(slope_in_bottom(terms), top, bottom)
   weighted_value(slope_of(terms), top, bottom)
   eulers_identity(terms, top, bottom)
@@ -95,14 +90,9 @@ pub proof fn equal_by_blends(a: [Int], b: [Int]) {
 
   prove every v in 0..a.size { cleared(unweighted(a), v, 1) == cleared(unweighted(b), v, 1) } by {
     unweighted_value(a, 1, v)
-    unweighted_value(b, 1, v)
   }
 
   equal_by_values(unweighted(a), unweighted(b))
-  prove every i in 0..a.size { a[i] == b[i] } by {
-    prove unweighted(a)[i] == unweighted(b)[i]
-    keeps_order(a[i], b[i], binomial(a.size - 1, i))
-  }
 }
 
 pub spec fn binomial(n: Int, k: Int) -> Int {
@@ -140,7 +130,6 @@ proof fn unweighted_value(values: [Int], u: Int, v: Int) {
 
   blends.blend_is_linear(again, scale, values, 0, values, u, v)
   weighted_value(unweighted(values), v, u)
-  keeps_order(cleared(unweighted(values), v, u), blend(values, u, v), scale)
 }
 
 // The first row of the triangle whose left edge is the Bernstein form from `low` to `high`.
@@ -165,7 +154,6 @@ pub proof fn left_edge_is_form(edge: [Int], whole: [Int], terms: [Int], readings
     blends.left_edge(row, 0, row.size, 1, i)
   }
 
-  prove edge == between(row, start, end)
   prove every v in 0..terms.size { blend(edge, 1, v) == blend(form(terms, readings), 1, v) } by {
     form_value(terms, readings, 1, v)
     blend_between(row, start, end, 1, v)
@@ -185,10 +173,7 @@ pub proof fn clear_form(terms: [Int], readings: Interval) {
   prove every x: Fraction {
     if readings.has(x) { cleared(terms, x.top, x.bottom) >= 0 }
   } by {
-    mix = mix_for(readings, x)
-    blends.is_clear_at(form(terms, readings), mix)
     form_at(terms, readings, x)
-    keeps_order(cleared(terms, x.top, x.bottom), 0, scale_of_form(terms, readings))
   }
 }
 
@@ -210,8 +195,6 @@ pub proof fn increasing_form(curve: Curve, readings: Interval) {
     }
   } by {
     bottom = x.bottom * y.bottom
-    slope.has_expanded(readings, x.top, x.bottom, y.bottom)
-    slope.has_expanded(readings, y.top, y.bottom, x.bottom)
     gains(
       curve.terms,
       readings,
@@ -228,15 +211,9 @@ proof fn gains(terms: [Int], readings: Interval, x: Fraction, y: Fraction) {
   claim cleared(terms, x.top, x.bottom) < cleared(terms, y.top, y.bottom)
 
   (mix, step) = (mix_for(readings, x), (y.top - x.top) * readings.scale)
-  prove mix_for(readings, y) == Mix { u: mix.u - step, v: mix.v + step }
   blends.increasing_blend(form(terms, readings), mix.u, mix.v, step)
   form_at(terms, readings, x)
   form_at(terms, readings, y)
-  keeps_order(
-    cleared(terms, x.top, x.bottom),
-    cleared(terms, y.top, y.bottom),
-    scale_of_form(terms, readings),
-  )
 }
 
 spec fn scale_of_form(terms: [Int], readings: Interval) -> Int {

@@ -5,20 +5,11 @@ import ./arithmetic { keeps_order }
 
 pub proof fn in_order(a: Fraction, b: Fraction, c: Fraction) {
   claim if not b.is_below(a) and not c.is_below(b) { not c.is_below(a) }
-
-  keeps_order(b.top * a.bottom, a.top * b.bottom, c.bottom)
-  keeps_order(c.top * b.bottom, b.top * c.bottom, a.bottom)
-  keeps_order(c.top * a.bottom, a.top * c.bottom, b.bottom)
 }
 
 pub proof fn compare_alike(a: Fraction, b: Fraction, other: Fraction) {
   require a.equals(b)
   claim a.is_below(other) == b.is_below(other), other.is_below(a) == other.is_below(b)
-
-  in_order(a, b, other)
-  in_order(b, a, other)
-  in_order(other, a, b)
-  in_order(other, b, a)
 }
 
 pub proof fn same_ends(readings: Interval, low: Fraction, high: Fraction) {
@@ -30,14 +21,7 @@ pub proof fn same_ends(readings: Interval, low: Fraction, high: Fraction) {
   claim (readings.low < readings.high) == low.is_below(high)
   claim every x: Fraction {
     readings.has(x) == (not x.is_below(low) and not high.is_below(x))
-  } by {
-    compare_alike(first, low, x)
-    compare_alike(last, high, x)
   }
-
-  compare_alike(first, low, last)
-  compare_alike(last, high, low)
-  keeps_order(readings.low, readings.high, readings.scale)
 }
 
 pub proof fn over_one_bottom(gap: Fraction, p: Int, a: Fraction, q: Int, b: Fraction) {
@@ -66,8 +50,6 @@ pub proof fn subtract_digits(a_digits: Int, b_digits: Int, exponent: Int) {
 
 pub proof fn compare_digits(a: Int, b: Int, exponent: Int) {
   claim scientific(a, exponent).is_below(scientific(b, exponent)) == (a < b)
-
-  keeps_order(a, b, power(10, exponent) * power(10, -exponent))
 }
 
 pub proof fn both_reduce(top: Int, bottom: Int, p: Int, a: Fraction, q: Int, b: Fraction) {

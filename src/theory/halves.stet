@@ -49,8 +49,6 @@ pub proof fn blend_of_halves(values: [Int], u: Int, v: Int) {
     blends.right_edge(values, 0, values.size, k)
   }
 
-  prove lower_half(values) == between(values, low, middle)
-  prove upper_half(values) == between(values, middle, high)
   blend_between(values, low, middle, u, v)
   blend_between(values, middle, high, u, v)
 }
@@ -102,7 +100,6 @@ pub proof fn halves_have_bits(values: [Int], bits: Int) {
   } by {
     triangle_has_bits(values, bits, k, 0)
     shifted_has_bits(triangle(values, k, 0), bits + k, degree - k)
-    triangle_has_bits(values, bits, degree - k, k)
     shifted_has_bits(triangle(values, degree - k, k), bits + degree - k, k)
   }
 }
@@ -110,10 +107,6 @@ pub proof fn halves_have_bits(values: [Int], bits: Int) {
 pub proof fn shifted_has_bits(value: Int, bits: Int, added: Int) {
   require bits >= 0, added >= 0, has_bits(value, bits)
   claim has_bits(value * power(2, added), bits + added)
-
-  big.exponents_add(2, bits, added)
-  arithmetic.keeps_order(value, power(2, bits), power(2, added))
-  arithmetic.keeps_order(value, -power(2, bits), power(2, added))
 }
 
 pub proof fn parts_cover(readings: Interval) {
@@ -140,8 +133,6 @@ pub proof fn clear_by_halves(whole: [Int], lower: [Int], upper: [Int]) {
     lower[k] * scale <= lower_half(whole)[k] and upper[k] * scale <= upper_half(whole)[k]
   } by {
     big.exponents_add(2, k, degree - k)
-    mul_monotonic(lower[k] * power(2, k), triangle(whole, k, 0), power(2, degree - k))
-    mul_monotonic(upper[k] * power(2, degree - k), triangle(whole, degree - k, k), power(2, k))
   }
 
   blends.larger_is_clear(lower, scale, lower_half(whole), 1)
@@ -150,13 +141,10 @@ pub proof fn clear_by_halves(whole: [Int], lower: [Int], upper: [Int]) {
     if mix.u >= 0 and mix.v >= 0 { blend(whole, mix.u, mix.v) >= 0 }
   } by {
     blends.doubled_mix(whole, mix.u, mix.v)
-    arithmetic.keeps_order(blend(whole, mix.u, mix.v), 0, scale)
     if mix.u >= mix.v {
       blend_of_halves(whole, mix.u - mix.v, 2 * mix.v)
-      blends.is_clear_at(lower_half(whole), Mix { u: mix.u - mix.v, v: 2 * mix.v })
     } else {
       blend_of_halves(whole, 2 * mix.u, mix.v - mix.u)
-      blends.is_clear_at(upper_half(whole), Mix { u: 2 * mix.u, v: mix.v - mix.u })
     }
   }
 }

@@ -27,13 +27,6 @@ pub proof fn difference_by_terms(gap: Curve, p: Int, a: Curve, q: Int, b: Curve)
     algebra.linear(gap.terms, p, a.terms, -q, b.terms, x.top, x.bottom)
     big.exponents_add(x.bottom, a.terms.size - 1, size - a.terms.size)
     big.exponents_add(x.bottom, b.terms.size - 1, size - b.terms.size)
-    fractions.over_one_bottom(
-      gap.at(x),
-      p * power(x.bottom, size - a.terms.size),
-      a.at(x),
-      q * power(x.bottom, size - b.terms.size),
-      b.at(x),
-    )
   }
 }
 
@@ -60,9 +53,7 @@ pub proof fn margin_by_differences(
   prove every x: Fraction {
     (cleared(margin.terms, x.top, x.bottom) < 0) == tolerance.is_below(high.at(x).minus(low.at(x)))
   } by {
-    difference_at(gap, high, low, x)
     difference_at(margin, constant(tolerance), gap, x)
-    prove constant(tolerance).at(x) == tolerance
     fractions.compare_alike(gap.at(x), high.at(x).minus(low.at(x)), tolerance)
     fractions.compare_alike(margin.at(x), tolerance.minus(gap.at(x)), Fraction {
       top: 0,
@@ -87,13 +78,6 @@ pub proof fn near_by_margins(
   require is_margin(above, curve, other, tolerance), is_never_negative(above, readings)
   require is_margin(below, other, curve, tolerance), is_never_negative(below, readings)
   claim curve.stays_near(other, tolerance, readings)
-
-  prove every x: Fraction {
-    if readings.has(x) { curve.at(x).is_near(other.at(x), tolerance) }
-  } by {
-    is_not_negative_at(above, readings, x)
-    is_not_negative_at(below, readings, x)
-  }
 }
 
 pub spec fn whole_margin(high: [Int], low: [Int], tolerance: Int) -> [Int] {
@@ -121,7 +105,6 @@ pub proof fn near_by_forms(a: [Int], b: [Int], tolerance: Int, readings: Interva
   forms.clear_form(below, readings)
   whole_margin_is_margin(a, b, tolerance)
   whole_margin_is_margin(b, a, tolerance)
-  near_by_margins(above, below, whole_curve(a), whole_curve(b), limit, readings)
 }
 
 proof fn whole_margin_is_margin(high: [Int], low: [Int], tolerance: Int) {
@@ -154,7 +137,6 @@ pub proof fn other_margin(high: [Int], low: [Int], tolerance: Int, readings: Int
     forms.form_value(above, readings, 1, v)
     forms.form_value(below, readings, 1, v)
     algebra.linear(below, 2, [tolerance], -1, above, top, bottom)
-    prove cleared([tolerance], top, bottom) == tolerance
     prove cleared(above, top, bottom) + cleared(below, top, bottom)
       == 2 * tolerance * power(bottom, above.size - 1)
     prove blend(form(above, readings), 1, v)
@@ -165,5 +147,4 @@ pub proof fn other_margin(high: [Int], low: [Int], tolerance: Int, readings: Int
   }
 
   forms.equal_by_blends(sum, level)
-  prove every k in 0..above.size { sum[k] == level[k] }
 }

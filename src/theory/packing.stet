@@ -33,32 +33,12 @@ pub proof fn one_is_edited(after: [u64], before: [u64], width: Int, i: Int) {
   require every at in 0..after.size { i * width <= at < (i + 1) * width or after[at] == before[at] }
   claim keeps_others(after, before, width, i)
   claim number_at(after, width, i) == signed(after[i * width..(i + 1) * width])
-
-  prove every k: Size {
-    if k != i { number_at(after, width, k) == number_at(before, width, k) }
-  } by {
-    mul_monotonic(min(k, i) + 1, max(k, i), width)
-    same_number(after, before, width, k)
-  }
 }
 
 pub proof fn start_is_kept(after: [u64], before: [u64], width: Int, count: Int) {
   require width >= 0, count * width <= before.size <= after.size
   require every at in 0..count * width { after[at] == before[at] }
-  claim every k in 0..count { number_at(after, width, k) == number_at(before, width, k) } by {
-    mul_monotonic(k + 1, count, width)
-    same_number(after, before, width, k)
-  }
-}
-
-proof fn same_number(a: [u64], b: [u64], width: Int, i: Int) {
-  (start, end) = (i * width, (i + 1) * width)
-
-  require (end <= a.size) == (end <= b.size), every at in start..end { a.get(at) == b.get(at) }
-
-  claim number_at(a, width, i) == number_at(b, width, i)
-
-  if 0 <= start <= end <= a.size { prove a[start..end] == b[start..end] }
+  claim every k in 0..count { number_at(after, width, k) == number_at(before, width, k) }
 }
 
 // No sum or shift of a halving overflows this many limbs.

@@ -70,24 +70,17 @@ pub proof fn count_zeros(
     == power(10, zeros) * power(10, force) * power(10, places) * power(bottom, degree)
 
   (up, down) = (max(reading, 0), max(-reading, 0))
-  prove top == power(10, up), bottom == power(10, down)
   prove power(10, force) == power(10, max(force, 0)), power(10, -force) == power(10, max(-force, 0))
   exponents_multiply(10, up, i)
   exponents_multiply(10, down, degree - i)
   exponents_multiply(10, down, degree)
   four_exponents_add(exponent + places, max(-force, 0), i * up, (degree - i) * down)
   four_exponents_add(zeros, max(force, 0), places, degree * down)
-  prove exponent + places + max(-force, 0) + i * up + (degree - i) * down
-    == zeros + max(force, 0) + places + degree * down
 }
 
 proof fn four_exponents_add(a: Int, b: Int, c: Int, d: Int) {
   require a >= 0, b >= 0, c >= 0, d >= 0
   claim power(10, a) * power(10, b) * power(10, c) * power(10, d) == power(10, a + b + c + d)
-
-  big.exponents_add(10, a, b)
-  big.exponents_add(10, a + b, c)
-  big.exponents_add(10, a + b + c, d)
 }
 
 pub spec fn in_whole_readings(counted: Interval, reading: Fraction) -> Interval {
@@ -122,12 +115,6 @@ proof fn order_in_units(
     b_counted.top * a_counted.bottom,
     unit.top * unit.bottom,
   )
-  fractions.subtract_alike(a, a_counted.times(unit), b, b_counted.times(unit))
-  compare_alike(
-    a.minus(b),
-    a_counted.times(unit).minus(b_counted.times(unit)),
-    a_counted.minus(b_counted).times(unit),
-  )
 }
 
 pub proof fn rises_in_units(
@@ -151,7 +138,6 @@ pub proof fn rises_in_units(
     (a, b) = (count_of(x, reading), count_of(y, reading))
     order_in_units(x, a, y, b, reading)
     prove counted.has(a), counted.has(b)
-    prove whole_curve(terms).at(a).is_below(whole_curve(terms).at(b))
     value_in_units(terms, curve, reading, force, x, a)
     value_in_units(terms, curve, reading, force, y, b)
     order_in_units(
@@ -191,11 +177,8 @@ pub proof fn near_in_units(
     at = count_of(x, reading)
     (a, b) = (whole_curve(terms).at(at), whole_curve(other_terms).at(at))
     prove counted.has(at)
-    prove a.is_near(b, limit)
     value_in_units(terms, curve, reading, force, x, at)
     value_in_units(other_terms, other, reading, force, x, at)
-    order_in_units(curve.at(x), a, other.at(x), b, force)
-    order_in_units(other.at(x), b, curve.at(x), a, force)
     order_in_units(tolerance, limit, curve.at(x).minus(other.at(x)), a.minus(b), force)
     order_in_units(tolerance, limit, other.at(x).minus(curve.at(x)), b.minus(a), force)
   }

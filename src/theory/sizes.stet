@@ -22,14 +22,7 @@ pub proof fn value_is_within(terms: [Int], reading: Int, reach: Int, limit: Int,
   if from == terms.size { return }
   value_is_within(terms, reading, reach, limit, from + 1)
   power_of_one(terms.size - from - 1)
-  prove terms[from..][1..] == terms[from + 1..]
   power_is_within(reading, reach, from)
-  product_is_within(
-    terms[from],
-    max(terms[from], -terms[from]),
-    power(reading, from),
-    power(reach, from),
-  )
   prove is_within(terms[from] * power(reading, from), limit)
 }
 
@@ -42,7 +35,6 @@ pub proof fn slope_is_within(terms: [Int], reach: Int, limit: Int, degree: Int) 
   } by {
     lower = terms[i + 1] * power(reach, i)
     prove is_within(terms[i + 1] * power(reach, i + 1), limit)
-    mul_monotonic(1, reach, max(lower, -lower))
     product_is_within(i + 1, degree, lower, limit)
   }
 }
@@ -59,16 +51,12 @@ pub proof fn form_is_within(terms: [Int], readings: Interval, reach: Int, limit:
   claim all_within(form(terms, readings), most)
 
   sizes = terms.map(term => max(term, -term))
-  prove every i in 0..terms.size { is_within(weighted(terms)[i], weighted(sizes)[i]) } by {
-    weight = factorial(i) * factorial(terms.size - 1 - i)
-    product_is_within(terms[i], sizes[i], weight, weight)
-  }
+  prove every i in 0..terms.size { is_within(weighted(terms)[i], weighted(sizes)[i]) }
 
   forms.weighted_value(sizes, reach, 1)
   value_is_within(sizes, reach, reach, limit, 0)
   mul_monotonic(cleared(sizes, reach, 1), terms.size * limit, factorial(terms.size - 1))
   prove every k in 0..terms.size { is_within(form(terms, readings)[k], most) } by {
-    unfold form(terms, readings)
     coefficient_is_within(weighted(terms), weighted(sizes), readings.low, readings.high, reach, k)
   }
 }
@@ -94,12 +82,6 @@ proof fn coefficient_is_within(
   (end, left) = if k >= degree { (high, k - 1) } else { (low, k) }
   coefficient_is_within(values[..degree], sizes[..degree], low, high, reach, left)
   coefficient_is_within(values[1..], sizes[1..], low, high, reach, left)
-  product_is_within(
-    end,
-    reach,
-    coefficient_between(values[1..], from, to, left),
-    blend(sizes[1..], 1, reach),
-  )
 }
 
 pub proof fn power_is_within(base: Int, limit: Int, n: Int) {
@@ -108,7 +90,6 @@ pub proof fn power_is_within(base: Int, limit: Int, n: Int) {
 
   if n <= 0 { return }
   power_is_within(base, limit, n - 1)
-  product_is_within(base, limit, power(base, n - 1), power(limit, n - 1))
 }
 
 pub proof fn is_below_its_width(number: u64) {
@@ -151,7 +132,4 @@ pub proof fn term_is_within(
   exponents_multiply(2, reading_bits, i)
   big.exponents_add(2, digit_bits, spare)
   big.exponents_add(2, digit_bits + spare, i * reading_bits)
-  product_is_within(digits, power(2, digit_bits), power(10, zeros), power(2, spare))
-  reach = power(2, i * reading_bits)
-  product_is_within(digits * power(10, zeros), power(2, digit_bits + spare), reach, reach)
 }

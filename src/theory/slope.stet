@@ -37,8 +37,6 @@ pub proof fn rises_by_slope(curve: Curve, readings: Interval) {
     }
   } by {
     bottom = x.bottom * y.bottom
-    has_expanded(readings, x.top, x.bottom, y.bottom)
-    has_expanded(readings, y.top, y.bottom, x.bottom)
     gains(curve.terms, readings, x.top * y.bottom, y.top * x.bottom, bottom)
     compare_over_one_bottom(curve, x, y)
   }
@@ -63,9 +61,6 @@ pub proof fn has_expanded(readings: Interval, top: Int, bottom: Int, factor: Int
   require bottom > 0, factor > 0, readings.has(Fraction { top, bottom })
   claim bottom * factor > 0
     and readings.has(Fraction { top: top * factor, bottom: bottom * factor })
-
-  keeps_order(readings.low * bottom, top * readings.scale, factor)
-  keeps_order(readings.high * bottom, top * readings.scale, factor)
 }
 
 // The slope is never negative in an interval that has from / bottom and to / bottom, in that order.
@@ -82,19 +77,15 @@ proof fn gains(terms: [Int], readings: Interval, from: Int, to: Int, bottom: Int
   require is_uphill(terms, readings, from, to, bottom), from < to, not is_constant(terms)
   claim cleared(terms, from, bottom) < cleared(terms, to, bottom)
 
+  // It can't lose, so the only case that's left is that it ends level.
   never_falls(terms, readings, from, to, bottom)
   if cleared(terms, from, bottom) != cleared(terms, to, bottom) { return }
 
   n = terms.size
-  has_expanded(readings, from, bottom, n)
-  has_expanded(readings, to, bottom, n)
   common_factor(terms, from, bottom, n)
-  common_factor(terms, to, bottom, n)
-  mul_monotonic(from + 1, to, n)
   level = cleared(terms, from * n, bottom * n)
   prove every top in from * n..from * n + n { cleared(terms, top, bottom * n) == level } by {
     mul_monotonic(from * n, top, readings.scale)
-    mul_monotonic(top, to * n, readings.scale)
     never_falls(terms, readings, from * n, top, bottom * n)
     never_falls(terms, readings, top, to * n, bottom * n)
   }
@@ -111,12 +102,6 @@ proof fn never_falls(terms: [Int], readings: Interval, from: Int, to: Int, botto
   reach = max(-from, to)
   error = (to - from) * bulk(terms, reach) * power(bottom, degree)
   n = max(error, 0) + 1
-  has_expanded(readings, from, bottom, n)
-  has_expanded(readings, to, bottom, n)
-  mul_monotonic(from, to, n)
-  mul_monotonic(1, bottom, n)
-  product_is_within(from, reach, n, bottom * n)
-  product_is_within(to, reach, n, bottom * n)
   many_steps(terms, readings, from * n, to * n, bottom * n, reach)
 
   common_factor(terms, from, bottom, n)
@@ -125,8 +110,6 @@ proof fn never_falls(terms: [Int], readings: Interval, from: Int, to: Int, botto
   fall = cleared(terms, from, bottom) - cleared(terms, to, bottom)
   keeps_order(fall * bottom * bottom * n, error, n * power(n, degree))
   prove fall * bottom * bottom * n <= error
-  keeps_order(fall * bottom * bottom, 1, n)
-  keeps_order(fall, 0, bottom * bottom)
 }
 
 proof fn many_steps(terms: [Int], readings: Interval, from: Int, to: Int, bottom: Int, reach: Int) {
@@ -137,11 +120,11 @@ proof fn many_steps(terms: [Int], readings: Interval, from: Int, to: Int, bottom
     <= (to - from) * bulk(terms, reach) * power(bottom, terms.size - 1)
 
   if from == to { return }
-  mul_monotonic(from + 1, to, readings.scale)
   many_steps(terms, readings, from + 1, to, bottom, reach)
   one_step(terms, from, bottom, reach)
+
+  // The slope isn't negative, so the step loses no more than its error.
   is_not_negative_at(slope_of(terms), readings, Fraction { top: from, bottom })
-  mul_nonnegative(cleared(slope_of(terms), from, bottom), bottom * bottom)
 }
 
 pub proof fn is_not_negative_at(terms: [Int], readings: Interval, x: Fraction) {
@@ -179,10 +162,8 @@ proof fn one_step(terms: [Int], top: Int, bottom: Int, reach: Int) {
   whole = power(bottom, terms.size - 1)
   first = max(terms[0], -terms[0])
   prove limit == first * whole + reach * bottom * rest_limit + bottom * rest_limit
-  prove gain * bottom == bottom * rest_value + (top + 1) * rest_gain
   prove (gain - cleared(slope_of(terms), top, bottom)) * bottom * bottom
     == bottom * rest_gain + top * rest_error
-  product_is_within(terms[0], first, whole, whole)
   product_is_within(top, reach * bottom, rest_value, rest_limit)
   product_is_within(bottom, bottom, rest_value, rest_limit)
   product_is_within(top + 1, reach * bottom, rest_gain, rest_limit)
@@ -203,7 +184,6 @@ pub proof fn constant_is_level(curve: Curve, x: Fraction, y: Fraction) {
   claim if is_constant(curve.terms) { not curve.at(x).is_below(curve.at(y)) }
 
   if curve.terms.size > 0 and is_constant(curve.terms) {
-    algebra.value_of_zeros(curve.terms[1..], x.top, x.bottom)
     algebra.value_of_zeros(curve.terms[1..], y.top, y.bottom)
   }
 }

@@ -30,18 +30,12 @@ pub proof fn exact_if_fits(limbs: [u64], value: Int, wraps: Int) {
   claim signed(limbs) == value
 
   big.value_upper_bound(limbs)
-  keeps_order(wraps, 1, radix(limbs.size))
-  keeps_order(wraps, -2, radix(limbs.size))
-  prove wraps == 0 or wraps == -1
 }
 
 pub proof fn next_limb(limbs: [u64], i: Int) {
   require 0 <= i < limbs.size
   claim limbs_value(limbs[..i + 1]) == limbs_value(limbs[..i]) + radix(i) * limbs[i]
   claim radix(i + 1) == radix(i) * (1 << 64)
-
-  big.prefix_value_step(limbs, i)
-  big.limb_place_value(i)
 }
 
 pub proof fn cut(limbs: [u64], at: Int) {
@@ -50,11 +44,7 @@ pub proof fn cut(limbs: [u64], at: Int) {
   claim limbs_value(limbs[..at]) < radix(at)
   claim radix(limbs.size) == radix(at) * radix(limbs.size - at)
 
-  prove limbs == limbs[..at] + limbs[at..]
-
   big.value_of_concat(limbs[..at], limbs[at..])
-  big.value_upper_bound(limbs[..at])
-  big.place_value_of_sum(2 * at, 2 * (limbs.size - at))
 }
 
 pub proof fn sign_bit(limbs: [u64]) {
@@ -63,10 +53,7 @@ pub proof fn sign_bit(limbs: [u64]) {
 
   top = limbs.size - 1
   next_limb(limbs, top)
-  big.value_upper_bound(limbs)
   big.value_upper_bound(limbs[..top])
-  keeps_order(limbs[top], 1 << 63, radix(top))
-  keeps_order(limbs[top], (1 << 63) - 1, radix(top))
 }
 
 pub proof fn padded(limbs: [u64], width: Int, padding: u64) {
@@ -91,8 +78,6 @@ pub proof fn sign_extended(limbs: [u64], width: Int) {
 
   padded(limbs, width, sign)
   cut(limbs, width)
-  mul_monotonic(1, radix(limbs.size - width), radix(width))
-  exact_if_fits(limbs, signed(limbs[..width]), -sign_of(limbs[..width]))
 }
 
 pub proof fn shift_in_two(value: Int, whole_limbs: Int, rest: Int, size: Int) {
@@ -101,9 +86,6 @@ pub proof fn shift_in_two(value: Int, whole_limbs: Int, rest: Int, size: Int) {
   claim fits(value * radix(whole_limbs), size)
 
   big.limb_place_value(whole_limbs)
-  big.exponents_add(2, 64 * whole_limbs, rest)
-  part = value * radix(whole_limbs)
-  mul_monotonic(1, power(2, rest), max(part, -part))
 }
 
 pub proof fn moved_up(moved: [u64], limbs: [u64], count: Int) {
@@ -144,6 +126,5 @@ pub proof fn zero_limbs(limbs: [u64]) {
   claim (limbs_value(limbs) == 0) == every limb in limbs { limb == 0 }
   claim (signed(limbs) == 0) == (limbs_value(limbs) == 0)
 
-  big.value_upper_bound(limbs)
   if limbs.size > 0 { zero_limbs(limbs[1..]) }
 }

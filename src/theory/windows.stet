@@ -24,8 +24,6 @@ spec fn from_limb(limbs: [u64], i: Int) -> Int {
 proof fn one_limb(limbs: [u64], i: Int) {
   claim from_limb(limbs, i) == limb_at(limbs, i) + (1 << 64) * from_limb(limbs, i + 1)
   claim (signed(limbs) < 0) == (sign_of(limbs) == 1)
-
-  big.value_upper_bound(limbs)
 }
 
 proof fn limbs_dropped(limbs: [u64], i: Int) {
@@ -71,11 +69,9 @@ pub proof fn bits_by_top_limb(limbs: [u64], top: Int, bits: Int) {
 
   flipped(limbs[top])
   only_padding(limbs, top + 1)
-  one_limb(limbs, top)
   limbs_dropped(limbs, top)
   big.exponents_add(2, 64 * top, bits)
   mul_monotonic(-power(2, bits), from_limb(limbs, top), radix(top))
-  mul_monotonic(from_limb(limbs, top) + 1, power(2, bits), radix(top))
 }
 
 // Whether `kept` is value / 2^dropped, rounded down. `dropped` may be negative.
@@ -111,8 +107,6 @@ pub proof fn window_by_limbs(
   unit = power(2, shift)
   quotient = low + (1 << 64) * high + (1 << 128) * (highest / unit)
   claim three_limbs(lowest, middle, highest) / unit == quotient
-
-  prove three_limbs(lowest, middle, highest) == quotient * unit + lowest % unit
 }
 
 pub proof fn window_is_leading(kept: i128, limbs: [u64], first: Int, shift: Int) {
@@ -124,13 +118,10 @@ pub proof fn window_is_leading(kept: i128, limbs: [u64], first: Int, shift: Int)
 
   claim is_rounded_down(kept, signed(limbs), dropped)
 
-  one_limb(limbs, first)
   one_limb(limbs, first + 1)
-  one_limb(limbs, first + 2)
   big.exponents_add(2, shift, 64 - shift)
   beyond = power(2, 64 - shift) * from_limb(limbs, first + 3)
   quotient = near / power(2, shift) + (1 << 128) * beyond
-  prove from_limb(limbs, first) == quotient * power(2, shift) + near % power(2, shift)
   rounded_twice(quotient, limbs, first, shift)
   rounded_has_bits(quotient, signed(limbs), dropped, 127)
   prove quotient == kept
@@ -146,13 +137,10 @@ proof fn rounded_twice(kept: Int, limbs: [u64], first: Int, shift: Int) {
     limbs_dropped(limbs, first)
     big.exponents_add(2, 64 * first, shift)
     mul_monotonic(kept * power(2, shift), from_limb(limbs, first), radix(first))
-    mul_monotonic(from_limb(limbs, first) + 1, (kept + 1) * power(2, shift), radix(first))
   } else {
     added = -(64 * first + shift)
     limbs_added(limbs, -first)
     big.exponents_add(2, added, shift)
-    keeps_order(kept, signed(limbs) * power(2, added), power(2, shift))
-    keeps_order(kept + 1, signed(limbs) * power(2, added), power(2, shift))
   }
 }
 
@@ -165,8 +153,6 @@ proof fn rounded_has_bits(kept: Int, value: Int, dropped: Int, bits: Int) {
 
   if dropped >= 0 {
     big.exponents_add(2, dropped, bits)
-    keeps_order(kept, power(2, bits), power(2, dropped))
-    keeps_order(kept + 1, -power(2, bits), power(2, dropped))
   } else {
     halves.shifted_has_bits(value, dropped + bits, -dropped)
   }
