@@ -14,6 +14,8 @@
 4. Reaching the depth limit gives an undecided result, and never a pass.
 5. The curve that's checked is the one that was written: no answer rests on a rounded digit, and no line is skipped.
 6. The report is the same however many cores there are, and whichever code settles a sensor.
+7. An undecided check lists every reading that wasn't cleared.
+8. Each sensor is counted once, under the status that its report gives, and the exit code follows from those counts.
 
 ## Other rules
 - A mistake anywhere in the file stops the run before any sensor is checked. A file with no sensors is a mistake too.

@@ -49,22 +49,32 @@ The file is read twice, in batches and on every core (src/passes.stet). The firs
 On four cores with AVX-512, that archive (242 MB) takes 0.1 to 0.15 seconds and about 8 MB. With only AVX2 it takes a fifth longer. Input from a pipe can't be read twice, so all of it is kept in memory. A sensor that needs the general code takes 20 or more times as long as the others. A search to depth 20,000 at degree 7 takes about a second and 4 MB, and one to depth 64 at degree 1,001 takes 21 seconds and 25 MB.
 
 ## How sure it is
-Most sensors are settled by the screen or the short code, and **nearly all that's proved is about the general code.** That the three give the same report is only tested.
+src/meaning.stet says what the proofs mean by "rises" and "stays near", for every rational reading, and src/spelling.stet says what number a word stands for. The mathematics in between is in src/theory/, and is all proved. The proofs trust the claims of Stet's own libraries, such as its big integers.
 
-**Checked on every call.** Before a violation is reported, its readings are put into the original curves, without the halving code. In the general code, it's proved that none gets past that check unless its readings are in the range, its forces are the curves' exact values there, and they break the rule. The short code's check is only tested.
+**Proved, whichever of the three ways settles a sensor.** No report can be written unless these are true of it (`report.are_true`, `short_findings.are_true`):
+- If a curve is called rising, every higher reading in the range gives a higher force.
+- If it's called near its predecessor, no reading in the range takes it beyond the tolerance. Drift is checked whenever a previous curve was read.
+- A violation's readings are in the range, its forces are the curves' exact values there, and they break the rule.
+- If a check is undecided, its rule holds in each stretch of the range between those that are listed.
 
-**Proved about the general code:**
-- A check is called proved only if its searches passed. A search passes only if it has as many clean tests of signs as the halvings made pieces, so it can't pass by giving up at the depth limit.
-- A flat curve is never called rising, nor is one that ends below where it starts.
-- A sensor passes exactly when each of its checks was proved, and drift is checked whenever the sensor has a previous curve.
-- The additions and shifts of a halving never allocate.
+So no verdict rests on a dropped bit, an overflow, or a piece that was skipped at the depth limit. These are about the findings and the numbers that were read. Putting the findings into words is only tested.
+
+**Proved about reading the file:**
+- The batches lie end to end and make up the whole file, and a batch's list of lines leaves out only blank ones.
+- The plain parser accepts a word just if it's a number, and gives its exact value.
+- In a batch that the quick first pass confirms, each line is a comment, a sensor line, or a keyword followed only by numbers.
+- The screen and the short code get the exact value of each number on the sensor's own lines, in order. That includes a range that was remembered, and its weights. This takes it that those words are numbers, and that a sensor has each line that it needs, once.
 
 **Proved about the rest:**
-- When the short code's halving ends in a pass, it has counted as many cleared pieces as the halvings made. Its additions and shifts never allocate.
-- Counting a sensor, or adding two tallies, changes just the right counts. The exit code chosen for a tally is 0 exactly when it has no failed or undecided sensor.
+- A batch's tally has one count for each sensor line, under the status of the findings that were reported.
+- After a whole report, the exit code is 1 if any batch counted a failure, or else 3 if any counted an undecided sensor, or else 0. Once the command line is accepted, there's no other way to exit with 0.
+- The additions and shifts of a halving never allocate.
+
+**Checked on every call.** Finding a violation's readings isn't proved. They're put into the original curves, and what's proved is that only a real violation gets past that check. The second pass checks each batch's CRC against the first's. The screen's table of powers of ten is checked once, by the build.
 
 **Only tested:**
-- That a curve which is called rising, or near its predecessor, really is. That rests on the slope and drift polynomials, the Bernstein form, the long-integer arithmetic, the slacks and the order of the stack. The tests compare those with plain versions and with curves whose roots are known, and test/cross_check.py checks about 2,500 printed reports against Sturm's theorem.
-- That the screen and the short code give the general code's report, byte for byte, and that the quick first pass confirms only what the plain parser accepts.
-- That everything outside the undecided ranges was cleared, and that the stack stays small.
-- Reading the file, cutting it into batches, printing the report in order, and the code that connects them to the checks.
+- That a run ends without a panic, and that a check is settled whenever the depth allows. A program that left every whole range undecided would meet the proofs. test/cross_check.py checks about 2,500 printed reports against Sturm's theorem.
+- That the three ways give the same report, byte for byte, down to the count of pieces and the choice of readings.
+- That a batch is only cut before a sensor line, that the quick first pass refuses all else that the plain parser does (such as a missing or repeated line), and that the plain parser gives each line's numbers to the right sensor.
+- The report's words and digits, its order on several cores, and the summary's totals across batches.
+- Reading the file's bytes, and that the stack stays small.

@@ -70,8 +70,8 @@ pub spec fn Curve.stays_near(self, other: Curve, tolerance: Fraction, readings: 
   }
 }
 
-// Every other claim would still hold if these definitions asked too little. They refuse x² / 2 from
-// -1 to 2, which falls at first and ends 2 away from zero.
+// Every other claim would still hold if these definitions asked too little. They refuse x² / 2
+// from -1 to 2, which falls at first and ends 2 away from zero.
 pub proof fn worked_example() {
   curve = Curve { terms: [0, 0, 1], scale: 2 }
   readings = Interval { low: -10, high: 20, scale: 10 }
