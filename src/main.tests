@@ -66,3 +66,11 @@ test "bad input gets no verdicts at all" with scenarios {
     expect run_command("--depth -1 -", input: lab).exit_code == 2
   })
 }
+
+test "a comment can't hide a file whose lines end with a carriage return alone" with scenarios {
+  input = "sensor A\nrange 0 1\ncurve 0 1\n# From the old logger\rsensor B\rrange 0 1\rcurve 0 -1\r"
+  stderr = "calprove: line 4: this comment has a line break that isn't LF or CR LF\n"
+  with_tool(() => {
+    expect run_command("-", input: input) == CommandResult { exit_code: 2, stderr }
+  })
+}
