@@ -81,6 +81,32 @@ test "a line that isn't UTF-8 outranks what the sensor before it lacks" {
   expect run(file, 1) == "line 26: this isn't UTF-8 text"
 }
 
+// Apart from the line feed, these are all that Unicode says must end a line.
+const odd_endings: List<Text> = ["\r", "\u{b}", "\u{c}", "\u{85}", "\u{2028}", "\u{2029}"]
+
+test "however a line is ended, it's read or else the file is refused" (_round: u8) {
+  var lines = List<Text>()
+  for line in lab.utf8_lossy().lines() {
+    if Sim.below(2) == 0 {
+      lines.push(" #{sim.one_of([" ", "x", "µ…"]).repeat(Sim.below(40))}")
+    }
+
+    lines.push(line)
+  }
+
+  // A stretch of the file was pasted in from elsewhere.
+  (first, last) = (Sim.below(lines.size), Sim.below(lines.size))
+  (usual, odd) = (sim.one_of(["\n", "\r\n", "\r\r\n"]), sim.one_of(odd_endings))
+  var file = ""
+  for i, line in lines {
+    file.add(if first <= i < last { line + odd } else { line + usual })
+  }
+
+  printed = run(file, sim.one_of([1, file.size]))
+  is_refused = printed.starts_with("line ")
+  expect printed == plain_run(lab) or (is_refused and first < last)
+}
+
 // Overwrites the file at that offset, between the passes.
 fn run_with_change(at: Size, written: Str) -> Text {
   io.save("lab", lab)
