@@ -22,7 +22,8 @@
 - A large file is read twice. If it's changed in between, the report stops before the changed part, with no summary and exit code 2. Anything that's added to its end during the run is left out.
 - If the report's reader stops early, as `head` does, the exit code is 141 and there's no message.
 - A sensor's lines can come in any order, but each only once. Its name is the rest of its `sensor` line, can't have control characters, and needn't be unique.
-- A comment has a line to itself. A comma is never part of a number or a separator, so `1,5` is refused.
+- A line ends with LF or CR LF. A comment has a line to itself, and is refused if it has any other line break inside it, such as a CR alone, since that could hide a line.
+- A comma is never part of a number or a separator, so `1,5` is refused.
 - A range's low reading has to be below its high one, and a tolerance can't be negative.
 - A violation's readings are chosen to be short. They needn't be the worst ones, or mark the whole of a dip.
 - Undecided ranges are rounded outward to short decimals, within the sensor's range, and are joined where they meet.

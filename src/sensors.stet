@@ -34,7 +34,11 @@ pub fn parse(input: [u8]) -> List<Sensor> {
   var sensors = List<Sensor>(), draft: Draft? = none, line: Size = 0
   for raw in (input.strip_prefix("\u{feff}") else input).split('\n') {
     line += 1
-    if raw.trim_start().starts_with("#") { continue }
+    if raw.trim_start().starts_with("#") {
+      if is_one_line(raw) { continue }
+      fail Invalid { line, problem: "this comment has a line break that isn't LF or CR LF" }
+    }
+
     text = raw.trim().utf8() else fail Invalid { line, problem: "this isn't UTF-8 text" }
     words = text.words().list()
     keyword = words.first() else continue
@@ -61,6 +65,18 @@ pub fn parse(input: [u8]) -> List<Sensor> {
 // Whether `parse` would finish the sensor before this line, and begin another.
 pub fn starts_sensor(line: [u8]) -> Bool {
   line.words().first() == "sensor".bytes and line.utf8() is not none
+}
+
+// An editor may show what follows one of these as a new line, so a comment mustn't swallow it.
+const other_line_breaks: List<Text> = ["\r", "\u{b}", "\u{c}", "\u{85}", "\u{2028}", "\u{2029}"]
+
+const printable = ascii_set_where(byte => byte is ' '..='~')
+
+// Whether `parse` would accept this comment.
+pub fn is_one_line(comment: [u8]) -> Bool {
+  text = comment.trim()
+  is_plain = text.skip(0, printable) == text.size  // Most are, and this test is quicker.
+  is_plain or not other_line_breaks.any(line_break => text.contains(line_break))
 }
 
 // Whether `parse` would accept this as the rest of a sensor line.
