@@ -126,3 +126,14 @@ test "a file that changes between the passes gets no summary" {
 test "what's added to a file between the passes is left out" {
   expect run_with_change(lab.size, "sensor") == plain_run(lab)
 }
+
+// The whole curve, 25.4x - 20x², falls.
+test "a curve that's still being written when the file is opened isn't passed" {
+  start = "sensor A\nrange 0 2\ncurve 0 25.4"
+  io.save("lab", start)
+  input = Input.open("lab", 1)
+  batches = validate(input, 1)
+  io.open_to_write("lab").write_at(start.size, " -20\n")
+  expect print_report(input, batches) fails io.Error { reason: :changed, .. }
+  expect Stdout.out.is_empty()
+}
