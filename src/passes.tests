@@ -137,3 +137,27 @@ test "a curve that's still being written when the file is opened isn't passed" {
   expect print_report(input, batches) fails io.Error { reason: :changed, .. }
   expect Stdout.out.is_empty()
 }
+
+test "whatever is cut from a file or added to it once it's open, a whole report is of all of it" (
+  _round: u8,
+) {
+  at = sim.one_of([lab.size, Sim.below(lab.size)])
+  removed = sim.one_of([0, Sim.below(lab.size - at + 1)])
+  added = sim.one_of(["", "1", "\n", "sensor B\nrange 0 1\ncurve 0 -1\n"])
+  edited = concat([lab[..at], added, lab[at + removed..]])
+
+  Stdout.out.clear()
+  io.save("lab", lab)
+  input = Input.open("lab", 1)
+  batches = validate(input, 1 + Sim.below(lab.size))
+  file = io.open_to_write("lab")
+  file.write_at(0, edited)
+  file.resize(edited.size)
+
+  _ = print_report(input, batches) catch e {
+    expect e.reason is :changed and edited != lab and not Stdout.out.contains("sensors:")
+    return
+  }
+
+  expect Stdout.out.utf8_lossy() == plain_run(edited)
+}
