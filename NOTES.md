@@ -19,7 +19,7 @@
 
 ## Other rules
 - A mistake anywhere in the file stops the run before any sensor is checked. A file with no sensors is a mistake too.
-- A large file is read twice. If it's changed in between, the report stops before the changed part, with no summary and exit code 2. Anything that's added to its end during the run is left out.
+- A large file is read twice. If it's changed in between, the report stops before the changed part, with no summary and exit code 2. Adding to its end counts as a change, since its last sensor may have been half written.
 - If the report's reader stops early, as `head` does, the exit code is 141 and there's no message.
 - A sensor's lines can come in any order, but each only once. Its name is the rest of its `sensor` line, can't have control characters, and needn't be unique.
 - A line ends with LF or CR LF. A comment has a line to itself, and is refused if it has any other line break inside it, such as a CR alone, since that could hide a line.

@@ -3,7 +3,7 @@ import io
 import ./sensors
 
 pub type Input =
-  | on_disk(io.File, size: Size)  // Anything that's added to the file later is left out.
+  | on_disk(io.File, size: Size)  // The size that it had when it was opened.
   | in_memory(List<u8>)
 
 // The bytes from `start` up to `end`.
@@ -34,7 +34,12 @@ pub fn Input.size(self) -> Size {
 
 pub fn Input.read(self, start: Size, edit into: [u8]) {
   match self {
-    :on_disk(file, _) => if file.read_at(start, edit into) < into.size { fail @changed() }
+    :on_disk(file, size) => {
+      if file.read_at(start, edit into) < into.size { fail @changed() }
+
+      // If the file has grown, what was just read may end in the middle of a sensor.
+      if start + into.size == size and file.size() != size { fail @changed() }
+    }
     :in_memory(bytes) => into.copy_from(bytes[start..start + into.size])
   }
 }

@@ -123,8 +123,8 @@ test "a file that changes between the passes gets no summary" {
   expect not Stdout.out.contains("sensors:")
 }
 
-test "what's added to a file between the passes is left out" {
-  expect run_with_change(lab.size, "sensor") == plain_run(lab)
+test "adding to a file between the passes changes it too" {
+  expect run_with_change(lab.size, "sensor") == "changed"
 }
 
 // The whole curve, 25.4x - 20x², falls.
