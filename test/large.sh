@@ -1,5 +1,5 @@
 #!/bin/sh
-# Runs the built program, $PROGRAM, on a long file, a deep search and a high degree.
+# Runs the built program, $PROGRAM, on a long file, a deep search, long numbers and a high degree.
 set -eu
 
 # Takes the expected exit code and then the program's arguments, and leaves the report in `out`.
@@ -49,6 +49,13 @@ expect_line '    readings from 0\.3{6000}[0-9]+ to 0\.3{6000}[0-9]+'
 printf 'sensor dip\nrange -1 2\ncurve 1 -1e-999 0 1\n' > dip
 run 3 --depth 1600 dip
 run 1 --depth 1700 dip
+
+# Each of these violations only shows at a reading with 64,000 decimal places.
+places=$(awk 'BEGIN { for (i = 1; i < 64000; i++) printf "0"; print 1 }')
+printf 'sensor dip\nrange 0 1\ncurve 0 -0.%s 1\n' "$places" > fine
+printf 'sensor drift\nrange 0 1.%s\ncurve 0 1\nprevious 0\ntolerance 1\n' "$places" >> fine
+(ulimit -t 20; run 1 fine)
+expect_line '2 sensors: 0 passed, 2 failed, 0 undecided'
 
 # x + x^501 rises, but its slope needs halving near zero.
 awk 'BEGIN {
