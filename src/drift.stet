@@ -120,6 +120,7 @@ fn excess_at(curve: Polynomial, baseline: Baseline, reading: Number) -> Excess? 
 // Rounds an offending reading to as few digits as will still show the violation.
 fn excess_near(curve: Polynomial, baseline: Baseline, range: Range, offending: Number) -> Excess {
   claim result.is_real(curve, baseline, range)
+  claim excess_at.calls.size <= 128  // That's however long the numbers are.
 
   for exponent in reverse -offending.places..range.width().leading_exponent() + 1 {
     reading = range.nearest(offending.rounded(exponent, :half_even))

@@ -82,6 +82,7 @@ fn dip_between(curve: Polynomial, low: Number, high: Number) -> Dip? {
 fn dip_around(curve: Polynomial, range: Range, falling: Number) -> Dip {
   require curve.derivative().at(falling).digits.negative
   claim result.is_real(curve, range)
+  claim dip_between.calls.size <= 128  // That's however long the numbers are.
 
   var exponent = range.width().leading_exponent()
   loop {
