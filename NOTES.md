@@ -25,7 +25,7 @@
 - A line ends with LF or CR LF. A comment has a line to itself, and is refused if it has any other line break inside it, such as a CR alone, since that could hide a line.
 - A comma is never part of a number or a separator, so `1,5` is refused.
 - A range's low reading has to be below its high one, and a tolerance can't be negative.
-- A violation's readings are chosen to be short. They needn't be the worst ones, or mark the whole of a dip.
+- A violation's readings are chosen to be short. They needn't be the worst ones, or mark the whole of a dip. One that needs over 64 places more than the range's width may get up to twice as many.
 - Undecided ranges are rounded outward to short decimals, within the sensor's range, and are joined where they meet.
 - A drift proof's count of pieces adds up both directions, so it's at least 2.
 - The degree and the depth have no limit, so a huge one can take a very long time.

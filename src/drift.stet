@@ -117,16 +117,16 @@ fn excess_at(curve: Polynomial, baseline: Baseline, reading: Number) -> Excess? 
   Excess { reading, force, previous_force, gap }
 }
 
-// Rounds an offending reading to as few digits as will still show the violation.
+// Rounds an offending reading to a short one that still shows the violation. At worst, a fine
+// enough rounding leaves it as it is.
 fn excess_near(curve: Polynomial, baseline: Baseline, range: Range, offending: Number) -> Excess {
   claim result.is_real(curve, baseline, range)
   claim excess_at.calls.size <= 128  // That's however long the numbers are.
 
-  for exponent in reverse -offending.places..range.width().leading_exponent() + 1 {
+  for exponent in range.exponents_to_try() {
     reading = range.nearest(offending.rounded(exponent, :half_even))
     if excess_at(curve, baseline, reading) is some(excess) { return excess }
   }
 
-  excess_at(curve, baseline, range.nearest(offending))
-    else panic("the search's reading {offending} is within the tolerance")
+  panic("the search's reading {offending} is within the tolerance")
 }

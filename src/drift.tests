@@ -49,6 +49,14 @@ test "a reading that's already shorter than the range's width is reported as it 
   expect verdict is :violated(excess) and "{excess.reading}" == "1"
 }
 
+test "a reading is reported in full if no rounding of it shows the violation" {
+  var prover = Prover(0)
+  high = "1.{"0".repeat(each(0, 63, 64, 1000))}1"
+  baseline = Baseline { previous: curve("0"), tolerance: number("1") }
+  verdict = check(edit prover, curve("0 1"), baseline, between("0", high))
+  expect verdict is :violated(excess) and "{excess.reading}" == high
+}
+
 type Root = Int where 0 <= it <= 100
 type Roots = List<Root> where it.size <= 5
 

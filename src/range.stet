@@ -59,6 +59,22 @@ pub fn Range.nearest(self, reading: Number) -> Number {
   reading
 }
 
+// Each try at a short reading costs more than the last. So only the first tries add one place each.
+// The rest double the places, up to more than any memory holds.
+const single_tries = 64
+const all_tries = single_tries + 50
+
+// Returns the powers of ten to round a reading to, from that of the range's width downward.
+pub fn Range.exponents_to_try(self) -> List<Int> {
+  claim result.size == all_tries
+
+  first = @width().leading_exponent()
+  List.filled_by(all_tries, i => {
+    places = if i < single_tries { i } else { single_tries << (i - single_tries) }
+    first - places
+  })
+}
+
 // Returns ranges that cover these parts of this one, in order and apart from each other.
 pub fn Range.summarize(self, parts: [Range]) -> List<Range> {
   claim every x: Fraction {

@@ -76,20 +76,19 @@ fn dip_between(curve: Polynomial, low: Number, high: Number) -> Dip? {
   none
 }
 
-// Closes in on a reading where the slope is negative, a decimal place at a time, so the two
-// readings are short. It ends because the curve falls all through some small range around that
-// reading.
+// Closes in on a reading where the slope is negative, so the two readings are short. It finds them
+// because the curve falls all through some small range around that reading.
 fn dip_around(curve: Polynomial, range: Range, falling: Number) -> Dip {
   require curve.derivative().at(falling).digits.negative
   claim result.is_real(curve, range)
   claim dip_between.calls.size <= 128  // That's however long the numbers are.
 
-  var exponent = range.width().leading_exponent()
-  loop {
+  for exponent in range.exponents_to_try() {
     middle = falling.rounded(exponent, :half_even)
     step = Number.scientific(Integer.from_int(1), exponent)
     low = range.nearest(middle.sub(step))
     if dip_between(curve, low, range.nearest(middle.add(step))) is some(dip) { return dip }
-    exponent -= 1
   }
+
+  panic("the curve falls around {falling}")
 }

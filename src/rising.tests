@@ -29,6 +29,12 @@ test "a dip too small for any float is found, or else left undecided" {
   expect checked("1 1e-60 0 1", "-1", "2", 128).starts_with("proved")
 }
 
+// This curve is back at 0 at the reading 10^-places.
+test "a dip is shown however many places that takes, and with under twice as many" {
+  (places, shown) = each((1, 1), (63, 63), (64, 64), (65, 128), (129, 256), (999, 1024))
+  expect checked("0 -1e-{places} 1", "0", "1", 0).starts_with("0: 0, 0.{"0".repeat(shown - 1)}1: ")
+}
+
 // Returns a positive multiple of the integral.
 fn with_slope(slope: Polynomial) -> Polynomial {
   var factorial = 1
