@@ -60,21 +60,25 @@ src/meaning.stet says what the proofs mean by "rises" and "stays near", for ever
 So no verdict rests on a dropped bit, an overflow, or a piece that was skipped at the depth limit. These are about the findings and the numbers that were read. Putting the findings into words is only tested.
 
 **Proved about reading the file:**
-- The batches lie end to end and make up the whole file, and a batch's list of lines leaves out only blank ones.
+- The batches lie end to end and make up the whole file, and the second pass is given all of them. A batch's list of lines leaves out only blank ones.
 - The plain parser accepts a word just if it's a number, and gives its exact value.
 - In a batch that the quick first pass confirms, each line is a comment, a sensor line, or a keyword followed only by numbers.
 - The screen and the short code get the exact value of each number on the sensor's own lines, in order. That includes a range that was remembered, and its weights. This takes it that those words are numbers, and that a sensor has each line that it needs, once.
+- If a sensor goes to the general code, the plain parser is given all of its lines and no others.
 
 **Proved about the rest:**
 - A batch's tally has one count for each sensor line, under the status of the findings that were reported.
 - After a whole report, the exit code is 1 if any batch counted a failure, or else 3 if any counted an undecided sensor, or else 0. Once the command line is accepted, there's no other way to exit with 0.
+- The general code never halves past the depth that it was given, and tries at most 128 roundings to find a violation's readings.
 - The additions and shifts of a halving never allocate.
 
-**Checked on every call.** Finding a violation's readings isn't proved. They're put into the original curves, and what's proved is that only a real violation gets past that check. The second pass checks each batch's CRC against the first's. The screen's table of powers of ten is checked once, by the build.
+**Checked on every call.** Finding a violation's readings isn't proved. They're put into the original curves, and what's proved is that only a real violation gets past that check. The second pass checks each batch's CRC against the first's, and that the file hasn't grown. The screen's table of powers of ten is checked once, by the build.
 
 **Only tested:**
 - That a run ends without a panic, and that a check is settled whenever the depth allows. A program that left every whole range undecided would meet the proofs. test/cross_check.py checks about 2,500 printed reports against Sturm's theorem.
+- That each search is given the `--depth` that was asked for, and that the short code stops at it.
 - That the three ways give the same report, byte for byte, down to the count of pieces and the choice of readings.
 - That a batch is only cut before a sensor line, that the quick first pass refuses all else that the plain parser does (such as a missing or repeated line), and that the plain parser gives each line's numbers to the right sensor.
+- That a comment can't hide a line behind an unusual line break.
 - The report's words and digits, its order on several cores, and the summary's totals across batches.
 - Reading the file's bytes, and that the stack stays small.

@@ -71,13 +71,15 @@ pub simd fn Checker.check(edit self, batch: Batch, edit output: Output) -> Tally
   tally
 }
 
-// These say that a report was written for findings that have this status.
-spec fn was_reported_plain(status: Status) -> Bool {
-  status == :passed and short_report.describe_plain_pass called
+// These say that a report was written for these parts, from findings that have this status.
+spec fn was_reported_plain(parts: Parts, status: Status) -> Bool {
+  status == :passed and short_report.describe_plain_pass(parts: parts) called
 }
 
-spec fn was_reported_short(status: Status) -> Bool {
-  any short_report.describe(findings: found) returned _ { found.status() == status }
+spec fn was_reported_short(parts: Parts, status: Status) -> Bool {
+  any short_report.describe(parts: described, findings: found) returned _ {
+    described == parts and found.status() == status
+  }
 }
 
 spec fn was_reported_in_full(status: Status) -> Bool {
@@ -94,10 +96,13 @@ inline fn Checker.check_sensor(
   first: Int,
   end: Int,
 ) -> Status {
-  claim was_reported_plain(result) or was_reported_short(result) or was_reported_in_full(result)
+  claim was_reported_plain(parts, result)
+    or was_reported_short(parts, result)
+    or was_reported_in_full(result)
 
   // What's checked is what was written.
   proved require parts.are_written(@ranges, @numbers, bytes, bounds, first, end)
+  claim before sensors.parse(text) { text == bytes[bounds[first]..bounds[end]] }
 
   @check_short(edit output, parts, bytes) catch _ {
     @check_any(edit output, bytes[bounds[first]..bounds[end]])
@@ -106,7 +111,9 @@ inline fn Checker.check_sensor(
 
 // Writes nothing if it fails.
 inline fn Checker.check_short(edit self, edit output: Output, parts: Parts, bytes: [u8]) -> Status {
-  claim if succeeds { was_reported_plain(result) or was_reported_short(result) }
+  claim if succeeds {
+    was_reported_plain(parts, result) or was_reported_short(parts, result)
+  }
 
   edit known = @ranges.at(parts.range)
   size = max(parts.curve.size, parts.previous.size)
@@ -152,7 +159,7 @@ simd fn Checker.check_doubtful(
   rises: Bool,
   is_near: Bool,
 ) -> Status {
-  claim if succeeds { was_reported_short(result) }
+  claim if succeeds { was_reported_short(parts, result) }
   proved require 0 <= parts.curve.size <= max_terms, 0 <= parts.previous.size <= max_terms
   proved require @ranges.at(parts.range).range is some(range)
     and (not rises or short_findings.is_true_of_rise(:proved(1), @numbers, parts, range))

@@ -97,6 +97,7 @@ fn validate_batch(input: Input, span: Span) -> Validated {
 
 // Prints every sensor's report in order, and then the summary.
 pub fn print_report(input: Input, batches: [Validated]) -> Tally {
+  proved require lie_end_to_end(batches) and end_of(batches) == input.size()
   claim if succeeds { Checker.check.calls.size == batches.size }
   claim if succeeds {
     (result.failed == 0) == every Checker.check returned counted { counted.failed == 0 }

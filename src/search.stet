@@ -70,6 +70,9 @@ pub fn Prover.search(edit self, polynomial: Polynomial, range: Range) -> Outcome
     // The path and its forks say where each piece on the stack is.
     invariant leads_to(whole, @path, @forks, pending)
 
+    // No piece is deeper than the limit.
+    invariant @path.size <= old @depth_limit
+
     // No reading at which the polynomial is negative has been dropped.
     invariant is_confined(terms, whole, undecided, pending)
 
