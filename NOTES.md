@@ -5,6 +5,8 @@
 - **What is "near its predecessor"?** The two forces differ by at most a tolerance, in force units, at every reading of the range. A difference of exactly the tolerance is allowed. There's no tolerance as a percentage.
 - **Must there be a predecessor?** No, since a first calibration has none. The report then says that drift wasn't checked, and the sensor can still pass.
 - **Is every dip reported?** No. Each check stops at its first violation, which is enough to reject the curve. A violation outranks any ranges that the same check had left undecided.
+- **Should a file that was cut short be noticed?** It isn't, unless what's left has a mistake or the file grows during the run. `curve 0 25.4` passes even if ` -20` was lost from its end. Noticing would need a closing line in the format, or at least a final line feed.
+- **Should an exact touch be proved?** Only where a halving lands on it, so x³ from -1 to 2 is undecided at every depth. Proving it would need more than halving, such as dividing out repeated roots.
 - **Must every bit of a coefficient be halved?** No. Its leading bits are enough when the rest can't change a sign, and otherwise all of them are used. Either way they're integers, halved by additions and shifts, and each core has its own stack.
 
 ## Rules that must always hold
@@ -23,6 +25,7 @@
 - If the report's reader stops early, as `head` does, the exit code is 141 and there's no message.
 - A sensor's lines can come in any order, but each only once. Its name is the rest of its `sensor` line, can't have control characters, and needn't be unique.
 - A line ends with LF or CR LF. A comment has a line to itself, and is refused if it has any other line break inside it, such as a CR alone, since that could hide a line.
+- A byte-order mark is only allowed at the file's start, so joined files that each have one are refused.
 - A comma is never part of a number or a separator, so `1,5` is refused.
 - A range's low reading has to be below its high one, and a tolerance can't be negative.
 - A violation's readings are chosen to be short. They needn't be the worst ones, or mark the whole of a dip. One that needs over 64 places more than the range's width may get up to twice as many.
