@@ -1,5 +1,5 @@
 // These tests run the real main on a simulated machine.
-import server/scenarios { CommandResult, run_command }
+import server/scenarios { CommandResult, run_command, write_file }
 
 const lab: [u8] = embed "../examples/lab.txt"
 
@@ -72,5 +72,62 @@ test "a comment can't hide a file whose lines end with a carriage return alone" 
   stderr = "calprove: line 4: this comment has a line break that isn't LF or CR LF\n"
   with_tool(() => {
     expect run_command("-", input: input) == CommandResult { exit_code: 2, stderr }
+  })
+}
+
+// Gives it the input as a file, and then through a pipe.
+fn expect_result(input: Str, expected: CommandResult) {
+  write_file("in.txt", input)
+  expect run_command("in.txt") == expected
+  expect run_command("-", input: input) == expected
+}
+
+fn refusal(message: Str) -> CommandResult {
+  CommandResult { exit_code: 2, stderr: "calprove: {message}\n" }
+}
+
+fn incomplete(line: Int) -> CommandResult {
+  refusal(
+    "line {line}: this line has no line feed, so the file may be incomplete. "
+      + "If it's whole, end the line."
+  )
+}
+
+fn not_a_number(line: Int, word: Str) -> CommandResult {
+  refusal(
+    "line {line}: \"{word}\" isn't a number like -1.25 or 3.5e-07, "
+      + "with an exponent of 3 digits at most"
+  )
+}
+
+test "a failing sensor doesn't pass once its last line is cut short" with scenarios {
+  curve = "sensor a\nrange 0 2\ncurve 0 25.4"
+  tolerance = "sensor a\nrange 0 2\ncurve 0 1\n"
+    + "sensor b\nrange 0 2\ncurve 0 25.4 -0.2\nprevious 0 25\ntolerance 1.5"
+  with_tool(() => {
+    expect run_command("-", input: "{curve} -20\n").exit_code == 1
+    expect_result(curve, incomplete(3))
+    expect run_command("-", input: "{tolerance}E-01\n").exit_code == 1
+    expect_result(tolerance, incomplete(8))
+  })
+}
+
+test "the last line needs a line feed, whatever it has in it" with scenarios {
+  with_tool(() => {
+    for last in ["  ", "# last year", "# last year\r", "\r"] {
+      expect_result("sensor a\r\n  range 0 2\r\n  curve 0 25.4\r\n{last}", incomplete(4))
+    }
+  })
+}
+
+test "any other mistake outranks a missing line feed" with scenarios {
+  with_tool(() => {
+    expect_result(
+      "sensor a\nrange 0 2\ncurve 0 25,4\nsensor b\nrange 0 2\ncurve 0 1",
+      not_a_number(3, "25,4"),
+    )
+    expect_result("sensor a\nrange 0 2\ncurve 0 1.5E-", not_a_number(3, "1.5E-"))
+    expect_result("sensor a\nrange 0 2", refusal("line 1: a has no curve line"))
+    expect_result("# Nothing yet", refusal("there are no sensors to check"))
   })
 }
