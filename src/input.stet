@@ -32,6 +32,14 @@ pub fn Input.size(self) -> Size {
   }
 }
 
+// Whether these are its bytes. For a file on disk, every read has to have agreed with them.
+pub spec fn Input.holds(self, contents: [u8]) -> Bool {
+  match self {
+    :on_disk(file, size) => contents.size == size and io.holds(file.name, contents)
+    :in_memory(bytes) => contents == bytes
+  }
+}
+
 pub fn Input.read(self, start: Size, edit into: [u8]) {
   match self {
     :on_disk(file, size) => {

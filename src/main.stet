@@ -35,6 +35,9 @@ fn main() -> u8 {
 
   claim every passes.print_report returned tally { result == tally.exit_code() }
 
+  // No sensor gets a verdict unless all of the input was accepted.
+  claim before passes.print_report(reported, _) { passes.validate(input: reported) returned _ }
+
   options = cli.read<Options>("calprove") catch e { return cli.report(e) }
   input = Input.open(options.file.path(), batch_size) catch e { return complain("{e}") }
   cores.at_most(input.size() / batch_size + 1)

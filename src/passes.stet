@@ -60,6 +60,12 @@ fn hire_for(input: Input, span: Span) -> Box<Worker> {
 pub fn validate(input: Input, batch_size: Size) -> List<Validated> {
   claim if succeeds { lie_end_to_end(result) and end_of(result) == input.size() }
 
+  // Input that stops partway through a line is never accepted.
+  claim never uses files except [files.read]
+  claim every contents: List<u8> {
+    if succeeds and input.holds(contents) { contents.last() == '\n' }
+  }
+
   if input.size() == 0 { _ = sensors.parse([]) }
 
   (batches, _) = cores.fold_stream(

@@ -1,5 +1,6 @@
 import sim
 import system { FakeDisk, FakeStdout }
+import ./archives { any_sensor, close_sensor, odd_sensor }
 import ./plain
 
 const lab: [u8] = embed "../examples/lab.txt"
@@ -8,16 +9,27 @@ with Stdout, Console = FakeStdout.new(), Fs, Disk, FileInfo, FileControl = FakeD
 with Workers = Pool { depth_limit: 8 }
 
 // Returns the report, or else the mistake.
-fn run(file: [u8], batch_size: Size) -> Text {
+fn run_on(input: Input, batch_size: Size) -> Text {
   Stdout.out.clear()
-  input = Input.in_memory(copy file)
   batches = validate(input, batch_size) catch e { return "{e}" }
   _ = print_report(input, batches)
   Stdout.out.utf8_lossy()
 }
 
+fn run(file: [u8], batch_size: Size) -> Text { run_on(:in_memory(copy file), batch_size) }
+
+// Keeps the file in memory or on disk, and reads it in batches of any size.
+fn run_somehow(file: [u8]) -> Text {
+  io.save("lab", file)
+  input = Input.open("lab", sim.one_of([0, file.size]))
+  run_on(input, 1 + sim.one_of([0, Sim.below(file.size + 1), file.size]))
+}
+
 fn plain_run(file: [u8]) -> Text {
-  plain.whole_report(file, 8) catch e { "{e}" }
+  report = plain.whole_report(file, 8) catch e { return "{e}" }
+  if file.ends_with("\n") { return report }
+  "line {file.split('\n').count()}: this line has no line feed, so the file may be incomplete. "
+    + "If it's whole, end the line."
 }
 
 test "the report doesn't depend on the size of a batch" {
@@ -53,7 +65,7 @@ test "cores print in the file's order, and a lost write stops the report" {
 test "a comment or a line can be longer than any read" {
   long = "0".repeat(3000)
   file = "\u{feff}#{long}\n\nsensor A{long}\nrange 0 1\ncurve 0 {long}1\n#{long}\n"
-    + "sensor B\nrange 0 1\ncurve 0 1\nsensor C\nrange 0 1\ncurve 0 1"
+    + "sensor B\nrange 0 1\ncurve 0 1\nsensor C\nrange 0 1\ncurve 0 1{each("\n", "")}"
   expect run(file, each(1, 2000)) == plain_run(file)
 }
 
@@ -72,8 +84,11 @@ fn any_line() -> List<u8> {
 }
 
 test "the first mistake is found, with its line, wherever the file is cut" (lines: u8, size: u8) {
-  file = List.filled_by(lines % 12, _ => any_line()).join("\n".bytes)
-  expect run(file, Int(size) % 64 + 1) == plain_run(file)
+  text = List.filled_by(lines % 12, _ => any_line()).join("\n".bytes)
+  for ending in ["\n", ""] {
+    file = concat([text, ending])
+    expect run(file, Int(size) % 64 + 1) == plain_run(file)
+  }
 }
 
 test "a line that isn't UTF-8 outranks what the sensor before it lacks" {
@@ -105,6 +120,29 @@ test "however a line is ended, it's read or else the file is refused" (_round: u
   printed = run(file, sim.one_of([1, file.size]))
   is_refused = printed.starts_with("line ")
   expect printed == plain_run(lab) or (is_refused and first < last)
+}
+
+// Returns a valid file, whose sensors may be settled in any of the three ways.
+fn any_file() -> Text {
+  made = List.filled_by(1 + Sim.below(3), _ => match Sim.below(4) {
+    0 => close_sensor().text()
+    1 => odd_sensor()
+    else => any_sensor().text()
+  })
+
+  sim.one_of(["", "# sensor\n", "\r\n"]) + made.join("")
+}
+
+test "wherever a file is cut inside a line, it's refused and no sensor gets a verdict" (
+  _round: u8,
+) {
+  file = any_file()
+  expect run_somehow(file) == plain.whole_report(file, 8)
+  for _ in 0..6 {
+    cut = file.bytes[..sim.one_of([Sim.below(file.size), file.size - 1 - Sim.below(20)])]
+    expect run_somehow(cut) == plain_run(cut)
+    expect cut.ends_with("\n") or Stdout.out.is_empty()
+  }
 }
 
 // Overwrites the file at that offset, between the passes.
