@@ -5,7 +5,6 @@
 - **What is "near its predecessor"?** The two forces differ by at most a tolerance, in force units, at every reading of the range. A difference of exactly the tolerance is allowed. There's no tolerance as a percentage.
 - **Must there be a predecessor?** No, since a first calibration has none. The report then says that drift wasn't checked, and the sensor can still pass.
 - **Is every dip reported?** No. Each check stops at its first violation, which is enough to reject the curve. A violation outranks any ranges that the same check had left undecided.
-- **Should a file that was cut short be noticed?** It isn't, unless what's left has a mistake or the file grows during the run. `curve 0 25.4` passes even if ` -20` was lost from its end. Noticing would need a closing line in the format, or at least a final line feed.
 - **Should an exact touch be proved?** Only where a halving lands on it, so x³ from -1 to 2 is undecided at every depth. Proving it would need more than halving, such as dividing out repeated roots.
 - **Must every bit of a coefficient be halved?** No. Its leading bits are enough when the rest can't change a sign, and otherwise all of them are used. Either way they're integers, halved by additions and shifts, and each core has its own stack.
 
@@ -18,9 +17,11 @@
 6. The report is the same however many cores there are, and whichever code settles a sensor.
 7. An undecided check lists every reading that wasn't cleared.
 8. Each sensor is counted once, under the status that its report gives, and the exit code follows from those counts.
+9. Input that stops partway through a line never gets a verdict for any sensor.
 
 ## Other rules
 - A mistake anywhere in the file stops the run before any sensor is checked. A file with no sensors is a mistake too.
+- A missing line feed at the end is only reported if there's no other mistake, even one that the cut itself made, as in `1.5E-`.
 - A large file is read twice. If it's changed in between, the report stops before the changed part, with no summary and exit code 2. Adding to its end counts as a change, since its last sensor may have been half written.
 - If the report's reader stops early, as `head` does, the exit code is 141 and there's no message.
 - A sensor's lines can come in any order, but each only once. Its name is the rest of its `sensor` line, can't have control characters, and needn't be unique.

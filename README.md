@@ -16,6 +16,8 @@ A file has a block for each sensor. **Coefficients start with the constant,** so
 
 `range` has the lowest and highest readings. `tolerance` is the largest allowed difference in force. Leave out both it and `previous` for a first calibration. Numbers can be of any length, and can have an exponent of up to three digits, as in `3.1E-02`. A line that starts with `#` is a comment.
 
+**The last line has to end with a line feed,** even if it's a comment or only has spaces. Otherwise the input may have been cut short, so it's refused and no sensor is reported. The format has no closing line, so **a cut that falls exactly between two lines can't be noticed,** unless it leaves a sensor without a line that it needs.
+
 ## Output
     point-load-50: FAILED
       rising: proved from 0 to 2, in 1 piece
@@ -60,6 +62,7 @@ src/meaning.stet says what the proofs mean by "rises" and "stays near", for ever
 So no verdict rests on a dropped bit, an overflow, or a piece that was skipped at the depth limit. These are about the findings and the numbers that were read. Putting the findings into words is only tested.
 
 **Proved about reading the file:**
+- No report is begun unless the input ends with a line feed. For a file, this takes it that nothing changes it during the first pass.
 - The batches lie end to end and make up the whole file, and the second pass is given all of them. A batch's list of lines leaves out only blank ones.
 - The plain parser accepts a word just if it's a number, and gives its exact value.
 - In a batch that the quick first pass confirms, each line is a comment, a sensor line, or a keyword followed only by numbers.
@@ -79,6 +82,7 @@ So no verdict rests on a dropped bit, an overflow, or a piece that was skipped a
 - That each search is given the `--depth` that was asked for, and that the short code stops at it.
 - That the three ways give the same report, byte for byte, down to the count of pieces and the choice of readings.
 - That a batch is only cut before a sensor line, that the quick first pass refuses all else that the plain parser does (such as a missing or repeated line), and that the plain parser gives each line's numbers to the right sensor.
+- That valid input is accepted, and which mistake and line number are given for the rest.
 - That a comment can't hide a line behind an unusual line break.
 - The report's words and digits, its order on several cores, and the summary's totals across batches.
 - Reading the file's bytes, and that the stack stays small.

@@ -87,6 +87,13 @@ fn Input.sensor_after(self, offset: Size) -> Size {
   @size()
 }
 
+// The input mustn't be empty.
+pub fn Input.last_byte(self) -> u8 {
+  var last = [u8(0)]
+  @read(@size() - 1, edit last)
+  last[0]
+}
+
 // Counts the line feeds before that offset.
 pub fn Input.lines_before(self, offset: Size) -> Size {
   var buffer = List.filled(min(offset, 1 << 16), u8(0)), lines: Size = 0

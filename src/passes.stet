@@ -82,6 +82,15 @@ pub fn validate(input: Input, batch_size: Size) -> List<Validated> {
     (edit batches, take batch) => batches.push(batch),
   )
 
+  // This comes last, since any other mistake outranks it.
+  if input.last_byte() != '\n' {
+    fail Invalid {
+      line: input.lines_before(input.size()) + 1,
+      problem: "this line has no line feed, so the file may be incomplete. "
+        + "If it's whole, end the line.",
+    }
+  }
+
   batches
 }
 

@@ -170,8 +170,18 @@ test "a curve that's still being written when the file is opened isn't passed" {
   start = "sensor A\nrange 0 2\ncurve 0 25.4"
   io.save("lab", start)
   input = Input.open("lab", 1)
-  batches = validate(input, 1)
+  expect validate(input, 1) fails Invalid { line: some(3), .. }
   io.open_to_write("lab").write_at(start.size, " -20\n")
+  expect validate(input, 1) fails io.Error { reason: :changed, .. }
+}
+
+// The whole sensor drifts too far.
+test "a sensor whose last lines are written between the passes isn't passed" {
+  start = "sensor A\nrange 0 2\ncurve 0 25.4\n"
+  io.save("lab", start)
+  input = Input.open("lab", 1)
+  batches = validate(input, 1)
+  io.open_to_write("lab").write_at(start.size, "previous 0 25\ntolerance 0.15\n")
   expect print_report(input, batches) fails io.Error { reason: :changed, .. }
   expect Stdout.out.is_empty()
 }

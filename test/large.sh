@@ -40,6 +40,17 @@ run 2 wrong 2> err
 [ ! -s out ]
 grep -qxF 'calprove: line 500001: cell-100000 already has a curve line' err
 
+# A copy that lost its last exponent gets no report, however it's read.
+head -c "$(($(wc -c < many) - 4))" many > cut
+refuses_cut() {
+  run 2 "$1" 2> err
+  [ ! -s out ]
+  grep -qF 'calprove: line 500000: this line has no line feed' err
+}
+refuses_cut cut
+refuses_cut - < cut
+cat cut | refuses_cut -
+
 # The slope of (3x - 1)³ touches zero at a third.
 printf 'sensor touch\nrange 0 1\ncurve -1 9 -27 27\n' > touch
 run 3 --depth 20000 touch
