@@ -131,3 +131,61 @@ test "any other mistake outranks a missing line feed" with scenarios {
     expect_result("# Nothing yet", refusal("there are no sensors to check"))
   })
 }
+
+test "joined files that each have a byte-order mark get one report" with scenarios {
+  input = "\u{feff}sensor a\r\nrange 0 2\r\ncurve 0 25.4\r\n"
+    + "\u{feff}sensor b\r\nrange 0 2\r\ncurve 0 25.4 -20\r\n"
+  stdout = """
+    a: passed
+      rising: proved from 0 to 2, in 1 piece
+      drift: not checked, since there's no previous curve
+    b: FAILED
+      rising: violated
+        reading 0 gives 0
+        reading 2 gives -29.2, which is no higher
+      drift: not checked, since there's no previous curve
+    2 sensors: 1 passed, 1 failed, 0 undecided
+
+    """
+  with_tool(() => expect_result(input, CommandResult { exit_code: 1, stdout }))
+}
+
+test "any kind of line can start with byte-order marks" with scenarios {
+  input = "\u{feff}# first\nsensor a\nrange 0 2\ncurve 0 25.4\n\u{feff}\n\u{feff}# second\n"
+    + "\u{feff}\u{feff}sensor b\n  range 0 2\n  curve 0 25.4 -0.2\n"
+    + "\u{feff}previous 0 25\n\u{feff}  tolerance 1.5E-01\n"
+  stdout = """
+    a: passed
+      rising: proved from 0 to 2, in 1 piece
+      drift: not checked, since there's no previous curve
+    b: FAILED
+      rising: proved from 0 to 2, in 1 piece
+      within 0.15 of the previous curve: violated
+        reading 1 gives 25.2
+        the previous curve gives 25, which is 0.2 away
+    2 sensors: 1 passed, 1 failed, 0 undecided
+
+    """
+  with_tool(() => {
+    expect_result(input, CommandResult { exit_code: 1, stdout })
+    expect_result("{input}\u{feff}", incomplete(12))
+  })
+}
+
+test "a byte-order mark that doesn't start its line is an ordinary character" with scenarios {
+  with_tool(() => {
+    expect_result("sensor a\nrange 0 2\ncurve 0 2\u{feff}5\n", not_a_number(3, "2\u{feff}5"))
+    expect_result("sensor a\nrange 0 2\ncurve 0 \u{feff}25\n", not_a_number(3, "\u{feff}25"))
+
+    keywords = "sensor, range, curve, previous or tolerance"
+    for word in ["\u{feff}sensor", "sen\u{feff}sor", "\u{feff}#"] {
+      expect_result(
+        "\u{feff} {word} a\nrange 0 2\ncurve 0 1\n",
+        refusal("line 1: expected {keywords}, but found \"{word}\""),
+      )
+    }
+
+    input = "# \u{feff}\nsensor a\u{feff}b\nrange 0 2\ncurve 0 1\n"
+    expect run_command("-", input: input).stdout.starts_with("a\u{feff}b: passed\n")
+  })
+}
