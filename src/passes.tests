@@ -145,6 +145,43 @@ test "wherever a file is cut inside a line, it's refused and no sensor gets a ve
   }
 }
 
+// Starts some of its lines with one or more byte-order marks.
+fn with_marks(file: [u8]) -> List<u8> {
+  file.split('\n')
+    .map(line => concat(["\u{feff}".repeat(sim.one_of([0, 0, 1, 1, 2, 30])), line]))
+    .join("\n".bytes)
+}
+
+test "marks at the starts of lines change neither a report nor a mistake" (_round: u8) {
+  file = any_file()
+  at = Sim.below(file.size)
+  stray = sim.one_of(["\u{feff}", " \u{feff}", "\r\u{feff}", "\n\u{fefe}", "\n", "#"])
+  damaged = concat([file.bytes[..at], stray, file.bytes[at..]])
+  for text in [file.bytes, damaged[..], damaged[..at + 1]] {
+    expect run_somehow(with_marks(text)) == plain_run(text)
+    expect plain_run(with_marks(text)) == plain_run(text)
+  }
+}
+
+// Leaves out the summary.
+fn sensor_reports(file: [u8]) -> Text {
+  printed = run_somehow(file)
+  (reports, some(_)) = printed.trim_end().cut_last('\n') else panic("it was refused: {printed}")
+  reports
+}
+
+test "joined files get the reports that they got alone" (_round: u8) {
+  files = List.filled_by(2 + Sim.below(3), _ => sim.one_of(["", "\u{feff}"]) + any_file())
+  alone = files.map(file => sensor_reports(file))
+  expect sensor_reports(files.join("")) == alone.join("\n")
+}
+
+// Otherwise a folder of exports would be one batch, which is held whole and checked on one core.
+test "a batch can begin at a sensor line that has marks" {
+  file = "{"\u{feff}".repeat(each(1, 2, 400))}sensor A\nrange 0 1\ncurve 0 1\n"
+  expect validate(:in_memory(concat(["#\n", file.repeat(5)])), 1).size == 5
+}
+
 // Overwrites the file at that offset, between the passes.
 fn run_with_change(at: Size, written: Str) -> Text {
   io.save("lab", lab)
