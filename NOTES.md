@@ -18,6 +18,8 @@
 7. An undecided check lists every reading that wasn't cleared.
 8. Each sensor is counted once, under the status that its report gives, and the exit code follows from those counts.
 9. Input that stops partway through a line never gets a verdict for any sensor.
+10. If files are each accepted alone, they're accepted when joined end to end, and each sensor gets the same report as it got in its own file.
+11. A byte-order mark never hides a line or changes a number.
 
 ## Other rules
 - A mistake anywhere in the file stops the run before any sensor is checked. A file with no sensors is a mistake too.
@@ -26,7 +28,7 @@
 - If the report's reader stops early, as `head` does, the exit code is 141 and there's no message.
 - A sensor's lines can come in any order, but each only once. Its name is the rest of its `sensor` line, can't have control characters, and needn't be unique.
 - A line ends with LF or CR LF. A comment has a line to itself, and is refused if it has any other line break inside it, such as a CR alone, since that could hide a line.
-- A byte-order mark is only allowed at the file's start, so joined files that each have one are refused.
+- A byte-order mark that isn't at the very start of its line is an ordinary character. So it's refused after an indent, or in a keyword or a number, and allowed in a name or a comment.
 - A comma is never part of a number or a separator, so `1,5` is refused.
 - A range's low reading has to be below its high one, and a tolerance can't be negative.
 - A violation's readings are chosen to be short. They needn't be the worst ones, or mark the whole of a dip. One that needs over 64 places more than the range's width may get up to twice as many.

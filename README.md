@@ -18,6 +18,8 @@ A file has a block for each sensor. **Coefficients start with the constant,** so
 
 **The last line has to end with a line feed,** even if it's a comment or only has spaces. Otherwise the input may have been cut short, so it's refused and no sensor is reported. The format has no closing line, so **a cut that falls exactly between two lines can't be noticed,** unless it leaves a sensor without a line that it needs.
 
+To check a folder, join its files, as in `cat *.txt | tmp/calprove -`. Each sensor gets the report that it would get in its own file. UTF-8 byte-order marks at the very start of a line are ignored, so files from Windows can be joined too. But joining can hide a missing line feed in any file except the last, so check a doubtful copy by itself.
+
 ## Output
     point-load-50: FAILED
       rising: proved from 0 to 2, in 1 piece
@@ -64,6 +66,7 @@ So no verdict rests on a dropped bit, an overflow, or a piece that was skipped a
 **Proved about reading the file:**
 - No report is begun unless the input ends with a line feed. For a file, this takes it that nothing changes it during the first pass.
 - The batches lie end to end and make up the whole file, and the second pass is given all of them. A batch's list of lines leaves out only blank ones.
+- Blanking out a batch's byte-order marks turns all those that start a line into spaces, and changes no other byte. So it can't hide a line or change a number.
 - The plain parser accepts a word just if it's a number, and gives its exact value.
 - In a batch that the quick first pass confirms, each line is a comment, a sensor line, or a keyword followed only by numbers.
 - The screen and the short code get the exact value of each number on the sensor's own lines, in order. That includes a range that was remembered, and its weights. This takes it that those words are numbers, and that a sensor has each line that it needs, once.
@@ -83,6 +86,7 @@ So no verdict rests on a dropped bit, an overflow, or a piece that was skipped a
 - That the three ways give the same report, byte for byte, down to the count of pieces and the choice of readings.
 - That a batch is only cut before a sensor line, that the quick first pass refuses all else that the plain parser does (such as a missing or repeated line), and that the plain parser gives each line's numbers to the right sensor.
 - That valid input is accepted, and which mistake and line number are given for the rest.
+- That joined files get the reports that they got alone, and that marks at the starts of lines change no report or message.
 - That a comment can't hide a line behind an unusual line break.
 - The report's words and digits, its order on several cores, and the summary's totals across batches.
 - Reading the file's bytes, and that the stack stays small.

@@ -1,6 +1,7 @@
 // A reusable buffer for a run of whole sensors from the calibration file.
 import crc
 import ./lines { Lines }
+import ./marks
 import ./spelling { line_starts }
 
 // There are at least this many line feeds on each side of the text. They read as blank lines, so a
@@ -12,15 +13,17 @@ pub type Batch {
   pub readonly bytes: List<u8> = [],
   size: Size = 0,
   pub readonly lines: Lines = Lines(),
+  pub readonly checksum: u32 = 0,  // Of the text as it was read, before its marks became spaces.
 }
   claim @lines.are_between(margin, margin + @size)
 
 pub fn Batch.new() -> Batch { Batch {} }
 
-// Makes room for a text of that size, and has `fill` write it.
+// Makes room for a text of that size, and has `fill` write it. Byte-order marks that start a line
+// become spaces, so the code that scans a batch needn't know about them.
 pub fn Batch.load<E>(edit self, size: Size, fill: fn(edit [u8]) fails E) {
   claim if succeeds {
-    @lines.bounds() == line_starts(@bytes, @first_line(), @end()) + [@end()]
+    @lines.bounds() == line_starts(@bytes, margin, @end()) + [@end()]
   }
 
   if @bytes.is_empty() { @bytes.reserve(2 * (size + margin)) }
@@ -28,18 +31,11 @@ pub fn Batch.load<E>(edit self, size: Size, fill: fn(edit [u8]) fails E) {
   @bytes[margin + size..size + 2 * margin].fill('\n')
   fill(edit @bytes[margin..margin + size])
   @size = size
-  @lines.find(@bytes, margin + mark_size(@bytes[margin..margin + size]), margin + size)
+  @checksum = crc.crc32c(0, @bytes[margin..margin + size])
+  marks.blank_out(edit @bytes[margin..margin + size])
+  @lines.find(@bytes, margin, margin + size)
 }
 
 pub fn Batch.end(self) -> Size { margin + @size }
 
 pub fn Batch.text(self) -> [u8] { @bytes[margin..@end()] }
-
-// Returns where the text starts, after any byte-order mark.
-pub fn Batch.first_line(self) -> Size { margin + mark_size(@text()) }
-
-fn mark_size(text: [u8]) -> Size {
-  if text.starts_with("\u{feff}") { 3 } else { 0 }
-}
-
-pub fn Batch.checksum(self) -> u32 { crc.crc32c(0, @text()) }

@@ -1,15 +1,17 @@
 import sim
-import ./batch { Batch }
+import ./batch { Batch, margin }
 import ./helpers { batch_of }
+import ./marks
 
-fn plain_bounds(batch: Batch) -> List<Size> {
-  var bounds = List<Size>(), at = batch.first_line()
-  for line in batch.bytes[at..batch.end()].split('\n') {
-    if not line.trim().is_empty() { bounds.push(at + line.size - line.trim_start().size) }
+fn plain_bounds(text: [u8]) -> List<Size> {
+  var bounds = List<Size>(), at = margin
+  for line in text.split('\n') {
+    words = marks.strip(line).trim_start()
+    if not words.is_empty() { bounds.push(at + line.size - words.size) }
     at += line.size + 1
   }
 
-  bounds + [batch.end()]
+  bounds + [margin + text.size]
 }
 
 test "lines start where the plain parser would find their first words" (size: u8) {
@@ -22,11 +24,11 @@ test "lines start where the plain parser would find their first words" (size: u8
 
     text = parts.join("")
     batch.load(text.size, (edit room) => room.copy_from(text))
-    expect batch.lines.bounds() == plain_bounds(batch)
+    expect batch.lines.bounds() == plain_bounds(text)
   }
 }
 
 test "a run can be full of lines" {
-  batch = batch_of("a\n".repeat(each(1023, 1024, 3000)))
-  expect batch.lines.bounds() == plain_bounds(batch)
+  text = "a\n".repeat(each(1023, 1024, 3000))
+  expect batch_of(text).lines.bounds() == plain_bounds(text)
 }

@@ -105,7 +105,7 @@ fn validate_batch(input: Input, span: Span) -> Validated {
     }
   }
 
-  validated = Validated { span, checksum: worker.batch.checksum() }
+  validated = Validated { span, checksum: worker.batch.checksum }
   Workers.release(worker)
   validated
 }
@@ -128,7 +128,7 @@ pub fn print_report(input: Input, batches: [Validated]) -> Tally {
     Tally {},
     validated => {
       var worker = hire_for(input, validated.span)
-      if worker.batch.checksum() != validated.checksum { fail input.changed() }
+      if worker.batch.checksum != validated.checksum { fail input.changed() }
 
       var output = Workers.empty_output()
       output.reserve(validated.span.size())

@@ -147,9 +147,16 @@ test "wherever a file is cut inside a line, it's refused and no sensor gets a ve
 
 // Starts some of its lines with one or more byte-order marks.
 fn with_marks(file: [u8]) -> List<u8> {
-  file.split('\n')
-    .map(line => concat(["\u{feff}".repeat(sim.one_of([0, 0, 1, 1, 2, 30])), line]))
-    .join("\n".bytes)
+  var marked = List<u8>()
+  for at, byte in file {
+    if at == 0 or file[at - 1] == '\n' {
+      marked.extend("\u{feff}".repeat(sim.one_of([0, 0, 1, 1, 2, 30])))
+    }
+
+    marked.push(byte)
+  }
+
+  marked
 }
 
 test "marks at the starts of lines change neither a report nor a mistake" (_round: u8) {
@@ -200,6 +207,14 @@ test "a file that changes between the passes gets no summary" {
 
 test "adding to a file between the passes changes it too" {
   expect run_with_change(lab.size, "sensor") == "changed"
+}
+
+test "a mark that replaces an indent between the passes is a change too" {
+  io.save("lab", concat([lab, "   # The end\n"]))
+  input = Input.open("lab", 1)
+  batches = validate(input, 1)
+  io.open_to_write("lab").write_at(lab.size, "\u{feff}")
+  expect print_report(input, batches) fails io.Error { reason: :changed, .. }
 }
 
 // The whole curve, 25.4x - 20x², falls.

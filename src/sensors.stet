@@ -8,6 +8,7 @@
 import printf
 import ./drift { Baseline }
 import ./exact { Number }
+import ./marks
 import ./polynomial { Polynomial }
 import ./range { Range }
 
@@ -32,8 +33,9 @@ pub fn parse(input: [u8]) -> List<Sensor> {
   claim if succeeds { result.size > 0 }
 
   var sensors = List<Sensor>(), draft: Draft? = none, line: Size = 0
-  for raw in (input.strip_prefix("\u{feff}") else input).split('\n') {
+  for written in input.split('\n') {
     line += 1
+    raw = marks.strip(written)
     if raw.trim_start().starts_with("#") {
       if is_one_line(raw) { continue }
       fail Invalid { line, problem: "this comment has a line break that isn't LF or CR LF" }
@@ -64,7 +66,7 @@ pub fn parse(input: [u8]) -> List<Sensor> {
 
 // Whether `parse` would finish the sensor before this line, and begin another.
 pub fn starts_sensor(line: [u8]) -> Bool {
-  line.words().first() == "sensor".bytes and line.utf8() is not none
+  marks.strip(line).words().first() == "sensor".bytes and line.utf8() is not none
 }
 
 // An editor may show what follows one of these as a new line, so a comment mustn't swallow it.

@@ -18,6 +18,7 @@ fn is_valid(file: [u8]) -> Bool {
 test "ordinary files are confirmed" {
   expect is_confirmed(lab)
   expect is_confirmed(lab.repeat(9).replace("\n", "\r\n"))
+  expect is_confirmed(concat(["\u{feff}", lab]).repeat(9))
   expect is_confirmed("\u{feff}sensor Zelle µ\n\trange\t0  1 \ncurve {"-1.5e-07 ".repeat(40)}")
 }
 

@@ -34,6 +34,13 @@ cmp first out
 cat many | run 1 -
 cmp first out
 
+# So does a folder of exports that each begin with a byte-order mark.
+sed "s/^sensor/$(printf '\357\273\277')&/" many > joined
+run 1 joined
+cmp first out
+cat joined | run 1 -
+cmp first out
+
 # Of two mistakes that are far apart, the first is reported, and no sensor is.
 { cat many; echo 'curve 1'; cat many; echo 'oops'; } > wrong
 run 2 wrong 2> err
