@@ -42,36 +42,29 @@ pub fn blank_out(edit text: [u8]) {
   claim is_blanked_before(text, old text, text.size)
 
   var at = 0
-  loop {
-    invariant is_after_marks(old text, at) and is_blanked_before(text, old text, at)
+  while at < text.size {
+    invariant at == text.size or is_after_marks(old text, at)
+    invariant is_blanked_before(text, old text, at)
 
     if text[at..].starts_with(mark) {
-      prove is_leading(old text, at)
       text[at..at + mark.size].fill(' ')
       at += mark.size
     } else {
       // Few lines have a mark, so this is quicker than going to each of them.
       found = text[at..].find_bytes(line_feed_and_mark)
-      prove text[at..] == (old text)[at..]
-      proof none_between(
-        old text,
-        at,
-        if found is some(distance) { at + distance + 1 } else { text.size },
-      )
-      at += (found else return) + 1
+      next = if found is some(distance) { at + distance + 1 } else { text.size }
+      proof none_between(old text, at, next)
+      at = next
     }
   }
 }
 
+// A run of marks begins after a line feed, so searching for that pair skips none of them.
 proof fn none_between(text: [u8], from: Int, to: Int) {
   require is_after_marks(text, from), not is_leading(text, from), from <= to <= text.size
   require every i in 0..to - from - 1 { not appears_at(text[from..], line_feed_and_mark, i) }
   decreases to - from
   claim every i in from - 2..to { not is_leading(text, i) }
 
-  if from < to {
-    none_between(text, from, to - 1)
-    prove not appears_at(text[from..], line_feed_and_mark, to - from - 2)
-    prove not is_leading(text, to - 1)
-  }
+  if from < to { none_between(text, from, to - 1) }
 }
