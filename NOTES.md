@@ -1,12 +1,7 @@
 # Notes
 
 ## Open questions about the spec
-- **Does "rises" allow a level stretch?** No. Two forces would look alike there, so a constant curve is a violation. A slope of zero at a single reading, as x³ has at 0, is allowed.
-- **What is "near its predecessor"?** The two forces differ by at most a tolerance, in force units, at every reading of the range. A difference of exactly the tolerance is allowed. There's no tolerance as a percentage.
-- **Must there be a predecessor?** No, since a first calibration has none. The report then says that drift wasn't checked, and the sensor can still pass.
-- **Is every dip reported?** No. Each check stops at its first violation, which is enough to reject the curve. A violation outranks any ranges that the same check had left undecided.
-- **Should an exact touch be proved?** Only where a halving lands on it, so x³ from -1 to 2 is undecided at every depth. Proving it would need more than halving, such as dividing out repeated roots.
-- **Must every bit of a coefficient be halved?** No. Its leading bits are enough when the rest can't change a sign, and otherwise all of them are used. Either way they're integers, halved by additions and shifts, and each core has its own stack.
+- **Should the command take several files?** It takes one, so it only sees the last file's end once `cat` has joined them. An earlier file that was cut after `curve 0 25.4` still passes if the next begins with a blank line that has no byte-order mark. Reading each file by name would catch that.
 
 ## Rules that must always hold
 1. A curve is called rising only if every higher reading gives a higher force, across the entire range.
@@ -22,6 +17,12 @@
 11. A byte-order mark never hides a line or changes a number.
 
 ## Other rules
+- A level stretch is a violation, since two forces would look alike there. A slope of zero at a single reading, as x³ has at 0, is allowed.
+- A curve is near its predecessor if their forces differ by at most the tolerance at every reading of the range, so a drift of exactly the tolerance is allowed. The tolerance is in force units, and never a percentage.
+- The predecessor is optional. Without one, the report says that drift wasn't checked, and the sensor can still pass.
+- Each check reports one violation, which outranks any ranges that the same check had left undecided.
+- A coefficient's leading bits are enough where the rest can't change a sign. Otherwise all of them are halved.
+- An exact touch that no halving lands on, as x³ has from -1 to 2, stays undecided at every depth.
 - A mistake anywhere in the file stops the run before any sensor is checked. A file with no sensors is a mistake too.
 - A missing line feed at the end is only reported if there's no other mistake, even one that the cut itself made, as in `1.5E-`.
 - A large file is read twice. If it's changed in between, the report stops before the changed part, with no summary and exit code 2. Adding to its end counts as a change, since its last sensor may have been half written.
@@ -34,4 +35,4 @@
 - A violation's readings are chosen to be short. They needn't be the worst ones, or mark the whole of a dip. One that needs over 64 places more than the range's width may get up to twice as many.
 - Undecided ranges are rounded outward to short decimals, within the sensor's range, and are joined where they meet.
 - A drift proof's count of pieces adds up both directions, so it's at least 2.
-- The degree and the depth have no limit, so a huge one can take a very long time.
+- The degree and the depth have no cap, so a huge one can take a very long time.
