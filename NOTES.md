@@ -1,12 +1,12 @@
 # Notes
 
 ## Open questions about the spec
-- **Should the command take several files?** It takes one, so it only sees the last file's end once `cat` has joined them. An earlier file that was cut after `curve 0 25.4` still passes if the next begins with a blank line that has no byte-order mark. Reading each file by name would catch that.
+None.
 
 ## Rules that must always hold
 1. A curve is called rising only if every higher reading gives a higher force, across the entire range.
-2. A curve is called near its predecessor only if no reading in the range takes it beyond the tolerance.
-3. Every violation comes with exact readings, inside the range, that show it.
+2. A curve is called near its predecessor only if, at every reading of the range, its drift is at most what's allowed at that reading.
+3. Every violation comes with exact readings, inside the range, that show it. For drift, that's a reading where it's more than all of the amounts allow.
 4. Reaching the depth limit gives an undecided result, and never a pass.
 5. The curve that's checked is the one that was written: no answer rests on a rounded digit, and no line is skipped.
 6. The report is the same however many cores there are, and whichever code settles a sensor.
@@ -15,24 +15,27 @@
 9. Input that stops partway through a line never gets a verdict for any sensor.
 10. If files are each accepted alone, they're accepted when joined end to end, and each sensor gets the same report as it got in its own file.
 11. A byte-order mark never hides a line or changes a number.
+12. Adding another amount to a tolerance never stops a sensor from passing at the same depth.
 
 ## Other rules
 - A level stretch is a violation, since two forces would look alike there. A slope of zero at a single reading, as x³ has at 0, is allowed.
-- A curve is near its predecessor if their forces differ by at most the tolerance at every reading of the range, so a drift of exactly the tolerance is allowed. The tolerance is in force units, and never a percentage.
+- A tolerance has one to three amounts, joined by `or`, in any order and each kind at most once: a force, a percentage of the previous curve's force at the same reading (`%`), and a percentage of full scale (`%FS`). Full scale is the larger of the previous curve's forces at the range's two ends. The forces' signs are ignored.
+- The drift allowed at a reading is the greatest of the amounts, and exactly that much is allowed in either direction.
 - The predecessor is optional. Without one, the report says that drift wasn't checked, and the sensor can still pass.
 - Each check reports one violation, which outranks any ranges that the same check had left undecided.
 - A coefficient's leading bits are enough where the rest can't change a sign. Otherwise all of them are halved.
-- An exact touch that no halving lands on, as x³ has from -1 to 2, stays undecided at every depth.
+- An exact touch that no halving lands on, as x³ has from -1 to 2, stays undecided at every depth. With `%` alone, that includes such a reading where two different curves both give zero, even if one is exactly that percentage above the other. Two curves that are the same are always proved near.
 - A mistake anywhere in the file stops the run before any sensor is checked. A file with no sensors is a mistake too.
 - A missing line feed at the end is only reported if there's no other mistake, even one that the cut itself made, as in `1.5E-`.
+- The command takes one file, so it can't notice every cut in files that were joined.
 - A large file is read twice. If it's changed in between, the report stops before the changed part, with no summary and exit code 2. Adding to its end counts as a change, since its last sensor may have been half written.
 - If the report's reader stops early, as `head` does, the exit code is 141 and there's no message.
 - A sensor's lines can come in any order, but each only once. Its name is the rest of its `sensor` line, can't have control characters, and needn't be unique.
 - A line ends with LF or CR LF. A comment has a line to itself, and is refused if it has any other line break inside it, such as a CR alone, since that could hide a line.
 - A byte-order mark that isn't at the very start of its line is an ordinary character. So it's refused after an indent, or in a keyword or a number, and allowed in a name or a comment.
 - A comma is never part of a number or a separator, so `1,5` is refused.
-- A range's low reading has to be below its high one, and a tolerance can't be negative.
+- A range's low reading has to be below its high one, and an amount can't be negative. Zero, and percentages over 100, are allowed.
 - A violation's readings are chosen to be short. They needn't be the worst ones, or mark the whole of a dip. One that needs over 64 places more than the range's width may get up to twice as many.
 - Undecided ranges are rounded outward to short decimals, within the sensor's range, and are joined where they meet.
-- A drift proof's count of pieces adds up both directions, so it's at least 2.
+- A drift proof's count of pieces adds up both directions, so it's at least 2. If the tolerance has either kind of percentage, even `0%`, a proof has no count, and a violation also gives the drift that's allowed at its reading.
 - The degree and the depth have no cap, so a huge one can take a very long time.
