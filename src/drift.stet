@@ -1,12 +1,12 @@
 // Checks that a curve stays within a tolerance of the one that it replaces.
+import ./bundle { Group }
 import ./exact { Number }
 import ./meaning { Interval }
 import ./polynomial { Polynomial }
 import ./range { Range }
 import ./search { Prover }
-import ./theory/doubts
+import ./theory/doubts { one_always_holds }
 import ./theory/margins { is_margin }
-import ./theory/slope { is_never_negative }
 import ./verdict { Verdict }
 
 pub data Baseline { previous: Polynomial, tolerance: Number } where not tolerance.digits.negative
@@ -52,7 +52,7 @@ pub fn check(
   claim if result is :proved(_) {
     Prover.search(
       _,
-      margin(curve, baseline.previous, baseline.tolerance),
+      [[margin(curve, baseline.previous, baseline.tolerance)]],
       range,
     ) returned :never_negative(_)
   }
@@ -60,16 +60,15 @@ pub fn check(
   claim if result is :proved(_) {
     Prover.search(
       _,
-      margin(baseline.previous, curve, baseline.tolerance),
+      [[margin(baseline.previous, curve, baseline.tolerance)]],
       range,
     ) returned :never_negative(_)
   }
 
-  room_above = margin(curve, baseline.previous, baseline.tolerance)
-  room_below = margin(baseline.previous, curve, baseline.tolerance)
-  spec (upper, lower) = (room_above.exact().terms, room_below.exact().terms)
+  room_above: [Group; 1] = [[margin(curve, baseline.previous, baseline.tolerance)]]
+  room_below: [Group; 1] = [[margin(baseline.previous, curve, baseline.tolerance)]]
   prove every stretch: Interval {
-    if is_never_negative(upper, stretch) and is_never_negative(lower, stretch) {
+    if one_always_holds(room_above, stretch) and one_always_holds(room_below, stretch) {
       baseline.allows(curve, stretch)
     }
   }
@@ -84,8 +83,8 @@ pub fn check(
       listed = range.summarize(above.undecided_parts() + below.undecided_parts())
       proof {
         (parts, more) = (above.undecided_parts(), below.undecided_parts())
-        doubts.clear_between(upper, range, parts, listed)
-        doubts.clear_between(lower, range, more, listed)
+        doubts.clear_between(room_above, range, parts, listed)
+        doubts.clear_between(room_below, range, more, listed)
       }
 
       :undecided(listed)

@@ -3,6 +3,7 @@
 // That's so if the slope is never negative and the curve isn't constant, since the slope is then
 // zero at only a few single readings.
 import big { Integer }
+import ./bundle { Group }
 import ./exact { Number }
 import ./meaning { Interval }
 import ./polynomial { Polynomial }
@@ -40,7 +41,7 @@ pub spec fn is_true(verdict: Verdict<Dip>, curve: Polynomial, range: Range) -> B
 pub fn check(edit prover: Prover, curve: Polynomial, range: Range) -> Verdict<Dip> {
   claim is_true(result, curve, range)
   claim if result is :proved(_) {
-    Prover.search(_, curve.derivative(), range) returned :never_negative(_)
+    Prover.search(_, [[curve.derivative()]], range) returned :never_negative(_)
   }
 
   // A flat curve never passes.
@@ -50,8 +51,9 @@ pub fn check(edit prover: Prover, curve: Polynomial, range: Range) -> Verdict<Di
 
   proof slope.constant_is_level(curve.exact(), range.low.fraction(), range.high.fraction())
 
-  derivative = curve.derivative()
-  match prover.search(derivative, range) {
+  groups: [Group; 1] = [[curve.derivative()]]
+  proof doubts.only_one(groups[0][0])
+  match prover.search(groups, range) {
     :never_negative(pieces) => {
       proof rises_by_slope(curve.exact(), range.interval())
       :proved(pieces)
@@ -59,7 +61,7 @@ pub fn check(edit prover: Prover, curve: Polynomial, range: Range) -> Verdict<Di
     :negative_at(reading) => :violated(dip_around(curve, range, reading))
     :undecided(parts) => {
       listed = range.summarize(parts)
-      proof doubts.clear_between(derivative.exact().terms, range, parts, listed)
+      proof doubts.clear_between(groups, range, parts, listed)
 
       :undecided(listed)
     }

@@ -1,6 +1,8 @@
 import big { Integer }
+import ./bernstein
 import ./helpers { between, curve, with_roots }
 import ./plain
+import ./polynomial { Polynomial }
 
 fn describe(outcome: Outcome) -> Text {
   match outcome {
@@ -12,7 +14,7 @@ fn describe(outcome: Outcome) -> Text {
 
 fn searched(polynomial: Str, low: Str, high: Str, depth_limit: Size) -> Text {
   var prover = Prover(depth_limit)
-  describe(prover.search(curve(polynomial), between(low, high)))
+  describe(prover.search([[curve(polynomial)]], between(low, high)))
 }
 
 test searched {
@@ -26,6 +28,34 @@ test searched {
   "-0.001 0 1", "-1", "2", 3 => "undecided from -0.25 to 0.125"
   "-0.001 0 1", "-1", "2", 9 => "negative at 0.03125"
   "0 -1 1", "0", "1", 1      => "negative at 0.5"
+}
+
+// Takes groups with ; between them, whose polynomials have commas between them.
+fn searched_groups(written: Str, depth_limit: Size) -> Text {
+  var prover = Prover(depth_limit)
+  groups = written.split(';').map(group => group.split(',').map(terms => curve(terms)))
+  describe(prover.search(groups, between("0", "1")))
+}
+
+test searched_groups {
+  "-1; 1", 0                  => "1 clear"
+  "1, -1", 0                  => "negative at 0"
+  "1, 0.5 -1; -1, 1", 0       => "negative at 1"
+  "0.5 -1; -0.5 1", 0         => "undecided from 0 to 1"
+  "0.5 -1; -0.5 1", 1         => "2 clear"
+  "0.3 -1; -0.2 1", 2         => "3 clear"
+  "0.3 -1; -0.3 1", 3         => "undecided from 0.25 to 0.375"
+  "0.3 -1; -0.4 1", 9         => "negative at 0.375"
+  "0.3 -1; -0.2 1, 0.7 -1", 9 => "negative at 1"
+  "0.3 -1; 1, -0.2 0 0 64", 9 => "3 clear"
+}
+
+test "what's left over from a search of more groups doesn't matter" {
+  var prover = Prover(9)
+  (early, late, range) = (curve("0.3 -1"), curve("-0.2 1"), between("0", "1"))
+  expect prover.search([[early, curve("-1")], [late], [early]], range) == :never_negative(3)
+  expect prover.search([[early], [late]], range) == :never_negative(3)
+  expect describe(prover.search([[early]], range)) == "negative at 1"
 }
 
 type Root = Int where -20 <= it <= 120
@@ -71,7 +101,7 @@ test "one prover, used again and again, agrees with the plain recursion" (
   var prover = Prover(depth_limit)
   for case in cases {
     polynomial = case.polynomial()
-    expect describe(prover.search(polynomial, between("0", "1")))
+    expect describe(prover.search([[polynomial]], between("0", "1")))
       == describe(plain_outcome(polynomial, depth_limit))
   }
 }
@@ -79,7 +109,7 @@ test "one prover, used again and again, agrees with the plain recursion" (
 test "the stack stays small however deep the search goes" {
   roots: List<Int> = [3, 11, 29, 47, 61, 83]
   var prover = Prover(200)
-  outcome = prover.search(with_roots(roots + roots), between("0", "1"))
+  outcome = prover.search([[with_roots(roots + roots)]], between("0", "1"))
   expect outcome is :undecided(ranges) and ranges.size == roots.size
   expect prover.stack.size <= roots.size + 1
 }

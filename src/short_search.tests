@@ -19,7 +19,7 @@ fn expect_exact_outcome(
   depth_limit: Size,
 ) -> Bool {
   var exact = Prover(depth_limit)
-  expected = exact.search(polynomial, between("0", "1"))
+  expected = exact.search([[polynomial]], between("0", "1"))
   match searched(edit prover, polynomial) {
     :unsure => return false
     :never_negative(pieces) => expect expected == :never_negative(pieces)
