@@ -117,7 +117,7 @@ inline fn Checker.check_short(edit self, edit output: Output, parts: Parts, byte
 
   edit known = @ranges.at(parts.range)
   size = max(parts.curve.size, parts.previous.size)
-  if known.range is none or size > max_terms { fail TooLong {} }
+  if known.range is none or size > max_terms or parts.has_percentage { fail TooLong {} }
 
   curve = @numbers.estimates(parts.curve.first)
   degree = parts.curve.size - 1

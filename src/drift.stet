@@ -1,29 +1,49 @@
 // Checks that a curve stays within a tolerance of the one that it replaces.
 import ./bundle { Group }
 import ./exact { Number }
-import ./meaning { Interval }
+import ./meaning { Fraction, Interval }
 import ./polynomial { Polynomial }
 import ./range { Range }
 import ./search { Prover }
 import ./theory/doubts { one_always_holds }
 import ./theory/margins { is_margin }
+import ./tolerance { Tolerance }
 import ./verdict { Verdict }
 
-pub data Baseline { previous: Polynomial, tolerance: Number } where not tolerance.digits.negative
+pub data Baseline { previous: Polynomial, tolerance: Tolerance }
 
 // A reading at which the curves are too far apart. The gap is the larger force minus the smaller.
-pub data Excess { reading: Number, force: Number, previous_force: Number, gap: Number }
-
-pub spec fn Excess.is_real(self, curve: Polynomial, baseline: Baseline, range: Range) -> Bool {
-  range.holds(@reading)
-    and curve.gives(@reading, @force)
-    and baseline.previous.gives(@reading, @previous_force)
-    and (@gap.is_difference(@force, @previous_force) or @gap.is_difference(@previous_force, @force))
-    and baseline.tolerance.is_below(@gap)
+pub data Excess {
+  reading: Number,
+  force: Number,
+  previous_force: Number,
+  gap: Number,
+  allowed: Number,
 }
 
-pub spec fn Baseline.allows(self, curve: Polynomial, readings: Interval) -> Bool {
-  curve.exact().stays_near(@previous.exact(), @tolerance.fraction(), readings)
+pub spec fn Excess.is_real(self, curve: Polynomial, baseline: Baseline, range: Range) -> Bool {
+  Baseline { previous, tolerance } = baseline
+  range.holds(@reading)
+    and curve.gives(@reading, @force)
+    and previous.gives(@reading, @previous_force)
+    and (@gap.is_difference(@force, @previous_force) or @gap.is_difference(@previous_force, @force))
+    and tolerance.allows_just(@allowed.fraction(), previous, range, @previous_force.fraction())
+    and every amount in tolerance.amounts {
+      amount.allowance(previous, range, @previous_force.fraction()).is_below(@gap.fraction())
+    }
+}
+
+// At each of the readings, one of the amounts allows the drift. Full scale is the whole range's.
+pub spec fn Baseline.allows(self, curve: Polynomial, range: Range, readings: Interval) -> Bool {
+  opaque
+  every x: Fraction {
+    if readings.has(x) {
+      (force, previous_force) = (curve.exact().at(x), @previous.exact().at(x))
+      any amount in @tolerance.amounts {
+        force.is_near(previous_force, amount.allowance(@previous, range, previous_force))
+      }
+    }
+  }
 }
 
 // If it's undecided, the curves are near in each stretch between the ranges that are listed.
@@ -34,10 +54,10 @@ pub spec fn is_true(
   range: Range,
 ) -> Bool {
   match verdict {
-    :proved(_) => baseline.allows(curve, range.interval())
+    :proved(_) => baseline.allows(curve, range, range.interval())
     :violated(excess) => excess.is_real(curve, baseline, range)
     :undecided(listed) => every stretch: Interval {
-      if range.is_decided(stretch, listed) { baseline.allows(curve, stretch) }
+      if range.is_decided(stretch, listed) { baseline.allows(curve, range, stretch) }
     }
   }
 }
@@ -49,29 +69,10 @@ pub fn check(
   range: Range,
 ) -> Verdict<Excess> {
   claim is_true(result, curve, baseline, range)
-  claim if result is :proved(_) {
-    Prover.search(
-      _,
-      [[margin(curve, baseline.previous, baseline.tolerance)]],
-      range,
-    ) returned :never_negative(_)
-  }
 
-  claim if result is :proved(_) {
-    Prover.search(
-      _,
-      [[margin(baseline.previous, curve, baseline.tolerance)]],
-      range,
-    ) returned :never_negative(_)
-  }
-
-  room_above: [Group; 1] = [[margin(curve, baseline.previous, baseline.tolerance)]]
-  room_below: [Group; 1] = [[margin(baseline.previous, curve, baseline.tolerance)]]
-  prove every stretch: Interval {
-    if one_always_holds(room_above, stretch) and one_always_holds(room_below, stretch) {
-      baseline.allows(curve, stretch)
-    }
-  }
+  floor = baseline.tolerance.allowed(baseline.previous, range, Number.whole(0))
+  room_above = margins(curve.sub(baseline.previous), baseline, floor)
+  room_below = margins(baseline.previous.sub(curve), baseline, floor)
 
   above = prover.search(room_above, range)
   below = prover.search(room_below, range)
@@ -92,28 +93,27 @@ pub fn check(
   }
 }
 
-fn margin(high: Polynomial, low: Polynomial, tolerance: Number) -> Polynomial {
-  claim is_margin(result.exact().terms, high.exact(), low.exact(), tolerance.fraction())
+fn margins(gap: Polynomial, baseline: Baseline, floor: Number) -> List<Group> {
+  var groups: List<Group> = [[Polynomial.constant(floor).sub(gap)]]
+  for amount in baseline.tolerance.amounts {
+    if amount.kind is not :percent_of_force { continue }
+    share = baseline.previous.percent(amount.number)
+    negated = share.neg()
+    groups.push([share.sub(gap), share])
+    groups.push([negated.sub(gap), negated])
+  }
 
-  gap = high.sub(low)
-  room = Polynomial.constant(tolerance).sub(gap)
-  proof margins.margin_by_differences(
-    room.exact(),
-    gap.exact(),
-    high.exact(),
-    low.exact(),
-    tolerance.fraction(),
-  )
-  room
+  groups
 }
 
-fn excess_at(curve: Polynomial, baseline: Baseline, reading: Number) -> Excess? {
+fn excess_at(curve: Polynomial, baseline: Baseline, range: Range, reading: Number) -> Excess? {
   force = curve.at(reading)
   previous_force = baseline.previous.at(reading)
   is_above = force.compare(previous_force) > 0
   gap = if is_above { force.sub(previous_force) } else { previous_force.sub(force) }
-  if gap.compare(baseline.tolerance) <= 0 { return none }
-  Excess { reading, force, previous_force, gap }
+  allowed = baseline.tolerance.allowed(baseline.previous, range, previous_force)
+  if gap.compare(allowed) <= 0 { return none }
+  Excess { reading, force, previous_force, gap, allowed }
 }
 
 // Rounds an offending reading to a short one that still shows the violation. At worst, a fine
@@ -124,7 +124,7 @@ fn excess_near(curve: Polynomial, baseline: Baseline, range: Range, offending: N
 
   for exponent in range.exponents_to_try() {
     reading = range.nearest(offending.rounded(exponent, :half_even))
-    if excess_at(curve, baseline, reading) is some(excess) { return excess }
+    if excess_at(curve, baseline, range, reading) is some(excess) { return excess }
   }
 
   panic("the search's reading {offending} is within the tolerance")

@@ -150,6 +150,18 @@ pub fn Number.add(self, other: Number) -> Number {
   Number { digits: @digits_at(places).add(other.digits_at(places)), places }
 }
 
+pub fn Number.abs(self) -> Number {
+  claim result.fraction() == @fraction().abs()
+
+  Number { digits: @digits.abs(), places: @places }
+}
+
+pub fn Number.percent_of(self, whole: Number) -> Number {
+  claim result.fraction() == @fraction().percent_of(whole.fraction())
+
+  Number { digits: @digits.mul(whole.digits), places: @places + whole.places + 2 }
+}
+
 // Returns -1, 0 or 1, as this number is below, equal to or above the other.
 pub fn Number.compare(self, other: Number) -> Int {
   claim (result < 0) == @is_below(other)

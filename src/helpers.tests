@@ -6,7 +6,9 @@ import ./exact { Number }
 import ./limbs { store }
 import ./polynomial { Polynomial }
 import ./range { Range }
+import ./sensors
 import ./short { Short, ShortRange }
+import ./tolerance { Tolerance }
 import ./wide { Wide }
 
 pub fn number(text: Str) -> Number { Number.parse(text) else panic("not a number: {text}") }
@@ -15,6 +17,15 @@ pub fn number(text: Str) -> Number { Number.parse(text) else panic("not a number
 pub fn curve(text: Str) -> Polynomial { Polynomial.of(text.words().map(word => number(word))) }
 
 pub fn between(low: Str, high: Str) -> Range { Range { low: number(low), high: number(high) } }
+
+// Reads a tolerance such as "0.5% or 0.1".
+pub fn amounts(text: Str) -> Tolerance {
+  found = sensors.parse("sensor A\nrange 0 1\ncurve 0\nprevious 0\ntolerance {text}") catch e {
+    panic("{e}")
+  }
+
+  found[0].baseline?.tolerance else panic("it has a previous curve")
+}
 
 // Returns the value of limbs in two's complement.
 pub fn signed_value(limbs: [u64]) -> Integer {

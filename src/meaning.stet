@@ -20,6 +20,16 @@ pub spec fn Fraction.times(self, other: Fraction) -> Fraction {
   Fraction { top: @top * other.top, bottom: @bottom * other.bottom }
 }
 
+pub spec fn Fraction.percent_of(self, whole: Fraction) -> Fraction {
+  Fraction { top: @top * whole.top, bottom: 100 * @bottom * whole.bottom }
+}
+
+pub spec fn Fraction.abs(self) -> Fraction { Fraction { top: max(@top, -@top), bottom: @bottom } }
+
+pub spec fn larger(a: Fraction, b: Fraction) -> Fraction {
+  if a.is_below(b) { b } else { a }
+}
+
 // Exactly digits * 10^exponent. A power whose exponent is negative is 1.
 pub spec fn scientific(digits: Int, exponent: Int) -> Fraction {
   Fraction { top: digits * power(10, exponent), bottom: power(10, -exponent) }

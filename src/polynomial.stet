@@ -66,6 +66,17 @@ pub fn Polynomial.derivative(self) -> Polynomial {
   Polynomial { terms, places: @places }
 }
 
+pub fn Polynomial.percent(self, percent: Number) -> Polynomial {
+  Polynomial {
+    terms: @terms.map(term => term.mul(percent.digits)),
+    places: @places + percent.places + 2,
+  }
+}
+
+pub fn Polynomial.neg(self) -> Polynomial {
+  Polynomial { terms: @terms.map(term => term.neg()), places: @places }
+}
+
 pub fn Polynomial.sub(self, other: Polynomial) -> Polynomial {
   claim is_difference(result.exact(), @exact(), other.exact())
 

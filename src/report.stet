@@ -4,6 +4,7 @@ import ./range { Range }
 import ./rising { Dip }
 import ./search { Prover }
 import ./sensors { Sensor }
+import ./tolerance { Tolerance }
 import ./verdict { Verdict }
 
 pub table Status | label: Str  | exit_code: u8 {
@@ -96,7 +97,7 @@ pub fn describe(sensor: Sensor, findings: Findings, depth_limit: Size) -> Text {
   text.add("  rising: {describe_rising(findings.rising, sensor.range, depth_limit)}")
   if findings.drift is some(verdict) and sensor.baseline is some(baseline) {
     text.add("  within {baseline.tolerance} of the previous curve: ")
-    text.add(describe_drift(verdict, sensor.range, depth_limit))
+    text.add(describe_drift(verdict, baseline.tolerance, sensor.range, depth_limit))
   } else {
     text.add("  drift: not checked, since there's no previous curve\n")
   }
@@ -117,17 +118,29 @@ fn describe_rising(verdict: Verdict<Dip>, range: Range, depth_limit: Size) -> Te
   }
 }
 
-fn describe_drift(verdict: Verdict<Excess>, range: Range, depth_limit: Size) -> Text {
+fn describe_drift(
+  verdict: Verdict<Excess>,
+  tolerance: Tolerance,
+  range: Range,
+  depth_limit: Size,
+) -> Text {
   match verdict {
+    :proved(_) if tolerance.has_percentage() => "proved from {range}\n"
     :proved(pieces) => describe_proof(range, pieces)
     :undecided(parts) => describe_undecided(parts, depth_limit)
-    :violated(Excess { reading, force, previous_force, gap }) => """
-      violated
-          reading {reading} gives {force}
-          the previous curve gives {previous_force}, which is {gap} away
-
-      """
+    :violated(excess) if tolerance.has_percentage() =>
+      "{describe_excess(excess)}    at most {excess.allowed} is allowed there\n"
+    :violated(excess) => describe_excess(excess)
   }
+}
+
+fn describe_excess(excess: Excess) -> Text {
+  """
+    violated
+        reading {excess.reading} gives {excess.force}
+        the previous curve gives {excess.previous_force}, which is {excess.gap} away
+
+    """
 }
 
 fn describe_proof(range: Range, pieces: Size) -> Text {

@@ -15,6 +15,7 @@ pub data Parts {
   previous: Part = Part { first: 0, size: 0 },  // This is empty for a first calibration.
   tolerance: Int = 0,                           // Which number it is.
   tolerance_start: Int = 0,                     // Where it's written.
+  has_percentage: Bool = false,
 }
 
 // Of the lines that a batch can have, only a sensor's begins with an s.
@@ -149,6 +150,7 @@ pub inline fn parts_at(
     } else if first_letter == 't' {
       parts.tolerance = numbers.count_before(start)
       parts.tolerance_start = skip_blanks(bytes, start + "tolerance ".size)
+      parts.has_percentage = bytes[start..bounds[line + 1]].has('%')
     } else if first_letter == 's' {
       return (parts, line)
     }

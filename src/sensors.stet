@@ -11,6 +11,7 @@ import ./exact { Number }
 import ./marks
 import ./polynomial { Polynomial }
 import ./range { Range }
+import ./tolerance { Amount, Kind, Tolerance }
 
 pub data Sensor { name: Text, range: Range, curve: Polynomial, baseline: Baseline? }
 
@@ -26,7 +27,7 @@ type Field = range | curve | previous | tolerance
 
 // A sensor whose lines are still being read.
 type Draft { name: Text, line: Size, fields: Map<Field, Entry> = Map() }
-type Entry { line: Size, numbers: List<Number> }
+type Entry { line: Size, numbers: List<Number> = [], amounts: List<Amount> = [] }
 
 pub fn parse(input: [u8]) -> List<Sensor> {
   // A file with nothing to check mustn't look like a pass.
@@ -102,12 +103,54 @@ fn Draft.add(edit self, field: Field, words: [Str], line: Size) {
     fail Invalid { line, problem: "{@name} already has a {field} line" }
   }
 
-  numbers = words.map(word => Number.parse(word) else fail Invalid {
+  @fields[field] = if field is :tolerance and words.any(word => word == "or" or word.has('%')) {
+    Entry { line, amounts: parse_amounts(words, line) }
+  } else {
+    Entry { line, numbers: words.map(word => parse_number(word, line)) }
+  }
+}
+
+fn parse_number(word: Str, line: Size) -> Number {
+  Number.parse(word) else fail Invalid {
     line,
     problem: "\"{word}\" isn't a number like -1.25 or 3.5e-07, with an exponent of 3 digits at most",
-  })
+  }
+}
 
-  @fields[field] = Entry { line, numbers }
+fn parse_amounts(words: [Str], line: Size) -> List<Amount> {
+  var amounts = List<Amount>()
+  for between_ors in words.split_where(word => word == "or") {
+    [word] = between_ors else fail Invalid {
+      line,
+      problem: "a tolerance needs amounts with one \"or\" between each two, as in 0.5% or 0.1",
+    }
+
+    amount = parse_amount(word, line)
+    if amounts.any(earlier => earlier.kind == amount.kind) {
+      fail Invalid {
+        line,
+        problem: "the tolerance already has an amount of the same kind as {word}",
+      }
+    }
+
+    amounts.push(amount)
+  }
+
+  amounts
+}
+
+fn parse_amount(word: Str, line: Size) -> Amount {
+  end = word.find_or_end('%')
+  if Kind.all.first_where(kind => kind.suffix == word[end..]) is some(kind)
+      and Number.parse(word[..end]) is some(number) {
+    if number.digits.negative {
+      fail Invalid { line, problem: "a tolerance can't be negative" }
+    }
+
+    return Amount { number, kind }
+  }
+
+  fail Invalid { line, problem: "\"{word}\" isn't an amount like 0.1, 0.5% or 0.02%FS" }
 }
 
 fn Draft.entry(self, field: Field) -> read Entry {
@@ -136,7 +179,11 @@ fn Entry.polynomial(self) -> Polynomial {
   fail Invalid { line: @line, problem: "a curve needs at least one coefficient" }
 }
 
-fn Entry.tolerance(self) -> Number {
-  if @numbers is [tolerance] and not tolerance.digits.negative { return tolerance }
+fn Entry.tolerance(self) -> Tolerance {
+  if @amounts.size > 0 { return Tolerance { amounts: @amounts } }
+  if @numbers is [number] and not number.digits.negative {
+    return Tolerance { amounts: [Amount { number, kind: :force }] }
+  }
+
   fail Invalid { line: @line, problem: "a tolerance needs one number, which can't be negative" }
 }

@@ -18,7 +18,10 @@ test "a file with every kind of line" {
       name: "Triaxial cell #2",
       range: between("-0.5", "2"),
       curve: curve("0.02 250.1 -0.00125"),
-      baseline: Baseline { previous: curve("0 250"), tolerance: number("0.25") },
+      baseline: Baseline {
+        previous: curve("0 250"),
+        tolerance: Tolerance { amounts: [Amount { number: number("0.25"), kind: :force }] },
+      },
     },
     Sensor { name: "LC-08", range: between("0", "1"), curve: curve("0 1"), baseline: none },
   ]
@@ -69,4 +72,39 @@ test "a line with the wrong contents" {
     expect refusal("sensor A;range 0 1;curve 0 1;previous 0;tolerance {numbers}")
       == "line 5: a tolerance needs one number, which can't be negative"
   }
+}
+
+fn refusal_of_tolerance(written: Str) -> Text {
+  refusal("sensor A;range 0 1;curve 0 1;previous 0;tolerance {written}")
+}
+
+test "a tolerance with an or that's missing or stray" {
+  written =
+    each("0.5% 0.1", "0.5 %", "0.5% FS", "or", "or 1%", "1 or", "1% or or 1", "1% OR 1", "1% and 1")
+  expect refusal_of_tolerance(written)
+    == `line 5: a tolerance needs amounts with one "or" between each two, as in 0.5% or 0.1`
+}
+
+test "a tolerance with a kind that's repeated" {
+  (first, last) = each(("1", "1"), ("1%", "2%"), ("1%FS or 1", "2%FS"), ("1 or 1% or 1%FS", "0"))
+  expect refusal_of_tolerance("{first} or {last}")
+    == "line 5: the tolerance already has an amount of the same kind as {last}"
+}
+
+test "a tolerance with a wrong amount" {
+  for word in [
+    "%", "%FS", "1%fs", "1%F", "1%FSS", "1%%", "1%1", "%1", "1FS", "1,5%", "1e1000%", "1%or",
+  ] {
+    expect refusal_of_tolerance("1 or {word}")
+      == "line 5: \"{word}\" isn't an amount like 0.1, 0.5% or 0.02%FS"
+  }
+
+  for written in ["-1%", "-1%FS", "1% or -1"] {
+    expect refusal_of_tolerance(written) == "line 5: a tolerance can't be negative"
+  }
+}
+
+test "only a tolerance can have a percentage or an or" {
+  (keyword, word) = (each("range", "curve", "previous"), each("1%", "1%FS", "or"))
+  expect refusal("sensor A;{keyword} 0 {word}").starts_with("line 2: \"{word}\" isn't a number")
 }
