@@ -141,6 +141,21 @@ pub fn odd_sensor() -> Text {
     + "curve {any_number()} 1\nprevious {sim.one_of(["0", any_number()])} 1\n"
 }
 
+// Its tolerance has a percentage, among other amounts in any order.
+pub fn sensor_with_percentage() -> Text {
+  var suffixes: List<Text> = [sim.one_of(["%", "%FS"])]
+  for suffix in ["", "%", "%FS"] {
+    if Sim.below(2) == 0 and not suffixes.has(suffix) {
+      suffixes.insert(Sim.below(suffixes.size + 1), suffix)
+    }
+  }
+
+  words = suffixes.flat_map(suffix => ["or", "{any_number().trim_prefix("-")}{suffix}"])
+  Made { ..any_sensor(), previous: [] }.text()
+    + line("tolerance", words[1..])
+    + line("previous", ["{any_int(2)}", "{any_int(2)}"])
+}
+
 pub fn file_of(sensors: [Text]) -> Text {
   text = sim.one_of(["", "\u{feff}", "# sensor\n\n"]) + sensors.join("")
   if Sim.below(2) == 0 { text.trim_end() } else { text }

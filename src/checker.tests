@@ -1,4 +1,6 @@
-import ./archives { any_sensor, close_sensor, file_of, in_extreme_units, odd_sensor }
+import ./archives {
+  any_sensor, close_sensor, file_of, in_extreme_units, odd_sensor, sensor_with_percentage,
+}
 import ./helpers { batch_of }
 import ./plain
 
@@ -18,6 +20,20 @@ test "any sensors get the plain code's report" (depth_limit: u8) {
 
 test "numbers that aren't short get the plain code's report" (_round: u8) {
   expect_plain_report(file_of([odd_sensor(), any_sensor().text(), odd_sensor()]), 8)
+}
+
+test "sensors with percentages get the plain code's report, among others" (_round: u8) {
+  made = [sensor_with_percentage(), any_sensor().text(), sensor_with_percentage()]
+  expect expect_plain_report(file_of(made), 8) >= 2
+}
+
+test "a percentage is noticed anywhere on a tolerance's line, and nowhere else" {
+  start = "sensor 5%\nrange 0 1\ncurve 0 1\nprevious 0 1\ntolerance"
+  for size in 1..70 {
+    expect expect_plain_report("{start} {"0".repeat(size)}1%", 0) == 1
+    expect expect_plain_report("{start} 1{" ".repeat(size)}or 1%FS", 0) == 1
+    expect expect_plain_report("{start} 1{" ".repeat(size)}\n#%\n", 0) == 0
+  }
 }
 
 test "a tolerance is written in its shortest form" {

@@ -1,3 +1,4 @@
+import sim
 import ./helpers { amounts, between, curve, number, with_roots }
 
 // Compares a curve with 250x, for readings from -1 to 2.
@@ -71,4 +72,82 @@ test "no sampled reading contradicts a proof" (roots: Roots, thousandths: u8) {
   })
 
   if exceeds { expect verdict is :violated(_) }
+}
+
+fn verdict_for(coefficients: Str, previous: Str, tolerance: Str) -> Text {
+  var prover = Prover(64)
+  baseline = Baseline { previous: curve(previous), tolerance: amounts(tolerance) }
+  match check(edit prover, curve(coefficients), baseline, between("-1", "2")) {
+    :proved(_) => "proved"
+    :violated(excess) => "{excess.gap} is over {excess.allowed} at {excess.reading}"
+    :undecided(parts) => "undecided in {parts.size}"
+  }
+}
+
+// No halving lands on 0 or on 1.
+test verdict_for {
+  "0 250", "0 250", "0%"                     => "proved"
+  "0 250.1", "0 250", "0.5%"                 => "undecided in 1"
+  "0 251.25", "0 250", "0.5%"                => "undecided in 1"
+  "0 250.1", "0 250", "0.5% or 1e-9"         => "proved"
+  "1e-9 250", "0 250", "0.5%"                => "0.000000001 is over 0 at 0"
+  "0.5 250.75", "0 250", "0.5% or 1.25"      => "undecided in 1"
+  "0.5 250.75", "0 250", "0.5% or 1.2500001" => "proved"
+  "0 1", "0", "1e9%"                         => "2 is over 0 at 2"
+  "0 -1", "0 1", "200% or 0.1"               => "proved"
+  "0 -1", "0 1", "199% or 0.1"               => "2 is over 1.99 at -1"
+  "0 251", "0 250", "0.2% or 0.2%FS"         => "2 is over 1 at 2"
+  "0 251", "0 250", "0.4%FS"                 => "proved"
+}
+
+data Drifted { curve: Polynomial, previous: Polynomial, range: Range }
+
+// Small whole numbers make ties and exact touches common. The force often crosses zero.
+fn any_drifted() -> Drifted {
+  low = Sim.below(7) - 4
+  previous = List.filled_by(1 + Sim.below(4), _ => 100 * (Sim.below(7) - 3))
+  drifted = List.filled_by(1 + Sim.below(4), i => (previous.get(i) else 0) + Sim.below(5) - 2)
+  size = sim.one_of([drifted.size, max(drifted.size, previous.size)])
+  Drifted {
+    curve: curve(List.filled_by(size, i => "{drifted.get(i) else previous[i]}").join(" ")),
+    previous: curve(previous.map(term => "{term}").join(" ")),
+    range: between("{low}", "{low + 1 + Sim.below(4)}"),
+  }
+}
+
+fn Drifted.verdict(self, written: [Text], depth_limit: Size) -> Verdict<Excess> {
+  var prover = Prover(depth_limit)
+  baseline = Baseline { previous: @previous, tolerance: amounts(written.join(" or ")) }
+  check(edit prover, @curve, baseline, @range)
+}
+
+fn any_amount(suffix: Str) -> Text { "{sim.one_of(["0", "0.5", "1", "2", "3", "8"])}{suffix}" }
+
+test "adding an amount never loses a proof at the same depth" (_round: u8) {
+  drifted = any_drifted()
+  written = [any_amount(""), any_amount("%"), any_amount("%FS")]
+  for depth in [0, 1, 2, 3, 12] {
+    // Each bit of the index chooses an amount.
+    proved = List.filled_by(8, bits => {
+      chosen = [0, 1, 2].filter(i => (bits >> i) & 1 == 1).map(i => written[i])
+      bits > 0 and drifted.verdict(chosen, depth) is :proved(_)
+    })
+
+    for bits in 1..8 {
+      if proved[bits] {
+        expect proved[bits | 1] and proved[bits | 2] and proved[bits | 4]
+      }
+    }
+  }
+}
+
+test "a percentage of zero changes neither a verdict nor a violation's reading" (depth: u8) {
+  (drifted, force) = (any_drifted(), any_amount(""))
+  before = drifted.verdict([force], depth % 8)
+  after = drifted.verdict([force, each("0%", "0%FS")], depth % 8)
+  if before is :violated(excess) {
+    expect after is :violated(same) and same.reading == excess.reading
+  } else {
+    expect after == before
+  }
 }

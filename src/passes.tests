@@ -1,6 +1,6 @@
 import sim
 import system { FakeDisk, FakeStdout }
-import ./archives { any_sensor, close_sensor, odd_sensor }
+import ./archives { any_sensor, close_sensor, odd_sensor, sensor_with_percentage }
 import ./plain
 
 const lab: [u8] = embed "../examples/lab.txt"
@@ -124,9 +124,10 @@ test "however a line is ended, it's read or else the file is refused" (_round: u
 
 // Returns a valid file, whose sensors may be settled in any of the three ways.
 fn any_file() -> Text {
-  made = List.filled_by(1 + Sim.below(3), _ => match Sim.below(4) {
+  made = List.filled_by(1 + Sim.below(3), _ => match Sim.below(5) {
     0 => close_sensor().text()
     1 => odd_sensor()
+    2 => sensor_with_percentage()
     else => any_sensor().text()
   })
 

@@ -76,12 +76,15 @@ test "a wrong line is never confirmed" {
       "sensor A\u{7f}",
       "sensor \u{202e}",
     ],
-    ["range", "range 1", "range 1 1", "range 0 1 2", "range 0 1x", "range0 1", "!range 0 1"],
+    [
+      "range", "range 1", "range 1 1", "range 0 1 2", "range 0 1x", "range 0 1%", "range0 1",
+      "!range 0 1",
+    ],
     [
       "curve", "curve \r", "curve e1", "curve .", "curve 1e", "curve 1 -", "curves 1",
-      "curve 1 # x",
+      "curve 1 # x", "curve 1%",
     ],
-    ["previous ", "previous1", "previous 1\n2", "\u{b}previous 1"],
+    ["previous ", "previous1", "previous 1%FS", "previous 1\n2", "\u{b}previous 1"],
     [
       "tolerance ",
       "tolerance -1",
@@ -89,6 +92,11 @@ test "a wrong line is never confirmed" {
       "tolerance 1 2",
       "tolerance {"1".repeat(32)} 2",
       "tolerancE 1",
+      "tolerance 1 %",
+      "tolerance 1%fs",
+      "tolerance 1 or",
+      "tolerance 1 or 2",
+      "tolerance 1% or 2%",
     ],
   ]
 
