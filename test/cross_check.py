@@ -36,6 +36,14 @@ def times_root(p, root):
     return subtract([0] + p, [root * c for c in p])
 
 
+def multiply(p, q):
+    product = [0] * (len(p) + len(q))
+    for i, a in enumerate(p):
+        for j, b in enumerate(q):
+            product[i + j] += a * b
+    return trim(product)
+
+
 def divide(p, q):
     quotient = [0] * len(p)
     while len(p) >= len(q):
@@ -50,13 +58,18 @@ def sign_changes(chain, x):
     return sum(a != b for a, b in zip(signs, signs[1:]))
 
 
+def sturm_chain(p):
+    chain = [p, derivative(p)]
+    while remainder := divide(chain[-2], chain[-1])[1]:
+        chain.append([-c for c in remainder])
+    return chain
+
+
 def crossings(p, low, high):
     """Counts the roots of odd multiplicity between two points that aren't roots."""
     if len(p) <= 1:
         return 0
-    chain = [p, derivative(p)]
-    while remainder := divide(chain[-2], chain[-1])[1]:
-        chain.append([-c for c in remainder])
+    chain = sturm_chain(p)
     # The chain ends in a polynomial with p's roots, each repeated one time fewer.
     return sign_changes(chain, low) - sign_changes(chain, high) - crossings(chain[-1], low, high)
 
@@ -159,6 +172,118 @@ def check_archive():
     assert len(seen) == 6 and min(seen.values()) >= 20, seen
 
 
+def between_roots(p, low, high):
+    """Returns readings from low to high, with one in each stretch where p has no root."""
+    if low == high or len(p) <= 1:
+        return [low]
+    chain = sturm_chain(divide(p, sturm_chain(p)[-1])[0])
+    readings, parts = [low, high], [(low, high)]
+    while parts:
+        start, end = parts.pop()
+        middle = (start + end) / 2
+        readings.append(middle)
+        inside = sign_changes(chain, start) - sign_changes(chain, end) - (at(p, end) == 0)
+        if inside > 1 or (inside == 1 and 0 in (at(p, start), at(p, end))):
+            parts += [(start, middle), (middle, end)]
+    return readings
+
+
+def allowed_at(sensor, force):
+    low, high, _, previous, amounts = sensor
+    full_scale = max(abs(at(previous, low)), abs(at(previous, high)))
+    units = {"": 1, "%": abs(force) / 100, "%FS": full_scale / 100}
+    return max(number * units[kind] for kind, number in amounts.items())
+
+
+def breaks_limit(sensor, start, end, factor=1):
+    """Whether the drift times that factor is anywhere more than all of the amounts allow."""
+    _, _, curve, previous, amounts = sensor
+    drift = [factor * c for c in subtract(curve, previous)]
+    share = [amounts.get("%", 0) * c / 100 for c in previous]
+
+    # The answer can only change at a reading where the drift meets an amount.
+    meetings = [1]
+    for limit in [allowed_at(sensor, Fraction(0))], share:
+        for side in -1, 1:
+            meetings = multiply(meetings, subtract(drift, [side * c for c in limit]) or [1])
+    readings = between_roots(meetings, start, end)
+    return any(abs(at(drift, x)) > allowed_at(sensor, at(previous, x)) for x in readings)
+
+
+def make_percentage_sensor(rng):
+    """The drift nearly touches one amount, or the corner where two of them meet."""
+    low = Fraction(rng.randint(-30, 10), 10)
+    high = low + Fraction(rng.randint(1, 40), 10)
+    previous = [Fraction(rng.choice([0, rng.randint(-99, 99)])), Fraction(rng.randint(-300, 300))]
+    previous += [Fraction(rng.randint(-40, 40)) for _ in range(rng.choice([0, 0, 1, 2]))]
+    kinds = rng.choice([["%"], ["%FS"], ["%", ""], ["%", ""], ["%", "%FS"], ["%FS", ""], ["%", "%FS", ""]])
+    amounts = {kind: Fraction(rng.choice([0, 1, 2, 5, 10, 20, 1500]), 10) for kind in rng.sample(kinds, len(kinds))}
+
+    x = low + (high - low) * Fraction(rng.randint(0, 40), 40)
+    share = [amounts.get("%", 0) * c / 100 for c in previous]
+    if "" in amounts and rng.random() < 0.5:
+        amounts[""] = abs(at(share, x))
+    floor = allowed_at((low, high, None, previous, amounts), Fraction(0))
+    share = share if at(share, x) >= 0 else [-c for c in share]
+
+    # Mixing the two keeps the drift within the greater.
+    weight = Fraction(rng.randint(0, 4), 4) if floor == at(share, x) else int(floor < at(share, x))
+    drift = subtract([weight * c for c in share], [(weight - 1) * floor])
+    drift = subtract(drift, times_root(times_root([rng.choice([0, floor / 50])], x), x))
+    drift = subtract(drift, [Fraction(rng.choice([-1, 0, 1]), 10 ** rng.randint(1, 12))])
+    side = rng.choice([-1, 1])
+    return low, high, subtract(previous, [side * c for c in drift]) or [0], previous, amounts
+
+
+def verify_percentage(sensor, block, is_deep):
+    low, high, curve, previous, amounts = sensor
+    verdict, numbers = read_checks(block)[1]
+    if verdict == "violated":
+        x, y, previous_y, gap, allowed = numbers
+        assert low <= x <= high and y == at(curve, x) and previous_y == at(previous, x)
+        assert gap == abs(y - previous_y) > allowed == allowed_at(sensor, previous_y)
+        return verdict
+
+    ends = [low] + numbers + [high]
+    assert ends == sorted(ends) and (verdict == "proved") == (not numbers)
+    assert not any(a < b and breaks_limit(sensor, a, b) for a, b in zip(ends[::2], ends[1::2]))
+    if verdict == "undecided" and is_deep:
+        # Only an exact touch is left, which may be where no drift at all is allowed.
+        assert not breaks_limit(sensor, low, high)
+        for a, b in zip(numbers[::2], numbers[1::2]):
+            is_at_zero = allowed_at(sensor, Fraction(0)) == 0 and at(previous, a) * at(previous, b) <= 0
+            assert is_at_zero or breaks_limit(sensor, a, b, 1 + Fraction(1, 10**20))
+    return verdict
+
+
+def check_percentages(rng):
+    seen = Counter()
+    for depth in 0, 3, 150:
+        sensors = [make_percentage_sensor(rng) for _ in range(300)]
+        texts = [
+            f"sensor S\nrange {written(low, high)}\ncurve {written(*curve)}\nprevious {written(*previous)}\n"
+            f"tolerance {' or '.join(written(number) + kind for kind, number in amounts.items())}\n"
+            for low, high, curve, previous, amounts in sensors
+        ]
+        for sensor, text, block in zip(sensors, texts, reports_of(texts, depth)):
+            try:
+                seen[verify_percentage(sensor, block, depth == 150)] += 1
+            except AssertionError:
+                print(f"At depth {depth}:\n{text}{block}")
+                raise
+
+    assert len(seen) == 3 and min(seen.values()) >= 100, seen
+    print(dict(seen))
+
+
+def reports_of(texts, depth):
+    command = [os.environ["PROGRAM"], "--depth", str(depth), "-"]
+    run = subprocess.run(command, input="".join(texts), capture_output=True, text=True)
+    blocks = run.stdout.split("S: ")[1:]
+    assert run.returncode == 1 and len(blocks) == len(texts), run.stderr
+    return blocks
+
+
 def main():
     rng = random.Random(int(os.environ.get("SEED", 1)))
     seen = Counter()
@@ -169,11 +294,7 @@ def main():
             f"previous {written(*previous)}\ntolerance {written(tolerance)}\n"
             for low, high, curve, previous, tolerance in sensors
         ]
-        command = [os.environ["PROGRAM"], "--depth", str(depth), "-"]
-        run = subprocess.run(command, input="".join(texts), capture_output=True, text=True)
-        blocks = run.stdout.split("S: ")[1:]
-        assert run.returncode == 1 and len(blocks) == len(sensors), run.stderr
-        for sensor, text, block in zip(sensors, texts, blocks):
+        for sensor, text, block in zip(sensors, texts, reports_of(texts, depth)):
             try:
                 seen.update(verify(sensor, block))
             except AssertionError:
@@ -183,6 +304,7 @@ def main():
     assert len(seen) == 6 and min(seen.values()) >= 100, seen
     print(dict(seen))
     check_archive()
+    check_percentages(rng)
 
 
 main()

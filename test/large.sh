@@ -1,5 +1,5 @@
 #!/bin/sh
-# Runs the built program, $PROGRAM, on a long file, a deep search, long numbers and a high degree.
+# Runs the built program, $PROGRAM, on long files, a deep search, long numbers and a high degree.
 set -eu
 
 # Takes the expected exit code and then the program's arguments, and leaves the report in `out`.
@@ -40,6 +40,11 @@ run 1 joined
 cmp first out
 cat joined | run 1 -
 cmp first out
+
+# The drift is i / 100,000 kN, and the least force is a little over 12.5 kN.
+sed 's/^tolerance.*/tolerance 0.02%FS or 4% or 0.1/' many > percentages
+(ulimit -t 60; run 1 percentages)
+expect_line '100,000 sensors: 50,013 passed, 49,987 failed, 0 undecided'
 
 # Of two mistakes that are far apart, the first is reported, and no sensor is.
 { cat many; echo 'curve 1'; cat many; echo 'oops'; } > wrong
