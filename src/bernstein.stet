@@ -41,6 +41,8 @@ fn scale_by_powers(edit terms: [Integer], base: Integer) {
   claim values_of(terms) == stretched(values_of(old terms), base.value())
 
   var scale = Integer.from_int(1)
+  if base == scale { return }
+
   for i in 1..terms.size {
     invariant scale.value() == power(base.value(), i - 1)
     invariant every k in 0..terms.size {
