@@ -41,6 +41,7 @@ fn scale_by_powers(edit terms: [Integer], base: Integer) {
   claim values_of(terms) == stretched(values_of(old terms), base.value())
 
   var scale = Integer.from_int(1)
+  prove every k in 0..terms.size { power(1, k) == 1 }
   if base == scale { return }
 
   for i in 1..terms.size {

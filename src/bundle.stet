@@ -7,7 +7,7 @@ import ./meaning { Interval }
 import ./piece { Piece }
 import ./polynomial { Polynomial }
 import ./range { Range }
-import ./theory/blends { is_clean }
+import ./theory/doubts { one_is_clean }
 import ./theory/forms { form }
 import ./theory/halves { lower_part, upper_part }
 
@@ -33,6 +33,9 @@ pub spec fn Bundle.is_for(self, groups: [Group], readings: Interval) -> Bool {
 
 // It only allocates if it has never held this many.
 fn Bundle.make_room(edit self, groups: [Group]) {
+  claim groups.size <= @pieces.size
+    and every i in 0..groups.size { groups[i].size <= @pieces[i].size }
+
   @pieces.grow_to(groups.size, [])
   for i, group in groups {
     while @pieces[i].size < group.size { @pieces[i].push(Piece()) }
@@ -44,17 +47,64 @@ pub fn Bundle.load(edit self, groups: [Group], range: Range) {
 
   @make_room(groups)
   for i, group in groups {
-    for j, polynomial in group {
-      @pieces[i][j].load(bernstein.coefficients(polynomial, range))
-    }
+    invariant every k in 0..i { have_forms(@pieces[k], groups[k], range.interval()) }
+
+    load_each(edit @pieces[i], group, range)
+  }
+}
+
+fn load_each(edit pieces: [Piece], group: [Polynomial], range: Range) {
+  claim have_forms(pieces, group, range.interval())
+
+  for j, polynomial in group {
+    invariant have_forms(pieces, group[..j], range.interval())
+
+    pieces[j].load(bernstein.coefficients(polynomial, range))
   }
 }
 
 // Puts the lower half of each piece in `lower`, and keeps the upper half.
-pub fn Bundle.halve(edit self, edit lower: Bundle, groups: [Group]) {
+pub fn Bundle.halve(edit self, edit lower: Bundle, groups: [Group], readings: ProofOnly<Interval>) {
+  proved require @is_for(groups, readings)
+  claim @is_for(groups, upper_part(readings)) and lower.is_for(groups, lower_part(readings))
+
   lower.make_room(groups)
   for i, group in groups {
-    for j in 0..group.size { @pieces[i][j].halve(edit lower.pieces[i][j]) }
+    invariant groups.size <= @pieces.size and groups.size <= lower.pieces.size
+    invariant every k in i..groups.size { have_forms(@pieces[k], groups[k], readings) }
+    invariant every k in 0..i { have_forms(@pieces[k], groups[k], upper_part(readings)) }
+    invariant every k in 0..i { have_forms(lower.pieces[k], groups[k], lower_part(readings)) }
+
+    halve_each(edit @pieces[i], edit lower.pieces[i], group, readings)
+  }
+}
+
+fn halve_each(
+  edit upper: [Piece],
+  edit lower: [Piece],
+  group: [Polynomial],
+  readings: ProofOnly<Interval>,
+) {
+  proved require have_forms(upper, group, readings)
+  claim have_forms(upper, group, upper_part(readings))
+    and have_forms(lower, group, lower_part(readings))
+
+  for j in 0..group.size {
+    invariant j <= lower.size
+    invariant every k in j..group.size {
+      upper[k].coefficients() == form(group[k].exact().terms, readings)
+    }
+
+    invariant every k in 0..j {
+      upper[k].coefficients() == form(group[k].exact().terms, upper_part(readings))
+    }
+
+    invariant every k in 0..j {
+      lower[k].coefficients() == form(group[k].exact().terms, lower_part(readings))
+    }
+
+    upper[j].halve(edit lower[j])
+    proof halves.halves_of_form(group[j].exact().terms, readings)
   }
 }
 
@@ -77,5 +127,9 @@ pub fn Bundle.fails_at_end(self, groups: [Group]) -> Bool {
 
 // Whether no one group surely holds all through the piece.
 pub fn Bundle.is_doubtful(self, groups: [Group]) -> Bool {
+  claim every readings: Interval {
+    if not result and @is_for(groups, readings) { one_is_clean(groups, readings) }
+  }
+
   @each_group_has(groups, piece => piece.is_doubtful())
 }

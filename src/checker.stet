@@ -1,7 +1,7 @@
 // Checks the sensors of a batch, and writes their reports.
 //
-// A sensor whose numbers are short is checked in machine words. Whenever those can't give the same
-// answer as report.examine, the sensor is handed to that.
+// A sensor whose numbers are short, and whose tolerance is only a force, is checked in machine
+// words. Whenever those can't give the same answer as report.examine, the sensor is handed to that.
 import cpu/simd512
 import ./batch { Batch }
 import ./evidence { Dip, Excess, TooLong }
@@ -160,6 +160,7 @@ simd fn Checker.check_doubtful(
   is_near: Bool,
 ) -> Status {
   claim if succeeds { was_reported_short(parts, result) }
+  proved require not parts.has_percentage
   proved require 0 <= parts.curve.size <= max_terms, 0 <= parts.previous.size <= max_terms
   proved require @ranges.at(parts.range).range is some(range)
     and (not rises or short_findings.is_true_of_rise(:proved(1), @numbers, parts, range))

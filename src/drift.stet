@@ -5,8 +5,9 @@ import ./meaning { Fraction, Interval }
 import ./polynomial { Polynomial }
 import ./range { Range }
 import ./search { Prover }
-import ./theory/doubts { one_always_holds }
-import ./theory/margins { is_margin }
+import ./theory/allowances { are_margins }
+import ./theory/doubts
+import ./theory/fractions
 import ./tolerance { Tolerance }
 import ./verdict { Verdict }
 
@@ -33,16 +34,20 @@ pub spec fn Excess.is_real(self, curve: Polynomial, baseline: Baseline, range: R
     }
 }
 
-// At each of the readings, one of the amounts allows the drift. Full scale is the whole range's.
+// One of the amounts allows the drift at that reading.
+pub spec fn Baseline.allows_at(self, curve: Polynomial, range: Range, x: Fraction) -> Bool {
+  opaque
+  (force, previous_force) = (curve.exact().at(x), @previous.exact().at(x))
+  any amount in @tolerance.amounts {
+    force.is_near(previous_force, amount.allowance(@previous, range, previous_force))
+  }
+}
+
+// Full scale is the whole range's, even if the readings are only a stretch of it.
 pub spec fn Baseline.allows(self, curve: Polynomial, range: Range, readings: Interval) -> Bool {
   opaque
   every x: Fraction {
-    if readings.has(x) {
-      (force, previous_force) = (curve.exact().at(x), @previous.exact().at(x))
-      any amount in @tolerance.amounts {
-        force.is_near(previous_force, amount.allowance(@previous, range, previous_force))
-      }
-    }
+    if readings.has(x) { @allows_at(curve, range, x) }
   }
 }
 
@@ -69,10 +74,25 @@ pub fn check(
   range: Range,
 ) -> Verdict<Excess> {
   claim is_true(result, curve, baseline, range)
+  claim if result is :proved(_) {
+    Prover.search(
+      _,
+      margins(curve, baseline.previous, baseline, range),
+      range,
+    ) returned :never_negative(_)
+  }
 
-  floor = baseline.tolerance.allowed(baseline.previous, range, Number.whole(0))
-  room_above = margins(curve.sub(baseline.previous), baseline, floor)
-  room_below = margins(baseline.previous.sub(curve), baseline, floor)
+  claim if result is :proved(_) {
+    Prover.search(
+      _,
+      margins(baseline.previous, curve, baseline, range),
+      range,
+    ) returned :never_negative(_)
+  }
+
+  room_above = margins(curve, baseline.previous, baseline, range)
+  room_below = margins(baseline.previous, curve, baseline, range)
+  proof allowances.near_by_groups(room_above, room_below, curve, baseline, range)
 
   above = prover.search(room_above, range)
   below = prover.search(room_below, range)
@@ -93,26 +113,76 @@ pub fn check(
   }
 }
 
-fn margins(gap: Polynomial, baseline: Baseline, floor: Number) -> List<Group> {
-  var groups: List<Group> = [[Polynomial.constant(floor).sub(gap)]]
-  for amount in baseline.tolerance.amounts {
+// Returns a group for each limit on how far `high` may be above `low`. The first is the floor,
+// which is what's allowed even at zero force. A percentage of the force has one for each sign,
+// which only holds where the previous force has that sign.
+//
+// Another amount can only raise the floor or add groups, so a piece that was cleared still is.
+fn margins(high: Polynomial, low: Polynomial, baseline: Baseline, range: Range) -> List<Group> {
+  spec upper = high.exact()
+  spec lower = low.exact()
+  claim are_margins(result, upper, lower, baseline, range)
+
+  gap = high.sub(low)
+  least = baseline.tolerance.allowed(baseline.previous, range, Number.whole(0))
+  floor = Polynomial.constant(least)
+  var groups: List<Group> = [[floor.sub(gap)]]
+  proof {
+    allowances.floor_is_limit(least.fraction(), baseline, range)
+    allowances.group_by_limit(groups[0], floor.exact(), gap.exact(), upper, lower, baseline, range)
+  }
+
+  for i, amount in baseline.tolerance.amounts {
+    invariant are_margins(groups, upper, lower, baseline, range)
+
     if amount.kind is not :percent_of_force { continue }
-    share = baseline.previous.percent(amount.number)
-    negated = share.neg()
-    groups.push([share.sub(gap), share])
-    groups.push([negated.sub(gap), negated])
+    for percent in [amount.number, amount.number.neg()] {
+      invariant are_margins(groups, upper, lower, baseline, range)
+
+      share = baseline.previous.percent(percent)
+      group: Group = [share.sub(gap), share]
+      proof {
+        allowances.share_is_limit(group[1].exact(), percent.fraction(), i, baseline, range)
+        allowances.group_by_limit(
+          group,
+          group[1].exact(),
+          gap.exact(),
+          upper,
+          lower,
+          baseline,
+          range,
+        )
+      }
+
+      groups.push(group)
+    }
   }
 
   groups
 }
 
 fn excess_at(curve: Polynomial, baseline: Baseline, range: Range, reading: Number) -> Excess? {
+  claim if range.holds(reading) and result is some(excess) {
+    excess.is_real(curve, baseline, range)
+  }
+
   force = curve.at(reading)
   previous_force = baseline.previous.at(reading)
   is_above = force.compare(previous_force) > 0
   gap = if is_above { force.sub(previous_force) } else { previous_force.sub(force) }
   allowed = baseline.tolerance.allowed(baseline.previous, range, previous_force)
   if gap.compare(allowed) <= 0 { return none }
+
+  prove every amount in baseline.tolerance.amounts {
+    amount.allowance(baseline.previous, range, previous_force.fraction()).is_below(gap.fraction())
+  } by {
+    fractions.in_order(
+      gap.fraction(),
+      amount.allowance(baseline.previous, range, previous_force.fraction()),
+      allowed.fraction(),
+    )
+  }
+
   Excess { reading, force, previous_force, gap, allowed }
 }
 

@@ -150,6 +150,8 @@ pub fn Number.add(self, other: Number) -> Number {
   Number { digits: @digits_at(places).add(other.digits_at(places)), places }
 }
 
+pub fn Number.neg(self) -> Number { Number { digits: @digits.neg(), places: @places } }
+
 pub fn Number.abs(self) -> Number {
   claim result.fraction() == @fraction().abs()
 
@@ -158,6 +160,11 @@ pub fn Number.abs(self) -> Number {
 
 pub fn Number.percent_of(self, whole: Number) -> Number {
   claim result.fraction() == @fraction().percent_of(whole.fraction())
+
+  proof {
+    big.exponents_add(10, @places, whole.places)
+    big.exponents_add(10, @places + whole.places, 2)
+  }
 
   Number { digits: @digits.mul(whole.digits), places: @places + whole.places + 2 }
 }

@@ -67,14 +67,20 @@ pub fn Polynomial.derivative(self) -> Polynomial {
 }
 
 pub fn Polynomial.percent(self, percent: Number) -> Polynomial {
-  Polynomial {
+  claim margins.is_percent(result.exact(), percent.fraction(), @exact())
+
+  share = Polynomial {
     terms: @terms.map(term => term.mul(percent.digits)),
     places: @places + percent.places + 2,
   }
-}
 
-pub fn Polynomial.neg(self) -> Polynomial {
-  Polynomial { terms: @terms.map(term => term.neg()), places: @places }
+  proof {
+    big.exponents_add(10, @places, percent.places)
+    big.exponents_add(10, @places + percent.places, 2)
+    margins.percent_by_terms(share.exact(), percent.fraction(), @exact())
+  }
+
+  share
 }
 
 pub fn Polynomial.sub(self, other: Polynomial) -> Polynomial {

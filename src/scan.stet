@@ -70,6 +70,11 @@ spec fn is_first_number(
   places.is_empty() or is_read(numbers.number(index), bytes, places[0])
 }
 
+spec fn has_percent_sign(bytes: [u8], bounds: [Size], found: Int?) -> Bool {
+  line = found else return false
+  any at in (bounds.get(line) else 0)..(bounds.get(line + 1) else 0) { bytes.get(at) == '%' }
+}
+
 // These parts hold what's written on the lines between `first` and `end`.
 pub spec fn Parts.are_written(
   self,
@@ -83,6 +88,7 @@ pub spec fn Parts.are_written(
   @curve.is_line(numbers, bytes, bounds, line_of('c', bytes, bounds, first, end))
     and @previous.is_line(numbers, bytes, bounds, line_of('p', bytes, bounds, first, end))
     and is_first_number(@tolerance, numbers, bytes, bounds, line_of('t', bytes, bounds, first, end))
+    and @has_percentage == has_percent_sign(bytes, bounds, line_of('t', bytes, bounds, first, end))
     and if line_of('r', bytes, bounds, first, end) is some(line) {
       is_rest_of_line(ranges.at(@range).text, bytes, bounds[line] + "range".size)
     } else {

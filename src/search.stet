@@ -88,7 +88,7 @@ pub fn Prover.search(edit self, groups: [Group], range: Range) -> Outcome {
       undecided.push(part)
     } else {
       if @stack.size == top + 1 { @stack.push(Bundle()) }
-      @stack[top].halve(edit @stack[top + 1], groups)
+      @stack[top].halve(edit @stack[top + 1], groups, proof_only(here))
       if @stack[top].fails_at_start(groups) {
         return :negative_at(part_of(range, @path + [:upper]).low)
       }

@@ -52,6 +52,7 @@ pub spec fn is_true_of_drift(
   are_short(numbers, parts.curve)
     and are_short(numbers, parts.previous)
     and max(curve.size, previous.size) <= max_terms
+    and not parts.has_percentage
     and numbers.number(parts.tolerance) is some(tolerance)
     and short_checks.is_true_of_drift(verdict, Curves { curve, previous, tolerance }, range)
 }

@@ -3,6 +3,7 @@ import ./exact { Number }
 import ./meaning { Fraction, larger }
 import ./polynomial { Polynomial }
 import ./range { Range }
+import ./theory/fractions
 
 pub table Kind          | suffix: Str {
   force                 | ""
@@ -29,6 +30,7 @@ pub spec fn Amount.allowance(
   range: Range,
   force: Fraction,
 ) -> Fraction {
+  opaque
   (low, high) =
     (previous.exact().at(range.low.fraction()), previous.exact().at(range.high.fraction()))
   match @kind {
@@ -71,7 +73,27 @@ pub fn Tolerance.allowed(self, previous: Polynomial, range: Range, force: Number
 
   var greatest = @amounts[0].allowed(previous, range, force)
   for i in 1..@amounts.size {
+    invariant any k in 0..i {
+      @amounts[k].allowance(previous, range, force.fraction()) == greatest.fraction()
+    }
+
+    invariant every k in 0..i {
+      not greatest.fraction().is_below(@amounts[k].allowance(previous, range, force.fraction()))
+    }
+
     allowed = @amounts[i].allowed(previous, range, force)
+    prove every k in 0..i {
+      if greatest.is_below(allowed) {
+        not allowed.fraction().is_below(@amounts[k].allowance(previous, range, force.fraction()))
+      }
+    } by {
+      fractions.in_order(
+        @amounts[k].allowance(previous, range, force.fraction()),
+        greatest.fraction(),
+        allowed.fraction(),
+      )
+    }
+
     if allowed.compare(greatest) > 0 { greatest = allowed }
   }
 

@@ -30,6 +30,21 @@ pub proof fn difference_by_terms(gap: Curve, p: Int, a: Curve, q: Int, b: Curve)
   }
 }
 
+pub spec fn is_percent(share: Curve, percent: Fraction, whole: Curve) -> Bool {
+  opaque
+  every x: Fraction { share.at(x) == percent.percent_of(whole.at(x)) }
+}
+
+pub proof fn percent_by_terms(share: Curve, percent: Fraction, whole: Curve) {
+  require share.terms.size == whole.terms.size, share.scale == 100 * percent.bottom * whole.scale
+  require every i in 0..share.terms.size { share.terms[i] == percent.top * whole.terms[i] }
+  claim is_percent(share, percent, whole)
+
+  prove every x: Fraction { share.at(x) == percent.percent_of(whole.at(x)) } by {
+    algebra.linear(share.terms, percent.top, whole.terms, 0, whole.terms, x.top, x.bottom)
+  }
+}
+
 // The polynomial is negative just where `high` is above `low` by more than the tolerance.
 pub spec fn is_margin(terms: [Int], high: Curve, low: Curve, tolerance: Fraction) -> Bool {
   opaque
@@ -53,13 +68,29 @@ pub proof fn margin_by_differences(
   prove every x: Fraction {
     (cleared(margin.terms, x.top, x.bottom) < 0) == tolerance.is_below(high.at(x).minus(low.at(x)))
   } by {
-    difference_at(margin, constant(tolerance), gap, x)
-    fractions.compare_alike(gap.at(x), high.at(x).minus(low.at(x)), tolerance)
-    fractions.compare_alike(margin.at(x), tolerance.minus(gap.at(x)), Fraction {
-      top: 0,
-      bottom: 1,
-    })
+    margin_at(margin, constant(tolerance), gap, high, low, x)
   }
+}
+
+pub proof fn margin_at(
+  margin: Curve,
+  limit: Curve,
+  gap: Curve,
+  high: Curve,
+  low: Curve,
+  x: Fraction,
+) {
+  require is_difference(gap, high, low), is_difference(margin, limit, gap)
+  claim (cleared(margin.terms, x.top, x.bottom) < 0)
+    == limit.at(x).is_below(high.at(x).minus(low.at(x)))
+
+  difference_at(margin, limit, gap, x)
+  difference_at(gap, high, low, x)
+  fractions.compare_alike(gap.at(x), high.at(x).minus(low.at(x)), limit.at(x))
+  fractions.compare_alike(margin.at(x), limit.at(x).minus(gap.at(x)), Fraction {
+    top: 0,
+    bottom: 1,
+  })
 }
 
 proof fn difference_at(gap: Curve, a: Curve, b: Curve, x: Fraction) {
