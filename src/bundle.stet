@@ -46,21 +46,13 @@ pub fn Bundle.load(edit self, groups: [Group], range: Range) {
   claim @is_for(groups, range.interval())
 
   @make_room(groups)
-  for i, group in groups {
-    invariant every k in 0..i { have_forms(@pieces[k], groups[k], range.interval()) }
-
-    load_each(edit @pieces[i], group, range)
-  }
+  for i, group in groups { load_each(edit @pieces[i], group, range) }
 }
 
 fn load_each(edit pieces: [Piece], group: [Polynomial], range: Range) {
   claim have_forms(pieces, group, range.interval())
 
-  for j, polynomial in group {
-    invariant have_forms(pieces, group[..j], range.interval())
-
-    pieces[j].load(bernstein.coefficients(polynomial, range))
-  }
+  for j, polynomial in group { pieces[j].load(bernstein.coefficients(polynomial, range)) }
 }
 
 // Puts the lower half of each piece in `lower`, and keeps the upper half.
@@ -70,11 +62,6 @@ pub fn Bundle.halve(edit self, edit lower: Bundle, groups: [Group], readings: Pr
 
   lower.make_room(groups)
   for i, group in groups {
-    invariant groups.size <= @pieces.size and groups.size <= lower.pieces.size
-    invariant every k in i..groups.size { have_forms(@pieces[k], groups[k], readings) }
-    invariant every k in 0..i { have_forms(@pieces[k], groups[k], upper_part(readings)) }
-    invariant every k in 0..i { have_forms(lower.pieces[k], groups[k], lower_part(readings)) }
-
     halve_each(edit @pieces[i], edit lower.pieces[i], group, readings)
   }
 }
@@ -90,17 +77,8 @@ fn halve_each(
     and have_forms(lower, group, lower_part(readings))
 
   for j in 0..group.size {
-    invariant j <= lower.size
-    invariant every k in j..group.size {
-      upper[k].coefficients() == form(group[k].exact().terms, readings)
-    }
-
     invariant every k in 0..j {
       upper[k].coefficients() == form(group[k].exact().terms, upper_part(readings))
-    }
-
-    invariant every k in 0..j {
-      lower[k].coefficients() == form(group[k].exact().terms, lower_part(readings))
     }
 
     upper[j].halve(edit lower[j])

@@ -133,12 +133,8 @@ fn margins(high: Polynomial, low: Polynomial, baseline: Baseline, range: Range) 
   }
 
   for i, amount in baseline.tolerance.amounts {
-    invariant are_margins(groups, upper, lower, baseline, range)
-
     if amount.kind is not :percent_of_force { continue }
     for percent in [amount.number, amount.number.neg()] {
-      invariant are_margins(groups, upper, lower, baseline, range)
-
       share = baseline.previous.percent(percent)
       group: Group = [share.sub(gap), share]
       proof {
@@ -175,12 +171,6 @@ fn excess_at(curve: Polynomial, baseline: Baseline, range: Range, reading: Numbe
 
   prove every amount in baseline.tolerance.amounts {
     amount.allowance(baseline.previous, range, previous_force.fraction()).is_below(gap.fraction())
-  } by {
-    fractions.in_order(
-      gap.fraction(),
-      amount.allowance(baseline.previous, range, previous_force.fraction()),
-      allowed.fraction(),
-    )
   }
 
   Excess { reading, force, previous_force, gap, allowed }

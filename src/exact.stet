@@ -161,11 +161,7 @@ pub fn Number.abs(self) -> Number {
 pub fn Number.percent_of(self, whole: Number) -> Number {
   claim result.fraction() == @fraction().percent_of(whole.fraction())
 
-  proof {
-    big.exponents_add(10, @places, whole.places)
-    big.exponents_add(10, @places + whole.places, 2)
-  }
-
+  proof big.exponents_add(10, @places, whole.places)
   Number { digits: @digits.mul(whole.digits), places: @places + whole.places + 2 }
 }
 

@@ -76,7 +76,6 @@ pub fn Polynomial.percent(self, percent: Number) -> Polynomial {
 
   proof {
     big.exponents_add(10, @places, percent.places)
-    big.exponents_add(10, @places + percent.places, 2)
     margins.percent_by_terms(share.exact(), percent.fraction(), @exact())
   }
 

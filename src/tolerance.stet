@@ -82,18 +82,6 @@ pub fn Tolerance.allowed(self, previous: Polynomial, range: Range, force: Number
     }
 
     allowed = @amounts[i].allowed(previous, range, force)
-    prove every k in 0..i {
-      if greatest.is_below(allowed) {
-        not allowed.fraction().is_below(@amounts[k].allowance(previous, range, force.fraction()))
-      }
-    } by {
-      fractions.in_order(
-        @amounts[k].allowance(previous, range, force.fraction()),
-        greatest.fraction(),
-        allowed.fraction(),
-      )
-    }
-
     if allowed.compare(greatest) > 0 { greatest = allowed }
   }
 

@@ -8,7 +8,7 @@ import ./doubts { holds_at, one_always_holds, one_holds_at }
 import ./fractions
 import ./margins { is_difference }
 
-// One of the amounts allows a drift of that much at the reading. Any negative one is allowed.
+// One of the amounts allows at least that much at the reading.
 spec fn is_allowed(drift: Fraction, baseline: Baseline, range: Range, x: Fraction) -> Bool {
   opaque
   any amount in baseline.tolerance.amounts {
@@ -56,12 +56,6 @@ pub proof fn floor_is_limit(floor: Fraction, baseline: Baseline, range: Range) {
 
   prove every x: Fraction {
     is_allowed(margins.constant(floor).at(x), baseline, range, x)
-  } by {
-    prove margins.constant(floor).at(x) == floor
-    prove every amount in baseline.tolerance.amounts {
-      not amount.allowance(baseline.previous, range, baseline.previous.exact().at(x))
-        .is_below(amount.allowance(baseline.previous, range, zero))
-    }
   }
 }
 
@@ -80,12 +74,7 @@ pub proof fn share_is_limit(
 
   claim is_limit(share, baseline, range)
 
-  prove every x: Fraction { is_allowed(share.at(x), baseline, range, x) } by {
-    force = baseline.previous.exact().at(x)
-    prove share.at(x) == percent.percent_of(force)
-    fractions.signs_only_lower(percent, force)
-    prove not amounts[i].allowance(baseline.previous, range, force).is_below(share.at(x))
-  }
+  prove every x: Fraction { is_allowed(share.at(x), baseline, range, x) }
 }
 
 pub proof fn group_by_limit(
@@ -118,15 +107,6 @@ proof fn less_is_allowed(
 ) {
   require is_allowed(more, baseline, range, x), not more.is_below(less)
   claim is_allowed(less, baseline, range, x)
-
-  force = baseline.previous.exact().at(x)
-  prove every amount in baseline.tolerance.amounts {
-    if not amount.allowance(baseline.previous, range, force).is_below(more) {
-      not amount.allowance(baseline.previous, range, force).is_below(less)
-    }
-  } by {
-    fractions.in_order(less, more, amount.allowance(baseline.previous, range, force))
-  }
 }
 
 pub proof fn near_by_groups(
@@ -150,8 +130,6 @@ pub proof fn near_by_groups(
   prove every x: Fraction {
     if one_holds_at(above, x) and one_holds_at(below, x) { baseline.allows_at(curve, range, x) }
   } by {
-    prove is_allowed(now.at(x).minus(before.at(x)), baseline, range, x)
-    prove is_allowed(before.at(x).minus(now.at(x)), baseline, range, x)
     both_ways(curve, baseline, range, x)
   }
 }
@@ -170,7 +148,5 @@ proof fn both_ways(curve: Polynomial, baseline: Baseline, range: Range, x: Fract
     now.is_near(before, allowance) == not allowance.is_below(
       if now.is_below(before) { before.minus(now) } else { now.minus(before) }
     )
-  } by {
-    fractions.near_by_greater(now, before, amount.allowance(baseline.previous, range, before))
   }
 }

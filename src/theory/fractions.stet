@@ -56,12 +56,3 @@ pub proof fn both_reduce(top: Int, bottom: Int, p: Int, a: Fraction, q: Int, b: 
   require a.top == top * p, a.bottom == bottom * p, b.top == top * q, b.bottom == bottom * q
   claim a.equals(b)
 }
-
-pub proof fn signs_only_lower(percent: Fraction, whole: Fraction) {
-  claim not percent.abs().percent_of(whole.abs()).is_below(percent.percent_of(whole))
-}
-
-pub proof fn near_by_greater(a: Fraction, b: Fraction, limit: Fraction) {
-  claim a.is_near(b, limit)
-    == not limit.is_below(if a.is_below(b) { b.minus(a) } else { a.minus(b) })
-}

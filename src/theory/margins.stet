@@ -84,9 +84,7 @@ pub proof fn margin_at(
   claim (cleared(margin.terms, x.top, x.bottom) < 0)
     == limit.at(x).is_below(high.at(x).minus(low.at(x)))
 
-  difference_at(margin, limit, gap, x)
   difference_at(gap, high, low, x)
-  fractions.compare_alike(gap.at(x), high.at(x).minus(low.at(x)), limit.at(x))
   fractions.compare_alike(margin.at(x), limit.at(x).minus(gap.at(x)), Fraction {
     top: 0,
     bottom: 1,
