@@ -14,7 +14,19 @@ A file has a block for each sensor. **Coefficients start with the constant,** so
       previous 0 25
       tolerance 0.15
 
-`range` has the lowest and highest readings. `tolerance` is the largest allowed difference in force. Leave out both it and `previous` for a first calibration. Numbers can be of any length, and can have an exponent of up to three digits, as in `3.1E-02`. A line that starts with `#` is a comment.
+`range` has the lowest and highest readings. `tolerance` says how far the force may drift from the previous curve's. Leave out both it and `previous` for a first calibration. Numbers can be of any length, and can have an exponent of up to three digits, as in `3.1E-02`. A line that starts with `#` is a comment.
+
+A tolerance has one to three amounts, joined by `or`, as in `tolerance 0.02%FS or 0.5% or 0.1`. They can come in any order, each kind at most once, and none can be negative.
+
+| Amount | The drift that it allows |
+|-|-|
+| `0.1` | That force |
+| `0.5%` | That percentage of the **previous** curve's force at the same reading, ignoring its sign |
+| `0.02%FS` | That percentage of full scale, which is the larger of the previous curve's forces at the range's two ends, ignoring their signs |
+
+At each reading, the drift allowed is the **greatest** of the amounts, never their sum. Exactly that much is allowed, in either direction.
+
+**`0.5%` alone allows no drift at zero force, so give it a floor,** as in `0.5% or 0.1`. Without one, any offset at a reading where the previous curve gives zero breaks the limit. And if two different curves both give zero at a reading that no halving lands on, the check can't be proved at any depth.
 
 **The last line has to end with a line feed,** even if it's a comment or only has spaces. Otherwise the input may have been cut short, so it's refused and no sensor is reported. The format has no closing line, so **a cut that falls exactly between two lines can't be noticed,** unless it leaves a sensor without a line that it needs.
 
@@ -30,6 +42,13 @@ To check a folder, join its files, as in `cat *.txt | tmp/calprove -`. Each sens
 
 Each check is **proved**, **violated** at exact readings, or **undecided** in the ranges that it lists. Undecided means that a piece was still doubtful after `--depth` halvings, which is 64 by default. A greater depth settles a near miss. But if the slope touches zero, or the drift touches the tolerance, at a reading that no halving lands on, it stays undecided at every depth.
 
+If the tolerance has either kind of percentage, its proof has no count of pieces, and its violation also gives the drift that's allowed at that reading:
+
+      within 0.5% or 1.25 of the previous curve: violated
+        reading 1 gives 251.3
+        the previous curve gives 250, which is 1.3 away
+        at most 1.25 is allowed there
+
 | Exit code | Meaning |
 |-|-|
 | 0 | Every check was proved |
@@ -40,25 +59,27 @@ Each check is **proved**, **violated** at exact readings, or **undecided** in th
 ## How it works
 Both checks ask whether a polynomial is ever negative: the curve's slope, or the tolerance minus the drift in each direction. That polynomial is rewritten in Bernstein form, and a piece of the range is cleared if none of its coefficients is negative. A doubtful piece is halved by long-integer additions and shifts, on a small stack of buffers that each core reuses for the whole run.
 
+With a percentage of the force, several polynomials are halved together (src/bundle.stet). A piece is cleared by the floor, or else by the percentage if the previous force keeps one sign there. So different amounts can cover different parts of the range.
+
 The file is read twice, in batches and on every core (src/passes.stet). The first pass only looks for a mistake, and the second checks and prints. Each sensor gets the first of these that can settle it, and the report is the same whichever does (src/checker.stet):
 
 1. **The screen** clears a check that plainly needs no halving. It takes the leading 30 bits of each term, and a slack for the rest (src/screen.stet).
 2. **The short code** finds the exact Bernstein coefficients in up to 512 bits, and halves their leading 128, always rounding down. It gives up if the dropped bits could change a sign (src/short_checks.stet, src/short_search.stet). A violation's forces are exact (src/evidence.stet).
-3. **The general code** takes numbers of any length, and never drops a bit (src/bernstein.stet, src/search.stet, src/piece.stet). It gets every sensor that's undecided, has a degree over 15, or has a number with over 18 significant digits.
+3. **The general code** takes numbers of any length, and never drops a bit (src/bernstein.stet, src/search.stet, src/piece.stet). It gets every sensor that's undecided, has a percentage in its tolerance, has a degree over 15, or has a number with over 18 significant digits.
 
 ### Speed
     python3 bench/archive.py 1000000 > tmp/archive.txt
     time tmp/calprove tmp/archive.txt > tmp/report.txt
 
-On four cores with AVX-512, that archive (242 MB) takes 0.1 to 0.15 seconds and about 8 MB. With only AVX2 it takes a fifth longer. Input from a pipe can't be read twice, so all of it is kept in memory. A sensor that needs the general code takes 20 or more times as long as the others. A search to depth 20,000 at degree 7 takes about a second and 4 MB, and one to depth 64 at degree 1,001 takes 21 seconds and 25 MB.
+On four cores with AVX-512, that archive (242 MB) takes 0.1 to 0.15 seconds and about 8 MB. With only AVX2 it takes a fifth longer. Input from a pipe can't be read twice, so all of it is kept in memory. A sensor that needs the general code takes 20 or more times as long as the others. With a percentage in every tolerance, the archive takes 10 to 12 seconds and under 15 MB. A search to depth 20,000 at degree 7 takes about a second and 4 MB, and one to depth 64 at degree 1,001 takes 21 seconds and 25 MB.
 
 ## How sure it is
-src/meaning.stet says what the proofs mean by "rises" and "stays near", for every rational reading, and src/spelling.stet says what number a word stands for. The mathematics in between is in src/theory/, and is all proved. The proofs trust the claims of Stet's own libraries, such as its big integers.
+src/meaning.stet says what the proofs mean by "rises" and "stays near", for every rational reading. src/tolerance.stet says what each amount allows, and src/spelling.stet says what number a word stands for. The mathematics in between is in src/theory/, and is all proved. The proofs trust the claims of Stet's own libraries, such as its big integers.
 
 **Proved, whichever of the three ways settles a sensor.** No report can be written unless these are true of it (`report.are_true`, `short_findings.are_true`):
 - If a curve is called rising, every higher reading in the range gives a higher force.
-- If it's called near its predecessor, no reading in the range takes it beyond the tolerance. Drift is checked whenever a previous curve was read.
-- A violation's readings are in the range, its forces are the curves' exact values there, and they break the rule.
+- If it's called near its predecessor, then at every reading in the range, one of the tolerance's amounts allows its drift. Drift is checked whenever a previous curve was read.
+- A violation's readings are in the range, its forces are the curves' exact values there, and they break the rule. For drift, it's more than all of the amounts allow there, and what's given as allowed is exactly the greatest of them.
 - If a check is undecided, its rule holds in each stretch of the range between those that are listed.
 
 So no verdict rests on a dropped bit, an overflow, or a piece that was skipped at the depth limit. These are about the findings and the numbers that were read. Putting the findings into words is only tested.
@@ -70,6 +91,7 @@ So no verdict rests on a dropped bit, an overflow, or a piece that was skipped a
 - The plain parser accepts a word just if it's a number, and gives its exact value.
 - In a batch that the quick first pass confirms, each line is a comment, a sensor line, or a keyword followed only by numbers.
 - The screen and the short code get the exact value of each number on the sensor's own lines, in order. That includes a range that was remembered, and its weights. This takes it that those words are numbers, and that a sensor has each line that it needs, once.
+- Neither of them reports on a sensor that has a `%` on its tolerance's line, so they can't take a percentage for a force.
 - If a sensor goes to the general code, the plain parser is given all of its lines and no others.
 
 **Proved about the rest:**
@@ -81,7 +103,9 @@ So no verdict rests on a dropped bit, an overflow, or a piece that was skipped a
 **Checked on every call.** Finding a violation's readings isn't proved. They're put into the original curves, and what's proved is that only a real violation gets past that check. The second pass checks each batch's CRC against the first's, and that the file hasn't grown. The screen's table of powers of ten is checked once, by the build.
 
 **Only tested:**
-- That a run ends without a panic, and that a check is settled whenever the depth allows. A program that left every whole range undecided would meet the proofs. test/cross_check.py checks about 2,500 printed reports against Sturm's theorem.
+- That a run ends without a panic, and that a check is settled whenever the depth allows. A program that left every whole range undecided would meet the proofs. test/cross_check.py checks about 3,400 printed reports against Sturm's theorem, and 900 of them have percentages.
+- That adding another amount to a tolerance never stops a sensor from passing at the same depth.
+- That a tolerance's words are read as the right amounts, each of the right kind.
 - That each search is given the `--depth` that was asked for, and that the short code stops at it.
 - That the three ways give the same report, byte for byte, down to the count of pieces and the choice of readings.
 - That a batch is only cut before a sensor line, that the quick first pass refuses all else that the plain parser does (such as a missing or repeated line), and that the plain parser gives each line's numbers to the right sensor.

@@ -11,7 +11,7 @@ import ./theory/halves { lower_part, upper_part }
 pub type Outcome =
   | never_negative(pieces: Size)
   | negative_at(Number)
-  | undecided(List<Range>)  // These are in order, and the rest of the range isn't negative.
+  | undecided(List<Range>)  // These are in order, and the rest of the range is clear.
 
 pub fn Outcome.undecided_parts(self) -> List<Range> {
   if self is :undecided(parts) { parts } else { [] }

@@ -4,7 +4,7 @@
 //   range 0 2
 //   curve 0.02 250.1 -1.25
 //   previous 0 250 -1.2
-//   tolerance 0.25
+//   tolerance 0.5% or 0.25
 import printf
 import ./drift { Baseline }
 import ./exact { Number }
