@@ -1,7 +1,7 @@
 # Notes
 
 ## Open questions about the spec
-None.
+- Should a force or a drift get more than `--places N` when rounding hides how it breaks the rule? A drift of 4.0003 against a tolerance of 4 is "4 away" to three places. For now it's rounded, as the ticket says, and it's the exact reading that shows the violation.
 
 ## Rules that must always hold
 1. A curve is called rising only if every higher reading gives a higher force, across the entire range.
@@ -16,6 +16,8 @@ None.
 10. If files are each accepted alone, they're accepted when joined end to end, and each sensor gets the same report as it got in its own file.
 11. A byte-order mark never hides a line or changes a number.
 12. Adding another amount to a tolerance never stops a sensor from passing at the same depth.
+13. `--places` never changes a verdict, a sensor's status, the summary or the exit code of a run with a valid N.
+14. Without `--places`, every figure is written in full, and the option costs no time.
 
 ## Other rules
 - A level stretch is a violation, since two forces would look alike there. A slope of zero at a single reading, as x³ has at 0, is allowed.
@@ -37,5 +39,8 @@ None.
 - A range's low reading has to be below its high one, and an amount can't be negative. Zero, and percentages over 100, are allowed.
 - A violation's readings are chosen to be short. They needn't be the worst ones, or mark the whole of a dip. One that needs over 64 places more than the range's width may get up to twice as many.
 - Undecided ranges are rounded outward to short decimals, within the sensor's range, and are joined where they meet.
+- `--places N` takes a whole number from 0 to 30, and only applies to the lines beneath a check. A force, a drift or a drift allowed is rounded from its own exact value to the nearest, with a tie going away from zero.
+- Rule 3 outranks `--places`, so a reading is never just rounded. Readings that don't fit are replaced by ones that do and that also show a violation of that check, and the forces are those at the new readings. The nearest are tried first, and then the whole range, whatever `--depth` is. If there are none, the readings stay as they are without the option.
+- With `--places`, undecided ranges are rounded outward again, and joined where they then meet. They still stop at the ends of the sensor's range, which are written in full.
 - A drift proof's count of pieces adds up both directions, so it's at least 2. If the tolerance has either kind of percentage, even `0%`, a proof has no count, and a violation also gives the drift that's allowed at its reading.
 - The degree and the depth have no cap, so a huge one can take a very long time.
