@@ -7,6 +7,7 @@ import ./batch { Batch }
 import ./evidence { Dip, Excess, TooLong }
 import ./numbers { Numbers }
 import ./output { Output }
+import ./places { Places }
 import ./ranges { Ranges }
 import ./report { Findings, Status, Tally }
 import ./scan { Part, Parts, sensors_before }
@@ -27,11 +28,12 @@ pub type Checker {
   ranges: Ranges = Ranges(),
   short_prover: ShortProver,
   prover: Prover,
+  places: Places?,
   pub readonly handed_over: Size = 0,  // How many sensors have gone to report.examine.
 }
 
-pub fn Checker.new(depth_limit: Size) -> Checker {
-  Checker { short_prover: ShortProver(depth_limit), prover: Prover(depth_limit) }
+pub fn Checker.new(depth_limit: Size, places: Places?) -> Checker {
+  Checker { short_prover: ShortProver(depth_limit), prover: Prover(depth_limit), places }
 }
 
 spec fn counts_each_status(tally: Tally) -> Bool {
@@ -188,7 +190,7 @@ simd fn Checker.check_doubtful(
     findings.drift = :proved(2)
   }
 
-  short_report.describe(edit output, parts, known, @numbers, bytes, findings)
+  short_report.describe(edit output, parts, known, @numbers, bytes, findings, @places)
   findings.status()
 }
 
@@ -214,6 +216,6 @@ fn Checker.check_any(edit self, edit output: Output, text: [u8]) -> Status {
   [sensor] = sensors.parse(text) catch e { panic("a validated sensor is wrong: {e}") }
     else panic("these lines hold one sensor")
   findings = report.examine(edit @prover, sensor)
-  output.add(report.describe(sensor, findings, @prover.depth_limit))
+  output.add(report.describe(sensor, findings, @prover.depth_limit, @places))
   findings.status()
 }

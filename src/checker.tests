@@ -7,10 +7,11 @@ import ./plain
 const lab: [u8] = embed "../examples/lab.txt"
 
 // Returns how many sensors the general code had to check.
-fn expect_plain_report(file: Str, depth_limit: Size) -> ignorable Size {
-  var checker = Checker(depth_limit), output = Output()
+fn expect_plain_report(file: Str, depth_limit: Size, places: Places? = none) -> ignorable Size {
+  var checker = Checker(depth_limit, places), output = Output()
   tally = checker.check(batch_of(file), edit output)
-  expect output.written().utf8_lossy() + tally.summary() == plain.whole_report(file, depth_limit)
+  expect output.written().utf8_lossy() + tally.summary()
+    == plain.whole_report(file, depth_limit, places)
   checker.handed_over
 }
 
@@ -44,6 +45,12 @@ test "a tolerance is written in its shortest form" {
 
 test "sensors that are close to a limit get the plain code's report" (depth_limit: u8) {
   expect_plain_report(file_of(List.filled_by(4, _ => close_sensor().text())), depth_limit % 70)
+}
+
+test "any sensors get the plain code's report with fewer places" (places: Places) {
+  made = [any_sensor(), close_sensor(), in_extreme_units(any_sensor())]
+  file = file_of(made.map(sensor => sensor.text()))
+  expect_plain_report(file, 20, each(places, places % 4))
 }
 
 test "a batch can have more lines than are read at once" {

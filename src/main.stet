@@ -1,10 +1,11 @@
-// calprove [--depth N] FILE
+// calprove [--depth N] [--places N] FILE
 import cli
 import cores
 import io
 import system
 import ./input { Input }
 import ./passes { Pool, Workers }
+import ./places { Places }
 
 // The other exit codes are in report.Status.
 const trouble_exit_code: u8 = 2
@@ -18,9 +19,12 @@ const batch_size = 256 * 1024
 data Options {
   file: cli.FileOrDash,  // the calibration file, or - for standard input
   depth: Size = 64,      // halve a range at most N times
+  places: Places?,       // print N decimal places beneath a check, or more if a reading needs them
 }
 
-Options is cli.Cli { file as "FILE", depth as "-d --depth N" }
+Options is cli.Cli {
+  file as "FILE", depth as "-d --depth N", places as "--places N"
+}
 
 fn complain(message: Str) -> u8 {
   io.report(trouble_exit_code, "calprove: {system.unquoted_line(message)}")
@@ -42,7 +46,7 @@ fn main() -> u8 {
   input = Input.open(options.file.path(), batch_size) catch e { return complain("{e}") }
   cores.at_most(input.size() / batch_size + 1)
 
-  with Workers = Pool { depth_limit: options.depth } {
+  with Workers = Pool { depth_limit: options.depth, places: options.places } {
     batches = passes.validate(input, batch_size) catch e { return complain("{e}") }
     tally = passes.print_report(input, batches) catch e {
       if e.reason is :closed { return closed_pipe_exit_code }

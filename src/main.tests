@@ -317,3 +317,208 @@ test "a mistake with a percentage is reported with its line" with scenarios {
     )
   })
 }
+
+test "figures are only rounded if --places asks for it" with scenarios {
+  input = """
+    sensor uniaxial-2000
+      range 0 32767
+      curve 0.0412 6.1037E-02 1.31E-11 -2.4E-17
+      previous -0.0135 6.0881E-02 1.27E-11 1.9E-17
+      tolerance 4
+
+    """
+  rounded = """
+    uniaxial-2000: FAILED
+      rising: proved from 0 to 32767, in 1 piece
+      within 4 of the previous curve: violated
+        reading 30000 gives 1831.162
+        the previous curve gives 1826.428, which is 4.734 away
+    1 sensor: 0 passed, 1 failed, 0 undecided
+
+    """
+  in_full = """
+    uniaxial-2000: FAILED
+      rising: proved from 0 to 32767, in 1 piece
+      within 4 of the previous curve: violated
+        reading 30000 gives 1831.162342
+        the previous curve gives 1826.428443, which is 4.733899 away
+    1 sensor: 0 passed, 1 failed, 0 undecided
+
+    """
+  with_tool(() => {
+    write_file("cells.txt", input)
+    expect run_command("--places 3 cells.txt") == CommandResult { exit_code: 1, stdout: rounded }
+    expect run_command("cells.txt") == CommandResult { exit_code: 1, stdout: in_full }
+  })
+}
+
+fn expect_failures(command: Str, input: Str, stdout: Str) {
+  with_tool(() => {
+    expect run_command(command, input: input) == CommandResult { exit_code: 1, stdout }
+  })
+}
+
+test "--places rounds a dip's forces, and the drift that's allowed" with scenarios {
+  input = """
+    sensor triaxial-200
+      range 0 2
+      curve 0.01234 10.56789 -12.34567
+    sensor direct-shear
+      range 0 2
+      curve 0.00417 25.41239
+      previous 0.00152 25.10461
+      tolerance 0.5% or 0.1
+
+    """
+  stdout = """
+    triaxial-200: FAILED
+      rising: violated
+        reading 0 gives 0.01
+        reading 2 gives -28.23, which is no higher
+      drift: not checked, since there's no previous curve
+    direct-shear: FAILED
+      rising: proved from 0 to 2, in 1 piece
+      within 0.5% or 0.1 of the previous curve: violated
+        reading 2 gives 50.83
+        the previous curve gives 50.21, which is 0.62 away
+        at most 0.25 is allowed there
+    2 sensors: 0 passed, 2 failed, 0 undecided
+
+    """
+  expect_failures("--places 2 -", input, stdout)
+}
+
+test "a tie is rounded away from zero" with scenarios {
+  input = """
+    sensor tension
+      range -1 0
+      curve 0 25.625
+      previous 0 25
+      tolerance 0.5% or 0.1
+    sensor compression
+      range 0 1
+      curve 0 25.625
+      previous 0 25
+      tolerance 0.5% or 0.1
+
+    """
+  stdout = """
+    tension: FAILED
+      rising: proved from -1 to 0, in 1 piece
+      within 0.5% or 0.1 of the previous curve: violated
+        reading -1 gives -25.63
+        the previous curve gives -25, which is 0.63 away
+        at most 0.13 is allowed there
+    compression: FAILED
+      rising: proved from 0 to 1, in 1 piece
+      within 0.5% or 0.1 of the previous curve: violated
+        reading 1 gives 25.63
+        the previous curve gives 25, which is 0.63 away
+        at most 0.13 is allowed there
+    2 sensors: 0 passed, 2 failed, 0 undecided
+
+    """
+  expect_failures("--places 2 -", input, stdout)
+}
+
+test "a rounded figure has no trailing zeros, and is never -0" with scenarios {
+  input = """
+    sensor carry
+      range 0 1
+      curve 0 9.9996
+      previous 0 8.5004
+      tolerance 1
+    sensor near-zero
+      range 0 1
+      curve -0.0004 20
+      previous 0.7512 19.2488
+      tolerance 0.5
+
+    """
+  stdout = """
+    carry: FAILED
+      rising: proved from 0 to 1, in 1 piece
+      within 1 of the previous curve: violated
+        reading 1 gives 10
+        the previous curve gives 8.5, which is 1.499 away
+    near-zero: FAILED
+      rising: proved from 0 to 1, in 1 piece
+      within 0.5 of the previous curve: violated
+        reading 0 gives 0
+        the previous curve gives 0.751, which is 0.752 away
+    2 sensors: 0 passed, 2 failed, 0 undecided
+
+    """
+  expect_failures("--places 3 -", input, stdout)
+}
+
+test "--places leaves a check's own line alone, and works with --depth" with scenarios {
+  input = """
+    sensor passes
+      range 0.04 2.0137
+      curve 0.0012 25.013
+      previous 0 25
+      tolerance 0.125
+    sensor flat-spot
+      range 0 2
+      curve 0 16 -12 3
+    sensor drifted
+      range 0 2
+      curve 0 25.6371
+      previous 0 25.0113
+      tolerance 0.8%FS or 0.125
+
+    """
+  stdout = """
+    passes: passed
+      rising: proved from 0.04 to 2.0137, in 1 piece
+      within 0.125 of the previous curve: proved from 0.04 to 2.0137, in 2 pieces
+    flat-spot: UNDECIDED
+      rising: undecided at depth 2
+        readings from 1 to 1.5
+      drift: not checked, since there's no previous curve
+    drifted: FAILED
+      rising: proved from 0 to 2, in 1 piece
+      within 0.8%FS or 0.125 of the previous curve: violated
+        reading 2 gives 51.3
+        the previous curve gives 50, which is 1.3 away
+        at most 0.4 is allowed there
+    3 sensors: 1 passed, 1 failed, 1 undecided
+
+    """
+  expect_failures("--depth 2 --places 1 -", input, stdout)
+}
+
+test "--places 0 gives whole numbers" with scenarios {
+  input = """
+    sensor point-load-500
+      range 0 2
+      curve 0.3 254.6
+      previous 0 250.2
+      tolerance 2.5
+
+    """
+  stdout = """
+    point-load-500: FAILED
+      rising: proved from 0 to 2, in 1 piece
+      within 2.5 of the previous curve: violated
+        reading 2 gives 510
+        the previous curve gives 500, which is 9 away
+    1 sensor: 0 passed, 1 failed, 0 undecided
+
+    """
+  expect_failures("--places 0 -", input, stdout)
+}
+
+test "--places takes a whole number from 0 to 30, and is in the help" with scenarios {
+  input = "sensor a\n  range 0 2\n  curve 0 25\n"
+  with_tool(() => {
+    for wrong in ["31", "-1", "1.5", "1e1", "three", "99999999999999999999", ""] {
+      refused = run_command("- --places {wrong}", input: input)
+      expect refused.exit_code == 2 and refused.stdout == "" and refused.stderr.contains("--places")
+    }
+
+    expect run_command("--places 30 -", input: input) == run_command("-", input: input)
+    expect run_command("--help").stdout.contains("--places N")
+  })
+}

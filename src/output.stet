@@ -1,4 +1,5 @@
 // A reusable buffer for a batch's report.
+import ./places { Places }
 import ./short { Short }
 import ./wide { Wide, max_limbs }
 
@@ -78,8 +79,8 @@ pub fn Output.add_short(edit self, number: Short) {
   @add_decimal(number.digits < 0, digits, number.exponent)
 }
 
-// Writes number * 10^exponent.
-pub fn Output.add_wide(edit self, number: Wide<max_limbs>, exponent: Int) {
+// Writes number * 10^exponent, rounded as places.shown does.
+pub fn Output.add_wide(edit self, number: Wide<max_limbs>, exponent: Int, places: Places?) {
   var magnitude = copy number, used = max_limbs
   if number.is_negative() { magnitude.negate() }
   var rest = copy magnitude.limbs
@@ -99,7 +100,26 @@ pub fn Output.add_wide(edit self, number: Wide<max_limbs>, exponent: Int) {
     digits.store_le64(start + 8, eight_digits(sixteen % 100_000_000))
   }
 
+  if places is some(count) and -exponent > count {
+    return @add_rounded(number.is_negative(), edit digits[start..], exponent, count)
+  }
+
   @add_decimal(number.is_negative(), digits[start..], exponent)
+}
+
+// Takes a number that has more places than that. A tie goes away from zero.
+fn Output.add_rounded(edit self, negative: Bool, edit digits: [u8], exponent: Int, places: Places) {
+  require -exponent > places
+
+  kept = digits.size + exponent + places
+  if kept < 0 { return @add("0") }
+  if digits[kept] < '5' { return @add_decimal(negative, digits[..kept], -places) }
+
+  // Any nines at the end carry, and become zeros.
+  last = digits[..kept].find_last_where(digit => digit != '9')
+    else return @add_decimal(negative, "1", kept - places)
+  digits[last] += 1
+  @add_decimal(negative, digits[..last + 1], kept - (last + 1) - places)
 }
 
 // Returns the number's eight characters, with the first in the lowest byte. Each step divides

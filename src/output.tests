@@ -1,5 +1,7 @@
+import sim
 import ./exact { Number }
 import ./helpers { Long, any_int, exact_number, stored_wide }
+import ./places
 
 test "a short number is written as a long one is" (exponent: i8) {
   number = Short { digits: any_int(18), exponent: exponent / each(1, 8) }
@@ -11,8 +13,27 @@ test "a short number is written as a long one is" (exponent: i8) {
 test "a wide number is written as a long one is" (long: Long, exponent: i8) {
   digits = long.integer().shl(each(0, 255))
   var output = Output()
-  output.add_wide(stored_wide<max_limbs>(digits), exponent)
+  output.add_wide(stored_wide<max_limbs>(digits), exponent, none)
   expect output.written() == "{Number.scientific(digits, exponent)}".bytes
+}
+
+// Digits such as these make ties and long carries common.
+test "a wide number is rounded as a long one is" (count: Places) {
+  written = List.filled_by(1 + Sim.below(50), _ => sim.one_of(["0", "4", "5", "9", "9", "9"]))
+  digits = helpers.number("{each("", "-")}{written.join("")}").digits
+  for exponent in -count - written.size - 18..3 {
+    var output = Output()
+    output.add_wide(stored_wide<max_limbs>(digits), exponent, count)
+    expect output.written() == "{places.shown(Number.scientific(digits, exponent), count)}".bytes
+  }
+}
+
+test "rounding can carry out of the first digit" {
+  for size in 1..150 {
+    var output = Output()
+    output.add_wide(stored_wide<max_limbs>(helpers.number("9".repeat(size)).digits), -1, 0)
+    expect output.written() == "1{"0".repeat(size - 1)}".bytes
+  }
 }
 
 test "every group of four digits, in both places" {

@@ -6,6 +6,7 @@ import ./batch { Batch }
 import ./checker { Checker }
 import ./input { Input, Span }
 import ./output { Output }
+import ./places { Places }
 import ./report { Tally }
 import ./sensors { Invalid }
 import ./syntax { Validator }
@@ -17,13 +18,17 @@ pub type Worker { batch: Batch, validator: Validator, checker: Checker }
 // waiting its turn to be printed.
 pub type Pool {
   pub depth_limit: Size,
+  pub places: Places? = none,
   pub workers: List<Box<Worker>> = [],
   pub outputs: List<Output> = [],
 }
 
 pub fn Pool.hire(edit self) -> Box<Worker> {
-  @workers.pop()
-    else Box.of(Worker { batch: Batch(), validator: Validator(), checker: Checker(@depth_limit) })
+  @workers.pop() else Box.of(Worker {
+    batch: Batch(),
+    validator: Validator(),
+    checker: Checker(@depth_limit, @places),
+  })
 }
 
 pub fn Pool.release(edit self, take worker: Box<Worker>) { @workers.push(worker) }

@@ -1,5 +1,6 @@
 // Slow, obvious versions of the low-level code, for the tests to compare it with.
 import big { Integer }
+import ./places { Places }
 import ./report { Tally }
 import ./search { Prover }
 import ./sensors
@@ -35,12 +36,12 @@ pub fn leaves(whole: [Integer], depth_limit: Int, index: Int = 0, depth: Int = 0
 }
 
 // Reads the whole file and then checks each sensor, with the library's integers and on one core.
-pub fn whole_report(file: [u8], depth_limit: Size) -> Text {
+pub fn whole_report(file: [u8], depth_limit: Size, places: Places? = none) -> Text {
   var prover = Prover(depth_limit), tally = Tally {}, text = ""
   for sensor in sensors.parse(file) {
     findings = report.examine(edit prover, sensor)
     tally.count(findings.status())
-    text.add(report.describe(sensor, findings, depth_limit))
+    text.add(report.describe(sensor, findings, depth_limit, places))
   }
 
   text + tally.summary()

@@ -1,5 +1,6 @@
 // Runs a sensor's checks, and puts what they found into words.
 import ./drift { Excess }
+import ./places { Places, shown }
 import ./range { Range }
 import ./rising { Dip }
 import ./search { Prover }
@@ -90,14 +91,14 @@ pub fn Tally.exit_code(self) -> u8 {
   Status.passed.exit_code
 }
 
-pub fn describe(sensor: Sensor, findings: Findings, depth_limit: Size) -> Text {
+pub fn describe(sensor: Sensor, findings: Findings, depth_limit: Size, places: Places?) -> Text {
   proved require are_true(findings, sensor)
 
   var text = "{sensor.name}: {findings.status().label}\n"
-  text.add("  rising: {describe_rising(findings.rising, sensor.range, depth_limit)}")
+  text.add("  rising: {describe_rising(findings.rising, sensor.range, depth_limit, places)}")
   if findings.drift is some(verdict) and sensor.baseline is some(baseline) {
     text.add("  within {baseline.tolerance} of the previous curve: ")
-    text.add(describe_drift(verdict, baseline.tolerance, sensor.range, depth_limit))
+    text.add(describe_drift(verdict, baseline.tolerance, sensor.range, depth_limit, places))
   } else {
     text.add("  drift: not checked, since there's no previous curve\n")
   }
@@ -105,14 +106,19 @@ pub fn describe(sensor: Sensor, findings: Findings, depth_limit: Size) -> Text {
   text
 }
 
-fn describe_rising(verdict: Verdict<Dip>, range: Range, depth_limit: Size) -> Text {
+fn describe_rising(
+  verdict: Verdict<Dip>,
+  range: Range,
+  depth_limit: Size,
+  places: Places?,
+) -> Text {
   match verdict {
     :proved(pieces) => describe_proof(range, pieces)
     :undecided(parts) => describe_undecided(parts, depth_limit)
     :violated(Dip { first, second }) => """
       violated
-          reading {first.reading} gives {first.force}
-          reading {second.reading} gives {second.force}, which is no higher
+          reading {first.reading} gives {shown(first.force, places)}
+          reading {second.reading} gives {shown(second.force, places)}, which is no higher
 
       """
   }
@@ -123,22 +129,26 @@ fn describe_drift(
   tolerance: Tolerance,
   range: Range,
   depth_limit: Size,
+  places: Places?,
 ) -> Text {
   match verdict {
     :proved(_) if tolerance.has_percentage() => "proved from {range}\n"
     :proved(pieces) => describe_proof(range, pieces)
     :undecided(parts) => describe_undecided(parts, depth_limit)
-    :violated(excess) if tolerance.has_percentage() =>
-      "{describe_excess(excess)}    at most {excess.allowed} is allowed there\n"
-    :violated(excess) => describe_excess(excess)
+    :violated(excess) if tolerance.has_percentage() => {
+      allowed = shown(excess.allowed, places)
+      "{describe_excess(excess, places)}    at most {allowed} is allowed there\n"
+    }
+    :violated(excess) => describe_excess(excess, places)
   }
 }
 
-fn describe_excess(excess: Excess) -> Text {
+fn describe_excess(excess: Excess, places: Places?) -> Text {
+  (previous_force, gap) = (shown(excess.previous_force, places), shown(excess.gap, places))
   """
     violated
-        reading {excess.reading} gives {excess.force}
-        the previous curve gives {excess.previous_force}, which is {excess.gap} away
+        reading {excess.reading} gives {shown(excess.force, places)}
+        the previous curve gives {previous_force}, which is {gap} away
 
     """
 }

@@ -3,6 +3,7 @@ import masks
 import ./evidence { Dip, Excess, Force }
 import ./numbers { Numbers }
 import ./output { Output, stride }
+import ./places { Places }
 import ./ranges { KnownRange }
 import ./report { Findings }
 import ./scan { Parts }
@@ -17,6 +18,7 @@ pub inline fn describe(
   numbers: Numbers,
   bytes: [u8],
   findings: Findings<Dip, Excess>,
+  places: Places?,
 ) {
   proved require are_true(findings, numbers, parts, range)
 
@@ -29,7 +31,7 @@ pub inline fn describe(
 
   match findings.rising {
     :proved(pieces) => describe_proof(edit output, range, pieces)
-    :violated(dip) => describe_dip(edit output, dip)
+    :violated(dip) => describe_dip(edit output, dip, places)
     :undecided(_) => panic("only the general code leaves a check undecided")
   }
 
@@ -40,7 +42,7 @@ pub inline fn describe(
   output.add(" of the previous curve: ")
   match drift {
     :proved(pieces) => describe_proof(edit output, range, pieces)
-    :violated(excess) => describe_excess(edit output, excess)
+    :violated(excess) => describe_excess(edit output, excess, places)
     :undecided(_) => panic("only the general code leaves a check undecided")
   }
 }
@@ -90,29 +92,29 @@ const endings = List.filled_by(100, pieces => {
   padded
 })
 
-fn describe_dip(edit output: Output, dip: Dip) {
+fn describe_dip(edit output: Output, dip: Dip, places: Places?) {
   output.add("violated\n")
-  describe_sample(edit output, dip.first.reading, dip.first.force)
+  describe_sample(edit output, dip.first.reading, dip.first.force, places)
   output.add("\n")
-  describe_sample(edit output, dip.second.reading, dip.second.force)
+  describe_sample(edit output, dip.second.reading, dip.second.force, places)
   output.add(", which is no higher\n")
 }
 
-fn describe_excess(edit output: Output, excess: Excess) {
+fn describe_excess(edit output: Output, excess: Excess, places: Places?) {
   output.add("violated\n")
-  describe_sample(edit output, excess.reading, excess.force)
+  describe_sample(edit output, excess.reading, excess.force, places)
   output.add("\n    the previous curve gives ")
-  output.add_wide(excess.previous_force.digits, excess.previous_force.exponent)
+  output.add_wide(excess.previous_force.digits, excess.previous_force.exponent, places)
   output.add(", which is ")
-  output.add_wide(excess.gap.digits, excess.gap.exponent)
+  output.add_wide(excess.gap.digits, excess.gap.exponent, places)
   output.add(" away\n")
 }
 
-fn describe_sample(edit output: Output, reading: Short, force: Force) {
+fn describe_sample(edit output: Output, reading: Short, force: Force, places: Places?) {
   output.add("    reading ")
   output.add_short(reading)
   output.add(" gives ")
-  output.add_wide(force.digits, force.exponent)
+  output.add_wide(force.digits, force.exponent, places)
 }
 
 // A tolerance is usually written just as the report would write it.
