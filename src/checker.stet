@@ -215,7 +215,8 @@ fn Checker.check_any(edit self, edit output: Output, text: [u8]) -> Status {
   @handed_over += 1
   [sensor] = sensors.parse(text) catch e { panic("a validated sensor is wrong: {e}") }
     else panic("these lines hold one sensor")
-  findings = report.examine(edit @prover, sensor)
+  var findings = report.examine(edit @prover, sensor)
+  if @places is some(places) { report.shorten(edit findings, sensor, places) }
   output.add(report.describe(sensor, findings, @prover.depth_limit, @places))
   findings.status()
 }

@@ -522,3 +522,24 @@ test "--places takes a whole number from 0 to 30, and is in the help" with scena
     expect run_command("--help").stdout.contains("--places N")
   })
 }
+
+test "--places rounds undecided ranges outward, as far as the sensor's range" with scenarios {
+  input = "sensor a\nrange 0.04 0.35\ncurve -1 9 -27 27\nprevious -1 9 -26.1 27\ntolerance 1\n"
+    + "sensor b\nrange -1.5 1.5\ncurve 0 253 0 -1\nprevious 0 250\ntolerance 2\n"
+  stdout = """
+    a: UNDECIDED
+      rising: undecided at depth 64
+        readings from 0.3 to 0.35
+      within 1 of the previous curve: proved from 0.04 to 0.35, in 2 pieces
+    b: UNDECIDED
+      rising: proved from -1.5 to 1.5, in 1 piece
+      within 2 of the previous curve: undecided at depth 64
+        readings from -1.1 to -0.9
+        readings from 0.9 to 1.1
+    2 sensors: 0 passed, 0 failed, 2 undecided
+
+    """
+  with_tool(() => {
+    expect run_command("--places 1 -", input: input) == CommandResult { exit_code: 3, stdout }
+  })
+}

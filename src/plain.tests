@@ -39,8 +39,9 @@ pub fn leaves(whole: [Integer], depth_limit: Int, index: Int = 0, depth: Int = 0
 pub fn whole_report(file: [u8], depth_limit: Size, places: Places? = none) -> Text {
   var prover = Prover(depth_limit), tally = Tally {}, text = ""
   for sensor in sensors.parse(file) {
-    findings = report.examine(edit prover, sensor)
+    var findings = report.examine(edit prover, sensor)
     tally.count(findings.status())
+    if places is some(count) { report.shorten(edit findings, sensor, count) }
     text.add(report.describe(sensor, findings, depth_limit, places))
   }
 

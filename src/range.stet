@@ -2,6 +2,7 @@
 import big { power }
 import ./exact { Number }
 import ./meaning { Fraction, Interval }
+import ./places { Places }
 import ./theory/fractions
 
 pub data Range { low: Number, high: Number } where low.compare(high) < 0
@@ -81,20 +82,30 @@ pub fn Range.summarize(self, parts: [Range]) -> List<Range> {
     if @has(x) and is_covered(x, parts) { is_covered(x, result) }
   }
 
-  var widened = parts.map(part => @widen(part))
+  // A deep piece's ends have a digit for each halving, so they're rounded outward, by under a tenth
+  // of its width.
+  var widened = parts.map(part => @widen(part, part.width().leading_exponent() - 1))
 
   sort(edit widened)
   join(widened)
 }
 
-// A deep piece's ends have a digit for each halving, so they're rounded outward, by under a tenth
-// of its width.
-fn Range.widen(self, part: Range) -> Range {
+// Takes a summary, and returns one that covers it. An end only has more places if it's this
+// range's.
+pub fn Range.shorten(self, listed: [Range], places: Places) -> List<Range> {
+  claim every x: Fraction {
+    if @has(x) and is_covered(x, listed) { is_covered(x, result) }
+  }
+
+  join(listed.map(part => @widen(part, -places)))
+}
+
+// Rounds the part's ends outward to multiples of 10^exponent, but not past this range's.
+fn Range.widen(self, part: Range, exponent: Int) -> Range {
   claim every x: Fraction {
     if @has(x) and part.has(x) { result.has(x) }
   }
 
-  exponent = part.width().leading_exponent() - 1
   (low, high) = (part.low.rounded(exponent, :floor), part.high.rounded(exponent, :ceiling))
   proof {
     in_order(low, part.low)

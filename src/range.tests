@@ -28,3 +28,20 @@ test "a summary leaves out no undecided reading" (spans: List<(i16, u8)>) {
     expect covers.any(cover => cover.low.compare(part.low) <= 0 <= cover.high.compare(part.high))
   }
 }
+
+// The whole range is -2.0137 to 2.0137.
+fn shortened(ends: Str, places: Places) -> Text {
+  listed = ends.words().list().chunks(2).map(pair => between(pair[0], pair[1]))
+  between("-2.0137", "2.0137").shorten(listed, places).map(part => "{part}").join(", ")
+}
+
+test shortened {
+  "0.66663 0.66674", 3         => "0.666 to 0.667"
+  "0.66663 0.66674", 0         => "0 to 1"
+  "0.66663 0.66674", 30        => "0.66663 to 0.66674"
+  "-0.0002 -0.0001", 2         => "-0.01 to 0"
+  "0.99 1.01", 1               => "0.9 to 1.1"
+  "0.11 0.12 0.21 0.22", 1     => "0.1 to 0.3"
+  "0.11 0.12 0.31 0.32", 1     => "0.1 to 0.2, 0.3 to 0.4"
+  "-2.01 -2.005 2.001 2.01", 1 => "-2.0137 to -2, 2 to 2.0137"
+}

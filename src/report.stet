@@ -43,6 +43,20 @@ pub fn examine(edit prover: Prover, sensor: Sensor) -> Findings {
   findings
 }
 
+// Restates the findings with readings of that many places, wherever they can still be true.
+pub fn shorten(edit findings: Findings, sensor: Sensor, places: Places) {
+  proved require are_true(findings, sensor)
+  claim are_true(findings, sensor)
+
+  if findings.rising is :undecided(listed) {
+    findings.rising = :undecided(sensor.range.shorten(listed, places))
+  }
+
+  if findings.drift is some(:undecided(listed)) {
+    findings.drift = :undecided(sensor.range.shorten(listed, places))
+  }
+}
+
 pub fn Findings.status(self) -> Status {
   claim (result == :passed) == (@rising is :proved(_) and @drift is none | some(:proved(_)))
   claim (result == :failed) == (@rising is :violated(_) or @drift is some(:violated(_)))
