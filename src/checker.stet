@@ -190,8 +190,17 @@ simd fn Checker.check_doubtful(
     findings.drift = :proved(2)
   }
 
+  if @places is some(places) and not readings_fit(findings, places) { fail TooLong {} }
+
   short_report.describe(edit output, parts, known, @numbers, bytes, findings, @places)
   findings.status()
+}
+
+// Only the general code looks for shorter ones.
+fn readings_fit(findings: Findings<Dip, Excess>, places: Places) -> Bool {
+  if findings.drift is some(:violated(excess)) and not excess.reading.fits(places) { return false }
+  :violated(dip) = findings.rising else return true
+  dip.first.reading.fits(places) and dip.second.reading.fits(places)
 }
 
 inline fn shorts(numbers: Numbers, part: Part) -> [Short; max_terms] {

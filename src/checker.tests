@@ -53,6 +53,11 @@ test "any sensors get the plain code's report with fewer places" (places: Places
   expect_plain_report(file, 20, each(places, places % 4))
 }
 
+test "with fewer places, a violation is only handed over if a reading doesn't fit" {
+  (places, handed_over) = each((0, 2), (1, 2), (2, 1), (30, 1))
+  expect expect_plain_report(lab.utf8_lossy(), 64, places) == handed_over
+}
+
 test "a batch can have more lines than are read at once" {
   expect_plain_report(lab.repeat(lines_at_once / 7).utf8_lossy(), 8)
   comments = "# 1 2 3\n".repeat(lines_at_once)

@@ -1,7 +1,9 @@
 // Checks that a curve stays within a tolerance of the one that it replaces.
 import ./bundle { Group }
 import ./exact { Number }
+import ./grid { Grid }
 import ./meaning { Fraction, Interval }
+import ./places { Places }
 import ./polynomial { Polynomial }
 import ./range { Range }
 import ./search { Prover }
@@ -111,6 +113,46 @@ pub fn check(
       :undecided(listed)
     }
   }
+}
+
+// Restates a verdict with readings of that many places, if any will do.
+pub fn shorten(
+  edit verdict: Verdict<Excess>,
+  curve: Polynomial,
+  baseline: Baseline,
+  range: Range,
+  places: Places,
+) {
+  proved require is_true(verdict, curve, baseline, range)
+  claim is_true(verdict, curve, baseline, range)
+
+  match verdict {
+    :proved(_) => {}
+    :violated(excess) => if short_excess(curve, baseline, range, excess.reading, places)
+        is some(short) {
+      verdict = :violated(short)
+    }
+    :undecided(listed) => verdict = :undecided(range.shorten(listed, places))
+  }
+}
+
+fn short_excess(
+  curve: Polynomial,
+  baseline: Baseline,
+  range: Range,
+  known: Number,
+  places: Places,
+) -> Excess? {
+  claim if result is some(excess) { excess.is_real(curve, baseline, range) }
+
+  grid = try Grid.inside(range, places)
+  if excess_at(curve, baseline, range, grid.nearest(known)) is some(excess) { return excess }
+
+  room_above = margins(curve, baseline.previous, baseline, range)
+  room_below = margins(baseline.previous, curve, baseline, range)
+  grid.search([room_above, room_below], (low, high) => {
+    excess_at(curve, baseline, range, low) else excess_at(curve, baseline, range, high)
+  })
 }
 
 // Returns a group for each limit on how far `high` may be above `low`. The first is the floor,

@@ -1,5 +1,5 @@
 import sim
-import ./helpers { amounts, between, curve, number, with_roots }
+import ./helpers { amounts, between, curve, number, readings_in, with_roots }
 
 // Compares a curve with 250x, for readings from -1 to 2.
 fn checked(coefficients: Str, tolerance: Str, depth_limit: Size) -> Text {
@@ -149,5 +149,47 @@ test "a percentage of zero changes neither a verdict nor a violation's reading" 
     expect after is :violated(same) and same.reading == excess.reading
   } else {
     expect after == before
+  }
+}
+
+// The previous curve is zero.
+fn shortened(difference: Str, tolerance: Str, low: Str, high: Str, places: Places) -> Text {
+  var prover = Prover(64)
+  baseline = Baseline { previous: curve("0"), tolerance: amounts(tolerance) }
+  var verdict = check(edit prover, curve(difference), baseline, between(low, high))
+  shorten(edit verdict, curve(difference), baseline, between(low, high), places)
+  :violated(excess) = verdict else return "no excess"
+  "{excess.gap} at {excess.reading}"
+}
+
+test shortened {
+  "0 1", "2.01", "0", "2.0137", 3  => "2.013 at 2.013"
+  "0 1", "2.013", "0", "2.0137", 3 => "2.0137 at 2.0137"
+  "0 1", "0", "0.96", "1.04", 0    => "1 at 1"
+  "0 1", "0", "0.01", "0.04", 1    => "0.01 at 0.01"
+  "0 1", "1.5", "-2", "1.51", 0    => "2 at -2"
+  "0 1", "1e-40", "0", "2e-40", 30 => "0.0000000000000000000000000000000000000002 at 0.0000000000000000000000000000000000000002"
+}
+
+test "drift is shown by a short reading if any shows it" (roots: Roots, thousandths: u8) {
+  previous = curve("-0.3 0.7")
+  drifted = previous.sub(with_roots(roots))
+  tolerance = amounts("{thousandths}e-3{each("", "%", " or 9%", " or 2%FS")}")
+  baseline = Baseline { previous, tolerance }
+  range = between("{Sim.below(400) - 200}e-3", "{800 + Sim.below(400)}e-3")
+  var prover = Prover(20)
+  found = check(edit prover, drifted, baseline, range)
+  for places in 0..=2 {
+    var verdict = copy found
+    shorten(edit verdict, drifted, baseline, range, places)
+    :violated(excess) = verdict else continue
+
+    showing = readings_in(range, places)
+      .filter(reading => excess_at(drifted, baseline, range, reading) is not none)
+    if showing.is_empty() {
+      expect verdict == found
+    } else {
+      expect showing.any(reading => reading.compare(excess.reading) == 0)
+    }
   }
 }

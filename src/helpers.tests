@@ -18,6 +18,14 @@ pub fn curve(text: Str) -> Polynomial { Polynomial.of(text.words().map(word => n
 
 pub fn between(low: Str, high: Str) -> Range { Range { low: number(low), high: number(high) } }
 
+// Lists each reading of the range that has at most that many places. It has to be within -4 to 4.
+pub fn readings_in(range: Range, places: Size) -> List<Number> {
+  reach = 4 * 10.pow(places)
+  List
+    .filled_by(2 * reach + 1, i => number("{i - reach}e-{places}"))
+    .filter(reading => range.low.compare(reading) <= 0 <= range.high.compare(reading))
+}
+
 // Reads a tolerance such as "0.5% or 0.1".
 pub fn amounts(text: Str) -> Tolerance {
   found = sensors.parse("sensor A\nrange 0 1\ncurve 0\nprevious 0\ntolerance {text}") catch e {

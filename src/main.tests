@@ -543,3 +543,23 @@ test "--places rounds undecided ranges outward, as far as the sensor's range" wi
     expect run_command("--places 1 -", input: input) == CommandResult { exit_code: 3, stdout }
   })
 }
+
+test "a reading only has more places if no shorter one shows the violation" with scenarios {
+  input = "sensor narrow\nrange 0 2\ncurve 0 468.72 -375 100\n"
+    + "sensor at-the-end\nrange 0.04 2.0137\ncurve 0 25.4321\nprevious 0 25\ntolerance 0.5\n"
+  stdout = """
+    narrow: FAILED
+      rising: violated
+        reading 1.24 gives 195.3
+        reading 1.26 gives 195.3, which is no higher
+      drift: not checked, since there's no previous curve
+    at-the-end: FAILED
+      rising: proved from 0.04 to 2.0137, in 1 piece
+      within 0.5 of the previous curve: violated
+        reading 2 gives 50.9
+        the previous curve gives 50, which is 0.9 away
+    2 sensors: 0 passed, 2 failed, 0 undecided
+
+    """
+  expect_failures("--places 1 -", input, stdout)
+}

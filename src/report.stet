@@ -48,12 +48,9 @@ pub fn shorten(edit findings: Findings, sensor: Sensor, places: Places) {
   proved require are_true(findings, sensor)
   claim are_true(findings, sensor)
 
-  if findings.rising is :undecided(listed) {
-    findings.rising = :undecided(sensor.range.shorten(listed, places))
-  }
-
-  if findings.drift is some(:undecided(listed)) {
-    findings.drift = :undecided(sensor.range.shorten(listed, places))
+  rising.shorten(edit findings.rising, sensor.curve, sensor.range, places)
+  if edit findings.drift is some(verdict) and sensor.baseline is some(baseline) {
+    drift.shorten(edit verdict, sensor.curve, baseline, sensor.range, places)
   }
 }
 

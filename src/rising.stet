@@ -5,7 +5,9 @@
 import big { Integer }
 import ./bundle { Group }
 import ./exact { Number }
+import ./grid { Grid }
 import ./meaning { Interval }
+import ./places { Places }
 import ./polynomial { Polynomial }
 import ./range { Range }
 import ./search { Prover }
@@ -66,6 +68,29 @@ pub fn check(edit prover: Prover, curve: Polynomial, range: Range) -> Verdict<Di
       :undecided(listed)
     }
   }
+}
+
+// Restates a verdict with readings of that many places, if any will do.
+pub fn shorten(edit verdict: Verdict<Dip>, curve: Polynomial, range: Range, places: Places) {
+  proved require is_true(verdict, curve, range)
+  claim is_true(verdict, curve, range)
+
+  match verdict {
+    :proved(_) => {}
+    :violated(dip) => if short_dip(curve, range, dip, places) is some(short) {
+      verdict = :violated(short)
+    }
+    :undecided(listed) => verdict = :undecided(range.shorten(listed, places))
+  }
+}
+
+// If any two of the grid's readings show a dip, so do two neighbors, which the search gets down to.
+fn short_dip(curve: Polynomial, range: Range, known: Dip, places: Places) -> Dip? {
+  claim if result is some(dip) { dip.is_real(curve, range) }
+
+  grid = try Grid.inside(range, places)
+  dip_between(curve, grid.nearest(known.first.reading), grid.nearest(known.second.reading))
+    else grid.search([[[curve.derivative()]]], (low, high) => dip_between(curve, low, high))
 }
 
 fn dip_between(curve: Polynomial, low: Number, high: Number) -> Dip? {

@@ -1,4 +1,5 @@
-import ./helpers { between, curve, number, with_roots }
+import sim
+import ./helpers { between, curve, number, readings_in, with_roots }
 
 fn checked(coefficients: Str, low: Str, high: Str, depth_limit: Size) -> Text {
   var prover = Prover(depth_limit)
@@ -71,4 +72,45 @@ test "the verdict matches a slope whose roots are known" (
 fn has(part: Range, hundredths: Int) -> Bool {
   reading = number("{hundredths}e-2")
   part.low.compare(reading) <= 0 <= part.high.compare(reading)
+}
+
+fn shortened(coefficients: Str, low: Str, high: Str, places: Places) -> Text {
+  var prover = Prover(64)
+  var verdict = check(edit prover, curve(coefficients), between(low, high))
+  shorten(edit verdict, curve(coefficients), between(low, high), places)
+  :violated(Dip { first, second }) = verdict else return "no dip"
+  "{first.reading}: {first.force}, {second.reading}: {second.force}"
+}
+
+test shortened {
+  "0 -1", "0.04", "2.0137", 4   => "0.04: -0.04, 2.0137: -2.0137"
+  "0 -1", "0.04", "2.0137", 1   => "0.1: -0.1, 2: -2"
+  "5", "-1.5", "0.5", 0         => "-1: 5, 0: 5"
+  "0 -1", "0.04", "1.5", 0      => "0.04: -0.04, 1.5: -1.5"
+  "0 -1", "0.04", "0.5", 0      => "0.04: -0.04, 0.5: -0.5"
+  "0 0 1", "-0.001", "2", 2     => "-0.001: 0.000001, 0: 0"
+  "0 -0.01 0 1", "-1", "2", 1   => "-0.1: 0, 0.1: 0"
+  "0 -0.0099 0 1", "-1", "2", 1 => "0.02: -0.00019, 0.04: -0.000332"
+}
+
+test "a dip is shown by short readings if any two show one" (crossings: Roots, more: Roots) {
+  polynomial = with_slope(with_roots(crossings + more))
+  range = between("{Sim.below(400) - 200}e-3", "{800 + Sim.below(400)}e-3")
+  var prover = Prover(20)
+  found = check(edit prover, polynomial, range)
+  for places in 0..=2 {
+    var verdict = copy found
+    shorten(edit verdict, polynomial, range, places)
+    :violated(dip) = verdict else continue
+
+    readings = readings_in(range, places)
+    forces = readings.map(reading => polynomial.at(reading))
+    if List.filled_by(forces.size, i => i > 0 and forces[i].compare(forces[i - 1]) <= 0).has(true) {
+      for sample in [dip.first, dip.second] {
+        expect readings.any(reading => reading.compare(sample.reading) == 0)
+      }
+    } else {
+      expect verdict == found
+    }
+  }
 }

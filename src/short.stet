@@ -132,6 +132,12 @@ pub fn Short.digits_at(self, exponent: Int) -> Int? {
   @digits * tens[added]
 }
 
+// Whether it's written with at most that many decimal places.
+pub fn Short.fits(self, places: Size) -> Bool {
+  extra = -@exponent - places
+  extra <= 0 or @digits == 0 or (extra < tens.size and @digits % tens[extra] == 0)
+}
+
 // A range from low * 10^exponent to high * 10^exponent.
 pub data ShortRange { low: Int, high: Int, exponent: Exponent }
   where -digits_limit < low < high < digits_limit

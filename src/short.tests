@@ -49,3 +49,9 @@ test "digits at a lower exponent" {
   expect Short { digits: 100, exponent: 16 }.digits_at(0) is none
   expect Short { digits: 0, exponent: 0 }.digits_at(-300) == 0
 }
+
+test "a number fits if it's written with no more places" (places: u8, exponent: i8) {
+  short = Short { digits: helpers.any_int(9) * tens[Sim.below(10)], exponent: exponent / 4 }
+  (_, fraction) = "{helpers.exact_number(short)}".cut('.')
+  expect short.fits(places % 31) == ((fraction?.size else 0) <= places % 31)
+}
