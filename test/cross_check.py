@@ -4,6 +4,7 @@
 This shares no code or method with the program. The curves are made to touch a limit, or to miss or
 cross it by a hair, since that's where a mistake would show.
 """
+import math
 import os
 import random
 import re
@@ -260,11 +261,7 @@ def check_percentages(rng):
     seen = Counter()
     for depth in 0, 3, 150:
         sensors = [make_percentage_sensor(rng) for _ in range(300)]
-        texts = [
-            f"sensor S\nrange {written(low, high)}\ncurve {written(*curve)}\nprevious {written(*previous)}\n"
-            f"tolerance {' or '.join(written(number) + kind for kind, number in amounts.items())}\n"
-            for low, high, curve, previous, amounts in sensors
-        ]
+        texts = [text_with_amounts(sensor) for sensor in sensors]
         for sensor, text, block in zip(sensors, texts, reports_of(texts, depth)):
             try:
                 seen[verify_percentage(sensor, block, depth == 150)] += 1
@@ -276,8 +273,103 @@ def check_percentages(rng):
     print(dict(seen))
 
 
-def reports_of(texts, depth):
-    command = [os.environ["PROGRAM"], "--depth", str(depth), "-"]
+def rounded(number, places):
+    size = Fraction(math.floor(abs(number) * 10**places + Fraction(1, 2)), 10**places)
+    return size if number >= 0 else -size
+
+
+def verify_places(sensor, block, full_block, places):
+    """Compares a report with the one in full, and tries every reading that has that many places."""
+    low, high, curve, previous, _ = sensor
+    unit = Fraction(1, 10**places)
+    grid = range(math.ceil(low / unit), math.floor(high / unit) + 1)
+
+    def gap_at(x):
+        return abs(at(curve, x) - at(previous, x))
+
+    def exceeds(x):
+        return gap_at(x) > allowed_at(sensor, at(previous, x))
+
+    assert re.sub(r"^    .*\n", "", block, flags=re.M) == re.sub(r"^    .*\n", "", full_block, flags=re.M)
+    assert not re.search(r"\.\d*0\b|\.(?!\d)|-0(?![.\d])", "".join(re.findall(r"^    .*\n", block, re.M)))
+    for check, (verdict, numbers), (_, full) in zip(["rising", "drift"], read_checks(block), read_checks(full_block)):
+        if verdict == "undecided":
+            ends = [low] + numbers + [high]
+            assert ends == sorted(ends) and len(set(numbers)) == len(numbers)
+            assert all(end % unit == 0 or end in (low, high) for end in numbers)
+            assert all(any(abs(end - was) < unit for was in full) for end in numbers)
+            for a, b in zip(full[::2], full[1::2]):
+                assert any(start <= a and b <= end for start, end in zip(numbers[::2], numbers[1::2]))
+            yield f"{check} undecided"
+        if verdict != "violated":
+            continue
+
+        if check == "rising":
+            (x1, x2), before = numbers[::2], full[::2]
+            assert low <= x1 < x2 <= high and at(curve, x1) >= at(curve, x2)
+            readings, figures, exact = [x1, x2], numbers[1::2], [at(curve, x1), at(curve, x2)]
+            shorter = (at(curve, i * unit) >= at(curve, (i + 1) * unit) for i in grid[:-1])
+        else:
+            x, before = numbers[0], full[:1]
+            assert low <= x <= high and exceeds(x)
+            exact = [at(curve, x), at(previous, x), gap_at(x), allowed_at(sensor, at(previous, x))]
+            readings, figures, exact = [x], numbers[1:], exact[: len(full) - 1]
+            shorter = (exceeds(i * unit) for i in grid)
+
+        assert figures == [rounded(figure, places) for figure in exact]
+        if all(x % unit == 0 for x in before):
+            assert readings == before
+            yield f"{check} fits"
+        elif all(x % unit == 0 for x in readings):
+            is_near = all(abs(x - was) < unit for x, was in zip(readings, before))
+            yield f"{check} {'rounded' if is_near else 'moved'}"
+        else:
+            assert readings == before and not any(shorter)
+            yield f"{check} too narrow"
+
+
+def make_wavy_sensor(rng):
+    """It has short numbers, and several violations of different widths."""
+    low, high = Fraction(rng.randint(-2000, -500), 1000), Fraction(rng.randint(500, 2000), 1000)
+    wave = [Fraction(rng.choice([-1, 1]))]
+    for _ in range(rng.randint(1, 2)):
+        root = Fraction(rng.randint(-150, 150), 100)
+        wave = times_root(times_root(wave, root), root + Fraction(rng.randint(0, rng.choice([3, 20, 150])), 100))
+    curve = [Fraction(rng.randint(-99, 99), 1000)] + [60 * c / (i + 1) for i, c in enumerate(wave)]
+    tolerance = Fraction(rng.choice([1, 10, 100]))
+    side = rng.choice([-1, 1])
+    return low, high, curve, subtract(curve, [side * c for c in subtract([tolerance], wave)]), {"": tolerance}
+
+
+def check_places(rng):
+    seen = Counter()
+    for depth in 3, 64:
+        sensors = [make(rng) for make in (make_wavy_sensor, make_wavy_sensor, make_percentage_sensor) for _ in range(200)]
+        texts = [text_with_amounts(sensor) for sensor in sensors]
+        full_blocks = reports_of(texts, depth)
+        for places in 0, 1, 2, 30:
+            blocks = reports_of(texts, depth, "--places", str(places))
+            for sensor, text, block, full_block in zip(sensors, texts, blocks, full_blocks):
+                try:
+                    seen.update(verify_places(sensor, block, full_block, places))
+                except AssertionError:
+                    print(f"At depth {depth}, to {places} places:\n{text}{block}")
+                    raise
+
+    assert len(seen) == 10 and min(seen.values()) >= 20, seen
+    print(dict(seen))
+
+
+def text_with_amounts(sensor):
+    low, high, curve, previous, amounts = sensor
+    return (
+        f"sensor S\nrange {written(low, high)}\ncurve {written(*curve)}\nprevious {written(*previous)}\n"
+        f"tolerance {' or '.join(written(number) + kind for kind, number in amounts.items())}\n"
+    )
+
+
+def reports_of(texts, depth, *options):
+    command = [os.environ["PROGRAM"], "--depth", str(depth), *options, "-"]
     run = subprocess.run(command, input="".join(texts), capture_output=True, text=True)
     blocks = run.stdout.split("S: ")[1:]
     assert run.returncode == 1 and len(blocks) == len(texts), run.stderr
@@ -305,6 +397,7 @@ def main():
     print(dict(seen))
     check_archive()
     check_percentages(rng)
+    check_places(rng)
 
 
 main()

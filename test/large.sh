@@ -46,6 +46,15 @@ sed 's/^tolerance.*/tolerance 0.02%FS or 4% or 0.1/' many > percentages
 (ulimit -t 60; run 1 percentages)
 expect_line '100,000 sensors: 50,013 passed, 49,987 failed, 0 undecided'
 
+# With --places, only the lines beneath a check differ. The drift is over the tolerance at 0.05, which
+# has too many places, and also at 0.1.
+sed 's/^tolerance.*/tolerance 0.5/' many > failing
+run 1 failing
+grep -v '^    ' out > checks
+(ulimit -t 60; run 1 --places 1 failing)
+grep -v '^    ' out | cmp checks -
+[ "$(grep -cxE '    reading 0\.1 gives [0-9]+(\.[1-9])?' out)" = 50000 ]
+
 # Of two mistakes that are far apart, the first is reported, and no sensor is.
 { cat many; echo 'curve 1'; cat many; echo 'oops'; } > wrong
 run 2 wrong 2> err
@@ -73,11 +82,17 @@ printf 'sensor dip\nrange -1 2\ncurve 1 -1e-999 0 1\n' > dip
 run 3 --depth 1600 dip
 run 1 --depth 1700 dip
 
+# None of its 3e30 short readings shows it, so the long ones stay.
+(ulimit -t 20; run 1 --depth 1700 --places 30 dip)
+expect_line '    reading -?0\.0{490}[0-9]+ gives 1, which is no higher'
+
 # Each of these violations only shows at a reading with 64,000 decimal places.
 places=$(awk 'BEGIN { for (i = 1; i < 64000; i++) printf "0"; print 1 }')
 printf 'sensor dip\nrange 0 1\ncurve 0 -0.%s 1\n' "$places" > fine
 printf 'sensor drift\nrange 0 1.%s\ncurve 0 1\nprevious 0\ntolerance 1\n' "$places" >> fine
 (ulimit -t 20; run 1 fine)
+expect_line '2 sensors: 0 passed, 2 failed, 0 undecided'
+(ulimit -t 20; run 1 --places 30 fine)
 expect_line '2 sensors: 0 passed, 2 failed, 0 undecided'
 
 # x + x^501 rises, but its slope needs halving near zero.
