@@ -220,6 +220,7 @@ inline fn shorts(numbers: Numbers, part: Part) -> [Short; max_terms] {
 
 fn Checker.check_any(edit self, edit output: Output, text: [u8]) -> Status {
   claim was_reported_in_full(result)
+  claim any report.examine returned examined { examined.status() == result }
 
   @handed_over += 1
   [sensor] = sensors.parse(text) catch e { panic("a validated sensor is wrong: {e}") }

@@ -124,7 +124,7 @@ pub fn shorten(
   places: Places,
 ) {
   proved require is_true(verdict, curve, baseline, range)
-  claim is_true(verdict, curve, baseline, range)
+  claim is_true(verdict, curve, baseline, range), verdict.agrees_with(old verdict)
 
   match verdict {
     :proved(_) => {}
@@ -151,6 +151,7 @@ fn short_excess(
   room_above = margins(curve, baseline.previous, baseline, range)
   room_below = margins(baseline.previous, curve, baseline, range)
   grid.search([room_above, room_below], (low, high) => {
+    prove range.holds(low), range.holds(high)
     excess_at(curve, baseline, range, low) else excess_at(curve, baseline, range, high)
   })
 }

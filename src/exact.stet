@@ -176,7 +176,7 @@ pub fn Number.compare(self, other: Number) -> Int {
 // Returns the power of ten of the first digit, which is 2 for 345 and -3 for 0.007.
 pub fn Number.leading_exponent(self) -> Int { @digits.magnitude.decimal().size - 1 - @places }
 
-// Rounds to a multiple of 10^exponent. This is for choosing readings that are easy to read.
+// Rounds to a multiple of 10^exponent. This is for what's printed, and no verdict rests on it.
 pub fn Number.rounded(self, exponent: Int, rounding: Round) -> Number {
   claim if rounding is :floor { not @is_below(result) }
   claim if rounding is :ceiling { not result.is_below(self) }

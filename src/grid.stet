@@ -5,23 +5,42 @@
 import ./bundle { Group }
 import ./exact { Number }
 import ./places { Places }
-import ./range { Range }
+import ./range { Range, in_order }
 import ./search { Prover }
 
 // The multiples of 10^-places from `first` to `last`, which may be the same.
 pub type Grid { first: Number, last: Number, places: Places }
+  claim not @last.is_below(@first)
+
+pub spec fn Grid.spans(self, reading: Number) -> Bool {
+  not reading.is_below(@first) and not @last.is_below(reading)
+}
 
 // Returns none if the range has no such reading.
 pub fn Grid.inside(range: Range, places: Places) -> Grid? {
+  claim if result is some(grid) {
+    every reading: Number {
+      if grid.spans(reading) { range.holds(reading) }
+    }
+  }
+
   (first, last) = (range.low.rounded(-places, :ceiling), range.high.rounded(-places, :floor))
   if first.compare(last) > 0 { return none }
+  proof {
+    in_order(range.low, first)
+    in_order(last, range.high)
+  }
+
   Grid { first, last, places }
 }
 
 pub fn Grid.nearest(self, reading: Number) -> Number {
-  if reading.compare(@first) < 0 { return @first }
-  if reading.compare(@last) > 0 { return @last }
-  reading.rounded(-@places, :half_up)
+  claim @spans(result)
+
+  rounded = reading.rounded(-@places, :half_up)
+  if rounded.compare(@first) < 0 { return @first }
+  if rounded.compare(@last) > 0 { return @last }
+  rounded
 }
 
 // Halves the grid until `shown_by` finds a violation at the two ends of a part. It gets down to
@@ -36,12 +55,19 @@ pub fn Grid.search<T: Owned>(
 ) -> T? {
   var prover = Prover(0), parts: List<(Number, Number)> = [(@first, @last)]
   while parts.pop() is some((low, high)) {
+    invariant every part in parts { @spans(part.0) and @spans(part.1) }
+
     if shown_by(low, high) is some(violation) { return violation }
 
     middle = halfway(low, high).rounded(-@places, :floor)
-    if middle.compare(low) <= 0 { continue }
+    if not (low.compare(middle) < 0 < high.compare(middle)) { continue }
     part = Range { low, high }
     if conditions.all(groups => prover.search(groups, part) is :never_negative(_)) { continue }
+
+    proof {
+      in_order(low, middle)
+      in_order(middle, high)
+    }
 
     parts.push((middle, high))
     parts.push((low, middle))

@@ -156,7 +156,7 @@ fn add_or_join(edit joined: List<Range>, take part: Range) {
   }
 }
 
-proof fn in_order(low: Number, high: Number) {
+pub proof fn in_order(low: Number, high: Number) {
   (a, b) = (low.fraction(), high.fraction())
   claim every x: Fraction {
     if not high.is_below(low) {

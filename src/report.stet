@@ -48,6 +48,14 @@ pub fn shorten(edit findings: Findings, sensor: Sensor, places: Places) {
   proved require are_true(findings, sensor)
   claim are_true(findings, sensor)
 
+  // No verdict changes, and so neither does the status.
+  claim findings.rising.agrees_with(old findings.rising)
+  claim if old findings.drift is some(before) {
+    findings.drift is some(after) and after.agrees_with(before)
+  }
+
+  claim findings.status() == (old findings).status()
+
   rising.shorten(edit findings.rising, sensor.curve, sensor.range, places)
   if edit findings.drift is some(verdict) and sensor.baseline is some(baseline) {
     drift.shorten(edit verdict, sensor.curve, baseline, sensor.range, places)

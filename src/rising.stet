@@ -73,7 +73,7 @@ pub fn check(edit prover: Prover, curve: Polynomial, range: Range) -> Verdict<Di
 // Restates a verdict with readings of that many places, if any will do.
 pub fn shorten(edit verdict: Verdict<Dip>, curve: Polynomial, range: Range, places: Places) {
   proved require is_true(verdict, curve, range)
-  claim is_true(verdict, curve, range)
+  claim is_true(verdict, curve, range), verdict.agrees_with(old verdict)
 
   match verdict {
     :proved(_) => {}
