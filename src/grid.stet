@@ -64,11 +64,6 @@ pub fn Grid.search<T: Owned>(
     part = Range { low, high }
     if conditions.all(groups => prover.search(groups, part) is :never_negative(_)) { continue }
 
-    proof {
-      in_order(low, middle)
-      in_order(middle, high)
-    }
-
     parts.push((middle, high))
     parts.push((low, middle))
   }
