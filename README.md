@@ -4,6 +4,7 @@ Proves that a load cell's calibration polynomial rises across its whole range, a
     stet build -o tmp/calprove
     tmp/calprove examples/lab.txt
     tmp/calprove --depth 200 - < examples/lab.txt
+    tmp/calprove --places 3 examples/lab.txt
 
 ## Input
 A file has a block for each sensor. **Coefficients start with the constant,** so this curve is 25.4x - 0.2x².
@@ -56,6 +57,17 @@ If the tolerance has either kind of percentage, its proof has no count of pieces
 | 2 | The input or the command line was wrong, the file changed during the run, or the report couldn't be written |
 | 3 | None was violated, but at least one was undecided |
 
+### Fewer decimal places
+Figures are printed in full, unless `--places N` asks for N decimal places, from 0 to 30. It applies to the lines beneath a check, and changes no check's own line, status, summary or exit code. With `--places 3`:
+
+      within 4 of the previous curve: violated
+        reading 32767 gives 2000.432
+        the previous curve gives 1995.162, which is 5.271 away
+
+- **A force, a drift or a drift allowed** is rounded from its own exact value to the nearest, and a tie goes away from zero. There are no trailing zeros, no `-0` and no mark. So the drift may differ slightly from the difference of the two forces shown. With too few places it can even look allowed, as 4.0003 does when it's printed as `4`.
+- **A violation's readings are always exact.** If they don't fit, they're replaced by ones that do and that also break the rule, and the forces are those at the new readings. If the range has none, as when a dip is too narrow, they keep all their places.
+- **An undecided range** is rounded outward, so it still has every reading that wasn't cleared. It stops at the end of the sensor's range, which keeps all its places.
+
 ## How it works
 Both checks ask whether a polynomial is ever negative: the curve's slope, or the tolerance minus the drift in each direction. That polynomial is rewritten in Bernstein form, and a piece of the range is cleared if none of its coefficients is negative. A doubtful piece is halved by long-integer additions and shifts, on a small stack of buffers that each core reuses for the whole run.
 
@@ -65,13 +77,13 @@ The file is read twice, in batches and on every core (src/passes.stet). The firs
 
 1. **The screen** clears a check that plainly needs no halving. It takes the leading 30 bits of each term, and a slack for the rest (src/screen.stet).
 2. **The short code** finds the exact Bernstein coefficients in up to 512 bits, and halves their leading 128, always rounding down. It gives up if the dropped bits could change a sign (src/short_checks.stet, src/short_search.stet). A violation's forces are exact (src/evidence.stet).
-3. **The general code** takes numbers of any length, and never drops a bit (src/bernstein.stet, src/search.stet, src/piece.stet). It gets every sensor that's undecided, has a percentage in its tolerance, has a degree over 15, or has a number with over 18 significant digits.
+3. **The general code** takes numbers of any length, and never drops a bit (src/bernstein.stet, src/search.stet, src/piece.stet). It gets every sensor that's undecided, has a percentage in its tolerance, has a degree over 15, or has a number with over 18 significant digits. It also gets any whose violation has a reading that doesn't fit `--places`, and looks for one that does by halving the list of such readings (src/grid.stet).
 
 ### Speed
     python3 bench/archive.py 1000000 > tmp/archive.txt
     time tmp/calprove tmp/archive.txt > tmp/report.txt
 
-On four cores with AVX-512, that archive (242 MB) takes 0.1 to 0.15 seconds and about 8 MB. With only AVX2 it takes a fifth longer. Input from a pipe can't be read twice, so all of it is kept in memory. A sensor that needs the general code takes 20 or more times as long as the others. With a percentage in every tolerance, the archive takes 10 to 12 seconds and under 15 MB. A search to depth 20,000 at degree 7 takes about a second and 4 MB, and one to depth 64 at degree 1,001 takes 21 seconds and 25 MB.
+On four cores with AVX-512, that archive (242 MB) takes 0.1 to 0.15 seconds and about 8 MB. With only AVX2 it takes a fifth longer. Input from a pipe can't be read twice, so all of it is kept in memory. A sensor that needs the general code takes 20 or more times as long as the others. With a percentage in every tolerance, the archive takes 10 to 12 seconds and under 15 MB. With `--places`, the first archive takes under half a second, and a million sensors that all fail take up to 3 seconds. A search to depth 20,000 at degree 7 takes about a second and 4 MB, and one to depth 64 at degree 1,001 takes 21 seconds and 25 MB.
 
 ## How sure it is
 src/meaning.stet says what the proofs mean by "rises" and "stays near", for every rational reading. src/tolerance.stet says what each amount allows, and src/spelling.stet says what number a word stands for. The mathematics in between is in src/theory/, and is all proved. The proofs trust the claims of Stet's own libraries, such as its big integers.
@@ -82,7 +94,11 @@ src/meaning.stet says what the proofs mean by "rises" and "stays near", for ever
 - A violation's readings are in the range, its forces are the curves' exact values there, and they break the rule. For drift, it's more than all of the amounts allow there, and what's given as allowed is exactly the greatest of them.
 - If a check is undecided, its rule holds in each stretch of the range between those that are listed.
 
-So no verdict rests on a dropped bit, an overflow, or a piece that was skipped at the depth limit. These are about the findings and the numbers that were read. Putting the findings into words is only tested.
+So no verdict rests on a dropped bit, an overflow, or a piece that was skipped at the depth limit. These are about the findings and the numbers that were read. They hold with `--places` too, of the readings and ranges that are printed, and of the forces before they're rounded. Putting the findings into words is only tested.
+
+**Proved about `--places`, in the general code:**
+- Shortening a sensor's readings and undecided ranges changes neither check's verdict, nor a count of pieces, nor the status that's counted.
+- The rounding that's used for forces and drifts gives the nearest number of N places, with a tie going away from zero. It leaves a figure alone if it fits, or if there's no N.
 
 **Proved about reading the file:**
 - No report is begun unless the input ends with a line feed. For a file, this takes it that nothing changes it during the first pass.
@@ -97,7 +113,7 @@ So no verdict rests on a dropped bit, an overflow, or a piece that was skipped a
 **Proved about the rest:**
 - A batch's tally has one count for each sensor line, under the status of the findings that were reported.
 - After a whole report, the exit code is 1 if any batch counted a failure, or else 3 if any counted an undecided sensor, or else 0. Once the command line is accepted, there's no other way to exit with 0.
-- The general code never halves past the depth that it was given, and tries at most 128 roundings to find a violation's readings.
+- The general code never halves past the depth that it was given to reach a verdict, and tries at most 128 roundings to find a violation's readings. Neither limit applies to looking for readings that fit `--places`.
 - The additions and shifts of a halving never allocate.
 
 **Checked on every call.** Finding a violation's readings isn't proved. They're put into the original curves, and what's proved is that only a real violation gets past that check. The second pass checks each batch's CRC against the first's, and that the file hasn't grown. The screen's table of powers of ten is checked once, by the build.
@@ -105,6 +121,8 @@ So no verdict rests on a dropped bit, an overflow, or a piece that was skipped a
 **Only tested:**
 - That a run ends without a panic, and that a check is settled whenever the depth allows. A program that left every whole range undecided would meet the proofs. test/cross_check.py checks about 3,400 printed reports against Sturm's theorem, and 900 of them have percentages.
 - That adding another amount to a tolerance never stops a sensor from passing at the same depth.
+- That `--places` changes nothing but the lines beneath a check from end to end, that each figure there is rounded, and that the short code rounds as the general code does.
+- That readings which fit `--places` are kept, and that others are replaced whenever some that fit show a violation. test/cross_check.py checks 4,800 reports, and tries every such reading where none was found.
 - That a tolerance's words are read as the right amounts, each of the right kind.
 - That each search is given the `--depth` that was asked for, and that the short code stops at it.
 - That the three ways give the same report, byte for byte, down to the count of pieces and the choice of readings.
