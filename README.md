@@ -86,49 +86,59 @@ The file is read twice, in batches and on every core (src/passes.stet). The firs
 On four cores with AVX-512, that archive (242 MB) takes 0.1 to 0.15 seconds and about 8 MB. With only AVX2 it takes a fifth longer. Input from a pipe can't be read twice, so all of it is kept in memory. A sensor that needs the general code takes 20 or more times as long as the others. With a percentage in every tolerance, the archive takes 10 to 12 seconds and under 15 MB. With `--places`, the first archive takes under half a second, and a million sensors that all fail take up to 3 seconds. A search to depth 20,000 at degree 7 takes about a second and 4 MB, and one to depth 64 at degree 1,001 takes 21 seconds and 25 MB.
 
 ## How sure it is
-src/meaning.stet says what the proofs mean by "rises" and "stays near", for every rational reading. src/tolerance.stet says what each amount allows, and src/spelling.stet says what number a word stands for. The mathematics in between is in src/theory/, and is all proved. The proofs trust the claims of Stet's own libraries, such as its big integers.
+A run reads the file's numbers, reaches a verdict on them, and puts it into words. **The middle step is proved. Reading is only partly proved, and the report's words and digits are only tested.** The screen, the short code and the general code are the three ways to settle a sensor, which are described above.
 
-**Proved, whichever of the three ways settles a sensor.** No report can be written unless these are true of it (`report.are_true`, `short_findings.are_true`):
+### Proved
+**The verdicts.** These hold of the numbers that were read, in all three ways, and with or without `--places`:
 - If a curve is called rising, every higher reading in the range gives a higher force.
-- If it's called near its predecessor, then at every reading in the range, one of the tolerance's amounts allows its drift. Drift is checked whenever a previous curve was read.
-- A violation's readings are in the range, its forces are the curves' exact values there, and they break the rule. For drift, it's more than all of the amounts allow there, and what's given as allowed is exactly the greatest of them.
-- If a check is undecided, its rule holds in each stretch of the range between those that are listed.
+- If it's called near its predecessor, its drift is within the tolerance at every reading in the range. Drift is checked whenever a previous curve was read.
+- A violation's readings are in the range, and they break the rule. Its forces, its drift and the drift allowed are exact, until `--places` rounds them.
+- If a check is undecided, its rule holds in each stretch outside the ranges that are listed.
 
-So no verdict rests on a dropped bit, an overflow, or a piece that was skipped at the depth limit. These are about the findings and the numbers that were read. They hold with `--places` too, of the readings and ranges that are printed, and of the forces before they're rounded. Putting the findings into words is only tested.
+So no verdict rests on a dropped bit, an overflow, or a piece that was skipped at the depth limit.
 
-**Proved about `--places`, in the general code:**
-- Shortening a sensor's readings and undecided ranges changes neither check's verdict, nor a count of pieces, nor the status that's counted.
-- The rounding that's used for forces and drifts gives the nearest number of N places, with a tie going away from zero. It leaves a figure alone if it fits, or if there's no N.
+**The exit code.**
+- Within each batch of the file, each sensor is counted once, under the status that its checks gave.
+- After a whole report, the exit code is 1 if any sensor failed, or else 3 if any was undecided, or else 0. Once the command line is accepted, there's no other way to exit with 0.
 
-**Proved about reading the file:**
-- No report is begun unless the input ends with a line feed. For a file, this takes it that nothing changes it during the first pass.
-- The batches lie end to end and make up the whole file, and the second pass is given all of them. A batch's list of lines leaves out only blank ones.
-- Blanking out a batch's byte-order marks turns all those that start a line into spaces, and changes no other byte. So it can't hide a line or change a number.
-- The plain parser accepts a word just if it's a number, and gives its exact value.
-- In a batch that the quick first pass confirms, each line is a comment, a sensor line, or a keyword followed only by numbers.
-- The screen and the short code get the exact value of each number on the sensor's own lines, in order. That includes a range that was remembered, and its weights. This takes it that those words are numbers, and that a sensor has each line that it needs, once.
-- Neither of them reports on a sensor that has a `%` on its tolerance's line, so they can't take a percentage for a force.
-- If a sensor goes to the general code, the plain parser is given all of its lines and no others.
+**Reading the file.**
+- No report is begun unless the input ends with a line feed. This assumes that the file doesn't change during the first pass.
+- The batches make up the whole file, with no gap or overlap. Listing a batch's lines leaves out only blank ones.
+- Ignoring the byte-order marks at the start of a line changes no other byte, so it can't hide a line or change a number.
+- If the first pass's quick check accepts a batch, each line is a comment, a sensor line, or a keyword followed only by numbers.
+- In a file with no mistake, the screen and the short code get the exact value of each number on the sensor's own lines, in order. They never settle a sensor whose tolerance has a `%`, so they can't take a percentage for a force.
+- The general code's parser is given all of a sensor's lines and no others. It takes a word for a number only if it is one, and then gets its exact value. **Putting those numbers together into a range, curves and a tolerance is only tested.** Every sensor with a percentage is read this way.
 
-**Proved about the rest:**
-- A batch's tally has one count for each sensor line, under the status of the findings that were reported.
-- After a whole report, the exit code is 1 if any batch counted a failure, or else 3 if any counted an undecided sensor, or else 0. Once the command line is accepted, there's no other way to exit with 0.
-- The general code never halves past the depth that it was given to reach a verdict, and tries at most 128 roundings to find a violation's readings. Neither limit applies to looking for readings that fit `--places`.
-- The additions and shifts of a halving never allocate.
+**`--places`.** These are proved of the general code alone. The short code, which reports most violations, is only tested to give the same report.
+- Shortening a sensor's readings and undecided ranges changes no verdict, count of pieces or status.
+- Rounding a force or a drift gives the nearest number with N places, and a tie goes away from zero. A figure that fits is left alone, and so is every figure without the option.
 
-**Checked on every call.** Finding a violation's readings isn't proved. They're put into the original curves, and what's proved is that only a real violation gets past that check. The second pass checks each batch's CRC against the first's, and that the file hasn't grown. The screen's table of powers of ten is checked once, by the build.
+**The work done.**
+- The general code never halves past the depth that it's given to reach a verdict. Looking for readings that fit `--places` has no such limit.
+- The additions and shifts of a halving never allocate memory.
 
-**Only tested:**
-- That a run ends without a panic, and that a check is settled whenever the depth allows. A program that left every whole range undecided would meet the proofs. test/cross_check.py checks about 3,400 printed reports against Sturm's theorem, and 900 of them have percentages.
-- That adding another amount to a tolerance never stops a sensor from passing at the same depth.
-- That `--places` changes nothing but the lines beneath a check from end to end, that each figure there is rounded, and that the short code rounds as the general code does.
-- That readings which fit `--places` are kept, and that others are replaced whenever some that fit show a violation. test/cross_check.py checks 4,800 reports, and tries every such reading where none was found.
-- That a tolerance's words are read as the right amounts, each of the right kind.
-- That each search is given the `--depth` that was asked for, and that the short code stops at it.
-- That the three ways give the same report, byte for byte, down to the count of pieces and the choice of readings.
-- That a batch is only cut before a sensor line, that the quick first pass refuses all else that the plain parser does (such as a missing or repeated line), and that the plain parser gives each line's numbers to the right sensor.
-- That valid input is accepted, and which mistake and line number are given for the rest.
-- That joined files get the reports that they got alone, and that marks at the starts of lines change no report or message.
-- That a comment can't hide a line behind an unusual line break.
-- The report's words and digits, its order on several cores, and the summary's totals across batches.
-- Reading the file's bytes, and that the stack stays small.
+The proofs are about every rational reading, and they trust the claims of Stet's own libraries, such as its big integers. src/meaning.stet defines "rises" and "stays near", src/tolerance.stet what each amount allows, and src/spelling.stet what number a word stands for. The claims about verdicts start from `report.are_true` and `short_findings.are_true`, and their mathematics is in src/theory/.
+
+### Checked on every call
+- A violation's readings are put into the original curves, and it's proved that only a real violation gets past that check. Finding the readings isn't proved: the general code panics if 128 tries give none.
+- The second pass checks that each batch has the same checksum as in the first, and that the file hasn't grown.
+- The screen's table of powers of ten is checked too, but only once, by the build.
+
+### Only tested
+**Reaching a verdict:**
+- A run ends without a panic, and a check is settled whenever the depth allows. A program that left every check undecided would meet the proofs.
+- Each search is given the `--depth` that was asked for, the short code stops at it, and the stack stays small.
+- The three ways give the same report, byte for byte.
+- Adding another amount to a tolerance never stops a sensor from passing at the same depth.
+
+**Reading the file:**
+- The right bytes are read for each batch, and no sensor is split between two.
+- Valid input is accepted. All other input is refused with the right mistake and line number, as when a sensor's line is missing or repeated.
+- Joined files get the reports that they got alone, and byte-order marks at the starts of lines change no report or message.
+- A comment can't hide a line behind an unusual line break.
+
+**The report:**
+- It has the right words, digits and totals, and is in the file's order on any number of cores.
+- Over a whole run, `--places` changes only the lines beneath a check, and rounds each force and drift there. It keeps readings that fit, and replaces the others whenever some that fit show a violation.
+
+test/cross_check.py checks about 3,400 printed reports by another method, Sturm's theorem, and 900 of them have percentages. It checks 4,800 more with `--places`, and tries every short reading wherever a long one was kept.
