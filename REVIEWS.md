@@ -19,3 +19,21 @@ README.md or NOTES.md already names the first four gaps. Each could hurt a user,
 3. **`--places` can put figures in the lab's records that contradict the verdict.** With `--places 0`, the first sensor above is "violated" with "reading 1 gives 25" and "the previous curve gives 25, which is 0 away". With `--places 1`, `range 0 2 / curve 0.5 250.8 / previous 0 250 / tolerance 0.5% or 1.25` is "1.3 away" where "at most 1.3 is allowed". The ticket asks for this rounding, and it's the open question in NOTES.md.
 4. **A good sensor with a signed range can't pass on a percentage alone.** `range -32768 32767 / curve 0 0.06101 / previous 0 0.061 / tolerance 0.5%` drifts by under 0.02%, but is undecided even at depth 1,000, since no halving lands on 0. Adding `or 0.001` makes it pass, and the report doesn't suggest that. Any other exact touch between halvings is undecided too, as x³ is from -1 to 2.
 5. **README.md's time for `--places` is low.** It says that a million sensors that all fail take up to 3 seconds. Ten copies of `bench/archive.py 100000 0 0 1 0` took 6.4 seconds on four cores with `--places 0`, and 0.9 with `--places 3`. That's still within the ticket's "seconds".
+
+## 2027-01-08, of 383ee46
+**No bug was found.** The code is the same as in the review above, so this one looked elsewhere.
+
+### What was tried
+- 276,000 made-up sensors through the ordinary build, the release build and one without AVX-512, with and without `--places`. All three gave the same reports. Every violation and its figures were checked in exact fractions, but a proof only at the range's ends and five random readings.
+- The same sensors again, shuffled and respelled, with the same reports. They had up to 70 padding zeros, 2,100 blanks between words, 2,000 comments inside a sensor, and more ranges than the cache holds. Some ranges were narrow and far from zero, or had ends of 18 digits.
+- A marked sensor line at each offset around the end of a batch, and 5,000 sensors under valgrind, which found no memory error.
+- Standard input that was non-blocking, a socket, a reset socket, a terminal, or a file partly read already. Signals while reading, a non-blocking output, and limits on file size, stack and memory. With only six file descriptors, the runtime stops partway through the report, with a message and exit code 102.
+- About 40 odd command lines, and names with Unicode line breaks and invisible characters.
+- A million sensors that each have their own range (0.6 to 4 seconds), that have 19 digits as NumPy saves them (4.5 seconds), or that have `0.5%` alone and mostly fail (10 seconds, with or without `--places`). Also degrees up to 59, 30 million comments, and a 97 MB file with no line feeds.
+
+### For the owner to decide
+The five above are still open. These are new, and the worst is first. A `/` stands for a line feed.
+
+1. **A comment can hide a stretch of zero bytes, such as a crash or a broken copy leaves.** `# bay 1 / sensor a / range 0 2 / curve 0 25.4 -20 / sensor b / range 0 2 / curve 0 25 /` fails. With its 6th to 40th bytes set to zero, sensor a is gone and the run passes, with exit code 0 and no warning. It's rare, since the damage has to start in a comment and leave whole sensors. In an archive with a comment above each sensor, 1 of 332 zeroed blocks of 4 KB was accepted, and lost 17 sensors. Should a comment with a zero byte be refused?
+2. **Joining files hides an empty one.** An export of 0 bytes is refused alone, with "there are no sensors to check". Beside a passing file in `cat *.txt | calprove -`, it gives exit code 0. README.md only warns of a missing line feed there. Taking several files would settle this too.
+3. **Forgetting N gives a message that doesn't name `--places`.** `calprove --places cells.txt` takes the file's name for N, and says "too few arguments for FILE: expected 1". The ticket asks that a wrong N get a message that names `--places`. It isn't listed as a bug, since FILE is then missing too, and the exit code is 2 with no report.
