@@ -100,6 +100,43 @@ fn not_a_number(line: Int, word: Str) -> CommandResult {
   )
 }
 
+fn zero_in_comment(line: Int) -> CommandResult {
+  refusal("line {line}: this comment has a zero byte, so the file may be damaged")
+}
+
+test "a failing sensor isn't lost in zero bytes that begin in a comment" with scenarios {
+  whole = "# bay 1\nsensor a\nrange 0 2\ncurve 0 25.4 -20\nsensor b\nrange 0 2\ncurve 0 25\n"
+  with_tool(() => {
+    expect run_command("-", input: whole).exit_code == 1
+    expect_result("{whole[..5]}{"\u{0}".repeat(35)}{whole[40..]}", zero_in_comment(1))
+  })
+}
+
+test "a zero byte in a comment is reported if it's the first mistake" with scenarios {
+  good = "sensor a\r\n  range 0 2\r\n  curve 0 25\r\n"
+  wrong = "sensor b\r\n  range 0 2\r\n  curve 0 25,4\r\n"
+  with_tool(() => {
+    expect_result("{good}\u{feff}  # checked in May\u{0}\r\n{wrong}", zero_in_comment(4))
+    expect_result("{wrong}#\u{0}\r\n", not_a_number(3, "25,4"))
+
+    // The damage took these comments' line feeds.
+    expect_result("{good}# checked\u{0}", zero_in_comment(4))
+    expect_result("# checked\r\u{0}\u{0}\n{good}", zero_in_comment(1))
+  })
+}
+
+test "a comment can have other control characters" with scenarios {
+  input = "#\tbay 1, 20 °C, µV/V \u{1b}[0m\u{1}\nsensor a\n  range 0 2\n  curve 0 25\n"
+  stdout = """
+    a: passed
+      rising: proved from 0 to 2, in 1 piece
+      drift: not checked, since there's no previous curve
+    1 sensor: 1 passed, 0 failed, 0 undecided
+
+    """
+  with_tool(() => expect_result(input, CommandResult { exit_code: 0, stdout }))
+}
+
 test "a failing sensor doesn't pass once its last line is cut short" with scenarios {
   curve = "sensor a\nrange 0 2\ncurve 0 25.4"
   tolerance = "sensor a\nrange 0 2\ncurve 0 1\n"
