@@ -146,6 +146,20 @@ test "wherever a file is cut inside a line, it's refused and no sensor gets a ve
   }
 }
 
+test "wherever a file has zero bytes, it's refused at their line and no sensor gets a verdict" (
+  _round: u8,
+) {
+  file = with_marks(any_file())
+  for _ in 0..10 {
+    at = Sim.below(file.size + 1)
+    size = 1 + sim.one_of([0, Sim.below(100)])
+    rest = sim.one_of([at, min(at + size, file.size)])  // They're inserted, or else overwrite.
+    damaged = concat([file[..at], List.filled(size, u8(0)), file[rest..]])
+    expect run_somehow(damaged).starts_with("line {file[..at].split('\n').count()}: ")
+    expect Stdout.out.is_empty()
+  }
+}
+
 // Starts some of its lines with one or more byte-order marks.
 fn with_marks(file: [u8]) -> List<u8> {
   var marked = List<u8>()
