@@ -18,6 +18,7 @@
 12. Adding another amount to a tolerance never stops a sensor from passing at the same depth.
 13. `--places` never changes a verdict, a sensor's status, the summary or the exit code of a run with a valid N.
 14. Without `--places`, every figure is written in full, and the option costs no time.
+15. Input with a zero byte anywhere never gets a verdict for any sensor.
 
 ## Other rules
 - A level stretch is a violation, since two forces would look alike there. A slope of zero at a single reading, as x³ has at 0, is allowed.
@@ -33,7 +34,7 @@
 - A large file is read twice. If it's changed in between, the report stops before the changed part, with no summary and exit code 2. Adding to its end counts as a change, since its last sensor may have been half written.
 - If the report's reader stops early, as `head` does, the exit code is 141 and there's no message.
 - A sensor's lines can come in any order, but each only once. Its name is the rest of its `sensor` line, can't have control characters, and needn't be unique.
-- A line ends with LF or CR LF. A comment has a line to itself, and is refused if it has any other line break inside it, such as a CR alone, since that could hide a line.
+- A line ends with LF or CR LF. A comment has a line to itself, and is refused if it has any other line break inside it, such as a CR alone, since that could hide a line. If it also has a zero byte, that's the mistake that's reported. Any other byte is allowed in a comment.
 - A byte-order mark that isn't at the very start of its line is an ordinary character. So it's refused after an indent, or in a keyword or a number, and allowed in a name or a comment.
 - A comma is never part of a number or a separator, so `1,5` is refused.
 - A range's low reading has to be below its high one, and an amount can't be negative. Zero, and percentages over 100, are allowed.

@@ -15,7 +15,7 @@ A file has a block for each sensor. **Coefficients start with the constant,** so
       previous 0 25
       tolerance 0.15
 
-`range` has the lowest and highest readings. `tolerance` says how far the force may drift from the previous curve's. Leave out both it and `previous` for a first calibration. Numbers can be of any length, and can have an exponent of up to three digits, as in `3.1E-02`. A line that starts with `#` is a comment.
+`range` has the lowest and highest readings. `tolerance` says how far the force may drift from the previous curve's. Leave out both it and `previous` for a first calibration. Numbers can be of any length, and can have an exponent of up to three digits, as in `3.1E-02`. A line that starts with `#` is a comment. A zero byte is refused anywhere, even in a comment, since it's a sign of a damaged file.
 
 A tolerance has one to three amounts, joined by `or`, as in `tolerance 0.02%FS or 0.5% or 0.1`. They can come in any order, each kind at most once, and none can be negative.
 
@@ -136,6 +136,7 @@ The proofs are about every rational reading, and they trust the claims of Stet's
 - Valid input is accepted. All other input is refused with the right mistake and line number, as when a sensor's line is missing or repeated.
 - Joined files get the reports that they got alone, and byte-order marks at the starts of lines change no report or message.
 - A comment can't hide a line behind an unusual line break.
+- Input with a zero byte anywhere gets no verdict.
 
 **The report:**
 - It has the right words, digits and totals, and is in the file's order on any number of cores.

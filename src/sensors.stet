@@ -38,8 +38,8 @@ pub fn parse(input: [u8]) -> List<Sensor> {
     line += 1
     raw = marks.strip(written)
     if raw.trim_start().starts_with("#") {
-      if is_one_line(raw) { continue }
-      fail Invalid { line, problem: "this comment has a line break that isn't LF or CR LF" }
+      problem = problem_with_comment(raw) else continue
+      fail Invalid { line, problem }
     }
 
     text = raw.trim().utf8() else fail Invalid { line, problem: "this isn't UTF-8 text" }
@@ -75,11 +75,21 @@ const other_line_breaks: List<Text> = ["\r", "\u{b}", "\u{c}", "\u{85}", "\u{202
 
 const printable = ascii_set_where(byte => byte is ' '..='~')
 
-// Whether `parse` would accept this comment.
-pub fn is_one_line(comment: [u8]) -> Bool {
+// Returns none if `parse` would accept this comment.
+pub fn problem_with_comment(comment: [u8]) -> Text? {
   text = comment.trim()
-  is_plain = text.skip(0, printable) == text.size  // Most are, and this test is quicker.
-  is_plain or not other_line_breaks.any(line_break => text.contains(line_break))
+  if text.skip(0, printable) == text.size { return none }  // Most are, and this test is quicker.
+
+  // A broken copy leaves zeros, which may have replaced whole sensors.
+  if text.has(0) {
+    return "this comment has a zero byte, so the file may be damaged"
+  }
+
+  if other_line_breaks.any(line_break => text.contains(line_break)) {
+    return "this comment has a line break that isn't LF or CR LF"
+  }
+
+  none
 }
 
 // Whether `parse` would accept this as the rest of a sensor line.

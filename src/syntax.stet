@@ -283,7 +283,8 @@ pub simd fn Validator.is_surely_valid(edit self, batch: Batch) -> Bool {
     } else if first_letter == 't' and has_numbers(bytes, start, "tolerance", flaws) {
       if not is_tolerance(bytes, start + "tolerance ".size) { return false }
       line = tolerance_line
-    } else if first_letter != '#' or not sensors.is_one_line(bytes[start..line_end(bytes, start)]) {
+    } else if first_letter != '#'
+        or sensors.problem_with_comment(bytes[start..line_end(bytes, start)]) is not none {
       return false
     }
 
