@@ -600,3 +600,120 @@ test "a reading only has more places if no shorter one shows the violation" with
     """
   expect_failures("--places 1 -", input, stdout)
 }
+
+test "a drift violation gets more places if N would make it look allowed" with scenarios {
+  input = """
+    sensor offset
+      range 0 2
+      curve 4.0003 250
+      previous 0 250
+      tolerance 4
+    sensor small
+      range 0 2
+      curve 0.00045 25
+      previous 0 25
+      tolerance 0.0004
+    sensor floor
+      range 0 2
+      curve 1.2504 125
+      previous 0 125
+      tolerance 0.5% or 1.25
+    sensor plain
+      range 0 2
+      curve 4.01234 250
+      previous 0 250
+      tolerance 4
+
+    """
+  stdout = """
+    offset: FAILED
+      rising: proved from 0 to 2, in 1 piece
+      within 4 of the previous curve: violated
+        reading 0 gives 4.0003
+        the previous curve gives 0, which is 4.0003 away
+    small: FAILED
+      rising: proved from 0 to 2, in 1 piece
+      within 0.0004 of the previous curve: violated
+        reading 0 gives 0.0005
+        the previous curve gives 0, which is 0.0005 away
+    floor: FAILED
+      rising: proved from 0 to 2, in 1 piece
+      within 0.5% or 1.25 of the previous curve: violated
+        reading 0 gives 1.2504
+        the previous curve gives 0, which is 1.2504 away
+        at most 1.25 is allowed there
+    plain: FAILED
+      rising: proved from 0 to 2, in 1 piece
+      within 4 of the previous curve: violated
+        reading 0 gives 4.012
+        the previous curve gives 0, which is 4.012 away
+    4 sensors: 0 passed, 4 failed, 0 undecided
+
+    """
+  expect_failures("--places 3 -", input, stdout)
+}
+
+test "only that violation gets more places, and all of its figures do" with scenarios {
+  input = """
+    sensor point-load-50
+      range 0 2
+      curve 0 25.4 -0.2
+      previous 0 25
+      tolerance 0.15
+    sensor both
+      range 0 2
+      curve 0.3412 10.5 -12.25
+      previous 0.1234 10.5 -12.25
+      tolerance 0.2
+    sensor tension
+      range -1 0
+      curve 0 25.4376
+      previous 0 25.3107
+      tolerance 0.5% or 0.1
+
+    """
+  stdout = """
+    point-load-50: FAILED
+      rising: proved from 0 to 2, in 1 piece
+      within 0.15 of the previous curve: violated
+        reading 1 gives 25.2
+        the previous curve gives 25, which is 0.2 away
+    both: FAILED
+      rising: violated
+        reading 0 gives 0
+        reading 2 gives -28, which is no higher
+      within 0.2 of the previous curve: violated
+        reading 0 gives 0.34
+        the previous curve gives 0.12, which is 0.22 away
+    tension: FAILED
+      rising: proved from -1 to 0, in 1 piece
+      within 0.5% or 0.1 of the previous curve: violated
+        reading -1 gives -25.4376
+        the previous curve gives -25.3107, which is 0.1269 away
+        at most 0.1266 is allowed there
+    3 sensors: 0 passed, 3 failed, 0 undecided
+
+    """
+  expect_failures("--places 0 -", input, stdout)
+}
+
+test "a drift violation can get more than 30 places" with scenarios {
+  input = """
+    sensor hair
+      range 0 2
+      curve 4.00000000000000000000000000000000271 250
+      previous 0 250
+      tolerance 4
+
+    """
+  stdout = """
+    hair: FAILED
+      rising: proved from 0 to 2, in 1 piece
+      within 4 of the previous curve: violated
+        reading 0 gives 4.000000000000000000000000000000003
+        the previous curve gives 0, which is 4.000000000000000000000000000000003 away
+    1 sensor: 0 passed, 1 failed, 0 undecided
+
+    """
+  expect_failures("--places 30 -", input, stdout)
+}
