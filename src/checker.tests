@@ -1,7 +1,8 @@
+import sim
 import ./archives {
   any_sensor, close_sensor, file_of, in_extreme_units, odd_sensor, sensor_with_percentage,
 }
-import ./helpers { batch_of }
+import ./helpers { batch_of, number }
 import ./plain
 
 const lab: [u8] = embed "../examples/lab.txt"
@@ -51,6 +52,39 @@ test "any sensors get the plain code's report with fewer places" (places: Places
   made = [any_sensor(), close_sensor(), in_extreme_units(any_sensor())]
   file = file_of(made.map(sensor => sensor.text()))
   expect_plain_report(file, 20, each(places, places % 4))
+}
+
+// Digits such as these make ties and long carries common.
+fn any_digits(most: Size) -> Text {
+  List.filled_by(Sim.below(most + 1), _ => sim.one_of(["0", "0", "4", "5", "9", "9"])).join("")
+}
+
+test "a drift is printed with the fewest places that show it's more than its printed limit" (
+  places: Places,
+) {
+  most = each(3, 8, 40)
+  limit = number("{any_digits(2)}.{any_digits(most)}0")
+  gap = limit.add(number("{any_digits(2)}{1 + Sim.below(9)}e-{Sim.below(2 * most)}"))
+  (least, percentage) = (each(places, places % 3), each("", " or 0%"))
+
+  var count: Size = least
+  loop {
+    printed_limit = if percentage == "" { limit } else { limit.rounded(-count, :half_up) }
+    if gap.rounded(-count, :half_up).compare(printed_limit) > 0 { break }
+    count += 1
+  }
+
+  previous = number("-0.{any_digits(most)}1")
+  force = previous.add(sim.one_of([gap, gap.neg()]))
+  lines = "range 0 1\ncurve {force} 1\nprevious {previous} 1\ntolerance {limit}{percentage}"
+  var checker = Checker(0, least), output = Output()
+  _ = checker.check(batch_of("sensor A\n{lines}"), edit output)
+
+  figures = [force, previous, gap, limit].map(figure => figure.rounded(-count, :half_up))
+  var expected = "    reading 0 gives {figures[0]}\n"
+    + "    the previous curve gives {figures[1]}, which is {figures[2]} away\n"
+  if percentage != "" { expected.add("    at most {figures[3]} is allowed there\n") }
+  expect output.written().utf8_lossy().cut_text("violated\n").1 == expected
 }
 
 test "with fewer places, a violation is only handed over if a reading doesn't fit" {

@@ -150,26 +150,49 @@ fn describe_drift(
   depth_limit: Size,
   places: Places?,
 ) -> Text {
+  proved require if verdict is :violated(excess) { looks_violated(excess, tolerance) }
+
   match verdict {
     :proved(_) if tolerance.has_percentage() => "proved from {range}\n"
     :proved(pieces) => describe_proof(range, pieces)
     :undecided(parts) => describe_undecided(parts, depth_limit)
-    :violated(excess) if tolerance.has_percentage() => {
-      allowed = shown(excess.allowed, places)
-      "{describe_excess(excess, places)}    at most {allowed} is allowed there\n"
-    }
-    :violated(excess) => describe_excess(excess, places)
+    :violated(excess) => describe_excess(rounded(excess, tolerance, places), tolerance)
   }
 }
 
-fn describe_excess(excess: Excess, places: Places?) -> Text {
-  (previous_force, gap) = (shown(excess.previous_force, places), shown(excess.gap, places))
-  """
+// The drift is more than its limit. That's the drift allowed if it has a line of its own, and
+// otherwise the tolerance in the check's line.
+spec fn looks_violated(excess: Excess, tolerance: Tolerance) -> Bool {
+  excess.allowed.is_below(excess.gap)
+    and (tolerance.has_percentage()
+      or every amount in tolerance.amounts { not excess.allowed.is_below(amount.number) })
+}
+
+// Returns the figures that are printed.
+fn rounded(excess: Excess, tolerance: Tolerance, places: Places?) -> Excess {
+  proved require looks_violated(excess, tolerance)
+  claim looks_violated(result, tolerance)
+
+  Excess {
+    reading: excess.reading,
+    force: shown(excess.force, places),
+    previous_force: shown(excess.previous_force, places),
+    gap: shown(excess.gap, places),
+    allowed: if tolerance.has_percentage() { shown(excess.allowed, places) } else { excess.allowed },
+  }
+}
+
+fn describe_excess(excess: Excess, tolerance: Tolerance) -> Text {
+  proved require looks_violated(excess, tolerance)
+
+  var text = """
     violated
-        reading {excess.reading} gives {shown(excess.force, places)}
-        the previous curve gives {previous_force}, which is {gap} away
+        reading {excess.reading} gives {excess.force}
+        the previous curve gives {excess.previous_force}, which is {excess.gap} away
 
     """
+  if tolerance.has_percentage() { text.add("    at most {excess.allowed} is allowed there\n") }
+  text
 }
 
 fn describe_proof(range: Range, pieces: Size) -> Text {

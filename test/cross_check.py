@@ -12,7 +12,7 @@ import subprocess
 import sys
 from collections import Counter
 from fractions import Fraction
-from itertools import zip_longest
+from itertools import count, zip_longest
 
 
 def trim(p):
@@ -280,7 +280,7 @@ def rounded(number, places):
 
 def verify_places(sensor, block, full_block, places):
     """Compares a report with the one in full, and tries every reading that has that many places."""
-    low, high, curve, previous, _ = sensor
+    low, high, curve, previous, amounts = sensor
     unit = Fraction(1, 10**places)
     grid = range(math.ceil(low / unit), math.floor(high / unit) + 1)
 
@@ -289,6 +289,10 @@ def verify_places(sensor, block, full_block, places):
 
     def exceeds(x):
         return gap_at(x) > allowed_at(sensor, at(previous, x))
+
+    def looks_violated(gap, allowed, places):
+        limit = amounts[""] if list(amounts) == [""] else rounded(allowed, places)
+        return rounded(gap, places) > limit
 
     assert re.sub(r"^    .*\n", "", block, flags=re.M) == re.sub(r"^    .*\n", "", full_block, flags=re.M)
     assert not re.search(r"\.\d*0\b|\.(?!\d)|-0(?![.\d])", "".join(re.findall(r"^    .*\n", block, re.M)))
@@ -304,6 +308,7 @@ def verify_places(sensor, block, full_block, places):
         if verdict != "violated":
             continue
 
+        needed = places
         if check == "rising":
             (x1, x2), before = numbers[::2], full[::2]
             assert low <= x1 < x2 <= high and at(curve, x1) >= at(curve, x2)
@@ -313,10 +318,13 @@ def verify_places(sensor, block, full_block, places):
             x, before = numbers[0], full[:1]
             assert low <= x <= high and exceeds(x)
             exact = [at(curve, x), at(previous, x), gap_at(x), allowed_at(sensor, at(previous, x))]
+            needed = next(n for n in count(places) if looks_violated(*exact[2:], n))
             readings, figures, exact = [x], numbers[1:], exact[: len(full) - 1]
             shorter = (exceeds(i * unit) for i in grid)
 
-        assert figures == [rounded(figure, places) for figure in exact]
+        assert figures == [rounded(figure, needed) for figure in exact]
+        if needed > places:
+            yield "drift with more places"
         if all(x % unit == 0 for x in before):
             assert readings == before
             yield f"{check} fits"
@@ -356,7 +364,7 @@ def check_places(rng):
                     print(f"At depth {depth}, to {places} places:\n{text}{block}")
                     raise
 
-    assert len(seen) == 10 and min(seen.values()) >= 20, seen
+    assert len(seen) == 11 and min(seen.values()) >= 20, seen
     print(dict(seen))
 
 
