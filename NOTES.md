@@ -1,7 +1,7 @@
 # Notes
 
 ## Open questions about the spec
-- Should a force or a drift get more than `--places N` when rounding hides how it breaks the rule? A drift of 4.0003 against a tolerance of 4 is "4 away" to three places. For now it's rounded, as the ticket says, and it's the exact reading that shows the violation.
+None.
 
 ## Rules that must always hold
 1. A curve is called rising only if every higher reading gives a higher force, across the entire range.
@@ -19,6 +19,7 @@
 13. `--places` never changes a verdict, a sensor's status, the summary or the exit code of a run with a valid N.
 14. Without `--places`, every figure is written in full, and the option costs no time.
 15. Input with a zero byte anywhere never gets a verdict for any sensor.
+16. At any `--places`, a drift violation's printed drift is more than its printed limit. That's the "at most" figure if there is one, and otherwise the tolerance in the check's own line.
 
 ## Other rules
 - A level stretch is a violation, since two forces would look alike there. A slope of zero at a single reading, as x³ has at 0, is allowed.
@@ -41,6 +42,7 @@
 - A violation's readings are chosen to be short. They needn't be the worst ones, or mark the whole of a dip. One that needs over 64 places more than the range's width may get up to twice as many.
 - Undecided ranges are rounded outward to short decimals, within the sensor's range, and are joined where they meet.
 - `--places N` takes a whole number from 0 to 30, and only applies to the lines beneath a check. A force, a drift or a drift allowed is rounded from its own exact value to the nearest, with a tie going away from zero.
+- If N places would break rule 16, that violation's two forces, drift and drift allowed all get the fewest places above N that keep it, even past 30. Its reading doesn't change, and a dip's forces always get N.
 - Rule 3 outranks `--places`, so a reading is never just rounded. Readings that don't fit are replaced by ones that do and that also show a violation of that check, and the forces are those at the new readings. The nearest are tried first, and then the whole range, whatever `--depth` is. If there are none, the readings stay as they are without the option.
 - With `--places`, undecided ranges are rounded outward again, and joined where they then meet. They still stop at the ends of the sensor's range, which are written in full.
 - A drift proof's count of pieces adds up both directions, so it's at least 2. If the tolerance has either kind of percentage, even `0%`, a proof has no count, and a violation also gives the drift that's allowed at its reading.

@@ -64,7 +64,8 @@ Figures are printed in full, unless `--places N` asks for N decimal places, from
         reading 32767 gives 2000.432
         the previous curve gives 1995.162, which is 5.271 away
 
-- **A force, a drift or a drift allowed** is rounded from its own exact value to the nearest, and a tie goes away from zero. There are no trailing zeros, no `-0` and no mark. So the drift may differ slightly from the difference of the two forces shown. With too few places it can even look allowed, as 4.0003 does when it's printed as `4`.
+- **A force, a drift or a drift allowed** is rounded from its own exact value to the nearest, and a tie goes away from zero. There are no trailing zeros, no `-0` and no mark. So the drift may differ slightly from the difference of the two forces shown.
+- **A drift violation never looks allowed.** The drift as printed is more than its limit as printed, which is the "at most" figure if there is one, and otherwise the tolerance in the check's own line. If N places don't show that, this violation's two forces, drift and drift allowed all get the fewest places above N that do, even past 30. So against a tolerance of 4, `--places 3` prints `4.0003 away`. A dip's two forces keep N places, even if they then look the same.
 - **A violation's readings are always exact.** If they don't fit, they're replaced by ones that do and that also break the rule, and the forces are those at the new readings. If the range has none, as when a dip is too narrow, they keep all their places.
 - **An undecided range** is rounded outward, so it still has every reading that wasn't cleared. It stops at the end of the sensor's range, which keeps all its places.
 

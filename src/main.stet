@@ -19,7 +19,10 @@ const batch_size = 256 * 1024
 data Options {
   file: cli.FileOrDash,  // the calibration file, or - for standard input
   depth: Size = 64,      // halve a range at most N times
-  places: Places?,       // print N decimal places beneath a check, or more if a reading needs them
+
+  // print N decimal places beneath a check, or more if a reading needs them, or if a drift
+  // violation would look allowed
+  places: Places?,
 }
 
 Options is cli.Cli {

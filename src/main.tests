@@ -556,7 +556,8 @@ test "--places takes a whole number from 0 to 30, and is in the help" with scena
     }
 
     expect run_command("--places 30 -", input: input) == run_command("-", input: input)
-    expect run_command("--help").stdout.contains("--places N")
+    help = run_command("--help").stdout
+    expect help.contains("--places N") and help.contains("would look allowed")
   })
 }
 

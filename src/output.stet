@@ -1,5 +1,4 @@
 // A reusable buffer for a batch's report.
-import ./places { Places }
 import ./short { Short }
 import ./wide { Wide, max_limbs }
 
@@ -80,7 +79,7 @@ pub fn Output.add_short(edit self, number: Short) {
 }
 
 // Writes number * 10^exponent, rounded as places.shown does.
-pub fn Output.add_wide(edit self, number: Wide<max_limbs>, exponent: Int, places: Places?) {
+pub fn Output.add_wide(edit self, number: Wide<max_limbs>, exponent: Int, places: Size?) {
   var magnitude = copy number, used = max_limbs
   if number.is_negative() { magnitude.negate() }
   var rest = copy magnitude.limbs
@@ -108,7 +107,7 @@ pub fn Output.add_wide(edit self, number: Wide<max_limbs>, exponent: Int, places
 }
 
 // Takes a number that has more places than that. A tie goes away from zero.
-fn Output.add_rounded(edit self, negative: Bool, edit digits: [u8], exponent: Int, places: Places) {
+fn Output.add_rounded(edit self, negative: Bool, edit digits: [u8], exponent: Int, places: Size) {
   require -exponent > places
 
   kept = digits.size + exponent + places

@@ -18,7 +18,8 @@ test "a wide number is written as a long one is" (long: Long, exponent: i8) {
 }
 
 // Digits such as these make ties and long carries common.
-test "a wide number is rounded as a long one is" (count: Places) {
+test "a wide number is rounded as a long one is" (drawn: u8) {
+  count: Size = drawn % 64
   written = List.filled_by(1 + Sim.below(50), _ => sim.one_of(["0", "4", "5", "9", "9", "9"]))
   digits = helpers.number("{each("", "-")}{written.join("")}").digits
   for exponent in -count - written.size - 18..3 {

@@ -1,6 +1,6 @@
 // Runs a sensor's checks, and puts what they found into words.
 import ./drift { Excess }
-import ./places { Places, shown }
+import ./places { Places, enough_for, shown }
 import ./range { Range }
 import ./rising { Dip }
 import ./search { Prover }
@@ -173,12 +173,15 @@ fn rounded(excess: Excess, tolerance: Tolerance, places: Places?) -> Excess {
   proved require looks_violated(excess, tolerance)
   claim looks_violated(result, tolerance)
 
+  least = places else return excess
+  rounds_limit = tolerance.has_percentage()
+  count = enough_for(excess.gap, excess.allowed, rounds_limit, least)
   Excess {
     reading: excess.reading,
-    force: shown(excess.force, places),
-    previous_force: shown(excess.previous_force, places),
-    gap: shown(excess.gap, places),
-    allowed: if tolerance.has_percentage() { shown(excess.allowed, places) } else { excess.allowed },
+    force: shown(excess.force, count),
+    previous_force: shown(excess.previous_force, count),
+    gap: shown(excess.gap, count),
+    allowed: if rounds_limit { shown(excess.allowed, count) } else { excess.allowed },
   }
 }
 

@@ -1,9 +1,12 @@
-// Writes what report.describe would for a sensor whose numbers are short, without allocating.
+// Writes what report.describe would for a sensor whose numbers are short, without allocating,
+// except to count the places that a drift violation needs.
+import big { Integer, Nat }
 import masks
 import ./evidence { Dip, Excess, Force }
+import ./exact { Number }
 import ./numbers { Numbers }
 import ./output { Output, stride }
-import ./places { Places }
+import ./places { Places, enough_for }
 import ./ranges { KnownRange }
 import ./report { Findings }
 import ./scan { Parts }
@@ -42,7 +45,10 @@ pub inline fn describe(
   output.add(" of the previous curve: ")
   match drift {
     :proved(pieces) => describe_proof(edit output, range, pieces)
-    :violated(excess) => describe_excess(edit output, excess, places)
+    :violated(excess) => {
+      count = places.map(least => places_for(excess.gap, tolerance_of(parts, numbers), least))
+      describe_excess(edit output, excess, count)
+    }
     :undecided(_) => panic("only the general code leaves a check undecided")
   }
 }
@@ -100,7 +106,13 @@ fn describe_dip(edit output: Output, dip: Dip, places: Places?) {
   output.add(", which is no higher\n")
 }
 
-fn describe_excess(edit output: Output, excess: Excess, places: Places?) {
+fn places_for(gap: Force, tolerance: Short, least: Places) -> Size {
+  drift = Number.scientific(Nat.from_limbs(gap.digits.limbs).to_integer(), gap.exponent)
+  limit = Number.scientific(Integer.from_int(tolerance.digits), tolerance.exponent)
+  enough_for(drift, limit, rounds_limit: false, least: least)
+}
+
+fn describe_excess(edit output: Output, excess: Excess, places: Size?) {
   output.add("violated\n")
   describe_sample(edit output, excess.reading, excess.force, places)
   output.add("\n    the previous curve gives ")
@@ -110,7 +122,7 @@ fn describe_excess(edit output: Output, excess: Excess, places: Places?) {
   output.add(" away\n")
 }
 
-fn describe_sample(edit output: Output, reading: Short, force: Force, places: Places?) {
+fn describe_sample(edit output: Output, reading: Short, force: Force, places: Size?) {
   output.add("    reading ")
   output.add_short(reading)
   output.add(" gives ")
@@ -128,8 +140,10 @@ inline fn write_tolerance(edit output: Output, parts: Parts, numbers: Numbers, b
   if (word[size] <= ' ') & starts_well & ends_well {
     output.add_start_of(word, size)
   } else {
-    output.add_short(
-      numbers.short(parts.tolerance) else panic("the tolerance was short enough to check")
-    )
+    output.add_short(tolerance_of(parts, numbers))
   }
+}
+
+inline fn tolerance_of(parts: Parts, numbers: Numbers) -> Short {
+  numbers.short(parts.tolerance) else panic("the tolerance was short enough to check")
 }

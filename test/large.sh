@@ -53,7 +53,11 @@ run 1 failing
 grep -v '^    ' out > checks
 (ulimit -t 60; run 1 --places 1 failing)
 grep -v '^    ' out | cmp checks -
-[ "$(grep -cxE '    reading 0\.1 gives [0-9]+(\.[1-9])?' out)" = 50000 ]
+[ "$(grep -c '^    reading 0\.1 gives ' out)" = 50000 ]
+
+# The first 4,999 drifts are under 0.55, so they need more places. The others have one.
+[ "$(grep '^    reading' out | tail -n +5000 | grep -cE ' gives [0-9]+(\.[1-9])?$')" = 45001 ]
+[ "$(grep -cE 'which is 0\.50{0,3}[1-9] away' out)" = 4999 ]
 
 # Of two mistakes that are far apart, the first is reported, and no sensor is.
 { cat many; echo 'curve 1'; cat many; echo 'oops'; } > wrong
@@ -94,6 +98,16 @@ printf 'sensor drift\nrange 0 1.%s\ncurve 0 1\nprevious 0\ntolerance 1\n' "$plac
 expect_line '2 sensors: 0 passed, 2 failed, 0 undecided'
 (ulimit -t 20; run 1 --places 30 fine)
 expect_line '2 sensors: 0 passed, 2 failed, 0 undecided'
+
+# Each of these drifts looks allowed unless it has all of its million places.
+zeros=$(head -c 999999 /dev/zero | tr '\0' 0)
+nines=$(echo "$zeros" | tr 0 9)
+sensor='sensor hair\nrange 0 2\ncurve %s 250\nprevious 0 250\ntolerance %s\n'
+printf "$sensor" "4.${zeros}3" 4 4 "3.${nines}7 or 0%" > hairs
+(ulimit -t 20; run 1 --places 3 hairs)
+mv out rounded
+run 1 hairs
+cmp rounded out
 
 # x + x^501 rises, but its slope needs halving near zero.
 awk 'BEGIN {
