@@ -110,9 +110,11 @@ So no verdict rests on a dropped bit, an overflow, or a piece that was skipped a
 - In a file with no mistake, the screen and the short code get the exact value of each number on the sensor's own lines, in order. They never settle a sensor whose tolerance has a `%`, so they can't take a percentage for a force.
 - The general code's parser is given all of a sensor's lines and no others. It takes a word for a number only if it is one, and then gets its exact value. **Putting those numbers together into a range, curves and a tolerance is only tested.** Every sensor with a percentage is read this way.
 
-**`--places`.** These are proved of the general code alone. The short code, which reports most violations, is only tested to give the same report.
+**`--places`.** Except for the last, these are proved of the general code alone. The short code, which reports most violations, is only tested to give the same report.
 - Shortening a sensor's readings and undecided ranges changes no verdict, count of pieces or status.
 - Rounding a force or a drift gives the nearest number with N places, and a tie goes away from zero. A figure that fits is left alone, and so is every figure without the option.
+- Once a drift violation's figures are rounded, its drift is still more than its limit.
+- The count of places that's chosen for it is the fewest, from N up, that shows this. That's proved of the short code's count too.
 
 **The work done.**
 - The general code never halves past the depth that it's given to reach a verdict. Looking for readings that fit `--places` has no such limit.
@@ -141,6 +143,6 @@ The proofs are about every rational reading, and they trust the claims of Stet's
 
 **The report:**
 - It has the right words, digits and totals, and is in the file's order on any number of cores.
-- Over a whole run, `--places` changes only the lines beneath a check, and rounds each force and drift there. It keeps readings that fit, and replaces the others whenever some that fit show a violation.
+- Over a whole run, `--places` changes only the lines beneath a check, and rounds each force and drift there, to N places or to the count that was chosen. It keeps readings that fit, and replaces the others whenever some that fit show a violation.
 
 test/cross_check.py checks about 3,400 printed reports by another method, Sturm's theorem, and 900 of them have percentages. It checks 4,800 more with `--places`, and tries every short reading wherever a long one was kept.

@@ -21,7 +21,7 @@ pub data Dip { first: Sample, second: Sample }
 pub data Excess { reading: Short, force: Force, previous_force: Force, gap: Force }
 
 // This is the value of the limbs, which are what's printed.
-spec fn Force.fraction(self) -> Fraction { scientific(signed(@digits.limbs), @exponent) }
+pub spec fn Force.fraction(self) -> Fraction { scientific(signed(@digits.limbs), @exponent) }
 
 spec fn Force.is_value_of(self, curve: [Short], reading: Short) -> Bool {
   @fraction().equals(curve_of(curve).at(reading.fraction()))

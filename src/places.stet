@@ -1,6 +1,7 @@
 // The precision that --places asks for, in the lines beneath a check.
 import big { power }
 import ./exact { Number }
+import ./theory/rounding { Figures, leading, nearest }
 
 pub type Places = Int where 0 <= it <= 30
 
@@ -21,7 +22,22 @@ pub fn shown(figure: Number, places: Size?) -> Number {
     result == figure
   }
 
-  if places is some(count) { figure.rounded(-count, :half_up) } else { figure }
+  claim if places is some(count) and not figure.digits.negative {
+    nearest(figure.fraction(), count).equals(result.fraction())
+  }
+
+  count = places else return figure
+  rounded = figure.rounded(-count, :half_up)
+  proof if not figure.digits.negative {
+    (exact, whole) = (figure.fraction(), figure.numerator())
+    if figure.places > count {
+      rounding.is_nearest_to(exact, whole, figure.places, count, rounded.numerator())
+    } else {
+      rounding.fits_already(exact, whole, figure.places, count)
+    }
+  }
+
+  rounded
 }
 
 // Returns the fewest places, from `least` up, at which a drift is printed as more than its limit.
@@ -30,19 +46,41 @@ pub fn shown(figure: Number, places: Size?) -> Number {
 // More places can hide what fewer showed, as with 0.151 and 0.149, so each count has to be tried.
 // Rounding long numbers that often would be too slow, so this goes through their digits once.
 pub fn enough_for(drift: Number, limit: Number, rounds_limit: Bool, least: Places) -> Size {
+  spec figures = Figures { drift: drift.fraction(), limit: limit.fraction(), rounds_limit }
   require not limit.digits.negative
+  proved require limit.is_below(drift)
+  claim result >= least and figures.show_excess(result)
+  claim every fewer in least..result { not figures.show_excess(fewer) }
 
   most = max(drift.places, limit.places)
-  drift_digits = drift.digits_at(most).magnitude.decimal()
-  limit_digits = limit.digits_at(most).magnitude.decimal()
+  (whole_drift, whole_limit) = (drift.digits_at(most), limit.digits_at(most))
+  (drift_digits, limit_digits) = (whole_drift.magnitude.decimal(), whole_limit.magnitude.decimal())
+  size = max(most, max(drift_digits.size, limit_digits.size))
+
+  spec upper = whole_drift.value()
+  spec lower = whole_limit.value()
+  proof {
+    rounding.excess_in_full(figures, upper, lower, most, max(most, least))
+    rounding.digit_in_decimal(upper, size)
+    rounding.digit_in_decimal(lower, size)
+  }
 
   // How far the drift's digits so far are above the limit's. Rounding can't undo a lead of 2.
   var lead = 0
-  for exponent in reverse 0..max(most, max(drift_digits.size, limit_digits.size)) {
-    (upper, lower) = (digit_at(drift_digits, exponent), digit_at(limit_digits, exponent))
+  for exponent in reverse 0..size {
+    invariant lead == min(leading(upper, exponent) - leading(lower, exponent), 2)
+    invariant every fewer in least..most - exponent { not figures.show_excess(fewer) }
+
+    proof {
+      rounding.digit_in_decimal(upper, exponent)
+      rounding.digit_in_decimal(lower, exponent)
+      rounding.excess_by_digits(figures, upper, lower, most, exponent)
+    }
+
+    (high, low) = (digit_at(drift_digits, exponent), digit_at(limit_digits, exponent))
     count = most - exponent - 1  // This many places come before these digits.
-    if count >= least and lead + Int(upper >= 5) > Int(rounds_limit and lower >= 5) { return count }
-    lead = min(10 * lead + upper - lower, 2)
+    if count >= least and lead + Int(high >= 5) > Int(rounds_limit and low >= 5) { return count }
+    lead = min(10 * lead + high - low, 2)
   }
 
   max(most, least)

@@ -1,10 +1,11 @@
 // Runs a sensor's checks, and puts what they found into words.
-import ./drift { Excess }
+import ./drift { Baseline, Excess }
 import ./places { Places, enough_for, shown }
 import ./range { Range }
 import ./rising { Dip }
 import ./search { Prover }
 import ./sensors { Sensor }
+import ./theory/rounding { Figures }
 import ./tolerance { Tolerance }
 import ./verdict { Verdict }
 
@@ -116,6 +117,7 @@ pub fn describe(sensor: Sensor, findings: Findings, depth_limit: Size, places: P
   var text = "{sensor.name}: {findings.status().label}\n"
   text.add("  rising: {describe_rising(findings.rising, sensor.range, depth_limit, places)}")
   if findings.drift is some(verdict) and sensor.baseline is some(baseline) {
+    proof if verdict is :violated(excess) { exact_figures_show_it(excess, sensor, baseline) }
     text.add("  within {baseline.tolerance} of the previous curve: ")
     text.add(describe_drift(verdict, baseline.tolerance, sensor.range, depth_limit, places))
   } else {
@@ -168,6 +170,17 @@ spec fn looks_violated(excess: Excess, tolerance: Tolerance) -> Bool {
       or every amount in tolerance.amounts { not excess.allowed.is_below(amount.number) })
 }
 
+proof fn exact_figures_show_it(excess: Excess, sensor: Sensor, baseline: Baseline) {
+  require excess.is_real(sensor.curve, baseline, sensor.range)
+  claim looks_violated(excess, baseline.tolerance)
+
+  force = excess.previous_force.fraction()
+  prove every amount in baseline.tolerance.amounts {
+    amount.kind is not :force
+      or amount.allowance(baseline.previous, sensor.range, force) == amount.number.fraction()
+  }
+}
+
 // Returns the figures that are printed.
 fn rounded(excess: Excess, tolerance: Tolerance, places: Places?) -> Excess {
   proved require looks_violated(excess, tolerance)
@@ -176,12 +189,21 @@ fn rounded(excess: Excess, tolerance: Tolerance, places: Places?) -> Excess {
   least = places else return excess
   rounds_limit = tolerance.has_percentage()
   count = enough_for(excess.gap, excess.allowed, rounds_limit, least)
+  gap = shown(excess.gap, count)
+  allowed = if rounds_limit { shown(excess.allowed, count) } else { excess.allowed }
+  spec figures = Figures {
+    drift: excess.gap.fraction(),
+    limit: excess.allowed.fraction(),
+    rounds_limit,
+  }
+
+  proof rounding.excess_as_printed(figures, count, gap.fraction(), allowed.fraction())
   Excess {
     reading: excess.reading,
     force: shown(excess.force, count),
     previous_force: shown(excess.previous_force, count),
-    gap: shown(excess.gap, count),
-    allowed: if rounds_limit { shown(excess.allowed, count) } else { excess.allowed },
+    gap,
+    allowed,
   }
 }
 

@@ -12,6 +12,7 @@ import ./report { Findings }
 import ./scan { Parts }
 import ./short { Short }
 import ./short_findings { are_true, plain_pass }
+import ./theory/rounding { Figures }
 
 // The sensor was read from `bytes`, and none of its checks is undecided.
 pub inline fn describe(
@@ -107,8 +108,15 @@ fn describe_dip(edit output: Output, dip: Dip, places: Places?) {
 }
 
 fn places_for(gap: Force, tolerance: Short, least: Places) -> Size {
+  spec figures = Figures { drift: gap.fraction(), limit: tolerance.fraction(), rounds_limit: false }
+  require not gap.digits.is_negative()
+  proved require tolerance.fraction().is_below(gap.fraction())
+  claim result >= least and figures.show_excess(result)
+  claim every fewer in least..result { not figures.show_excess(fewer) }
+
   drift = Number.scientific(Nat.from_limbs(gap.digits.limbs).to_integer(), gap.exponent)
   limit = Number.scientific(Integer.from_int(tolerance.digits), tolerance.exponent)
+  prove drift.fraction() == gap.fraction(), limit.fraction() == tolerance.fraction()
   enough_for(drift, limit, rounds_limit: false, least: least)
 }
 
