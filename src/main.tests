@@ -561,6 +561,15 @@ test "--places takes a whole number from 0 to 30, and is in the help" with scena
   })
 }
 
+test "an option that takes the file's name for its N is named in the message" with scenarios {
+  option = each("--places", "--depth")
+  with_tool(() => {
+    write_file("cells.txt", "sensor a\n  range 0 2\n  curve 0 25\n")
+    expect run_command("{option} cells.txt")
+      == refusal("{option} has to be an integer (see --help)")
+  })
+}
+
 test "--places rounds undecided ranges outward, as far as the sensor's range" with scenarios {
   input = "sensor a\nrange 0.04 0.35\ncurve -1 9 -27 27\nprevious -1 9 -26.1 27\ntolerance 1\n"
     + "sensor b\nrange -1.5 1.5\ncurve 0 253 0 -1\nprevious 0 250\ntolerance 2\n"
