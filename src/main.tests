@@ -570,6 +570,31 @@ test "an option that takes the file's name for its N is named in the message" wi
   })
 }
 
+test "a wrong N gets the same message, whatever is wrong with FILE" with scenarios {
+  (option, name) = each(
+    ("--places ", "--places"),
+    ("--places=", "--places"),
+    ("--depth ", "--depth"),
+    ("-d", "--depth"),
+  )
+  with_tool(() => {
+    for wrong in ["cells.txt", "-", "-1", "1.5", "99999999999999999999"] {
+      refused = run_command("{option}{wrong} -")
+      expect refused.exit_code == 2 and refused.stdout == "" and refused.stderr.contains(name)
+      for files in ["", "a b", "- -", "--"] {
+        expect run_command("{option}{wrong} {files}") == refused
+      }
+
+      expect run_command("a b {option}{wrong}") == refused
+    }
+
+    expect run_command("{option}3")
+      == refusal("too few arguments for FILE: expected 1 (see --help)")
+    expect run_command("{option}3 a b")
+      == refusal("too many arguments for FILE: expected 1 (see --help)")
+  })
+}
+
 test "--places rounds undecided ranges outward, as far as the sensor's range" with scenarios {
   input = "sensor a\nrange 0.04 0.35\ncurve -1 9 -27 27\nprevious -1 9 -26.1 27\ntolerance 1\n"
     + "sensor b\nrange -1.5 1.5\ncurve 0 253 0 -1\nprevious 0 250\ntolerance 2\n"
