@@ -43,6 +43,7 @@ None.
 - Undecided ranges are rounded outward to short decimals, within the sensor's range, and are joined where they meet.
 - `--places N` takes a whole number from 0 to 30, and only applies to the lines beneath a check. A force, a drift or a drift allowed is rounded from its own exact value to the nearest, with a tie going away from zero.
 - If N places would break rule 16, that violation's two forces, drift and drift allowed all get the fewest places above N that keep it, even past 30. Its reading doesn't change, and a dip's forces always get N.
+- A wrong N for `--places` or `--depth` is reported before a FILE that's missing, empty or given twice.
 - Rule 3 outranks `--places`, so a reading is never just rounded. Readings that don't fit are replaced by ones that do and that also show a violation of that check, and the forces are those at the new readings. The nearest are tried first, and then the whole range, whatever `--depth` is. If there are none, the readings stay as they are without the option.
 - With `--places`, undecided ranges are rounded outward again, and joined where they then meet. They still stop at the ends of the sensor's range, which are written in full.
 - A drift proof's count of pieces adds up both directions, so it's at least 2. If the tolerance has either kind of percentage, even `0%`, a proof has no count, and a violation also gives the drift that's allowed at its reading.

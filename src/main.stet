@@ -29,6 +29,25 @@ Options is cli.Cli {
   file as "FILE", depth as "-d --depth N", places as "--places N"
 }
 
+// The same options as above, with any operands at all.
+data OnlyOptions { operands: List<Text>, depth: Size?, places: Places? }
+
+OnlyOptions is cli.Cli {
+  operands as "FILE", depth as "-d --depth N", places as "--places N"
+}
+
+// std/cli checks FILE first, but an option whose N was forgotten takes the file's name. So a wrong
+// N outranks a mistake in FILE.
+fn mistake_to_report(take error: cli.Error) -> cli.Error {
+  if error.reason is :too_few | :too_many | :no_path {
+    arguments = Env.args()
+    words = arguments.map(argument => argument[..])
+    _ = cli.parse<OnlyOptions>("calprove", words) catch wrong_option { return wrong_option }
+  }
+
+  error
+}
+
 fn complain(message: Str) -> u8 {
   io.report(trouble_exit_code, "calprove: {system.unquoted_line(message)}")
 }
@@ -45,7 +64,7 @@ fn main() -> u8 {
   // No sensor gets a verdict unless all of the input was accepted.
   claim before passes.print_report(reported, _) { passes.validate(input: reported) returned _ }
 
-  options = cli.read<Options>("calprove") catch e { return cli.report(e) }
+  options = cli.read<Options>("calprove") catch e { return cli.report(mistake_to_report(e)) }
   input = Input.open(options.file.path(), batch_size) catch e { return complain("{e}") }
   cores.at_most(input.size() / batch_size + 1)
 
