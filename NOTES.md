@@ -31,7 +31,7 @@ None.
 - An exact touch that no halving lands on, as x³ has from -1 to 2, stays undecided at every depth. With `%` alone, that includes such a reading where two different curves both give zero, even if one is exactly that percentage above the other. Two curves that are the same are always proved near.
 - A mistake anywhere in the file stops the run before any sensor is checked. A file with no sensors is a mistake too.
 - A missing line feed at the end is only reported if there's no other mistake, even one that the cut itself made, as in `1.5E-`.
-- The command takes one file, so it can't notice every cut in files that were joined.
+- The command takes one file, so among files that were joined it can't notice an empty one, or every cut.
 - A large file is read twice. If it's changed in between, the report stops before the changed part, with no summary and exit code 2. Adding to its end counts as a change, since its last sensor may have been half written.
 - If the report's reader stops early, as `head` does, the exit code is 141 and there's no message.
 - A sensor's lines can come in any order, but each only once. Its name is the rest of its `sensor` line, can't have control characters, and needn't be unique.

@@ -31,7 +31,11 @@ At each reading, the drift allowed is the **greatest** of the amounts, never the
 
 **The last line has to end with a line feed,** even if it's a comment or only has spaces. Otherwise the input may have been cut short, so it's refused and no sensor is reported. The format has no closing line, so **a cut that falls exactly between two lines can't be noticed,** unless it leaves a sensor without a line that it needs.
 
-To check a folder, join its files, as in `cat *.txt | tmp/calprove -`. Each sensor gets the report that it would get in its own file. UTF-8 byte-order marks at the very start of a line are ignored, so files from Windows can be joined too. But joining can hide a missing line feed in any file except the last, so check a doubtful copy by itself.
+To check a folder, **check each file by itself.** This names each file in examples/ before its report, carries on past any that fail, and ends with code 1 unless all of them passed:
+
+    (code=0; for file in examples/*.txt; do echo "$file"; tmp/calprove "$file" || code=1; done; exit $code)
+
+Files can also be joined, and each sensor then gets the report that it would get in its own file. UTF-8 byte-order marks at the very start of a line are ignored, so that works for files from Windows too. But **joining hides an empty file,** which is refused alone, and it can hide a cut inside a line in any file except the last. So a broken export can pass that way.
 
 ## Output
     point-load-50: FAILED
@@ -138,6 +142,7 @@ The proofs are about every rational reading, and they trust the claims of Stet's
 - The right bytes are read for each batch, and no sensor is split between two.
 - Valid input is accepted. All other input is refused with the right mistake and line number, as when a sensor's line is missing or repeated.
 - Joined files get the reports that they got alone, and byte-order marks at the starts of lines change no report or message.
+- The command above for a folder names and checks each file, and only exits with 0 if all passed.
 - A comment can't hide a line behind an unusual line break.
 - Input with a zero byte anywhere gets no verdict.
 

@@ -8,7 +8,7 @@ from itertools import product
 from pathlib import Path
 
 README = (Path(__file__).parent.parent / "README.md").read_text()
-COMMAND = re.search(r"^To check a folder.*?`(.*?)`", README, re.M)[1]
+COMMAND = re.search(r"^To check a folder.*\n\n    (.*)", README, re.M)[1]
 
 GOOD = "\nsensor good\nrange 0 2\ncurve 0 25\n"
 
@@ -27,9 +27,12 @@ def check_folder(exports):
         top = Path(top)
         (top / "tmp").mkdir()
         (top / "tmp" / "calprove").symlink_to(os.environ["PROGRAM"])
+        (top / "examples").mkdir()
         for i, export in enumerate(exports):
-            (top / f"bay {i}.txt").write_text(export)
-        return subprocess.run(["sh", "-c", COMMAND], cwd=top, stdout=subprocess.PIPE, stderr=subprocess.STDOUT, text=True)
+            (top / "examples" / f"bay {i}.txt").write_text(export)
+        return subprocess.run(
+            ["sh", "-c", COMMAND], cwd=top, stdout=subprocess.PIPE, stderr=subprocess.STDOUT, text=True
+        )
 
 
 for size in range(4):
