@@ -88,7 +88,9 @@ The file is read twice, in batches and on every core (src/passes.stet). The firs
     python3 bench/archive.py 1000000 > tmp/archive.txt
     time tmp/calprove tmp/archive.txt > tmp/report.txt
 
-On four cores with AVX-512, that archive (242 MB) takes 0.1 to 0.15 seconds and about 8 MB. With only AVX2 it takes a fifth longer. Input from a pipe can't be read twice, so all of it is kept in memory. A sensor that needs the general code takes 20 or more times as long as the others. With a percentage in every tolerance, the archive takes 10 to 12 seconds and under 15 MB. With `--places`, the first archive takes under half a second, and a million sensors that all fail take up to 3 seconds. A search to depth 20,000 at degree 7 takes about a second and 4 MB, and one to depth 64 at degree 1,001 takes 21 seconds and 25 MB.
+On four cores with AVX-512, that archive (242 MB) takes 0.1 to 0.15 seconds and about 8 MB. With only AVX2 it takes a fifth longer. Input from a pipe can't be read twice, so all of it is kept in memory. A sensor that needs the general code takes 20 or more times as long as the others. With a percentage in every tolerance, the archive takes 10 to 12 seconds and under 15 MB. A search to depth 20,000 at degree 7 takes about a second and 4 MB, and one to depth 64 at degree 1,001 takes 21 seconds and 25 MB.
+
+With `--places`, the first archive takes under a second. A million sensors that nearly all fail (`bench/archive.py 1000000 0 0 1 0`) take about 1.3 seconds on four cores with `--places 3`, 2.7 with `--places 2`, and 6 with `--places 0` or `--places 1`, since more of their readings have to be replaced. With a percentage in every tolerance too, they take about 15 seconds with `--places 0`.
 
 ## How sure it is
 A run reads the file's numbers, reaches a verdict on them, and puts it into words. **The middle step is proved. Reading is only partly proved, and the report's words and digits are only tested.** The screen, the short code and the general code are the three ways to settle a sensor, which are described above.
