@@ -69,6 +69,8 @@ pub fn enough_for(drift: Number, limit: Number, rounds_limit: Bool, least: Place
   var lead = 0
   for exponent in reverse 0..size {
     invariant lead == min(leading(upper, exponent) - leading(lower, exponent), 2)
+
+    // No count that has been passed shows the excess, so the first that does is the fewest.
     invariant every fewer in least..most - exponent { not figures.show_excess(fewer) }
 
     proof {

@@ -34,21 +34,11 @@ pub spec fn has_digits(figure: Fraction, whole: Int, places: Int) -> Bool {
   whole >= 0 and places >= 0 and whole * figure.bottom == figure.top * power(10, places)
 }
 
-proof fn quotient_is(top: Int, bottom: Int, quotient: Int) {
-  require top >= 0, bottom > 0, quotient * bottom <= top < (quotient + 1) * bottom
-  claim top / bottom == quotient
-}
-
 proof fn one_more_dropped(whole: Int, dropped: Int) {
   require whole >= 0, dropped >= 0
   claim leading(whole, dropped) >= 0
   claim leading(whole, dropped + 1) == leading(whole, dropped) / 10
   claim leading(whole, dropped + 1) == leading(whole / 10, dropped)
-
-  unit = power(10, dropped)
-  prove power(10, dropped + 1) == 10 * unit
-  quotient_is(whole, 10 * unit, whole / unit / 10)
-  quotient_is(whole, 10 * unit, whole / 10 / unit)
 }
 
 pub proof fn digit_in_decimal(whole: Int, exponent: Int) {
@@ -65,7 +55,6 @@ pub proof fn digit_in_decimal(whole: Int, exponent: Int) {
 
   claim leading(whole, exponent + 1) == leading(whole, exponent) / 10, leading(whole, exponent) >= 0
 
-  one_more_dropped(whole, exponent)
   if exponent == 0 { return }
   one_more_dropped(whole, exponent - 1)
   digit_in_decimal(whole / 10, exponent - 1)
@@ -82,14 +71,10 @@ pub proof fn is_nearest_to(figure: Fraction, whole: Int, most: Int, places: Int,
 
   scale = power(10, places)
   big.exponents_add(10, most - places, places)
-  prove whole * figure.bottom == figure.top * scale * unit
-  prove figure.top >= 0
   arithmetic.keeps_order(2 * whole + unit, 2 * digits * unit, figure.bottom)
-  arithmetic.keeps_order(2 * whole + unit, 2 * (digits + 1) * unit, figure.bottom)
   top = 2 * figure.top * scale + figure.bottom
   arithmetic.keeps_order(top, digits * 2 * figure.bottom, unit)
   arithmetic.keeps_order(top, (digits + 1) * 2 * figure.bottom, unit)
-  quotient_is(top, 2 * figure.bottom, digits)
 }
 
 pub proof fn fits_already(figure: Fraction, whole: Int, most: Int, places: Int) {
@@ -115,10 +100,7 @@ proof fn nearest_by_digits(figure: Fraction, whole: Int, most: Int, exponent: In
   one_more_dropped(whole, exponent)
   unit = power(10, exponent)
   kept = leading(whole, exponent)
-  prove power(10, exponent + 1) == 10 * unit
   prove kept * unit <= whole < (kept + 1) * unit
-  prove 10 * digits - 5 <= kept <= 10 * digits + 4
-  prove (10 * digits - 5) * unit <= whole < (10 * digits + 5) * unit
   is_nearest_to(figure, whole, most, places, digits)
 }
 
@@ -130,8 +112,6 @@ proof fn is_below_by_digits(figure: Fraction, whole: Int, most: Int, places: Int
   (unit, scale) = (power(10, most - places), power(10, places))
   big.exponents_add(10, most - places, places)
   prove (leading(whole, most - places) < digits) == (whole < digits * unit)
-  arithmetic.keeps_order(whole, digits * unit, figure.bottom)
-  arithmetic.keeps_order(figure.top * scale, digits * figure.bottom, unit)
 }
 
 // The drift is upper / 10^most, and the limit is lower / 10^most.
@@ -148,7 +128,6 @@ pub proof fn excess_by_digits(figures: Figures, upper: Int, lower: Int, most: In
 
   if places < 0 { return }
   nearest_by_digits(figures.drift, upper, most, exponent)
-  nearest_by_digits(figures.limit, lower, most, exponent)
   is_below_by_digits(figures.limit, lower, most, places, digits)
   arithmetic.keeps_order(limit_digits, digits, power(10, places))
 }
@@ -157,9 +136,6 @@ pub proof fn excess_by_digits(figures: Figures, upper: Int, lower: Int, most: In
 pub proof fn excess_as_printed(figures: Figures, places: Int, drift: Fraction, limit: Fraction) {
   require nearest(figures.drift, places).equals(drift), figures.printed_limit(places).equals(limit)
   claim figures.show_excess(places) == limit.is_below(drift)
-
-  compare_alike(nearest(figures.drift, places), drift, figures.printed_limit(places))
-  compare_alike(figures.printed_limit(places), limit, drift)
 }
 
 pub proof fn excess_in_full(figures: Figures, upper: Int, lower: Int, most: Int, places: Int) {
@@ -169,5 +145,4 @@ pub proof fn excess_in_full(figures: Figures, upper: Int, lower: Int, most: Int,
 
   fits_already(figures.drift, upper, most, places)
   fits_already(figures.limit, lower, most, places)
-  excess_as_printed(figures, places, figures.drift, figures.limit)
 }
