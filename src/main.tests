@@ -752,3 +752,139 @@ test "a drift violation can get more than 30 places" with scenarios {
     """
   expect_failures("--places 30 -", input, stdout)
 }
+
+test "a level curve fails, a slope of zero at one reading doesn't, and names can repeat"
+    with scenarios {
+  input = """
+    sensor cell
+      curve 5 0 0
+      range 0 2
+    sensor cell
+      tolerance 0
+      previous 0 0 0 1
+      curve 0 0 0 1
+      range -1 1
+
+    """
+  stdout = """
+    cell: FAILED
+      rising: violated
+        reading 0 gives 5
+        reading 2 gives 5, which is no higher
+      drift: not checked, since there's no previous curve
+    cell: passed
+      rising: proved from -1 to 1, in 2 pieces
+      within 0 of the previous curve: proved from -1 to 1, in 2 pieces
+    2 sensors: 1 passed, 1 failed, 0 undecided
+
+    """
+  with_tool(() => expect_result(input, CommandResult { exit_code: 1, stdout }))
+}
+
+test "a touch that no halving lands on is undecided around that reading" with scenarios {
+  input = """
+    sensor touch
+      range -1 2
+      curve 0 0 0 1
+
+    """
+  stdout = """
+    touch: UNDECIDED
+      rising: undecided at depth 10
+        readings from -0.001 to 0.002
+      drift: not checked, since there's no previous curve
+    1 sensor: 0 passed, 0 failed, 1 undecided
+
+    """
+  with_tool(() => {
+    expect run_command("--depth 10 -", input: input) == CommandResult { exit_code: 3, stdout }
+  })
+}
+
+test "--places keeps a narrow dip's readings, and moves a wide one's into the range"
+    with scenarios {
+  input = """
+    sensor narrow
+      range 0 2
+      curve 0 468.72 -375 100
+    sensor reversed
+      range 0.04 2.0137
+      curve 0 -25.43
+    sensor touch
+      range 0.04 0.35
+      curve -1 9 -27 27
+
+    """
+  stdout = """
+    narrow: FAILED
+      rising: violated
+        reading 1.24 gives 195.3
+        reading 1.26 gives 195.3, which is no higher
+      drift: not checked, since there's no previous curve
+    reversed: FAILED
+      rising: violated
+        reading 0.1 gives -2.5
+        reading 2 gives -50.9, which is no higher
+      drift: not checked, since there's no previous curve
+    touch: UNDECIDED
+      rising: undecided at depth 64
+        readings from 0.3 to 0.35
+      drift: not checked, since there's no previous curve
+    3 sensors: 0 passed, 2 failed, 1 undecided
+
+    """
+  expect_failures("--places 1 -", input, stdout)
+}
+
+test "a drift is compared to its last digit, however the numbers are spelled" with scenarios {
+  input = """
+    sensor at-the-limit
+      range 0 2
+      curve 0.1000000000000000000000001 25
+      previous 0 25
+      tolerance 0.1000000000000000000000001
+    sensor over
+      range 0 2
+      curve 0.1000000000000000000000001 25
+      previous 0 25
+      tolerance +.10
+    sensor respelled
+      range 0.0 2E0
+      curve 0.1 25
+      previous 0 25
+      tolerance +.10
+
+    """
+  stdout = """
+    at-the-limit: passed
+      rising: proved from 0 to 2, in 1 piece
+      within 0.1000000000000000000000001 of the previous curve: proved from 0 to 2, in 2 pieces
+    over: FAILED
+      rising: proved from 0 to 2, in 1 piece
+      within 0.1 of the previous curve: violated
+        reading 0 gives 0.1000000000000000000000001
+        the previous curve gives 0, which is 0.1000000000000000000000001 away
+    respelled: passed
+      rising: proved from 0 to 2, in 1 piece
+      within 0.1 of the previous curve: proved from 0 to 2, in 2 pieces
+    3 sensors: 2 passed, 1 failed, 0 undecided
+
+    """
+  with_tool(() => expect_result(input, CommandResult { exit_code: 1, stdout }))
+}
+
+test "a negative percentage outranks a missing line, and a negative force doesn't" with scenarios {
+  start = "sensor a\n  range 0 2\n  tolerance -0.1"
+  with_tool(() => {
+    expect_result(
+      "{start}\n  curve 0 25\n  previous 0 25\n",
+      refusal("line 3: a tolerance needs one number, which can't be negative"),
+    )
+    expect_result("{start}\n  curve 0 25\n", refusal("line 1: a has no previous line"))
+    expect_result("{start}%\n  curve 0 25\n", refusal("line 3: a tolerance can't be negative"))
+  })
+}
+
+test "a file with only a comment has no sensors to check" with scenarios {
+  with_tool(() => expect_result("# bay 1\n\n", refusal("there are no sensors to check")))
+}

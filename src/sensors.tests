@@ -108,3 +108,23 @@ test "only a tolerance can have a percentage or an or" {
   (keyword, word) = (each("range", "curve", "previous"), each("1%", "1%FS", "or"))
   expect refusal("sensor A;{keyword} 0 {word}").starts_with("line 2: \"{word}\" isn't a number")
 }
+
+test "a wrong word, or a wrong list of amounts, outranks a mistake on a later line" {
+  written = each("x", "-1 x", "1 2 x", "-1%", "1 or -1", "1 or 2", "1% 2", "or", "x%")
+  expect refusal("sensor A;tolerance {written};oops").starts_with("line 2: ")
+  expect refusal_of_tolerance("-1 x").starts_with(`line 5: "x" isn't a number`)
+}
+
+test "numbers that don't suit their line are only refused at the sensor's end" {
+  lines = each("range 1 0", "curve", "previous", "tolerance", "tolerance -1", "tolerance 1 2")
+  expect refusal("sensor A;{lines};oops").starts_with("line 3: expected sensor")
+  expect refusal("sensor A;{lines};{lines}").starts_with("line 3: A already has")
+}
+
+test "at a sensor's end, its range comes first, then its curve, previous curve and tolerance" {
+  start = "sensor A;tolerance -1;previous"
+  expect refusal("{start};curve;range 1 0").starts_with("line 5: a range needs")
+  expect refusal("{start};curve;range 0 1").starts_with("line 4: a curve needs")
+  expect refusal("{start};curve 1;range 0 1").starts_with("line 3: a curve needs")
+  expect refusal("{start} 1;curve 1;range 0 1;sensor").starts_with("line 2: a tolerance needs")
+}
