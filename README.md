@@ -126,7 +126,7 @@ So no verdict rests on a dropped bit, an overflow, or a piece that was skipped a
 - The general code never halves past the depth that it's given to reach a verdict. Looking for readings that fit `--places` has no such limit.
 - The additions and shifts of a halving never allocate memory.
 
-The proofs are about every rational reading, and they trust the claims of Stet's own libraries, such as its big integers. src/meaning.stet defines "rises" and "stays near", src/tolerance.stet what each amount allows, and src/spelling.stet what number a word stands for. The claims about verdicts start from `report.are_true` and `short_findings.are_true`, and their mathematics is in src/theory/.
+The proofs are about every rational reading, and they trust the claims of Stet's own libraries, such as its big integers. src/meaning.stet defines "rises" and "stays near", src/tolerance.stet what each amount allows, and src/spelling.stet what number a word stands for. The claims about verdicts start from `findings.are_true` and `short_findings.are_true`, and their mathematics is in src/theory/.
 
 ### Checked on every call
 - A violation's readings are put into the original curves, and it's proved that only a real violation gets past that check. Finding the readings isn't proved: the general code panics if 128 tries give none.

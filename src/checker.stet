@@ -1,15 +1,17 @@
 // Checks the sensors of a batch, and writes their reports.
 //
 // A sensor whose numbers are short, and whose tolerance is only a force, is checked in machine
-// words. Whenever those can't give the same answer as report.examine, the sensor is handed to that.
+// words. Whenever those can't give the same answer as the general code, the sensor is handed to
+// that.
 import cpu/simd512
 import ./batch { Batch }
 import ./evidence { Dip, Excess, TooLong }
+import ./findings { Findings, examine, shorten }
 import ./numbers { Numbers }
 import ./output { Output }
 import ./places { Places }
 import ./ranges { Ranges }
-import ./report { Findings, Status, Tally }
+import ./report
 import ./scan { Part, Parts, sensors_before }
 import ./screen
 import ./search { Prover }
@@ -19,6 +21,7 @@ import ./short_checks { Curves }
 import ./short_findings
 import ./short_report
 import ./short_search { ShortProver }
+import ./tally { Status, Tally }
 
 // The numbers are read for this many lines at a time, so that they don't take much room.
 const lines_at_once = 1000
@@ -29,7 +32,7 @@ pub type Checker {
   short_prover: ShortProver,
   prover: Prover,
   places: Places?,
-  pub readonly handed_over: Size = 0,  // How many sensors have gone to report.examine.
+  pub readonly handed_over: Size = 0,  // How many sensors have gone to the general code.
 }
 
 pub fn Checker.new(depth_limit: Size, places: Places?) -> Checker {
@@ -220,13 +223,13 @@ inline fn shorts(numbers: Numbers, part: Part) -> [Short; max_terms] {
 
 fn Checker.check_any(edit self, edit output: Output, text: [u8]) -> Status {
   claim was_reported_in_full(result)
-  claim any report.examine returned examined { examined.status() == result }
+  claim any examine returned examined { examined.status() == result }
 
   @handed_over += 1
   [sensor] = sensors.parse(text) catch e { panic("a validated sensor is wrong: {e}") }
     else panic("these lines hold one sensor")
-  var findings = report.examine(edit @prover, sensor)
-  if @places is some(places) { report.shorten(edit findings, sensor, places) }
+  var findings = examine(edit @prover, sensor)
+  if @places is some(places) { shorten(edit findings, sensor, places) }
   output.add(report.describe(sensor, findings, @prover.depth_limit, @places))
   findings.status()
 }

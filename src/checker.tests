@@ -11,7 +11,7 @@ const lab: [u8] = embed "../examples/lab.txt"
 fn expect_plain_report(file: Str, depth_limit: Size, places: Places? = none) -> ignorable Size {
   var checker = Checker(depth_limit, places), output = Output()
   tally = checker.check(batch_of(file), edit output)
-  expect output.written().utf8_lossy() + tally.summary()
+  expect output.written().utf8_lossy() + report.summary(tally)
     == plain.whole_report(file, depth_limit, places)
   checker.handed_over
 }

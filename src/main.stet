@@ -7,7 +7,7 @@ import ./input { Input }
 import ./passes { Pool, Workers }
 import ./places { Places }
 
-// The other exit codes are in report.Status.
+// The other exit codes are in tally.Status.
 const trouble_exit_code: u8 = 2
 const closed_pipe_exit_code: u8 = 141
 

@@ -7,9 +7,10 @@ import ./checker { Checker }
 import ./input { Input, Span }
 import ./output { Output }
 import ./places { Places }
-import ./report { Tally }
+import ./report
 import ./sensors { Invalid }
 import ./syntax { Validator }
+import ./tally { Tally }
 
 // The buffers that a core needs while it works on a batch.
 pub type Worker { batch: Batch, validator: Validator, checker: Checker }
@@ -149,6 +150,6 @@ pub fn print_report(input: Input, batches: [Validated]) -> Tally {
     },
   )
 
-  io.write_stdout(tally.summary())
+  io.write_stdout(report.summary(tally))
   tally
 }

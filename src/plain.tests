@@ -1,9 +1,11 @@
 // Slow, obvious versions of the low-level code, for the tests to compare it with.
 import big { Integer }
+import ./findings { examine, shorten }
 import ./places { Places }
-import ./report { Tally }
+import ./report
 import ./search { Prover }
 import ./sensors
+import ./tally { Tally }
 
 // The lower half's coefficient k is the average of the first k + 1, weighted by C(k, j). This
 // returns it times 2^degree.
@@ -39,11 +41,11 @@ pub fn leaves(whole: [Integer], depth_limit: Int, index: Int = 0, depth: Int = 0
 pub fn whole_report(file: [u8], depth_limit: Size, places: Places? = none) -> Text {
   var prover = Prover(depth_limit), tally = Tally {}, text = ""
   for sensor in sensors.parse(file) {
-    var findings = report.examine(edit prover, sensor)
+    var findings = examine(edit prover, sensor)
     tally.count(findings.status())
-    if places is some(count) { report.shorten(edit findings, sensor, count) }
+    if places is some(count) { shorten(edit findings, sensor, count) }
     text.add(report.describe(sensor, findings, depth_limit, places))
   }
 
-  text + tally.summary()
+  text + report.summary(tally)
 }

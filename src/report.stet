@@ -1,120 +1,19 @@
-// Runs a sensor's checks, and puts what they found into words.
+// Puts the general code's findings into words, and writes the summary.
 import ./drift { Baseline, Excess }
+import ./findings { Findings, are_true }
 import ./places { Places, enough_for, shown }
 import ./range { Range }
 import ./rising { Dip }
-import ./search { Prover }
 import ./sensors { Sensor }
+import ./tally { Status, Tally }
 import ./theory/rounding { Figures }
 import ./tolerance { Tolerance }
 import ./verdict { Verdict }
 
-pub table Status | label: Str  | exit_code: u8 {
-  passed         | "passed"    | 0
-  failed         | "FAILED"    | 1
-  undecided      | "UNDECIDED" | 3
-}
-
-pub data Findings<D = Dip, E = Excess> { rising: Verdict<D>, drift: Verdict<E>? }
-
-// Each check that the sensor needs was made, and what it says is true.
-pub spec fn are_true(findings: Findings, sensor: Sensor) -> Bool {
-  rising.is_true(findings.rising, sensor.curve, sensor.range)
-    and match (findings.drift, sensor.baseline) {
-      (some(verdict), some(baseline)) =>
-        drift.is_true(verdict, sensor.curve, baseline, sensor.range)
-      (none, none) => true
-      else => false
-    }
-}
-
-pub fn examine(edit prover: Prover, sensor: Sensor) -> Findings {
-  claim are_true(result, sensor)
-  claim (result.drift is none) == (sensor.baseline is none)
-
-  var findings = Findings {
-    rising: rising.check(edit prover, sensor.curve, sensor.range),
-    drift: none,
-  }
-
-  if sensor.baseline is some(baseline) {
-    findings.drift = drift.check(edit prover, sensor.curve, baseline, sensor.range)
-  }
-
-  findings
-}
-
-// Restates the findings with readings of that many places, wherever they can still be true.
-pub fn shorten(edit findings: Findings, sensor: Sensor, places: Places) {
-  proved require are_true(findings, sensor)
-  claim are_true(findings, sensor)
-
-  // No verdict changes, and so neither does the status.
-  claim findings.rising.agrees_with(old findings.rising)
-  claim if old findings.drift is some(before) {
-    findings.drift is some(after) and after.agrees_with(before)
-  }
-
-  claim findings.status() == (old findings).status()
-
-  rising.shorten(edit findings.rising, sensor.curve, sensor.range, places)
-  if edit findings.drift is some(verdict) and sensor.baseline is some(baseline) {
-    drift.shorten(edit verdict, sensor.curve, baseline, sensor.range, places)
-  }
-}
-
-pub fn Findings.status(self) -> Status {
-  claim (result == :passed) == (@rising is :proved(_) and @drift is none | some(:proved(_)))
-  claim (result == :failed) == (@rising is :violated(_) or @drift is some(:violated(_)))
-
-  match (@rising, @drift) {
-    (:violated(_), _) | (_, some(:violated(_))) => :failed
-    (:undecided(_), _) | (_, some(:undecided(_))) => :undecided
-    (:proved(_), none | some(:proved(_))) => :passed
-  }
-}
-
-// How many sensors have had each status.
-pub data Tally { passed: Size = 0, failed: Size = 0, undecided: Size = 0 }
-
-pub spec fn Tally.total(self) -> Int { @passed + @failed + @undecided }
-
-pub fn Tally.count(edit self, status: Status) {
-  claim @passed == old @passed + Int(status == :passed)
-  claim @failed == old @failed + Int(status == :failed)
-  claim @undecided == old @undecided + Int(status == :undecided)
-
-  match status {
-    :passed => @passed += 1
-    :failed => @failed += 1
-    :undecided => @undecided += 1
-  }
-}
-
-pub fn Tally.add(edit self, other: Tally) {
-  claim @passed == old @passed + other.passed
-  claim @failed == old @failed + other.failed
-  claim @undecided == old @undecided + other.undecided
-
-  @passed += other.passed
-  @failed += other.failed
-  @undecided += other.undecided
-}
-
-pub fn Tally.exit_code(self) -> u8 {
-  claim (result == 0) == (@failed == 0 and @undecided == 0)
-  claim (result == 1) == (@failed > 0)
-  claim (result == 3) == (@failed == 0 and @undecided > 0)
-
-  if @failed > 0 { return Status.failed.exit_code }
-  if @undecided > 0 { return Status.undecided.exit_code }
-  Status.passed.exit_code
-}
-
 pub fn describe(sensor: Sensor, findings: Findings, depth_limit: Size, places: Places?) -> Text {
   proved require are_true(findings, sensor)
 
-  var text = "{sensor.name}: {findings.status().label}\n"
+  var text = "{sensor.name}: {label(findings.status())}\n"
   text.add("  rising: {describe_rising(findings.rising, sensor.range, depth_limit, places)}")
   if findings.drift is some(verdict) and sensor.baseline is some(baseline) {
     proof if verdict is :violated(excess) { exact_figures_show_it(excess, sensor, baseline) }
@@ -125,6 +24,12 @@ pub fn describe(sensor: Sensor, findings: Findings, depth_limit: Size, places: P
   }
 
   text
+}
+
+table label(status: Status) -> Str {
+  :passed    => "passed"
+  :failed    => "FAILED"
+  :undecided => "UNDECIDED"
 }
 
 fn describe_rising(
@@ -230,12 +135,13 @@ fn describe_undecided(parts: [Range], depth_limit: Size) -> Text {
   text
 }
 
-pub fn Tally.summary(self) -> Text {
+pub fn summary(tally: Tally) -> Text {
+  Tally { passed, failed, undecided } = tally
   counts = [
-    "{@passed.with_commas()} passed",
-    "{@failed.with_commas()} failed",
-    "{@undecided.with_commas()} undecided",
+    "{passed.with_commas()} passed",
+    "{failed.with_commas()} failed",
+    "{undecided.with_commas()} undecided",
   ]
 
-  "{(@passed + @failed + @undecided).with_noun("sensor", "sensors")}: {counts.join(", ")}\n"
+  "{(passed + failed + undecided).with_noun("sensor", "sensors")}: {counts.join(", ")}\n"
 }

@@ -1,9 +1,9 @@
 // What it means for the findings to be true of a sensor whose numbers are short.
 import ./estimates { Estimates }
 import ./evidence { Dip, Excess }
+import ./findings { Findings }
 import ./numbers { Numbers }
 import ./ranges { KnownRange }
-import ./report { Findings }
 import ./scan { Part, Parts }
 import ./short { Short, ShortRange, max_terms }
 import ./short_checks { Curves }

@@ -4,11 +4,11 @@ import big { Integer, Nat }
 import masks
 import ./evidence { Dip, Excess, Force }
 import ./exact { Number }
+import ./findings { Findings }
 import ./numbers { Numbers }
 import ./output { Output, stride }
 import ./places { Places, enough_for }
 import ./ranges { KnownRange }
-import ./report { Findings }
 import ./scan { Parts }
 import ./short { Short }
 import ./short_findings { are_true, plain_pass }
