@@ -1,18 +1,16 @@
 // Writes what report.describe would for a sensor whose numbers are short, without allocating,
 // except to count the places that a drift violation needs.
-import big { Integer, Nat }
 import masks
 import ./evidence { Dip, Excess, Force }
-import ./exact { Number }
 import ./findings { Findings }
 import ./numbers { Numbers }
 import ./output { Output, stride }
-import ./places { Places, enough_for }
+import ./places { Places }
+import ./printed_excess { places_for_short }
 import ./ranges { KnownRange }
 import ./scan { Parts }
 import ./short { Short }
 import ./short_findings { are_true, plain_pass }
-import ./theory/rounding { Figures }
 
 // The sensor was read from `bytes`, and none of its checks is undecided.
 pub inline fn describe(
@@ -47,7 +45,7 @@ pub inline fn describe(
   match drift {
     :proved(pieces) => describe_proof(edit output, range, pieces)
     :violated(excess) => {
-      count = places.map(least => places_for(excess.gap, tolerance_of(parts, numbers), least))
+      count = places.map(least => places_for_short(excess.gap, tolerance_of(parts, numbers), least))
       describe_excess(edit output, excess, count)
     }
     :undecided(_) => panic("only the general code leaves a check undecided")
@@ -105,19 +103,6 @@ fn describe_dip(edit output: Output, dip: Dip, places: Places?) {
   output.add("\n")
   describe_sample(edit output, dip.second.reading, dip.second.force, places)
   output.add(", which is no higher\n")
-}
-
-fn places_for(gap: Force, tolerance: Short, least: Places) -> Size {
-  spec figures = Figures { drift: gap.fraction(), limit: tolerance.fraction(), rounds_limit: false }
-  require not gap.digits.is_negative()
-  proved require tolerance.fraction().is_below(gap.fraction())
-  claim result >= least and figures.show_excess(result)
-  claim every fewer in least..result { not figures.show_excess(fewer) }
-
-  drift = Number.scientific(Nat.from_limbs(gap.digits.limbs).to_integer(), gap.exponent)
-  limit = Number.scientific(Integer.from_int(tolerance.digits), tolerance.exponent)
-  prove drift.fraction() == gap.fraction(), limit.fraction() == tolerance.fraction()
-  enough_for(drift, limit, rounds_limit: false, least: least)
 }
 
 fn describe_excess(edit output: Output, excess: Excess, places: Size?) {

@@ -1,6 +1,7 @@
 // What a figure looks like with fewer decimal places, and how its digits tell.
 import big { power }
 import ../meaning { Fraction }
+import ../printed_excess { Figures }
 import ./arithmetic
 import ./fractions { compare_alike }
 
@@ -9,18 +10,6 @@ pub spec fn nearest(figure: Fraction, places: Int) -> Fraction {
   opaque
   scale = power(10, places)
   Fraction { top: (2 * figure.top * scale + figure.bottom) / (2 * figure.bottom), bottom: scale }
-}
-
-// A drift and its limit, which is either rounded as the drift is, or printed in full.
-pub spec data Figures { drift: Fraction, limit: Fraction, rounds_limit: Bool }
-
-spec fn Figures.printed_limit(self, places: Int) -> Fraction {
-  if @rounds_limit { nearest(@limit, places) } else { @limit }
-}
-
-pub spec fn Figures.show_excess(self, places: Int) -> Bool {
-  opaque
-  @printed_limit(places).is_below(nearest(@drift, places))
 }
 
 // A whole number without that many of its last digits.
@@ -124,7 +113,9 @@ pub proof fn excess_by_digits(figures: Figures, upper: Int, lower: Int, most: In
   require has_digits(figures.drift, upper, most), has_digits(figures.limit, lower, most)
   require exponent >= 0
 
-  claim if places >= 0 { figures.show_excess(places) == (limit_digits < digits) }
+  claim if places >= 0 {
+    figures.rounded(places).look_violated() == (limit_digits < digits)
+  }
 
   if places < 0 { return }
   nearest_by_digits(figures.drift, upper, most, exponent)
@@ -133,16 +124,23 @@ pub proof fn excess_by_digits(figures: Figures, upper: Int, lower: Int, most: In
 }
 
 // These are the printed figures, though they may have other denominators.
-pub proof fn excess_as_printed(figures: Figures, places: Int, drift: Fraction, limit: Fraction) {
-  require nearest(figures.drift, places).equals(drift), figures.printed_limit(places).equals(limit)
-  claim figures.show_excess(places) == limit.is_below(drift)
+pub proof fn excess_as_printed(figures: Figures, places: Int, printed: Figures) {
+  rounded = figures.rounded(places)
+
+  require rounded.drift.equals(printed.drift), rounded.limit.equals(printed.limit)
+
+  claim rounded.look_violated() == printed.look_violated()
+
+  compare_alike(rounded.drift, printed.drift, rounded.limit)
+  compare_alike(rounded.limit, printed.limit, printed.drift)
 }
 
 pub proof fn excess_in_full(figures: Figures, upper: Int, lower: Int, most: Int, places: Int) {
   require has_digits(figures.drift, upper, most), has_digits(figures.limit, lower, most)
   require most <= places
-  claim figures.show_excess(places) == figures.limit.is_below(figures.drift)
+  claim figures.rounded(places).look_violated() == figures.look_violated()
 
   fits_already(figures.drift, upper, most, places)
   fits_already(figures.limit, lower, most, places)
+  excess_as_printed(figures, places, figures)
 }
