@@ -23,11 +23,28 @@ pub Invalid is Shown {
   }
 }
 
-type Field = range | curve | previous | tolerance
+// What a field's numbers have to be, as a message.
+table Field | needs: Str {
+  range     | "a range needs two readings, a low one and then a higher"
+  curve     | "a curve needs at least one coefficient"
+  previous  | "a curve needs at least one coefficient"
+  tolerance | "a tolerance needs one number, which can't be negative"
+}
 
 // A sensor whose lines are still being read.
-type Draft { name: Text, line: Size, fields: Map<Field, Entry> = Map() }
-type Entry { line: Size, numbers: List<Number> = [], amounts: List<Amount> = [] }
+//
+// Only the first mistake that's noticed is reported, so it matters when each one is. `add` notices
+// a repeated line, a word that isn't a number, and any mistake in a tolerance that has "or" or %.
+// `sensor` notices a missing line, and numbers that aren't what their field needs.
+type Draft {
+  name: Text,
+  line: Size,
+  field_lines: Map<Field, Size> = Map(),
+  range: List<Number> = [],
+  curve: List<Number> = [],
+  previous: List<Number> = [],
+  tolerance: Tolerance? = none,
+}
 
 pub fn parse(input: [u8]) -> List<Sensor> {
   // A file with nothing to check mustn't look like a pass.
@@ -109,15 +126,21 @@ fn parse_name(name: Str, line: Size) -> Text {
 }
 
 fn Draft.add(edit self, field: Field, words: [Str], line: Size) {
-  if @fields.has(field) {
+  if @field_lines.has(field) {
     fail Invalid { line, problem: "{@name} already has a {field} line" }
   }
 
-  @fields[field] = if field is :tolerance and words.any(word => word == "or" or word.has('%')) {
-    Entry { line, amounts: parse_amounts(words, line) }
-  } else {
-    Entry { line, numbers: words.map(word => parse_number(word, line)) }
+  @field_lines[field] = line
+  match field {
+    :range => @range = parse_numbers(words, line)
+    :curve => @curve = parse_numbers(words, line)
+    :previous => @previous = parse_numbers(words, line)
+    :tolerance => @tolerance = parse_tolerance(words, line)
   }
+}
+
+fn parse_numbers(words: [Str], line: Size) -> List<Number> {
+  words.map(word => parse_number(word, line))
 }
 
 fn parse_number(word: Str, line: Size) -> Number {
@@ -125,6 +148,19 @@ fn parse_number(word: Str, line: Size) -> Number {
     line,
     problem: "\"{word}\" isn't a number like -1.25 or 3.5e-07, with an exponent of 3 digits at most",
   }
+}
+
+// Returns none for a mistake that waits for the sensor's end.
+fn parse_tolerance(words: [Str], line: Size) -> Tolerance? {
+  amounts = parse_amounts(words, line) catch mistake {
+    if words.any(word => word == "or" or word.has('%')) { fail mistake }
+
+    // The line was meant to be one number, so it's refused as any other line of numbers is.
+    _ = parse_numbers(words, line)
+    return none
+  }
+
+  Tolerance { amounts }
 }
 
 fn parse_amounts(words: [Str], line: Size) -> List<Amount> {
@@ -163,37 +199,29 @@ fn parse_amount(word: Str, line: Size) -> Amount {
   fail Invalid { line, problem: "\"{word}\" isn't an amount like 0.1, 0.5% or 0.02%FS" }
 }
 
-fn Draft.entry(self, field: Field) -> read Entry {
-  @fields.get(field) else fail Invalid { line: @line, problem: "{@name} has no {field} line" }
-}
-
 fn Draft.sensor(self) -> Sensor {
-  range = @entry(:range).range()
-  curve = @entry(:curve).polynomial()
-  if not @fields.has(:previous) and not @fields.has(:tolerance) {
+  range = range_of(@range) else fail @mistake_in(:range)
+  curve = polynomial_of(@curve) else fail @mistake_in(:curve)
+  if not @field_lines.has(:previous) and not @field_lines.has(:tolerance) {
     return Sensor { name: @name, range, curve, baseline: none }
   }
 
-  previous = @entry(:previous).polynomial()
-  tolerance = @entry(:tolerance).tolerance()
+  previous = polynomial_of(@previous) else fail @mistake_in(:previous)
+  tolerance = @tolerance else fail @mistake_in(:tolerance)
   Sensor { name: @name, range, curve, baseline: Baseline { previous, tolerance } }
 }
 
-fn Entry.range(self) -> Range {
-  if @numbers is [low, high] and low.compare(high) < 0 { return Range { low, high } }
-  fail Invalid { line: @line, problem: "a range needs two readings, a low one and then a higher" }
+// Takes a field that's missing, or whose numbers aren't what it needs.
+fn Draft.mistake_in(self, field: Field) -> Invalid {
+  if @field_lines.get(field) is some(line) { return Invalid { line, problem: field.needs } }
+  Invalid { line: @line, problem: "{@name} has no {field} line" }
 }
 
-fn Entry.polynomial(self) -> Polynomial {
-  if @numbers.size > 0 { return Polynomial.of(@numbers) }
-  fail Invalid { line: @line, problem: "a curve needs at least one coefficient" }
+fn range_of(readings: [Number]) -> Range? {
+  if readings is [low, high] and low.compare(high) < 0 { return Range { low, high } }
+  none
 }
 
-fn Entry.tolerance(self) -> Tolerance {
-  if @amounts.size > 0 { return Tolerance { amounts: @amounts } }
-  if @numbers is [number] and not number.digits.negative {
-    return Tolerance { amounts: [Amount { number, kind: :force }] }
-  }
-
-  fail Invalid { line: @line, problem: "a tolerance needs one number, which can't be negative" }
+fn polynomial_of(coefficients: [Number]) -> Polynomial? {
+  if coefficients.is_empty() { none } else { Polynomial.of(coefficients) }
 }
