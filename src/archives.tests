@@ -5,13 +5,13 @@ import ./short { Short, ShortRange }
 
 // Returns the number, written in one of several ways.
 fn written(number: Short) -> Text {
-  plain = "{exact_number(number)}"
+  shortest = "{exact_number(number)}"
   match Sim.below(6) {
     0 => "{number.digits}{sim.one_of(["e", "E"])}{number.exponent}"
-    1 => if plain.has('.') { "{plain}00" } else { "{plain}{sim.one_of([".", ".0"])}" }
-    2 => if number.digits < 0 { plain } else { "{sim.one_of(["+", "0"])}{plain}" }
-    3 => if plain.starts_with("0.") { plain[1..] } else { plain }
-    else => plain
+    1 => if shortest.has('.') { "{shortest}00" } else { "{shortest}{sim.one_of([".", ".0"])}" }
+    2 => if number.digits < 0 { shortest } else { "{sim.one_of(["+", "0"])}{shortest}" }
+    3 => if shortest.starts_with("0.") { shortest[1..] } else { shortest }
+    else => shortest
   }
 }
 

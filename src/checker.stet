@@ -1,8 +1,8 @@
 // Checks the sensors of a batch, and writes their reports.
 //
-// A sensor whose numbers are short, and whose tolerance is only a force, is checked in machine
-// words. Whenever those can't give the same answer as the general code, the sensor is handed to
-// that.
+// Each sensor gets the first of three ways that can settle it, and the same report whichever does.
+// The screen clears the checks that need no halving, and the short code halves in machine words.
+// Both need short numbers and a tolerance that's only a force. The general code takes the rest.
 import cpu/simd512
 import ./batch { Batch }
 import ./evidence { Dip, Excess, TooLong }
@@ -77,17 +77,17 @@ pub simd fn Checker.check(edit self, batch: Batch, edit output: Output) -> Tally
 }
 
 // These say that a report was written for these parts, from findings that have this status.
-spec fn was_reported_plain(parts: Parts, status: Status) -> Bool {
-  status == :passed and short_report.describe_plain_pass(parts: parts) called
+spec fn was_reported_by_screen(parts: Parts, status: Status) -> Bool {
+  status == :passed and short_report.describe_screen_pass(parts: parts) called
 }
 
-spec fn was_reported_short(parts: Parts, status: Status) -> Bool {
+spec fn was_reported_by_short_code(parts: Parts, status: Status) -> Bool {
   any short_report.describe(parts: described, findings: found) returned _ {
     described == parts and found.status() == status
   }
 }
 
-spec fn was_reported_in_full(status: Status) -> Bool {
+spec fn was_reported_by_general_code(status: Status) -> Bool {
   any report.describe(findings: found) returned _ { found.status() == status }
 }
 
@@ -101,23 +101,28 @@ inline fn Checker.check_sensor(
   first: Int,
   end: Int,
 ) -> Status {
-  claim was_reported_plain(parts, result)
-    or was_reported_short(parts, result)
-    or was_reported_in_full(result)
+  claim was_reported_by_screen(parts, result)
+    or was_reported_by_short_code(parts, result)
+    or was_reported_by_general_code(result)
 
   // What's checked is what was written.
   proved require parts.are_written(@ranges, @numbers, bytes, bounds, first, end)
   claim before sensors.parse(text) { text == bytes[bounds[first]..bounds[end]] }
 
-  @check_short(edit output, parts, bytes) catch _ {
-    @check_any(edit output, bytes[bounds[first]..bounds[end]])
+  @check_by_screen_first(edit output, parts, bytes) catch _ {
+    @check_by_general_code(edit output, bytes[bounds[first]..bounds[end]])
   }
 }
 
-// Writes nothing if it fails.
-inline fn Checker.check_short(edit self, edit output: Output, parts: Parts, bytes: [u8]) -> Status {
+// Has the short code run any check that the screen doesn't clear. Writes nothing if it fails.
+inline fn Checker.check_by_screen_first(
+  edit self,
+  edit output: Output,
+  parts: Parts,
+  bytes: [u8],
+) -> Status {
   claim if succeeds {
-    was_reported_plain(parts, result) or was_reported_short(parts, result)
+    was_reported_by_screen(parts, result) or was_reported_by_short_code(parts, result)
   }
 
   edit known = @ranges.at(parts.range)
@@ -148,15 +153,15 @@ inline fn Checker.check_short(edit self, edit output: Output, parts: Parts, byte
   }
 
   if not (rises & is_near) {
-    return @check_doubtful(edit output, parts, bytes, rises, is_near)
+    return @check_by_short_code(edit output, parts, bytes, rises, is_near)
   }
 
-  short_report.describe_plain_pass(edit output, parts, known, @numbers, bytes)
+  short_report.describe_screen_pass(edit output, parts, known, @numbers, bytes)
   :passed
 }
 
 // Runs whichever checks the screen didn't clear.
-simd fn Checker.check_doubtful(
+simd fn Checker.check_by_short_code(
   edit self,
   edit output: Output,
   parts: Parts,
@@ -164,7 +169,7 @@ simd fn Checker.check_doubtful(
   rises: Bool,
   is_near: Bool,
 ) -> Status {
-  claim if succeeds { was_reported_short(parts, result) }
+  claim if succeeds { was_reported_by_short_code(parts, result) }
   proved require not parts.has_percentage
   proved require 0 <= parts.curve.size <= max_terms, 0 <= parts.previous.size <= max_terms
   proved require @ranges.at(parts.range).range is some(range)
@@ -221,8 +226,8 @@ inline fn shorts(numbers: Numbers, part: Part) -> [Short; max_terms] {
   found
 }
 
-fn Checker.check_any(edit self, edit output: Output, text: [u8]) -> Status {
-  claim was_reported_in_full(result)
+fn Checker.check_by_general_code(edit self, edit output: Output, text: [u8]) -> Status {
+  claim was_reported_by_general_code(result)
   claim any examine returned examined { examined.status() == result }
 
   @handed_over += 1

@@ -3,55 +3,55 @@ import ./archives {
   any_sensor, close_sensor, file_of, in_extreme_units, odd_sensor, sensor_with_percentage,
 }
 import ./helpers { batch_of, number }
-import ./plain
+import ./models
 
 const lab: [u8] = embed "../examples/lab.txt"
 
 // Returns how many sensors the general code had to check.
-fn expect_plain_report(file: Str, depth_limit: Size, places: Places? = none) -> ignorable Size {
+fn expect_general_report(file: Str, depth_limit: Size, places: Places? = none) -> ignorable Size {
   var checker = Checker(depth_limit, places), output = Output()
   tally = checker.check(batch_of(file), edit output)
   expect output.written().utf8_lossy() + report.summary(tally)
-    == plain.whole_report(file, depth_limit, places)
+    == models.general_report(file, depth_limit, places)
   checker.handed_over
 }
 
-test "any sensors get the plain code's report" (depth_limit: u8) {
-  expect_plain_report(file_of(List.filled_by(4, _ => any_sensor().text())), depth_limit % 70)
+test "any sensors get the general code's report" (depth_limit: u8) {
+  expect_general_report(file_of(List.filled_by(4, _ => any_sensor().text())), depth_limit % 70)
 }
 
-test "numbers that aren't short get the plain code's report" (_round: u8) {
-  expect_plain_report(file_of([odd_sensor(), any_sensor().text(), odd_sensor()]), 8)
+test "numbers that aren't short get the general code's report" (_round: u8) {
+  expect_general_report(file_of([odd_sensor(), any_sensor().text(), odd_sensor()]), 8)
 }
 
-test "sensors with percentages get the plain code's report, among others" (_round: u8) {
+test "sensors with percentages get the general code's report, among others" (_round: u8) {
   made = [sensor_with_percentage(), any_sensor().text(), sensor_with_percentage()]
-  expect expect_plain_report(file_of(made), 8) >= 2
+  expect expect_general_report(file_of(made), 8) >= 2
 }
 
 test "a percentage is noticed anywhere on a tolerance's line, and nowhere else" {
   start = "sensor 5%\nrange 0 1\ncurve 0 1\nprevious 0 1\ntolerance"
   for size in 1..70 {
-    expect expect_plain_report("{start} {"0".repeat(size)}1%", 0) == 1
-    expect expect_plain_report("{start} 1{" ".repeat(size)}or 1%FS", 0) == 1
-    expect expect_plain_report("{start} 1{" ".repeat(size)}\n#%\n", 0) == 0
+    expect expect_general_report("{start} {"0".repeat(size)}1%", 0) == 1
+    expect expect_general_report("{start} 1{" ".repeat(size)}or 1%FS", 0) == 1
+    expect expect_general_report("{start} 1{" ".repeat(size)}\n#%\n", 0) == 0
   }
 }
 
 test "a tolerance is written in its shortest form" {
   word =
     each("0", "-0", "0.0", "5.", ".5", "00.5", "+5", "50", "0.50", "5.0", "1e2", "1e-2", "10.01")
-  expect_plain_report("sensor A\nrange 0 1\ncurve 0 1\nprevious 0 1\ntolerance {word}", 0)
+  expect_general_report("sensor A\nrange 0 1\ncurve 0 1\nprevious 0 1\ntolerance {word}", 0)
 }
 
-test "sensors that are close to a limit get the plain code's report" (depth_limit: u8) {
-  expect_plain_report(file_of(List.filled_by(4, _ => close_sensor().text())), depth_limit % 70)
+test "sensors that are close to a limit get the general code's report" (depth_limit: u8) {
+  expect_general_report(file_of(List.filled_by(4, _ => close_sensor().text())), depth_limit % 70)
 }
 
-test "any sensors get the plain code's report with fewer places" (places: Places) {
+test "any sensors get the general code's report with fewer places" (places: Places) {
   made = [any_sensor(), close_sensor(), in_extreme_units(any_sensor())]
   file = file_of(made.map(sensor => sensor.text()))
-  expect_plain_report(file, 20, each(places, places % 4))
+  expect_general_report(file, 20, each(places, places % 4))
 }
 
 // Digits such as these make ties and long carries common.
@@ -89,17 +89,17 @@ test "a drift is printed with the fewest places that show it's more than its pri
 
 test "with fewer places, a violation is only handed over if a reading doesn't fit" {
   (places, handed_over) = each((0, 2), (1, 2), (2, 1), (30, 1))
-  expect expect_plain_report(lab.utf8_lossy(), 64, places) == handed_over
+  expect expect_general_report(lab.utf8_lossy(), 64, places) == handed_over
 }
 
 test "a batch can have more lines than are read at once" {
-  expect_plain_report(lab.repeat(lines_at_once / 7).utf8_lossy(), 8)
+  expect_general_report(lab.repeat(lines_at_once / 7).utf8_lossy(), 8)
   comments = "# 1 2 3\n".repeat(lines_at_once)
-  expect_plain_report("{comments}sensor A\nrange 0 1\n{comments}curve 0 1\n{comments}", 8)
+  expect_general_report("{comments}sensor A\nrange 0 1\n{comments}curve 0 1\n{comments}", 8)
 }
 
 test "of the example's sensors, only the undecided one is handed to the general code" {
-  expect expect_plain_report(lab.utf8_lossy(), 64) == 1
+  expect expect_general_report(lab.utf8_lossy(), 64) == 1
 }
 
 test "a sensor is handed over if any step would be too long" {
@@ -110,12 +110,12 @@ test "a sensor is handed over if any step would be too long" {
     "range 0 999999999999999999\ncurve 0 -1 0.5",
     "range 0 3e-350\ncurve 0 -1 5e350",
   )
-  expect expect_plain_report("sensor A\n{lines}", 200) == 1
+  expect expect_general_report("sensor A\n{lines}", 200) == 1
 }
 
-test "sensors in extreme units get the plain code's report" (depth_limit: u8) {
+test "sensors in extreme units get the general code's report" (depth_limit: u8) {
   made = [any_sensor(), close_sensor()]
-  expect_plain_report(
+  expect_general_report(
     file_of(made.map(sensor => in_extreme_units(sensor).text())),
     depth_limit % 70,
   )
@@ -125,7 +125,7 @@ test "sensors in extreme units get the plain code's report" (depth_limit: u8) {
 test "the short code settles sensors of every width that it has, and hands over the rest" {
   for places in 0..160 {
     lines = "sensor A\nrange -1 2\ncurve 1e-{places} -0.1 0 1\nprevious 0 1\ntolerance 1"
-    handed_over = expect_plain_report(lines, 64)
+    handed_over = expect_general_report(lines, 64)
     if places <= 140 { expect handed_over == 0 }
     if places >= 153 { expect handed_over == 1 }
   }
@@ -135,5 +135,5 @@ test "the short code settles sensors of every width that it has, and hands over 
 test "the short code reports a proof of any number of pieces" {
   tolerance = "1.{"0".repeat(each(0..17))}1"
   lines = "range -1 1\ncurve 0 1\nprevious 1 1 -32 0 160 0 -256 0 128\ntolerance {tolerance}"
-  expect expect_plain_report("sensor A\n{lines}", 64) == 0
+  expect expect_general_report("sensor A\n{lines}", 64) == 0
 }

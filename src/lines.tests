@@ -3,7 +3,7 @@ import ./batch { Batch, margin }
 import ./helpers { batch_of }
 import ./marks
 
-fn plain_bounds(text: [u8]) -> List<Size> {
+fn model_bounds(text: [u8]) -> List<Size> {
   var bounds = List<Size>(), at = margin
   for line in text.split('\n') {
     words = marks.strip(line).trim_start()
@@ -14,7 +14,7 @@ fn plain_bounds(text: [u8]) -> List<Size> {
   bounds + [margin + text.size]
 }
 
-test "lines start where the plain parser would find their first words" (size: u8) {
+test "lines start where the general code's parser would find their first words" (size: u8) {
   var batch = Batch()
   for count in [size, 2] {
     parts = List.filled_by(count, _ => {
@@ -24,11 +24,11 @@ test "lines start where the plain parser would find their first words" (size: u8
 
     text = parts.join("")
     batch.load(text.size, (edit room) => room.copy_from(text))
-    expect batch.lines.bounds() == plain_bounds(text)
+    expect batch.lines.bounds() == model_bounds(text)
   }
 }
 
 test "a run can be full of lines" {
   text = "a\n".repeat(each(1023, 1024, 3000))
-  expect batch_of(text).lines.bounds() == plain_bounds(text)
+  expect batch_of(text).lines.bounds() == model_bounds(text)
 }

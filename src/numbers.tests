@@ -14,7 +14,7 @@ fn is_close(number: Short, mantissa: Int, scale: Int) -> Bool {
   1 << 28 <= mantissa.abs() + 1 <= 1 << 30 and error.compare(bottom.shl(1)) < 0
 }
 
-fn expect_plain_numbers(edit numbers: Numbers, words: [Text]) {
+fn expect_each_is_read(edit numbers: Numbers, words: [Text]) {
   var text = "", places = List<Int>()
   for word in words {
     text.add(sim.one_of([
@@ -34,14 +34,14 @@ fn expect_plain_numbers(edit numbers: Numbers, words: [Text]) {
   numbers.read(batch, margin, batch.end())
   for at in places {
     index = numbers.count_before(at)
-    (plain, _) = short.read(batch.bytes, at)
+    (alone, _) = short.read(batch.bytes, at)
     if numbers.short(index) is some(number) {
       expect exact_number(number)
           .compare(helpers.number(text[at - margin..].words().first() else ""))
         == 0
       expect is_close(number, numbers.mantissas[index], numbers.scales[index])
     } else {
-      expect plain is none
+      expect alone is none
     }
   }
 }
@@ -49,7 +49,7 @@ fn expect_plain_numbers(edit numbers: Numbers, words: [Text]) {
 test "each number is read exactly and estimated well, unless it isn't short" (count: u8) {
   var numbers = Numbers()
   for size in [Int(count), 3] {
-    expect_plain_numbers(edit numbers, List.filled_by(size, _ => any_number()))
+    expect_each_is_read(edit numbers, List.filled_by(size, _ => any_number()))
   }
 }
 
@@ -66,7 +66,7 @@ test "numbers at the limits of being short" {
     "0.1e-350",
   ]
 
-  expect_plain_numbers(
+  expect_each_is_read(
     edit numbers,
     words + List.filled_by(40, zeros => "0.{"0".repeat(zeros)}7e+1"),
   )

@@ -1,7 +1,7 @@
 import sim
 import system { FakeDisk, FakeStdout }
 import ./archives { any_sensor, close_sensor, odd_sensor, sensor_with_percentage }
-import ./plain
+import ./models
 
 const lab: [u8] = embed "../examples/lab.txt"
 
@@ -25,15 +25,15 @@ fn run_somehow(file: [u8]) -> Text {
   run_on(input, 1 + sim.one_of([0, Sim.below(file.size + 1), file.size]))
 }
 
-fn plain_run(file: [u8]) -> Text {
-  report = plain.whole_report(file, 8) catch e { return "{e}" }
+fn general_run(file: [u8]) -> Text {
+  report = models.general_report(file, 8) catch e { return "{e}" }
   if file.ends_with("\n") { return report }
   "line {file.split('\n').count()}: this line has no line feed, so the file may be incomplete. "
     + "If it's whole, end the line."
 }
 
 test "the report doesn't depend on the size of a batch" {
-  expect run(lab, each(1, 100, 300, 601, 602, 603)) == plain_run(lab)
+  expect run(lab, each(1, 100, 300, 601, 602, 603)) == general_run(lab)
 }
 
 test "the summary adds up batches that each have several sensors of every status" {
@@ -51,7 +51,7 @@ test "a mistake's line is right when the lines before it are counted in several 
 
 test "cores print in the file's order, and a lost write stops the report" {
   file = lab.repeat(3)
-  expected = plain_run(file)
+  expected = general_run(file)
   simulate(() => {
     printed = run(file, 1) catch _ {
       expect expected.bytes.starts_with(Stdout.out)
@@ -66,7 +66,7 @@ test "a comment or a line can be longer than any read" {
   long = "0".repeat(3000)
   file = "\u{feff}#{long}\n\nsensor A{long}\nrange 0 1\ncurve 0 {long}1\n#{long}\n"
     + "sensor B\nrange 0 1\ncurve 0 1\nsensor C\nrange 0 1\ncurve 0 1{each("\n", "")}"
-  expect run(file, each(1, 2000)) == plain_run(file)
+  expect run(file, each(1, 2000)) == general_run(file)
 }
 
 fn any_line() -> List<u8> {
@@ -87,7 +87,7 @@ test "the first mistake is found, with its line, wherever the file is cut" (line
   text = List.filled_by(lines % 12, _ => any_line()).join("\n".bytes)
   for ending in ["\n", ""] {
     file = concat([text, ending])
-    expect run(file, Int(size) % 64 + 1) == plain_run(file)
+    expect run(file, Int(size) % 64 + 1) == general_run(file)
   }
 }
 
@@ -119,7 +119,7 @@ test "however a line is ended, it's read or else the file is refused" (_round: u
 
   printed = run(file, sim.one_of([1, file.size]))
   is_refused = printed.starts_with("line ")
-  expect printed == plain_run(lab) or (is_refused and first < last)
+  expect printed == general_run(lab) or (is_refused and first < last)
 }
 
 // Returns a valid file, whose sensors may be settled in any of the three ways.
@@ -138,10 +138,10 @@ test "wherever a file is cut inside a line, it's refused and no sensor gets a ve
   _round: u8,
 ) {
   file = any_file()
-  expect run_somehow(file) == plain.whole_report(file, 8)
+  expect run_somehow(file) == models.general_report(file, 8)
   for _ in 0..6 {
     cut = file.bytes[..sim.one_of([Sim.below(file.size), file.size - 1 - Sim.below(20)])]
-    expect run_somehow(cut) == plain_run(cut)
+    expect run_somehow(cut) == general_run(cut)
     expect cut.ends_with("\n") or Stdout.out.is_empty()
   }
 }
@@ -180,8 +180,8 @@ test "marks at the starts of lines change neither a report nor a mistake" (_roun
   stray = sim.one_of(["\u{feff}", " \u{feff}", "\r\u{feff}", "\n\u{fefe}", "\n", "#"])
   damaged = concat([file.bytes[..at], stray, file.bytes[at..]])
   for text in [file.bytes, damaged[..], damaged[..at + 1]] {
-    expect run_somehow(with_marks(text)) == plain_run(text)
-    expect plain_run(with_marks(text)) == plain_run(text)
+    expect run_somehow(with_marks(text)) == general_run(text)
+    expect general_run(with_marks(text)) == general_run(text)
   }
 }
 
@@ -274,5 +274,5 @@ test "whatever is cut from a file or added to it once it's open, a whole report 
     return
   }
 
-  expect Stdout.out.utf8_lossy() == plain_run(edited)
+  expect Stdout.out.utf8_lossy() == general_run(edited)
 }

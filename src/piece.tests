@@ -1,5 +1,5 @@
 import ./helpers { Long, signed_value }
-import ./plain
+import ./models
 
 fn Piece.values(self) -> List<Integer> {
   List.filled_by(@degree + 1, i => signed_value(@words[i * @width()..(i + 1) * @width()]))
@@ -12,13 +12,13 @@ fn loaded(coefficients: [Integer]) -> Piece {
 }
 
 // Halves again and again, keeping the lower half for each `true`, and checks both halves each time.
-fn expect_plain_halves(coefficients: [Integer], turns: [Bool]) {
+fn expect_model_halves(coefficients: [Integer], turns: [Bool]) {
   var piece = loaded(coefficients), expected = copy coefficients
   var spare = loaded(List.filled(9, Integer.from_int(-1).shl(300)))  // Leftovers mustn't matter.
   for keeps_lower in turns {
     piece.halve(edit spare)
-    expect spare.values() == plain.lower_half(expected)
-    expect piece.values() == plain.upper_half(expected)
+    expect spare.values() == models.lower_half(expected)
+    expect piece.values() == models.upper_half(expected)
 
     if keeps_lower { swap(edit piece, edit spare) }
     expected = piece.values()
@@ -42,18 +42,18 @@ test "halving, worked by hand" {
 type Coefficients = List<Long> where 1 <= it.size <= 8
 type Turns = List<Bool> where 1 <= it.size <= 24
 
-test "halving agrees with the plain version" (coefficients: Coefficients, turns: Turns) {
-  expect_plain_halves(coefficients.map(long => long.integer()), turns)
+test "halving agrees with the slow model" (coefficients: Coefficients, turns: Turns) {
+  expect_model_halves(coefficients.map(long => long.integer()), turns)
 }
 
 // Equal coefficients grow by the full `degree` bits each time.
 test "the largest coefficients never overflow into the sign" {
   largest = Integer.from_int(1).shl(each(56..66)).sub_int(1).mul_int(each(1, -1))
-  expect_plain_halves(List.filled(each(2, 4), largest), List.filled(70, true))
+  expect_model_halves(List.filled(each(2, 4), largest), List.filled(70, true))
 }
 
 test "a high degree shifts by whole limbs" {
   count = each(64, 65, 66, 130)
   coefficients = List.filled_by(count, i => Integer.from_int(i % 7 - 3).pow(41))
-  expect_plain_halves(coefficients, [true, false])
+  expect_model_halves(coefficients, [true, false])
 }

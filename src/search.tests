@@ -1,7 +1,7 @@
 import big { Integer }
 import ./bernstein
 import ./helpers { between, curve, with_roots }
-import ./plain
+import ./models
 import ./polynomial { Polynomial }
 
 fn describe(outcome: Outcome) -> Text {
@@ -73,12 +73,12 @@ fn fraction(index: Int, depth: Int) -> Number {
   Number { digits: Integer.from_int(index * 5.pow(depth)), places: depth }
 }
 
-fn plain_outcome(polynomial: Polynomial, depth_limit: Int) -> Outcome {
+fn model_outcome(polynomial: Polynomial, depth_limit: Int) -> Outcome {
   for end in [Number.whole(0), Number.whole(1)] {
     if polynomial.at(end).digits.negative { return :negative_at(end) }
   }
 
-  leaves = plain.leaves(bernstein.coefficients(polynomial, between("0", "1")), depth_limit)
+  leaves = models.leaves(bernstein.coefficients(polynomial, between("0", "1")), depth_limit)
   var ranges = List<Range>()
   for leaf in leaves {
     match leaf {
@@ -94,7 +94,7 @@ fn plain_outcome(polynomial: Polynomial, depth_limit: Int) -> Outcome {
   if ranges.is_empty() { :never_negative(leaves.size) } else { :undecided(ranges) }
 }
 
-test "one prover, used again and again, agrees with the plain recursion" (
+test "one prover, used again and again, agrees with the slow model" (
   cases: [Touching; 3],
   depth_limit: Depth,
 ) {
@@ -102,7 +102,7 @@ test "one prover, used again and again, agrees with the plain recursion" (
   for case in cases {
     polynomial = case.polynomial()
     expect describe(prover.search([[polynomial]], between("0", "1")))
-      == describe(plain_outcome(polynomial, depth_limit))
+      == describe(model_outcome(polynomial, depth_limit))
   }
 }
 

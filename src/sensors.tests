@@ -28,9 +28,9 @@ test "a file with every kind of line" {
 }
 
 test "a file from Windows, and a comment in another encoding" {
-  plain = parse("sensor A\nrange 0 1\ncurve 0 1")
-  expect parse("\u{feff}sensor A\r\nrange 0 1\r\ncurve 0 1\r\n") == plain
-  expect parse(concat(["# in ", [u8(0xb5)], "V\nsensor A\nrange 0 1\ncurve 0 1"])) == plain
+  expected = parse("sensor A\nrange 0 1\ncurve 0 1")
+  expect parse("\u{feff}sensor A\r\nrange 0 1\r\ncurve 0 1\r\n") == expected
+  expect parse(concat(["# in ", [u8(0xb5)], "V\nsensor A\nrange 0 1\ncurve 0 1"])) == expected
   expect parse(concat(["sensor ", [u8(0xb5)]])) fails Invalid {
     problem: "this isn't UTF-8 text",
     ..,

@@ -26,19 +26,19 @@ test exactly {
   "0.1e-350"                                 => none
 }
 
-test "a short number is the one that the plain parser reads" (_round: u8) {
+test "a short number is the one that the general code's parser reads" (_round: u8) {
   for _ in 0..50 {
     word = any_number()
     trace(word)
-    plain = number(word)
+    general = number(word)
     if read_word(word, sim.one_of(["", " -1.5e3", "\t.5", "\r\n", "\n\ne"])) is some(short) {
-      expect number("{short.digits}e{short.exponent}").compare(plain) == 0
+      expect number("{short.digits}e{short.exponent}").compare(general) == 0
     } else {
-      significant = plain.digits.magnitude.decimal().trim_end_chars("0").size
+      significant = general.digits.magnitude.decimal().trim_end_chars("0").size
       expect significant > 18
-        or plain.leading_exponent().abs() > 300
-        or plain.places > 300
-        or plain.digits.is_zero()
+        or general.leading_exponent().abs() > 300
+        or general.places > 300
+        or general.digits.is_zero()
     }
   }
 }

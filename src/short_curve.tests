@@ -3,7 +3,7 @@ import ./bernstein
 import ./exact { Number }
 import ./helpers { any_curve, any_range, exact_curve, exact_range, signed_value }
 
-fn expect_plain_form(curve: [Short], range: ShortRange) {
+fn expect_general_form(curve: [Short], range: ShortRange) {
   var units = Units(range.reach(), range.exponent)
   units.cover(curve)
   degree = curve.size - 1
@@ -29,10 +29,10 @@ fn expect_plain_form(curve: [Short], range: ShortRange) {
 
 test "the Bernstein form is the general code's" (_round: u8) {
   range = any_range(sim.one_of([1, 4, 7, 18]))
-  expect_plain_form(any_curve(range, Sim.below(sim.one_of([6, max_terms]))), range)
+  expect_general_form(any_curve(range, Sim.below(sim.one_of([6, max_terms]))), range)
 }
 
 test "the largest terms stay within their bound" {
   curve = List.filled(each(1, 2, 8, max_terms), Short { digits: (1 << 59) - 1, exponent: 0 })
-  expect_plain_form(curve, ShortRange { low: each(-1, 0), high: each(1, 255), exponent: 0 })
+  expect_general_form(curve, ShortRange { low: each(-1, 0), high: each(1, 255), exponent: 0 })
 }

@@ -71,7 +71,8 @@ pub spec fn are_true(
   }
 }
 
-pub spec fn plain_pass(parts: Parts) -> Findings<Dip, Excess> {
+// The findings for a sensor whose checks the screen cleared.
+pub spec fn screen_pass(parts: Parts) -> Findings<Dip, Excess> {
   Findings<Dip, Excess> {
     rising: :proved(1),
     drift: if parts.previous.size == 0 { none } else { some(:proved(2)) },

@@ -10,7 +10,7 @@ import ./printed_excess { places_for_short }
 import ./ranges { KnownRange }
 import ./scan { Parts }
 import ./short { Short }
-import ./short_findings { are_true, plain_pass }
+import ./short_findings { are_true, screen_pass }
 
 // The sensor was read from `bytes`, and none of its checks is undecided.
 pub inline fn describe(
@@ -52,15 +52,15 @@ pub inline fn describe(
   }
 }
 
-// The same, for a sensor that needed no halving.
-pub inline fn describe_plain_pass(
+// The same, for a sensor whose checks the screen cleared.
+pub inline fn describe_screen_pass(
   edit output: Output,
   parts: Parts,
   range: KnownRange,
   numbers: Numbers,
   bytes: [u8],
 ) {
-  proved require are_true(plain_pass(parts), numbers, parts, range)
+  proved require are_true(screen_pass(parts), numbers, parts, range)
 
   output.add_start_of(bytes[parts.name.first..], parts.name.size)
   output.add(": passed\n  rising: proved from ")

@@ -207,9 +207,9 @@ inline fn is_sensor_line(bytes: [u8], start: Size) -> Bool {
 
   name = line["sensor ".size..]
   size = masks.bitmask_x32(k => name[k] -% ' ' > '~' - ' ').trailing_zeros()
-  is_plain =
+  is_printable =
     size > 0 and name[0] != ' ' and (name[size] == '\n' or name[size..size + 2] == "\r\n".bytes)
-  is_plain or sensors.is_name(bytes[start + "sensor".size..line_end(bytes, start)])
+  is_printable or sensors.is_name(bytes[start + "sensor".size..line_end(bytes, start)])
 }
 
 // Whether the line is that keyword and then at least one number.

@@ -38,7 +38,7 @@ pub fn leaves(whole: [Integer], depth_limit: Int, index: Int = 0, depth: Int = 0
 }
 
 // Reads the whole file and then checks each sensor, with the library's integers and on one core.
-pub fn whole_report(file: [u8], depth_limit: Size, places: Places? = none) -> Text {
+pub fn general_report(file: [u8], depth_limit: Size, places: Places? = none) -> Text {
   var prover = Prover(depth_limit), tally = Tally {}, text = ""
   for sensor in sensors.parse(file) {
     var findings = examine(edit prover, sensor)
