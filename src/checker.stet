@@ -5,7 +5,7 @@
 // Both need short numbers and a tolerance that's only a force. The general code takes the rest.
 import cpu/simd512
 import ./batch { Batch }
-import ./evidence { Dip, Excess, TooLong }
+import ./evidence { Dip, Excess }
 import ./findings { Findings, examine, shorten }
 import ./numbers { Numbers }
 import ./output { Output }
@@ -16,7 +16,7 @@ import ./scan { Part, Parts, sensors_before }
 import ./screen
 import ./search { Prover }
 import ./sensors
-import ./short { Short, max_terms }
+import ./short { NeedsGeneralCode, Short, max_terms }
 import ./short_checks { Curves }
 import ./short_findings
 import ./short_report
@@ -127,7 +127,7 @@ inline fn Checker.check_by_screen_first(
 
   edit known = @ranges.at(parts.range)
   size = max(parts.curve.size, parts.previous.size)
-  if known.range is none or size > max_terms or parts.has_percentage { fail TooLong {} }
+  if known.range is none or size > max_terms or parts.has_percentage { fail NeedsGeneralCode {} }
 
   curve = @numbers.estimates(parts.curve.first)
   degree = parts.curve.size - 1
@@ -179,7 +179,7 @@ simd fn Checker.check_by_short_code(
       or short_findings.is_true_of_drift(:proved(2), @numbers, parts, range))
 
   known = @ranges.at(parts.range)
-  range = known.range else fail TooLong {}
+  range = known.range else fail NeedsGeneralCode {}
   terms = shorts(@numbers, parts.curve)
   curve = terms[..parts.curve.size]
 
@@ -191,14 +191,14 @@ simd fn Checker.check_by_short_code(
   if not is_near {
     previous_terms = shorts(@numbers, parts.previous)
     previous = previous_terms[..parts.previous.size]
-    tolerance = @numbers.short(parts.tolerance) else fail TooLong {}
+    tolerance = @numbers.short(parts.tolerance) else fail NeedsGeneralCode {}
     findings.drift =
       short_checks.drift(edit @short_prover, Curves { curve, previous, tolerance }, range)
   } else if parts.previous.size > 0 {
     findings.drift = :proved(2)
   }
 
-  if @places is some(places) and not readings_fit(findings, places) { fail TooLong {} }
+  if @places is some(places) and not readings_fit(findings, places) { fail NeedsGeneralCode {} }
 
   short_report.describe(edit output, parts, known, @numbers, bytes, findings, @places)
   findings.status()
@@ -220,7 +220,7 @@ inline fn shorts(numbers: Numbers, part: Part) -> [Short; max_terms] {
 
   var found = [Short { digits: 0, exponent: 0 }; max_terms]
   for i in 0..part.size {
-    found[i] = numbers.short(part.first + i) else fail TooLong {}
+    found[i] = numbers.short(part.first + i) else fail NeedsGeneralCode {}
   }
 
   found

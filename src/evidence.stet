@@ -2,16 +2,13 @@
 // As there, one is only returned once the curves' exact values have shown that it breaks the rule.
 import big
 import ./meaning { Fraction, scientific }
-import ./short { Short, ShortRange, curve_of, max_terms, tens }
+import ./short { NeedsGeneralCode, Short, ShortRange, curve_of, max_terms, tens }
 import ./short_curve { Units, covered_value, has_room }
 import ./short_search { Place }
 import ./theory/arithmetic { is_within }
 import ./theory/fractions { compare_alike, compare_digits }
 import ./theory/twos_complement { signed }
 import ./wide { Wide, max_limbs }
-
-// A reading or a force has too many digits, so the general code has to find the violation.
-pub data TooLong {}
 
 // Exactly digits * 10^exponent.
 pub data Force { digits: Wide<max_limbs>, exponent: Int }
@@ -78,7 +75,7 @@ pub simd fn dip_across(curve: [Short], readings: ShortRange) -> Dip? {
   bits = units.bits_for_values()
   if bits <= 64 * 4 { return dip_in<4>(curve, readings, units) }
   if bits <= 64 * max_limbs { return dip_in<max_limbs>(curve, readings, units) }
-  fail TooLong {}
+  fail NeedsGeneralCode {}
 }
 
 inline fn dip_in<n>(curve: [Short], readings: ShortRange, units: Units) -> Dip? {
@@ -170,7 +167,7 @@ simd fn excess_at(curve: [Short], previous: [Short], tolerance: Short, reading: 
     return excess_in<max_limbs>(curve, previous, tolerance, reading, units)
   }
 
-  fail TooLong {}
+  fail NeedsGeneralCode {}
 }
 
 inline fn excess_in<n>(
@@ -269,13 +266,13 @@ fn Rounder.next(edit self) -> Rounded {
   claim @range == old @range
   claim if succeeds { is_same_range(result.whole, @range) }
 
-  if @exponent <= @finest { fail TooLong {} }
+  if @exponent <= @finest { fail NeedsGeneralCode {} }
   unit = tens[@exponent - @finest]
   below = @floor.floor_div(unit)
   rest = @floor - below * unit
   rounds_up = (2 * rest > unit) | ((2 * rest == unit) & (@is_inexact | (below & 1 == 1)))
 
-  exponent = short.Exponent.of(min(@exponent, @range.exponent)) else fail TooLong {}
+  exponent = short.Exponent.of(min(@exponent, @range.exponent)) else fail NeedsGeneralCode {}
   scale = tens[@range.exponent - exponent]
   step = tens[@exponent - exponent]
   @exponent -= 1

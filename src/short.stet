@@ -11,6 +11,11 @@ pub const max_exponent = 350
 
 pub type Exponent = Int where -max_exponent <= it <= max_exponent
 
+// The screen and the short code can't be sure of the general code's report for a sensor. A number
+// may be too long, the tolerance may have a percentage, a search may be unsure, or a reading may
+// not fit --places.
+pub data NeedsGeneralCode {}
+
 // Exactly digits * 10^exponent.
 pub data Short { digits: Int where -digits_limit < it < digits_limit, exponent: Exponent }
 

@@ -1,7 +1,7 @@
 // Does what rising.check and drift.check do, for a sensor whose numbers are short. It fails with
-// TooLong wherever it can't be sure of giving their answer.
-import ./evidence { Dip, Excess, TooLong }
-import ./short { Short, ShortRange, curve_of, max_terms }
+// NeedsGeneralCode wherever it can't be sure of giving their answer.
+import ./evidence { Dip, Excess }
+import ./short { NeedsGeneralCode, Short, ShortRange, curve_of, max_terms }
 import ./short_curve { Units, constant_to_bernstein, to_bernstein }
 import ./short_search { Outcome, ShortProver }
 import ./theory/blends { is_clear }
@@ -28,7 +28,7 @@ pub simd fn rising(edit prover: ShortProver, curve: [Short], range: ShortRange) 
   var units = Units(range.reach(), range.exponent)
   units.cover(curve)
   bits = units.bits_for_bernstein(curve.size - 1)
-  if bits > 64 * max_limbs { fail TooLong {} }
+  if bits > 64 * max_limbs { fail NeedsGeneralCode {} }
   outcome = if bits <= 64 * 4 {
     search_slope<4>(edit prover, curve, range, units)
   } else {
@@ -39,7 +39,7 @@ pub simd fn rising(edit prover: ShortProver, curve: [Short], range: ShortRange) 
     none => :violated(evidence.dip_across(curve, range) else panic("the curve doesn't end higher"))
     some(:never_negative(pieces)) => :proved(pieces)
     some(:negative_at(place)) => :violated(evidence.dip_around(curve, range, place))
-    some(:unsure) => fail TooLong {}
+    some(:unsure) => fail NeedsGeneralCode {}
   }
 }
 
@@ -166,7 +166,7 @@ pub simd fn drift(edit prover: ShortProver, curves: Curves, range: ShortRange) -
   units.cover(curves.previous)
   units.cover([curves.tolerance])
   bits = units.bits_for_bernstein(curves.size() - 1)
-  if bits > 64 * max_limbs { fail TooLong {} }
+  if bits > 64 * max_limbs { fail NeedsGeneralCode {} }
   outcome = if bits <= 64 * 4 {
     search_margins<4>(edit prover, curves, range, units)
   } else {
@@ -177,7 +177,7 @@ pub simd fn drift(edit prover: ShortProver, curves: Curves, range: ShortRange) -
     :never_negative(pieces) => :proved(pieces)
     :negative_at(place) =>
       :violated(evidence.excess_near(curves.curve, curves.previous, curves.tolerance, range, place))
-    :unsure => fail TooLong {}
+    :unsure => fail NeedsGeneralCode {}
   }
 }
 
