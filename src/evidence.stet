@@ -4,7 +4,7 @@ import big
 import ./meaning { Fraction, scientific }
 import ./short { NeedsGeneralCode, Short, ShortRange, curve_of, max_terms, tens }
 import ./short_curve { Units, covered_value, has_room }
-import ./short_search { Place }
+import ./short_search { RangePoint }
 import ./theory/arithmetic { is_within }
 import ./theory/fractions { compare_alike, compare_digits }
 import ./theory/twos_complement { signed }
@@ -108,8 +108,8 @@ inline fn dip_in<n>(curve: [Short], readings: ShortRange, units: Units) -> Dip? 
   }
 }
 
-// Closes in on a place where the slope is negative, a decimal place at a time.
-pub fn dip_around(curve: [Short], range: ShortRange, falling: Place) -> Dip {
+// Closes in on a point where the slope is negative, a decimal place at a time.
+pub fn dip_around(curve: [Short], range: ShortRange, falling: RangePoint) -> Dip {
   proved require curve.size <= max_terms
   claim if succeeds { result.is_real(curve, range) }
 
@@ -128,13 +128,13 @@ pub fn dip_around(curve: [Short], range: ShortRange, falling: Place) -> Dip {
   }
 }
 
-// Rounds an offending place to as few digits as will still show the violation.
+// Rounds an offending point to as few digits as will still show the violation.
 pub fn excess_near(
   curve: [Short],
   previous: [Short],
   tolerance: Short,
   range: ShortRange,
-  offending: Place,
+  offending: RangePoint,
 ) -> Excess {
   proved require curve.size <= max_terms, previous.size <= max_terms
   claim if succeeds { result.is_real(curve, previous, tolerance, range) }
@@ -225,13 +225,13 @@ inline fn excess_in<n>(
   }
 }
 
-// Rounds a place in a range to each power of ten in turn, from that of the range's width downward.
+// Rounds a point in a range to each power of ten in turn, from that of the range's width downward.
 //
-// The place is `floor` units of 10^finest, and a bit more if it's inexact. The unit is the smallest
+// The point is `floor` units of 10^finest, and a bit more if it's inexact. The unit is the smallest
 // at which the range is still short.
 type Rounder { range: ShortRange, finest: Int, floor: Int, is_inexact: Bool, exponent: Int }
 
-// The whole range, the rounded place and the power of ten, all in the first one's units.
+// The whole range, the rounded point and the power of ten, all in the first one's units.
 data Rounded { whole: ShortRange, middle: Int, step: Int }
 
 spec fn is_same_range(a: ShortRange, b: ShortRange) -> Bool {
@@ -248,16 +248,16 @@ proof fn is_in_range(digits: Int, whole: ShortRange, range: ShortRange) {
   compare_digits(whole.high, digits, whole.exponent)
 }
 
-fn Rounder.new(range: ShortRange, place: Place) -> Rounder {
+fn Rounder.new(range: ShortRange, point: RangePoint) -> Rounder {
   added = 17 - u64(range.reach()).ilog10()
   width = range.high - range.low
-  offset = i128(width * tens[added]) * place.index
-  whole_units = offset >> place.depth
+  offset = i128(width * tens[added]) * point.index
+  whole_units = offset >> point.depth
   Rounder {
     range,
     finest: range.exponent - added,
     floor: range.low * tens[added] + Int(whole_units),
-    is_inexact: whole_units << place.depth != offset,
+    is_inexact: whole_units << point.depth != offset,
     exponent: range.exponent + u64(width).ilog10(),
   }
 }

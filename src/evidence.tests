@@ -46,17 +46,17 @@ test "a gap of exactly the tolerance isn't an excess" {
   expect excess_at([two], [one], one, one) is none and excess_at([one], [two], one, one) is none
 }
 
-// Shallow places in small ranges are often ties.
-test "a place is rounded as the general code would round it" (_round: u8) {
+// Shallow points in small ranges are often ties.
+test "a point is rounded as the general code would round it" (_round: u8) {
   range = any_range(sim.one_of([1, 2, 7, 18]))
   depth = Sim.below(sim.one_of([4, 56]))
-  place = Place { index: Sim.below((1 << depth) + 1), depth }
+  point = RangePoint { index: Sim.below((1 << depth) + 1), depth }
 
   width = exact_range(range).width()
-  digits = width.digits.mul(Integer.from_int(5).pow(depth)).mul_int(place.index)
+  digits = width.digits.mul(Integer.from_int(5).pow(depth)).mul_int(point.index)
   reading = exact_range(range).low.add(Number { digits, places: width.places + depth })
 
-  var rounder = Rounder(range, place), exponent = width.leading_exponent()
+  var rounder = Rounder(range, point), exponent = width.leading_exponent()
   loop {
     Rounded { whole, middle, step } = rounder.next() catch _ { break }
     expect exact_range(whole).text() == exact_range(range).text()

@@ -68,8 +68,10 @@ pub simd fn Lines.find(edit self, bytes: [u8], first: Size, end: Size) {
   @starts[count] = end
 }
 
-spec fn lists(starts: [Size], count: Int, places: [Int]) -> Bool {
-  count == places.size and count <= starts.size and every i in 0..count { starts[i] == places[i] }
+spec fn lists(starts: [Size], count: Int, positions: [Int]) -> Bool {
+  count == positions.size
+    and count <= starts.size
+    and every i in 0..count { starts[i] == positions[i] }
 }
 
 // Adding a bit at each line feed carries it across the blanks that follow. This also returns the
@@ -82,17 +84,18 @@ inline fn first_words(blanks: u64, line_feeds: u64, carry: u64) -> (u64, u64) {
 // Adds one for each bit, after the `found` that are there, and returns how many that is. Writing
 // four at a time, whether they're there or not, is quicker than testing for each.
 inline fn add_starts(edit starts: [Size], found: Size, bits: u64, base: Size) -> Int {
-  spec places = set_bits(bits, base, 64)
-  claim result == places.size and found + result <= starts.size
+  spec positions = set_bits(bits, base, 64)
+  claim result == positions.size and found + result <= starts.size
   claim every i in 0..found { starts[i] == (old starts)[i] }
-  claim every i in found..found + result { starts[i] == places[i - found] }
+  claim every i in found..found + result { starts[i] == positions[i - found] }
 
   proof bit_lists.count_of_bits(bits, base, 64)
   var next = found, left = bits
   loop {
-    invariant found <= next and set_bits(left, base, 64) == places[min(next - found, places.size)..]
-    invariant every i in found..min(next, found + places.size) {
-      i < starts.size and starts[i] == places[i - found]
+    invariant found <= next
+      and set_bits(left, base, 64) == positions[min(next - found, positions.size)..]
+    invariant every i in found..min(next, found + positions.size) {
+      i < starts.size and starts[i] == positions[i - found]
     }
 
     edit four = starts[next..next + 4]

@@ -71,10 +71,10 @@ type Run {
   claim are_digits(@rows)
 
 // Where a run starts in a batch's bytes.
-spec data Place { text: List<u8>, start: Int }
+spec data RunLocation { text: List<u8>, start: Int }
 
 // `around` is the run with a block on each side.
-spec fn Place.shows(self, around: [u8]) -> Bool {
+spec fn RunLocation.shows(self, around: [u8]) -> Bool {
   every k in 0..around.size { around[k] == byte_at(@text, @start - 64 + k) }
 }
 
@@ -104,11 +104,11 @@ pub inline fn Numbers.estimates(self, first: Int) -> Estimates {
   }
 }
 
-// The numbers that have been read are those of the words at these places.
-spec fn Numbers.are_at(self, text: [u8], places: [Int], count: Int) -> Bool {
-  count <= places.size
+// The numbers that have been read are those of the words at these positions.
+spec fn Numbers.are_at(self, text: [u8], positions: [Int], count: Int) -> Bool {
+  count <= positions.size
     and count <= @digits.size
-    and every i in 0..count { is_read(@number(i), text, places[i]) }
+    and every i in 0..count { is_read(@number(i), text, positions[i]) }
 }
 
 // Whether it marks and counts the numbers that start in block i, going from `origin`.
@@ -135,9 +135,9 @@ pub spec fn Numbers.index_at(self, at: Int) -> Int {
 // Each word from `start` to `end` that's a number has been read, in order, unless it isn't short.
 pub spec fn Numbers.have_line(self, text: [u8], start: Int, end: Int) -> Bool {
   opaque
-  (first, places) = (@index_at(start), number_starts(text, start, end))
-  @index_at(end) == first + places.size
-    and every i in 0..places.size { is_read(@number(first + i), text, places[i]) }
+  (first, positions) = (@index_at(start), number_starts(text, start, end))
+  @index_at(end) == first + positions.size
+    and every i in 0..positions.size { is_read(@number(first + i), text, positions[i]) }
 }
 
 // Forgets any earlier numbers, and reads those from `from` to `to` in the batch, and a few around
@@ -167,10 +167,10 @@ pub simd fn Numbers.read(edit self, batch: Batch, from: Size, to: Size) {
 }
 
 spec fn Numbers.have_read(self, text: [u8], origin: Int, end: Int, count: Int) -> Bool {
-  places = number_starts(text, origin, end)
+  positions = number_starts(text, origin, end)
   origin % 64 == 0
-    and count == places.size
-    and @are_at(text, places, count)
+    and count == positions.size
+    and @are_at(text, positions, count)
     and are_blocks(@starts, text, origin, end)
 }
 
@@ -185,31 +185,31 @@ inline fn Numbers.read_run(
   proved require origin <= start, start % 64 == 0, @have_read(bytes, origin, start, count)
   claim @have_read(bytes, origin, start + run_bytes, count + result)
 
-  spec places = number_starts(bytes, origin, start + run_bytes)
+  spec positions = number_starts(bytes, origin, start + run_bytes)
   proof starts_in_two(bytes, origin, start, start + run_bytes)
 
   around = bytes[start - 64..][..64 + run_bytes + 64]
-  place: ProofOnly<Place> = proof_only(Place { text: bytes, start })
+  location: ProofOnly<RunLocation> = proof_only(RunLocation { text: bytes, start })
   found = find_words(
     edit @starts[start / 64..][..run_blocks],
     edit @run.offsets,
     around,
     count,
-    place,
+    location,
     origin,
   )
-  @run.gather_all(around, found, place)
+  @run.gather_all(around, found, location)
 
   if @digits.size < count + found + lanes + max_terms { @grow_to(count + run_words + max_terms) }
   var first = 0
   while first < found {
-    invariant first >= 0 and @are_at(bytes, places, count + min(first, found))
+    invariant first >= 0 and @are_at(bytes, positions, count + min(first, found))
 
     are_short = @convert(first, count + first)
     end = min(first + lanes, found)
     if not are_short {
       for i in first..end {
-        invariant @are_at(bytes, places, count + end)
+        invariant @are_at(bytes, positions, count + end)
 
         if @exponents[count + i] == too_long { @reread(count + i, bytes, start + @run.offsets[i]) }
       }
@@ -237,12 +237,12 @@ inline fn find_words(
   edit offsets: [Offset],
   around: [u8],
   earlier: Size,
-  place: ProofOnly<Place>,
+  location: ProofOnly<RunLocation>,
   origin: ProofOnly<Int>,
 ) -> Int {
-  spec text = place.text
-  spec start = place.start
-  proved require place.shows(around),
+  spec text = location.text
+  spec start = location.start
+  proved require location.shows(around),
     blocks.size == run_blocks,
     0 <= origin <= start,
     start % 64 == 0
@@ -265,16 +265,16 @@ inline fn find_words(
     }
 
     blocks[i] = Block { bits: starts, earlier: earlier + found }
-    found += add_offsets(edit offsets, found, starts, 64 * i, place)
+    found += add_offsets(edit offsets, found, starts, 64 * i, location)
   }
 
   found
 }
 
-spec fn lists(offsets: [Offset], count: Int, start: Int, places: [Int]) -> Bool {
-  count == places.size
+spec fn lists(offsets: [Offset], count: Int, start: Int, positions: [Int]) -> Bool {
+  count == positions.size
     and count <= offsets.size
-    and every i in 0..count { start + offsets[i] == places[i] }
+    and every i in 0..count { start + offsets[i] == positions[i] }
 }
 
 inline fn word_starts(block: [u8]) -> u64 {
@@ -293,22 +293,22 @@ inline fn add_offsets(
   found: Int,
   bits: u64,
   first: Int,
-  place: ProofOnly<Place>,
+  location: ProofOnly<RunLocation>,
 ) -> Int {
-  spec start = place.start
-  spec places = set_bits(bits, start + first, 64)
+  spec start = location.start
+  spec positions = set_bits(bits, start + first, 64)
   proved require found >= 0
-  claim result == places.size and found + result <= offsets.size
+  claim result == positions.size and found + result <= offsets.size
   claim every i in 0..found { offsets[i] == (old offsets)[i] }
-  claim every i in found..found + result { start + offsets[i] == places[i - found] }
+  claim every i in found..found + result { start + offsets[i] == positions[i - found] }
 
   proof bit_lists.count_of_bits(bits, start + first, 64)
   var next = found, left = bits
   loop {
     invariant found <= next
-      and set_bits(left, start + first, 64) == places[min(next - found, places.size)..]
-    invariant every i in found..min(next, found + places.size) {
-      i < offsets.size and start + offsets[i] == places[i - found]
+      and set_bits(left, start + first, 64) == positions[min(next - found, positions.size)..]
+    invariant every i in found..min(next, found + positions.size) {
+      i < offsets.size and start + offsets[i] == positions[i - found]
     }
 
     edit eight = offsets[next..next + 8]
@@ -360,17 +360,20 @@ inline fn mask_of_unmoved(n: Int) -> [u8; 32] {
   unmoved_bytes[n]
 }
 
-inline fn Run.gather_all(edit self, around: [u8], count: Int, place: ProofOnly<Place>) {
-  proved require place.shows(around), count <= run_words
-  proved require every i in 0..count { starts_like_number(place.text, place.start + @offsets[i]) }
+inline fn Run.gather_all(edit self, around: [u8], count: Int, location: ProofOnly<RunLocation>) {
+  proved require location.shows(around), count <= run_words
+  proved require every i in 0..count {
+    starts_like_number(location.text, location.start + @offsets[i])
+  }
+
   claim @offsets == old @offsets
   claim every i in 0..count {
-    is_read(@word(i).number(), place.text, place.start + @offsets[i])
+    is_read(@word(i).number(), location.text, location.start + @offsets[i])
   }
 
   for i in 0..count {
-    @gather(around, i, place)
-    proof word_is_read(@word(i), place.text, place.start + @offsets[i])
+    @gather(around, i, location)
+    proof word_is_read(@word(i), location.text, location.start + @offsets[i])
   }
 }
 
@@ -412,12 +415,12 @@ inline fn measure(around: [u8], at: Int) -> (Int, Int) {
   )
 }
 
-inline fn Run.gather(edit self, around: [u8], i: Size, place: ProofOnly<Place>) {
-  spec text = place.text
-  proved require place.shows(around),
+inline fn Run.gather(edit self, around: [u8], i: Size, location: ProofOnly<RunLocation>) {
+  spec text = location.text
+  proved require location.shows(around),
     i < run_words,
-    starts_like_number(text, place.start + @offsets[i])
-  claim @word(i).is_at(text, place.start + @offsets[i])
+    starts_like_number(text, location.start + @offsets[i])
+  claim @word(i).is_at(text, location.start + @offsets[i])
   claim every j in 0..i { @word(j) == (old self).word(j) }
 
   at = 64 + Int(@offsets[i])

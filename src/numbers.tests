@@ -15,7 +15,7 @@ fn is_close(number: Short, mantissa: Int, scale: Int) -> Bool {
 }
 
 fn expect_each_is_read(edit numbers: Numbers, words: [Text]) {
-  var text = "", places = List<Int>()
+  var text = "", positions = List<Int>()
   for word in words {
     text.add(sim.one_of([
       " ",
@@ -26,13 +26,13 @@ fn expect_each_is_read(edit numbers: Numbers, words: [Text]) {
       " 1-2/3,4.5.6eee\n",
       " 1e99999999999999999999 ",
     ]))
-    places.push(margin + text.size)
+    positions.push(margin + text.size)
     text.add(word)
   }
 
   batch = batch_of(text)
   numbers.read(batch, margin, batch.end())
-  for at in places {
+  for at in positions {
     index = numbers.count_before(at)
     (alone, _) = short.read(batch.bytes, at)
     if numbers.short(index) is some(number) {

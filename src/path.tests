@@ -1,6 +1,6 @@
 import ./helpers { between }
 
-test "a piece's place is exact however long its path is" (path: List<Half>) {
+test "a piece's position is exact however long its path is" (path: List<Half>) {
   long = path.repeat(1 + 70 / (path.size + 1))
   var index = Integer.from_int(0)
   for half in long { index = index.shl(1).add_int(Int(half)) }

@@ -52,9 +52,9 @@ spec fn line_of(letter: u8, bytes: [u8], bounds: [Size], first: Int, end: Int) -
 spec fn Part.is_line(self, numbers: Numbers, bytes: [u8], bounds: [Size], found: Int?) -> Bool {
   opaque
   line = found else return @size == 0
-  places = number_starts(bytes, bounds.get(line) else 0, bounds.get(line + 1) else 0)
-  @size == places.size
-    and every i in 0..@size { is_read(numbers.number(@first + i), bytes, places[i]) }
+  positions = number_starts(bytes, bounds.get(line) else 0, bounds.get(line + 1) else 0)
+  @size == positions.size
+    and every i in 0..@size { is_read(numbers.number(@first + i), bytes, positions[i]) }
 }
 
 spec fn is_first_number(
@@ -66,8 +66,8 @@ spec fn is_first_number(
 ) -> Bool {
   opaque
   line = found else return true
-  places = number_starts(bytes, bounds.get(line) else 0, bounds.get(line + 1) else 0)
-  places.is_empty() or is_read(numbers.number(index), bytes, places[0])
+  positions = number_starts(bytes, bounds.get(line) else 0, bounds.get(line + 1) else 0)
+  positions.is_empty() or is_read(numbers.number(index), bytes, positions[0])
 }
 
 spec fn has_percent_sign(bytes: [u8], bounds: [Size], found: Int?) -> Bool {

@@ -38,7 +38,7 @@ pub simd fn rising(edit prover: ShortProver, curve: [Short], range: ShortRange) 
   match outcome {
     none => :violated(evidence.dip_across(curve, range) else panic("the curve doesn't end higher"))
     some(:never_negative(pieces)) => :proved(pieces)
-    some(:negative_at(place)) => :violated(evidence.dip_around(curve, range, place))
+    some(:negative_at(point)) => :violated(evidence.dip_around(curve, range, point))
     some(:unsure) => fail NeedsGeneralCode {}
   }
 }
@@ -175,8 +175,8 @@ pub simd fn drift(edit prover: ShortProver, curves: Curves, range: ShortRange) -
 
   match outcome {
     :never_negative(pieces) => :proved(pieces)
-    :negative_at(place) =>
-      :violated(evidence.excess_near(curves.curve, curves.previous, curves.tolerance, range, place))
+    :negative_at(point) =>
+      :violated(evidence.excess_near(curves.curve, curves.previous, curves.tolerance, range, point))
     :unsure => fail NeedsGeneralCode {}
   }
 }

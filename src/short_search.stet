@@ -11,9 +11,9 @@ import ./theory/windows { is_rounded_down }
 import ./wide { Wide, stored_values }
 
 // The reading that's index / 2^depth of the way across the range.
-pub data Place { index: Int, depth: Depth }
+pub data RangePoint { index: Int, depth: Depth }
 
-pub type Outcome = never_negative(pieces: Size) | negative_at(Place) | unsure
+pub type Outcome = never_negative(pieces: Size) | negative_at(RangePoint) | unsure
 
 // This leaves room for a sign, and for the sums of a halving at the highest degree.
 const kept_bits = 127 - max_terms
@@ -28,7 +28,7 @@ const slack = max_depth + 1
 type Coefficients = [i128; max_terms]
 
 // An upper half that waits its turn.
-type Waiting { coefficients: Coefficients, start: Place }
+type Waiting { coefficients: Coefficients, start: RangePoint }
 
 pub type ShortProver { depth_limit: Depth, stack: List<Waiting> = [] }
 
@@ -40,8 +40,8 @@ pub fn ShortProver.new(depth_limit: Size) -> ShortProver {
 pub inline fn ShortProver.search<n>(edit self, exact: [Wide<n>]) -> Outcome {
   claim if result is :never_negative(_) { is_clear(stored_values(exact)) }
 
-  if exact[0].is_negative() { return :negative_at(Place { index: 0, depth: 0 }) }
-  if exact[exact.size - 1].is_negative() { return :negative_at(Place { index: 1, depth: 0 }) }
+  if exact[0].is_negative() { return :negative_at(RangePoint { index: 0, depth: 0 }) }
+  if exact[exact.size - 1].is_negative() { return :negative_at(RangePoint { index: 1, depth: 0 }) }
   if not exact.any(value => value.is_negative()) {
     proof clean_is_clear(stored_values(exact))
     return :never_negative(1)
@@ -115,7 +115,7 @@ fn ShortProver.halve_until_settled<n>(edit self, whole: [i128]) -> Outcome {
     (index, depth) = (2 * index, depth + 1)
     if piece[0] < 0 {
       return if piece[0] <= -slack {
-        :negative_at(Place { index: index + 1, depth })
+        :negative_at(RangePoint { index: index + 1, depth })
       } else {
         :unsure
       }
@@ -125,7 +125,7 @@ fn ShortProver.halve_until_settled<n>(edit self, whole: [i128]) -> Outcome {
       if has_negative(piece, 0) {
         var waiting = Waiting {
           coefficients: [0; max_terms],
-          start: Place { index: index + 1, depth },
+          start: RangePoint { index: index + 1, depth },
         }
 
         copy_each(edit waiting.coefficients[..n], piece)

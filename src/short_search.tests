@@ -23,7 +23,7 @@ fn expect_exact_outcome(
   match searched(edit prover, polynomial) {
     :unsure => return false
     :never_negative(pieces) => expect expected == :never_negative(pieces)
-    :negative_at(Place { index, depth }) => {
+    :negative_at(RangePoint { index, depth }) => {
       digits = Integer.from_int(5).pow(depth).mul_int(index)
       expect expected is :negative_at(reading)
         and reading.compare(Number { digits, places: depth }) == 0

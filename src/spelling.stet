@@ -1,4 +1,4 @@
-// What the claims mean by the number that's written at some place in a text.
+// What the claims mean by the number that's written at some position in a text.
 import ./meaning { Fraction, scientific }
 
 // There are only line feeds around a text.

@@ -32,13 +32,13 @@ pub type Validator {
 
 pub fn Validator.new() -> Validator { Validator {} }
 
-inline fn Kinds.classify(edit self, i: Size, block: [u8], place: ProofOnly<Place>) {
-  spec start = place.start + 64 * i
-  proved require @are_of(place, i), block.size == 64
-  proved require every k in 0..64 { block[k] == byte_at(place.text, start + k) }
-  claim @are_of(place, i + 1)
+inline fn Kinds.classify(edit self, i: Size, block: [u8], location: ProofOnly<MaskLocation>) {
+  spec start = location.start + 64 * i
+  proved require @are_of(location, i), block.size == 64
+  proved require every k in 0..64 { block[k] == byte_at(location.text, start + k) }
+  claim @are_of(location, i + 1)
 
-  prove every k in 0..64 { kind_at(place.text, start + k) == kind_of(block[k]) }
+  prove every k in 0..64 { kind_at(location.text, start + k) == kind_of(block[k]) }
   @digits[i] = bytes_of(:digit, block)
   @spaces[i] = bytes_of(:space, block)
   @points[i] = bytes_of(:point, block)
@@ -63,26 +63,26 @@ inline fn bytes_of(kind: Kind, block: [u8]) -> u64 {
 // For each byte of block i, returns the bit of the one that's n bytes ahead of it.
 inline fn ahead(bits: Bits, i: Size, n: Size) -> u64 { (bits[i] >> n) | (bits[i + 1] <<% (64 - n)) }
 
-inline fn Kinds.flaws(self, i: Size, place: ProofOnly<Place>) -> u64 {
-  spec start = place.start + 64 * i
-  proved require @are_of(place, run_size + 2),
+inline fn Kinds.flaws(self, i: Size, location: ProofOnly<MaskLocation>) -> u64 {
+  spec start = location.start + 64 * i
+  proved require @are_of(location, run_size + 2),
     0 < i <= run_size,
-    place.start >= 0,
-    place.start % 64 == 0
-  claim shows_flaws(result, place.text, start)
+    location.start >= 0,
+    location.start % 64 == 0
+  claim shows_flaws(result, location.text, start)
 
   carried_in = carried_out(@digits[i - 1], @points[i - 1])
   second_point = second_points(@digits[i], @points[i], carried_in)
   proof {
-    points_in_block(@digits[i - 1], @points[i - 1], 0, place.text, start - 64, start - 64)
-    points_in_block(@digits[i], @points[i], carried_in, place.text, start - 64, start)
+    points_in_block(@digits[i - 1], @points[i - 1], 0, location.text, start - 64, start - 64)
+    points_in_block(@digits[i], @points[i], carried_in, location.text, start - 64, start)
   }
 
   // That carry can't cross a whole block, so so long a number is left in doubt.
   too_long = u64(@digits[i] == u64.max_value())
   prove too_long == 1 or any k in 0..64 { not has_bit(@digits[i], k) } by bits
 
-  misfits = @misfits(i, place)
+  misfits = @misfits(i, location)
   flaws = misfits | second_point | too_long
 
   flaws
@@ -98,16 +98,16 @@ inline fn carried_out(digits: u64, points: u64) -> u64 {
 }
 
 // The bytes that don't suit those just after them.
-inline fn Kinds.misfits(self, i: Size, place: ProofOnly<Place>) -> u64 {
-  proved require @are_of(place, run_size + 2), i <= run_size
+inline fn Kinds.misfits(self, i: Size, location: ProofOnly<MaskLocation>) -> u64 {
+  proved require @are_of(location, run_size + 2), i <= run_size
   claim every k in 0..64 {
-    has_bit(result, k) or suits_next(place.text, place.start + 64 * i + k)
+    has_bit(result, k) or suits_next(location.text, location.start + 64 * i + k)
   } by {
-    look_ahead(@digits, :digit, place, i, k)
-    look_ahead(@spaces, :space, place, i, k)
-    look_ahead(@points, :point, place, i, k)
-    look_ahead(@signs, :sign, place, i, k)
-    look_ahead(@letters_e, :letter_e, place, i, k)
+    look_ahead(@digits, :digit, location, i, k)
+    look_ahead(@spaces, :space, location, i, k)
+    look_ahead(@points, :point, location, i, k)
+    look_ahead(@signs, :sign, location, i, k)
+    look_ahead(@letters_e, :letter_e, location, i, k)
   }
 
   (digit, space, point, sign, e) = (@digits[i], @spaces[i], @points[i], @signs[i], @letters_e[i])
@@ -142,14 +142,15 @@ simd fn Validator.find_flaws(edit self, batch: Batch) {
     invariant first == margin / 64 or earlier == flaws_through(@flaws[first - 1])
 
     around = batch.bytes[64 * first - 64..][..64 * (run_size + 2)]
-    place: ProofOnly<Place> = proof_only(Place { text: batch.bytes, start: 64 * first - 64 })
-    for i in 0..run_size + 2 { kinds.classify(i, around[64 * i..64 * i + 64], place) }
+    location: ProofOnly<MaskLocation> =
+      proof_only(MaskLocation { text: batch.bytes, start: 64 * first - 64 })
+    for i in 0..run_size + 2 { kinds.classify(i, around[64 * i..64 * i + 64], location) }
 
     var flaws = [u64(0); run_size], count = 0
     for i in 0..run_size {
       invariant every j in 0..i { shows_flaws(flaws[j], batch.bytes, 64 * (first + j)) }
 
-      flaws[i] = kinds.flaws(i + 1, place)
+      flaws[i] = kinds.flaws(i + 1, location)
     }
 
     edit blocks = @flaws[first..][..run_size]

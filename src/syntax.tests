@@ -56,7 +56,7 @@ test "a sensor is confirmed just if its lines are valid" {
   choices = ["sensor A", "range 0 1", "curve 1", "previous 1", "tolerance 1", ""]
   (before, after) = each(("sensor A\n", ""), ("", "\nsensor B\nrange 0 1\ncurve 1"))
   for choice in 0..6.pow(5) {
-    chosen = List.filled_by(5, place => choices[choice / 6.pow(place) % 6])
+    chosen = List.filled_by(5, position => choices[choice / 6.pow(position) % 6])
     file = "{before}{chosen.join("\n")}{after}"
     expect is_confirmed(file) == is_valid(file)
   }

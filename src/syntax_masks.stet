@@ -2,22 +2,24 @@
 part of syntax
 
 // Block 0 of a run is at `start` in the text.
-spec data Place { text: List<u8>, start: Int }
+spec data MaskLocation { text: List<u8>, start: Int }
 
 spec fn marks(bits: u64, kind: Kind, text: [u8], start: Int) -> Bool {
   every k in 0..64 { has_bit(bits, k) == (kind_at(text, start + k) == kind) }
 }
 
-spec fn mark_run(bits: Bits, kind: Kind, place: Place, count: Int) -> Bool {
-  every i in 0..min(count, run_size + 2) { marks(bits[i], kind, place.text, place.start + 64 * i) }
+spec fn mark_run(bits: Bits, kind: Kind, location: MaskLocation, count: Int) -> Bool {
+  every i in 0..min(count, run_size + 2) {
+    marks(bits[i], kind, location.text, location.start + 64 * i)
+  }
 }
 
-spec fn Kinds.are_of(self, place: Place, count: Int) -> Bool {
-  mark_run(@digits, :digit, place, count)
-    and mark_run(@spaces, :space, place, count)
-    and mark_run(@points, :point, place, count)
-    and mark_run(@signs, :sign, place, count)
-    and mark_run(@letters_e, :letter_e, place, count)
+spec fn Kinds.are_of(self, location: MaskLocation, count: Int) -> Bool {
+  mark_run(@digits, :digit, location, count)
+    and mark_run(@spaces, :space, location, count)
+    and mark_run(@points, :point, location, count)
+    and mark_run(@signs, :sign, location, count)
+    and mark_run(@letters_e, :letter_e, location, count)
 }
 
 spec fn shows_flaws(bits: u64, text: [u8], start: Int) -> Bool {
@@ -25,14 +27,14 @@ spec fn shows_flaws(bits: u64, text: [u8], start: Int) -> Bool {
   every k in 0..64 { has_bit(bits, k) or is_flawless(text, start + k) }
 }
 
-proof fn look_ahead(bits: Bits, kind: Kind, place: Place, i: Size, k: Int) {
-  at = place.start + 64 * i + k
+proof fn look_ahead(bits: Bits, kind: Kind, location: MaskLocation, i: Size, k: Int) {
+  at = location.start + 64 * i + k
 
-  require mark_run(bits, kind, place, run_size + 2), i <= run_size, 0 <= k < 64
+  require mark_run(bits, kind, location, run_size + 2), i <= run_size, 0 <= k < 64
 
-  claim has_bit(bits[i], k) == (kind_at(place.text, at) == kind)
+  claim has_bit(bits[i], k) == (kind_at(location.text, at) == kind)
   claim every n in 1..6 {
-    has_bit(ahead(bits, i, n), k) == (kind_at(place.text, at + n) == kind)
+    has_bit(ahead(bits, i, n), k) == (kind_at(location.text, at + n) == kind)
   }
 }
 
