@@ -10,7 +10,7 @@ import ./findings { Findings, examine, shorten }
 import ./numbers { Numbers }
 import ./output { Output }
 import ./places { Places }
-import ./ranges { Ranges }
+import ./range_cache { RangeCache }
 import ./report
 import ./scan { Part, Parts, sensors_before }
 import ./screen
@@ -28,7 +28,7 @@ const lines_at_once = 1000
 
 pub type Checker {
   numbers: Numbers = Numbers(),
-  ranges: Ranges = Ranges(),
+  range_cache: RangeCache = RangeCache(),
   short_prover: ShortProver,
   prover: Prover,
   places: Places?,
@@ -67,7 +67,7 @@ pub simd fn Checker.check(edit self, batch: Batch, edit output: Output) -> Tally
       invariant counts_each_status(tally) and tally.total() == sensors_before(bytes, bounds, line)
       invariant line == bounds.size - 1 or scan.begins_sensor(bytes, bounds, line)
 
-      (parts, next) = scan.parts_at(edit @ranges, @numbers, bytes, bounds, line)
+      (parts, next) = scan.parts_at(edit @range_cache, @numbers, bytes, bounds, line)
       tally.count(@check_sensor(edit output, parts, bytes, bounds, line, next))
       line = next
     }
@@ -106,7 +106,7 @@ inline fn Checker.check_sensor(
     or was_reported_by_general_code(result)
 
   // What's checked is what was written.
-  proved require parts.are_written(@ranges, @numbers, bytes, bounds, first, end)
+  proved require parts.are_written(@range_cache, @numbers, bytes, bounds, first, end)
   claim before sensors.parse(text) { text == bytes[bounds[first]..bounds[end]] }
 
   @check_by_screen_first(edit output, parts, bytes) catch _ {
@@ -125,7 +125,7 @@ inline fn Checker.check_by_screen_first(
     was_reported_by_screen(parts, result) or was_reported_by_short_code(parts, result)
   }
 
-  edit known = @ranges.at(parts.range)
+  edit known = @range_cache.at(parts.range)
   size = max(parts.curve.size, parts.previous.size)
   if known.range is none or size > max_terms or parts.has_percentage { fail NeedsGeneralCode {} }
 
@@ -172,13 +172,13 @@ simd fn Checker.check_by_short_code(
   claim if succeeds { was_reported_by_short_code(parts, result) }
   proved require not parts.has_percentage
   proved require 0 <= parts.curve.size <= max_terms, 0 <= parts.previous.size <= max_terms
-  proved require @ranges.at(parts.range).range is some(range)
+  proved require @range_cache.at(parts.range).range is some(range)
     and (not rises or short_findings.is_true_of_rise(:proved(1), @numbers, parts, range))
     and (parts.previous.size == 0
       or not is_near
       or short_findings.is_true_of_drift(:proved(2), @numbers, parts, range))
 
-  known = @ranges.at(parts.range)
+  known = @range_cache.at(parts.range)
   range = known.range else fail NeedsGeneralCode {}
   terms = shorts(@numbers, parts.curve)
   curve = terms[..parts.curve.size]

@@ -1,7 +1,7 @@
 // Finds the parts of each sensor in a batch that's known to have no mistake, without allocating.
 import ./lines { line_end }
 import ./numbers { Numbers }
-import ./ranges { Ranges, Slot, is_rest_of_line }
+import ./range_cache { RangeCache, Slot, is_rest_of_line }
 import ./short { is_read, skip_blanks }
 import ./spelling { number_starts }
 
@@ -78,7 +78,7 @@ spec fn has_percent_sign(bytes: [u8], bounds: [Size], found: Int?) -> Bool {
 // These parts hold what's written on the lines between `first` and `end`.
 pub spec fn Parts.are_written(
   self,
-  ranges: Ranges,
+  range_cache: RangeCache,
   numbers: Numbers,
   bytes: [u8],
   bounds: [Size],
@@ -90,7 +90,7 @@ pub spec fn Parts.are_written(
     and is_first_number(@tolerance, numbers, bytes, bounds, line_of('t', bytes, bounds, first, end))
     and @has_percentage == has_percent_sign(bytes, bounds, line_of('t', bytes, bounds, first, end))
     and if line_of('r', bytes, bounds, first, end) is some(line) {
-      is_rest_of_line(ranges.at(@range).text, bytes, bounds[line] + "range".size)
+      is_rest_of_line(range_cache.at(@range).text, bytes, bounds[line] + "range".size)
     } else {
       true
     }
@@ -118,7 +118,7 @@ pub fn sensor_from(bytes: [u8], bounds: [Size], first_line: Int) -> Int {
 // Reads the sensor that begins on that line. Also returns the line on which the next one does, or
 // else the number of lines.
 pub inline fn parts_at(
-  edit ranges: Ranges,
+  edit range_cache: RangeCache,
   numbers: Numbers,
   bytes: [u8],
   bounds: [Size],
@@ -128,7 +128,7 @@ pub inline fn parts_at(
   claim every line in first_line + 1..result.1 { not begins_sensor(bytes, bounds, line) }
   claim result.1 > first_line or result.1 == bounds.size - 1
   claim if are_read(numbers, bytes, bounds, first_line, result.1) {
-    result.0.are_written(ranges, numbers, bytes, bounds, first_line, result.1)
+    result.0.are_written(range_cache, numbers, bytes, bounds, first_line, result.1)
   }
 
   name_start = skip_blanks(bytes, bounds[first_line] + "sensor ".size)
@@ -138,7 +138,7 @@ pub inline fn parts_at(
 
   for line in first_line + 1..bounds.size - 1 {
     invariant if are_read(numbers, bytes, bounds, first_line, line) {
-      parts.are_written(ranges, numbers, bytes, bounds, first_line, line)
+      parts.are_written(range_cache, numbers, bytes, bounds, first_line, line)
     }
 
     proof if numbers.have_line(bytes, bounds[line], bounds[line + 1]) {
@@ -152,7 +152,7 @@ pub inline fn parts_at(
     } else if first_letter == 'p' {
       parts.previous = numbers_between(numbers, start, bounds[line + 1])
     } else if first_letter == 'r' {
-      parts.range = ranges.find(bytes, start + "range".size)
+      parts.range = range_cache.find(bytes, start + "range".size)
     } else if first_letter == 't' {
       parts.tolerance = numbers.count_before(start)
       parts.tolerance_start = skip_blanks(bytes, start + "tolerance ".size)

@@ -3,7 +3,7 @@ import ./estimates { Estimates }
 import ./evidence { Dip, Excess }
 import ./findings { Findings }
 import ./numbers { Numbers }
-import ./ranges { KnownRange }
+import ./range_cache { KnownRange }
 import ./scan { Part, Parts }
 import ./short { Short, ShortRange, max_terms }
 import ./short_checks { Curves }

@@ -7,7 +7,7 @@ import ./numbers { Numbers }
 import ./output { Output, stride }
 import ./places { Places }
 import ./printed_excess { places_for_short }
-import ./ranges { KnownRange }
+import ./range_cache { KnownRange }
 import ./scan { Parts }
 import ./short { Short }
 import ./short_findings { are_true, screen_pass }

@@ -7,7 +7,7 @@ part syntax_masks
 import masks
 import ./batch { Batch, margin }
 import ./lines { Block, count_before, line_end }
-import ./ranges { Ranges }
+import ./range_cache { RangeCache }
 import ./sensors
 import ./short { skip_blanks }
 import ./spelling { byte_at }
@@ -23,7 +23,7 @@ type Bits = [u64; run_size + 2]
 type Kinds { digits: Bits, spaces: Bits, points: Bits, signs: Bits, letters_e: Bits }
 
 pub type Validator {
-  ranges: Ranges = Ranges(),
+  range_cache: RangeCache = RangeCache(),
 
   // A bit is set somewhere in each word that isn't a number, or in the space before that word. It's
   // set at every letter of a keyword.
@@ -279,7 +279,10 @@ pub simd fn Validator.is_surely_valid(edit self, batch: Batch) -> Bool {
     } else if first_letter == 'p' and has_numbers(bytes, start, "previous", flaws) {
       line = previous_line
     } else if first_letter == 'r' and has_numbers(bytes, start, "range", flaws) {
-      if @ranges.at(@ranges.find(bytes, start + "range".size)).range is none { return false }
+      if @range_cache.at(@range_cache.find(bytes, start + "range".size)).range is none {
+        return false
+      }
+
       line = range_line
     } else if first_letter == 't' and has_numbers(bytes, start, "tolerance", flaws) {
       if not is_tolerance(bytes, start + "tolerance ".size) { return false }

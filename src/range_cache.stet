@@ -49,7 +49,7 @@ pub spec fn is_rest_of_line(text: [u8], bytes: [u8], at: Int) -> Bool {
 
 // A hash table that's emptied whenever its slots have all been used. It has far more buckets than
 // slots, since a collision would cost a wrong guess of a branch on many of a range's sensors.
-pub type Ranges {
+pub type RangeCache {
   slots: List<KnownRange> = List.filled(slot_count, KnownRange {}),
   used: Size = 0,
   buckets: [u8; bucket_count] = [empty; bucket_count],
@@ -64,13 +64,13 @@ const bucket_bits = 10
 const bucket_count = 1 << bucket_bits
 const empty: u8 = 255
 
-pub fn Ranges.new() -> Ranges { Ranges {} }
+pub fn RangeCache.new() -> RangeCache { RangeCache {} }
 
-pub fn Ranges.at(self, slot: Slot) -> edit KnownRange { @slots[slot] }
+pub fn RangeCache.at(self, slot: Slot) -> edit KnownRange { @slots[slot] }
 
 // Takes where a range line's keyword ends in a batch. The slot is good until the next call. Each of
 // the line's words has to be a number.
-pub inline fn Ranges.find(edit self, bytes: [u8], at: Int) -> Slot {
+pub inline fn RangeCache.find(edit self, bytes: [u8], at: Int) -> Slot {
   claim is_rest_of_line(@at(result).text, bytes, at)
 
   line = bytes[at..at + 32]
@@ -97,7 +97,7 @@ pub inline fn Ranges.find(edit self, bytes: [u8], at: Int) -> Slot {
 }
 
 // A line that's too long to be compared has no bucket, so it's read again each time.
-fn Ranges.add(edit self, bytes: [u8], at: Int, bucket: Int?) -> Slot {
+fn RangeCache.add(edit self, bytes: [u8], at: Int, bucket: Int?) -> Slot {
   proved require bucket is none or any k in 0..32 { bytes.get(at + k) == '\n' }
   claim is_rest_of_line(@at(result).text, bytes, at)
 

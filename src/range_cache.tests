@@ -2,16 +2,16 @@ import sim
 import ./batch { margin }
 import ./helpers { batch_of }
 
-fn described(edit ranges: Ranges, line: Str) -> Text? {
-  slot = ranges.find(batch_of("{line}\n{Sim.below(100)}").bytes, margin)
-  range = try ranges.at(slot).range
-  words = ranges.at(slot).words()
+fn described(edit cache: RangeCache, line: Str) -> Text? {
+  slot = cache.find(batch_of("{line}\n{Sim.below(100)}").bytes, margin)
+  range = try cache.at(slot).range
+  words = cache.at(slot).words()
   "{words[..words.size - stride].utf8_lossy()}: {range.low} {range.high} {range.exponent}"
 }
 
 fn alone(line: Str) -> Text? {
-  var ranges = Ranges()
-  described(edit ranges, line)
+  var cache = RangeCache()
+  described(edit cache, line)
 }
 
 test "a range is read and written" (_round: u8) {
@@ -21,20 +21,20 @@ test "a range is read and written" (_round: u8) {
 }
 
 test "a range is never taken for another that starts the same way" (_round: u8) {
-  var ranges = Ranges()
+  var cache = RangeCache()
   for _ in 0..150 {
     line = " -{"0".repeat(sim.one_of([0, 10, 25, 26, 27, 28, 29, 40]))}1 {Sim.below(20)}"
-    expect described(edit ranges, line) == alone(line)
+    expect described(edit cache, line) == alone(line)
   }
 }
 
 test "a slot that's used again has no old weights" {
-  var ranges = Ranges()
+  var cache = RangeCache()
   for high in 1..=100 {
-    slot = ranges.find(batch_of(" 0 {high}").bytes, margin)
+    slot = cache.find(batch_of(" 0 {high}").bytes, margin)
     for degree in [2, 1, 2] {
-      ranges.at(slot).prepare(degree)
-      expect ranges.at(slot).weights(degree)
+      cache.at(slot).prepare(degree)
+      expect cache.at(slot).weights(degree)
         == Weights(ShortRange { low: 0, high, exponent: 0 }, degree)
     }
   }
