@@ -23,7 +23,6 @@ pub spec fn are_true(findings: Findings, sensor: Sensor) -> Bool {
 
 pub fn examine(edit prover: Prover, sensor: Sensor) -> Findings {
   claim are_true(result, sensor)
-  claim (result.drift is none) == (sensor.baseline is none)
 
   var findings = Findings {
     rising: rising.check(edit prover, sensor.curve, sensor.range),

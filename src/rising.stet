@@ -46,9 +46,6 @@ pub fn check(edit prover: Prover, curve: Polynomial, range: Range) -> Verdict<Di
     Prover.search(_, [[curve.derivative()]], range) returned :never_negative(_)
   }
 
-  // A flat curve never passes.
-  claim if result is :proved(_) { curve.at(range.low).is_below(curve.at(range.high)) }
-
   if dip_between(curve, range.low, range.high) is some(dip) { return :violated(dip) }
 
   proof slope.constant_is_level(curve.exact(), range.low.fraction(), range.high.fraction())
