@@ -18,7 +18,7 @@ import ./theory/forms { form }
 import ./theory/fractions
 import ./theory/margins { whole_margin }
 import ./theory/rescaling
-import ./weights { Matrix, Weights, column_of, weight_at }
+import ./weights { Matrix, Weights, column_of }
 
 // Each of two sums is off by under 2^32 for each term (see sum_is_close). The tolerance counts as
 // one more term.

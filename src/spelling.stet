@@ -170,13 +170,6 @@ pub spec fn are_stops(text: [u8], at: Int, point: Int, end: Int) -> Bool {
     }
 }
 
-pub proof fn mantissa_by_stops(text: [u8], at: Int, point: Int, end: Int) {
-  require are_stops(text, at, point, end)
-  claim if is_number_at(text, at) or not ('+' <= byte_at(text, end) <= '9') {
-    mantissa_end(text, at) == end and point_of(text, at) == point
-  }
-}
-
 pub proof fn whole_word(text: [u8], point: Int, end: Int) {
   ends_well = end == text.size or is_exponent(text, end, text.size)
 

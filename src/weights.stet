@@ -66,24 +66,6 @@ spec fn are_right(
     and are_slopes(slopes, values, degree, max_terms)
 }
 
-pub proof fn weight_at(weights: Weights, i: Degree, j: Degree) {
-  (degree, value) = (weights.degree, weights.values[i][j])
-
-  require j <= degree
-
-  claim if i <= degree {
-    is_weight(value, weights.scales[i], column_of(weights.range, j).weight(degree, i))
-  } else {
-    value == 0
-  }
-
-  claim if j < degree {
-    weights.slopes[i][j] == Int(weights.values[i][j + 1]) - value
-  }
-
-  claim if degree == 0 { weights.slopes[i][j] == 0 }
-}
-
 // A constant's slope is zero.
 spec fn are_slopes(slopes: Matrix, values: Matrix, degree: Degree, rows: Int) -> Bool {
   every i in 0..max_terms {

@@ -120,11 +120,6 @@ pub spec fn is_clear(values: [Int]) -> Bool {
   }
 }
 
-pub proof fn is_clear_at(values: [Int], mix: Mix) {
-  require is_clear(values), mix.u >= 0, mix.v >= 0
-  claim blend(values, mix.u, mix.v) >= 0
-}
-
 pub proof fn clean_is_clear(values: [Int]) {
   require is_clean(values)
   claim is_clear(values)

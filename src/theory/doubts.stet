@@ -53,10 +53,6 @@ pub spec fn is_confined(
   }
 }
 
-pub proof fn at_first(groups: [Group], whole: Interval) {
-  claim is_confined(groups, whole, [], [whole])
-}
-
 pub proof fn drop_clean(
   groups: [Group],
   whole: Interval,
@@ -111,11 +107,6 @@ pub proof fn halve_last(groups: [Group], whole: Interval, undecided: [Range], pe
   claim is_confined(groups, whole, undecided, both)
 }
 
-pub proof fn none_left(groups: [Group], whole: Interval, undecided: [Range], pending: [Interval]) {
-  require is_confined(groups, whole, undecided, pending), undecided.is_empty(), pending.is_empty()
-  claim one_always_holds(groups, whole)
-}
-
 pub proof fn clear_between(groups: [Group], range: Range, undecided: [Range], listed: [Range]) {
   require is_confined(groups, range.interval(), undecided, [])
   require every x: Fraction {
@@ -130,12 +121,6 @@ pub proof fn clear_between(groups: [Group], range: Range, undecided: [Range], li
 pub spec fn is_clear_between(groups: [Group], range: Range, listed: [Range]) -> Bool {
   every stretch: Interval {
     if range.is_decided(stretch, listed) { one_always_holds(groups, stretch) }
-  }
-}
-
-pub proof fn both_are_covered(parts: [Range], more: [Range]) {
-  claim every x: Fraction {
-    if is_covered(x, parts) or is_covered(x, more) { is_covered(x, parts + more) }
   }
 }
 

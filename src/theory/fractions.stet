@@ -24,11 +24,6 @@ pub proof fn same_ends(readings: Interval, low: Fraction, high: Fraction) {
   }
 }
 
-pub proof fn over_one_bottom(gap: Fraction, p: Int, a: Fraction, q: Int, b: Fraction) {
-  require gap.bottom == p * a.bottom, gap.bottom == q * b.bottom, gap.top == p * a.top - q * b.top
-  claim gap.equals(a.minus(b))
-}
-
 pub proof fn more_zeros(digits: Int, exponent: Int, lower: Int) {
   require lower <= exponent
   claim scientific(digits * power(10, exponent - lower), lower).equals(scientific(digits, exponent))
@@ -36,11 +31,6 @@ pub proof fn more_zeros(digits: Int, exponent: Int, lower: Int) {
   big.exponents_add(10, exponent - lower, max(lower, 0))
   big.exponents_add(10, exponent - lower + max(lower, 0), max(-exponent, 0))
   big.exponents_add(10, max(exponent, 0), max(-lower, 0))
-}
-
-pub proof fn subtract_alike(a: Fraction, same_a: Fraction, b: Fraction, same_b: Fraction) {
-  require a.equals(same_a), b.equals(same_b)
-  claim a.minus(b).equals(same_a.minus(same_b))
 }
 
 pub proof fn subtract_digits(a_digits: Int, b_digits: Int, exponent: Int) {

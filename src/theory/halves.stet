@@ -109,12 +109,6 @@ pub proof fn shifted_has_bits(value: Int, bits: Int, added: Int) {
   claim has_bits(value * power(2, added), bits + added)
 }
 
-pub proof fn parts_cover(readings: Interval) {
-  claim every x: Fraction {
-    if readings.has(x) { lower_part(readings).has(x) or upper_part(readings).has(x) }
-  }
-}
-
 // Halves that were rounded down can only understate the polynomial.
 pub proof fn clear_by_halves(whole: [Int], lower: [Int], upper: [Int]) {
   degree = whole.size - 1

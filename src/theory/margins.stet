@@ -96,19 +96,6 @@ proof fn difference_at(gap: Curve, a: Curve, b: Curve, x: Fraction) {
   claim gap.at(x).equals(a.at(x).minus(b.at(x)))
 }
 
-pub proof fn near_by_margins(
-  above: [Int],
-  below: [Int],
-  curve: Curve,
-  other: Curve,
-  tolerance: Fraction,
-  readings: Interval,
-) {
-  require is_margin(above, curve, other, tolerance), is_never_negative(above, readings)
-  require is_margin(below, other, curve, tolerance), is_never_negative(below, readings)
-  claim curve.stays_near(other, tolerance, readings)
-}
-
 pub spec fn whole_margin(high: [Int], low: [Int], tolerance: Int) -> [Int] {
   opaque
 

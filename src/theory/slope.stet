@@ -57,12 +57,6 @@ pub proof fn compare_over_one_bottom(curve: Curve, x: Fraction, y: Fraction) {
   )
 }
 
-pub proof fn has_expanded(readings: Interval, top: Int, bottom: Int, factor: Int) {
-  require bottom > 0, factor > 0, readings.has(Fraction { top, bottom })
-  claim bottom * factor > 0
-    and readings.has(Fraction { top: top * factor, bottom: bottom * factor })
-}
-
 // The slope is never negative in an interval that has from / bottom and to / bottom, in that order.
 spec fn is_uphill(terms: [Int], readings: Interval, from: Int, to: Int, bottom: Int) -> Bool {
   bottom > 0
