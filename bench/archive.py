@@ -1,8 +1,14 @@
-"""Prints a made-up archive of calibrations, like the one that TICKET.md describes.
+"""Prints a made-up archive of a lab's calibrations, to time the program on.
 
     python3 bench/archive.py 1000000 > tmp/archive.txt
 
-Four more numbers set how often a sensor passes at once, comes close, is violated and touches a limit.
+Most curves have a degree of 2 to 5, and a few 7 or 10. Their coefficients have 7 to 17 significant
+digits, as fitting programs print them, and their ranges are in mV/V or in converter counts. Nearly
+all have a previous curve, and a tolerance of about 0.2% of capacity.
+
+Of every 1,000 sensors, about 866 pass at once, 88 come close to a limit, 45 break one, and 1 touches
+one and stays undecided. Four more numbers change that mix, so `1000000 0 0 1 0` makes only sensors
+that are meant to fail.
 """
 import random
 import sys

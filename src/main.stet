@@ -29,7 +29,9 @@ Options is cli.Cli {
   file as "FILE", depth as "-d --depth N", places as "--places N"
 }
 
-// The same options as above, with any operands at all.
+// Repeats Options with any operands at all, for `mistake_to_report`. A new option goes in both.
+// They can't be one generic type, since the limits in package.stet name the arguments, and Stet
+// then refuses a generic command line.
 data OnlyOptions { operands: List<Text>, depth: Size?, places: Places? }
 
 OnlyOptions is cli.Cli {

@@ -122,14 +122,21 @@ fn describe_sample(edit output: Output, reading: Short, force: Force, places: Si
   output.add_wide(force.digits, force.exponent, places)
 }
 
-// A tolerance is usually written just as the report would write it.
+// A tolerance is usually written just as the report would write it, so it can be copied. That's so
+// of 50, 0.25 and 10.01. Any other spelling is written out from its value.
 inline fn write_tolerance(edit output: Output, parts: Parts, numbers: Numbers, bytes: [u8]) {
   word = bytes[parts.tolerance_start..][..stride + 1]
   size = (~masks.bitmask_x32(k => word[k] -% '.' <= '9' - '.')).trailing_zeros()
   points = masks.bitmask_x32(k => word[k] == '.')
   last = bytes[parts.tolerance_start + size - 1]
+
+  // It starts with 1 to 9, or has a point second. That rules out .5 and 00.5, and also 0.
   starts_well = (word[0] > '0') | (points & 3 == 2)
+
+  // It ends with 1 to 9, or with 0 if it has no point. That rules out 5. and 0.50.
   ends_well = (last > '0') | ((last == '0') & (points.trailing_zeros() >= size))
+
+  // The digits and point are the whole word, and fit in 32 bytes. That rules out +5 and 1e2.
   if (word[size] <= ' ') & starts_well & ends_well {
     output.add_start_of(word, size)
   } else {
