@@ -2,10 +2,8 @@ import sim
 import ./archives {
   any_sensor, close_sensor, file_of, in_extreme_units, odd_sensor, sensor_with_percentage,
 }
-import ./helpers { batch_of, number }
+import ./helpers { any_digits, batch_of, lab, number, tie_digits }
 import ./models
-
-const lab: [u8] = embed "../examples/lab.txt"
 
 // Returns how many sensors the general code had to check.
 fn expect_general_report(file: Str, depth_limit: Size, places: Places? = none) -> ignorable Size {
@@ -54,17 +52,14 @@ test "any sensors get the general code's report with fewer places" (places: Plac
   expect_general_report(file, 20, each(places, places % 4))
 }
 
-// Digits such as these make ties and long carries common.
-fn any_digits(most: Size) -> Text {
-  List.filled_by(Sim.below(most + 1), _ => sim.one_of(["0", "0", "4", "5", "9", "9"])).join("")
-}
-
 test "a drift is printed with the fewest places that show it's more than its printed limit" (
   places: Places,
 ) {
   most = each(3, 8, 40)
-  limit = number("{any_digits(2)}.{any_digits(most)}0")
-  gap = limit.add(number("{any_digits(2)}{1 + Sim.below(9)}e-{Sim.below(2 * most)}"))
+  whole = any_digits(Sim.below(3), tie_digits)
+  limit = number("{whole}.{any_digits(Sim.below(most + 1), tie_digits)}0")
+  leading = any_digits(Sim.below(3), tie_digits)
+  gap = limit.add(number("{leading}{1 + Sim.below(9)}e-{Sim.below(2 * most)}"))
   (least, percentage) = (each(places, places % 3), each("", " or 0%"))
 
   var count: Size = least
@@ -74,7 +69,7 @@ test "a drift is printed with the fewest places that show it's more than its pri
     count += 1
   }
 
-  previous = number("-0.{any_digits(most)}1")
+  previous = number("-0.{any_digits(Sim.below(most + 1), tie_digits)}1")
   force = previous.add(sim.one_of([gap, gap.neg()]))
   lines = "range 0 1\ncurve {force} 1\nprevious {previous} 1\ntolerance {limit}{percentage}"
   var checker = Checker(0, least), output = Output()

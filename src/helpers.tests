@@ -11,6 +11,8 @@ import ./short { Short, ShortRange }
 import ./tolerance { Tolerance }
 import ./wide { Wide }
 
+pub const lab: [u8] = embed "../examples/lab.txt"
+
 pub fn number(text: Str) -> Number { Number.parse(text) else panic("not a number: {text}") }
 
 // Reads coefficients such as "1 0 -2.5", with the constant first.
@@ -87,19 +89,27 @@ pub fn batch_of(text: [u8]) -> Batch {
   batch
 }
 
-fn any_digits(count: Int) -> Text {
-  List.filled_by(count, _ => "{sim.one_of([0, 9, Sim.below(10), Sim.below(10)])}").join("")
+// Returns that many digits, each picked from these. A digit that's repeated is picked more often.
+pub fn any_digits(count: Int, choices: Str) -> Text {
+  List.filled_by(count, _ => "{Char(choices[Sim.below(choices.size)])}").join("")
 }
+
+// These make ties and long carries common when a number is rounded.
+pub const tie_digits = "0045999"
+
+// These have every digit, but often make zeros at either end of a number, and the largest numbers.
+const edge_digits = "00000999990123456789"
 
 // Returns a number in any of the ways that one can be written.
 pub fn any_number() -> Text {
   zeros = "0".repeat(sim.one_of([0, 0, Sim.below(8), Sim.below(40)]))
   padding = "0".repeat(sim.one_of([0, 0, 0, Sim.below(20)]))
-  var mantissa = "{zeros}{any_digits(1 + Sim.below(20))}{padding}"
+  var mantissa = "{zeros}{any_digits(1 + Sim.below(20), edge_digits)}{padding}"
   if Sim.below(4) > 0 { mantissa.insert(Sim.below(mantissa.size + 1), ".") }
 
   signs = ["", "-", "+"]
-  exponent = "{sim.one_of(["e", "E"])}{sim.one_of(signs)}{any_digits(1 + Sim.below(3))}"
+  exponent =
+    "{sim.one_of(["e", "E"])}{sim.one_of(signs)}{any_digits(1 + Sim.below(3), edge_digits)}"
   "{sim.one_of(signs)}{mantissa}{sim.one_of(["", exponent])}"
 }
 

@@ -1,7 +1,6 @@
 // These tests run the real main on a simulated machine.
 import server/scenarios { CommandResult, run_command, write_file }
-
-const lab: [u8] = embed "../examples/lab.txt"
+import ./helpers { lab }
 
 fn with_tool(scene: fn()) { scenarios.run(main, autostart: false, scene) }
 

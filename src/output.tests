@@ -1,6 +1,6 @@
 import sim
 import ./exact { Number }
-import ./helpers { Long, any_int, exact_number, stored_wide }
+import ./helpers { Long, any_digits, any_int, exact_number, stored_wide, tie_digits }
 import ./places
 
 test "a short number is written as a long one is" (exponent: i8) {
@@ -17,11 +17,10 @@ test "a wide number is written as a long one is" (long: Long, exponent: i8) {
   expect output.written() == "{Number.scientific(digits, exponent)}".bytes
 }
 
-// Digits such as these make ties and long carries common.
 test "a wide number is rounded as a long one is" (drawn: u8) {
   count: Size = drawn % 64
-  written = List.filled_by(1 + Sim.below(50), _ => sim.one_of(["0", "4", "5", "9", "9", "9"]))
-  digits = helpers.number("{each("", "-")}{written.join("")}").digits
+  written = any_digits(1 + Sim.below(50), tie_digits)
+  digits = helpers.number("{each("", "-")}{written}").digits
   for exponent in -count - written.size - 18..3 {
     var output = Output()
     output.add_wide(stored_wide<max_limbs>(digits), exponent, count)

@@ -1,9 +1,8 @@
 import sim
 import system { FakeDisk, FakeStdout }
 import ./archives { any_sensor, close_sensor, odd_sensor, sensor_with_percentage }
+import ./helpers { lab }
 import ./models
-
-const lab: [u8] = embed "../examples/lab.txt"
 
 with Stdout, Console = FakeStdout.new(), Fs, Disk, FileInfo, FileControl = FakeDisk.new()
 with Workers = Pool { depth_limit: 8 }

@@ -1,9 +1,7 @@
 import sim
 import ./archives { any_sensor, file_of }
 import ./exact { Number }
-import ./helpers { any_number, batch_of }
-
-const lab: [u8] = embed "../examples/lab.txt"
+import ./helpers { any_number, batch_of, lab }
 
 fn is_confirmed(file: [u8]) -> Bool {
   var validator = Validator()
