@@ -1,11 +1,29 @@
 import sim
 import ./helpers { amounts, between, curve, number, readings_in, with_roots }
 
+// What a drift check is given, apart from its depth.
+data Case { curve: Polynomial, baseline: Baseline, range: Range }
+
+fn Case.new(coefficients: Str, previous: Str, tolerance: Str, range: Range) -> Case {
+  baseline = Baseline { previous: curve(previous), tolerance: amounts(tolerance) }
+  Case { curve: curve(coefficients), baseline, range }
+}
+
+fn Case.verdict(self, depth_limit: Size) -> Verdict<Excess> {
+  var prover = Prover(depth_limit)
+  check(edit prover, @curve, @baseline, @range)
+}
+
+fn Case.shortened(self, take verdict: Verdict<Excess>, places: Places) -> Verdict<Excess> {
+  shorten(edit verdict, @curve, @baseline, @range, places)
+  verdict
+}
+
+// A tolerance that's a force
+
 // Compares a curve with 250x, for readings from -1 to 2.
 fn checked(coefficients: Str, tolerance: Str, depth_limit: Size) -> Text {
-  var prover = Prover(depth_limit)
-  baseline = Baseline { previous: curve("0 250"), tolerance: amounts(tolerance) }
-  match check(edit prover, curve(coefficients), baseline, between("-1", "2")) {
+  match Case(coefficients, "0 250", tolerance, between("-1", "2")).verdict(depth_limit) {
     :proved(pieces) => "proved in {pieces}"
     :violated(Excess { reading, force, previous_force, gap, allowed: _ }) =>
       "{reading}: {force} and {previous_force} are {gap} apart"
@@ -29,32 +47,24 @@ test checked {
 
 test "ranges that are undecided on either side are all listed" {
   // The difference is 3x - x³, which touches -2 at -1 and 2 at 1.
-  var prover = Prover(8)
-  baseline = Baseline { previous: curve("0 250"), tolerance: amounts("2") }
-  verdict = check(edit prover, curve("0 253 0 -1"), baseline, between("-1.5", "1.5"))
+  verdict = Case("0 253 0 -1", "0 250", "2", between("-1.5", "1.5")).verdict(8)
   expect verdict is :undecided(parts)
     and parts.map(part => "{part}") == ["-1.008 to -0.996", "0.996 to 1.008"]
 }
 
 test "a violation on one side outranks an undecided range on the other" {
-  var prover = Prover(8)
-  baseline = Baseline { previous: curve("0 250"), tolerance: amounts("2") }
   range = each(between("-1.5", "2.1"), between("-2.1", "1.5"))
-  expect check(edit prover, curve("0 253 0 -1"), baseline, range) is :violated(_)
+  expect Case("0 253 0 -1", "0 250", "2", range).verdict(8) is :violated(_)
 }
 
 test "a reading that's already shorter than the range's width is reported as it is" {
-  var prover = Prover(0)
-  baseline = Baseline { previous: curve("0"), tolerance: amounts("0.5") }
-  verdict = check(edit prover, curve("0 1"), baseline, between("1", "1.001"))
+  verdict = Case("0 1", "0", "0.5", between("1", "1.001")).verdict(0)
   expect verdict is :violated(excess) and "{excess.reading}" == "1"
 }
 
 test "a reading is reported in full if no rounding of it shows the violation" {
-  var prover = Prover(0)
   high = "1.{"0".repeat(each(0, 63, 64, 1000))}1"
-  baseline = Baseline { previous: curve("0"), tolerance: amounts("1") }
-  verdict = check(edit prover, curve("0 1"), baseline, between("0", high))
+  verdict = Case("0 1", "0", "1", between("0", high)).verdict(0)
   expect verdict is :violated(excess) and "{excess.reading}" == high
 }
 
@@ -62,10 +72,10 @@ type Root = Int where 0 <= it <= 100
 type Roots = List<Root> where it.size <= 5
 
 test "no sampled reading contradicts a proof" (roots: Roots, thousandths: u8) {
-  var prover = Prover(20)
   difference = with_roots(roots)
   baseline = Baseline { previous: curve("3 -7 0.5"), tolerance: amounts("{thousandths}e-3") }
-  verdict = check(edit prover, baseline.previous.sub(difference), baseline, between("0", "1"))
+  case = Case { curve: baseline.previous.sub(difference), baseline, range: between("0", "1") }
+  verdict = case.verdict(20)
 
   exceeds = List.filled_by(101, i => difference.at(number("{i}e-2"))).any(gap => {
     Number { digits: gap.digits.abs(), places: gap.places }.compare(number("{thousandths}e-3")) > 0
@@ -74,10 +84,10 @@ test "no sampled reading contradicts a proof" (roots: Roots, thousandths: u8) {
   if exceeds { expect verdict is :violated(_) }
 }
 
+// A tolerance with a percentage
+
 fn verdict_for(coefficients: Str, previous: Str, tolerance: Str) -> Text {
-  var prover = Prover(64)
-  baseline = Baseline { previous: curve(previous), tolerance: amounts(tolerance) }
-  match check(edit prover, curve(coefficients), baseline, between("-1", "2")) {
+  match Case(coefficients, previous, tolerance, between("-1", "2")).verdict(64) {
     :proved(_) => "proved"
     :violated(excess) => "{excess.gap} is over {excess.allowed} at {excess.reading}"
     :undecided(parts) => "undecided in {parts.size}"
@@ -100,37 +110,35 @@ test verdict_for {
   "0 251", "0 250", "0.4%FS"                 => "proved"
 }
 
-data Drifted { curve: Polynomial, previous: Polynomial, range: Range }
-
 // Small whole numbers make ties and exact touches common. The force often crosses zero.
-fn any_drifted() -> Drifted {
+fn any_case() -> Case {
   low = Sim.below(7) - 4
   previous = List.filled_by(1 + Sim.below(4), _ => 100 * (Sim.below(7) - 3))
   drifted = List.filled_by(1 + Sim.below(4), i => (previous.get(i) else 0) + Sim.below(5) - 2)
   size = sim.one_of([drifted.size, max(drifted.size, previous.size)])
-  Drifted {
-    curve: curve(List.filled_by(size, i => "{drifted.get(i) else previous[i]}").join(" ")),
-    previous: curve(previous.map(term => "{term}").join(" ")),
-    range: between("{low}", "{low + 1 + Sim.below(4)}"),
-  }
+  Case(
+    List.filled_by(size, i => "{drifted.get(i) else previous[i]}").join(" "),
+    previous.map(term => "{term}").join(" "),
+    "0",
+    between("{low}", "{low + 1 + Sim.below(4)}"),
+  )
 }
 
-fn Drifted.verdict(self, written: [Text], depth_limit: Size) -> Verdict<Excess> {
-  var prover = Prover(depth_limit)
-  baseline = Baseline { previous: @previous, tolerance: amounts(written.join(" or ")) }
-  check(edit prover, @curve, baseline, @range)
+// The same curves and range, with a tolerance of these amounts.
+fn Case.within(self, written: [Text]) -> Case {
+  Case { ..self, baseline: Baseline { ..@baseline, tolerance: amounts(written.join(" or ")) } }
 }
 
 fn any_amount(suffix: Str) -> Text { "{sim.one_of(["0", "0.5", "1", "2", "3", "8"])}{suffix}" }
 
 test "adding an amount never loses a proof at the same depth" (_round: u8) {
-  drifted = any_drifted()
+  case = any_case()
   written = [any_amount(""), any_amount("%"), any_amount("%FS")]
   for depth in [0, 1, 2, 3, 12] {
     // Each bit of the index chooses an amount.
     proved = List.filled_by(8, bits => {
       chosen = [0, 1, 2].filter(i => (bits >> i) & 1 == 1).map(i => written[i])
-      bits > 0 and drifted.verdict(chosen, depth) is :proved(_)
+      bits > 0 and case.within(chosen).verdict(depth) is :proved(_)
     })
 
     for bits in 1..8 {
@@ -142,9 +150,9 @@ test "adding an amount never loses a proof at the same depth" (_round: u8) {
 }
 
 test "a percentage of zero changes neither a verdict nor a violation's reading" (depth: u8) {
-  (drifted, force) = (any_drifted(), any_amount(""))
-  before = drifted.verdict([force], depth % 8)
-  after = drifted.verdict([force, each("0%", "0%FS")], depth % 8)
+  (case, force) = (any_case(), any_amount(""))
+  before = case.within([force]).verdict(depth % 8)
+  after = case.within([force, each("0%", "0%FS")]).verdict(depth % 8)
   if before is :violated(excess) {
     expect after is :violated(same) and same.reading == excess.reading
   } else {
@@ -152,13 +160,12 @@ test "a percentage of zero changes neither a verdict nor a violation's reading" 
   }
 }
 
+// Shortening a violation's reading
+
 // The previous curve is zero.
 fn shortened(difference: Str, tolerance: Str, low: Str, high: Str, places: Places) -> Text {
-  var prover = Prover(64)
-  baseline = Baseline { previous: curve("0"), tolerance: amounts(tolerance) }
-  var verdict = check(edit prover, curve(difference), baseline, between(low, high))
-  shorten(edit verdict, curve(difference), baseline, between(low, high), places)
-  :violated(excess) = verdict else return "no excess"
+  case = Case(difference, "0", tolerance, between(low, high))
+  :violated(excess) = case.shortened(case.verdict(64), places) else return "no excess"
   "{excess.gap} at {excess.reading}"
 }
 
@@ -177,11 +184,10 @@ test "drift is shown by a short reading if any shows it" (roots: Roots, thousand
   tolerance = amounts("{thousandths}e-3{each("", "%", " or 9%", " or 2%FS")}")
   baseline = Baseline { previous, tolerance }
   range = between("{Sim.below(400) - 200}e-3", "{800 + Sim.below(400)}e-3")
-  var prover = Prover(20)
-  found = check(edit prover, drifted, baseline, range)
+  case = Case { curve: drifted, baseline, range }
+  found = case.verdict(20)
   for places in 0..=2 {
-    var verdict = copy found
-    shorten(edit verdict, drifted, baseline, range, places)
+    verdict = case.shortened(found, places)
     :violated(excess) = verdict else continue
 
     showing = readings_in(range, places)
