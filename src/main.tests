@@ -1,11 +1,28 @@
 // These tests run the real main on a simulated machine.
-import server/scenarios { CommandResult, run_command, write_file }
+import server/scenarios { CommandResult, run_command }
 import ./helpers { lab }
 
-fn with_tool(scene: fn()) { scenarios.run(main, autostart: false, scene) }
+// Runs the command with the input both in cells.txt and on standard input. Every test compares a
+// run through this.
+fn expect_command(arguments: Str, input: [u8], expected: CommandResult) {
+  scenarios.run(main, autostart: false, files: [("cells.txt", input)], () => {
+    expect run_command(arguments, input: input) == expected
+  })
+}
+
+// Gives it the input as a file, and then through a pipe.
+fn expect_run(options: Str, input: [u8], expected: CommandResult) {
+  for file in ["cells.txt", "-"] { expect_command("{options} {file}", input, expected) }
+}
+
+fn reported(exit_code: Int, stdout: Str) -> CommandResult { CommandResult { exit_code, stdout } }
+
+fn refusal(message: Str) -> CommandResult {
+  CommandResult { exit_code: 2, stderr: "calprove: {message}\n" }
+}
 
 test "the example has each kind of result" with scenarios {
-  expected = """
+  stdout = """
     uniaxial-500: passed
       rising: proved from 0 to 2, in 1 piece
       within 0.25 of the previous curve: proved from 0 to 2, in 2 pieces
@@ -26,22 +43,33 @@ test "the example has each kind of result" with scenarios {
     4 sensors: 1 passed, 2 failed, 1 undecided
 
     """
-  with_tool(() => {
-    expect run_command("-", input: lab) == CommandResult { exit_code: 1, stdout: expected }
-  })
+  expect_run("", lab, reported(1, stdout))
 }
 
 test "a curve that needs one halving is undecided without it" with scenarios {
   cube = "sensor A\nrange -1 1\ncurve 0 0 0 1\n"
-  with_tool(() => {
-    expect run_command("--depth 1 -", input: cube).exit_code == 0
-    expect run_command("--depth 0 -", input: cube).exit_code == 3
-  })
+  proved = """
+    A: passed
+      rising: proved from -1 to 1, in 2 pieces
+      drift: not checked, since there's no previous curve
+    1 sensor: 1 passed, 0 failed, 0 undecided
+
+    """
+  undecided = """
+    A: UNDECIDED
+      rising: undecided at depth 0
+        readings from -1 to 1
+      drift: not checked, since there's no previous curve
+    1 sensor: 0 passed, 0 failed, 1 undecided
+
+    """
+  expect_run("--depth 1", cube, reported(0, proved))
+  expect_run("--depth 0", cube, reported(3, undecided))
 }
 
 test "undecided drift isn't a pass, even for a curve that rises" with scenarios {
   input = "sensor A\nrange -1 2\ncurve 2 251 -1\nprevious 0 250\ntolerance 2.25\n"
-  expected = """
+  stdout = """
     A: UNDECIDED
       rising: proved from -1 to 2, in 1 piece
       within 2.25 of the previous curve: undecided at depth 0
@@ -49,41 +77,23 @@ test "undecided drift isn't a pass, even for a curve that rises" with scenarios 
     1 sensor: 0 passed, 0 failed, 1 undecided
 
     """
-  with_tool(() => {
-    expect run_command("-d 0 -", input: input) == CommandResult { exit_code: 3, stdout: expected }
-  })
+  expect_run("-d 0", input, reported(3, stdout))
 }
 
 test "bad input gets no verdicts at all" with scenarios {
-  with_tool(() => {
-    expect run_command("-", input: "sensor A\nrange 0 1\ncurve 0 1\nsensor B\n")
-      == CommandResult { exit_code: 2, stderr: "calprove: line 4: B has no range line\n" }
-    expect run_command("-")
-      == CommandResult { exit_code: 2, stderr: "calprove: there are no sensors to check\n" }
-    expect run_command("x")
-      == CommandResult { exit_code: 2, stderr: "calprove: \"x\": no such file or folder\n" }
-    expect run_command("--depth -1 -", input: lab).exit_code == 2
-  })
+  input = "sensor A\nrange 0 1\ncurve 0 1\nsensor B\n"
+  expect_run("", input, refusal("line 4: B has no range line"))
+  expect_run("", "", refusal("there are no sensors to check"))
+  expect_command("x", "", refusal(`"x": no such file or folder`))
+  expect_run("--depth -1", lab, misuse("--depth must be at least 0, and not too large"))
 }
 
 test "a comment can't hide a file whose lines end with a carriage return alone" with scenarios {
   input = "sensor A\nrange 0 1\ncurve 0 1\n# From the old logger\rsensor B\rrange 0 1\rcurve 0 -1\r"
-  stderr = "calprove: line 4: this comment has a line break that isn't LF or CR LF\n"
-  with_tool(() => {
-    expect run_command("-", input: input) == CommandResult { exit_code: 2, stderr }
-  })
+  expect_run("", input, refusal("line 4: this comment has a line break that isn't LF or CR LF"))
 }
 
-// Gives it the input as a file, and then through a pipe.
-fn expect_result(input: Str, expected: CommandResult) {
-  write_file("in.txt", input)
-  expect run_command("in.txt") == expected
-  expect run_command("-", input: input) == expected
-}
-
-fn refusal(message: Str) -> CommandResult {
-  CommandResult { exit_code: 2, stderr: "calprove: {message}\n" }
-}
+fn misuse(message: Str) -> CommandResult { refusal("{message} (see --help)") }
 
 fn incomplete(line: Int) -> CommandResult {
   refusal(
@@ -105,23 +115,31 @@ fn zero_in_comment(line: Int) -> CommandResult {
 
 test "a failing sensor isn't lost in zero bytes that begin in a comment" with scenarios {
   whole = "# bay 1\nsensor a\nrange 0 2\ncurve 0 25.4 -20\nsensor b\nrange 0 2\ncurve 0 25\n"
-  with_tool(() => {
-    expect run_command("-", input: whole).exit_code == 1
-    expect_result("{whole[..5]}{"\u{0}".repeat(35)}{whole[40..]}", zero_in_comment(1))
-  })
+  stdout = """
+    a: FAILED
+      rising: violated
+        reading 0 gives 0
+        reading 2 gives -29.2, which is no higher
+      drift: not checked, since there's no previous curve
+    b: passed
+      rising: proved from 0 to 2, in 1 piece
+      drift: not checked, since there's no previous curve
+    2 sensors: 1 passed, 1 failed, 0 undecided
+
+    """
+  expect_run("", whole, reported(1, stdout))
+  expect_run("", "{whole[..5]}{"\u{0}".repeat(35)}{whole[40..]}", zero_in_comment(1))
 }
 
 test "a zero byte in a comment is reported if it's the first mistake" with scenarios {
   good = "sensor a\r\n  range 0 2\r\n  curve 0 25\r\n"
   wrong = "sensor b\r\n  range 0 2\r\n  curve 0 25,4\r\n"
-  with_tool(() => {
-    expect_result("{good}\u{feff}  # checked in May\u{0}\r\n{wrong}", zero_in_comment(4))
-    expect_result("{wrong}#\u{0}\r\n", not_a_number(3, "25,4"))
+  expect_run("", "{good}\u{feff}  # checked in May\u{0}\r\n{wrong}", zero_in_comment(4))
+  expect_run("", "{wrong}#\u{0}\r\n", not_a_number(3, "25,4"))
 
-    // The damage took these comments' line feeds.
-    expect_result("{good}# checked\u{0}", zero_in_comment(4))
-    expect_result("# checked\r\u{0}\u{0}\n{good}", zero_in_comment(1))
-  })
+  // The damage took these comments' line feeds.
+  expect_run("", "{good}# checked\u{0}", zero_in_comment(4))
+  expect_run("", "# checked\r\u{0}\u{0}\n{good}", zero_in_comment(1))
 }
 
 test "a comment can have other control characters" with scenarios {
@@ -133,39 +151,58 @@ test "a comment can have other control characters" with scenarios {
     1 sensor: 1 passed, 0 failed, 0 undecided
 
     """
-  with_tool(() => expect_result(input, CommandResult { exit_code: 0, stdout }))
+  expect_run("", input, reported(0, stdout))
 }
 
 test "a failing sensor doesn't pass once its last line is cut short" with scenarios {
-  curve = "sensor a\nrange 0 2\ncurve 0 25.4"
-  tolerance = "sensor a\nrange 0 2\ncurve 0 1\n"
+  cut = "sensor a\nrange 0 2\ncurve 0 25.4"
+  stdout = """
+    a: FAILED
+      rising: violated
+        reading 0 gives 0
+        reading 2 gives -29.2, which is no higher
+      drift: not checked, since there's no previous curve
+    1 sensor: 0 passed, 1 failed, 0 undecided
+
+    """
+  expect_run("", "{cut} -20\n", reported(1, stdout))
+  expect_run("", cut, incomplete(3))
+}
+
+test "a failing sensor doesn't pass once its tolerance's exponent is cut off" with scenarios {
+  cut = "sensor a\nrange 0 2\ncurve 0 1\n"
     + "sensor b\nrange 0 2\ncurve 0 25.4 -0.2\nprevious 0 25\ntolerance 1.5"
-  with_tool(() => {
-    expect run_command("-", input: "{curve} -20\n").exit_code == 1
-    expect_result(curve, incomplete(3))
-    expect run_command("-", input: "{tolerance}E-01\n").exit_code == 1
-    expect_result(tolerance, incomplete(8))
-  })
+  stdout = """
+    a: passed
+      rising: proved from 0 to 2, in 1 piece
+      drift: not checked, since there's no previous curve
+    b: FAILED
+      rising: proved from 0 to 2, in 1 piece
+      within 0.15 of the previous curve: violated
+        reading 1 gives 25.2
+        the previous curve gives 25, which is 0.2 away
+    2 sensors: 1 passed, 1 failed, 0 undecided
+
+    """
+  expect_run("", "{cut}E-01\n", reported(1, stdout))
+  expect_run("", cut, incomplete(8))
 }
 
 test "the last line needs a line feed, whatever it has in it" with scenarios {
-  with_tool(() => {
-    for last in ["  ", "# last year", "# last year\r", "\r"] {
-      expect_result("sensor a\r\n  range 0 2\r\n  curve 0 25.4\r\n{last}", incomplete(4))
-    }
-  })
+  for last in ["  ", "# last year", "# last year\r", "\r"] {
+    expect_run("", "sensor a\r\n  range 0 2\r\n  curve 0 25.4\r\n{last}", incomplete(4))
+  }
 }
 
 test "any other mistake outranks a missing line feed" with scenarios {
-  with_tool(() => {
-    expect_result(
-      "sensor a\nrange 0 2\ncurve 0 25,4\nsensor b\nrange 0 2\ncurve 0 1",
-      not_a_number(3, "25,4"),
-    )
-    expect_result("sensor a\nrange 0 2\ncurve 0 1.5E-", not_a_number(3, "1.5E-"))
-    expect_result("sensor a\nrange 0 2", refusal("line 1: a has no curve line"))
-    expect_result("# Nothing yet", refusal("there are no sensors to check"))
-  })
+  expect_run(
+    "",
+    "sensor a\nrange 0 2\ncurve 0 25,4\nsensor b\nrange 0 2\ncurve 0 1",
+    not_a_number(3, "25,4"),
+  )
+  expect_run("", "sensor a\nrange 0 2\ncurve 0 1.5E-", not_a_number(3, "1.5E-"))
+  expect_run("", "sensor a\nrange 0 2", refusal("line 1: a has no curve line"))
+  expect_run("", "# Nothing yet", refusal("there are no sensors to check"))
 }
 
 test "joined files that each have a byte-order mark get one report" with scenarios {
@@ -183,7 +220,7 @@ test "joined files that each have a byte-order mark get one report" with scenari
     2 sensors: 1 passed, 1 failed, 0 undecided
 
     """
-  with_tool(() => expect_result(input, CommandResult { exit_code: 1, stdout }))
+  expect_run("", input, reported(1, stdout))
 }
 
 test "any kind of line can start with byte-order marks" with scenarios {
@@ -202,28 +239,32 @@ test "any kind of line can start with byte-order marks" with scenarios {
     2 sensors: 1 passed, 1 failed, 0 undecided
 
     """
-  with_tool(() => {
-    expect_result(input, CommandResult { exit_code: 1, stdout })
-    expect_result("{input}\u{feff}", incomplete(12))
-  })
+  expect_run("", input, reported(1, stdout))
+  expect_run("", "{input}\u{feff}", incomplete(12))
 }
 
 test "a byte-order mark that doesn't start its line is an ordinary character" with scenarios {
-  with_tool(() => {
-    expect_result("sensor a\nrange 0 2\ncurve 0 2\u{feff}5\n", not_a_number(3, "2\u{feff}5"))
-    expect_result("sensor a\nrange 0 2\ncurve 0 \u{feff}25\n", not_a_number(3, "\u{feff}25"))
+  expect_run("", "sensor a\nrange 0 2\ncurve 0 2\u{feff}5\n", not_a_number(3, "2\u{feff}5"))
+  expect_run("", "sensor a\nrange 0 2\ncurve 0 \u{feff}25\n", not_a_number(3, "\u{feff}25"))
 
-    keywords = "sensor, range, curve, previous or tolerance"
-    for word in ["\u{feff}sensor", "sen\u{feff}sor", "\u{feff}#"] {
-      expect_result(
-        "\u{feff} {word} a\nrange 0 2\ncurve 0 1\n",
-        refusal("line 1: expected {keywords}, but found \"{word}\""),
-      )
-    }
+  keywords = "sensor, range, curve, previous or tolerance"
+  for word in ["\u{feff}sensor", "sen\u{feff}sor", "\u{feff}#"] {
+    expect_run(
+      "",
+      "\u{feff} {word} a\nrange 0 2\ncurve 0 1\n",
+      refusal("line 1: expected {keywords}, but found \"{word}\""),
+    )
+  }
 
-    input = "# \u{feff}\nsensor a\u{feff}b\nrange 0 2\ncurve 0 1\n"
-    expect run_command("-", input: input).stdout.starts_with("a\u{feff}b: passed\n")
-  })
+  input = "# \u{feff}\nsensor a\u{feff}b\nrange 0 2\ncurve 0 1\n"
+  stdout = """
+    a\u{feff}b: passed
+      rising: proved from 0 to 2, in 1 piece
+      drift: not checked, since there's no previous curve
+    1 sensor: 1 passed, 0 failed, 0 undecided
+
+    """
+  expect_run("", input, reported(0, stdout))
 }
 
 test "a drift of exactly the percentage is allowed, and a file can mix tolerances" with scenarios {
@@ -243,7 +284,7 @@ test "a drift of exactly the percentage is allowed, and a file can mix tolerance
     3 sensors: 3 passed, 0 failed, 0 undecided
 
     """
-  with_tool(() => expect_result(input, CommandResult { exit_code: 0, stdout }))
+  expect_run("", input, reported(0, stdout))
 }
 
 test "a percentage is of the previous force, so it allows no drift at zero without a floor"
@@ -270,7 +311,7 @@ test "a percentage is of the previous force, so it allows no drift at zero witho
     3 sensors: 1 passed, 2 failed, 0 undecided
 
     """
-  with_tool(() => expect_result(input, CommandResult { exit_code: 1, stdout }))
+  expect_run("", input, reported(1, stdout))
 }
 
 test "a violation is found between the parts that two amounts cover" with scenarios {
@@ -296,7 +337,7 @@ test "a violation is found between the parts that two amounts cover" with scenar
     3 sensors: 1 passed, 2 failed, 0 undecided
 
     """
-  with_tool(() => expect_result(input, CommandResult { exit_code: 1, stdout }))
+  expect_run("", input, reported(1, stdout))
 }
 
 test "full scale ignores the force's sign" with scenarios {
@@ -315,7 +356,7 @@ test "full scale ignores the force's sign" with scenarios {
     2 sensors: 1 passed, 1 failed, 0 undecided
 
     """
-  with_tool(() => expect_result(input, CommandResult { exit_code: 1, stdout }))
+  expect_run("", input, reported(1, stdout))
 }
 
 test "a tolerance with a percentage is undecided at the depth limit" with scenarios {
@@ -328,30 +369,27 @@ test "a tolerance with a percentage is undecided at the depth limit" with scenar
     1 sensor: 0 passed, 0 failed, 1 undecided
 
     """
-  with_tool(() => {
-    expect run_command("--depth 0 -", input: input) == CommandResult { exit_code: 3, stdout }
-  })
+  expect_run("--depth 0", input, reported(3, stdout))
 }
 
 test "a mistake with a percentage is reported with its line" with scenarios {
   start =
     "sensor good\nrange 0 2\ncurve 0 25\nprevious 0 25\ntolerance 0.5%\nsensor bad\nrange 0 2\n"
-  with_tool(() => {
-    expect_result(
-      "{start}curve 0 25\nprevious 0 25\ntolerance 0.5% or 1%\n",
-      refusal("line 10: the tolerance already has an amount of the same kind as 1%"),
-    )
-    expect_result(
-      "{start}curve 0 25\nprevious 0 25\ntolerance 0.5% 0.1\n",
-      refusal(
-        `line 10: a tolerance needs amounts with one "or" between each two, as in 0.5% or 0.1`
-      ),
-    )
-    expect_result(
-      "{start}curve 0 25%\nprevious 0 25\ntolerance 0.5% or 0.1\n",
-      not_a_number(8, "25%"),
-    )
-  })
+  expect_run(
+    "",
+    "{start}curve 0 25\nprevious 0 25\ntolerance 0.5% or 1%\n",
+    refusal("line 10: the tolerance already has an amount of the same kind as 1%"),
+  )
+  expect_run(
+    "",
+    "{start}curve 0 25\nprevious 0 25\ntolerance 0.5% 0.1\n",
+    refusal(`line 10: a tolerance needs amounts with one "or" between each two, as in 0.5% or 0.1`),
+  )
+  expect_run(
+    "",
+    "{start}curve 0 25%\nprevious 0 25\ntolerance 0.5% or 0.1\n",
+    not_a_number(8, "25%"),
+  )
 }
 
 test "figures are only rounded if --places asks for it" with scenarios {
@@ -381,17 +419,8 @@ test "figures are only rounded if --places asks for it" with scenarios {
     1 sensor: 0 passed, 1 failed, 0 undecided
 
     """
-  with_tool(() => {
-    write_file("cells.txt", input)
-    expect run_command("--places 3 cells.txt") == CommandResult { exit_code: 1, stdout: rounded }
-    expect run_command("cells.txt") == CommandResult { exit_code: 1, stdout: in_full }
-  })
-}
-
-fn expect_failures(command: Str, input: Str, stdout: Str) {
-  with_tool(() => {
-    expect run_command(command, input: input) == CommandResult { exit_code: 1, stdout }
-  })
+  expect_run("--places 3", input, reported(1, rounded))
+  expect_run("", input, reported(1, in_full))
 }
 
 test "--places rounds a dip's forces, and the drift that's allowed" with scenarios {
@@ -421,7 +450,7 @@ test "--places rounds a dip's forces, and the drift that's allowed" with scenari
     2 sensors: 0 passed, 2 failed, 0 undecided
 
     """
-  expect_failures("--places 2 -", input, stdout)
+  expect_run("--places 2", input, reported(1, stdout))
 }
 
 test "a tie is rounded away from zero" with scenarios {
@@ -454,7 +483,7 @@ test "a tie is rounded away from zero" with scenarios {
     2 sensors: 0 passed, 2 failed, 0 undecided
 
     """
-  expect_failures("--places 2 -", input, stdout)
+  expect_run("--places 2", input, reported(1, stdout))
 }
 
 test "a rounded figure has no trailing zeros, and is never -0" with scenarios {
@@ -485,7 +514,7 @@ test "a rounded figure has no trailing zeros, and is never -0" with scenarios {
     2 sensors: 0 passed, 2 failed, 0 undecided
 
     """
-  expect_failures("--places 3 -", input, stdout)
+  expect_run("--places 3", input, reported(1, stdout))
 }
 
 test "--places leaves a check's own line alone, and works with --depth" with scenarios {
@@ -522,7 +551,7 @@ test "--places leaves a check's own line alone, and works with --depth" with sce
     3 sensors: 1 passed, 1 failed, 1 undecided
 
     """
-  expect_failures("--depth 2 --places 1 -", input, stdout)
+  expect_run("--depth 2 --places 1", input, reported(1, stdout))
 }
 
 test "--places 0 gives whole numbers" with scenarios {
@@ -543,55 +572,77 @@ test "--places 0 gives whole numbers" with scenarios {
     1 sensor: 0 passed, 1 failed, 0 undecided
 
     """
-  expect_failures("--places 0 -", input, stdout)
+  expect_run("--places 0", input, reported(1, stdout))
 }
 
-test "--places takes a whole number from 0 to 30, and is in the help" with scenarios {
+test "--places takes a whole number from 0 to 30" with scenarios {
   input = "sensor a\n  range 0 2\n  curve 0 25\n"
-  with_tool(() => {
-    for wrong in ["31", "-1", "1.5", "1e1", "three", "99999999999999999999", ""] {
-      refused = run_command("- --places {wrong}", input: input)
-      expect refused.exit_code == 2 and refused.stdout == "" and refused.stderr.contains("--places")
-    }
+  for (wrong, problem) in [
+    ("31", "must be 0 to 30"),
+    ("-1", "must be 0 to 30"),
+    ("1.5", "has to be an integer"),
+    ("1e1", "has to be an integer"),
+    ("three", "has to be an integer"),
+    ("99999999999999999999", "is out of range"),
+    ("", "needs a value after it: N"),
+  ] {
+    expect_command("- --places {wrong}", input, misuse("--places {problem}"))
+  }
 
-    expect run_command("--places 30 -", input: input) == run_command("-", input: input)
-    help = run_command("--help").stdout
-    expect help.contains("--places N") and help.contains("would look allowed")
-  })
+  stdout = """
+    a: passed
+      rising: proved from 0 to 2, in 1 piece
+      drift: not checked, since there's no previous curve
+    1 sensor: 1 passed, 0 failed, 0 undecided
+
+    """
+  for options in ["--places 30", ""] { expect_run(options, input, reported(0, stdout)) }
+}
+
+test "the help explains each option" with scenarios {
+  stdout = """
+    usage: calprove [options] FILE
+    Proves that calibration curves rise, and stay near the curves that they replace.
+    Exits with 0 if all is proved, 1 for a violation, 2 for bad input and 3 if undecided.
+      FILE           the calibration file, or - for standard input
+      -d, --depth N  halve a range at most N times (at least 0) (64 by default)
+      --places N     print N decimal places beneath a check, or more if a reading needs them, or if a drift
+                     violation would look allowed (0 to 30)
+      -h, --help
+
+    """
+  expect_command("--help", "", reported(0, stdout))
 }
 
 test "an option that takes the file's name for its N is named in the message" with scenarios {
   option = each("--places", "--depth")
-  with_tool(() => {
-    write_file("cells.txt", "sensor a\n  range 0 2\n  curve 0 25\n")
-    expect run_command("{option} cells.txt")
-      == refusal("{option} has to be an integer (see --help)")
-  })
+  expect_command("{option} cells.txt", lab, misuse("{option} has to be an integer"))
 }
 
 test "a wrong N gets the same message, whatever is wrong with FILE" with scenarios {
-  (option, name) = each(
-    ("--places ", "--places"),
-    ("--places=", "--places"),
-    ("--depth ", "--depth"),
-    ("-d", "--depth"),
+  (option, name, if_negative) = each(
+    ("--places ", "--places", "must be 0 to 30"),
+    ("--places=", "--places", "must be 0 to 30"),
+    ("--depth ", "--depth", "must be at least 0, and not too large"),
+    ("-d", "--depth", "must be at least 0, and not too large"),
   )
-  with_tool(() => {
-    for wrong in ["cells.txt", "-", "-1", "1.5", "99999999999999999999"] {
-      refused = run_command("{option}{wrong} -")
-      expect refused.exit_code == 2 and refused.stdout == "" and refused.stderr.contains(name)
-      for files in ["", "a b", "- -", "--"] {
-        expect run_command("{option}{wrong} {files}") == refused
-      }
-
-      expect run_command("a b {option}{wrong}") == refused
+  for (wrong, problem) in [
+    ("cells.txt", "has to be an integer"),
+    ("-", "has to be an integer"),
+    ("-1", if_negative),
+    ("1.5", "has to be an integer"),
+    ("99999999999999999999", "is out of range"),
+  ] {
+    refused = misuse("{name} {problem}")
+    for files in ["-", "", "a b", "- -", "--"] {
+      expect_command("{option}{wrong} {files}", "", refused)
     }
 
-    expect run_command("{option}3")
-      == refusal("too few arguments for FILE: expected 1 (see --help)")
-    expect run_command("{option}3 a b")
-      == refusal("too many arguments for FILE: expected 1 (see --help)")
-  })
+    expect_command("a b {option}{wrong}", "", refused)
+  }
+
+  expect_command("{option}3", "", misuse("too few arguments for FILE: expected 1"))
+  expect_command("{option}3 a b", "", misuse("too many arguments for FILE: expected 1"))
 }
 
 test "--places rounds undecided ranges outward, as far as the sensor's range" with scenarios {
@@ -610,9 +661,7 @@ test "--places rounds undecided ranges outward, as far as the sensor's range" wi
     2 sensors: 0 passed, 0 failed, 2 undecided
 
     """
-  with_tool(() => {
-    expect run_command("--places 1 -", input: input) == CommandResult { exit_code: 3, stdout }
-  })
+  expect_run("--places 1", input, reported(3, stdout))
 }
 
 test "a reading only has more places if no shorter one shows the violation" with scenarios {
@@ -632,7 +681,7 @@ test "a reading only has more places if no shorter one shows the violation" with
     2 sensors: 0 passed, 2 failed, 0 undecided
 
     """
-  expect_failures("--places 1 -", input, stdout)
+  expect_run("--places 1", input, reported(1, stdout))
 }
 
 test "a drift violation gets more places if N would make it look allowed" with scenarios {
@@ -684,7 +733,7 @@ test "a drift violation gets more places if N would make it look allowed" with s
     4 sensors: 0 passed, 4 failed, 0 undecided
 
     """
-  expect_failures("--places 3 -", input, stdout)
+  expect_run("--places 3", input, reported(1, stdout))
 }
 
 test "only that violation gets more places, and all of its figures do" with scenarios {
@@ -728,7 +777,7 @@ test "only that violation gets more places, and all of its figures do" with scen
     3 sensors: 0 passed, 3 failed, 0 undecided
 
     """
-  expect_failures("--places 0 -", input, stdout)
+  expect_run("--places 0", input, reported(1, stdout))
 }
 
 test "a drift violation can get more than 30 places" with scenarios {
@@ -749,7 +798,7 @@ test "a drift violation can get more than 30 places" with scenarios {
     1 sensor: 0 passed, 1 failed, 0 undecided
 
     """
-  expect_failures("--places 30 -", input, stdout)
+  expect_run("--places 30", input, reported(1, stdout))
 }
 
 test "a level curve fails, a slope of zero at one reading doesn't, and names can repeat"
@@ -777,7 +826,7 @@ test "a level curve fails, a slope of zero at one reading doesn't, and names can
     2 sensors: 1 passed, 1 failed, 0 undecided
 
     """
-  with_tool(() => expect_result(input, CommandResult { exit_code: 1, stdout }))
+  expect_run("", input, reported(1, stdout))
 }
 
 test "a touch that no halving lands on is undecided around that reading" with scenarios {
@@ -795,9 +844,7 @@ test "a touch that no halving lands on is undecided around that reading" with sc
     1 sensor: 0 passed, 0 failed, 1 undecided
 
     """
-  with_tool(() => {
-    expect run_command("--depth 10 -", input: input) == CommandResult { exit_code: 3, stdout }
-  })
+  expect_run("--depth 10", input, reported(3, stdout))
 }
 
 test "--places keeps a narrow dip's readings, and moves a wide one's into the range"
@@ -832,7 +879,7 @@ test "--places keeps a narrow dip's readings, and moves a wide one's into the ra
     3 sensors: 0 passed, 2 failed, 1 undecided
 
     """
-  expect_failures("--places 1 -", input, stdout)
+  expect_run("--places 1", input, reported(1, stdout))
 }
 
 test "a drift is compared to its last digit, however the numbers are spelled" with scenarios {
@@ -869,21 +916,20 @@ test "a drift is compared to its last digit, however the numbers are spelled" wi
     3 sensors: 2 passed, 1 failed, 0 undecided
 
     """
-  with_tool(() => expect_result(input, CommandResult { exit_code: 1, stdout }))
+  expect_run("", input, reported(1, stdout))
 }
 
 test "a negative percentage outranks a missing line, and a negative force doesn't" with scenarios {
   start = "sensor a\n  range 0 2\n  tolerance -0.1"
-  with_tool(() => {
-    expect_result(
-      "{start}\n  curve 0 25\n  previous 0 25\n",
-      refusal("line 3: a tolerance needs one number, which can't be negative"),
-    )
-    expect_result("{start}\n  curve 0 25\n", refusal("line 1: a has no previous line"))
-    expect_result("{start}%\n  curve 0 25\n", refusal("line 3: a tolerance can't be negative"))
-  })
+  expect_run(
+    "",
+    "{start}\n  curve 0 25\n  previous 0 25\n",
+    refusal("line 3: a tolerance needs one number, which can't be negative"),
+  )
+  expect_run("", "{start}\n  curve 0 25\n", refusal("line 1: a has no previous line"))
+  expect_run("", "{start}%\n  curve 0 25\n", refusal("line 3: a tolerance can't be negative"))
 }
 
 test "a file with only a comment has no sensors to check" with scenarios {
-  with_tool(() => expect_result("# bay 1\n\n", refusal("there are no sensors to check")))
+  expect_run("", "# bay 1\n\n", refusal("there are no sensors to check"))
 }
