@@ -14,6 +14,8 @@ fn expect_general_report(file: Str, depth_limit: Size, places: Places? = none) -
   checker.handed_over
 }
 
+// The three ways give one report
+
 test "any sensors get the general code's report" (depth_limit: u8) {
   expect_general_report(file_of(List.filled_by(4, _ => any_sensor().text())), depth_limit % 70)
 }
@@ -27,6 +29,43 @@ test "sensors with percentages get the general code's report, among others" (_ro
   expect expect_general_report(file_of(made), 8) >= 2
 }
 
+test "sensors that are close to a limit get the general code's report" (depth_limit: u8) {
+  expect_general_report(file_of(List.filled_by(4, _ => close_sensor().text())), depth_limit % 70)
+}
+
+test "sensors in extreme units get the general code's report" (depth_limit: u8) {
+  made = [any_sensor(), close_sensor()]
+  expect_general_report(
+    file_of(made.map(sensor => in_extreme_units(sensor).text())),
+    depth_limit % 70,
+  )
+}
+
+test "a tolerance is written in its shortest form" {
+  word =
+    each("0", "-0", "0.0", "5.", ".5", "00.5", "+5", "50", "0.50", "5.0", "1e2", "1e-2", "10.01")
+  expect_general_report("sensor A\nrange 0 1\ncurve 0 1\nprevious 0 1\ntolerance {word}", 0)
+}
+
+test "a batch can have more lines than are read at once" {
+  expect_general_report(lab.repeat(lines_at_once / 7).utf8_lossy(), 8)
+  comments = "# 1 2 3\n".repeat(lines_at_once)
+  expect_general_report("{comments}sensor A\nrange 0 1\n{comments}curve 0 1\n{comments}", 8)
+}
+
+// The drift is a Chebyshev polynomial, which touches 1 or -1 at seven readings inside the range.
+test "the short code reports a proof of any number of pieces" {
+  tolerance = "1.{"0".repeat(each(0..17))}1"
+  lines = "range -1 1\ncurve 0 1\nprevious 1 1 -32 0 160 0 -256 0 128\ntolerance {tolerance}"
+  expect expect_general_report("sensor A\n{lines}", 64) == 0
+}
+
+// Which sensors go to the general code
+
+test "of the example's sensors, only the undecided one is handed to the general code" {
+  expect expect_general_report(lab.utf8_lossy(), 64) == 1
+}
+
 test "a percentage is noticed anywhere on a tolerance's line, and nowhere else" {
   start = "sensor 5%\nrange 0 1\ncurve 0 1\nprevious 0 1\ntolerance"
   for size in 1..70 {
@@ -36,15 +75,28 @@ test "a percentage is noticed anywhere on a tolerance's line, and nowhere else" 
   }
 }
 
-test "a tolerance is written in its shortest form" {
-  word =
-    each("0", "-0", "0.0", "5.", ".5", "00.5", "+5", "50", "0.50", "5.0", "1e2", "1e-2", "10.01")
-  expect_general_report("sensor A\nrange 0 1\ncurve 0 1\nprevious 0 1\ntolerance {word}", 0)
+test "a sensor is handed over if any step would be too long" {
+  lines = each(
+    "range 0 1\ncurve 1e-200 -1",
+    "range 0 1\ncurve 0 1\nprevious 1e-200 2\ntolerance 1",
+    "range 0 1\ncurve 0 -1e-40 0 1",
+    "range 0 999999999999999999\ncurve 0 -1 0.5",
+    "range 0 3e-350\ncurve 0 -1 5e350",
+  )
+  expect expect_general_report("sensor A\n{lines}", 200) == 1
 }
 
-test "sensors that are close to a limit get the general code's report" (depth_limit: u8) {
-  expect_general_report(file_of(List.filled_by(4, _ => close_sensor().text())), depth_limit % 70)
+// A tiny constant makes the unit of force small, and so every other term long.
+test "the short code settles sensors of every width that it has, and hands over the rest" {
+  for places in 0..160 {
+    lines = "sensor A\nrange -1 2\ncurve 1e-{places} -0.1 0 1\nprevious 0 1\ntolerance 1"
+    handed_over = expect_general_report(lines, 64)
+    if places <= 140 { expect handed_over == 0 }
+    if places >= 153 { expect handed_over == 1 }
+  }
 }
+
+// --places
 
 test "any sensors get the general code's report with fewer places" (places: Places) {
   made = [any_sensor(), close_sensor(), in_extreme_units(any_sensor())]
@@ -85,50 +137,4 @@ test "a drift is printed with the fewest places that show it's more than its pri
 test "with fewer places, a violation is only handed over if a reading doesn't fit" {
   (places, handed_over) = each((0, 2), (1, 2), (2, 1), (30, 1))
   expect expect_general_report(lab.utf8_lossy(), 64, places) == handed_over
-}
-
-test "a batch can have more lines than are read at once" {
-  expect_general_report(lab.repeat(lines_at_once / 7).utf8_lossy(), 8)
-  comments = "# 1 2 3\n".repeat(lines_at_once)
-  expect_general_report("{comments}sensor A\nrange 0 1\n{comments}curve 0 1\n{comments}", 8)
-}
-
-test "of the example's sensors, only the undecided one is handed to the general code" {
-  expect expect_general_report(lab.utf8_lossy(), 64) == 1
-}
-
-test "a sensor is handed over if any step would be too long" {
-  lines = each(
-    "range 0 1\ncurve 1e-200 -1",
-    "range 0 1\ncurve 0 1\nprevious 1e-200 2\ntolerance 1",
-    "range 0 1\ncurve 0 -1e-40 0 1",
-    "range 0 999999999999999999\ncurve 0 -1 0.5",
-    "range 0 3e-350\ncurve 0 -1 5e350",
-  )
-  expect expect_general_report("sensor A\n{lines}", 200) == 1
-}
-
-test "sensors in extreme units get the general code's report" (depth_limit: u8) {
-  made = [any_sensor(), close_sensor()]
-  expect_general_report(
-    file_of(made.map(sensor => in_extreme_units(sensor).text())),
-    depth_limit % 70,
-  )
-}
-
-// A tiny constant makes the unit of force small, and so every other term long.
-test "the short code settles sensors of every width that it has, and hands over the rest" {
-  for places in 0..160 {
-    lines = "sensor A\nrange -1 2\ncurve 1e-{places} -0.1 0 1\nprevious 0 1\ntolerance 1"
-    handed_over = expect_general_report(lines, 64)
-    if places <= 140 { expect handed_over == 0 }
-    if places >= 153 { expect handed_over == 1 }
-  }
-}
-
-// The drift is a Chebyshev polynomial, which touches 1 or -1 at seven readings inside the range.
-test "the short code reports a proof of any number of pieces" {
-  tolerance = "1.{"0".repeat(each(0..17))}1"
-  lines = "range -1 1\ncurve 0 1\nprevious 1 1 -32 0 160 0 -256 0 128\ntolerance {tolerance}"
-  expect expect_general_report("sensor A\n{lines}", 64) == 0
 }

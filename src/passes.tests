@@ -31,6 +31,34 @@ fn general_run(file: [u8]) -> Text {
     + "If it's whole, end the line."
 }
 
+// Returns a valid file, whose sensors may be settled in any of the three ways.
+fn any_file() -> Text {
+  made = List.filled_by(1 + Sim.below(3), _ => match Sim.below(5) {
+    0 => close_sensor().text()
+    1 => odd_sensor()
+    2 => sensor_with_percentage()
+    else => any_sensor().text()
+  })
+
+  sim.one_of(["", "# sensor\n", "\r\n"]) + made.join("")
+}
+
+// Starts some of its lines with one or more byte-order marks.
+fn with_marks(file: [u8]) -> List<u8> {
+  var marked = List<u8>()
+  for at, byte in file {
+    if at == 0 or file[at - 1] == '\n' {
+      marked.extend("\u{feff}".repeat(sim.one_of([0, 0, 1, 1, 2, 30])))
+    }
+
+    marked.push(byte)
+  }
+
+  marked
+}
+
+// Batches and cores
+
 test "the report doesn't depend on the size of a batch" {
   expect run(lab, each(1, 100, 300, 601, 602, 603)) == general_run(lab)
 }
@@ -38,14 +66,6 @@ test "the report doesn't depend on the size of a batch" {
 test "the summary adds up batches that each have several sensors of every status" {
   expect run(lab.repeat(7), 3 * lab.size)
     .ends_with("\n28 sensors: 7 passed, 14 failed, 7 undecided\n")
-}
-
-test "a mistake's line is right when the lines before it are counted in several reads" {
-  // Without a line above it, this sensor would share a batch with the next.
-  first = "#\nsensor A\nrange 0 1\ncurve 0 1\n"
-  blank_lines = (1 << 16) - first.size + each(-1, 0, 1)
-  file = "{first}{"\n".repeat(blank_lines)}sensor B{"\n".repeat(200)}"
-  expect run(file, 1) == "line {blank_lines + 5}: B has no range line"
 }
 
 test "cores print in the file's order, and a lost write stops the report" {
@@ -66,6 +86,16 @@ test "a comment or a line can be longer than any read" {
   file = "\u{feff}#{long}\n\nsensor A{long}\nrange 0 1\ncurve 0 {long}1\n#{long}\n"
     + "sensor B\nrange 0 1\ncurve 0 1\nsensor C\nrange 0 1\ncurve 0 1{each("\n", "")}"
   expect run(file, each(1, 2000)) == general_run(file)
+}
+
+// Which mistake is reported
+
+test "a mistake's line is right when the lines before it are counted in several reads" {
+  // Without a line above it, this sensor would share a batch with the next.
+  first = "#\nsensor A\nrange 0 1\ncurve 0 1\n"
+  blank_lines = (1 << 16) - first.size + each(-1, 0, 1)
+  file = "{first}{"\n".repeat(blank_lines)}sensor B{"\n".repeat(200)}"
+  expect run(file, 1) == "line {blank_lines + 5}: B has no range line"
 }
 
 fn any_line() -> List<u8> {
@@ -95,6 +125,8 @@ test "a line that isn't UTF-8 outranks what the sensor before it lacks" {
   expect run(file, 1) == "line 26: this isn't UTF-8 text"
 }
 
+// Damaged files
+
 // Apart from the line feed, these are all that Unicode says must end a line.
 const odd_endings: List<Text> = ["\r", "\u{b}", "\u{c}", "\u{85}", "\u{2028}", "\u{2029}"]
 
@@ -119,18 +151,6 @@ test "however a line is ended, it's read or else the file is refused" (_round: u
   printed = run(file, sim.one_of([1, file.size]))
   is_refused = printed.starts_with("line ")
   expect printed == general_run(lab) or (is_refused and first < last)
-}
-
-// Returns a valid file, whose sensors may be settled in any of the three ways.
-fn any_file() -> Text {
-  made = List.filled_by(1 + Sim.below(3), _ => match Sim.below(5) {
-    0 => close_sensor().text()
-    1 => odd_sensor()
-    2 => sensor_with_percentage()
-    else => any_sensor().text()
-  })
-
-  sim.one_of(["", "# sensor\n", "\r\n"]) + made.join("")
 }
 
 test "wherever a file is cut inside a line, it's refused and no sensor gets a verdict" (
@@ -159,19 +179,7 @@ test "wherever a file has zero bytes, it's refused at their line and no sensor g
   }
 }
 
-// Starts some of its lines with one or more byte-order marks.
-fn with_marks(file: [u8]) -> List<u8> {
-  var marked = List<u8>()
-  for at, byte in file {
-    if at == 0 or file[at - 1] == '\n' {
-      marked.extend("\u{feff}".repeat(sim.one_of([0, 0, 1, 1, 2, 30])))
-    }
-
-    marked.push(byte)
-  }
-
-  marked
-}
+// Joined files and byte-order marks
 
 test "marks at the starts of lines change neither a report nor a mistake" (_round: u8) {
   file = any_file()
@@ -202,6 +210,8 @@ test "a batch can begin at a sensor line that has marks" {
   file = "{"\u{feff}".repeat(each(1, 2, 400))}sensor A\nrange 0 1\ncurve 0 1\n"
   expect validate(:in_memory(concat(["#\n", file.repeat(5)])), 1).size == 5
 }
+
+// A file that changes during the run
 
 // Overwrites the file at that offset, between the passes.
 fn run_with_change(at: Size, written: Str) -> Text {
