@@ -77,10 +77,6 @@ fn halve_each(
     and have_forms(lower, group, lower_part(readings))
 
   for j in 0..group.size {
-    invariant every k in 0..j {
-      upper[k].coefficients() == form(group[k].exact().terms, upper_part(readings))
-    }
-
     upper[j].halve(edit lower[j])
     proof halves.halves_of_form(group[j].exact().terms, readings)
   }

@@ -30,10 +30,8 @@ fn negate(edit number: [u64]) {
     invariant limbs_value(number[..i]) + carry * radix(i)
       == radix(i) - limbs_value((old number)[..i])
 
-    spec before = number[..i]
     number[i] = ~number[i] +% carry
     if number[i] != 0 { carry = 0 }
-    prove number[..i] == before
     proof {
       twos_complement.next_limb(number, i)
       twos_complement.next_limb(old number, i)
@@ -67,7 +65,6 @@ pub inline fn add(edit sum: [u64], addend: [u64]) {
 
   var carry: u64 = 0
   for i in 0..sum.size {
-    invariant sum[i..] == (old sum)[i..]
     invariant limbs_value(sum[..i]) + carry * radix(i)
       == limbs_value((old sum)[..i]) + limbs_value(addend[..i])
 

@@ -53,16 +53,6 @@ spec fn is_magnitude(word: Word, magnitude: u64, high: u32) -> Bool {
     }
 }
 
-spec fn is_lane(number: Short?, magnitude: u64, flip: i32, exponent: i32) -> Bool {
-  opaque
-  -1 <= flip <= 0
-    and if number is some(known) {
-      known.digits == Int(magnitude) * (1 + 2 * flip) and known.exponent == exponent
-    } else {
-      exponent == too_long
-    }
-}
-
 // Where byte k of the row comes from, counting from the word's start.
 spec fn source(size: Int, point: Int, k: Int) -> Int {
   if point < size and size - 32 + k <= point { size - 33 + k } else { size - 32 + k }

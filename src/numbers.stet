@@ -450,10 +450,6 @@ inline fn Numbers.convert(edit self, first: Size, to: Size) -> Bool {
 
   var exponents = [i32(0); lanes], flips = [i32(0); lanes], long_ones: u32 = 0
   for k in 0..lanes {
-    invariant every j in 0..k {
-      is_lane(run.word(first + j).number(), magnitudes[j], flips[j], exponents[j])
-    }
-
     size = i32(run.sizes[first + k])
     places = max(size - run.points[first + k] - 1, 0)
     written = if run.next_bytes[first + k] > '9' {
@@ -471,11 +467,7 @@ inline fn Numbers.convert(edit self, first: Size, to: Size) -> Bool {
   }
 
   var digits = [0; lanes]
-  for k in 0..lanes {
-    invariant every j in 0..k { digits[j] == with_sign(magnitudes[j], flips[j]) }
-
-    digits[k] = with_sign(magnitudes[k], flips[k])
-  }
+  for k in 0..lanes { digits[k] = with_sign(magnitudes[k], flips[k]) }
 
   var mantissas = [i32(0); lanes], scales = [i32(0); lanes]
   for k in 0..lanes {
@@ -484,7 +476,6 @@ inline fn Numbers.convert(edit self, first: Size, to: Size) -> Bool {
       Short.of(digits[j], exponents[j]) == run.word(first + j).number()
     }
 
-    proof unfold is_lane(run.word(first + k).number(), magnitudes[k], flips[k], exponents[k])
     (mantissas[k], scales[k]) = estimate(magnitudes[k], flips[k], exponents[k])
   }
 

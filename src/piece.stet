@@ -111,7 +111,6 @@ fn widen(edit words: List<u64>, degree: Size, narrow: Size, wide: Size) {
     words.copy_items(i * narrow, i * wide, narrow)
     limbs.extend_sign(edit words[i * wide..(i + 1) * wide], narrow)
     proof packing.one_is_edited(words, before, wide, i)
-    proof packing.one_is_edited(before, before, narrow, i)
     proof packing.start_is_kept(words, before, narrow, i)
   }
 }

@@ -107,11 +107,7 @@ fn Range.widen(self, part: Range, exponent: Int) -> Range {
   }
 
   (low, high) = (part.low.rounded(exponent, :floor), part.high.rounded(exponent, :ceiling))
-  proof {
-    in_order(low, part.low)
-    in_order(part.high, high)
-    in_order(@high, low)
-  }
+  proof { in_order(low, part.low) }
 
   Range { low: @nearest(low), high: @nearest(high) }
 }
@@ -146,7 +142,6 @@ fn add_or_join(edit joined: List<Range>, take part: Range) {
     proof {
       in_order(last.low, part.low)
       in_order(last.high, part.high)
-      in_order(part.high, last.high)
     }
 
     // allow(slow-guard): a sensor has only a few undecided ranges.

@@ -143,10 +143,7 @@ proof fn sum_is_close(
   claim ball(dot(terms, weights.values, j, count), used << 32, top)
     .holds(exact_sum(weights, curve, j, used))
 
-  if count == 0 {
-    balls.holds_zero(0, top, exact_sum(weights, curve, j, 0))
-    return
-  }
+  if count == 0 { return }
 
   i = count - 1
   sum_is_close(weights, curve, top, terms, j, i)
@@ -167,7 +164,7 @@ proof fn sum_is_close(
     weight,
     added,
   )
-  prove exact.times(weight).bottom == common_bottom(weights) by { unfold common_bottom(weights) }
+  prove exact.times(weight).bottom == common_bottom(weights)
   balls.add(
     ball(dot(terms, weights.values, j, i), i << 32, top),
     exact_sum(weights, curve, j, i),

@@ -272,8 +272,6 @@ inline fn sums_of_products(
   var sums = [0; max_terms]
   sums[0] = 1 << fraction_bits
   for count in 1..degree + 1 {
-    invariant every k in 0..max_terms { is_sum(sums[k], range, j, count - 1, k) }
-
     end = if count <= j { high } else { low }
     proof edge_sums(range, j, count)
     for i in reverse 1..count + 1 {

@@ -184,12 +184,9 @@ inline fn multiply_limbs(edit number: [u64], factor: u64) -> u64 {
 
   var carry: u64 = 0
   for i in 0..number.size {
-    invariant number[i..] == (old number)[i..]
     invariant limbs_value(number[..i]) + carry * radix(i) == limbs_value((old number)[..i]) * factor
 
-    spec before = number[..i]
     (number[i], carry) = multiply_add(number[i], factor, 0, carry)
-    prove number[..i] == before
     proof {
       next_limb(number, i)
       next_limb(old number, i)

@@ -57,7 +57,6 @@ pub proof fn level_is_constant(terms: [Int], first: Int, bottom: Int, value: Int
 
   level_is_constant(quotient, first + 1, 1, 0)
   value_of_zeros(quotient[1..], first + 1, 1)
-  prove cleared(quotient, first + 1, 1) == 0
   zero_if_divided_is(terms[1..], first, bottom)
 }
 

@@ -29,8 +29,3 @@ pub proof fn exponents_multiply(base: Int, m: Int, n: Int) {
   exponents_multiply(base, m, n - 1)
   big.exponents_add(base, (n - 1) * m, m)
 }
-
-pub proof fn stays_within(value: Int, limit: Int, factor: Int) {
-  require factor > 0
-  claim is_within(value, limit) == is_within(value * factor, limit * factor)
-}

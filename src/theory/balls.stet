@@ -22,12 +22,6 @@ spec fn Ball.holds_at(self, value: Fraction, up: Int, down: Int) -> Bool {
 proof fn with_common_factor(around: Ball, value: Fraction, up: Int, down: Int) {
   require up >= 0, down >= 0, up - down == around.scale
   claim around.holds(value) == around.holds_at(value, power(2, up), power(2, down))
-
-  shared = min(up, down)
-  (least_up, least_down) = (power(2, around.scale), power(2, -around.scale))
-  big.exponents_add(2, up - shared, shared)
-  error = value.top * least_down - around.middle * least_up * value.bottom
-  arithmetic.stays_within(error, around.radius * least_up * value.bottom, power(2, shared))
 }
 
 pub proof fn coarsen(fine: Ball, coarse: Ball, value: Fraction) {

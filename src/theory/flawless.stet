@@ -99,14 +99,12 @@ proof fn flawless_word(text: [u8], start: Int, stop: Int) {
   first = after_sign(text, start)
   point = after_digits(text, first)
   end = if byte_at(text, point) == '.' { after_digits(text, point + 1) } else { point }
-  prove start <= first <= point <= end <= stop
 
   // There's a digit, and then either a space or an exponent.
   prove is_flawless(text, point - 1), is_flawless(text, end - 1)
   prove suits_next(text, point - 1), suits_next(text, end - 1)
   prove if end < stop { is_flawless(text, end) and suits_next(text, end) }
   if point < end < stop { no_second_point(text, point, end) }
-  prove end == stop or kind_at(text, end) is :letter_e
 }
 
 proof fn no_second_point(text: [u8], point: Int, end: Int) {

@@ -70,7 +70,6 @@ pub proof fn count_zeros(
     == power(10, zeros) * power(10, force) * power(10, places) * power(bottom, degree)
 
   (up, down) = (max(reading, 0), max(-reading, 0))
-  prove power(10, force) == power(10, max(force, 0)), power(10, -force) == power(10, max(-force, 0))
   exponents_multiply(10, up, i)
   exponents_multiply(10, down, degree - i)
   exponents_multiply(10, down, degree)
@@ -108,7 +107,6 @@ proof fn order_in_units(
   claim a.is_below(b) == a_counted.is_below(b_counted)
   claim a.minus(b).equals(a_counted.minus(b_counted).times(unit))
 
-  compare_alike(a, a_counted.times(unit), b)
   compare_alike(b, b_counted.times(unit), a_counted.times(unit))
   arithmetic.keeps_order(
     a_counted.top * b_counted.bottom,

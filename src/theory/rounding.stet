@@ -87,9 +87,6 @@ proof fn nearest_by_digits(figure: Fraction, whole: Int, most: Int, exponent: In
   claim nearest(figure, places) == Fraction { top: digits, bottom: power(10, places) }
 
   one_more_dropped(whole, exponent)
-  unit = power(10, exponent)
-  kept = leading(whole, exponent)
-  prove kept * unit <= whole < (kept + 1) * unit
   is_nearest_to(figure, whole, most, places, digits)
 }
 
@@ -131,6 +128,7 @@ pub proof fn excess_as_printed(figures: Figures, places: Int, printed: Figures) 
 
   claim rounded.look_violated() == printed.look_violated()
 
+  // Swapping a figure for an equal one changes no comparison, so this swaps one at a time.
   compare_alike(rounded.drift, printed.drift, rounded.limit)
   compare_alike(rounded.limit, printed.limit, printed.drift)
 }
@@ -141,6 +139,5 @@ pub proof fn excess_in_full(figures: Figures, upper: Int, lower: Int, most: Int,
   claim figures.rounded(places).look_violated() == figures.look_violated()
 
   fits_already(figures.drift, upper, most, places)
-  fits_already(figures.limit, lower, most, places)
   excess_as_printed(figures, places, figures)
 }

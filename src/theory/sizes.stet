@@ -51,7 +51,6 @@ pub proof fn form_is_within(terms: [Int], readings: Interval, reach: Int, limit:
   claim all_within(form(terms, readings), most)
 
   sizes = terms.map(term => max(term, -term))
-  prove every i in 0..terms.size { is_within(weighted(terms)[i], weighted(sizes)[i]) }
 
   forms.weighted_value(sizes, reach, 1)
   value_is_within(sizes, reach, reach, limit, 0)

@@ -159,9 +159,7 @@ proof fn one_step(terms: [Int], top: Int, bottom: Int, reach: Int) {
   prove (gain - cleared(slope_of(terms), top, bottom)) * bottom * bottom
     == bottom * rest_gain + top * rest_error
   product_is_within(top, reach * bottom, rest_value, rest_limit)
-  product_is_within(bottom, bottom, rest_value, rest_limit)
   product_is_within(top + 1, reach * bottom, rest_gain, rest_limit)
-  product_is_within(bottom, bottom, rest_gain, rest_limit)
   product_is_within(top, reach * bottom, rest_error, rest_limit)
 }
 

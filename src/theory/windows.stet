@@ -124,7 +124,6 @@ pub proof fn window_is_leading(kept: i128, limbs: [u64], first: Int, shift: Int)
   quotient = near / power(2, shift) + (1 << 128) * beyond
   rounded_twice(quotient, limbs, first, shift)
   rounded_has_bits(quotient, signed(limbs), dropped, 127)
-  prove quotient == kept
 }
 
 proof fn rounded_twice(kept: Int, limbs: [u64], first: Int, shift: Int) {
