@@ -9,7 +9,6 @@ import ./range { Range }
 import ./search { Prover }
 import ./theory/allowances { are_margins }
 import ./theory/doubts
-import ./theory/fractions
 import ./tolerance { Tolerance }
 import ./verdict { Verdict }
 

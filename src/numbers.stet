@@ -11,11 +11,10 @@ import cpu/simd512
 import ./batch { Batch }
 import ./estimates { Estimates, estimate, is_estimate }
 import ./lines { Block }
-import ./meaning { scientific }
 import ./short { Short, is_read, max_exponent, max_terms }
 import ./spelling {
-  byte_at, digits_in, is_number_at, mantissa_end, number_at, number_starts, point_of,
-  signed_digits_in, starts_in_two, starts_like_number, word_end,
+  byte_at, digits_in, is_number_at, mantissa_end, number_starts, point_of, signed_digits_in,
+  starts_in_two, starts_like_number, word_end,
 }
 import ./theory/arithmetic { is_within }
 import ./theory/bit_lists { set_bits }

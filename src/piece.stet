@@ -5,7 +5,7 @@ import ./limbs
 import ./theory/blends { triangle }
 import ./theory/halves { all_have_bits, has_bits, lower_half, upper_half }
 import ./theory/packing { keeps_others, number_at, numbers_in }
-import ./theory/twos_complement { fits, fits_by_bits }
+import ./theory/twos_complement { fits }
 
 // The coefficients lie end to end in `words`, each `width()` limbs long. Any words after them are
 // left over from an earlier use.

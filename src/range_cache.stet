@@ -1,11 +1,9 @@
 // Remembers what has been worked out about recent ranges, since many sensors share each one.
 import masks
 import ./lines { line_end }
-import ./meaning { scientific }
 import ./output { Output, stride }
 import ./short { Degree, ShortRange, max_terms }
 import ./spelling { after_blanks, is_number_at, mantissa_end, number_at, word_end }
-import ./theory/fractions { compare_alike }
 import ./weights { Weights }
 
 const slot_count = 32

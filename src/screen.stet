@@ -8,7 +8,7 @@ part screen_errors
 import big { power }
 import ./estimates { Estimates, scale_of_unknown, scale_of_zero }
 import ./meaning { Fraction }
-import ./short { Degree, Short, ShortRange, curve_of, max_exponent, max_terms }
+import ./short { Degree, Short, curve_of, max_exponent, max_terms }
 import ./theory/algebra { term }
 import ./theory/arithmetic { is_within }
 import ./theory/balls { ball }

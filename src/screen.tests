@@ -1,9 +1,10 @@
 import sim
 import ./batch
 import ./bernstein
-import ./helpers { any_curve, any_range, batch_of, exact_curve, exact_number, exact_range }
+import ./helpers { any_curve, any_range, batch_of, exact_curve, exact_range }
 import ./numbers { Numbers }
 import ./polynomial { Polynomial }
+import ./short { ShortRange }
 
 // Reads the coefficients, and then large numbers that the screen has to ignore.
 fn read(coefficients: [Short]) -> Numbers {

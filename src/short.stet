@@ -1,7 +1,7 @@
 // Decimal numbers whose digits fit in a machine word, as those of a fitted curve nearly always do.
 import big { power }
 import ./meaning { Curve, Fraction, Interval, scientific }
-import ./spelling { byte_at, digits_in, is_number_at, number_at, point_of, word_end }
+import ./spelling { digits_in, is_number_at, number_at, point_of, word_end }
 import ./theory/fractions
 
 pub const digits_limit = 1_000_000_000_000_000_000

@@ -7,7 +7,6 @@ import big { power }
 import ./short { max_terms }
 import ./theory/blends { clean_is_clear, is_clear, triangle }
 import ./theory/halves
-import ./theory/windows { is_rounded_down }
 import ./wide { Wide, stored_values }
 
 // The reading that's index / 2^depth of the way across the range.

@@ -13,7 +13,7 @@ import ./short { skip_blanks }
 import ./spelling { byte_at }
 import ./theory/bit_lists
 import ./theory/flawless {
-  Kind, are_numbers, ends_exponent, is_after_point, is_flawless, kind_at, kind_of, suits_next,
+  Kind, are_numbers, is_after_point, is_flawless, kind_at, kind_of, suits_next,
 }
 
 // The bytes of each kind, in a run of blocks of 64. It includes the block on each side of the run.

@@ -3,7 +3,6 @@ import ./exact { Number }
 import ./meaning { Fraction, larger }
 import ./polynomial { Polynomial }
 import ./range { Range }
-import ./theory/fractions
 
 pub table Kind          | suffix: Str {
   force                 | ""

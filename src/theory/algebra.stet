@@ -1,7 +1,7 @@
 // How a polynomial's values follow from its terms.
 import big { power }
 import ../meaning { cleared }
-import ./arithmetic { bases_multiply, keeps_order, power_of_one }
+import ./arithmetic { bases_multiply, power_of_one }
 
 pub proof fn common_factor(terms: [Int], top: Int, bottom: Int, factor: Int) {
   claim cleared(terms, top * factor, bottom * factor)

@@ -1,11 +1,10 @@
 // Wherever one of a drift's groups of margins holds, one of the tolerance's amounts allows it.
 import ../bundle { Group }
 import ../drift { Baseline }
-import ../meaning { Curve, Fraction, Interval, cleared }
+import ../meaning { Curve, Fraction, Interval }
 import ../polynomial { Polynomial }
 import ../range { Range }
 import ./doubts { holds_at, one_always_holds, one_holds_at }
-import ./fractions
 import ./margins { is_difference }
 
 // One of the amounts allows at least that much at the reading.

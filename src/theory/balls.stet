@@ -1,7 +1,7 @@
 // Arithmetic on numbers that are only known to within some error.
 import big { power }
 import ../meaning { Fraction }
-import ./arithmetic { is_within, keeps_order, product_is_within }
+import ./arithmetic { is_within, product_is_within }
 
 // The numbers that are within radius * 2^scale of middle * 2^scale.
 pub spec data Ball { middle: Int, radius: Int, scale: Int }

@@ -2,7 +2,6 @@
 import big { power }
 import ../meaning { Curve, Fraction, Interval, cleared }
 import ./algebra { common_factor, equal_by_values, moved, stretched }
-import ./arithmetic { keeps_order }
 import ./blends { Mix, between, blend, blend_between, triangle }
 import ./slope { is_never_negative, slope_of }
 

@@ -1,7 +1,6 @@
 // Fractions compare as the numbers that they stand for do.
 import big { power }
 import ../meaning { Fraction, Interval, scientific }
-import ./arithmetic { keeps_order }
 
 pub proof fn in_order(a: Fraction, b: Fraction, c: Fraction) {
   claim if not b.is_below(a) and not c.is_below(b) { not c.is_below(a) }

@@ -1,7 +1,6 @@
 // The Bernstein coefficients of a range's two halves.
 import big { power }
-import ../meaning { Fraction, Interval }
-import ./arithmetic
+import ../meaning { Interval }
 import ./blends { Mix, between, blend, blend_between, is_clear, triangle }
 import ./forms { form, form_value }
 

@@ -6,7 +6,6 @@ import ./blends { blend }
 import ./forms { factorial, form }
 import ./fractions
 import ./rescaling { whole_curve }
-import ./slope { is_never_negative, is_not_negative_at }
 
 pub spec fn is_difference(gap: Curve, a: Curve, b: Curve) -> Bool {
   opaque

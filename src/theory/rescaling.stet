@@ -1,6 +1,6 @@
 // A curve is the same curve when its readings and forces are counted in other units.
 import big { power }
-import ../meaning { Curve, Fraction, Interval, cleared }
+import ../meaning { Curve, Fraction, Interval }
 import ./algebra { common_factor }
 import ./arithmetic { bases_multiply, exponents_multiply }
 import ./fractions { compare_alike }

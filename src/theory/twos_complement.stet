@@ -1,6 +1,5 @@
 // The number that some 64-bit limbs stand for, and when a sum that may have wrapped is exact.
 import big { limbs_value, place_value, power }
-import ./arithmetic { keeps_order }
 
 // 2^(64 * size)
 pub spec fn radix(size: Int) -> Int { place_value(2 * size) }

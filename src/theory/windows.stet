@@ -1,6 +1,5 @@
 // What a run of a long integer's bits says about the whole of it.
 import big { limbs_value, power }
-import ./arithmetic { keeps_order }
 import ./halves { has_bits }
 import ./twos_complement { radix, sign_of, signed }
 
