@@ -99,7 +99,7 @@ If the slope touches zero, or the drift touches the tolerance, at a reading that
 
 A number can be of any length, and its exponent can have up to three digits. The degree and the depth have no cap, but huge ones are slow. Input from a pipe is kept in memory, but a large file isn't.
 
-On four cores with AVX-512, a million typical sensors (242 MB, from `python3 bench/archive.py 1000000`) take about 0.15 seconds and 8 MB. They take 10 to 15 seconds if every tolerance has a percentage, and about 6 with `--places 0` if nearly all of them fail.
+On four cores with AVX-512, a million typical sensors (242 MB, from `python3 bench/archive.py 1000000`) take about 0.2 seconds and 8 MB. They take 10 to 15 seconds if every tolerance has a percentage, and about 6 with `--places 0` if nearly all of them fail.
 
 ## What's proved, and what's only tested
 A run reads the file's numbers, reaches verdicts on them, and puts those into words. **The middle step is proved. Reading is only partly proved, and the report's words and digits are only tested.**
